@@ -1,0 +1,38 @@
+# Notes
+
+## Open questions about the spec
+Nobody could be asked, so each has the answer that the app gives today.
+
+- **Do the clashing pieces go on waiting after a grant?** Yes. They wait until they're granted, declined or withdrawn, or their days pass, so that ending a license has someone to free them for.
+- **Can days that have passed be granted?** No. If a request waits past its first day, those days are refused as "Passed", and the rest can still be granted.
+- **Whose "today" is it?** Licenses cover the whole world, so everyone shares one calendar, which is UTC's.
+- **Which territories and uses are there?** A fixed list, in share/rights.stet. No two overlap, so "Europe" is a shorthand for several territories, and never a rival to "France".
+
+## Rules that must always hold
+A *right* is one use of a picture, in one territory, on one day.
+
+1. An exclusive license never shares a right with another client's license for the same picture, whether that one is exclusive or shared, and however old the screen that it's granted from.
+2. Every right in a request is in exactly one of its pieces, and the pieces hold nothing else.
+3. A piece is called available only if granting it would keep rule 1. It's called a clash only if every right in it is blocked by a license.
+4. A client never learns who holds another license, or anything about another client's requests.
+5. Only the photographer lists pictures, grants, declines, and ends licenses.
+6. Nobody is given more than they asked for: a license lies within its request, and has the same client, picture and exclusivity.
+7. The photographer grants just what she saw. If the pieces have changed since, nothing is granted, and she's told.
+8. The past is never rewritten. No license is granted for a day that has passed, or loses one. A license can only get shorter, and is never deleted.
+9. What a request asks for never changes, and once it's declined or withdrawn, nothing more is granted from it.
+10. No two pictures have the same title, whatever their capitals, since one photograph listed twice could be sold exclusively twice.
+
+| | A visitor | A client | The photographer |
+|-|-|-|-|
+| Pictures | nothing | sees them | lists, edits and retires them |
+| Requests | nothing | makes, sees and withdraws their own | sees, grants and declines all |
+| Licenses | nothing | sees their own, and which rights are taken, but not by whom | sees all, and ends them |
+| Accounts | joins as a client | changes their password | invites, disables and gives roles |
+
+## Other rules that a user would notice
+- A period includes its first day and its last.
+- A client's own licenses never clash with their requests, so they can upgrade from shared to exclusive.
+- A waiting request reserves nothing. Of two that want the same rights, the one that's granted first gets them.
+- Each piece that's granted becomes a license of its own, which can be ended by itself.
+- A license is ended from a day that the photographer picks, which is today at the earliest. If that's on or before its first day, it's canceled.
+- Rights that were ended early aren't offered again to the request that they came from.
