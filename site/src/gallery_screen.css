@@ -1,0 +1,12 @@
+input[type=search] { width: 14rem }
+
+.gallery {
+  display: grid;
+  grid-template-columns: repeat(auto-fill, minmax(min(16rem, 100%), 1fr));
+  gap: 2rem 1.5rem;
+  padding: 0;
+  list-style: none;
+}
+.gallery li { margin: 0; min-width: 0 }
+.gallery h2 { font-size: 1.15rem; font-weight: 500; overflow-wrap: anywhere }
+.gallery p { overflow: hidden; text-overflow: ellipsis; white-space: nowrap }

@@ -1,0 +1,69 @@
+// The catalog, where a client picks a picture and the photographer adds one.
+import icons { Icon }
+import text_search
+import widgets/dialog
+import ../../src/account
+import ../../src/pictures { ListedPicture }
+import ./layout { Empty, Field, Shell }
+
+view GalleryScreen(edit search: Text = "") at "/" in Shell {
+  live me = await Server.account.me()
+  live catalog = await Server.pictures.list()
+  live found = @catalog.filter(picture => {
+    text_search.contains("{picture.details.title} {picture.details.caption}", @search)
+  })
+
+  var is_adding = false
+
+  <title>"Pictures"</title>
+  <header>
+    <hgroup>
+      <h1>"Pictures"</h1>
+      <p>"{@catalog.size.with_noun("picture", "pictures")} in the catalog"</p>
+    </hgroup>
+    <input type="search" aria-label="Search pictures" placeholder="Search" value={edit @search}/>
+    if @me.is_photographer {
+      <button class="primary" on.click={@is_adding = true}>
+        <Icon name={icons.plus}/>
+        "Add a picture"
+      </button>
+    }
+  </header>
+  if @catalog.is_empty() {
+    <Empty title="No pictures yet">"The photographer's pictures will be listed here."</Empty>
+  } else if @found.is_empty() {
+    <Empty title="No picture matches">"Try a word from its title or its caption."</Empty>
+  }
+  <ul class="gallery">
+    for picture in @found { <PictureCard picture={picture}/> }
+  </ul>
+  if @is_adding { <NewPictureDialog on.close={@is_adding = false}/> }
+}
+
+view PictureCard(picture: ListedPicture) {
+  <li>
+    <h2>{picture.details.title}</h2>
+    <p class="muted">{picture.details.caption}</p>
+  </li>
+}
+
+view NewPictureDialog(on.close) {
+  <dialog.Dialog aria-label="New picture" on.close={on.close()}>
+    <form
+      on.submit={
+        _ = await Server.pictures.add(form)
+        await on.close()
+      }
+    >
+      <h2>"New picture"</h2>
+      <Field label="Title" name="title" required autofocus autocomplete="off"/>
+      <label>
+        "Caption" <textarea name="caption" placeholder="Where and when it was taken"></textarea>
+      </label>
+      <footer>
+        <button type="button" on.click={on.close()}>"Cancel"</button>
+        <button class="primary">"Add"</button>
+      </footer>
+    </form>
+  </dialog.Dialog>
+}
