@@ -1,0 +1,39 @@
+pub fn day(text: Str) -> Day {
+  (time.Date.parse(text) else panic("not a date")).day_number()
+}
+
+pub fn scope(territories: Territories, uses: Uses, first: Str, last: Str) -> Scope {
+  Scope { territories, uses, period: Period { first: day(first), last: day(last) } }
+}
+
+fn french_ads(first: Str, last: Str) -> Scope { scope([:france], [:advertising], first, last) }
+
+test "a period includes both of its ends, and a leap day" {
+  expect french_ads("2027-03-01", "2027-03-01").period.days() == 1
+  expect french_ads("2028-02-01", "2028-03-01").period.days() == 30
+}
+
+test "scopes overlap if they share even one day, and not if they only touch" {
+  march = french_ads("2027-03-01", "2027-03-31")
+  expect march.overlaps(french_ads("2027-03-31", "2027-04-30"))
+  expect not march.overlaps(french_ads("2027-04-01", "2027-04-30"))
+  expect not march.overlaps(Scope { ..march, territories: [:germany] })
+  expect not march.overlaps(Scope { ..march, uses: [:book_covers] })
+}
+
+test "a scope isn't within one that lacks a day, a territory or a use of it" {
+  march = french_ads("2027-03-01", "2027-03-31")
+  expect march.is_within(march)
+  expect not march.is_within(french_ads("2027-03-02", "2027-03-31"))
+  expect not march.is_within(french_ads("2027-03-01", "2027-03-30"))
+  expect not Scope { ..march, territories: [:france, :japan] }.is_within(march)
+  expect not Scope { ..march, uses: [:advertising, :editorial] }.is_within(march)
+}
+
+test "scopes are joined only where nothing lies between them" {
+  march = french_ads("2027-03-01", "2027-03-31")
+  expect march.joined(french_ads("2027-04-01", "2027-04-30"))
+    == french_ads("2027-03-01", "2027-04-30")
+  expect march.joined(french_ads("2027-04-02", "2027-04-30")) is none
+  expect march.joined(Scope { ..march, territories: [:japan], uses: [:editorial] }) is none
+}
