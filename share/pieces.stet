@@ -1,0 +1,173 @@
+// Carves a scope into pieces that each have one status.
+import ./rights { Day, Period, Right, Scope, Territory, Use }
+
+pub type Status =
+  | available
+  | clash  // Another client's license is in the way.
+  | granted
+  | ended   // It was granted, and then the license was ended early.
+  | passed  // The days went by before it was granted.
+  | declined
+  | withdrawn
+
+pub data Piece { scope: Scope, status: Status }
+
+// What decides each right's status: the first layer that covers it, or else `otherwise`.
+pub data Layers { layers: List<Piece>, otherwise: Status }
+
+pub fn Layers.status_of(self, right: Right) -> Status {
+  @layers.first_where(layer => layer.scope.covers(right))?.status else @otherwise
+}
+
+pub spec fn times_covered(pieces: [Piece], right: Right) -> Int {
+  pieces.count(piece => piece.scope.covers(right))
+}
+
+pub spec fn once_if(is_covered: Bool) -> Int {
+  if is_covered { 1 } else { 0 }
+}
+
+// Whether every right in the piece has the piece's status.
+pub spec fn Layers.is_true(self, piece: Piece) -> Bool {
+  every right: Right {
+    if piece.scope.covers(right) { piece.status == @status_of(right) }
+  }
+}
+
+pub spec fn Layers.agrees_with(self, pieces: [Piece]) -> Bool {
+  every piece in pieces { @is_true(piece) }
+}
+
+// This finds the runs of days for each territory and use, and then joins those that match. So the
+// pieces depend only on each right's status, and don't show how many licenses are behind a clash.
+pub fn Layers.carve(self, wanted: Scope) -> List<Piece> {
+  // The pieces make up exactly what's wanted, with no right missing, added or counted twice.
+  claim every right: Right {
+    times_covered(result, right) == once_if(wanted.covers(right))
+  }
+
+  claim @agrees_with(result)
+
+  var pieces = List<Piece>()
+  for done, use in Use.all {
+    invariant every right: Right {
+      times_covered(pieces, right) == once_if(wanted.covers(right) and Int(right.use) < done)
+    }
+
+    if wanted.uses.has(use) { @add_all(edit pieces, @carve_use(wanted, use)) }
+  }
+
+  pieces
+}
+
+fn Layers.carve_use(self, wanted: Scope, use: Use) -> List<Piece> {
+  claim every right: Right {
+    times_covered(result, right) == once_if(
+      right.use == use and wanted.territories.has(right.territory) and wanted.period.has(right.day)
+    )
+  }
+
+  claim @agrees_with(result)
+
+  var pieces = List<Piece>()
+  for done, territory in Territory.all {
+    invariant every right: Right {
+      times_covered(pieces, right) == once_if(
+        right.use == use
+          and wanted.territories.has(right.territory)
+          and wanted.period.has(right.day)
+          and Int(right.territory) < done
+      )
+    }
+
+    if wanted.territories.has(territory) {
+      @add_all(edit pieces, @carve_days(territory, use, wanted.period))
+    }
+  }
+
+  pieces
+}
+
+fn Layers.carve_days(self, territory: Territory, use: Use, period: Period) -> List<Piece> {
+  claim every right: Right {
+    times_covered(result, right)
+      == once_if(right.territory == territory and right.use == use and period.has(right.day))
+  }
+
+  claim @agrees_with(result)
+
+  var pieces = List<Piece>(), first: Day = period.first
+  loop {
+    invariant period.has(first)
+    invariant every right: Right {
+      times_covered(pieces, right) == once_if(
+        right.territory == territory and right.use == use and period.first <= right.day < first
+      )
+    }
+
+    start = Right { territory, use, day: first }
+    last = @end_of_run(start, period.last)
+    scope = Scope { territories: [territory], uses: [use], period: Period { first, last } }
+    @add(edit pieces, Piece { scope, status: @status_of(start) })
+    if last == period.last { return pieces }
+    first = last + 1
+  }
+}
+
+// Returns the last day before any layer begins or ends, or `limit` if that comes sooner.
+fn Layers.end_of_run(self, start: Right, limit: Day) -> Day {
+  require start.day <= limit
+  claim start.day <= result <= limit
+  claim every day: Day {
+    if start.day <= day <= result { @status_of(Right { ..start, day }) == @status_of(start) }
+  }
+
+  var last = limit
+  for done, layer in @layers {
+    invariant start.day <= last <= limit
+    invariant every earlier in @layers[..done] { is_steady(earlier.scope, start, last) }
+
+    Scope { territories, uses, period } = layer.scope
+    if not territories.has(start.territory) or not uses.has(start.use) { continue }
+    if period.first > start.day { last = min(last, period.first - 1) }
+    if period.last >= start.day { last = min(last, period.last) }
+  }
+
+  last
+}
+
+// Whether the scope covers either all or none of the days from `start` to `last`.
+spec fn is_steady(scope: Scope, start: Right, last: Day) -> Bool {
+  every day: Day {
+    if start.day <= day <= last { scope.covers(Right { ..start, day }) == scope.covers(start) }
+  }
+}
+
+fn Layers.add_all(self, edit pieces: List<Piece>, more: [Piece]) {
+  proved require @agrees_with(pieces) and @agrees_with(more)
+  claim @agrees_with(pieces)
+  claim every right: Right {
+    times_covered(pieces, right) == times_covered(old pieces, right) + times_covered(more, right)
+  }
+
+  for piece in more { @add(edit pieces, piece) }
+}
+
+// Joins the piece to one that has the same status, if they make a single scope.
+fn Layers.add(self, edit pieces: List<Piece>, piece: Piece) {
+  proved require @agrees_with(pieces) and @is_true(piece)
+  claim @agrees_with(pieces)
+  claim every right: Right {
+    times_covered(pieces, right)
+      == times_covered(old pieces, right) + once_if(piece.scope.covers(right))
+  }
+
+  for i in 0..pieces.size {
+    if pieces[i].status == piece.status and pieces[i].scope.joined(piece.scope) is some(both) {
+      pieces[i].scope = both
+      return
+    }
+  }
+
+  pieces.push(piece)
+}
