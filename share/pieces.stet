@@ -13,7 +13,23 @@ pub type Status =
 pub data Piece { scope: Scope, status: Status }
 
 // What decides each right's status: the first layer that covers it, or else `otherwise`.
-pub data Layers { layers: List<Piece>, otherwise: Status }
+pub type Layers { layers: List<Piece>, otherwise: Status }
+
+pub fn Layers.new(status: Status) -> Layers {
+  claim every right: Right { result.status_of(right) == status }
+
+  Layers { layers: [], otherwise: status }
+}
+
+// Gives every right in `scopes` this status, whatever it had before.
+pub fn Layers.lay(edit self, status: Status, scopes: [Scope]) {
+  claim every right: Right {
+    @status_of(right)
+      == if scopes.any(scope => scope.covers(right)) { status } else { (old self).status_of(right) }
+  }
+
+  @layers = scopes.map(scope => Piece { scope, status }) + @layers
+}
 
 pub fn Layers.status_of(self, right: Right) -> Status {
   @layers.first_where(layer => layer.scope.covers(right))?.status else @otherwise

@@ -1,8 +1,9 @@
 import ./rights { scope }
 
 fn carve(wanted: Scope, taken: [Scope]) -> List<Piece> {
-  layers = taken.map(held => Piece { scope: held, status: :clash })
-  Layers { layers, otherwise: :available }.carve(wanted)
+  var layers = Layers(:available)
+  layers.lay(:clash, taken)
+  layers.carve(wanted)
 }
 
 const europe = rights.Region.europe.territories()

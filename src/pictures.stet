@@ -3,7 +3,8 @@ import calls
 import unicode
 import server/backend { Staff, Tx, User }
 import ./access
-import ./state { Note, Picture, State, Title }
+import ./licensing { Note }
+import ./state { Picture, State, Title }
 
 pub data Details { title: Title, caption: Note = "" }
 

@@ -4,6 +4,7 @@ import unicode
 import server/members
 import server/saved_state
 import server/store
+import ./licensing { Note }
 import ./roles { Role }
 
 // A form shows the message that follows each `where`.
@@ -12,8 +13,6 @@ pub type UserName = Text
 
 pub type Title = Text
   where not it.is_blank() and it.char_count() <= 120, "Enter a title of up to 120 characters."
-
-pub type Note = Text where it.char_count() <= 2_000, "Keep this to 2,000 characters."
 
 pub data Picture { title: Title, caption: Note }
 

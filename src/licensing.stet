@@ -1,0 +1,124 @@
+// Requests and licenses, and what stands in whose way. Nothing here reads the store or the clock.
+import ../share/pieces { Layers, Piece, Status }
+import ../share/rights { Day, Right, Scope }
+
+pub type Note = Text where it.char_count() <= 2_000, "Keep this to 2,000 characters."
+
+// Who wants or holds which rights to which picture.
+pub data Terms { picture_id: Text, client_id: Text, is_exclusive: Bool, scope: Scope }
+
+pub data Request { terms: Terms, note: Note, made_at: Moment, closing: Closing? = none }
+
+// A request is closed when the photographer declines what's left of it, or its client withdraws it.
+pub data Closing { is_declined: Bool, note: Note, at: Moment }
+
+// `terms` stay as they were granted, even after an ending.
+pub data License { terms: Terms, request_id: Text, granted_at: Moment, ending: Ending? = none }
+
+pub data Ending { free_from: Day, note: Note, at: Moment }
+
+pub spec fn License.holds(self, right: Right) -> Bool {
+  @terms.scope.covers(right) and if @ending is some(ending) { right.day < ending.free_from }
+}
+
+// Returns what's left after any ending, which is none if it was ended before it began.
+pub fn License.in_force(self) -> Scope? {
+  claim every right: Right {
+    (result is some(scope) and scope.covers(right)) == @holds(right)
+  }
+
+  if @ending is some(ending) { @terms.scope.before(ending.free_from) } else { @terms.scope }
+}
+
+// The harm that this app is here to prevent, in the brief's words.
+pub spec fn is_sold_twice(exclusive: License, other: License) -> Bool {
+  exclusive.terms.is_exclusive
+    and exclusive.terms.picture_id == other.terms.picture_id
+    and exclusive.terms.client_id != other.terms.client_id
+    and any right: Right { exclusive.holds(right) and other.holds(right) }
+}
+
+pub fn License.clashes_with(self, other: License) -> Bool {
+  claim result == (is_sold_twice(self, other) or is_sold_twice(other, self))
+
+  scope = @in_force() else return false
+  other.blocks(Terms { ..@terms, scope })
+}
+
+// Whether only one of the two may hold any one right.
+pub fn Terms.excludes(self, other: Terms) -> Bool {
+  @picture_id == other.picture_id
+    and @client_id != other.client_id
+    and (@is_exclusive or other.is_exclusive)
+}
+
+pub fn License.blocks(self, wanted: Terms) -> Bool {
+  @terms.excludes(wanted) and @in_force() is some(scope) and scope.overlaps(wanted.scope)
+}
+
+// Whether any of `licenses` keeps this one right from being granted on these terms.
+pub spec fn is_taken(right: Right, wanted: Terms, licenses: [License]) -> Bool {
+  any license in licenses {
+    license.holds(right)
+      and license.terms.picture_id == wanted.picture_id
+      and license.terms.client_id != wanted.client_id
+      and (license.terms.is_exclusive or wanted.is_exclusive)
+  }
+}
+
+// What has happened to a request so far. `granted` is the licenses that came from it.
+pub data Progress { granted: List<License> = [], closing: Closing? = none }
+
+// The status that each right of a request should have. `carve` is proved to agree with this.
+pub spec fn due_status(
+  right: Right,
+  wanted: Terms,
+  progress: Progress,
+  licenses: [License],
+  today: Day,
+) -> Status {
+  if any license in progress.granted { license.holds(right) } { return :granted }
+  if any license in progress.granted { license.terms.scope.covers(right) } { return :ended }
+  if progress.closing is some(closing) {
+    return if closing.is_declined { :declined } else { :withdrawn }
+  }
+
+  if right.day < today { return :passed }
+  if is_taken(right, wanted, licenses) { :clash } else { :available }
+}
+
+// Splits what's wanted into pieces, given the picture's licenses. A piece has only a scope and a
+// status, so it can't say whose license is in the way.
+pub fn carve(wanted: Terms, progress: Progress, licenses: [License], today: Day) -> List<Piece> {
+  claim every right: Right {
+    pieces.times_covered(result, right) == pieces.once_if(wanted.scope.covers(right))
+  }
+
+  claim every piece in result {
+    every right: Right {
+      if piece.scope.covers(right) {
+        piece.status == due_status(right, wanted, progress, licenses, today)
+      }
+    }
+  }
+
+  var layers = Layers(:available)
+  if progress.closing is some(closing) {
+    layers = Layers(if closing.is_declined { :declined } else { :withdrawn })
+  } else {
+    layers.lay(:clash, in_force(licenses.filter(license => license.terms.excludes(wanted))))
+    if wanted.scope.before(today) is some(past) { layers.lay(:passed, [past]) }
+  }
+
+  layers.lay(:ended, progress.granted.map(license => license.terms.scope))
+  layers.lay(:granted, in_force(progress.granted))
+  layers.carve(wanted.scope)
+}
+
+fn in_force(licenses: [License]) -> List<Scope> {
+  claim every right: Right {
+    result.any(scope => scope.covers(right)) == licenses.any(license => license.holds(right))
+  }
+
+  licenses.filter_map(license => license.in_force())
+}
