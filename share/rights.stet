@@ -70,6 +70,17 @@ pub fn Scope.covers(self, right: Right) -> Bool {
   @territories.has(right.territory) and @uses.has(right.use) and @period.has(right.day)
 }
 
+// The same rights, with the territories and uses in their usual order, and none twice.
+pub fn Scope.tidied(self) -> Scope {
+  claim every right: Right { result.covers(right) == @covers(right) }
+
+  Scope {
+    territories: Territory.all.filter(territory => @territories.has(territory)),
+    uses: Use.all.filter(use => @uses.has(use)),
+    period: @period,
+  }
+}
+
 pub fn Scope.overlaps(self, other: Scope) -> Bool {
   claim result == any right: Right { @covers(right) and other.covers(right) }
 

@@ -1,7 +1,72 @@
-// Who may see what. Queries and mutations get their rows from these functions, and don't test the
-// user themselves.
-import server/backend { User }
-import ./state { Picture, State }
+// Who may see what. State's table of requests is private to its module, so queries and mutations
+// get their rows from these functions, and don't test the user themselves.
+part of state
 
+pub fn is_photographer(user: User) -> Bool { user.role >= Role.photographer.rank() }
+
+// ## Pictures
 // Everyone who is signed in may see the catalog.
-pub fn pictures(db: State, _user: User) -> List<(Text, Picture)> { db.pictures.all().to_list() }
+
+pub fn State.catalog(self, _user: User) -> List<(Text, Picture)> { @pictures.all().to_list() }
+
+pub fn State.picture(self, _user: User, id: Str) -> Picture {
+  @pictures.get(id) else fail calls.not_found("There's no such picture.")
+}
+
+// ## Requests
+// A client sees their own, and the photographer sees them all.
+
+pub fn read_request(user: User, stored: Private<Request>) -> Request? {
+  claim (result is not none) == (stored.owner == user.id or user.role >= Role.photographer.rank())
+
+  stored.read(private_rows.read_as(if is_photographer(user) { stored.owner } else { user.id }))
+}
+
+// Another client's request gets the same answer as one that doesn't exist.
+pub fn State.request(self, user: User, id: Str) -> Request {
+  if @requests.get(id) is some(stored) and read_request(user, stored) is some(found) {
+    return found
+  }
+
+  fail calls.not_found("There's no such request.")
+}
+
+// Oldest first, with their ids.
+pub fn State.requests_for(self, user: User) -> List<(Text, Request)> {
+  rows = if is_photographer(user) {
+    @requests.all().to_list()
+  } else {
+    @requests.all_with_key(it => it.client, user.id).to_list()
+  }
+
+  rows.filter_map(((id, stored)) => (id, try read_request(user, stored)))
+}
+
+pub fn State.own_request(self, user: User, id: Str) -> Request {
+  found = @request(user, id)
+  if found.terms.client_id != user.id {
+    fail calls.forbidden("Only its client can withdraw a request.")
+  }
+
+  found
+}
+
+// Returns the terms on which this user would ask for these rights.
+pub fn State.terms_for(
+  self,
+  user: User,
+  picture_id: Str,
+  is_exclusive: Bool,
+  scope: Scope,
+) -> Terms {
+  if is_photographer(user) { fail calls.forbidden("Only a client can ask for a license.") }
+  _ = @picture(user, picture_id)
+  Terms { picture_id, client_id: user.id, is_exclusive, scope: scope.tidied() }
+}
+
+// ## Pieces
+
+pub fn State.pieces(self, user: User, request_id: Str, today: Day) -> List<Piece> {
+  Request { terms, closing, .. } = @request(user, request_id)
+  licensing.carve(terms, Progress { closing }, [], today)
+}

@@ -5,6 +5,7 @@ import ./account { joined, photographer }
 import ./main { play }
 import ./people { invited }
 import ./pictures { add_picture }
+import ./requests { french_ads }
 
 // This fails if a client can see or change what's another's, or use what's only for the
 // photographer. It finds each export by itself.
@@ -14,6 +15,7 @@ test "each route keeps clients apart" with scenarios {
     :shared("/_calls/account/join"),
     :shared("/_calls/reset/*"),
     :shared("/_calls/pictures/list"),
+    :shared_input("/_calls/requests/make", "picture_id"),
   ])
 }
 
@@ -37,7 +39,10 @@ fn set_up_client(name: Str) -> Customer {
   (client, signed_out, mara) = (joined(name), joined("old-{name}"), photographer())
   expect signed_out.post("/_calls/sign_out", "").status() == 204
   (leaver, leaver_id) = invited("left-{name}", :photographer)
-  _ = add_picture(mara, "Picture {mara.send(Server.pictures.list()).size}")
+  picture_id = add_picture(mara, "Picture {mara.send(Server.pictures.list()).size}")
+  _ = client.send(
+    Server.requests.make(picture_id, true, french_ads("06-01", "06-30"), "For {name}")
+  )
   Customer {
     people: [client],
     staff: [copy mara],

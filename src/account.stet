@@ -3,7 +3,6 @@ import calls
 import server/backend { Password, Session, User }
 import ../share/joining { anyone_may_join }
 import ./account_mail
-import ./roles
 import ./state { database, State }
 
 pub type UserName = state.UserName
@@ -13,7 +12,7 @@ pub fn name_of(db: State, user_id: Str) -> Text { db.names.get(user_id) else "" 
 pub data Me { name: Text, is_photographer: Bool }
 
 export query me(user: User, db: State) -> Me {
-  Me { name: name_of(db, user.id), is_photographer: roles.with_rank(user.role) is :photographer }
+  Me { name: name_of(db, user.id), is_photographer: state.is_photographer(user) }
 }
 
 // The page calls this twice: the first call mails a code, and the second brings it. Without that, a

@@ -2,7 +2,6 @@
 import calls
 import unicode
 import server/backend { Staff, Tx, User }
-import ./access
 import ./licensing { Note }
 import ./state { Picture, State, Title }
 
@@ -15,7 +14,7 @@ fn listed(id: Str, picture: Picture) -> ListedPicture {
 }
 
 export query list(user: User, db: State) -> List<ListedPicture> {
-  var found = access.pictures(db, user).map(((id, picture)) => listed(id, picture))
+  var found = db.catalog(user).map(((id, picture)) => listed(id, picture))
   found.sort_by(picture => unicode.name_key(picture.details.title))
   found
 }

@@ -1,10 +1,18 @@
 // What the server saves. Rows are held in memory, and each change is synced to a log on disk before
-// the reply is sent.
+// the reply is sent. access.stet says who may see what, and rules.stet how it may change.
+part access
+part rules
+
+import calls
 import unicode
+import server/backend { User }
 import server/members
+import server/private_rows { Private }
 import server/saved_state
 import server/store
-import ./licensing { Note }
+import ../share/pieces { Piece }
+import ../share/rights { Day, Scope }
+import ./licensing { Note, Progress, Request, Terms }
 import ./roles { Role }
 
 // A form shows the message that follows each `where`.
@@ -24,9 +32,18 @@ pub PictureIndexes is store.Indexes<Text, Picture> {
   }
 }
 
+pub data RequestIndexes { client: store.Index<Text> }
+
+pub RequestIndexes is store.Indexes<Text, Private<Request>> {
+  fn add_keys(edit self, _id: Text, stored: Private<Request>) { @client.add(stored.owner) }
+}
+
 pub type State {
   pub names: store.Table<Text, UserName> = store.Table(),  // by user id
   pub pictures: store.Table<Text, Picture, store.InMemory, PictureIndexes> = store.Table(),
+
+  // A request's note may tell of a book or a campaign that hasn't been announced.
+  requests: store.Table<Text, Private<Request>, store.InMemory, RequestIndexes> = store.Table(),
 }
 
 pub State is store.Tables
@@ -43,26 +60,6 @@ pub const store_options: saved_state.Options = saved_state.Options {
   },
 }
 
-pub State is saved_state.Stored {
-  keeps_members = true
-  keeps_jobs = true
-  staff_role = Role.photographer.rank()
-
-  // This runs after every change, whichever mutation, job or sign-up made it. If a rule is broken,
-  // nothing is saved.
-  fn rules(before: State, after: State, edit tx: saved_state.Tx) {
-    State { names, pictures } = after
-    is_photographer = tx.role >= Role.photographer.rank()
-
-    only_own_name = names.all_changes(before.names, (member_id, _, _) => member_id == tx.user_id)
-    tx.guard_rule("only the photographer names someone else", only_own_name or is_photographer)
-
-    her_pictures = pictures.all_changes(before.pictures, (_, _, picture) => {
-      is_photographer and picture is not none
-    })
-
-    kept_pictures =
-      tx.keeps_rule("only the photographer changes a picture, and none is removed", her_pictures)
-    proved require kept_pictures
-  }
+pub fn State.put_request(edit self, id: Str, request: Request) {
+  @requests.put(id, Private(request.terms.client_id, request))
 }

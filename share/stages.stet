@@ -1,0 +1,32 @@
+// Where a request stands, which follows from its pieces.
+import ./pieces { Piece }
+
+pub table Stage  | label: Str       | is_waiting: Bool {
+  free           | "All free"       | true
+  partly_free    | "Partly free"    | true
+  blocked        | "Blocked"        | true
+  granted        | "Granted"        | false
+  partly_granted | "Partly granted" | false
+  ended          | "Ended early"    | false
+  declined       | "Declined"       | false
+  withdrawn      | "Withdrawn"      | false
+  expired        | "Expired"        | false
+}
+
+pub fn stage_of(pieces: [Piece]) -> Stage {
+  claim result.is_waiting == pieces.any(piece => piece.status is :available | :clash)
+
+  statuses = pieces.map(piece => piece.status)
+  if statuses.has(:available) {
+    return if statuses.has(:clash) { :partly_free } else { :free }
+  }
+
+  if statuses.has(:clash) { return :blocked }
+  if statuses.has(:granted) {
+    return if statuses.all(status => status is :granted) { :granted } else { :partly_granted }
+  }
+
+  if statuses.has(:ended) { return :ended }
+  if statuses.has(:declined) { return :declined }
+  if statuses.has(:withdrawn) { :withdrawn } else { :expired }
+}

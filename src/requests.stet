@@ -1,0 +1,81 @@
+// Making a request, following it and withdrawing it.
+import calls
+import server/backend { Now, Tx, User }
+import ../share/pieces { Piece }
+import ../share/rights { Day, Scope, day_of }
+import ../share/stages { Stage, stage_of }
+import ./account
+import ./licensing { Closing, Note, Request }
+import ./state { State }
+
+pub data ListedRequest {
+  key id: Text,
+  picture_id: Text,
+  picture: Text,
+  client: Text,
+  is_exclusive: Bool,
+  scope: Scope,
+  note: Text,
+  made_at: Moment,
+  closing: Closing?,
+  stage: Stage,
+  pieces: List<Piece>,
+}
+
+pub fn listed(db: State, user: User, id: Str, today: Day) -> ListedRequest {
+  Request { terms, note, made_at, closing } = db.request(user, id)
+  pieces = db.pieces(user, id, today)
+  ListedRequest {
+    id,
+    picture_id: terms.picture_id,
+    picture: db.picture(user, terms.picture_id).title,
+    client: account.name_of(db, terms.client_id),
+    is_exclusive: terms.is_exclusive,
+    scope: terms.scope,
+    note,
+    made_at,
+    closing,
+    stage: stage_of(pieces),
+    pieces,
+  }
+}
+
+export query list(user: User, db: State, now: Now) -> List<ListedRequest> {
+  db.requests_for(user).map(((id, _)) => listed(db, user, id, day_of(now)))
+}
+
+export mutation make(
+  user: User,
+  edit db: State,
+  edit tx: Tx,
+  picture_id: Text,
+  is_exclusive: Bool,
+  scope: Scope,
+  note: Note,
+) -> Text {
+  terms = db.terms_for(user, picture_id, is_exclusive, scope)
+  if scope.period.first < day_of(tx.now) {
+    fail calls.invalid("That first day has passed. Choose today or a later day.")
+  }
+
+  id = tx.new_id()
+  db.put_request(id, Request { terms, note, made_at: tx.now })
+  id
+}
+
+// Whatever has been granted by now stays granted.
+export mutation withdraw(user: User, edit db: State, edit tx: Tx, id: Text) {
+  request = db.own_request(user, id)
+  check_waiting(db.pieces(user, id, day_of(tx.now)))
+  db.put_request(id, Request {
+    ..request,
+    closing: Closing { is_declined: false, note: "", at: tx.now },
+  })
+}
+
+pub fn check_waiting(pieces: [Piece]) {
+  stage = stage_of(pieces)
+  if not stage.is_waiting {
+    fail calls.invalid("This request isn't waiting any more. It's marked “{stage.label}”.")
+  }
+}

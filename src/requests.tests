@@ -1,0 +1,93 @@
+import server/scenarios { TestClient, anonymous, kill, start, wait }
+import ../share/pieces { Status }
+import ../share/rights { scope }
+import ./account { joined, photographer }
+import ./main { play }
+import ./pictures { add_picture }
+
+with scenarios
+
+// A scene starts on 2027-03-01. These dates are in that year, and are written as "03-31".
+pub fn french_ads(first: Str, last: Str) -> Scope {
+  scope([:france], [:advertising], "2027-{first}", "2027-{last}")
+}
+
+pub fn ask(client: TestClient, picture_id: Str, wanted: Scope, is_exclusive: Bool = true) -> Text {
+  client.send(Server.requests.make(picture_id, is_exclusive, wanted, ""))
+}
+
+pub fn request(viewer: TestClient, id: Str) -> ListedRequest {
+  viewer.send(Server.requests.list()).first_where(it => it.id == id) else panic("not listed")
+}
+
+// Each piece's number of days and its status.
+pub fn runs(viewer: TestClient, id: Str) -> List<(Int, Status)> {
+  request(viewer, id).pieces.map(piece => (piece.scope.period.days(), piece.status))
+}
+
+test "a request is seen by its client and the photographer, and by nobody else" {
+  play(() => {
+    (mara, ann, bo) = (photographer(), joined("ann"), joined("bo"))
+    id = ask(ann, add_picture(mara, "Fog"), french_ads("03-01", "03-31"))
+    expect runs(ann, id) == [(31, :available)] and request(mara, id).client == "ann"
+    expect bo.send(Server.requests.list()).is_empty()
+    expect anonymous().send(Server.requests.list()) fails e and e.kind is :signed_out
+  })
+}
+
+test "a request needs a picture, and a first day that hasn't passed" {
+  play(() => {
+    (fog, ann) = (add_picture(photographer(), "Fog"), joined("ann"))
+    expect ask(ann, "nothing", french_ads("03-01", "03-31")) fails e and e.kind is :not_found
+    expect ask(ann, fog, french_ads("02-28", "03-31")) fails e and e.message.contains("has passed")
+  })
+}
+
+test "a territory or a use that's sent twice is saved once" {
+  play(() => {
+    (fog, ann) = (add_picture(photographer(), "Fog"), joined("ann"))
+    march = french_ads("03-01", "03-31")
+    id = ask(ann, fog, Scope {
+      ..march,
+      territories: [:japan, :france, :japan],
+      uses: march.uses + march.uses,
+    })
+
+    expect request(ann, id).scope == Scope { ..march, territories: [:france, :japan] }
+  })
+}
+
+test "only its client withdraws a request, and only once" {
+  play(() => {
+    (mara, ann, bo) = (photographer(), joined("ann"), joined("bo"))
+    id = ask(ann, add_picture(mara, "Fog"), french_ads("03-01", "03-31"))
+    expect bo.send(Server.requests.withdraw(id)) fails e and e.kind is :not_found
+    expect mara.send(Server.requests.withdraw(id)) fails e and e.kind is :forbidden
+    ann.send(Server.requests.withdraw(id))
+    expect runs(mara, id) == [(31, :withdrawn)]
+    expect ann.send(Server.requests.withdraw(id)) fails e and e.message.contains("“Withdrawn”")
+  })
+}
+
+test "a waiting request loses each day that passes, and then expires" {
+  play(() => {
+    ann = joined("ann")
+    id = ask(ann, add_picture(photographer(), "Fog"), french_ads("03-01", "03-02"))
+    wait(24h)
+    expect runs(ann, id) == [(1, :passed), (1, :available)]
+    wait(24h)
+    expect request(ann, id).stage is :expired
+  })
+}
+
+test "a request is made once, even if it's sent again after the server is killed" {
+  play(() => {
+    (fog, ann) = (add_picture(photographer(), "Fog"), joined("ann"))
+    same_call = ann.with_header("idempotency-key", "k1")
+    id = ask(same_call, fog, french_ads("03-01", "03-31"))
+    kill()
+    start([])
+    expect ask(same_call, fog, french_ads("03-01", "03-31")) == id
+    expect ann.send(Server.requests.list()).size == 1
+  })
+}
