@@ -35,3 +35,41 @@ h1 { font-size: 2rem; font-weight: 500 }
 .sign-in-again > .row { order: -1 }
 .sign-in-again::backdrop { background: var(--background) }
 fieldset[name=code] { display: contents }
+
+/* A status has a fill for bars and an ink for words. A clash is striped too, for those who can't
+   tell red from green. */
+.is-available { --fill: light-dark(#4c9f70, #4fae7b); --ink: light-dark(#1f6b41, #7fd3a3) }
+.is-clash {
+  --fill: repeating-linear-gradient(135deg, #cf4f3e 0 4px, #e68a7c 4px 7px);
+  --ink: light-dark(#ad2f1f, #f59d90);
+}
+.is-granted { --fill: light-dark(#3d679b, #6e9bd4); --ink: light-dark(#2c5587, #9dc0ec) }
+.is-ended { --fill: light-dark(#d9ae62, #a9813c); --ink: light-dark(#855a10, #e2bd7a) }
+.is-passed, .is-declined, .is-withdrawn { --fill: light-dark(#b9b2a8, #69625a); --ink: var(--muted-foreground) }
+.badge.held { color: light-dark(#2c5587, #9dc0ec); background: light-dark(#e3ecf7, #1f2f44) }
+
+.track { position: relative; height: .6rem; overflow: hidden; border-radius: 3px; background: var(--muted) }
+.bar { position: absolute; inset-block: 0; min-width: 2px; background: var(--fill); print-color-adjust: exact }
+.bar.is-clash { z-index: 1 }
+
+.facts { display: grid; grid-template-columns: max-content 1fr; gap: .5rem 1.25rem; margin: 0 }
+.facts dt { margin: 0; color: var(--muted-foreground); font-weight: 400 }
+.facts dd { margin: 0; overflow-wrap: anywhere }
+.note { white-space: pre-wrap; overflow-wrap: anywhere }
+
+.with-aside { display: grid; grid-template-columns: minmax(0, 1fr) 21rem; align-items: start; gap: 2rem }
+.with-aside > *, .with-aside .card { min-width: 0 }
+.with-aside > aside { --gap: 1.5rem }
+@media (width < 60rem) { .with-aside { grid-template-columns: minmax(0, 1fr) } }
+
+/* The buttons at the foot of a card, after a sentence about them. */
+.actions {
+  display: flex;
+  flex-wrap: wrap;
+  align-items: center;
+  justify-content: end;
+  gap: .75rem;
+  padding-top: 1rem;
+  border-top: 1px solid var(--border);
+}
+.actions > p { flex: 1 1 14rem; margin: 0; font-size: .85rem }

@@ -44,6 +44,12 @@ export query list(user: User, db: State, now: Now) -> List<ListedRequest> {
   db.requests_for(user).map(((id, _)) => listed(db, user, id, day_of(now)))
 }
 
+pub data RequestPage { request: ListedRequest }
+
+export query one(user: User, db: State, now: Now, id: Text) -> RequestPage {
+  RequestPage { request: listed(db, user, id, day_of(now)) }
+}
+
 export mutation make(
   user: User,
   edit db: State,

@@ -1,3 +1,4 @@
+import test_tabs { BrowserTab, css }
 import server/scenarios { TestClient, anonymous, kill, start, wait }
 import ../share/pieces { Status }
 import ../share/rights { scope }
@@ -17,7 +18,7 @@ pub fn ask(client: TestClient, picture_id: Str, wanted: Scope, is_exclusive: Boo
 }
 
 pub fn request(viewer: TestClient, id: Str) -> ListedRequest {
-  viewer.send(Server.requests.list()).first_where(it => it.id == id) else panic("not listed")
+  viewer.send(Server.requests.one(id)).request
 }
 
 // Each piece's number of days and its status.
@@ -31,6 +32,7 @@ test "a request is seen by its client and the photographer, and by nobody else" 
     id = ask(ann, add_picture(mara, "Fog"), french_ads("03-01", "03-31"))
     expect runs(ann, id) == [(31, :available)] and request(mara, id).client == "ann"
     expect bo.send(Server.requests.list()).is_empty()
+    expect request(bo, id) fails e and e.kind is :not_found
     expect anonymous().send(Server.requests.list()) fails e and e.kind is :signed_out
   })
 }
@@ -89,5 +91,39 @@ test "a request is made once, even if it's sent again after the server is killed
     start([])
     expect ask(same_call, fog, french_ads("03-01", "03-31")) == id
     expect ann.send(Server.requests.list()).size == 1
+  })
+}
+
+// ## Through the page
+
+// Each piece that's drawn, as "status | rights | dates".
+pub fn drawn_pieces(tab: BrowserTab) -> List<Text> {
+  (what, when) = (tab.texts(css(".pieces .rights")), tab.texts(css(".pieces .dates")))
+  var rows = List<Text>()
+  for i, status in tab.texts(css(".pieces .verdict")) {
+    rows.push("{status} | {what[i]} | {when[i]}")
+  }
+
+  rows
+}
+
+test "a client reads their request, and withdraws it" with test_tabs {
+  play(() => {
+    ann = joined("ann")
+    id = ask(ann, add_picture(photographer(), "Fog"), french_ads("03-01", "03-04"))
+    wait(24h)
+    tab = ann.open_tab("/requests/{id}")
+    expect tab.texts(css(".facts dd"))
+      == ["Exclusive", "Advertising", "France", "1 Mar 2027 – 4 Mar 2027 (4 days)"]
+    expect drawn_pieces(tab) == [
+      "Available | Advertising · France | 2 Mar 2027 – 4 Mar 2027 · 3 days",
+      "Passed | Advertising · France | 1 Mar 2027 · 1 day",
+    ]
+    expect tab.attribute(css(".pieces .is-available .bar"), "style") == "left: 25%; width: 75%;"
+
+    tab.click("Withdraw")
+    tab.click("Withdraw it")
+    expect tab.texts(css(".stage")) == ["Withdrawn"] and not tab.is_visible("Withdraw")
+    expect joined("bo").open_tab("/requests/{id}").is_visible("There's no such request.")
   })
 }

@@ -1,0 +1,20 @@
+// What a request or a license covers, in words.
+import ../../share/rights { Scope }
+import ../../share/wording
+
+// `children` adds more terms and descriptions.
+pub view Facts(is_exclusive: Bool, scope: Scope, children: view()) {
+  <dl class="facts">
+    <dt>"Kind"</dt>
+    <dd>{wording.exclusivity(is_exclusive)}</dd>
+    <dt>"Uses"</dt>
+    <dd>{wording.uses(scope.uses)}</dd>
+    <dt>"Territories"</dt>
+    <dd>{wording.territories(scope.territories)}</dd>
+    <dt>"Dates"</dt>
+    <dd>"{wording.dates(scope.period)} ({wording.length(scope.period)})"</dd>
+    children()
+  </dl>
+}
+
+pub view DayOf(moment: Moment) { <time>{wording.date(rights.day_of(moment))}</time> }
