@@ -70,3 +70,15 @@ pub fn State.pieces(self, user: User, request_id: Str, today: Day) -> List<Piece
   Request { terms, closing, .. } = @request(user, request_id)
   licensing.carve(terms, Progress { closing }, [], today)
 }
+
+// This makes the terms itself, since carving on another client's would show what they hold.
+pub fn State.preview(
+  self,
+  user: User,
+  picture_id: Str,
+  is_exclusive: Bool,
+  scope: Scope,
+  today: Day,
+) -> List<Piece> {
+  licensing.carve(@terms_for(user, picture_id, is_exclusive, scope), Progress {}, [], today)
+}

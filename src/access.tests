@@ -15,7 +15,8 @@ test "each route keeps clients apart" with scenarios {
     :shared("/_calls/account/join"),
     :shared("/_calls/reset/*"),
     :shared("/_calls/pictures/list"),
-    :shared_input("/_calls/requests/make", "picture_id"),
+    :shared("/_calls/pictures/one"),
+    :shared_input("/_calls/requests/make /_calls/requests/preview", "picture_id"),
   ])
 }
 

@@ -1,7 +1,8 @@
 // The photographer's catalog.
 import calls
 import unicode
-import server/backend { Staff, Tx, User }
+import server/backend { Now, Staff, Tx, User }
+import ../share/rights { Day, day_of }
 import ./licensing { Note }
 import ./state { Picture, State, Title }
 
@@ -17,6 +18,13 @@ export query list(user: User, db: State) -> List<ListedPicture> {
   var found = db.catalog(user).map(((id, picture)) => listed(id, picture))
   found.sort_by(picture => unicode.name_key(picture.details.title))
   found
+}
+
+// `today` comes from the server, since the date on a client's device may differ.
+pub data PicturePage { picture: ListedPicture, today: Day }
+
+export query one(user: User, db: State, now: Now, id: Text) -> PicturePage {
+  PicturePage { picture: listed(id, db.picture(user, id)), today: day_of(now) }
 }
 
 export mutation add(_: Staff, edit db: State, edit tx: Tx, details: Details) -> Text {

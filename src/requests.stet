@@ -50,6 +50,21 @@ export query one(user: User, db: State, now: Now, id: Text) -> RequestPage {
   RequestPage { request: listed(db, user, id, day_of(now)) }
 }
 
+pub data Preview { scope: Scope, pieces: List<Piece> }
+
+// How a request would be carved if it were made now.
+export query preview(
+  user: User,
+  db: State,
+  now: Now,
+  picture_id: Text,
+  is_exclusive: Bool,
+  scope: Scope,
+) -> Preview {
+  pieces = db.preview(user, picture_id, is_exclusive, scope, day_of(now))
+  Preview { scope: scope.tidied(), pieces }
+}
+
 export mutation make(
   user: User,
   edit db: State,

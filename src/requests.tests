@@ -127,3 +127,48 @@ test "a client reads their request, and withdraws it" with test_tabs {
     expect joined("bo").open_tab("/requests/{id}").is_visible("There's no such request.")
   })
 }
+
+test "a client chooses rights, sees them carved, and sends the request" with test_tabs {
+  play(() => {
+    (_, ann) = (add_picture(photographer(), "Fog"), joined("ann"))
+    tab = ann.open_tab("/")
+    for target in ["Fog", "Exclusive", "Book covers", "Europe", "France", "Japan"] {
+      tab.click(target)
+    }
+
+    tab.type("What's it for?", "A novel")
+    drawn: List<Text> = [
+      "Available | Book covers · Europe (except France), Japan | 1 Mar 2027 – 29 Feb 2028 · 366 days",
+    ]
+    expect drawn_pieces(tab) == drawn and tab.is_visible("All of this is free.")
+    expect not tab.is_checked("Europe") and tab.is_checked("Germany")
+
+    tab.set_network(each(:ok, :lost_request(1), :lost_reply(1)))
+    tab.click("Send request")
+    wait(45s)
+    [saved] = ann.send(Server.requests.list()) else panic("there should be just one")
+    expect saved.is_exclusive and saved.note == "A novel"
+    expect tab.address() == "/requests/{saved.id}" and drawn_pieces(tab) == drawn
+  })
+}
+
+test "a client is told what's missing from a request, or wrong with its dates" with test_tabs {
+  play(() => {
+    (fog, ann) = (add_picture(photographer(), "Fog"), joined("ann"))
+    tab = ann.open_tab("/pictures/{fog}")
+    expect refusal_of(tab) == "Choose at least one use."
+    tab.click("All uses")
+    expect refusal_of(tab) == "Choose at least one territory."
+    tab.click("Worldwide")
+    tab.type("Last day", "2027-02-28")
+    expect refusal_of(tab) == "The last day can't come before the first."
+    tab.type("First day", "2027-02-28")
+    expect refusal_of(tab) == "That first day has passed. Choose today or a later day."
+    expect ann.send(Server.requests.list()).is_empty()
+  })
+}
+
+fn refusal_of(tab: BrowserTab) -> Text {
+  tab.click("Send request")
+  tab.texts(css(".form-error")).join(" ")
+}

@@ -6,6 +6,7 @@ import ./layout { Lobby }
 import ./account_screen
 import ./gallery_screen
 import ./people_screen
+import ./picture_screen
 import ./request_screen
 import ./reset_screens
 import ./sign_in { SignInForm }

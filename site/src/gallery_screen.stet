@@ -42,7 +42,7 @@ view GalleryScreen(edit search: Text = "") at "/" in Shell {
 
 view PictureCard(picture: ListedPicture) {
   <li>
-    <h2>{picture.details.title}</h2>
+    <h2><a href="/pictures/{picture.id}">{picture.details.title}</a></h2>
     <p class="muted">{picture.details.caption}</p>
   </li>
 }

@@ -1,0 +1,139 @@
+// Where a client says what they need, and watches it being carved as they choose.
+import calls
+import router
+import time { Date }
+import widgets/toasts
+import ../../share/rights { Day, Period, Scope, Territories, Territory, Use, Uses }
+import ../../share/stages { Stage, stage_of }
+import ../../src/requests
+import ./carving { PieceList, RightsMap }
+import ./layout { Empty, Field }
+import ./scope_fields { TerritoryToggles, UseToggles }
+
+data Choices { uses: List<Use> = [], territories: List<Territory> = [], first: Date?, last: Date? }
+
+type Reading = complete(Scope) | incomplete(advice: Text)
+
+fn Choices.for_a_year_from(today: Day) -> Choices {
+  first = Date.from_day_number(today)
+  Choices { first, last: first.plus_months(12)?.plus_days(-1) }
+}
+
+fn Choices.read(self, today: Day) -> Reading {
+  uses = Uses.of(@uses) else return :incomplete("Choose at least one use.")
+  territories =
+    Territories.of(@territories) else return :incomplete("Choose at least one territory.")
+  first = @first?.day_number() else return :incomplete("Choose a first day.")
+  last = @last?.day_number() else return :incomplete("Choose a last day.")
+  if first < today {
+    return :incomplete("That first day has passed. Choose today or a later day.")
+  }
+
+  if last < first {
+    return :incomplete("The last day can't come before the first.")
+  }
+
+  :complete(Scope { territories, uses, period: Period { first, last } }.tidied())
+}
+
+pub view RequestForm(picture_id: Text, today: Day) {
+  var choices = Choices.for_a_year_from(today)
+  var is_exclusive = false
+  live reading = @choices.read(today)
+
+  fn send(note: Text) {
+    scope = match @reading {
+      :complete(chosen) => chosen
+      :incomplete(advice) => fail calls.invalid(advice)
+    }
+
+    id = await Server.requests.make(picture_id, @is_exclusive, scope, note)
+    toasts.show("Your request has been sent.", kind: :success)
+    router.push("/requests/{id}")
+  }
+
+  <form class="request-form" on.submit={await send(form)}>
+    <section class="card stack">
+      <h2>"Ask for a license"</h2>
+      <KindChoice is_exclusive={edit @is_exclusive}/>
+      <UseToggles uses={edit @choices.uses}/>
+      <TerritoryToggles territories={edit @choices.territories}/>
+      <div class="pair">
+        <Field label="First day" type="date" value={edit @choices.first}/>
+        <Field label="Last day" type="date" value={edit @choices.last}/>
+      </div>
+      <label>
+        "What's it for?"
+        <textarea
+          name="note"
+          maxlength="2000"
+          placeholder="Only the photographer reads this."
+        ></textarea>
+      </label>
+    </section>
+    <section class="card stack result">
+      <h2>"What's free"</h2>
+      match @reading {
+        :complete(scope) => <Preview
+          picture_id={picture_id}
+          is_exclusive={@is_exclusive}
+          scope={scope}
+        />
+        :incomplete(advice) => <Empty title={advice}>
+          "You'll see here which pieces are free, to the day."
+        </Empty>
+      }
+      <footer class="actions">
+        <p class="muted">"Asking reserves nothing until the photographer grants it."</p>
+        <button class="primary">"Send request"</button>
+      </footer>
+    </section>
+  </form>
+}
+
+view KindChoice(edit is_exclusive: Bool) {
+  <div class="pair kinds" role="radiogroup" aria-label="Kind of license">
+    <label>
+      <input
+        type="radio"
+        name="kind"
+        aria-label="Shared"
+        checked={not @is_exclusive}
+        on.change={@is_exclusive = false}
+      />
+      <span>"Shared" <small>"Others may license it too."</small></span>
+    </label>
+    <label>
+      <input
+        type="radio"
+        name="kind"
+        aria-label="Exclusive"
+        checked={@is_exclusive}
+        on.change={@is_exclusive = true}
+      />
+      <span>"Exclusive" <small>"Nobody else gets these rights."</small></span>
+    </label>
+  </div>
+}
+
+view Preview(picture_id: Text, is_exclusive: Bool, scope: Scope) {
+  live latest = Server.requests.preview(picture_id, is_exclusive, scope)
+  live kept = calls.keep_previous(@latest)
+
+  <div class="stack" class.stale={@kept.is_stale}>
+    if @kept.value is some(preview) {
+      <p role="status">{outlook(stage_of(preview.pieces))}</p>
+      <PieceList pieces={preview.pieces} whole={preview.scope.period}/>
+      if preview.pieces.size > 1 {
+        <RightsMap pieces={preview.pieces} whole={preview.scope}/>
+      }
+    }
+  </div>
+}
+
+table outlook(stage: Stage) -> Str {
+  :free        => "All of this is free."
+  :partly_free => "Part of this is free. The rest clashes with another license, and would wait in case that ends early."
+  :blocked     => "All of this clashes with another license. You can still ask, and wait in case that ends early."
+  else         => "These days have passed."
+}
