@@ -1,5 +1,5 @@
-// Who may see what. State's table of requests is private to its module, so queries and mutations
-// get their rows from these functions, and don't test the user themselves.
+// Who may see what. State's requests and licenses are private to its module, so queries and
+// mutations get their rows from these functions, and don't test the user themselves.
 part of state
 
 pub fn is_photographer(user: User) -> Bool { user.role >= Role.photographer.rank() }
@@ -65,10 +65,10 @@ pub fn State.terms_for(
 }
 
 // ## Pieces
+// These are worked out from every client's licenses, but have nothing to say whose those are.
 
 pub fn State.pieces(self, user: User, request_id: Str, today: Day) -> List<Piece> {
-  Request { terms, closing, .. } = @request(user, request_id)
-  licensing.carve(terms, Progress { closing }, [], today)
+  @carve(request_id, @request(user, request_id), today)
 }
 
 // This makes the terms itself, since carving on another client's would show what they hold.
@@ -80,5 +80,6 @@ pub fn State.preview(
   scope: Scope,
   today: Day,
 ) -> List<Piece> {
-  licensing.carve(@terms_for(user, picture_id, is_exclusive, scope), Progress {}, [], today)
+  wanted = @terms_for(user, picture_id, is_exclusive, scope)
+  licensing.carve(wanted, Progress {}, @licenses_of(picture_id), today)
 }

@@ -1,11 +1,13 @@
+import calls
 import server/access_test { Customer }
 import server/scenarios { anonymous }
 import server/two_worlds
 import ./account { joined, photographer }
+import ./decisions { grant_free, granting, look_at }
 import ./main { play }
 import ./people { invited }
 import ./pictures { add_picture }
-import ./requests { french_ads }
+import ./requests { ask, french_ads }
 
 // This fails if a client can see or change what's another's, or use what's only for the
 // photographer. It finds each export by itself.
@@ -35,6 +37,27 @@ test "only the photographer can tell what a client's email address is" with scen
   })
 }
 
+test "a client can't tell who holds the license that clashes with their request" with scenarios {
+  set_time_limit(5m)
+  two_worlds.run(play, worlds => {
+    (mara, ann, bo, cy) = (photographer(), joined("ann"), joined("bo"), joined("cy"))
+    (fog, spring) = (add_picture(mara, "Fog"), french_ads("03-01", "05-31"))
+    (anns, bos) = (look_at(mara, ask(ann, fog, spring)), look_at(mara, ask(bo, fog, spring)))
+    cys = ask(cy, fog, french_ads("05-01", "06-30"))
+    _ = worlds.secretly_either(
+      owner: mara,
+      outsiders: [cy, anonymous()],
+      () => mara.post_call(granting(anns)),
+      () => mara.post_call(granting(bos)),
+    )
+
+    _ = cy.send(Server.requests.preview(fog, false, french_ads("03-01", "12-31")))
+    declining = Server.decisions.decline(calls.Seen.of(look_at(cy, cys)), "")
+    expect cy.send(declining) fails e and e.kind is :forbidden
+    grant_free(mara, cys)
+  })
+}
+
 // This is called for each of two clients, on one server.
 fn set_up_client(name: Str) -> Customer {
   (client, signed_out, mara) = (joined(name), joined("old-{name}"), photographer())
@@ -44,10 +67,13 @@ fn set_up_client(name: Str) -> Customer {
   _ = client.send(
     Server.requests.make(picture_id, true, french_ads("06-01", "06-30"), "For {name}")
   )
+  grant_free(mara, ask(client, picture_id, french_ads("07-01", "07-31")))
+  declined = look_at(mara, ask(client, picture_id, french_ads("08-01", "08-31")))
+  mara.send(Server.decisions.decline(calls.Seen.of(declined), "Not for {name}"))
   Customer {
     people: [client],
     staff: [copy mara],
-    staff_only: ["/_calls/people/*", "/_calls/pictures/add"],
+    staff_only: ["/_calls/people/*", "/_calls/pictures/add", "/_calls/decisions/*"],
     refused: [(signed_out, "/_calls/account/me")],
     leavers: [(leaver, mara.new_call(Server.people.set_disabled(leaver_id, true)))],
   }

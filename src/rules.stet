@@ -8,7 +8,7 @@ pub State is saved_state.Stored {
   staff_role = Role.photographer.rank()
 
   fn rules(before: State, after: State, edit tx: saved_state.Tx) {
-    State { names, pictures, requests } = after
+    State { names, pictures, requests, licenses } = after
     by_photographer = tx.role >= Role.photographer.rank()
 
     only_own_name = names.all_changes(before.names, (member_id, _, _) => member_id == tx.user_id)
@@ -34,5 +34,37 @@ pub State is saved_state.Stored {
     })
 
     tx.guard_rule("a request is made by its client, and can then only be closed", fair_requests)
+
+    only_hers = licenses.all_changes(before.licenses, (_, _, _) => by_photographer)
+    kept_only_hers = tx.keeps_rule("only the photographer grants or ends a license", only_hers)
+    proved require kept_only_hers
+
+    as_asked = licenses.all_changes(before.licenses, (_, old_row, new_row) => {
+      license = new_row else return false
+      if old_row is not none { return false }
+      stored = requests.get(license.request_id) else return false
+      request = stored.read(private_rows.read_as(stored.owner)) else return false
+      may_grant(license, request, day_of(tx.now))
+    })
+
+    tx.guard_rule("a license is granted within an open request, and for no past day", as_asked)
   }
+
+  // A new release also tests these on all the rows that it starts with.
+  fn invariants(before: State, after: State, edit checks: saved_state.Checks) {
+    never_overlap = after.licenses.all_changes(before.licenses, (_, _, new_row) => {
+      license = new_row else return true
+      not after.licenses_of(license.terms.picture_id).any(other => license.clashes_with(other))
+    })
+
+    checks.guard_rule("an exclusive license never overlaps another client's", never_overlap)
+  }
+}
+
+fn may_grant(license: License, request: Request, today: Day) -> Bool {
+  scope = license.terms.scope
+  request.closing is none
+    and license.terms == Terms { ..request.terms, scope }
+    and scope.is_within(request.terms.scope)
+    and scope.period.first >= today
 }

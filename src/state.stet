@@ -1,6 +1,7 @@
 // What the server saves. Rows are held in memory, and each change is synced to a log on disk before
 // the reply is sent. access.stet says who may see what, and rules.stet how it may change.
 part access
+part ledger
 part rules
 
 import calls
@@ -11,8 +12,8 @@ import server/private_rows { Private }
 import server/saved_state
 import server/store
 import ../share/pieces { Piece }
-import ../share/rights { Day, Scope }
-import ./licensing { Note, Progress, Request, Terms }
+import ../share/rights { Day, Scope, day_of }
+import ./licensing { License, Note, Progress, Request, Terms }
 import ./roles { Role }
 
 // A form shows the message that follows each `where`.
@@ -38,12 +39,30 @@ pub RequestIndexes is store.Indexes<Text, Private<Request>> {
   fn add_keys(edit self, _id: Text, stored: Private<Request>) { @client.add(stored.owner) }
 }
 
+pub data LicenseIndexes {
+  picture: store.Index<Text>,
+  client: store.Index<Text>,
+  request: store.Index<Text>,
+}
+
+pub LicenseIndexes is store.Indexes<Text, License> {
+  fn add_keys(edit self, _id: Text, license: License) {
+    @picture.add(license.terms.picture_id)
+    @client.add(license.terms.client_id)
+    @request.add(license.request_id)
+  }
+}
+
 pub type State {
   pub names: store.Table<Text, UserName> = store.Table(),  // by user id
   pub pictures: store.Table<Text, Picture, store.InMemory, PictureIndexes> = store.Table(),
 
   // A request's note may tell of a book or a campaign that hasn't been announced.
   requests: store.Table<Text, Private<Request>, store.InMemory, RequestIndexes> = store.Table(),
+
+  // A license's secret is its holder, which a Private row would show as its owner. So these are
+  // hidden by keeping the whole table inside this module.
+  licenses: store.Table<Text, License, store.InMemory, LicenseIndexes> = store.Table(),
 }
 
 pub State is store.Tables

@@ -1,6 +1,8 @@
 // These tests break each rule on purpose. The mutations never do, so nothing else would notice if
 // one were weakened or removed.
-import ./licensing { Closing, french_ads }
+import time
+import ./licensing { Closing, french_ads, license_for }
+import ../share/rights { day }
 
 fn request_by(client_id: Str) -> Request {
   Request {
@@ -15,19 +17,23 @@ fn closed(request: Request, is_declined: Bool) -> Request {
 }
 
 // Ann and Bo have asked for the same rights, and Cy has withdrawn. A request's id is its client's.
+// Ann has been granted the first ten days.
 fn sample_state() -> State {
   var sample = State {}
   sample.pictures.insert("fog", Picture { title: "Harbor Fog", caption: "" })
   for client_id in ["ann", "bo"] { sample.put_request(client_id, request_by(client_id)) }
   sample.put_request("cy", closed(request_by("cy"), false))
+  sample.licenses.insert("anns", license_for(french_ads("ann", true, "2027-03-01", "2027-03-10")))
   sample
 }
 
-// Returns whether the rules let `user_id` make this edit. Mara is the photographer.
+// Returns whether the rules let `user_id` make this edit. It's March 5, and Mara is the
+// photographer.
 fn is_allowed(user_id: Str, make_edit: fn(edit State)) -> Bool {
   before = sample_state()
+  now = time.Date.from_day_number(day("2027-03-05")).start_of_day()
   role: Role = if user_id == "mara" { :photographer } else { :client }
-  var after = copy before, tx = saved_state.fake_tx(user_id, Moment.epoch(), role.rank())
+  var after = copy before, tx = saved_state.fake_tx(user_id, now, role.rank())
   make_edit(edit after)
   saved_state.run_rules(before, after, edit tx)
   tx.broken_rule is none
@@ -73,4 +79,26 @@ test "a request isn't edited, reopened, closed twice or removed" {
     current => current.put_request("cy", closed(request_by("cy"), true)),
   )
   expect not is_allowed(each("ann", "mara"), current => current.requests.remove("ann"))
+}
+
+fn is_granted(user_id: Str, terms: Terms) -> Bool {
+  is_allowed(user_id, current => current.licenses.put("new", license_for(terms)))
+}
+
+test "only the photographer grants a license" {
+  free = french_ads("bo", true, "2027-03-11", "2027-03-31")
+  expect is_granted("mara", free) and not is_granted("bo", free)
+}
+
+test "an exclusive license never overlaps another client's" {
+  expect not is_granted("mara", french_ads("bo", true, "2027-03-10", "2027-03-31"))
+  expect is_granted("mara", french_ads("ann", true, "2027-03-10", "2027-03-31"))
+}
+
+test "a license is granted within an open request, and for no past day" {
+  expect not is_granted("mara", french_ads("bo", true, "2027-03-11", "2027-04-01"))
+  expect not is_granted("mara", french_ads("bo", false, "2027-03-11", "2027-03-31"))
+  expect not is_granted("mara", french_ads(each("cy", "di"), true, "2027-03-11", "2027-03-31"))
+  expect not is_granted("mara", french_ads("ann", true, "2027-03-04", "2027-03-31"))
+  expect is_granted("mara", french_ads("ann", true, "2027-03-05", "2027-03-31"))
 }

@@ -1,0 +1,47 @@
+// The photographer's answers to a request.
+import calls { Seen }
+import server/backend { Staff, Tx, User }
+import ../share/pieces { Piece }
+import ../share/rights { Scope, day_of }
+import ./licensing { Closing, Note, Request }
+import ./requests
+import ./state { State }
+
+// A request as she saw it when she decided.
+pub data Carved { key id: Text, pieces: List<Piece> }
+
+// `chosen` has the scopes of the available pieces that she grants. The rest go on waiting.
+export mutation grant(
+  staff: Staff,
+  edit db: State,
+  edit tx: Tx,
+  seen: Seen<Carved>,
+  chosen: List<Scope>,
+) {
+  request = undecided(db, User.of_staff(staff), seen, tx.now)
+  if chosen.is_empty() { fail calls.invalid("Choose at least one piece to grant.") }
+  if not chosen.all(scope => seen.value.pieces.has(Piece { scope, status: :available })) {
+    fail calls.invalid("Only this request's available pieces can be granted.")
+  }
+
+  db.grant(edit tx, seen.value.id, request, chosen)
+}
+
+// Declines whatever hasn't been granted.
+export mutation decline(staff: Staff, edit db: State, edit tx: Tx, seen: Seen<Carved>, note: Note) {
+  request = undecided(db, User.of_staff(staff), seen, tx.now)
+  closing = Closing { is_declined: true, note, at: tx.now }
+  db.put_request(seen.value.id, Request { ..request, closing })
+}
+
+// Returns the request if it's still waiting, in the same pieces that she saw.
+fn undecided(db: State, user: User, seen: Seen<Carved>, now: Moment) -> Request {
+  id = seen.value.id
+  pieces = db.pieces(user, id, day_of(now))
+  requests.check_waiting(pieces)
+  seen.check_unchanged(
+    Carved { id, pieces },
+    "This request's pieces have changed since you saw them. Look again, and then decide.",
+  )
+  db.request(user, id)
+}
