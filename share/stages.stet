@@ -1,6 +1,7 @@
-// Where a request stands, which follows from its pieces.
+// Where requests and licenses stand.
 import ./pieces { Piece }
 
+// Where a request stands, which follows from its pieces.
 pub table Stage  | label: Str       | is_waiting: Bool {
   free           | "All free"       | true
   partly_free    | "Partly free"    | true
@@ -29,4 +30,13 @@ pub fn stage_of(pieces: [Piece]) -> Stage {
   if statuses.has(:ended) { return :ended }
   if statuses.has(:declined) { return :declined }
   if statuses.has(:withdrawn) { :withdrawn } else { :expired }
+}
+
+// Where a license stands. One that's `canceled` was ended before it began.
+pub table Standing | label: Str    | is_current: Bool {
+  active           | "In force"    | true
+  upcoming         | "Upcoming"    | true
+  expired          | "Expired"     | false
+  ended            | "Ended early" | false
+  canceled         | "Canceled"    | false
 }

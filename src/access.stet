@@ -64,6 +64,35 @@ pub fn State.terms_for(
   Terms { picture_id, client_id: user.id, is_exclusive, scope: scope.tidied() }
 }
 
+// ## Licenses
+// A client sees their own, and the photographer sees them all.
+
+pub fn State.license(self, user: User, id: Str) -> License {
+  claim if succeeds {
+    result.terms.client_id == user.id or user.role >= Role.photographer.rank()
+  }
+
+  if @licenses.get(id) is some(found)
+      and (is_photographer(user) or found.terms.client_id == user.id) {
+    return found
+  }
+
+  fail calls.not_found("There's no such license.")
+}
+
+// Oldest first, with their ids.
+pub fn State.licenses_for(self, user: User) -> List<(Text, License)> {
+  claim every row in result {
+    row.1.terms.client_id == user.id or user.role >= Role.photographer.rank()
+  }
+
+  if is_photographer(user) {
+    @licenses.all().to_list()
+  } else {
+    @licenses.all_with_key(it => it.client, user.id).to_list()
+  }
+}
+
 // ## Pieces
 // These are worked out from every client's licenses, but have nothing to say whose those are.
 

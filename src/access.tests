@@ -4,6 +4,7 @@ import server/scenarios { anonymous }
 import server/two_worlds
 import ./account { joined, photographer }
 import ./decisions { grant_free, granting, look_at }
+import ./licenses { ending, licensed }
 import ./main { play }
 import ./people { invited }
 import ./pictures { add_picture }
@@ -67,13 +68,17 @@ fn set_up_client(name: Str) -> Customer {
   _ = client.send(
     Server.requests.make(picture_id, true, french_ads("06-01", "06-30"), "For {name}")
   )
-  grant_free(mara, ask(client, picture_id, french_ads("07-01", "07-31")))
+  mara.send(
+    ending(licensed(client, picture_id, french_ads("07-01", "07-31")), "07-21", "Ended for {name}")
+  )
   declined = look_at(mara, ask(client, picture_id, french_ads("08-01", "08-31")))
   mara.send(Server.decisions.decline(calls.Seen.of(declined), "Not for {name}"))
   Customer {
     people: [client],
     staff: [copy mara],
-    staff_only: ["/_calls/people/*", "/_calls/pictures/add", "/_calls/decisions/*"],
+    staff_only: [
+      "/_calls/people/*", "/_calls/pictures/add", "/_calls/decisions/*", "/_calls/licenses/end",
+    ],
     refused: [(signed_out, "/_calls/account/me")],
     leavers: [(leaver, mara.new_call(Server.people.set_disabled(leaver_id, true)))],
   }

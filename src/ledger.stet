@@ -26,3 +26,7 @@ pub fn State.grant(
     @licenses.insert(tx.new_id(), License { terms, request_id, granted_at: tx.now })
   }
 }
+
+pub fn State.end_license(edit self, id: Str, ending: Ending) {
+  _ = @licenses.update(id, license => { license.ending = ending })
+}

@@ -40,14 +40,21 @@ pub State is saved_state.Stored {
     proved require kept_only_hers
 
     as_asked = licenses.all_changes(before.licenses, (_, old_row, new_row) => {
-      license = new_row else return false
-      if old_row is not none { return false }
+      license = new_row else return true
+      if old_row is not none { return true }
       stored = requests.get(license.request_id) else return false
       request = stored.read(private_rows.read_as(stored.owner)) else return false
       may_grant(license, request, day_of(tx.now))
     })
 
     tx.guard_rule("a license is granted within an open request, and for no past day", as_asked)
+
+    only_shortened = licenses.all_changes(before.licenses, (_, old_row, new_row) => {
+      previous = old_row else return true
+      new_row is some(license) and may_shorten(previous, license, day_of(tx.now))
+    })
+
+    tx.guard_rule("a license can only get shorter, and keeps its past days", only_shortened)
   }
 
   // A new release also tests these on all the rows that it starts with.
@@ -67,4 +74,11 @@ fn may_grant(license: License, request: Request, today: Day) -> Bool {
     and license.terms == Terms { ..request.terms, scope }
     and scope.is_within(request.terms.scope)
     and scope.period.first >= today
+}
+
+fn may_shorten(previous: License, license: License, today: Day) -> Bool {
+  ending = license.ending else return false
+  license == License { ..previous, ending }
+    and ending.free_from >= today
+    and (if previous.ending is some(earlier) { ending.free_from < earlier.free_from } else { true })
 }

@@ -16,14 +16,16 @@ fn closed(request: Request, is_declined: Bool) -> Request {
   Request { ..request, closing: Closing { is_declined, note: "", at: Moment.epoch() } }
 }
 
+fn anns_license(free_from: Str) -> License { license_for(request_by("ann").terms, day(free_from)) }
+
 // Ann and Bo have asked for the same rights, and Cy has withdrawn. A request's id is its client's.
-// Ann has been granted the first ten days.
+// Ann was granted hers, and it has been cut to ten days.
 fn sample_state() -> State {
   var sample = State {}
   sample.pictures.insert("fog", Picture { title: "Harbor Fog", caption: "" })
   for client_id in ["ann", "bo"] { sample.put_request(client_id, request_by(client_id)) }
   sample.put_request("cy", closed(request_by("cy"), false))
-  sample.licenses.insert("anns", license_for(french_ads("ann", true, "2027-03-01", "2027-03-10")))
+  sample.licenses.insert("anns", anns_license(free_from: "2027-03-11"))
   sample
 }
 
@@ -101,4 +103,17 @@ test "a license is granted within an open request, and for no past day" {
   expect not is_granted("mara", french_ads(each("cy", "di"), true, "2027-03-11", "2027-03-31"))
   expect not is_granted("mara", french_ads("ann", true, "2027-03-04", "2027-03-31"))
   expect is_granted("mara", french_ads("ann", true, "2027-03-05", "2027-03-31"))
+}
+
+test "a license can only get shorter, and keeps its past days" {
+  expect is_allowed("mara", current => current.licenses.put("anns", anns_license("2027-03-05")))
+  expect not is_allowed("ann", current => current.licenses.put("anns", anns_license("2027-03-05")))
+  expect not is_allowed("mara", current => current.licenses.remove("anns"))
+
+  var handed_over = anns_license("2027-03-05")
+  handed_over.terms.client_id = "bo"
+  restored = License { ..anns_license("2027-03-11"), ending: none }
+  for edited in [anns_license("2027-03-04"), anns_license("2027-03-12"), handed_over, restored] {
+    expect not is_allowed("mara", current => current.licenses.put("anns", edited))
+  }
 }
