@@ -73,3 +73,4 @@ fieldset[name=code] { display: contents }
   border-top: 1px solid var(--border);
 }
 .actions > p { flex: 1 1 14rem; margin: 0; font-size: .85rem }
+h1 a { color: inherit; text-decoration: none }

@@ -7,7 +7,14 @@ pub type Note = Text where it.char_count() <= 2_000, "Keep this to 2,000 charact
 // Who wants or holds which rights to which picture.
 pub data Terms { picture_id: Text, client_id: Text, is_exclusive: Bool, scope: Scope }
 
-pub data Request { terms: Terms, note: Note, made_at: Moment, closing: Closing? = none }
+// Anyone can join under any name, so `contact` has the email address that they've shown is theirs.
+pub data Request {
+  terms: Terms,
+  contact: Text,
+  note: Note,
+  made_at: Moment,
+  closing: Closing? = none,
+}
 
 // A request is closed when the photographer declines what's left of it, or its client withdraws it.
 pub data Closing { is_declined: Bool, note: Note, at: Moment }

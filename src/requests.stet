@@ -5,7 +5,7 @@ import ../share/pieces { Piece }
 import ../share/rights { Day, Scope, day_of }
 import ../share/stages { Stage, stage_of }
 import ./account
-import ./licensing { Closing, Note, Request }
+import ./licensing { Closing, Note, Request, Terms }
 import ./state { State }
 
 pub data ListedRequest {
@@ -13,6 +13,7 @@ pub data ListedRequest {
   picture_id: Text,
   picture: Text,
   client: Text,
+  contact: Text,
   is_exclusive: Bool,
   scope: Scope,
   note: Text,
@@ -23,13 +24,14 @@ pub data ListedRequest {
 }
 
 pub fn listed(db: State, user: User, id: Str, today: Day) -> ListedRequest {
-  Request { terms, note, made_at, closing } = db.request(user, id)
+  Request { terms, contact, note, made_at, closing } = db.request(user, id)
   pieces = db.pieces(user, id, today)
   ListedRequest {
     id,
     picture_id: terms.picture_id,
     picture: db.picture(user, terms.picture_id).title,
     client: account.name_of(db, terms.client_id),
+    contact,
     is_exclusive: terms.is_exclusive,
     scope: terms.scope,
     note,
@@ -44,10 +46,17 @@ export query list(user: User, db: State, now: Now) -> List<ListedRequest> {
   db.requests_for(user).map(((id, _)) => listed(db, user, id, day_of(now)))
 }
 
-pub data RequestPage { request: ListedRequest }
-
-export query one(user: User, db: State, now: Now, id: Text) -> RequestPage {
-  RequestPage { request: listed(db, user, id, day_of(now)) }
+// The waiting requests that the user may see and for whose terms `is_wanted` is true, oldest first.
+pub fn waiting_where(
+  db: State,
+  user: User,
+  today: Day,
+  is_wanted: fn(Terms) -> Bool,
+) -> List<ListedRequest> {
+  db.requests_for(user)
+    .filter(((_, request)) => request.closing is none and is_wanted(request.terms))
+    .map(((id, _)) => listed(db, user, id, today))
+    .filter(request => request.stage.is_waiting)
 }
 
 pub data Preview { scope: Scope, pieces: List<Piece> }
@@ -79,8 +88,10 @@ export mutation make(
     fail calls.invalid("That first day has passed. Choose today or a later day.")
   }
 
+  contact =
+    tx.members.get(terms.client_id)?.name else fail calls.not_found("There's no such client.")
   id = tx.new_id()
-  db.put_request(id, Request { terms, note, made_at: tx.now })
+  db.put_request(id, Request { terms, contact, note, made_at: tx.now })
   id
 }
 

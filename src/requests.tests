@@ -5,6 +5,7 @@ import ../share/rights { scope }
 import ./account { joined, photographer }
 import ./main { play }
 import ./pictures { add_picture }
+import ./request_page
 
 with scenarios
 
@@ -18,7 +19,7 @@ pub fn ask(client: TestClient, picture_id: Str, wanted: Scope, is_exclusive: Boo
 }
 
 pub fn request(viewer: TestClient, id: Str) -> ListedRequest {
-  viewer.send(Server.requests.one(id)).request
+  viewer.send(Server.request_page.get(id)).request
 }
 
 // Each piece's number of days and its status.
@@ -113,8 +114,13 @@ test "a client reads their request, and withdraws it" with test_tabs {
     id = ask(ann, add_picture(photographer(), "Fog"), french_ads("03-01", "03-04"))
     wait(24h)
     tab = ann.open_tab("/requests/{id}")
-    expect tab.texts(css(".facts dd"))
-      == ["Exclusive", "Advertising", "France", "1 Mar 2027 – 4 Mar 2027 (4 days)"]
+    expect tab.texts(css(".facts dd")) == [
+      "Exclusive",
+      "Advertising",
+      "France",
+      "1 Mar 2027 – 4 Mar 2027 (4 days)",
+      "ann@example.com",
+    ]
     expect drawn_pieces(tab) == [
       "Available | Advertising · France | 2 Mar 2027 – 4 Mar 2027 · 3 days",
       "Passed | Advertising · France | 1 Mar 2027 · 1 day",

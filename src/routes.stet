@@ -7,6 +7,7 @@ import ./decisions
 import ./licenses
 import ./people
 import ./pictures
+import ./request_page
 import ./requests
 import ./reset
 import ./state { database }
@@ -25,6 +26,7 @@ pub fn add(edit router: backend.Router) {
   licenses.add_routes(edit router)
   people.add_routes(edit router)
   pictures.add_routes(edit router)
+  request_page.add_routes(edit router)
   requests.add_routes(edit router)
   reset.add_routes(edit router)
   backend.add_sign_out(edit router, database)

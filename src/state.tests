@@ -7,6 +7,7 @@ import ../share/rights { day }
 fn request_by(client_id: Str) -> Request {
   Request {
     terms: french_ads(client_id, true, "2027-03-01", "2027-03-31"),
+    contact: "{client_id}@example.com",
     note: "",
     made_at: Moment.epoch(),
   }

@@ -1,20 +1,23 @@
 // One request, carved into its pieces.
 import widgets/dialog
 import ../../src/account
+import ../../src/request_page
 import ../../src/requests { ListedRequest }
 import ./carving { PieceList, RightsMap, StageBadge }
+import ./decision { Decision }
 import ./facts { DayOf, Facts }
 import ./layout { Shell }
+import ./rows { LicenseRows, RequestRows }
 
 view RequestScreen(id: Text) at "/requests/{id}" in Shell {
   live me = await Server.account.me()
-  live page = await Server.requests.one(id)
+  live page = await Server.request_page.get(id)
   live request = @page.request
 
   <title>"Request for {@request.picture}"</title>
   <header>
     <hgroup>
-      <h1>{@request.picture}</h1>
+      <h1><a href="/pictures/{@request.picture_id}">{@request.picture}</a></h1>
       <p>"Requested by {@request.client} on " <DayOf moment={@request.made_at}/></p>
     </hgroup>
     <StageBadge stage={@request.stage}/>
@@ -23,8 +26,12 @@ view RequestScreen(id: Text) at "/requests/{id}" in Shell {
     <div class="stack">
       <section class="card stack">
         <h2>"The request, piece by piece"</h2>
-        <PieceList pieces={@request.pieces} whole={@request.scope.period}/>
-        if @request.stage.is_waiting and not @me.is_photographer { <Waiting request={@request}/> }
+        if @request.stage.is_waiting and @me.is_photographer {
+          <Decision request={@request}/>
+        } else {
+          <PieceList pieces={@request.pieces} whole={@request.scope.period}/>
+          if @request.stage.is_waiting { <Waiting request={@request}/> }
+        }
       </section>
       if @request.pieces.size > 1 {
         <section class="card stack">
@@ -33,12 +40,24 @@ view RequestScreen(id: Text) at "/requests/{id}" in Shell {
         </section>
       }
     </div>
-    <aside class="stack"><Asked request={@request}/></aside>
+    <aside class="stack">
+      <Asked request={@request}/>
+      <LicenseRows class="in-the-way" title="In the way" licenses={@page.in_the_way}/>
+      <RequestRows class="rivals" title="Also asking for these rights" requests={@page.rivals}/>
+      <LicenseRows
+        class="already-held"
+        title="Already held, in part or whole"
+        licenses={@page.already_held}
+      />
+      <LicenseRows class="granted" title="Licenses granted" licenses={@page.granted}/>
+    </aside>
   </div>
 }
 
 view Asked(request: ListedRequest) {
   <Facts is_exclusive={request.is_exclusive} scope={request.scope}>
+    <dt>"Contact"</dt>
+    <dd>{request.contact}</dd>
     if not request.note.is_blank() {
       <dt>"Project"</dt>
       <dd class="note">{request.note}</dd>

@@ -1,0 +1,80 @@
+// The photographer's view of a waiting request's pieces, where she grants or declines them.
+import calls
+import widgets/dialog
+import widgets/toasts
+import ../../share/rights { Scope }
+import ../../share/wording
+import ../../src/decisions { Carved }
+import ../../src/requests { ListedRequest }
+import ./carving { PieceList }
+
+pub view Decision(request: ListedRequest) {
+  live decision = calls.deciding_on(Carved { id: request.id, pieces: request.pieces })
+  live free = request.pieces.filter(piece => piece.status is :available).map(piece => piece.scope)
+  var left_out = List<Scope>()
+  live chosen = @free.filter(scope => not @left_out.has(scope))
+  live decline = if request.pieces.any(it => it.status is :granted) {
+    "Decline the rest"
+  } else {
+    "Decline"
+  }
+
+  var is_declining = false
+
+  fn choose(scope: Scope, is_chosen: Bool) {
+    @left_out.retain(other => other != scope)
+    if not is_chosen { @left_out.push(scope) }
+  }
+
+  fn grant() {
+    made = @chosen.size.with_noun("license", "licenses")
+    await Server.decisions.grant(@decision.seen, @chosen)
+    @left_out = []
+    toasts.show("{made} granted to {request.client}.", kind: :success)
+  }
+
+  <PieceList pieces={request.pieces} whole={request.scope.period}>
+    view row_end(piece) {
+      if piece.status is :available and @free.size > 1 {
+        <input
+          type="checkbox"
+          aria-label="Grant {wording.what_and_where(piece.scope)}, {wording.dates(piece.scope.period)}"
+          checked={not @left_out.has(piece.scope)}
+          on.change={choose(piece.scope, checked)}
+        />
+      }
+    }
+  </PieceList>
+  <footer class="actions">
+    <p class="muted">
+      if @free.is_empty() {
+        "Nothing here is free. It can wait in case a license in its way is ended."
+      } else {
+        "Each piece becomes a license. Whatever you don't grant goes on waiting."
+      }
+    </p>
+    <button on.click={@is_declining = true}>{@decline}</button>
+    if not @free.is_empty() {
+      <button class="primary" disabled={@chosen.is_empty()} on.click={await grant()}>
+        "Grant {@chosen.size.with_noun("piece", "pieces")}"
+      </button>
+    }
+  </footer>
+  if @is_declining {
+    <dialog.Dialog aria-label="Decline this request" on.close={@is_declining = false}>
+      <form on.submit={await Server.decisions.decline(@decision.seen, form)}>
+        <h2>"Decline {request.client}'s request?"</h2>
+        <p>"Anything that you've granted stays granted. The rest stops waiting."</p>
+        <label>
+          "Message"
+          <textarea name="note" aria-label="Message" autofocus></textarea>
+          <small>"{request.client} will read this, so don't name another client."</small>
+        </label>
+        <footer>
+          <button type="button" on.click={@is_declining = false}>"Cancel"</button>
+          <button class="danger">"Decline it"</button>
+        </footer>
+      </form>
+    </dialog.Dialog>
+  }
+}

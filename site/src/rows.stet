@@ -1,0 +1,60 @@
+// Short lists of requests and licenses, for the side of a screen. Each is left out if it's empty.
+import ../../share/stages { Standing }
+import ../../share/wording
+import ../../src/licenses { ListedLicense }
+import ../../src/requests { ListedRequest }
+import ./carving { StageBadge }
+
+pub view LicenseRows(title: Str, licenses: [ListedLicense], ...section) {
+  if not licenses.is_empty() {
+    <section ...>
+      <h2>{title}</h2>
+      <ul class="list">
+        for license in licenses {
+          <li>
+            <div>
+              <a href="/licenses/{license.id}">
+                "{license.client} · {wording.exclusivity(license.is_exclusive)}"
+              </a>
+              <small>{wording.what_and_where(license.scope)}</small>
+              <small>{wording.dates((license.in_force else license.scope).period)}</small>
+            </div>
+            <StandingBadge standing={license.standing}/>
+          </li>
+        }
+      </ul>
+    </section>
+  }
+}
+
+pub view RequestRows(title: Str, requests: [ListedRequest], ...section) {
+  if not requests.is_empty() {
+    <section ...>
+      <h2>{title}</h2>
+      <ul class="list">
+        for request in requests {
+          <li>
+            <div>
+              <a href="/requests/{request.id}">
+                "{request.client} · {wording.exclusivity(request.is_exclusive)}"
+              </a>
+              <small>{wording.what_and_where(request.scope)}</small>
+              <small>{wording.dates(request.scope.period)}</small>
+            </div>
+            <StageBadge stage={request.stage}/>
+          </li>
+        }
+      </ul>
+    </section>
+  }
+}
+
+pub view StandingBadge(standing: Standing) {
+  <span
+    class="badge standing"
+    class.held={standing is :active}
+    class.primary={standing is :upcoming}
+  >
+    {standing.label}
+  </span>
+}

@@ -1,0 +1,56 @@
+// One request, with what bears on deciding it. The related rows come from those that the user may
+// see, so a client is never sent another's.
+import server/backend { Now, User }
+import ../share/pieces { Piece, Status }
+import ../share/rights { Day, Scope, day_of }
+import ./licenses { ListedLicense }
+import ./licensing { License, Terms }
+import ./requests { ListedRequest }
+import ./state { State }
+
+pub data RequestPage {
+  request: ListedRequest,
+  granted: List<ListedLicense>,
+  in_the_way: List<ListedLicense>,  // the licenses behind the pieces that clash
+  already_held: List<ListedLicense>,  // the client's own, where they repeat an available piece
+  rivals: List<ListedRequest>,  // the requests that would lose something if this one were granted
+}
+
+export query get(user: User, db: State, now: Now, id: Text) -> RequestPage {
+  (today, terms) = (day_of(now), db.request(user, id).terms)
+  request = requests.listed(db, user, id, today)
+  RequestPage {
+    request,
+    granted: licenses.listed_where(db, user, today, license => license.request_id == id),
+    in_the_way: licenses.listed_where(db, user, today, license => {
+      license.terms.excludes(terms) and reaches(license, request.pieces, :clash)
+    }),
+    already_held: licenses.listed_where(db, user, today, license => {
+      is_as_good(license, terms) and reaches(license, request.pieces, :available)
+    }),
+    rivals: rivals(db, user, terms, request.pieces, today),
+  }
+}
+
+// Whether the license still holds any right in the pieces that have this status.
+pub fn reaches(license: License, pieces: [Piece], status: Status) -> Bool {
+  license.in_force() is some(scope) and touches(scope, pieces, status)
+}
+
+fn touches(scope: Scope, pieces: [Piece], status: Status) -> Bool {
+  pieces.any(piece => piece.status == status and piece.scope.overlaps(scope))
+}
+
+fn is_as_good(license: License, wanted: Terms) -> Bool {
+  held = license.terms
+  (held.picture_id, held.client_id) == (wanted.picture_id, wanted.client_id)
+    and (held.is_exclusive or not wanted.is_exclusive)
+}
+
+fn rivals(db: State, user: User, terms: Terms, pieces: [Piece], today: Day) -> List<ListedRequest> {
+  requests.waiting_where(db, user, today, other => other.excludes(terms)).filter(other => {
+    other.pieces.any(
+      piece => piece.status is :available and touches(piece.scope, pieces, :available)
+    )
+  })
+}
