@@ -74,3 +74,4 @@ fieldset[name=code] { display: contents }
 }
 .actions > p { flex: 1 1 14rem; margin: 0; font-size: .85rem }
 h1 a { color: inherit; text-decoration: none }
+.two-lines small { display: block; color: var(--muted-foreground) }

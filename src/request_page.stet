@@ -33,7 +33,7 @@ export query get(user: User, db: State, now: Now, id: Text) -> RequestPage {
 }
 
 // Whether the license still holds any right in the pieces that have this status.
-pub fn reaches(license: License, pieces: [Piece], status: Status) -> Bool {
+fn reaches(license: License, pieces: [Piece], status: Status) -> Bool {
   license.in_force() is some(scope) and touches(scope, pieces, status)
 }
 

@@ -5,6 +5,8 @@ import site
 import ./layout { Lobby }
 import ./account_screen
 import ./gallery_screen
+import ./license_screen
+import ./licenses_screen
 import ./people_screen
 import ./picture_screen
 import ./request_screen

@@ -48,6 +48,9 @@ pub view Shell(children: view()) in Layout {
       <a class="brand" href="/"><Icon name={icons.aperture}/>"Picture Rights"</a>
       <nav>
         <a href="/" aria-current={current_if("")}><Icon name={icons.images}/>"Pictures"</a>
+        <a href="/licenses" aria-current={current_if("licenses")}>
+          <Icon name={icons.scroll_text}/>"Licenses"
+        </a>
         if @me.is_photographer {
           <a href="/people" aria-current={current_if("people")}>
             <Icon name={icons.users}/>"People"

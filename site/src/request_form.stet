@@ -52,6 +52,7 @@ pub view RequestForm(picture_id: Text, today: Day) {
     router.push("/requests/{id}")
   }
 
+  // allow(unchecked-edit): this adds a request, and only suggests its dates.
   <form class="request-form" on.submit={await send(form)}>
     <section class="card stack">
       <h2>"Ask for a license"</h2>

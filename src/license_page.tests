@@ -1,0 +1,57 @@
+import test_tabs { css }
+import server/scenarios { becomes_true }
+import ./account { joined, photographer }
+import ./licenses { ending, licensed }
+import ./main { play }
+import ./pictures { add_picture }
+import ./requests { ask, french_ads, runs }
+
+with scenarios, test_tabs
+
+test "the photographer ends a license, and the request that waited for it becomes free" {
+  play(() => {
+    (mara, ann, bo) = (photographer(), joined("ann"), joined("bo"))
+    fog = add_picture(mara, "Fog")
+    held = licensed(ann, fog, french_ads("03-01", "03-31"))
+    id = ask(bo, fog, french_ads("03-11", "03-20"))
+    _ = ask(bo, fog, french_ads("04-01", "04-30"))
+    (desk, holder) = (mara.open_tab("/licenses/{held.id}"), ann.open_tab("/licenses/{held.id}"))
+    expect desk.texts(css(".waiting .stage")) == ["Blocked"]
+    expect holder.count(css(".waiting")) == 0 and not holder.is_visible("End early")
+    expect bo.open_tab("/licenses/{held.id}").is_visible("There's no such license.")
+
+    desk.click("End early")
+    expect desk.is_visible("The whole license will be canceled. This can't be undone.")
+    desk.type("Free the rights from", "2027-04-01")
+    desk.click("End the license")
+    expect desk.is_visible("Choose a day up to 31 Mar 2027, when it ends anyway.")
+    desk.type("Free the rights from", "2027-03-11")
+    expect desk.is_visible(
+      "Their last day will be 10 Mar 2027, and they'll lose 21 days. This can't be undone."
+    )
+    desk.type("Message", "As we agreed.")
+    desk.click("End the license")
+
+    expect desk.texts(css(".waiting .stage")) == ["All free"] and runs(bo, id) == [(10, :available)]
+    expect becomes_true(15s, () => holder.is_visible("1 Mar 2027 – 10 Mar 2027 (10 days)"))
+    expect holder.is_visible("“As we agreed.”")
+      and holder.screen().contains("granted until 31 Mar 2027")
+  })
+}
+
+test "the table has each license's dates as they now stand, and a client's has only their own" {
+  play(() => {
+    (mara, ann, bo) = (photographer(), joined("ann"), joined("bo"))
+    expect ann.open_tab("/licenses").is_visible("No licenses have been granted yet.")
+    fog = add_picture(mara, "Fog")
+    _ = licensed(bo, fog, french_ads("06-01", "06-30"), is_exclusive: false)
+    mara.send(ending(licensed(ann, fog, french_ads("03-01", "03-31")), "03-11"))
+
+    desk = mara.open_tab("/licenses")
+    expect desk.texts(css("tbody td")).chunks(7).map(cells => cells.join(" | ")) == [
+      "Fog | ann | Exclusive | Advertising France | 1 Mar 2027 | 10 Mar 2027 | In force",
+      "Fog | bo | Shared | Advertising France | 1 Jun 2027 | 30 Jun 2027 | Upcoming",
+    ]
+    expect bo.open_tab("/licenses").texts(css("tbody .standing")) == ["Upcoming"]
+  })
+}
