@@ -9,7 +9,7 @@ pub fn add_picture(mara: TestClient, title: Title) -> Text {
 
 test "the photographer lists pictures, and a client finds them by title" with scenarios, test_tabs {
   play(() => {
-    desk = photographer().open_tab("/")
+    desk = photographer().open_tab("/pictures")
     expect desk.is_visible("No pictures yet")
     for title in ["Salt Flats", " harbor fog ", "Dunes"] {
       desk.click("Add a picture")
@@ -29,7 +29,7 @@ test "a title can't be blank, or be used twice" with scenarios, test_tabs {
   play(() => {
     mara = photographer()
     _ = add_picture(mara, "Harbor Fog")
-    tab = mara.open_tab("/")
+    tab = mara.open_tab("/pictures")
     tab.click("Add a picture")
     tab.type("Title", " ")
     tab.click("Add")

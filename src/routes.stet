@@ -4,6 +4,7 @@ import server/http
 import ./account
 import ./account_mail
 import ./decisions
+import ./desk
 import ./license_page
 import ./licenses
 import ./people
@@ -24,6 +25,7 @@ pub fn config() -> http.Config {
 pub fn add(edit router: backend.Router) {
   account.add_routes(edit router)
   decisions.add_routes(edit router)
+  desk.add_routes(edit router)
   license_page.add_routes(edit router)
   licenses.add_routes(edit router)
   people.add_routes(edit router)

@@ -5,11 +5,13 @@ import site
 import ./layout { Lobby }
 import ./account_screen
 import ./gallery_screen
+import ./home_screen
 import ./license_screen
 import ./licenses_screen
 import ./people_screen
 import ./picture_screen
 import ./request_screen
+import ./requests_screen
 import ./reset_screens
 import ./sign_in { SignInForm }
 

@@ -26,6 +26,19 @@ pub view StageBadge(stage: Stage) {
   <span class="badge stage {tone(stage)}">{stage.label}</span>
 }
 
+// Counts the pieces that have each status, as in "2 available · 1 clashing".
+pub fn tally(pieces: [Piece]) -> Text {
+  var counts = List<Text>()
+  for status in Status.all {
+    count = pieces.count(piece => piece.status == status)
+    if count > 0 {
+      counts.push("{count} {if status is :clash { "clashing" } else { status.name }}")
+    }
+  }
+
+  counts.join(" · ")
+}
+
 // `row_end` draws whatever goes at the end of a piece's row.
 pub view PieceList(pieces: [Piece], whole: Period, row_end: view(Piece)) {
   <ul class="pieces">

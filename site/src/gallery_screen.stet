@@ -6,10 +6,15 @@ import ../../src/account
 import ../../src/pictures { ListedPicture }
 import ./layout { Empty, Field, Shell }
 
-view GalleryScreen(edit search: Text = "") at "/" in Shell {
+view GalleryScreen(edit search: Text = "") at "/pictures" in Shell {
   live me = await Server.account.me()
   live catalog = await Server.pictures.list()
-  live found = @catalog.filter(picture => {
+
+  <Gallery catalog={@catalog} may_add={@me.is_photographer} search={edit @search}/>
+}
+
+pub view Gallery(catalog: [ListedPicture], may_add: Bool, edit search: Text) {
+  live found = catalog.filter(picture => {
     text_search.contains("{picture.details.title} {picture.details.caption}", @search)
   })
 
@@ -19,17 +24,17 @@ view GalleryScreen(edit search: Text = "") at "/" in Shell {
   <header>
     <hgroup>
       <h1>"Pictures"</h1>
-      <p>"{@catalog.size.with_noun("picture", "pictures")} in the catalog"</p>
+      <p>"{catalog.size.with_noun("picture", "pictures")} in the catalog"</p>
     </hgroup>
     <input type="search" aria-label="Search pictures" placeholder="Search" value={edit @search}/>
-    if @me.is_photographer {
+    if may_add {
       <button class="primary" on.click={@is_adding = true}>
         <Icon name={icons.plus}/>
         "Add a picture"
       </button>
     }
   </header>
-  if @catalog.is_empty() {
+  if catalog.is_empty() {
     <Empty title="No pictures yet">"The photographer's pictures will be listed here."</Empty>
   } else if @found.is_empty() {
     <Empty title="No picture matches">"Try a word from its title or its caption."</Empty>

@@ -40,6 +40,8 @@ pub view Lobby(children: view()) in Layout {
 // Goes around the screens of someone who is signed in.
 pub view Shell(children: view()) in Layout {
   live me = await Server.account.me()
+  live section =
+    Text(router.segments().first() else if @me.is_photographer { "desk" } else { "pictures" })
 
   task live { await Server.follow_changes() }
 
@@ -47,12 +49,22 @@ pub view Shell(children: view()) in Layout {
     <header>
       <a class="brand" href="/"><Icon name={icons.aperture}/>"Picture Rights"</a>
       <nav>
-        <a href="/" aria-current={current_if("")}><Icon name={icons.images}/>"Pictures"</a>
-        <a href="/licenses" aria-current={current_if("licenses")}>
+        if @me.is_photographer {
+          <a href="/" aria-current={if @section == "desk" { "page" }}>
+            <Icon name={icons.inbox}/>"Desk"
+          </a>
+        }
+        <a href="/pictures" aria-current={if @section == "pictures" { "page" }}>
+          <Icon name={icons.images}/>"Pictures"
+        </a>
+        <a href="/requests" aria-current={if @section == "requests" { "page" }}>
+          <Icon name={icons.scissors}/>"Requests"
+        </a>
+        <a href="/licenses" aria-current={if @section == "licenses" { "page" }}>
           <Icon name={icons.scroll_text}/>"Licenses"
         </a>
         if @me.is_photographer {
-          <a href="/people" aria-current={current_if("people")}>
+          <a href="/people" aria-current={if @section == "people" { "page" }}>
             <Icon name={icons.users}/>"People"
           </a>
         }
@@ -68,10 +80,6 @@ pub view Shell(children: view()) in Layout {
     </header>
     <main class="flow">children()</main>
   </div>
-}
-
-fn current_if(section: Str) -> Literal? {
-  if (router.segments().first() else "") == section { "page" } else { none }
 }
 
 // An input and its label. If what's typed is refused, Stet puts the reason after the label, inside

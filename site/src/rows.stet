@@ -5,7 +5,12 @@ import ../../src/licenses { ListedLicense }
 import ../../src/requests { ListedRequest }
 import ./carving { StageBadge }
 
-pub view LicenseRows(title: Str, licenses: [ListedLicense], ...section) {
+pub view LicenseRows(
+  title: Str,
+  licenses: [ListedLicense],
+  names_pictures: Bool = false,
+  ...section,
+) {
   if not licenses.is_empty() {
     <section ...>
       <h2>{title}</h2>
@@ -14,7 +19,11 @@ pub view LicenseRows(title: Str, licenses: [ListedLicense], ...section) {
           <li>
             <div>
               <a href="/licenses/{license.id}">
-                "{license.client} · {wording.exclusivity(license.is_exclusive)}"
+                if names_pictures {
+                  "{license.picture} · {license.client}"
+                } else {
+                  "{license.client} · {wording.exclusivity(license.is_exclusive)}"
+                }
               </a>
               <small>{wording.what_and_where(license.scope)}</small>
               <small>{wording.dates((license.in_force else license.scope).period)}</small>

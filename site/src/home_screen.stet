@@ -1,0 +1,85 @@
+// The first screen is the photographer's desk, or for a client, the catalog.
+import widgets/relative_time { RelativeTime }
+import ../../share/wording
+import ../../src/account
+import ../../src/desk { Desk }
+import ../../src/pictures
+import ../../src/requests { ListedRequest }
+import ./carving { StageBadge }
+import ./gallery_screen { Gallery }
+import ./layout { Empty, Shell }
+import ./rows { LicenseRows }
+
+view HomeScreen(edit search: Text = "") at "/" in Shell {
+  live me = await Server.account.me()
+  live catalog = await Server.pictures.list()
+  live overview = await Server.desk.get()
+
+  if @me.is_photographer {
+    <PhotographersDesk overview={@overview} has_pictures={not @catalog.is_empty()}/>
+  } else {
+    <Gallery catalog={@catalog} may_add={false} search={edit @search}/>
+  }
+}
+
+view PhotographersDesk(overview: Desk, has_pictures: Bool) {
+  <title>"Desk"</title>
+  <h1>"Desk"</h1>
+  <dl class="stats">
+    <div><dt>"Ready to decide"</dt><dd>{overview.ready.size}</dd></div>
+    <div><dt>"Blocked by a license"</dt><dd>{overview.blocked.size}</dd></div>
+    <div><dt>"Licenses in force"</dt><dd>{overview.licenses_in_force}</dd></div>
+    <div><dt>"Ending within 30 days"</dt><dd>{overview.ending_soon.size}</dd></div>
+  </dl>
+  <div class="with-aside">
+    <div class="stack queues">
+      if not has_pictures {
+        <Empty title="Start with your pictures">
+          <a href="/pictures">"List a picture"</a> ", and clients can ask to license it."
+        </Empty>
+      } else if overview.ready.is_empty() {
+        <Empty title="Nothing to decide">
+          "A request appears here as soon as any piece of it is free."
+        </Empty>
+      }
+      <Queue class="ready" title="Ready to decide" requests={overview.ready}/>
+      <Queue class="blocked" title="Blocked by a license" requests={overview.blocked}/>
+    </div>
+    <aside class="stack">
+      <LicenseRows
+        class="ending"
+        title="Ending soon"
+        licenses={overview.ending_soon}
+        names_pictures={true}
+      />
+    </aside>
+  </div>
+}
+
+view Queue(title: Str, requests: [ListedRequest], ...section) {
+  if not requests.is_empty() {
+    <section ...>
+      <h2>{title}</h2>
+      <ul>
+        for request in requests { <QueueRow request={request}/> }
+      </ul>
+    </section>
+  }
+}
+
+view QueueRow(request: ListedRequest) {
+  <li>
+    <div class="words">
+      <a href="/requests/{request.id}">"{request.picture} for {request.client}"</a>
+      <p>"{wording.exclusivity(request.is_exclusive)} · {wording.what_and_where(request.scope)}"</p>
+      <p class="muted">
+        "{wording.dates(request.scope.period)} · asked "
+        <RelativeTime at={request.made_at} is_past={true}/>
+      </p>
+    </div>
+    <div class="standing">
+      <StageBadge stage={request.stage}/>
+      <small class="tally muted">{carving.tally(request.pieces)}</small>
+    </div>
+  </li>
+}

@@ -1,0 +1,31 @@
+// What needs the photographer's attention. Like every query, it has only rows that the user may
+// see.
+import server/backend { Now, User }
+import ../share/rights { day_of }
+import ./licenses { ListedLicense }
+import ./requests { ListedRequest }
+import ./state { State }
+
+pub data Desk {
+  ready: List<ListedRequest>,  // These have an available piece. The oldest is first.
+  blocked: List<ListedRequest>,
+  licenses_in_force: Int,
+  ending_soon: List<ListedLicense>,  // These end within 30 days. The soonest is first.
+}
+
+export query get(user: User, db: State, now: Now) -> Desk {
+  today = day_of(now)
+  waiting = requests.waiting_where(db, user, today, _ => true)
+  in_force = licenses.listed_where(db, user, today, license => {
+    license.in_force() is some(scope) and scope.period.has(today)
+  })
+
+  Desk {
+    ready: waiting.filter(request => request.stage is not :blocked),
+    blocked: waiting.filter(request => request.stage is :blocked),
+    licenses_in_force: in_force.size,
+    ending_soon: in_force.filter(license => last_day(license) - today <= 30).sorted_by(last_day),
+  }
+}
+
+fn last_day(license: ListedLicense) -> Int { (license.in_force else license.scope).period.last }
