@@ -66,6 +66,13 @@ pub type Uses = List<Use> where not it.is_empty(), "Choose at least one use."
 
 pub data Scope { territories: Territories, uses: Uses, period: Period }
 
+// Every right from this day on.
+pub fn everything_from(first: Day) -> Scope {
+  Scope { territories: Territory.all, uses: Use.all, period: Period { first, last: last_day } }
+}
+
+const last_day = time.Date { year: 9999, month: 12, day: 31 }.day_number()
+
 pub fn Scope.covers(self, right: Right) -> Bool {
   @territories.has(right.territory) and @uses.has(right.use) and @period.has(right.day)
 }

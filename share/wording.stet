@@ -3,9 +3,11 @@ import time
 import ./rights { Day, Period, Region, Scope, Territory, Use }
 
 // Such as "1 Mar 2027", which reads the same in every territory.
-pub fn date(day: Day) -> Text {
+pub fn date(day: Day) -> Text { "{time.Date.from_day_number(day).day} {month(day)}" }
+
+pub fn month(day: Day) -> Text {
   on = time.Date.from_day_number(day)
-  "{on.day} {time.month_names[on.month - 1].first_bytes(3)} {on.year}"
+  "{time.month_names[on.month - 1].first_bytes(3)} {on.year}"
 }
 
 pub fn dates(period: Period) -> Text {

@@ -112,3 +112,16 @@ pub fn State.preview(
   wanted = @terms_for(user, picture_id, is_exclusive, scope)
   licensing.carve(wanted, Progress {}, @licenses_of(picture_id), today)
 }
+
+// The rights that others hold exclusively, which are those that even a shared request clashes with.
+pub fn State.held_by_others(self, user: User, picture_id: Str, today: Day) -> List<Scope> {
+  wanted = Terms {
+    picture_id,
+    client_id: user.id,
+    is_exclusive: false,
+    scope: rights.everything_from(today),
+  }
+
+  pieces = licensing.carve(wanted, Progress {}, @licenses_of(picture_id), today)
+  pieces.filter(piece => piece.status is :clash).map(piece => piece.scope)
+}

@@ -18,7 +18,7 @@ test "each route keeps clients apart" with scenarios {
     :shared("/_calls/account/join"),
     :shared("/_calls/reset/*"),
     :shared("/_calls/pictures/list"),
-    :shared("/_calls/pictures/one"),
+    :shared_input("/_calls/picture_page/get", "id"),
     :shared_input("/_calls/requests/make /_calls/requests/preview", "picture_id"),
   ])
 }

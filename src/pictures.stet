@@ -1,8 +1,7 @@
 // The photographer's catalog.
 import calls
 import unicode
-import server/backend { Now, Staff, Tx, User }
-import ../share/rights { Day, day_of }
+import server/backend { Staff, Tx, User }
 import ./licensing { Note }
 import ./state { Picture, State, Title }
 
@@ -10,7 +9,7 @@ pub data Details { title: Title, caption: Note = "" }
 
 pub data ListedPicture { key id: Text, details: Details }
 
-fn listed(id: Str, picture: Picture) -> ListedPicture {
+pub fn listed(id: Str, picture: Picture) -> ListedPicture {
   ListedPicture { id, details: Details { title: picture.title, caption: picture.caption } }
 }
 
@@ -18,13 +17,6 @@ export query list(user: User, db: State) -> List<ListedPicture> {
   var found = db.catalog(user).map(((id, picture)) => listed(id, picture))
   found.sort_by(picture => unicode.name_key(picture.details.title))
   found
-}
-
-// `today` comes from the server, since the date on a client's device may differ.
-pub data PicturePage { picture: ListedPicture, today: Day }
-
-export query one(user: User, db: State, now: Now, id: Text) -> PicturePage {
-  PicturePage { picture: listed(id, db.picture(user, id)), today: day_of(now) }
 }
 
 export mutation add(_: Staff, edit db: State, edit tx: Tx, details: Details) -> Text {

@@ -8,6 +8,7 @@ import ./desk
 import ./license_page
 import ./licenses
 import ./people
+import ./picture_page
 import ./pictures
 import ./request_page
 import ./requests
@@ -29,6 +30,7 @@ pub fn add(edit router: backend.Router) {
   license_page.add_routes(edit router)
   licenses.add_routes(edit router)
   people.add_routes(edit router)
+  picture_page.add_routes(edit router)
   pictures.add_routes(edit router)
   request_page.add_routes(edit router)
   requests.add_routes(edit router)

@@ -68,7 +68,7 @@ pub view Bar(period: Period, whole: Period, ...span) {
   ></span>
 }
 
-fn percent(days: Int, whole: Period) -> F64 {
+pub fn percent(days: Int, whole: Period) -> F64 {
   (F64(days) * 10_000.0 / F64(whole.days())).round() / 100.0
 }
 

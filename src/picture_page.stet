@@ -1,0 +1,27 @@
+// One picture, and what has become of its rights.
+import server/backend { Now, User }
+import ../share/rights { Day, Scope, day_of }
+import ./licenses { ListedLicense }
+import ./pictures { ListedPicture }
+import ./requests { ListedRequest }
+import ./state { State }
+
+pub data PicturePage {
+  picture: ListedPicture,
+  licenses: List<ListedLicense>,  // those in force or upcoming that the user may see
+  taken: List<Scope>,             // what others hold exclusively, with nothing to say who
+  waiting: List<ListedRequest>,
+  today: Day,  // The date on a client's device may differ.
+}
+
+export query get(user: User, db: State, now: Now, id: Text) -> PicturePage {
+  today = day_of(now)
+  of_picture = licenses.listed_where(db, user, today, license => license.terms.picture_id == id)
+  PicturePage {
+    picture: pictures.listed(id, db.picture(user, id)),
+    licenses: of_picture.filter(license => license.standing.is_current),
+    taken: db.held_by_others(user, id, today),
+    waiting: requests.waiting_where(db, user, today, terms => terms.picture_id == id),
+    today,
+  }
+}

@@ -1,0 +1,58 @@
+import test_tabs { css }
+import server/scenarios
+import ../share/rights { scope }
+import ./account { joined, photographer }
+import ./licenses { ending, licensed }
+import ./main { play }
+import ./pictures { add_picture }
+import ./requests { ask, french_ads }
+
+with scenarios, test_tabs
+
+test "the calendar names each holder to the photographer, and no other client to a client" {
+  play(() => {
+    (mara, vega, kite, bo) = (photographer(), joined("Vega"), joined("Kite"), joined("bo"))
+    fog = add_picture(mara, "Fog")
+    _ = licensed(vega, fog, french_ads("03-01", "03-31"))
+    mara.send(ending(licensed(kite, fog, french_ads("04-01", "12-31")), "05-13"))
+    mara.send(ending(licensed(kite, fog, french_ads("07-01", "07-31")), "07-01"))
+    _ = licensed(kite, fog, french_ads("08-01", "08-31"), is_exclusive: false)
+    _ = licensed(bo, fog, scope([:japan], [:editorial], "2027-09-01", "2027-09-30"))
+    _ = licensed(vega, add_picture(mara, "Dunes"), french_ads("06-01", "06-30"))
+    _ = ask(vega, fog, french_ads("04-01", "04-30"))
+
+    desk = mara.open_tab("/pictures/{fog}")
+    expect desk.texts(css(".calendar .words")) == [
+      "Vega · Exclusive Advertising · France 1 Mar 2027 – 31 Mar 2027",
+      "Kite · Exclusive Advertising · France 1 Apr 2027 – 12 May 2027",
+      "Kite · Shared Advertising · France 1 Aug 2027 – 31 Aug 2027",
+      "bo · Exclusive Editorial · Japan 1 Sep 2027 – 30 Sep 2027",
+    ]
+    expect desk.texts(css(".waiting a")) == ["Vega · Exclusive"]
+
+    // Vega's and Kite's licenses touch, so they're drawn as one: 73 days of the 365 that are shown.
+    tab = bo.open_tab("/pictures/{fog}")
+    expect tab.texts(css(".calendar .words")) == [
+      "bo · Exclusive Editorial · Japan 1 Sep 2027 – 30 Sep 2027",
+      "Held exclusively by someone else Advertising · France 1 Mar 2027 – 12 May 2027",
+    ]
+    expect tab.attribute(css(".calendar .is-clash .bar"), "style") == "left: 0%; width: 20%;"
+    expect tab.texts(css(".months span")) == ["Apr 2027", "Jul 2027", "Oct 2027", "Jan 2028"]
+    expect not tab.screen().contains("Vega") and not tab.screen().contains("Kite")
+  })
+}
+
+test "the form shows a shared license as a clash only while the request is exclusive" {
+  play(() => {
+    fog = add_picture(photographer(), "Fog")
+    _ = licensed(joined("ann"), fog, french_ads("03-01", "03-31"), is_exclusive: false)
+    tab = joined("bo").open_tab("/pictures/{fog}")
+    for target in ["Advertising", "France"] { tab.click(target) }
+    expect tab.texts(css(".verdict")) == ["Available"]
+    tab.click("Exclusive")
+    expect requests.drawn_pieces(tab) == [
+      "Available | Advertising · France | 1 Apr 2027 – 29 Feb 2028 · 335 days",
+      "Clashes | Advertising · France | 1 Mar 2027 – 31 Mar 2027 · 31 days",
+    ]
+  })
+}
