@@ -5,9 +5,14 @@ part of state
 pub fn is_photographer(user: User) -> Bool { user.role >= Role.photographer.rank() }
 
 // ## Pictures
-// Everyone who is signed in may see the catalog.
+// Everyone who is signed in may see them. A retired one leaves a client's catalog, but can still be
+// opened from its licenses.
 
-pub fn State.catalog(self, _user: User) -> List<(Text, Picture)> { @pictures.all().to_list() }
+pub fn State.catalog(self, user: User) -> List<(Text, Picture)> {
+  @pictures.all()
+    .to_list()
+    .filter(((_, picture)) => is_photographer(user) or not picture.is_retired)
+}
 
 pub fn State.picture(self, _user: User, id: Str) -> Picture {
   @pictures.get(id) else fail calls.not_found("There's no such picture.")
@@ -60,7 +65,10 @@ pub fn State.terms_for(
   scope: Scope,
 ) -> Terms {
   if is_photographer(user) { fail calls.forbidden("Only a client can ask for a license.") }
-  _ = @picture(user, picture_id)
+  if @picture(user, picture_id).is_retired {
+    fail calls.invalid("The photographer has retired this picture, so it takes no new requests.")
+  }
+
   Terms { picture_id, client_id: user.id, is_exclusive, scope: scope.tidied() }
 }
 

@@ -77,7 +77,10 @@ fn set_up_client(name: Str) -> Customer {
     people: [client],
     staff: [copy mara],
     staff_only: [
-      "/_calls/people/*", "/_calls/pictures/add", "/_calls/decisions/*", "/_calls/licenses/end",
+      "/_calls/people/*",
+      "/_calls/pictures/* except /_calls/pictures/list",
+      "/_calls/decisions/*",
+      "/_calls/licenses/end",
     ],
     refused: [(signed_out, "/_calls/account/me")],
     leavers: [(leaver, mara.new_call(Server.people.set_disabled(leaver_id, true)))],

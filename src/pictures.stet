@@ -1,5 +1,5 @@
 // The photographer's catalog.
-import calls
+import calls { Edit }
 import unicode
 import server/backend { Staff, Tx, User }
 import ./licensing { Note }
@@ -7,10 +7,14 @@ import ./state { Picture, State, Title }
 
 pub data Details { title: Title, caption: Note = "" }
 
-pub data ListedPicture { key id: Text, details: Details }
+fn Details.new(picture: Picture) -> Details {
+  Details { title: picture.title, caption: picture.caption }
+}
+
+pub data ListedPicture { key id: Text, details: Details, is_retired: Bool }
 
 pub fn listed(id: Str, picture: Picture) -> ListedPicture {
-  ListedPicture { id, details: Details { title: picture.title, caption: picture.caption } }
+  ListedPicture { id, details: Details(picture), is_retired: picture.is_retired }
 }
 
 export query list(user: User, db: State) -> List<ListedPicture> {
@@ -27,6 +31,18 @@ export mutation add(_: Staff, edit db: State, edit tx: Tx, details: Details) -> 
   })
 
   id
+}
+
+export mutation update(staff: Staff, edit db: State, id: Text, change: Edit<Details>) -> Details {
+  saved = db.picture(User.of_staff(staff), id)
+  Details { title, caption } = change.over(Details(saved))
+  edited = Picture { ..saved, title: free_title(db, id, title), caption }
+  db.pictures.put(id, edited)
+  Details(edited)
+}
+
+export mutation set_retired(staff: Staff, edit db: State, id: Text, is_retired: Bool) {
+  db.pictures.put(id, Picture { ..db.picture(User.of_staff(staff), id), is_retired })
 }
 
 // Returns the title without the spaces around it, unless a picture other than `id` has it.

@@ -1,7 +1,9 @@
 import test_tabs { css }
 import server/scenarios { TestClient, anonymous }
 import ./account { joined, photographer }
+import ./decisions { grant_free }
 import ./main { play }
+import ./requests { ask, french_ads, runs }
 
 pub fn add_picture(mara: TestClient, title: Title) -> Text {
   mara.send(Server.pictures.add(Details { title }))
@@ -44,5 +46,45 @@ test "a client can't list a picture, and a visitor can't see any" with scenarios
   play(() => {
     expect add_picture(joined("ann"), "Mine") fails e and e.kind is :forbidden
     expect anonymous().send(Server.pictures.list()) fails e and e.kind is :signed_out
+  })
+}
+
+test "a picture can be renamed, but not to another's title" with scenarios, test_tabs {
+  play(() => {
+    mara = photographer()
+    (fog, _) = (add_picture(mara, "Fog"), add_picture(mara, "Dunes"))
+    tab = mara.open_tab("/pictures/{fog}")
+    tab.click("Edit")
+    tab.type("Title", "dunes")
+    tab.click("Save")
+    expect tab.is_visible("Another picture already has that title.")
+    tab.type("Title", "FOG")
+    tab.type("Caption", "Bergen, at dawn")
+    tab.click("Save")
+    expect tab.texts(css("h1")) == ["FOG"] and tab.is_visible("Bergen, at dawn")
+
+    from_old_screen = Edit.of(Details { title: "Fog" }, Details { title: "Mist" })
+    expect mara.send(Server.pictures.update(fog, from_old_screen)) fails e
+      and e.code == "changed_elsewhere"
+  })
+}
+
+test "a retired picture takes no new requests, but a waiting one can be granted"
+    with scenarios, test_tabs {
+  play(() => {
+    (mara, ann, march) = (photographer(), joined("ann"), french_ads("03-01", "03-31"))
+    fog = add_picture(mara, "Fog")
+    id = ask(ann, fog, march)
+    desk = mara.open_tab("/pictures/{fog}")
+    desk.click("Retire")
+    expect ann.send(Server.pictures.list()).is_empty()
+      and mara.send(Server.pictures.list()).size == 1
+    expect not ann.open_tab("/pictures/{fog}").is_visible("Send request")
+    expect ask(ann, fog, march) fails e and e.message.contains("has retired this picture")
+    grant_free(mara, id)
+    expect runs(ann, id) == [(31, :granted)]
+
+    desk.click("Offer it again")
+    expect ann.send(Server.pictures.list()).size == 1
   })
 }

@@ -23,7 +23,8 @@ pub type UserName = Text
 pub type Title = Text
   where not it.is_blank() and it.char_count() <= 120, "Enter a title of up to 120 characters."
 
-pub data Picture { title: Title, caption: Note }
+// A picture is retired and never removed, since its licenses still need it.
+pub data Picture { title: Title, caption: Note, is_retired: Bool = false }
 
 pub data PictureIndexes { title: store.Index<Text> }
 

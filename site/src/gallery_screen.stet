@@ -1,10 +1,10 @@
 // The catalog, where a client picks a picture and the photographer adds one.
 import icons { Icon }
 import text_search
-import widgets/dialog
 import ../../src/account
 import ../../src/pictures { ListedPicture }
-import ./layout { Empty, Field, Shell }
+import ./layout { Empty, Shell }
+import ./picture_forms { NewPictureDialog }
 
 view GalleryScreen(edit search: Text = "") at "/pictures" in Shell {
   live me = await Server.account.me()
@@ -48,27 +48,7 @@ pub view Gallery(catalog: [ListedPicture], may_add: Bool, edit search: Text) {
 view PictureCard(picture: ListedPicture) {
   <li>
     <h2><a href="/pictures/{picture.id}">{picture.details.title}</a></h2>
+    if picture.is_retired { <span class="badge">"Retired"</span> }
     <p class="muted">{picture.details.caption}</p>
   </li>
-}
-
-view NewPictureDialog(on.close) {
-  <dialog.Dialog aria-label="New picture" on.close={on.close()}>
-    <form
-      on.submit={
-        _ = await Server.pictures.add(form)
-        await on.close()
-      }
-    >
-      <h2>"New picture"</h2>
-      <Field label="Title" name="title" required autofocus autocomplete="off"/>
-      <label>
-        "Caption" <textarea name="caption" placeholder="Where and when it was taken"></textarea>
-      </label>
-      <footer>
-        <button type="button" on.click={on.close()}>"Cancel"</button>
-        <button class="primary">"Add"</button>
-      </footer>
-    </form>
-  </dialog.Dialog>
 }

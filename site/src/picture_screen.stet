@@ -4,6 +4,7 @@ import ../../src/account
 import ../../src/picture_page { PicturePage }
 import ./calendar { Calendar }
 import ./layout { Shell }
+import ./picture_forms { PictureButtons }
 import ./request_form { RequestForm }
 import ./rows { RequestRows }
 
@@ -19,22 +20,28 @@ view PictureScreen(id: Text) at "/pictures/{id}" in Shell {
       if not @picture.details.caption.is_blank() {
         <p class="note muted">{@picture.details.caption}</p>
       }
+      if @picture.is_retired {
+        <p class="alert">
+          "This picture is retired, so it takes no new requests. Its licenses still stand."
+        </p>
+      }
+      if @me.is_photographer { <PictureButtons picture={@picture}/> }
     </div>
   </div>
   if @me.is_photographer {
-    <Holdings page={@page} taken={[]}/>
+    <Holdings page={@page} taken={[]} empty="No license is in force or upcoming."/>
   } else {
-    <RequestForm picture_id={id} today={@page.today}/>
-    <Holdings page={@page} taken={@page.taken}/>
+    if not @picture.is_retired { <RequestForm picture_id={id} today={@page.today}/> }
+    <Holdings page={@page} taken={@page.taken} empty="Nobody holds any of its rights exclusively."/>
   }
 }
 
-view Holdings(page: PicturePage, taken: [Scope]) {
+view Holdings(page: PicturePage, taken: [Scope], empty: Str) {
   <div class="with-aside">
     <section class="card stack">
       <h2>"Rights calendar"</h2>
       if page.licenses.is_empty() and taken.is_empty() {
-        <p class="muted">"Nobody holds this picture exclusively."</p>
+        <p class="muted">{empty}</p>
       } else {
         <Calendar licenses={page.licenses} taken={taken} today={page.today}/>
       }
