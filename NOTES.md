@@ -31,6 +31,7 @@ A *right* is one use of a picture, in one territory, on one day.
 
 ## Other rules that a user would notice
 - A retired picture takes no new requests. Its licenses stand, and its waiting requests can still be decided.
+- A picture's preview is optional. The page shrinks it to 1,000 pixels, so the original never reaches the server.
 - A period includes its first day and its last.
 - A client's own licenses never clash with their requests, so they can upgrade from shared to exclusive.
 - A waiting request reserves nothing. Of two that want the same rights, the one that's granted first gets them.

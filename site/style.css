@@ -75,3 +75,6 @@ fieldset[name=code] { display: contents }
 .actions > p { flex: 1 1 14rem; margin: 0; font-size: .85rem }
 h1 a { color: inherit; text-decoration: none }
 .two-lines small { display: block; color: var(--muted-foreground) }
+
+.thumbnail { position: relative; display: grid; place-items: center; aspect-ratio: 3 / 2; overflow: hidden; border-radius: 3px; color: var(--muted-foreground) }
+.thumbnail img { position: absolute; inset: 0; width: 100%; height: 100%; object-fit: cover }

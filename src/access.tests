@@ -8,6 +8,7 @@ import ./licenses { ending, licensed }
 import ./main { play }
 import ./people { invited }
 import ./pictures { add_picture }
+import ./previews { setting, wide_png }
 import ./requests { ask, french_ads }
 
 // This fails if a client can see or change what's another's, or use what's only for the
@@ -18,6 +19,7 @@ test "each route keeps clients apart" with scenarios {
     :shared("/_calls/account/join"),
     :shared("/_calls/reset/*"),
     :shared("/_calls/pictures/list"),
+    :shared("/previews/:id"),
     :shared_input("/_calls/picture_page/get", "id"),
     :shared_input("/_calls/requests/make /_calls/requests/preview", "picture_id"),
   ])
@@ -65,6 +67,7 @@ fn set_up_client(name: Str) -> Customer {
   expect signed_out.post("/_calls/sign_out", "").status() == 204
   (leaver, leaver_id) = invited("left-{name}", :photographer)
   picture_id = add_picture(mara, "Picture {mara.send(Server.pictures.list()).size}")
+  mara.send(setting(picture_id, wide_png()))
   _ = client.send(
     Server.requests.make(picture_id, true, french_ads("06-01", "06-30"), "For {name}")
   )
@@ -79,6 +82,7 @@ fn set_up_client(name: Str) -> Customer {
     staff_only: [
       "/_calls/people/*",
       "/_calls/pictures/* except /_calls/pictures/list",
+      "/_calls/previews/*",
       "/_calls/decisions/*",
       "/_calls/licenses/end",
     ],

@@ -11,10 +11,15 @@ fn Details.new(picture: Picture) -> Details {
   Details { title: picture.title, caption: picture.caption }
 }
 
-pub data ListedPicture { key id: Text, details: Details, is_retired: Bool }
+pub data ListedPicture { key id: Text, details: Details, is_retired: Bool, preview_version: Text? }
 
 pub fn listed(id: Str, picture: Picture) -> ListedPicture {
-  ListedPicture { id, details: Details(picture), is_retired: picture.is_retired }
+  ListedPicture {
+    id,
+    details: Details(picture),
+    is_retired: picture.is_retired,
+    preview_version: picture.preview?.version,
+  }
 }
 
 export query list(user: User, db: State) -> List<ListedPicture> {

@@ -12,6 +12,7 @@ pub data ListedRequest {
   key id: Text,
   picture_id: Text,
   picture: Text,
+  preview_version: Text?,
   client: Text,
   contact: Text,
   is_exclusive: Bool,
@@ -25,11 +26,12 @@ pub data ListedRequest {
 
 pub fn listed(db: State, user: User, id: Str, today: Day) -> ListedRequest {
   Request { terms, contact, note, made_at, closing } = db.request(user, id)
-  pieces = db.pieces(user, id, today)
+  (picture, pieces) = (db.picture(user, terms.picture_id), db.pieces(user, id, today))
   ListedRequest {
     id,
     picture_id: terms.picture_id,
-    picture: db.picture(user, terms.picture_id).title,
+    picture: picture.title,
+    preview_version: picture.preview?.version,
     client: account.name_of(db, terms.client_id),
     contact,
     is_exclusive: terms.is_exclusive,

@@ -1,6 +1,7 @@
 // The server's routes.
 import server/backend
 import server/http
+import server/verbs { Verbs }
 import ./account
 import ./account_mail
 import ./decisions
@@ -10,6 +11,7 @@ import ./licenses
 import ./people
 import ./picture_page
 import ./pictures
+import ./previews
 import ./request_page
 import ./requests
 import ./reset
@@ -32,9 +34,11 @@ pub fn add(edit router: backend.Router) {
   people.add_routes(edit router)
   picture_page.add_routes(edit router)
   pictures.add_routes(edit router)
+  previews.add_routes(edit router)
   request_page.add_routes(edit router)
   requests.add_routes(edit router)
   reset.add_routes(edit router)
+  router.stream("GET /previews/:id", previews.send)
   backend.add_sign_out(edit router, database)
   router.background(() => account_mail.send_codes(database))
   router.background(() => account_mail.send_links(database))

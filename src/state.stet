@@ -7,6 +7,7 @@ part rules
 import calls
 import unicode
 import server/backend { User }
+import server/backend_uploads { SavedFile }
 import server/members
 import server/private_rows { Private }
 import server/saved_state
@@ -24,7 +25,10 @@ pub type Title = Text
   where not it.is_blank() and it.char_count() <= 120, "Enter a title of up to 120 characters."
 
 // A picture is retired and never removed, since its licenses still need it.
-pub data Picture { title: Title, caption: Note, is_retired: Bool = false }
+pub data Picture { title: Title, caption: Note, is_retired: Bool = false, preview: Preview? = none }
+
+// `version` goes in the image's address, so that a browser notices when it's replaced.
+pub data Preview { file: SavedFile, version: Text }
 
 pub data PictureIndexes { title: store.Index<Text> }
 

@@ -10,3 +10,9 @@ input[type=search] { width: 14rem }
 .gallery li { margin: 0; min-width: 0 }
 .gallery h2 { font-size: 1.15rem; font-weight: 500; overflow-wrap: anywhere }
 .gallery p { overflow: hidden; text-overflow: ellipsis; white-space: nowrap }
+.gallery li { position: relative }
+.gallery li :global(.thumbnail) { margin-bottom: .7rem; transition: filter .15s }
+.gallery li:hover :global(.thumbnail) { filter: brightness(1.08) }
+.gallery a { color: inherit; text-decoration: none }
+.gallery a::after { content: ""; position: absolute; inset: 0 }
+.gallery .badge { position: absolute; inset: .6rem .6rem auto auto }

@@ -5,6 +5,7 @@ import ../../src/account
 import ../../src/pictures { ListedPicture }
 import ./layout { Empty, Shell }
 import ./picture_forms { NewPictureDialog }
+import ./preview { Thumbnail }
 
 view GalleryScreen(edit search: Text = "") at "/pictures" in Shell {
   live me = await Server.account.me()
@@ -47,6 +48,7 @@ pub view Gallery(catalog: [ListedPicture], may_add: Bool, edit search: Text) {
 
 view PictureCard(picture: ListedPicture) {
   <li>
+    <Thumbnail id={picture.id} title={picture.details.title} version={picture.preview_version}/>
     <h2><a href="/pictures/{picture.id}">{picture.details.title}</a></h2>
     if picture.is_retired { <span class="badge">"Retired"</span> }
     <p class="muted">{picture.details.caption}</p>

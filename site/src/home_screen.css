@@ -18,6 +18,7 @@ li:hover { border-color: var(--muted-foreground) }
 li a { color: inherit; font-weight: 600; text-decoration: none }
 li a::after { content: ""; position: absolute; inset: 0 }
 li p { margin: 0; font-size: .85rem }
+li :global(.thumbnail) { width: 5.5rem }
 .words { flex: 1 1 12rem; min-width: 0; overflow-wrap: anywhere }
 .standing { display: grid; justify-items: end; gap: .35rem }
 

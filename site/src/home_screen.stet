@@ -8,6 +8,7 @@ import ../../src/requests { ListedRequest }
 import ./carving { StageBadge }
 import ./gallery_screen { Gallery }
 import ./layout { Empty, Shell }
+import ./preview { Thumbnail }
 import ./rows { LicenseRows }
 
 view HomeScreen(edit search: Text = "") at "/" in Shell {
@@ -69,6 +70,7 @@ view Queue(title: Str, requests: [ListedRequest], ...section) {
 
 view QueueRow(request: ListedRequest) {
   <li>
+    <Thumbnail id={request.picture_id} title={request.picture} version={request.preview_version}/>
     <div class="words">
       <a href="/requests/{request.id}">"{request.picture} for {request.client}"</a>
       <p>"{wording.exclusivity(request.is_exclusive)} · {wording.what_and_where(request.scope)}"</p>

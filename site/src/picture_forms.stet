@@ -1,8 +1,10 @@
 // The photographer's ways to add a picture, edit it and retire it.
 import editing { Draft }
+import uploads
 import widgets/dialog
 import ../../src/pictures { Details, ListedPicture }
 import ./layout { Field }
+import ./preview { PreviewChooser }
 
 pub view NewPictureDialog(on.close) {
   var draft = Draft<Details>.blank()
@@ -32,10 +34,12 @@ pub view PictureButtons(picture: ListedPicture) {
 
   <div class="row">
     <button on.click={@is_editing = true}>"Edit"</button>
+    <PreviewChooser picture_id={picture.id} has_preview={picture.preview_version is not none}/>
     <button on.click={await Server.pictures.set_retired(picture.id, not picture.is_retired)}>
       if picture.is_retired { "Offer it again" } else { "Retire" }
     </button>
   </div>
+  <uploads.UploadList group={picture.id}/>
   if @is_editing {
     <EditPictureDialog picture={picture} on.close={@is_editing = false}/>
   }

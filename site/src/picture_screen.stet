@@ -5,6 +5,7 @@ import ../../src/picture_page { PicturePage }
 import ./calendar { Calendar }
 import ./layout { Shell }
 import ./picture_forms { PictureButtons }
+import ./preview { Thumbnail }
 import ./request_form { RequestForm }
 import ./rows { RequestRows }
 
@@ -15,6 +16,7 @@ view PictureScreen(id: Text) at "/pictures/{id}" in Shell {
 
   <title>{@picture.details.title}</title>
   <div class="hero">
+    <Thumbnail id={id} title={@picture.details.title} version={@picture.preview_version}/>
     <div class="stack">
       <h1>{@picture.details.title}</h1>
       if not @picture.details.caption.is_blank() {

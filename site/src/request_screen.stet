@@ -7,6 +7,7 @@ import ./carving { PieceList, RightsMap, StageBadge }
 import ./decision { Decision }
 import ./facts { DayOf, Facts }
 import ./layout { Shell }
+import ./preview { Thumbnail }
 import ./rows { LicenseRows, RequestRows }
 
 view RequestScreen(id: Text) at "/requests/{id}" in Shell {
@@ -41,6 +42,11 @@ view RequestScreen(id: Text) at "/requests/{id}" in Shell {
       }
     </div>
     <aside class="stack">
+      <Thumbnail
+        id={@request.picture_id}
+        title={@request.picture}
+        version={@request.preview_version}
+      />
       <Asked request={@request}/>
       <LicenseRows class="in-the-way" title="In the way" licenses={@page.in_the_way}/>
       <RequestRows class="rivals" title="Also asking for these rights" requests={@page.rivals}/>
