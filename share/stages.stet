@@ -24,7 +24,11 @@ pub fn stage_of(pieces: [Piece]) -> Stage {
 
   if statuses.has(:clash) { return :blocked }
   if statuses.has(:granted) {
-    return if statuses.all(status => status is :granted) { :granted } else { :partly_granted }
+    return if statuses.all(status => status is :granted | :ended) {
+      :granted
+    } else {
+      :partly_granted
+    }
   }
 
   if statuses.has(:ended) { return :ended }

@@ -9,9 +9,12 @@
 }
 
 h1 { font-size: 2rem; font-weight: 500 }
+h1 a { color: inherit; text-decoration: none }
 .brand { font-family: var(--font-heading); font-size: 1.15rem }
 .account { display: flex; align-items: center; gap: .5rem; color: inherit; text-decoration: none }
 .short-form { max-width: 28rem }
+.problem { display: grid; justify-items: center; gap: 1rem; padding: 5rem 1rem; text-align: center }
+.stats, .hero, .request-form { margin-bottom: 1.75rem }
 
 /* Signing in */
 .lobby { display: grid; grid-template-columns: 1fr 1fr; min-height: 100dvh }
@@ -23,6 +26,7 @@ h1 { font-size: 2rem; font-weight: 500 }
   color: #e9e1d5;
   background: radial-gradient(120% 90% at 0% 100%, #6b3d0c, #1c1815 65%);
 }
+.lobby > aside p { margin: 0 }
 .lobby .brand { display: flex; align-items: center; gap: .5rem }
 .lobby .pitch { font: clamp(1.6rem, 3.6vw, 3rem) / 1.12 var(--font-heading); color: white }
 .lobby > main { align-self: center }
@@ -52,7 +56,7 @@ fieldset[name=code] { display: contents }
 .bar { position: absolute; inset-block: 0; min-width: 2px; background: var(--fill); print-color-adjust: exact }
 .bar.is-clash { z-index: 1 }
 
-.facts { display: grid; grid-template-columns: max-content 1fr; gap: .5rem 1.25rem; margin: 0 }
+.facts { display: grid; grid-template-columns: max-content 1fr; align-items: baseline; gap: .5rem 1.25rem; margin: 0 }
 .facts dt { margin: 0; color: var(--muted-foreground); font-weight: 400 }
 .facts dd { margin: 0; overflow-wrap: anywhere }
 .note { white-space: pre-wrap; overflow-wrap: anywhere }
@@ -72,8 +76,7 @@ fieldset[name=code] { display: contents }
   padding-top: 1rem;
   border-top: 1px solid var(--border);
 }
-.actions > p { flex: 1 1 14rem; margin: 0; font-size: .85rem }
-h1 a { color: inherit; text-decoration: none }
+.actions > p { flex: 1 1 16rem; max-width: none; margin: 0; font-size: .85rem }
 .two-lines small { display: block; color: var(--muted-foreground) }
 
 .thumbnail { position: relative; display: grid; place-items: center; aspect-ratio: 3 / 2; overflow: hidden; border-radius: 3px; color: var(--muted-foreground) }

@@ -42,6 +42,7 @@ test "ending a license frees its later days for a request that's waiting" {
     grant_free(mara, id)
     expect runs(bo, id) == [(5, :clash), (26, :granted)]
     expect runs(ann, held.request_id) == [(5, :granted), (15, :ended)]
+    expect request(ann, held.request_id).stage is :granted
     expect newest(ann).in_force == french_ads("03-01", "03-05")
   })
 }

@@ -1,7 +1,7 @@
 .pieces { padding: 0; margin: 0; list-style: none; container-type: inline-size }
 .pieces li {
   display: grid;
-  grid-template-columns: 6.5rem minmax(0, 3fr) minmax(5rem, 1.3fr) auto;
+  grid-template-columns: 5.5rem minmax(0, 3fr) minmax(5rem, 1.3fr) 1.25rem;
   align-items: center;
   gap: .35rem 1rem;
   margin: 0;
@@ -13,7 +13,6 @@
 .verdict { color: var(--ink); font-size: .85rem }
 .dates { font-size: .85rem }
 .row-end { justify-self: end }
-.pieces:has(.row-end > *) .row-end { min-width: 4.5rem }
 
 @container (width < 32rem) {
   .pieces li { grid-template-columns: 1fr auto }
@@ -22,11 +21,11 @@
 }
 
 .map { margin: 0 }
-.cells { display: grid; align-items: center; gap: 5px 6px; overflow-x: auto; font-size: .8rem }
+.cells { display: grid; align-items: center; gap: 5px 10px; overflow-x: auto; font-size: .8rem }
 .cells .track { height: 1.05rem }
 .use { align-self: end; color: var(--muted-foreground); line-height: 1.2 }
 .territory { padding-inline-end: .5rem }
-figcaption { margin-top: .75rem; font-size: .8rem }
+figcaption { --gap: .25rem 1rem; margin-top: .75rem; font-size: .8rem }
 .key::before {
   content: "";
   display: inline-block;

@@ -1,4 +1,4 @@
-input[type=search] { width: 14rem }
+.search { flex: 0 1 14rem }
 
 .gallery {
   display: grid;
@@ -7,10 +7,9 @@ input[type=search] { width: 14rem }
   padding: 0;
   list-style: none;
 }
-.gallery li { margin: 0; min-width: 0 }
-.gallery h2 { font-size: 1.15rem; font-weight: 500; overflow-wrap: anywhere }
-.gallery p { overflow: hidden; text-overflow: ellipsis; white-space: nowrap }
-.gallery li { position: relative }
+.gallery li { position: relative; display: block; margin: 0; min-width: 0 }
+.gallery h2 { margin: 0; font: 1.25rem / 1.3 var(--font-heading); overflow-wrap: anywhere }
+.gallery p { margin: .15rem 0 0; overflow: hidden; text-overflow: ellipsis; white-space: nowrap }
 .gallery li :global(.thumbnail) { margin-bottom: .7rem; transition: filter .15s }
 .gallery li:hover :global(.thumbnail) { filter: brightness(1.08) }
 .gallery a { color: inherit; text-decoration: none }

@@ -27,7 +27,9 @@ pub view Gallery(catalog: [ListedPicture], may_add: Bool, edit search: Text) {
       <h1>"Pictures"</h1>
       <p>"{catalog.size.with_noun("picture", "pictures")} in the catalog"</p>
     </hgroup>
-    <input type="search" aria-label="Search pictures" placeholder="Search" value={edit @search}/>
+    <div class="search">
+      <input type="search" aria-label="Search pictures" placeholder="Search" value={edit @search}/>
+    </div>
     if may_add {
       <button class="primary" on.click={@is_adding = true}>
         <Icon name={icons.plus}/>

@@ -9,7 +9,7 @@ import ../../src/account
 import ./sign_in { SignInAgain }
 
 // Goes around every screen.
-view Layout(children: view()) {
+pub view Layout(children: view()) {
   <title>"Picture Rights"</title>
   if Server.session_ended { <SignInAgain/> }
 
@@ -24,13 +24,15 @@ view Layout(children: view()) {
 }
 
 // Goes around the screens that need no account.
-pub view Lobby(children: view()) in Layout {
+pub view Lobby(children: view()) in Layout { <Welcome>children()</Welcome> }
+
+pub view Welcome(children: view()) {
   <div class="lobby">
     <aside>
       <p class="brand"><Icon name={icons.aperture}/>"Picture Rights"</p>
-      <p class="pitch">"License the picture. Never the same rights twice."</p>
+      <p class="pitch">"Know which rights are free, to the day."</p>
       <p>
-        "Ask for the territories, uses and dates that you need, and see at once which are still free."
+        "Pick a photograph, and ask for the territories, uses and dates that you need, exclusively or shared."
       </p>
     </aside>
     <main class="flow narrow">children()</main>

@@ -54,7 +54,7 @@ pub view RequestForm(picture_id: Text, today: Day) {
 
   // allow(unchecked-edit): this adds a request, and only suggests its dates.
   <form class="request-form" on.submit={await send(form)}>
-    <section class="card stack">
+    <div class="card stack">
       <h2>"Ask for a license"</h2>
       <KindChoice is_exclusive={edit @is_exclusive}/>
       <UseToggles uses={edit @choices.uses}/>
@@ -71,8 +71,8 @@ pub view RequestForm(picture_id: Text, today: Day) {
           placeholder="Only the photographer reads this."
         ></textarea>
       </label>
-    </section>
-    <section class="card stack result">
+    </div>
+    <div class="card stack result">
       <h2>"What's free"</h2>
       match @reading {
         :complete(scope) => <Preview
@@ -88,7 +88,7 @@ pub view RequestForm(picture_id: Text, today: Day) {
         <p class="muted">"Asking reserves nothing until the photographer grants it."</p>
         <button class="primary">"Send request"</button>
       </footer>
-    </section>
+    </div>
   </form>
 }
 

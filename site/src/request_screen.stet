@@ -1,5 +1,6 @@
 // One request, carved into its pieces.
 import widgets/dialog
+import ../../share/wording
 import ../../src/account
 import ../../src/request_page
 import ../../src/requests { ListedRequest }
@@ -19,7 +20,10 @@ view RequestScreen(id: Text) at "/requests/{id}" in Shell {
   <header>
     <hgroup>
       <h1><a href="/pictures/{@request.picture_id}">{@request.picture}</a></h1>
-      <p>"Requested by {@request.client} on " <DayOf moment={@request.made_at}/></p>
+      <p>
+        "{wording.exclusivity(@request.is_exclusive)} rights, requested by {@request.client} on "
+        <DayOf moment={@request.made_at}/>
+      </p>
     </hgroup>
     <StageBadge stage={@request.stage}/>
   </header>
