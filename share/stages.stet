@@ -2,27 +2,35 @@
 import ./pieces { Piece }
 
 // Where a request stands, which follows from its pieces.
-pub table Stage  | label: Str       | is_waiting: Bool {
-  free           | "All free"       | true
-  partly_free    | "Partly free"    | true
-  blocked        | "Blocked"        | true
-  granted        | "Granted"        | false
-  partly_granted | "Partly granted" | false
-  ended          | "Ended early"    | false
-  declined       | "Declined"       | false
-  withdrawn      | "Withdrawn"      | false
-  expired        | "Expired"        | false
+pub table Stage  | label: Str              | is_waiting: Bool {
+  free           | "Waiting, all free"     | true
+  partly_free    | "Waiting, partly free"  | true
+  blocked        | "Waiting, blocked"      | true
+  rest_blocked   | "Granted, rest waiting" | true
+  granted        | "Granted"               | false
+  partly_granted | "Partly granted"        | false
+  ended          | "Ended early"           | false
+  declined       | "Declined"              | false
+  withdrawn      | "Withdrawn"             | false
+  expired        | "Expired"               | false
 }
+
+// Whether there's anything to grant.
+pub fn Stage.is_ready(self) -> Bool { self is :free | :partly_free }
 
 pub fn stage_of(pieces: [Piece]) -> Stage {
   claim result.is_waiting == pieces.any(piece => piece.status is :available | :clash)
+  claim result.is_ready() == pieces.any(piece => piece.status is :available)
 
   statuses = pieces.map(piece => piece.status)
   if statuses.has(:available) {
     return if statuses.has(:clash) { :partly_free } else { :free }
   }
 
-  if statuses.has(:clash) { return :blocked }
+  if statuses.has(:clash) {
+    return if statuses.has(:granted) { :rest_blocked } else { :blocked }
+  }
+
   if statuses.has(:granted) {
     return if statuses.all(status => status is :granted | :ended) {
       :granted

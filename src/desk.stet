@@ -21,8 +21,8 @@ export query get(user: User, db: State, now: Now) -> Desk {
   })
 
   Desk {
-    ready: waiting.filter(request => request.stage is not :blocked),
-    blocked: waiting.filter(request => request.stage is :blocked),
+    ready: waiting.filter(request => request.stage.is_ready()),
+    blocked: waiting.filter(request => not request.stage.is_ready()),
     licenses_in_force: in_force.size,
     ending_soon: in_force.filter(license => last_day(license) - today <= 30).sorted_by(last_day),
   }

@@ -55,9 +55,9 @@ test "the table of requests has the newest first, and a client's has only their 
         .chunks(7)
         .map(cells => cells.join(" | "))
       == [
-        "Fog | bo | Shared | Advertising France | 31 Mar 2027 – 30 Apr 2027 | 1 Mar 2027 | Partly free 1 available · 1 clashing",
+        "Fog | bo | Shared | Advertising France | 31 Mar 2027 – 30 Apr 2027 | 1 Mar 2027 | Waiting, partly free 1 available · 1 clashing",
         "Fog | ann | Exclusive | Advertising France | 1 Mar 2027 – 31 Mar 2027 | 1 Mar 2027 | Granted 1 granted",
       ]
-    expect bo.open_tab("/requests").texts(css("tbody .stage")) == ["Partly free"]
+    expect bo.open_tab("/requests").texts(css("tbody .stage")) == ["Waiting, partly free"]
   })
 }

@@ -16,7 +16,7 @@ test "the photographer ends a license, and the request that waited for it become
     id = ask(bo, fog, french_ads("03-11", "03-20"))
     _ = ask(bo, fog, french_ads("04-01", "04-30"))
     (desk, holder) = (mara.open_tab("/licenses/{held.id}"), ann.open_tab("/licenses/{held.id}"))
-    expect desk.texts(css(".waiting .stage")) == ["Blocked"]
+    expect desk.texts(css(".waiting .stage")) == ["Waiting, blocked"]
     expect holder.count(css(".waiting")) == 0 and not holder.is_visible("End early")
     expect bo.open_tab("/licenses/{held.id}").is_visible("There's no such license.")
 
@@ -32,7 +32,8 @@ test "the photographer ends a license, and the request that waited for it become
     desk.type("Message", "As we agreed.")
     desk.click("End the license")
 
-    expect desk.texts(css(".waiting .stage")) == ["All free"] and runs(bo, id) == [(10, :available)]
+    expect desk.texts(css(".waiting .stage")) == ["Waiting, all free"]
+      and runs(bo, id) == [(10, :available)]
     expect becomes_true(15s, () => holder.is_visible("1 Mar 2027 – 10 Mar 2027 (10 days)"))
     expect holder.is_visible("“As we agreed.”")
       and holder.screen().contains("granted until 31 Mar 2027")

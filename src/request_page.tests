@@ -29,7 +29,9 @@ test "the photographer sees what's in the way and grants the rest, and the clien
     expect not tab.screen().contains("Vega") and not tab.is_visible("Grant 3 pieces")
 
     mixed = css(".map .track:has(.is-clash)")
-    expect tab.count(css(".map .track")) == 10
+    expect tab.texts(css(".map .territory")) == ["Europe (except France)", "France"]
+    expect tab.texts(css(".map .use")) == ["Advertising", "Book covers"]
+    expect tab.count(css(".map .bar.is-available")) == 4
     expect tab.name_of(mixed)
       == "Advertising, France. Clashes: 11 Mar 2027 – 20 Mar 2027. Available: 21 Mar 2027 – 19 Apr 2027"
     expect tab.attribute(css(".map .bar.is-clash"), "style") == "left: 0%; width: 25%;"
@@ -38,8 +40,9 @@ test "the photographer sees what's in the way and grants the rest, and the clien
     expect desk.is_visible("3 licenses granted to bo.") and desk.count(css(".granted li")) == 3
     expect becomes_true(
       15s,
-      () => tab.texts(css(".verdict")) == ["Clashes", "Granted", "Granted", "Granted"],
+      () => tab.texts(css(".verdict")) == ["Granted", "Granted", "Granted", "Clashes"],
     )
+    expect tab.texts(css(".stage")) == ["Granted, rest waiting"]
   })
 }
 

@@ -21,8 +21,8 @@
 }
 
 .map { margin: 0 }
-.cells { display: grid; align-items: center; gap: 5px 10px; overflow-x: auto; font-size: .8rem }
-.cells .track { height: 1.05rem }
+.cells { display: grid; align-items: center; gap: 10px; overflow-x: auto; font-size: .8rem }
+.cells .track { height: 1.4rem }
 .use { align-self: end; color: var(--muted-foreground); line-height: 1.2 }
 .territory { padding-inline-end: .5rem }
 figcaption { --gap: .25rem 1rem; margin-top: .75rem; font-size: .8rem }

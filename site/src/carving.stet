@@ -15,11 +15,11 @@ pub table label(status: Status) -> Str {
 }
 
 table tone(stage: Stage) -> Literal {
-  :free                       => "success"
-  :partly_free                => "warning"
-  :blocked                    => "danger"
-  :granted or :partly_granted => "held"
-  else                        => "over"
+  :free                                        => "success"
+  :partly_free                                 => "warning"
+  :blocked                                     => "danger"
+  :granted or :partly_granted or :rest_blocked => "held"
+  else                                         => "over"
 }
 
 pub view StageBadge(stage: Stage) {
@@ -42,7 +42,10 @@ pub fn tally(pieces: [Piece]) -> Text {
 // `row_end` draws whatever goes at the end of a piece's row.
 pub view PieceList(pieces: [Piece], whole: Period, row_end: view(Piece)) {
   <ul class="pieces">
-    for piece in pieces.sorted_by(it => (Int(it.status), it.scope.period.first)) key piece.scope {
+    for piece in pieces.sorted_by(
+      it => (it.status is not :granted, Int(it.status), it.scope.period.first)
+    )
+        key piece.scope {
       <li class="is-{piece.status.name}">
         <strong class="verdict">{label(piece.status)}</strong>
         <div class="words">
@@ -72,19 +75,23 @@ pub fn percent(days: Int, whole: Period) -> F64 {
   (F64(days) * 10_000.0 / F64(whole.days())).round() / 100.0
 }
 
-// Has a row for each territory and a column for each use. Time runs across each cell.
+// Has territories down its side and uses along its top, and time runs across each cell. Those that
+// are carved alike share a row or a column.
 pub view RightsMap(pieces: [Piece], whole: Scope) {
+  live rows = alike(whole.territories, pieces.map(piece => piece.scope.territories))
+  live columns = alike(whole.uses, pieces.map(piece => piece.scope.uses))
+
   <figure class="map">
     <div
       class="cells"
-      style.grid-template-columns="max-content repeat({whole.uses.size}, minmax(4.5rem, 1fr))"
+      style.grid-template-columns="fit-content(30%) repeat({@columns.size}, minmax(4.5rem, 1fr))"
     >
       <span></span>
-      for use in whole.uses key use { <span class="use">{use.label}</span> }
-      for territory in whole.territories key territory {
-        <span class="territory">{territory.label}</span>
-        for use in whole.uses key use {
-          <MapCell pieces={pieces} territory={territory} use={use} whole={whole.period}/>
+      for uses in @columns key uses { <span class="use">{wording.uses(uses)}</span> }
+      for territories in @rows key territories {
+        <span class="territory">{wording.territories(territories)}</span>
+        for uses in @columns key uses {
+          <MapCell pieces={pieces} territories={territories} uses={uses} whole={whole.period}/>
         }
       }
     </div>
@@ -97,15 +104,25 @@ pub view RightsMap(pieces: [Piece], whole: Scope) {
   </figure>
 }
 
-view MapCell(pieces: [Piece], territory: Territory, use: Use, whole: Period) {
+// Groups the items that are in just the same `lists`.
+fn alike<T: Equal + Owned + Copy>(items: [T], lists: [List<T>]) -> List<List<T>> {
+  var groups = Map<List<Bool>, List<T>>()
+  for item in items {
+    groups.get_or_insert(lists.map(list => list.has(item)), []).push(item)
+  }
+
+  groups.values()
+}
+
+view MapCell(pieces: [Piece], territories: [Territory], uses: [Use], whole: Period) {
   live runs = pieces
-    .filter(piece => piece.scope.territories.has(territory) and piece.scope.uses.has(use))
+    .filter(piece => piece.scope.territories.has(territories[0]) and piece.scope.uses.has(uses[0]))
     .sorted_by(piece => piece.scope.period.first)
 
   <div
     class="track"
     role="img"
-    aria-label="{use.label}, {territory.label}. {@runs.map(describe).join(". ")}"
+    aria-label="{wording.uses(uses)}, {wording.territories(territories)}. {@runs.map(describe).join(". ")}"
   >
     for run in @runs key run.scope.period {
       <Bar

@@ -96,8 +96,8 @@ view Waiting(request: ListedRequest) {
 
   <footer class="actions">
     <p class="muted">
-      if request.stage is :blocked {
-        "Someone else holds these rights. If their license is ended early, the photographer can still grant them to you."
+      if not request.stage.is_ready() {
+        "What clashes is licensed to someone else. If that ends early, the photographer can still grant it to you."
       } else {
         "Waiting for the photographer. Available pieces aren't yours until she grants them."
       }
