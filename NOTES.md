@@ -25,13 +25,14 @@ A *right* is one use of a picture, in one territory, on one day.
 | | A visitor | A client | The photographer |
 |-|-|-|-|
 | Pictures | nothing | sees them | lists, edits and retires them |
-| Requests | nothing | makes, sees and withdraws their own | sees, grants and declines all |
+| Requests | nothing | makes, sees and withdraws their own | sees, grants and declines all, and enters one for a client |
 | Licenses | nothing | sees their own, and which rights are taken, but not by whom | sees all, and ends them |
 | Accounts | joins as a client | changes their password | invites, disables and gives roles |
 
 ## Other rules that a user would notice
 - A retired picture takes no new requests. Its licenses stand, and its waiting requests can still be decided.
 - A picture's preview is optional. The page shrinks it to 1,000 pixels, so the original never reaches the server.
+- A license that was agreed elsewhere is recorded by entering a request for its client, from today on, and granting it. A client with requests can be disabled, but not deleted, and their licenses stand.
 - A period includes its first day and its last.
 - A client's own licenses never clash with their requests, so they can upgrade from shared to exclusive.
 - A waiting request reserves nothing. Of two that want the same rights, the one that's granted first gets them.

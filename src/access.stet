@@ -56,20 +56,25 @@ pub fn State.own_request(self, user: User, id: Str) -> Request {
   found
 }
 
-// Returns the terms on which this user would ask for these rights.
-pub fn State.terms_for(
-  self,
-  user: User,
-  picture_id: Str,
-  is_exclusive: Bool,
-  scope: Scope,
-) -> Terms {
-  if is_photographer(user) { fail calls.forbidden("Only a client can ask for a license.") }
+// A client can only ask in their own name, since carving on another's terms would show what that
+// one holds. The photographer asks in a client's.
+pub fn State.terms_for(self, user: User, wanted: Wanted) -> Terms {
+  claim if succeeds {
+    result.client_id == user.id or user.role >= Role.photographer.rank()
+  }
+
+  Wanted { picture_id, is_exclusive, scope, .. } = wanted
+  client_id = wanted.client_id else user.id
+  if client_id != user.id and not is_photographer(user) {
+    fail calls.forbidden("You can only ask for a license in your own name.")
+  }
+
+  if client_id == user.id and is_photographer(user) { fail calls.invalid("Choose a client.") }
   if @picture(user, picture_id).is_retired {
     fail calls.invalid("The photographer has retired this picture, so it takes no new requests.")
   }
 
-  Terms { picture_id, client_id: user.id, is_exclusive, scope: scope.tidied() }
+  Terms { picture_id, client_id, is_exclusive, scope: scope.tidied() }
 }
 
 // ## Licenses
@@ -108,17 +113,8 @@ pub fn State.pieces(self, user: User, request_id: Str, today: Day) -> List<Piece
   @carve(request_id, @request(user, request_id), today)
 }
 
-// This makes the terms itself, since carving on another client's would show what they hold.
-pub fn State.preview(
-  self,
-  user: User,
-  picture_id: Str,
-  is_exclusive: Bool,
-  scope: Scope,
-  today: Day,
-) -> List<Piece> {
-  wanted = @terms_for(user, picture_id, is_exclusive, scope)
-  licensing.carve(wanted, Progress {}, @licenses_of(picture_id), today)
+pub fn State.preview(self, user: User, wanted: Wanted, today: Day) -> List<Piece> {
+  licensing.carve(@terms_for(user, wanted), Progress {}, @licenses_of(wanted.picture_id), today)
 }
 
 // The rights that others hold exclusively, which are those that even a shared request clashes with.

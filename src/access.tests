@@ -6,7 +6,7 @@ import ./account { joined, photographer }
 import ./decisions { grant_free, granting, look_at }
 import ./licenses { ending, licensed }
 import ./main { play }
-import ./people { invited }
+import ./people { id_of, invited }
 import ./pictures { add_picture }
 import ./previews { setting, wide_png }
 import ./requests { ask, french_ads }
@@ -54,7 +54,12 @@ test "a client can't tell who holds the license that clashes with their request"
       () => mara.post_call(granting(bos)),
     )
 
-    _ = cy.send(Server.requests.preview(fog, false, french_ads("03-01", "12-31")))
+    _ = cy.send(Server.requests.preview(Wanted {
+      picture_id: fog,
+      is_exclusive: false,
+      scope: french_ads("03-01", "12-31"),
+    }))
+
     declining = Server.decisions.decline(calls.Seen.of(look_at(cy, cys)), "")
     expect cy.send(declining) fails e and e.kind is :forbidden
     grant_free(mara, cys)
@@ -69,11 +74,23 @@ fn set_up_client(name: Str) -> Customer {
   picture_id = add_picture(mara, "Picture {mara.send(Server.pictures.list()).size}")
   mara.send(setting(picture_id, wide_png()))
   _ = client.send(
-    Server.requests.make(picture_id, true, french_ads("06-01", "06-30"), "For {name}")
+    Server.requests.make(
+      Wanted { picture_id, is_exclusive: true, scope: french_ads("06-01", "06-30") },
+      "For {name}",
+    )
   )
   mara.send(
     ending(licensed(client, picture_id, french_ads("07-01", "07-31")), "07-21", "Ended for {name}")
   )
+  named = Wanted {
+    picture_id,
+    is_exclusive: false,
+    scope: french_ads("09-01", "09-30"),
+    client_id: id_of(mara, name),
+  }
+
+  _ = client.send(Server.requests.preview(named))
+  _ = client.send(Server.requests.make(named, "In the name of {name}"))
   declined = look_at(mara, ask(client, picture_id, french_ads("08-01", "08-31")))
   mara.send(Server.decisions.decline(calls.Seen.of(declined), "Not for {name}"))
   Customer {

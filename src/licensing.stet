@@ -7,12 +7,16 @@ pub type Note = Text where it.char_count() <= 2_000, "Keep this to 2,000 charact
 // Who wants or holds which rights to which picture.
 pub data Terms { picture_id: Text, client_id: Text, is_exclusive: Bool, scope: Scope }
 
+// Terms as the page sends them. Only the photographer names a client.
+pub data Wanted { picture_id: Text, is_exclusive: Bool, scope: Scope, client_id: Text? = none }
+
 // Anyone can join under any name, so `contact` has the email address that they've shown is theirs.
 pub data Request {
   terms: Terms,
   contact: Text,
   note: Note,
   made_at: Moment,
+  made_by: Text,  // the client, or the photographer on their behalf
   closing: Closing? = none,
 }
 

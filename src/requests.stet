@@ -5,7 +5,7 @@ import ../share/pieces { Piece }
 import ../share/rights { Day, Scope, day_of }
 import ../share/stages { Stage, stage_of }
 import ./account
-import ./licensing { Closing, Note, Request, Terms }
+import ./licensing { Closing, Note, Request, Terms, Wanted }
 import ./state { State }
 
 pub data ListedRequest {
@@ -19,13 +19,14 @@ pub data ListedRequest {
   scope: Scope,
   note: Text,
   made_at: Moment,
+  is_entered_for_client: Bool,
   closing: Closing?,
   stage: Stage,
   pieces: List<Piece>,
 }
 
 pub fn listed(db: State, user: User, id: Str, today: Day) -> ListedRequest {
-  Request { terms, contact, note, made_at, closing } = db.request(user, id)
+  Request { terms, contact, note, made_at, made_by, closing } = db.request(user, id)
   (picture, pieces) = (db.picture(user, terms.picture_id), db.pieces(user, id, today))
   ListedRequest {
     id,
@@ -38,6 +39,7 @@ pub fn listed(db: State, user: User, id: Str, today: Day) -> ListedRequest {
     scope: terms.scope,
     note,
     made_at,
+    is_entered_for_client: made_by != terms.client_id,
     closing,
     stage: stage_of(pieces),
     pieces,
@@ -64,36 +66,20 @@ pub fn waiting_where(
 pub data Preview { scope: Scope, pieces: List<Piece> }
 
 // How a request would be carved if it were made now.
-export query preview(
-  user: User,
-  db: State,
-  now: Now,
-  picture_id: Text,
-  is_exclusive: Bool,
-  scope: Scope,
-) -> Preview {
-  pieces = db.preview(user, picture_id, is_exclusive, scope, day_of(now))
-  Preview { scope: scope.tidied(), pieces }
+export query preview(user: User, db: State, now: Now, wanted: Wanted) -> Preview {
+  Preview { scope: wanted.scope.tidied(), pieces: db.preview(user, wanted, day_of(now)) }
 }
 
-export mutation make(
-  user: User,
-  edit db: State,
-  edit tx: Tx,
-  picture_id: Text,
-  is_exclusive: Bool,
-  scope: Scope,
-  note: Note,
-) -> Text {
-  terms = db.terms_for(user, picture_id, is_exclusive, scope)
-  if scope.period.first < day_of(tx.now) {
+export mutation make(user: User, edit db: State, edit tx: Tx, wanted: Wanted, note: Note) -> Text {
+  terms = db.terms_for(user, wanted)
+  if terms.scope.period.first < day_of(tx.now) {
     fail calls.invalid("That first day has passed. Choose today or a later day.")
   }
 
   contact =
     tx.members.get(terms.client_id)?.name else fail calls.not_found("There's no such client.")
   id = tx.new_id()
-  db.put_request(id, Request { terms, contact, note, made_at: tx.now })
+  db.put_request(id, Request { terms, contact, note, made_at: tx.now, made_by: tx.user_id })
   id
 }
 

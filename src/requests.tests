@@ -4,8 +4,10 @@ import ../share/pieces { Status }
 import ../share/rights { scope }
 import ./account { joined, photographer }
 import ./main { play }
+import ./people { id_of, invited }
 import ./pictures { add_picture }
 import ./request_page
+import ./licenses
 
 with scenarios
 
@@ -15,7 +17,7 @@ pub fn french_ads(first: Str, last: Str) -> Scope {
 }
 
 pub fn ask(client: TestClient, picture_id: Str, wanted: Scope, is_exclusive: Bool = true) -> Text {
-  client.send(Server.requests.make(picture_id, is_exclusive, wanted, ""))
+  client.send(Server.requests.make(Wanted { picture_id, is_exclusive, scope: wanted }, ""))
 }
 
 pub fn request(viewer: TestClient, id: Str) -> ListedRequest {
@@ -92,6 +94,19 @@ test "a request is made once, even if it's sent again after the server is killed
     start([])
     expect ask(same_call, fog, french_ads("03-01", "03-31")) == id
     expect ann.send(Server.requests.list()).size == 1
+  })
+}
+
+test "a client can't ask or preview in another's name, and the photographer has to name one" {
+  play(() => {
+    (mara, (_, ann_id), bo) = (photographer(), invited("ann"), joined("bo"))
+    (fog, march) = (add_picture(mara, "Fog"), french_ads("03-01", "03-31"))
+    as_ann = Wanted { picture_id: fog, is_exclusive: true, scope: march, client_id: ann_id }
+    expect bo.send(Server.requests.make(as_ann, "")) fails e and e.kind is :forbidden
+    expect bo.send(Server.requests.preview(as_ann)) fails e and e.kind is :forbidden
+    expect ask(mara, fog, march) fails e and e.message == "Choose a client."
+    as_nobody = Wanted { ..as_ann, client_id: "nobody" }
+    expect mara.send(Server.requests.make(as_nobody, "")) fails e and e.kind is :not_found
   })
 }
 
@@ -177,4 +192,24 @@ test "a client is told what's missing from a request, or wrong with its dates" w
 fn refusal_of(tab: BrowserTab) -> Text {
   tab.click("Send request")
   tab.texts(css(".form-error")).join(" ")
+}
+
+test "the photographer enters a request for someone she has invited, who then can't be deleted"
+    with test_tabs {
+  play(() => {
+    mara = photographer()
+    mara.send(Server.people.invite("Vega", "vega@example.com", :client))
+    desk = mara.open_tab("/pictures/{add_picture(mara, "Fog")}")
+    for target in ["Enter a request", "Advertising", "France"] { desk.click(target) }
+    expect refusal_of(desk) == "Choose a client."
+    desk.type("Client", "veg")
+    desk.click("Vega (vega@example.com)")
+    desk.click("Send request")
+    expect desk.screen().contains("Shared rights, entered by the photographer for Vega on")
+    desk.click("Grant 1 piece")
+    expect mara.send(Server.licenses.list()).map(license => license.client) == ["Vega"]
+
+    deleting = Server.people.withdraw(id_of(mara, "vega"))
+    expect mara.send(deleting) fails e and e.message.contains("can only be disabled")
+  })
 }

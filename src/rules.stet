@@ -28,13 +28,19 @@ pub State is saved_state.Stored {
       request = stored.read(private_rows.read_as(stored.owner)) else return false
       if stored.owner != request.terms.client_id { return false }
       is_own = stored.owner == tx.user_id
-      previous = old_row else return is_own and request.closing is none
+      previous = old_row
+        else return (is_own or by_photographer)
+          and request.made_by == tx.user_id
+          and request.closing is none
       closing = request.closing else return false
       previous.read(private_rows.read_as(stored.owner)) == Request { ..request, closing: none }
         and if closing.is_declined { by_photographer } else { is_own }
     })
 
-    tx.guard_rule("a request is made by its client, and can then only be closed", fair_requests)
+    tx.guard_rule(
+      "a request is made by or for its client, and can then only be closed",
+      fair_requests,
+    )
 
     only_hers = licenses.all_changes(before.licenses, (_, _, _) => by_photographer)
     kept_only_hers = tx.keeps_rule("only the photographer grants or ends a license", only_hers)

@@ -14,7 +14,7 @@ import server/saved_state
 import server/store
 import ../share/pieces { Piece }
 import ../share/rights { Day, Scope, day_of }
-import ./licensing { Ending, License, Note, Progress, Request, Terms }
+import ./licensing { Ending, License, Note, Progress, Request, Terms, Wanted }
 import ./roles { Role }
 
 // A form shows the message that follows each `where`.

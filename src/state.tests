@@ -10,6 +10,7 @@ fn request_by(client_id: Str) -> Request {
     contact: "{client_id}@example.com",
     note: "",
     made_at: Moment.epoch(),
+    made_by: client_id,
   }
 }
 
@@ -61,6 +62,13 @@ test "nobody can put a request in another client's name" {
     "bo",
     current => current.requests.put("new", Private("bo", request_by("ann"))),
   )
+}
+
+test "only the photographer enters a request for a client, and it says that she did" {
+  user_id = each("mara", "bo")
+  entered = Request { ..request_by("ann"), made_by: user_id }
+  expect is_allowed(user_id, current => current.put_request("new", entered)) == (user_id == "mara")
+  expect not is_allowed("mara", current => current.put_request("new", request_by("ann")))
 }
 
 test "only its client withdraws a request, and only the photographer declines one" {

@@ -4,6 +4,7 @@ import calls { CallError }
 import site
 import ./layout { Layout, Welcome }
 import ./account_screen
+import ./client_request_screen
 import ./gallery_screen
 import ./home_screen
 import ./license_screen

@@ -33,6 +33,9 @@ pub view PictureButtons(picture: ListedPicture) {
   var is_editing = false
 
   <div class="row">
+    if not picture.is_retired {
+      <a class="button primary" href="/pictures/{picture.id}/request">"Enter a request"</a>
+    }
     <button on.click={@is_editing = true}>"Edit"</button>
     <PreviewChooser picture_id={picture.id} has_preview={picture.preview_version is not none}/>
     <button on.click={await Server.pictures.set_retired(picture.id, not picture.is_retired)}>

@@ -33,7 +33,9 @@ view PictureScreen(id: Text) at "/pictures/{id}" in Shell {
   if @me.is_photographer {
     <Holdings page={@page} taken={[]} empty="No license is in force or upcoming."/>
   } else {
-    if not @picture.is_retired { <RequestForm picture_id={id} today={@page.today}/> }
+    if not @picture.is_retired {
+      <RequestForm picture_id={id} today={@page.today} asker={:client}/>
+    }
     <Holdings page={@page} taken={@page.taken} empty="Nobody holds any of its rights exclusively."/>
   }
 }

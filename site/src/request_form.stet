@@ -5,21 +5,32 @@ import time { Date }
 import widgets/toasts
 import ../../share/rights { Day, Period, Scope, Territories, Territory, Use, Uses }
 import ../../share/stages { Stage, stage_of }
+import ../../src/licensing { Wanted }
 import ../../src/requests
 import ./carving { PieceList, RightsMap }
 import ./layout { Empty, Field }
 import ./scope_fields { TerritoryToggles, UseToggles }
 
-data Choices { uses: List<Use> = [], territories: List<Territory> = [], first: Date?, last: Date? }
+data Choices {
+  is_exclusive: Bool = false,
+  uses: List<Use> = [],
+  territories: List<Territory> = [],
+  first: Date?,
+  last: Date?,
+}
 
-type Reading = complete(Scope) | incomplete(advice: Text)
+// The photographer asks for a client, whom she may not have chosen yet.
+pub type Asker = client | photographer(client_id: Text?)
+
+type Reading = complete(Wanted) | incomplete(advice: Text)
 
 fn Choices.for_a_year_from(today: Day) -> Choices {
   first = Date.from_day_number(today)
   Choices { first, last: first.plus_months(12)?.plus_days(-1) }
 }
 
-fn Choices.read(self, today: Day) -> Reading {
+fn Choices.read(self, picture_id: Str, asker: Asker, today: Day) -> Reading {
+  if asker is :photographer(none) { return :incomplete("Choose a client.") }
   uses = Uses.of(@uses) else return :incomplete("Choose at least one use.")
   territories =
     Territories.of(@territories) else return :incomplete("Choose at least one territory.")
@@ -33,22 +44,24 @@ fn Choices.read(self, today: Day) -> Reading {
     return :incomplete("The last day can't come before the first.")
   }
 
-  :complete(Scope { territories, uses, period: Period { first, last } }.tidied())
+  scope = Scope { territories, uses, period: Period { first, last } }
+  client_id = if asker is :photographer(chosen) { chosen } else { none }
+  :complete(Wanted { picture_id, is_exclusive: @is_exclusive, scope, client_id })
 }
 
-pub view RequestForm(picture_id: Text, today: Day) {
+// `children` goes above the other fields.
+pub view RequestForm(picture_id: Text, today: Day, asker: Asker, children: view()) {
   var choices = Choices.for_a_year_from(today)
-  var is_exclusive = false
-  live reading = @choices.read(today)
+  live reading = @choices.read(picture_id, asker, today)
 
   fn send(note: Text) {
-    scope = match @reading {
+    wanted = match @reading {
       :complete(chosen) => chosen
       :incomplete(advice) => fail calls.invalid(advice)
     }
 
-    id = await Server.requests.make(picture_id, @is_exclusive, scope, note)
-    toasts.show("Your request has been sent.", kind: :success)
+    id = await Server.requests.make(wanted, note)
+    toasts.show("The request has been sent.", kind: :success)
     router.push("/requests/{id}")
   }
 
@@ -56,7 +69,8 @@ pub view RequestForm(picture_id: Text, today: Day) {
   <form class="request-form" on.submit={await send(form)}>
     <div class="card stack">
       <h2>"Ask for a license"</h2>
-      <KindChoice is_exclusive={edit @is_exclusive}/>
+      children()
+      <KindChoice is_exclusive={edit @choices.is_exclusive}/>
       <UseToggles uses={edit @choices.uses}/>
       <TerritoryToggles territories={edit @choices.territories}/>
       <div class="pair">
@@ -68,18 +82,14 @@ pub view RequestForm(picture_id: Text, today: Day) {
         <textarea
           name="note"
           maxlength="2000"
-          placeholder="Only the photographer reads this."
+          placeholder="No other client can read this."
         ></textarea>
       </label>
     </div>
     <div class="card stack result">
       <h2>"What's free"</h2>
       match @reading {
-        :complete(scope) => <Preview
-          picture_id={picture_id}
-          is_exclusive={@is_exclusive}
-          scope={scope}
-        />
+        :complete(wanted) => <Preview wanted={wanted}/>
         :incomplete(advice) => <Empty title={advice}>
           "You'll see here which pieces are free, to the day."
         </Empty>
@@ -117,8 +127,8 @@ view KindChoice(edit is_exclusive: Bool) {
   </div>
 }
 
-view Preview(picture_id: Text, is_exclusive: Bool, scope: Scope) {
-  live latest = Server.requests.preview(picture_id, is_exclusive, scope)
+view Preview(wanted: Wanted) {
+  live latest = Server.requests.preview(wanted)
   live kept = calls.keep_previous(@latest)
 
   <div class="stack" class.stale={@kept.is_stale}>

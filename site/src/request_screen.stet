@@ -15,13 +15,18 @@ view RequestScreen(id: Text) at "/requests/{id}" in Shell {
   live me = await Server.account.me()
   live page = await Server.request_page.get(id)
   live request = @page.request
+  live origin = if @request.is_entered_for_client {
+    "entered by the photographer for"
+  } else {
+    "requested by"
+  }
 
   <title>"Request for {@request.picture}"</title>
   <header>
     <hgroup>
       <h1><a href="/pictures/{@request.picture_id}">{@request.picture}</a></h1>
       <p>
-        "{wording.exclusivity(@request.is_exclusive)} rights, requested by {@request.client} on "
+        "{wording.exclusivity(@request.is_exclusive)} rights, {@origin} {@request.client} on "
         <DayOf moment={@request.made_at}/>
       </p>
     </hgroup>

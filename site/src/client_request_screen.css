@@ -1,0 +1,1 @@
+.client { --gap: .35rem }
