@@ -4,6 +4,7 @@ import server/backend { Staff, Tx, User }
 import ../share/pieces { Piece }
 import ../share/rights { Scope, day_of }
 import ./licensing { Closing, Note, Request }
+import ./notices
 import ./requests
 import ./state { State }
 
@@ -18,20 +19,24 @@ export mutation grant(
   seen: Seen<Carved>,
   chosen: List<Scope>,
 ) {
-  request = undecided(db, User.of_staff(staff), seen, tx.now)
+  user = User.of_staff(staff)
+  request = undecided(db, user, seen, tx.now)
   if chosen.is_empty() { fail calls.invalid("Choose at least one piece to grant.") }
   if not chosen.all(scope => seen.value.pieces.has(Piece { scope, status: :available })) {
     fail calls.invalid("Only this request's available pieces can be granted.")
   }
 
   db.grant(edit tx, seen.value.id, request, chosen)
+  notices.about(db, user, seen.value.id).tell_of_grant(edit tx, chosen)
 }
 
 // Declines whatever hasn't been granted.
 export mutation decline(staff: Staff, edit db: State, edit tx: Tx, seen: Seen<Carved>, note: Note) {
-  request = undecided(db, User.of_staff(staff), seen, tx.now)
+  user = User.of_staff(staff)
+  request = undecided(db, user, seen, tx.now)
   closing = Closing { is_declined: true, note, at: tx.now }
   db.put_request(seen.value.id, Request { ..request, closing })
+  notices.about(db, user, seen.value.id).tell_of_refusal(edit tx, note)
 }
 
 // Returns the request if it's still waiting, in the same pieces that she saw.

@@ -7,6 +7,7 @@ import ../share/stages { Standing }
 import ../share/wording
 import ./account
 import ./licensing { Ending, License, Note }
+import ./notices
 import ./state { State }
 
 // `scope` is as it was granted, and `in_force` is what's left of that after any ending.
@@ -76,8 +77,8 @@ export mutation end(
   free_from: time.Date,
   note: Note,
 ) {
-  id = seen.value.id
-  license = db.license(User.of_staff(staff), id)
+  (user, id) = (User.of_staff(staff), seen.value.id)
+  license = db.license(user, id)
   seen.check_unchanged(
     Held { id, in_force: license.in_force() },
     "This license's dates have changed since you saw them. Look again, and then decide.",
@@ -85,6 +86,7 @@ export mutation end(
 
   check_ending(license, free_from.day_number(), day_of(tx.now))
   db.end_license(id, Ending { free_from: free_from.day_number(), note, at: tx.now })
+  notices.about(db, user, license.request_id).tell_of_ending(edit tx, db.license(user, id), note)
 }
 
 fn check_ending(license: License, free_from: Day, today: Day) {

@@ -6,6 +6,7 @@ import ../share/rights { Day, Scope, day_of }
 import ../share/stages { Stage, stage_of }
 import ./account
 import ./licensing { Closing, Note, Request, Terms, Wanted }
+import ./notices
 import ./state { State }
 
 pub data ListedRequest {
@@ -78,8 +79,16 @@ export mutation make(user: User, edit db: State, edit tx: Tx, wanted: Wanted, no
 
   contact =
     tx.members.get(terms.client_id)?.name else fail calls.not_found("There's no such client.")
+
+  // One mail is enough for a run of requests, and a stranger mustn't be able to flood her.
+  is_news = terms.client_id == user.id
+    and db.requests_for(user).all(((_, earlier)) => earlier.made_at + 1h <= tx.now)
   id = tx.new_id()
   db.put_request(id, Request { terms, contact, note, made_at: tx.now, made_by: tx.user_id })
+  if is_news {
+    notices.about(db, user, id).tell_of_request(edit tx, account.name_of(db, user.id))
+  }
+
   id
 }
 

@@ -8,6 +8,7 @@ import ./decisions
 import ./desk
 import ./license_page
 import ./licenses
+import ./notices
 import ./people
 import ./picture_page
 import ./pictures
@@ -42,6 +43,7 @@ pub fn add(edit router: backend.Router) {
   backend.add_sign_out(edit router, database)
   router.background(() => account_mail.send_codes(database))
   router.background(() => account_mail.send_links(database))
+  router.background(() => notices.send_queued())
 }
 
 // Says who sent each request.

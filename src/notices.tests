@@ -1,0 +1,66 @@
+import calls { Seen }
+import server/scenarios { Checkpoint, checkpoint, last_as_reply, wait }
+import ./account { joined, photographer }
+import ./decisions { granting, look_at }
+import ./licenses { ending, licensed }
+import ./main { play }
+import ./pictures { add_picture }
+import ./requests { ask, french_ads }
+
+with scenarios
+
+// The lines of each mail that they've been sent, without the blank ones.
+fn mail_to(name: Str, since: Checkpoint) -> List<List<Text>> {
+  wait(20s)
+  since.outgoing_calls("MAIL {name}@example.com").map(call => {
+    last_as_reply([call]).body.lines().filter(line => not line.is_blank()).map(line => Text(line))
+  })
+}
+
+test "a client is told just what was granted, once, and then that the rest was declined" {
+  play(() => {
+    (mara, bo) = (photographer(), joined("bo"))
+    fog = add_picture(mara, "Fog")
+    _ = licensed(joined("ann"), fog, french_ads("03-11", "03-15"))
+    id = ask(bo, fog, french_ads("03-01", "03-31"))
+    (seen, since) = (look_at(mara, id), checkpoint())
+    mara.send(granting(seen))
+    expect mara.send(granting(seen)) fails _
+    expect mail_to("bo", since) == [
+      [
+        "You've been granted these rights to “Fog”:",
+        "Exclusive · Advertising · France · 1 Mar 2027 – 10 Mar 2027",
+        "Exclusive · Advertising · France · 16 Mar 2027 – 31 Mar 2027",
+        "https://app.example/requests/{id}",
+      ],
+    ]
+
+    mara.send(Server.decisions.decline(Seen.of(look_at(mara, id)), "Sorry."))
+    expect mail_to("bo", since)[1][1] == "“Sorry.”"
+  })
+}
+
+test "a holder is told their new last day" {
+  play(() => {
+    mara = photographer()
+    held = licensed(joined("ann"), add_picture(mara, "Fog"), french_ads("03-01", "03-31"))
+    wait(20s)
+    since = checkpoint()
+    mara.send(ending(held, "03-11"))
+    expect mail_to("ann", since).map(lines => lines[2]) == ["Its last day is now 10 Mar 2027."]
+  })
+}
+
+test "the photographer hears of a client's requests, but only once for a run of them" {
+  play(() => {
+    (fog, ann, since) = (add_picture(photographer(), "Fog"), joined("ann"), checkpoint())
+    for pause in [0s, 59m, 61m] {
+      wait(pause)
+      _ = ask(ann, fog, french_ads("04-01", "04-30"))
+    }
+
+    expect mail_to("mara", since).map(lines => lines[0])
+      == ["ann has asked for “Fog”:", "ann has asked for “Fog”:"]
+    expect mail_to("ann", since).is_empty()
+  })
+}
