@@ -2,10 +2,29 @@
 part of state
 
 fn State.licenses_of(self, picture_id: Str) -> List<License> {
+  claim every id: Text {
+    if @licenses.row(id) is some(license) and license.terms.picture_id == picture_id {
+      result.has(license)
+    }
+  }
+
   @licenses.all_with_key(it => it.picture, picture_id).values()
 }
 
+// Whether no saved license holds any right in `scope` in a way that rules out these terms.
+spec fn State.has_room(self, terms: Terms, scope: Scope) -> Bool {
+  every id: Text {
+    if @licenses.row(id) is some(other) and other.terms.excludes(terms) {
+      every right: Right { not (scope.covers(right) and other.holds(right)) }
+    }
+  }
+}
+
 fn State.carve(self, request_id: Str, request: Request, today: Day) -> List<Piece> {
+  claim every piece in result {
+    if piece.status is :available { @has_room(request.terms, piece.scope) }
+  }
+
   granted = @licenses.all_with_key(it => it.request, request_id).values()
   progress = Progress { granted, closing: request.closing }
   licensing.carve(request.terms, progress, @licenses_of(request.terms.picture_id), today)
@@ -20,11 +39,37 @@ pub fn State.grant(
   request: Request,
   chosen: [Scope],
 ) {
-  for piece in @carve(request_id, request, day_of(tx.now)) {
+  claim if (old self).has_no_overlap() { @has_no_overlap() }
+
+  pieces = @carve(request_id, request, day_of(tx.now))
+  for piece in pieces {
+    invariant if (old self).has_no_overlap() { @has_no_overlap() }
+    invariant every it in pieces {
+      if it.status is :available { @has_room(request.terms, it.scope) }
+    }
+
     if piece.status is not :available or not chosen.has(piece.scope) { continue }
-    terms = Terms { ..request.terms, scope: piece.scope }
-    @licenses.insert(tx.new_id(), License { terms, request_id, granted_at: tx.now })
+    @add_license(tx.new_id(), request_id, request.terms, piece.scope, tx.now)
   }
+}
+
+fn State.add_license(
+  edit self,
+  id: Str,
+  request_id: Str,
+  asked: Terms,
+  scope: Scope,
+  granted_at: Moment,
+) {
+  proved require @has_room(asked, scope)
+  claim if (old self).has_no_overlap() { @has_no_overlap() }
+
+  // A client's own license takes no room from their other pieces.
+  claim every other: Scope {
+    if (old self).has_room(asked, other) { @has_room(asked, other) }
+  }
+
+  @licenses.insert(id, License { terms: Terms { ..asked, scope }, request_id, granted_at })
 }
 
 pub fn State.end_license(edit self, id: Str, ending: Ending) {

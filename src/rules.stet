@@ -27,14 +27,9 @@ pub State is saved_state.Stored {
       stored = new_row else return false
       request = stored.read(private_rows.read_as(stored.owner)) else return false
       if stored.owner != request.terms.client_id { return false }
-      is_own = stored.owner == tx.user_id
-      previous = old_row
-        else return (is_own or by_photographer)
-          and request.made_by == tx.user_id
-          and request.closing is none
-      closing = request.closing else return false
-      previous.read(private_rows.read_as(stored.owner)) == Request { ..request, closing: none }
-        and if closing.is_declined { by_photographer } else { is_own }
+      old_stored = old_row else return may_make(request, tx.user_id, by_photographer)
+      previous = old_stored.read(private_rows.read_as(stored.owner)) else return false
+      may_close(previous, request, tx.user_id, by_photographer)
     })
 
     tx.guard_rule(
@@ -61,18 +56,62 @@ pub State is saved_state.Stored {
       new_row is some(license) and may_shorten(previous, license, day_of(tx.now))
     })
 
-    tx.guard_rule("a license can only get shorter, and keeps its past days", only_shortened)
+    kept_only_shortened =
+      tx.keeps_rule("a license can only get shorter, and keeps its past days", only_shortened)
+    proved require kept_only_shortened
+
+    // No mutation even tries to save an overlap. The guard in `invariants` is a second defense.
+    if not tx.skips_proof {
+      proved require if before.has_no_overlap() { after.has_no_overlap() }
+    }
   }
 
   // A new release also tests these on all the rows that it starts with.
   fn invariants(before: State, after: State, edit checks: saved_state.Checks) {
     never_overlap = after.licenses.all_changes(before.licenses, (_, _, new_row) => {
       license = new_row else return true
-      not after.licenses_of(license.terms.picture_id).any(other => license.clashes_with(other))
+      after.has_nothing_against(license)
     })
 
     checks.guard_rule("an exclusive license never overlaps another client's", never_overlap)
   }
+}
+
+// The brief's first rule, for every pair of licenses that's saved.
+spec fn State.has_no_overlap(self) -> Bool {
+  every id: Text {
+    every other_id: Text {
+      if @licenses.row(id) is some(license) and @licenses.row(other_id) is some(other) {
+        not licensing.is_sold_twice(license, other)
+      }
+    }
+  }
+}
+
+fn State.has_nothing_against(self, license: License) -> Bool {
+  claim if result {
+    every id: Text {
+      if @licenses.row(id) is some(other) {
+        not licensing.is_sold_twice(license, other) and not licensing.is_sold_twice(other, license)
+      }
+    }
+  }
+
+  not @licenses_of(license.terms.picture_id).any(other => license.clashes_with(other))
+}
+
+pub proof fn new_state_has_no_overlap() { claim State {}.has_no_overlap() }
+
+fn may_make(request: Request, user_id: Str, by_photographer: Bool) -> Bool {
+  (request.terms.client_id == user_id or by_photographer)
+    and request.made_by == user_id
+    and request.closing is none
+}
+
+fn may_close(previous: Request, request: Request, user_id: Str, by_photographer: Bool) -> Bool {
+  closing = request.closing else return false
+  previous == Request { ..request, closing: none }
+    and (if closing.is_declined { by_photographer } else { request.terms.client_id == user_id })
 }
 
 fn may_grant(license: License, request: Request, today: Day) -> Bool {

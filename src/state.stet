@@ -13,7 +13,7 @@ import server/private_rows { Private }
 import server/saved_state
 import server/store
 import ../share/pieces { Piece }
-import ../share/rights { Day, Scope, day_of }
+import ../share/rights { Day, Right, Scope, day_of }
 import ./licensing { Ending, License, Note, Progress, Request, Terms, Wanted }
 import ./roles { Role }
 
