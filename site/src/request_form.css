@@ -2,7 +2,9 @@
 .request-form > :global(.form-error) { grid-column: -2 }
 .result { position: sticky; top: 5rem }
 .stale { opacity: .55; transition: opacity .2s .2s }
-.pair { display: grid; grid-template-columns: repeat(auto-fit, minmax(9rem, 1fr)); gap: .75rem }
+.pair { display: grid; grid-template-columns: repeat(2, minmax(0, 1fr)); gap: .75rem }
+
+.pair > small { grid-column: 1 / -1 }
 
 .kinds label { align-items: start; padding: .65rem .75rem; border: 1px solid var(--border); border-radius: var(--radius); cursor: pointer }
 .kinds label:has(:checked) { border-color: var(--foreground) }

@@ -76,6 +76,7 @@ pub view RequestForm(picture_id: Text, today: Day, asker: Asker, children: view(
       <div class="pair">
         <Field label="First day" type="date" value={edit @choices.first}/>
         <Field label="Last day" type="date" value={edit @choices.last}/>
+        <small class="muted">"Both days are included. Today's date goes by UTC."</small>
       </div>
       <label>
         "What's it for?"
