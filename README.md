@@ -13,10 +13,10 @@ NOTES.md has the rules, and the questions that the brief left open.
 
 - **An exclusive license never overlaps another client's for the same picture.** No change to the saved data can make one, whatever screen it comes from. The server also checks this on every save.
 - **A request's pieces make up exactly the request.** Each use, in each territory, on each day is in just one piece, and the pieces hold nothing else.
-- **Each piece has the right status,** given the licenses that the carving is handed. A day that's still waiting clashes just when another client holds it and either side is exclusive. Otherwise it's available.
+- **Each piece has the right status,** given the licenses and the date that the carving is handed. Finding a request's own earlier grants is only tested. A day that's still waiting clashes just when another client holds it and either side is exclusive. Otherwise it's available.
 - **Only the photographer** changes a picture, or grants or ends a license.
 - **A license can only get shorter.** It's never deleted, and never loses a day that has passed.
-- **The functions that read licenses and requests give a client only their own.**
+- **The functions that hand out licenses give a client only their own,** and a client can look inside only the requests that are saved under their id. What the replies make of those rows is only tested.
 
 ## What's only checked or tested
 These are checked on every save, and tested:

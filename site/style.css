@@ -49,19 +49,45 @@ fieldset[name=code] { display: contents }
 }
 .is-granted { --fill: light-dark(#3d679b, #6e9bd4); --ink: light-dark(#2c5587, #9dc0ec) }
 .is-ended { --fill: light-dark(#d9ae62, #a9813c); --ink: light-dark(#855a10, #e2bd7a) }
-.is-passed, .is-declined, .is-withdrawn { --fill: light-dark(#b9b2a8, #69625a); --ink: var(--muted-foreground) }
+.is-passed, .is-declined, .is-withdrawn {
+  --fill: light-dark(#b9b2a8, #69625a);
+  --ink: var(--muted-foreground);
+}
 .badge.held { color: light-dark(#2c5587, #9dc0ec); background: light-dark(#e3ecf7, #1f2f44) }
 
-.track { position: relative; height: .6rem; overflow: hidden; border-radius: 3px; background: var(--muted) }
-.bar { position: absolute; inset-block: 0; min-width: 2px; background: var(--fill); print-color-adjust: exact }
+.track {
+  position: relative;
+  height: .6rem;
+  overflow: hidden;
+  border-radius: 3px;
+  background: var(--muted);
+}
+.bar {
+  position: absolute;
+  inset-block: 0;
+  min-width: 2px;
+  background: var(--fill);
+  print-color-adjust: exact;
+}
 .bar.is-clash { z-index: 1 }
 
-.facts { display: grid; grid-template-columns: max-content 1fr; align-items: baseline; gap: .5rem 1.25rem; margin: 0 }
+.facts {
+  display: grid;
+  grid-template-columns: max-content 1fr;
+  align-items: baseline;
+  gap: .5rem 1.25rem;
+  margin: 0;
+}
 .facts dt { margin: 0; color: var(--muted-foreground); font-weight: 400 }
 .facts dd { margin: 0; overflow-wrap: anywhere }
 .note { white-space: pre-wrap; overflow-wrap: anywhere }
 
-.with-aside { display: grid; grid-template-columns: minmax(0, 1fr) 21rem; align-items: start; gap: 2rem }
+.with-aside {
+  display: grid;
+  grid-template-columns: minmax(0, 1fr) 21rem;
+  align-items: start;
+  gap: 2rem;
+}
 .with-aside > *, .with-aside .card { min-width: 0 }
 .with-aside > aside { --gap: 1.5rem }
 @media (width < 60rem) { .with-aside { grid-template-columns: minmax(0, 1fr) } }
@@ -79,5 +105,13 @@ fieldset[name=code] { display: contents }
 .actions > p { flex: 1 1 16rem; max-width: none; margin: 0; font-size: .85rem }
 .two-lines small { display: block; color: var(--muted-foreground) }
 
-.thumbnail { position: relative; display: grid; place-items: center; aspect-ratio: 3 / 2; overflow: hidden; border-radius: 3px; color: var(--muted-foreground) }
+.thumbnail {
+  position: relative;
+  display: grid;
+  place-items: center;
+  aspect-ratio: 3 / 2;
+  overflow: hidden;
+  border-radius: 3px;
+  color: var(--muted-foreground);
+}
 .thumbnail img { position: absolute; inset: 0; width: 100%; height: 100%; object-fit: cover }

@@ -48,6 +48,23 @@ test "a request needs a picture, and a first day that hasn't passed" {
   })
 }
 
+test "a caller with no page can't send backward dates, no territory or an unknown one" {
+  play(() => {
+    (fog, ann) = (add_picture(photographer(), "Fog"), joined("ann"))
+    (territories, last, status) = each(
+      (`"france"`, 21_000, 200),
+      (`"france"`, 20_999, 400),
+      ("", 21_000, 400),
+      (`"mars"`, 21_000, 400),
+    )
+    period = `{"first":21000,"last":` + "{last}}"
+    sent = `{"territories":[` + territories + `],"uses":["editorial"],"period":` + period + "}"
+    body =
+      `{"note":"","wanted":{"is_exclusive":true,"picture_id":"` + fog + `","scope":` + sent + "}}"
+    expect ann.post("/_calls/requests/make", body).status() == status
+  })
+}
+
 test "a territory or a use that's sent twice is saved once" {
   play(() => {
     (fog, ann) = (add_picture(photographer(), "Fog"), joined("ann"))

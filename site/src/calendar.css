@@ -13,6 +13,12 @@ small { display: block; color: var(--muted-foreground) }
 .shared { --fill: light-dark(#a9c1e0, #3f5a7d) }
 
 .months { position: relative; height: 1.4rem; color: var(--muted-foreground); font-size: .75rem }
-.months span { position: absolute; inset-block: 0; padding-left: .3rem; border-left: 1px solid var(--border); white-space: nowrap }
+.months span {
+  position: absolute;
+  inset-block: 0;
+  padding-left: .3rem;
+  border-left: 1px solid var(--border);
+  white-space: nowrap;
+}
 
 @media (width < 40rem) { .line { grid-template-columns: minmax(0, 1fr) } }

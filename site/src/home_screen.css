@@ -22,4 +22,6 @@ li :global(.thumbnail) { width: 5.5rem }
 .words { flex: 1 1 12rem; min-width: 0; overflow-wrap: anywhere }
 .standing { display: grid; justify-items: end; gap: .35rem }
 
-@media (width < 40rem) { .standing { display: flex; flex-basis: 100%; align-items: center; gap: .75rem } }
+@media (width < 40rem) {
+  .standing { display: flex; flex-basis: 100%; align-items: center; gap: .75rem }
+}

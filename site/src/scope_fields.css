@@ -14,5 +14,9 @@ label {
 }
 label:hover { border-color: var(--foreground) }
 label.group { border-radius: var(--radius); background: var(--muted); font-weight: 600 }
-label:has(:checked) { border-color: var(--foreground); color: var(--background); background: var(--foreground) }
+label:has(:checked) {
+  border-color: var(--foreground);
+  color: var(--background);
+  background: var(--foreground);
+}
 label:has(:focus-visible) { outline: 2px solid var(--ring); outline-offset: 2px }
