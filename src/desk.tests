@@ -40,6 +40,8 @@ test "the desk counts and lists what's waiting, and follows a license that's end
 
     mara.send(ending(held, "03-15"))
     expect becomes_true(15s, () => desk.texts(css(".stats dd")) == ["3", "0", "3", "3"])
+    expect desk.texts(css(".ending small:last-child"))
+      == ["1 Mar 2027", "1 Mar 2027 – 14 Mar 2027", "1 Mar 2027 – 31 Mar 2027"]
     expect desk.texts(css(".ready a")) == ["Fog for bo", "Fog for cy", "Dunes for ann"]
   })
 }

@@ -14,7 +14,12 @@ test "the photographer ends a license, and the request that waited for it become
     fog = add_picture(mara, "Fog")
     held = licensed(ann, fog, french_ads("03-01", "03-31"))
     id = ask(bo, fog, french_ads("03-11", "03-20"))
+
+    // These aren't waiting for it: one is later, one is its holder's, and one is for another
+    // picture.
     _ = ask(bo, fog, french_ads("04-01", "04-30"))
+    _ = ask(ann, fog, french_ads("03-11", "03-20"))
+    _ = ask(bo, add_picture(mara, "Dunes"), french_ads("03-11", "03-20"))
     (desk, holder) = (mara.open_tab("/licenses/{held.id}"), ann.open_tab("/licenses/{held.id}"))
     expect desk.texts(css(".waiting .stage")) == ["Waiting, blocked"]
     expect holder.count(css(".waiting")) == 0 and not holder.is_visible("End early")

@@ -109,3 +109,16 @@ test "she's warned of the requests that a grant would block, and of rights that 
     expect tab.count(css(".rivals")) == 0 and tab.count(css(".already-held a")) == 1
   })
 }
+
+test "a client's own shared license is neither in their way nor as good as an exclusive one" {
+  play(() => {
+    (mara, ann, bo) = (photographer(), joined("ann"), joined("bo"))
+    (fog, march) = (add_picture(mara, "Fog"), french_ads("03-01", "03-31"))
+    _ = licensed(ann, fog, march, is_exclusive: false)
+    _ = licensed(bo, fog, french_ads("03-01", "03-10"), is_exclusive: false)
+    _ = licensed(bo, add_picture(mara, "Dunes"), march)
+    desk = mara.open_tab("/requests/{ask(ann, fog, march)}")
+    expect desk.texts(css(".in-the-way a")) == ["bo · Shared"]
+    expect desk.count(css(".already-held")) == 0
+  })
+}
