@@ -43,6 +43,11 @@ pub spec fn once_if(is_covered: Bool) -> Int {
   if is_covered { 1 } else { 0 }
 }
 
+// Whether each right in `whole` is in just one of the pieces, and they hold nothing else.
+pub spec fn make_up(pieces: [Piece], whole: Scope) -> Bool {
+  every right: Right { times_covered(pieces, right) == once_if(whole.covers(right)) }
+}
+
 // Whether every right in the piece has the piece's status.
 pub spec fn Layers.is_true(self, piece: Piece) -> Bool {
   every right: Right {

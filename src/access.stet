@@ -27,8 +27,16 @@ pub fn read_request(user: User, stored: Private<Request>) -> Request? {
   stored.read(private_rows.read_as(if is_photographer(user) { stored.owner } else { user.id }))
 }
 
+pub spec fn State.may_see_request(self, user: User, id: Str) -> Bool {
+  @requests.row(id) is some(stored)
+    and (stored.owner == user.id or user.role >= Role.photographer.rank())
+}
+
 // Another client's request gets the same answer as one that doesn't exist.
 pub fn State.request(self, user: User, id: Str) -> Request {
+  claim succeeds == @may_see_request(user, id)
+  claim if succeeds { @saved_request(id) == result }
+
   if @requests.get(id) is some(stored) and read_request(user, stored) is some(found) {
     return found
   }
@@ -110,15 +118,22 @@ pub fn State.licenses_for(self, user: User) -> List<(Text, License)> {
 // These are worked out from every client's licenses, but have nothing to say whose those are.
 
 pub fn State.pieces(self, user: User, request_id: Str, today: Day) -> List<Piece> {
+  claim succeeds == @may_see_request(user, request_id)
+  claim if succeeds { @is_carving(result, request_id, today) }
+
   @carve(request_id, @request(user, request_id), today)
 }
 
 pub fn State.preview(self, user: User, wanted: Wanted, today: Day) -> List<Piece> {
+  claim if succeeds { @is_preview(result, user, wanted, today) }
+
   licensing.carve(@terms_for(user, wanted), Progress {}, @licenses_of(wanted.picture_id), today)
 }
 
 // The rights that others hold exclusively, which are those that even a shared request clashes with.
 pub fn State.held_by_others(self, user: User, picture_id: Str, today: Day) -> List<Scope> {
+  claim @is_calendar(result, user, picture_id, today)
+
   wanted = Terms {
     picture_id,
     client_id: user.id,

@@ -14,6 +14,10 @@ pub data Desk {
 }
 
 export query get(user: User, db: State, now: Now) -> Desk {
+  claim if succeeds {
+    requests.are_true(result.ready + result.blocked, db, day_of(now))
+  }
+
   today = day_of(now)
   waiting = requests.waiting_where(db, user, today, _ => true)
   in_force = licenses.listed_where(db, user, today, license => {

@@ -8,7 +8,25 @@ fn State.licenses_of(self, picture_id: Str) -> List<License> {
     }
   }
 
+  claim every license in result {
+    any id: Text { @licenses.row(id) == license }
+  }
+
   @licenses.all_with_key(it => it.picture, picture_id).values()
+}
+
+fn State.licenses_from(self, request_id: Str) -> List<License> {
+  claim every id: Text {
+    if @licenses.row(id) is some(license) and license.request_id == request_id {
+      result.has(license)
+    }
+  }
+
+  claim every license in result {
+    license.request_id == request_id and any id: Text { @licenses.row(id) == license }
+  }
+
+  @licenses.all_with_key(it => it.request, request_id).values()
 }
 
 // Whether no saved license holds any right in `scope` in a way that rules out these terms.
@@ -25,8 +43,16 @@ fn State.carve(self, request_id: Str, request: Request, today: Day) -> List<Piec
     if piece.status is :available { @has_room(request.terms, piece.scope) }
   }
 
-  granted = @licenses.all_with_key(it => it.request, request_id).values()
-  progress = Progress { granted, closing: request.closing }
+  claim pieces.make_up(result, request.terms.scope)
+  claim every piece in result {
+    every right: Right {
+      if piece.scope.covers(right) {
+        piece.status == @due_status(right, request_id, request, today)
+      }
+    }
+  }
+
+  progress = Progress { granted: @licenses_from(request_id), closing: request.closing }
   licensing.carve(request.terms, progress, @licenses_of(request.terms.picture_id), today)
 }
 

@@ -10,6 +10,8 @@ import ./state { State }
 pub data LicensePage { license: ListedLicense, waiting: List<ListedRequest>, today: Day }
 
 export query get(user: User, db: State, now: Now, id: Text) -> LicensePage {
+  claim if succeeds { requests.are_true(result.waiting, db, day_of(now)) }
+
   (today, terms) = (day_of(now), db.license(user, id).terms)
   waiting = requests
     .waiting_where(db, user, today, other => other.excludes(terms))

@@ -15,6 +15,9 @@ pub data PicturePage {
 }
 
 export query get(user: User, db: State, now: Now, id: Text) -> PicturePage {
+  claim if succeeds { requests.are_true(result.waiting, db, day_of(now)) }
+  claim if succeeds { db.is_calendar(result.taken, user, id, day_of(now)) }
+
   today = day_of(now)
   of_picture = licenses.listed_where(db, user, today, license => license.terms.picture_id == id)
   PicturePage {

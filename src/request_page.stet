@@ -17,6 +17,12 @@ pub data RequestPage {
 }
 
 export query get(user: User, db: State, now: Now, id: Text) -> RequestPage {
+  claim if succeeds {
+    result.request.id == id and result.request.is_true(db, day_of(now))
+  }
+
+  claim if succeeds { requests.are_true(result.rivals, db, day_of(now)) }
+
   (today, terms) = (day_of(now), db.request(user, id).terms)
   request = requests.listed(db, user, id, today)
   RequestPage {

@@ -26,7 +26,18 @@ pub data ListedRequest {
   pieces: List<Piece>,
 }
 
+// Whether it has the saved request's scope, in the pieces that the saved licenses make of it.
+pub spec fn ListedRequest.is_true(self, db: State, today: Day) -> Bool {
+  db.saved_request(@id)?.terms.scope == @scope and db.is_carving(@pieces, @id, today)
+}
+
+pub spec fn are_true(rows: [ListedRequest], db: State, today: Day) -> Bool {
+  every row in rows { row.is_true(db, today) }
+}
+
 pub fn listed(db: State, user: User, id: Str, today: Day) -> ListedRequest {
+  claim if succeeds { result.id == id and result.is_true(db, today) }
+
   Request { terms, contact, note, made_at, made_by, closing } = db.request(user, id)
   (picture, pieces) = (db.picture(user, terms.picture_id), db.pieces(user, id, today))
   ListedRequest {
@@ -48,6 +59,8 @@ pub fn listed(db: State, user: User, id: Str, today: Day) -> ListedRequest {
 }
 
 export query list(user: User, db: State, now: Now) -> List<ListedRequest> {
+  claim if succeeds { are_true(result, db, day_of(now)) }
+
   db.requests_for(user).map(((id, _)) => listed(db, user, id, day_of(now)))
 }
 
@@ -58,6 +71,8 @@ pub fn waiting_where(
   today: Day,
   is_wanted: fn(Terms) -> Bool,
 ) -> List<ListedRequest> {
+  claim if succeeds { are_true(result, db, today) }
+
   db.requests_for(user)
     .filter(((_, request)) => request.closing is none and is_wanted(request.terms))
     .map(((id, _)) => listed(db, user, id, today))
@@ -68,6 +83,8 @@ pub data Preview { scope: Scope, pieces: List<Piece> }
 
 // How a request would be carved if it were made now.
 export query preview(user: User, db: State, now: Now, wanted: Wanted) -> Preview {
+  claim if succeeds { db.is_preview(result.pieces, user, wanted, day_of(now)) }
+
   Preview { scope: wanted.scope.tidied(), pieces: db.preview(user, wanted, day_of(now)) }
 }
 

@@ -3,6 +3,7 @@
 part access
 part ledger
 part rules
+part statuses
 
 import calls
 import unicode
@@ -12,7 +13,7 @@ import server/members
 import server/private_rows { Private }
 import server/saved_state
 import server/store
-import ../share/pieces { Piece }
+import ../share/pieces { Piece, Status }
 import ../share/rights { Day, Right, Scope, day_of }
 import ./licensing { Ending, License, Note, Progress, Request, Terms, Wanted }
 import ./roles { Role }

@@ -1,0 +1,103 @@
+// What the saved rows say about a single right. Nothing here runs, or uses an index: it's what the
+// claims in ledger.stet, access.stet and the exports measure their answers against.
+part of state
+
+pub spec fn State.saved_request(self, id: Str) -> Request? {
+  stored = try @requests.row(id)
+  stored.read(private_rows.read_as(stored.owner))
+}
+
+pub spec fn State.saved_license(self, id: Str) -> License? { @licenses.row(id) }
+
+// Whether a saved license keeps this right from being granted on these terms.
+pub spec fn State.is_taken(self, right: Right, wanted: Terms) -> Bool {
+  any id: Text {
+    @licenses.row(id) is some(license)
+      and license.holds(right)
+      and license.terms.picture_id == wanted.picture_id
+      and license.terms.client_id != wanted.client_id
+      and (license.terms.is_exclusive or wanted.is_exclusive)
+  }
+}
+
+// Whether a license from this request was granted for the right, even if it has ended since.
+pub spec fn State.was_granted(self, right: Right, request_id: Str) -> Bool {
+  any id: Text {
+    @licenses.row(id) is some(license)
+      and license.request_id == request_id
+      and license.terms.scope.covers(right)
+  }
+}
+
+// Whether a license from this request still holds the right.
+pub spec fn State.is_granted(self, right: Right, request_id: Str) -> Bool {
+  any id: Text {
+    @licenses.row(id) is some(license) and license.request_id == request_id and license.holds(right)
+  }
+}
+
+// The status of a right that hasn't been granted, declined or withdrawn.
+pub spec fn State.open_status(self, right: Right, wanted: Terms, today: Day) -> Status {
+  if right.day < today { return :passed }
+  if @is_taken(right, wanted) { :clash } else { :available }
+}
+
+pub spec fn State.due_status(
+  self,
+  right: Right,
+  request_id: Str,
+  request: Request,
+  today: Day,
+) -> Status {
+  if @is_granted(right, request_id) { return :granted }
+  if @was_granted(right, request_id) { return :ended }
+  if request.closing is some(closing) {
+    return if closing.is_declined { :declined } else { :withdrawn }
+  }
+
+  @open_status(right, request.terms, today)
+}
+
+// Whether `found` makes up exactly the saved request, and gives each right its due status.
+pub spec fn State.is_carving(self, found: [Piece], request_id: Str, today: Day) -> Bool {
+  @saved_request(request_id) is some(request)
+    and pieces.make_up(found, request.terms.scope)
+    and every piece in found {
+      every right: Right {
+        if piece.scope.covers(right) {
+          piece.status == @due_status(right, request_id, request, today)
+        }
+      }
+    }
+}
+
+// The same, for a request that hasn't been made yet.
+pub spec fn State.is_preview(self, found: [Piece], user: User, wanted: Wanted, today: Day) -> Bool {
+  Wanted { picture_id, is_exclusive, scope, .. } = wanted
+  terms = Terms { picture_id, client_id: wanted.client_id else user.id, is_exclusive, scope }
+  pieces.make_up(found, scope) and every piece in found {
+    every right: Right {
+      if piece.scope.covers(right) { piece.status == @open_status(right, terms, today) }
+    }
+  }
+}
+
+// Whether `taken` covers just the rights that others hold exclusively, from today on.
+pub spec fn State.is_calendar(
+  self,
+  taken: [Scope],
+  user: User,
+  picture_id: Str,
+  today: Day,
+) -> Bool {
+  every right: Right {
+    taken.any(scope => scope.covers(right)) == any id: Text {
+      @licenses.row(id) is some(license)
+        and license.holds(right)
+        and right.day >= today
+        and license.terms.is_exclusive
+        and license.terms.picture_id == picture_id
+        and license.terms.client_id != user.id
+    }
+  }
+}
