@@ -48,6 +48,17 @@ pub spec fn make_up(pieces: [Piece], whole: Scope) -> Bool {
   every right: Right { times_covered(pieces, right) == once_if(whole.covers(right)) }
 }
 
+pub proof fn share_no_right(pieces: [Piece], whole: Scope) {
+  require make_up(pieces, whole)
+  claim every j in 0..pieces.size {
+    every i in 0..j {
+      every right: Right {
+        not (pieces[i].scope.covers(right) and pieces[j].scope.covers(right))
+      }
+    }
+  }
+}
+
 // Whether every right in the piece has the piece's status.
 pub spec fn Layers.is_true(self, piece: Piece) -> Bool {
   every right: Right {

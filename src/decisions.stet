@@ -19,6 +19,24 @@ export mutation grant(
   seen: Seen<Carved>,
   chosen: List<Scope>,
 ) {
+  spec id = seen.value.id
+  spec today = day_of((old tx).now)
+
+  // It saves the chosen pieces and nothing else, and only if all that she saw is still true.
+  claim if succeeds { (old db).is_carving(seen.value.pieces, id, today) }
+  claim if succeeds {
+    (old db).saved_request(id) is some(request)
+      and db.grants_only(old db, id, request, chosen, tx.now)
+      and every scope in chosen { db.grants(old db, scope) }
+  }
+
+  // Any choice of available pieces from an up-to-date screen is granted.
+  claim if requests.listed(old db, User.of_staff(staff), id, today) returns current {
+    is_free_choice = not chosen.is_empty()
+      and every scope in chosen { current.pieces.has(Piece { scope, status: :available }) }
+    succeeds == (current.pieces == seen.value.pieces and is_free_choice)
+  }
+
   user = User.of_staff(staff)
   request = undecided(db, user, seen, tx.now)
   if chosen.is_empty() { fail calls.invalid("Choose at least one piece to grant.") }

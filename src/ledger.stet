@@ -66,9 +66,26 @@ pub fn State.grant(
   chosen: [Scope],
 ) {
   claim if (old self).has_no_overlap() { @has_no_overlap() }
+  claim @grants_only(old self, request_id, request, chosen, tx.now)
+  claim every piece in (old self).carve(request_id, request, day_of(tx.now)) {
+    if piece.status is :available and chosen.has(piece.scope) { @grants(old self, piece.scope) }
+  }
 
   pieces = @carve(request_id, request, day_of(tx.now))
-  for piece in pieces {
+  proof share_no_right(pieces, request.terms.scope)
+  for done, piece in pieces {
+    invariant tx.now == old tx.now
+    invariant every id: Text {
+      if @new_license(old self, id) is some(license) {
+        any i in 0..done { pieces[i].scope == license.terms.scope }
+      }
+    }
+
+    invariant @grants_only(old self, request_id, request, chosen, tx.now)
+    invariant every it in pieces[..done] {
+      if it.status is :available and chosen.has(it.scope) { @grants(old self, it.scope) }
+    }
+
     invariant if (old self).has_no_overlap() { @has_no_overlap() }
     invariant every it in pieces {
       if it.status is :available { @has_room(request.terms, it.scope) }

@@ -1,6 +1,7 @@
 // What the server saves. Rows are held in memory, and each change is synced to a log on disk before
 // the reply is sent. access.stet says who may see what, and rules.stet how it may change.
 part access
+part changes
 part ledger
 part rules
 part statuses
@@ -13,7 +14,7 @@ import server/members
 import server/private_rows { Private }
 import server/saved_state
 import server/store
-import ../share/pieces { Piece, Status }
+import ../share/pieces { Piece, Status, share_no_right }
 import ../share/rights { Day, Right, Scope, day_of }
 import ./licensing { Ending, License, Note, Progress, Request, Terms, Wanted }
 import ./roles { Role }
