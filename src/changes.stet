@@ -65,3 +65,46 @@ spec fn State.adds_no_right_twice(self, before: State) -> Bool {
 pub spec fn State.grants(self, before: State, scope: Scope) -> Bool {
   any id: Text { @new_license(before, id)?.terms.scope == scope }
 }
+
+// ## Ending
+
+// Whether all that differs from `before` is that this license has this ending.
+pub spec fn State.ends_only(self, before: State, id: Str, ending: Ending) -> Bool {
+  identical(self, State { ..before, licenses: @licenses })
+    and @licenses.differs_only_at(before.licenses, id)
+    and before.licenses.row(id) is some(license)
+    and @licenses.row(id) == License { ..license, ending }
+}
+
+// The same change as any request sees it, on any day. A clash becomes available just when it's from
+// `free_from` on and no other license is in its way. Apart from that, only the license's own
+// request notices, and only on those days.
+pub spec fn State.frees_only(self, before: State, id: Str, free_from: Day) -> Bool {
+  every request_id: Text {
+    every today: Day {
+      every right: Right {
+        if before.saved_request(request_id) is some(request) {
+          is_lost = right.day >= free_from
+            and before.licenses.row(id) is some(license)
+            and license.holds(right)
+          status = @due_status(right, request_id, request, today)
+          match before.due_status(right, request_id, request, today) {
+            :clash if is_lost and before.is_only_obstacle(id, right, request.terms) =>
+              status is :available
+            :granted if is_lost and before.licenses.row(id)?.request_id == request_id =>
+              status is :ended | :granted
+            earlier => status == earlier
+          }
+        }
+      }
+    }
+  }
+}
+
+spec fn State.is_only_obstacle(self, id: Str, right: Right, wanted: Terms) -> Bool {
+  every other_id: Text {
+    if @licenses.row(other_id) is some(other) and licensing.is_taken(right, wanted, [other]) {
+      other_id == id
+    }
+  }
+}

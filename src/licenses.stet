@@ -77,6 +77,23 @@ export mutation end(
   free_from: time.Date,
   note: Note,
 ) {
+  spec license_id = seen.value.id
+  spec day = free_from.day_number()
+  claim if succeeds {
+    db.ends_only(old db, license_id, Ending { free_from: day, note, at: tx.now })
+  }
+
+  claim if succeeds { db.frees_only(old db, license_id, day) }
+
+  // A license that's as she saw it can be ended from any day between today and its last.
+  claim if listed(old db, User.of_staff(staff), license_id, day_of(tx.now)) returns current
+      and notices.about(old db, User.of_staff(staff), current.request_id) returns _ {
+    succeeds
+      == (current.in_force == seen.value.in_force
+        and current.in_force is some(scope)
+        and day_of(tx.now) <= day <= scope.period.last)
+  }
+
   (user, id) = (User.of_staff(staff), seen.value.id)
   license = db.license(user, id)
   seen.check_unchanged(
