@@ -77,6 +77,13 @@ pub fn Scope.covers(self, right: Right) -> Bool {
   @territories.has(right.territory) and @uses.has(right.use) and @period.has(right.day)
 }
 
+// A scope is never empty. Proofs use this right to show it.
+pub spec fn Scope.first_right(self) -> Right {
+  claim @covers(result)
+
+  Right { territory: @territories[0], use: @uses[0], day: @period.first }
+}
+
 // The same rights, with the territories and uses in their usual order, and none twice.
 pub fn Scope.tidied(self) -> Scope {
   claim every right: Right { result.covers(right) == @covers(right) }
@@ -110,11 +117,15 @@ fn Scope.shared_right(self, other: Scope) -> Right? {
 }
 
 pub fn Scope.is_within(self, other: Scope) -> Bool {
-  claim if result {
-    every right: Right {
-      if @covers(right) { other.covers(right) }
-    }
+  claim result == every right: Right {
+    if @covers(right) { other.covers(right) }
   }
+
+  // If it isn't within, one of these rights lies outside.
+  spec first = @first_right()
+  prove @covers(first) and @covers(Right { ..first, day: @period.last })
+  prove every territory in @territories { @covers(Right { ..first, territory }) }
+  prove every use in @uses { @covers(Right { ..first, use }) }
 
   @territories.all(territory => other.territories.has(territory))
     and @uses.all(use => other.uses.has(use))

@@ -23,8 +23,14 @@ pub fn State.picture(self, _user: User, id: Str) -> Picture {
 
 pub fn read_request(user: User, stored: Private<Request>) -> Request? {
   claim (result is not none) == (stored.owner == user.id or user.role >= Role.photographer.rank())
+  claim if result is some(request) { request.terms.client_id == stored.owner }
 
-  stored.read(private_rows.read_as(if is_photographer(user) { stored.owner } else { user.id }))
+  reader = private_rows.read_as(if is_photographer(user) { stored.owner } else { user.id })
+  request = try stored.read(reader)
+
+  // No change can save such a row, but a proof starts from any rows at all.
+  if request.terms.client_id != stored.owner { panic("a request is saved under another client") }
+  request
 }
 
 pub spec fn State.may_see_request(self, user: User, id: Str) -> Bool {
@@ -120,8 +126,13 @@ pub fn State.licenses_for(self, user: User) -> List<(Text, License)> {
 pub fn State.pieces(self, user: User, request_id: Str, today: Day) -> List<Piece> {
   claim succeeds == @may_see_request(user, request_id)
   claim if succeeds { @is_carving(result, request_id, today) }
+  claim if succeeds and result.any(piece => piece.status is :available | :clash) {
+    @saved_request(request_id) is some(request) and request.closing is none
+  }
 
-  @carve(request_id, @request(user, request_id), today)
+  found = @carve(request_id, @request(user, request_id), today)
+  prove every piece in found { piece.scope.covers(piece.scope.first_right()) }
+  found
 }
 
 pub fn State.preview(self, user: User, wanted: Wanted, today: Day) -> List<Piece> {

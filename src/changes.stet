@@ -41,12 +41,12 @@ spec fn State.is_available(
   request: Request,
   today: Day,
 ) -> Bool {
-  every right: Right {
-    if scope.covers(right) {
-      request.terms.scope.covers(right)
-        and @due_status(right, request_id, request, today) is :available
+  request.closing is none
+    and scope.is_within(request.terms.scope)
+    and scope.period.first >= today
+    and every right: Right {
+      if scope.covers(right) { @due_status(right, request_id, request, today) is :available }
     }
-  }
 }
 
 spec fn State.adds_no_right_twice(self, before: State) -> Bool {
@@ -107,4 +107,23 @@ spec fn State.is_only_obstacle(self, id: Str, right: Right, wanted: Terms) -> Bo
       other_id == id
     }
   }
+}
+
+// ## Requests
+
+// Whether all that differs from `before` is that this request is saved under `id`.
+spec fn State.saves_only(self, before: State, id: Str, request: Request) -> Bool {
+  identical(self, State { ..before, requests: @requests })
+    and @requests.differs_only_at(before.requests, id)
+    and @saved_request(id) == request
+}
+
+pub spec fn State.makes_only(self, before: State, id: Str, request: Request) -> Bool {
+  before.requests.row(id) is none and request.closing is none and @saves_only(before, id, request)
+}
+
+pub spec fn State.closes_only(self, before: State, id: Str, closing: Closing) -> Bool {
+  before.saved_request(id) is some(request)
+    and request.closing is none
+    and @saves_only(before, id, Request { ..request, closing })
 }

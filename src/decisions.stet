@@ -50,6 +50,14 @@ export mutation grant(
 
 // Declines whatever hasn't been granted.
 export mutation decline(staff: Staff, edit db: State, edit tx: Tx, seen: Seen<Carved>, note: Note) {
+  claim if succeeds {
+    (old db).is_carving(seen.value.pieces, seen.value.id, day_of(tx.now))
+  }
+
+  claim if succeeds {
+    db.closes_only(old db, seen.value.id, Closing { is_declined: true, note, at: tx.now })
+  }
+
   user = User.of_staff(staff)
   request = undecided(db, user, seen, tx.now)
   closing = Closing { is_declined: true, note, at: tx.now }
@@ -59,6 +67,10 @@ export mutation decline(staff: Staff, edit db: State, edit tx: Tx, seen: Seen<Ca
 
 // Returns the request if it's still waiting, in the same pieces that she saw.
 fn undecided(db: State, user: User, seen: Seen<Carved>, now: Moment) -> Request {
+  claim if succeeds {
+    db.saved_request(seen.value.id) == result and result.closing is none
+  }
+
   id = seen.value.id
   pieces = db.pieces(user, id, day_of(now))
   requests.check_waiting(pieces)

@@ -72,6 +72,14 @@ pub fn State.grant(
   }
 
   pieces = @carve(request_id, request, day_of(tx.now))
+  prove every piece in pieces {
+    if piece.status is :available {
+      @is_available(piece.scope, request_id, request, day_of(tx.now))
+    }
+  } by {
+    prove piece.scope.covers(piece.scope.first_right())
+  }
+
   proof share_no_right(pieces, request.terms.scope)
   for done, piece in pieces {
     invariant tx.now == old tx.now

@@ -10,6 +10,13 @@ pub data Terms { picture_id: Text, client_id: Text, is_exclusive: Bool, scope: S
 // Terms as the page sends them. Only the photographer names a client.
 pub data Wanted { picture_id: Text, is_exclusive: Bool, scope: Scope, client_id: Text? = none }
 
+// Whether `terms` say what this does, when it's sent by `user_id`.
+pub spec fn Wanted.means(self, terms: Terms, user_id: Str) -> Bool {
+  (terms.picture_id, terms.is_exclusive) == (@picture_id, @is_exclusive)
+    and terms.client_id == (@client_id else user_id)
+    and every right: Right { terms.scope.covers(right) == @scope.covers(right) }
+}
+
 // Anyone can join under any name, so `contact` has the email address that they've shown is theirs.
 pub data Request {
   terms: Terms,

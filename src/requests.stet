@@ -89,6 +89,15 @@ export query preview(user: User, db: State, now: Now, wanted: Wanted) -> Preview
 }
 
 export mutation make(user: User, edit db: State, edit tx: Tx, wanted: Wanted, note: Note) -> Text {
+  // It saves just the rights that were asked for.
+  claim if succeeds {
+    db.saved_request(result) is some(request)
+      and db.makes_only(old db, result, request)
+      and request.made_by == tx.user_id
+      and (request.terms.client_id == user.id or state.is_photographer(user))
+      and wanted.means(request.terms, user.id)
+  }
+
   terms = db.terms_for(user, wanted)
   if terms.scope.period.first < day_of(tx.now) {
     fail calls.invalid("That first day has passed. Choose today or a later day.")
@@ -101,7 +110,7 @@ export mutation make(user: User, edit db: State, edit tx: Tx, wanted: Wanted, no
   is_news = terms.client_id == user.id
     and db.requests_for(user).all(((_, earlier)) => earlier.made_at + 1h <= tx.now)
   id = tx.new_id()
-  db.put_request(id, Request { terms, contact, note, made_at: tx.now, made_by: tx.user_id })
+  db.add_request(id, Request { terms, contact, note, made_at: tx.now, made_by: tx.user_id })
   if is_news {
     notices.about(db, user, id).tell_of_request(edit tx, account.name_of(db, user.id))
   }
@@ -111,6 +120,11 @@ export mutation make(user: User, edit db: State, edit tx: Tx, wanted: Wanted, no
 
 // Whatever has been granted by now stays granted.
 export mutation withdraw(user: User, edit db: State, edit tx: Tx, id: Text) {
+  claim if succeeds { (old db).saved_request(id)?.terms.client_id == user.id }
+  claim if succeeds {
+    db.closes_only(old db, id, Closing { is_declined: false, note: "", at: tx.now })
+  }
+
   request = db.own_request(user, id)
   check_waiting(db.pieces(user, id, day_of(tx.now)))
   db.put_request(id, Request {

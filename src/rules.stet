@@ -13,7 +13,9 @@ pub State is saved_state.Stored {
     by_photographer = tx.role >= Role.photographer.rank()
 
     only_own_name = names.all_changes(before.names, (member_id, _, _) => member_id == tx.user_id)
-    tx.guard_rule("only the photographer names someone else", only_own_name or by_photographer)
+    kept_names =
+      tx.keeps_rule("only the photographer names someone else", only_own_name or by_photographer)
+    proved require kept_names
 
     her_pictures = pictures.all_changes(before.pictures, (_, _, picture) => {
       by_photographer and picture is not none
@@ -32,10 +34,11 @@ pub State is saved_state.Stored {
       may_close(previous, request, tx.user_id, by_photographer)
     })
 
-    tx.guard_rule(
+    kept_fair_requests = tx.keeps_rule(
       "a request is made by or for its client, and can then only be closed",
       fair_requests,
     )
+    proved require kept_fair_requests
 
     only_hers = licenses.all_changes(before.licenses, (_, _, _) => by_photographer)
     kept_only_hers = tx.keeps_rule("only the photographer grants or ends a license", only_hers)
@@ -49,7 +52,9 @@ pub State is saved_state.Stored {
       may_grant(license, request, day_of(tx.now))
     })
 
-    tx.guard_rule("a license is granted within an open request, and for no past day", as_asked)
+    kept_as_asked =
+      tx.keeps_rule("a license is granted within an open request, and for no past day", as_asked)
+    proved require kept_as_asked
 
     only_shortened = licenses.all_changes(before.licenses, (_, old_row, new_row) => {
       previous = old_row else return true

@@ -16,7 +16,7 @@ import server/saved_state
 import server/store
 import ../share/pieces { Piece, Status, share_no_right }
 import ../share/rights { Day, Right, Scope, day_of }
-import ./licensing { Ending, License, Note, Progress, Request, Terms, Wanted }
+import ./licensing { Closing, Ending, License, Note, Progress, Request, Terms, Wanted }
 import ./roles { Role }
 
 // A form shows the message that follows each `where`.
@@ -84,6 +84,10 @@ pub const store_options: saved_state.Options = saved_state.Options {
     // If the photographer shares her role, as with an agent, either can take it from the other.
     top_role: Role.photographer.rank(),
   },
+}
+
+pub fn State.add_request(edit self, id: Str, request: Request) {
+  @requests.insert(id, Private(request.terms.client_id, request))
 }
 
 pub fn State.put_request(edit self, id: Str, request: Request) {

@@ -2,9 +2,11 @@
 // claims in ledger.stet, access.stet and the exports measure their answers against.
 part of state
 
+// A request only counts if it's saved under its own client, as the rules see to.
 pub spec fn State.saved_request(self, id: Str) -> Request? {
   stored = try @requests.row(id)
-  stored.read(private_rows.read_as(stored.owner))
+  request = try stored.read(private_rows.read_as(stored.owner))
+  if request.terms.client_id == stored.owner { request } else { none }
 }
 
 pub spec fn State.saved_license(self, id: Str) -> License? { @licenses.row(id) }
