@@ -79,6 +79,11 @@ pub State is saved_state.Stored {
     })
 
     checks.guard_rule("an exclusive license never overlaps another client's", never_overlap)
+
+    // A start goes from an empty State to any rows at all. The prover can't follow the guard above
+    // that far, so this one tests them with a function that's proved to mean the rule.
+    starts_fair = before.licenses.size() > 0 or after.has_only_fair_licenses()
+    checks.guard_rule("no two saved licenses overlap", starts_fair)
   }
 }
 
@@ -94,15 +99,19 @@ spec fn State.has_no_overlap(self) -> Bool {
 }
 
 fn State.has_nothing_against(self, license: License) -> Bool {
-  claim if result {
-    every id: Text {
-      if @licenses.row(id) is some(other) {
-        not licensing.is_sold_twice(license, other) and not licensing.is_sold_twice(other, license)
-      }
+  claim result == every id: Text {
+    if @licenses.row(id) is some(other) {
+      not licensing.is_sold_twice(license, other) and not licensing.is_sold_twice(other, license)
     }
   }
 
   not @licenses_of(license.terms.picture_id).any(other => license.clashes_with(other))
+}
+
+fn State.has_only_fair_licenses(self) -> Bool {
+  claim result == @has_no_overlap()
+
+  @licenses.all().values().all(license => @has_nothing_against(license))
 }
 
 pub proof fn new_state_has_no_overlap() { claim State {}.has_no_overlap() }

@@ -106,6 +106,18 @@ test "an exclusive license never overlaps another client's" {
   expect is_granted("mara", french_ads("ann", true, "2027-03-10", "2027-03-31"))
 }
 
+test "two licenses that come into an empty table together can't overlap either" {
+  var before = State {}
+  for client_id in ["ann", "bo"] { before.put_request(client_id, request_by(client_id)) }
+  bos_first = each("2027-03-10", "2027-03-11")
+  var after = copy before
+  after.licenses.insert("anns", license_for(french_ads("ann", true, "2027-03-01", "2027-03-10")))
+  after.licenses.insert("bos", license_for(french_ads("bo", true, bos_first, "2027-03-31")))
+  var tx = saved_state.fake_tx("mara", Moment.epoch(), Role.photographer.rank())
+  saved_state.run_rules(before, after, edit tx)
+  expect (tx.broken_rule is none) == (bos_first == "2027-03-11")
+}
+
 test "a license is granted within an open request, and for no past day" {
   expect not is_granted("mara", french_ads("bo", true, "2027-03-11", "2027-04-01"))
   expect not is_granted("mara", french_ads("bo", false, "2027-03-11", "2027-03-31"))
