@@ -1,8 +1,8 @@
 import calls { Seen }
 import server/access_test { Customer }
-import server/scenarios { TestClient, anonymous }
-import server/two_worlds
-import ./account { joined, photographer }
+import server/scenarios { Reply, TestClient, anonymous, checkpoint }
+import server/two_worlds { Worlds }
+import ./account { joined, mailed_code, photographer }
 import ./decisions { grant_free, granting, look_at }
 import ./licenses { ending, licensed }
 import ./main { play }
@@ -10,6 +10,7 @@ import ./people { id_of, invited }
 import ./pictures { add_picture }
 import ./previews { setting, wide_png }
 import ./requests { ask, french_ads }
+import ./reset
 
 with scenarios
 
@@ -85,6 +86,95 @@ test "a client can't tell who holds the license that clashes with their request"
   })
 }
 
+test "a client can't tell who holds a shared license that their exclusive request clashes with" {
+  set_time_limit(5m)
+  two_worlds.run(play, worlds => {
+    cast = gather()
+    (anns, bos) = (cast.ask(cast.ann, "05-31", false), cast.ask(cast.bo, "05-31", false))
+    cast.keep_from_cy(edit worlds, () => cast.grant(anns), () => cast.grant(bos))
+  })
+}
+
+test "a client can't tell a license that was ended early from another holder's that runs out" {
+  set_time_limit(5m)
+  two_worlds.run(play, worlds => {
+    cast = gather()
+    (anns, bos) = (cast.ask(cast.ann, "12-31", true), cast.ask(cast.bo, "05-31", true))
+    cast.keep_from_cy(
+      edit worlds,
+      () => {
+        _ = cast.grant(anns)
+        held = cast.ann.send(Server.licenses.list())[0]
+        cast.mara.post_call(ending(held, "06-01", "Ann's campaign was called off."))
+      },
+      () => cast.grant(bos),
+    )
+  })
+}
+
+// If they're exclusive, Bo's license takes over where Ann's stops. If not, it overlaps hers.
+test "a client can't tell whether one holder or two are behind a clash" {
+  set_time_limit(5m)
+  is_exclusive = each(true, false)
+  two_worlds.run(play, worlds => {
+    cast = gather()
+    anns_whole = cast.ask(cast.ann, "05-31", is_exclusive)
+    anns_part = cast.ask(cast.ann, "05-15", is_exclusive)
+    bos = cast.ask(cast.bo, "05-31", is_exclusive)
+    cast.keep_from_cy(
+      edit worlds,
+      () => cast.grant(anns_whole),
+      () => {
+        _ = cast.grant(anns_part)
+        cast.grant(bos)
+      },
+    )
+  })
+}
+
+test "a client can't tell that another has asked for the same rights, or been declined" {
+  set_time_limit(5m)
+  two_worlds.run(play, worlds => {
+    cast = gather()
+    cast.keep_from_cy(
+      edit worlds,
+      () => cast.mara.post_call(Server.licenses.list()),
+      () => {
+        _ = cast.ask(cast.ann, "05-31", true)
+        bos = look_at(cast.mara, cast.ask(cast.bo, "06-30", false))
+        cast.mara.post_call(Server.decisions.decline(Seen.of(bos), "Ann asked first."))
+      },
+    )
+  })
+}
+
+// Mara is the photographer, Ann and Bo are in on a secret about the picture, and Cy isn't.
+data Cast { mara: TestClient, ann: TestClient, bo: TestClient, cy: TestClient, picture_id: Text }
+
+fn gather() -> Cast {
+  (mara, ann, bo, cy) = (photographer(), joined("ann"), joined("bo"), joined("cy"))
+  picture_id = add_picture(mara, "Fog")
+  Cast { mara, ann, bo, cy, picture_id }
+}
+
+fn Cast.ask(self, client: TestClient, last: Str, is_exclusive: Bool) -> Text {
+  ask(client, @picture_id, french_ads("03-01", last), is_exclusive)
+}
+
+fn Cast.grant(self, request_id: Str) -> Reply {
+  reply = @mara.post_call(granting(look_at(@mara, request_id)))
+  expect reply.status() == 200
+  reply
+}
+
+// Cy has a request waiting while one of the two happens. Afterward he asks again, and is granted
+// what's free, so that he has a license to look at too.
+fn Cast.keep_from_cy(self, edit worlds: Worlds, first: fn() -> Reply, second: fn() -> Reply) {
+  _ = @ask(@cy, "07-31", true)
+  _ = worlds.secretly_either(owner: @mara, outsiders: [@cy, anonymous()], first, second)
+  grant_free(@mara, try_everything(@cy, @picture_id))
+}
+
 test "only the photographer can tell what a client's email address is" {
   set_time_limit(5m)
   two_worlds.run(play, worlds => {
@@ -104,11 +194,23 @@ test "only the photographer can tell what a client's email address is" {
 // Makes the calls whose arguments two_worlds can't make up, and returns the outsider's request.
 fn try_everything(outsider: TestClient, picture_id: Str) -> Text {
   scope = french_ads("05-01", "06-30")
-  _ = outsider.send(Server.requests.preview(Wanted { picture_id, is_exclusive: false, scope }))
+  for is_exclusive in [false, true] {
+    _ = outsider.send(Server.requests.preview(Wanted { picture_id, is_exclusive, scope }))
+  }
+
   id = ask(outsider, picture_id, scope)
   declining = Server.decisions.decline(Seen.of(look_at(outsider, id)), "")
   expect outsider.send(declining) fails e and e.kind is :forbidden
   expect outsider.send(granting(look_at(outsider, id))) fails e and e.kind is :forbidden
   expect outsider.send(setting(picture_id, wide_png())) fails e and e.kind is :forbidden
+  reset_password(outsider, "di")
+  reset_password(anonymous(), "ed")
   id
+}
+
+// This signs out whoever's password it is, so it's done for someone who is only here for that.
+fn reset_password(caller: TestClient, name: Str) {
+  (_, since) = (joined(name), checkpoint())
+  caller.send(Server.reset.send_link("{name}@example.com"))
+  caller.send(Server.reset.set_password(mailed_code(name, since), "another-password"))
 }
