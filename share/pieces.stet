@@ -1,4 +1,6 @@
 // Carves a scope into pieces that each have one status.
+part proofs/pieces
+
 import ./rights { Day, Period, Right, Scope, Territory, Use }
 
 pub type Status =
@@ -70,8 +72,16 @@ pub spec fn Layers.agrees_with(self, pieces: [Piece]) -> Bool {
   every piece in pieces { @is_true(piece) }
 }
 
+// Whether the two give every right in `wanted` the same status, however their layers differ.
+pub spec fn Layers.is_like(self, other: Layers, wanted: Scope) -> Bool {
+  every right: Right {
+    if wanted.covers(right) { @status_of(right) == other.status_of(right) }
+  }
+}
+
 // This finds the runs of days for each territory and use, and then joins those that match. So the
 // pieces depend only on each right's status, and don't show how many licenses are behind a clash.
+// `carved_alike` proves that.
 pub fn Layers.carve(self, wanted: Scope) -> List<Piece> {
   // The pieces make up exactly what's wanted, with no right missing, added or counted twice.
   claim every right: Right {
@@ -86,7 +96,7 @@ pub fn Layers.carve(self, wanted: Scope) -> List<Piece> {
       times_covered(pieces, right) == once_if(wanted.covers(right) and Int(right.use) < done)
     }
 
-    if wanted.uses.has(use) { @add_all(edit pieces, @carve_use(wanted, use)) }
+    if wanted.uses.has(use) { add_all(edit pieces, @carve_use(wanted, use)) }
   }
 
   pieces
@@ -113,7 +123,7 @@ fn Layers.carve_use(self, wanted: Scope, use: Use) -> List<Piece> {
     }
 
     if wanted.territories.has(territory) {
-      @add_all(edit pieces, @carve_days(territory, use, wanted.period))
+      add_all(edit pieces, @carve_days(territory, use, wanted.period))
     }
   }
 
@@ -127,9 +137,13 @@ fn Layers.carve_days(self, territory: Territory, use: Use, period: Period) -> Li
   }
 
   claim @agrees_with(result)
+  claim @are_runs(result, territory, use, period)
+    and result.last()?.scope.period.last == period.last
 
   var pieces = List<Piece>(), first: Day = period.first
   loop {
+    invariant @are_runs(pieces, territory, use, period)
+      and first == next_day(pieces, pieces.size, period)
     invariant period.has(first)
     invariant every right: Right {
       times_covered(pieces, right) == once_if(
@@ -140,14 +154,69 @@ fn Layers.carve_days(self, territory: Territory, use: Use, period: Period) -> Li
     start = Right { territory, use, day: first }
     last = @end_of_run(start, period.last)
     scope = Scope { territories: [territory], uses: [use], period: Period { first, last } }
-    @add(edit pieces, Piece { scope, status: @status_of(start) })
+    pieces.push(Piece { scope, status: @status_of(start) })
     if last == period.last { return pieces }
     first = last + 1
   }
 }
 
-// Returns the last day before any layer begins or ends, or `limit` if that comes sooner.
+// Whether the pieces are whole runs, one after another from the period's first day.
+spec fn Layers.are_runs(
+  self,
+  pieces: [Piece],
+  territory: Territory,
+  use: Use,
+  period: Period,
+) -> Bool {
+  every i, piece in pieces {
+    days = piece.scope.period
+    start = Right { territory, use, day: days.first }
+    days.first == next_day(pieces, i, period)
+      and @is_run(start, days.last, period.last)
+      and piece == Piece {
+        scope: Scope { territories: [territory], uses: [use], period: days },
+        status: @status_of(start),
+      }
+  }
+}
+
+// The day after the first `count` pieces.
+spec fn next_day(pieces: [Piece], count: Int, period: Period) -> Int {
+  if 0 < count <= pieces.size { pieces[count - 1].scope.period.last + 1 } else { period.first }
+}
+
+// Returns the last day before the status changes, or `limit` if that comes sooner.
 fn Layers.end_of_run(self, start: Right, limit: Day) -> Day {
+  require start.day <= limit
+  claim @is_run(start, result, limit)
+
+  status = @status_of(start)
+  var last = @end_of_layers(start, limit)
+  while last < limit {
+    invariant start.day <= last <= limit
+    invariant every day: Day {
+      if start.day <= day <= last { @status_of(Right { ..start, day }) == status }
+    }
+
+    next = Right { ..start, day: last + 1 }
+    if @status_of(next) != status { break }
+    last = @end_of_layers(next, limit)
+  }
+
+  last
+}
+
+// Whether the status stays the same from `start` to `last`, and then changes or reaches `limit`.
+spec fn Layers.is_run(self, start: Right, last: Day, limit: Day) -> Bool {
+  start.day <= last <= limit
+    and (last == limit or @status_of(Right { ..start, day: last + 1 }) != @status_of(start))
+    and every day: Day {
+      if start.day <= day <= last { @status_of(Right { ..start, day }) == @status_of(start) }
+    }
+}
+
+// Returns the last day before any layer begins or ends, or `limit` if that comes sooner.
+fn Layers.end_of_layers(self, start: Right, limit: Day) -> Day {
   require start.day <= limit
   claim start.day <= result <= limit
   claim every day: Day {
@@ -175,20 +244,24 @@ spec fn is_steady(scope: Scope, start: Right, last: Day) -> Bool {
   }
 }
 
-fn Layers.add_all(self, edit pieces: List<Piece>, more: [Piece]) {
-  proved require @agrees_with(pieces) and @agrees_with(more)
-  claim @agrees_with(pieces)
+fn add_all(edit pieces: List<Piece>, more: [Piece]) {
+  claim every layers: Layers {
+    if layers.agrees_with(old pieces) and layers.agrees_with(more) { layers.agrees_with(pieces) }
+  }
+
   claim every right: Right {
     times_covered(pieces, right) == times_covered(old pieces, right) + times_covered(more, right)
   }
 
-  for piece in more { @add(edit pieces, piece) }
+  for piece in more { add(edit pieces, piece) }
 }
 
 // Joins the piece to one that has the same status, if they make a single scope.
-fn Layers.add(self, edit pieces: List<Piece>, piece: Piece) {
-  proved require @agrees_with(pieces) and @is_true(piece)
-  claim @agrees_with(pieces)
+fn add(edit pieces: List<Piece>, piece: Piece) {
+  claim every layers: Layers {
+    if layers.agrees_with(old pieces) and layers.is_true(piece) { layers.agrees_with(pieces) }
+  }
+
   claim every right: Right {
     times_covered(pieces, right)
       == times_covered(old pieces, right) + once_if(piece.scope.covers(right))

@@ -120,6 +120,16 @@ pub fn carve(wanted: Terms, progress: Progress, licenses: [License], today: Day)
     }
   }
 
+  layers_for(wanted, progress, licenses, today).carve(wanted.scope)
+}
+
+fn layers_for(wanted: Terms, progress: Progress, licenses: [License], today: Day) -> Layers {
+  claim every right: Right {
+    if wanted.scope.covers(right) {
+      result.status_of(right) == due_status(right, wanted, progress, licenses, today)
+    }
+  }
+
   var layers = Layers(:available)
   if progress.closing is some(closing) {
     layers = Layers(if closing.is_declined { :declined } else { :withdrawn })
@@ -130,7 +140,7 @@ pub fn carve(wanted: Terms, progress: Progress, licenses: [License], today: Day)
 
   layers.lay(:ended, progress.granted.map(license => license.terms.scope))
   layers.lay(:granted, in_force(progress.granted))
-  layers.carve(wanted.scope)
+  layers
 }
 
 fn in_force(licenses: [License]) -> List<Scope> {
@@ -139,4 +149,31 @@ fn in_force(licenses: [License]) -> List<Scope> {
   }
 
   licenses.filter_map(license => license.in_force())
+}
+
+// The pieces say nothing about the licenses behind them but the status of each wanted right.
+pub proof fn pieces_tell_only_statuses(
+  wanted: Terms,
+  today: Day,
+  progress: Progress,
+  licenses: [License],
+  other_progress: Progress,
+  other_licenses: [License],
+) {
+  require every right: Right {
+    if wanted.scope.covers(right) {
+      due_status(right, wanted, progress, licenses, today)
+        == due_status(right, wanted, other_progress, other_licenses, today)
+    }
+  }
+
+  claim if carve(wanted, progress, licenses, today) returns these
+      and carve(wanted, other_progress, other_licenses, today) returns those {
+    identical(these, those)
+  }
+
+  if layers_for(wanted, progress, licenses, today) returns one
+      and layers_for(wanted, other_progress, other_licenses, today) returns other {
+    pieces.carved_alike(one, other, wanted.scope)
+  }
 }
