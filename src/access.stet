@@ -15,8 +15,10 @@ pub fn State.catalog(self, user: User) -> List<(Text, Picture)> {
 }
 
 pub fn State.picture(self, _user: User, id: Str) -> Picture {
-  @pictures.get(id) else fail calls.not_found("There's no such picture.")
+  @pictures.get(id) else fail no_such_picture()
 }
+
+pub fn no_such_picture() -> calls.CallError { calls.not_found("There's no such picture.") }
 
 // ## Requests
 // A client sees their own, and the photographer sees them all.
@@ -52,13 +54,25 @@ pub fn State.request(self, user: User, id: Str) -> Request {
 
 // Oldest first, with their ids.
 pub fn State.requests_for(self, user: User) -> List<(Text, Request)> {
-  rows = if is_photographer(user) {
+  @request_rows(user).filter_map(((id, stored)) => (id, try read_request(user, stored)))
+}
+
+fn State.request_rows(self, user: User) -> List<(Text, Private<Request>)> {
+  claim every (id, stored) in result {
+    @may_see_request(user, id) and identical(@requests.row(id), some(stored))
+  }
+
+  claim every id: Text {
+    if @may_see_request(user, id) { result.any(row => row.0 == id) }
+  }
+
+  claim result.strictly_sorted((a, b) => a.0 < b.0)
+
+  if is_photographer(user) {
     @requests.all().to_list()
   } else {
     @requests.all_with_key(it => it.client, user.id).to_list()
   }
-
-  rows.filter_map(((id, stored)) => (id, try read_request(user, stored)))
 }
 
 pub fn State.own_request(self, user: User, id: Str) -> Request {
@@ -113,6 +127,16 @@ pub fn State.licenses_for(self, user: User) -> List<(Text, License)> {
     row.1.terms.client_id == user.id or user.role >= Role.photographer.rank()
   }
 
+  claim every (id, license) in result { identical(@licenses.row(id), some(license)) }
+  claim every id: Text {
+    if @licenses.row(id) is some(license)
+        and (license.terms.client_id == user.id or is_photographer(user)) {
+      result.has((id, license))
+    }
+  }
+
+  claim result.strictly_sorted((a, b) => a.0 < b.0)
+
   if is_photographer(user) {
     @licenses.all().to_list()
   } else {
@@ -154,4 +178,41 @@ pub fn State.held_by_others(self, user: User, picture_id: Str, today: Day) -> Li
 
   pieces = licensing.carve(wanted, Progress {}, @licenses_of(picture_id), today)
   pieces.filter(piece => piece.status is :clash).map(piece => piece.scope)
+}
+
+// ## All that a client may know
+
+// Whether the two States agree on the catalog, on what's this client's own, and on which rights
+// they can't have. Everything else may differ, such as who holds those and under what licenses.
+pub spec fn State.looks_like(self, other: State, client: User) -> Bool {
+  opaque
+  client.role < Role.photographer.rank()
+    and identical(@pictures, other.pictures)
+    and @names.row(client.id) == other.names.row(client.id)
+    and every id: Text {
+      identical(@request_of(client, id), other.request_of(client, id))
+    }
+    and every id: Text {
+      identical(@license_of(client, id), other.license_of(client, id))
+    }
+    and every wanted: Terms {
+      every right: Right {
+        if wanted.client_id == client.id {
+          @is_taken(right, wanted) == other.is_taken(right, wanted)
+        }
+      }
+    }
+}
+
+spec fn State.request_of(self, client: User, id: Str) -> Private<Request>? {
+  stored = try @requests.row(id)
+  if stored.owner == client.id { stored } else { none }
+}
+
+// A license from one of their requests is always in their name, as the rules prove.
+spec fn State.license_of(self, client: User, id: Str) -> License? {
+  license = try @licenses.row(id)
+  is_theirs =
+    license.terms.client_id == client.id or @request_of(client, license.request_id) is not none
+  if is_theirs { license } else { none }
 }

@@ -39,7 +39,7 @@ export query get(user: User, db: State, now: Now, id: Text) -> RequestPage {
 }
 
 // Whether the license still holds any right in the pieces that have this status.
-fn reaches(license: License, pieces: [Piece], status: Status) -> Bool {
+pub fn reaches(license: License, pieces: [Piece], status: Status) -> Bool {
   license.in_force() is some(scope) and touches(scope, pieces, status)
 }
 
@@ -47,13 +47,19 @@ fn touches(scope: Scope, pieces: [Piece], status: Status) -> Bool {
   pieces.any(piece => piece.status == status and piece.scope.overlaps(scope))
 }
 
-fn is_as_good(license: License, wanted: Terms) -> Bool {
+pub fn is_as_good(license: License, wanted: Terms) -> Bool {
   held = license.terms
   (held.picture_id, held.client_id) == (wanted.picture_id, wanted.client_id)
     and (held.is_exclusive or not wanted.is_exclusive)
 }
 
-fn rivals(db: State, user: User, terms: Terms, pieces: [Piece], today: Day) -> List<ListedRequest> {
+pub fn rivals(
+  db: State,
+  user: User,
+  terms: Terms,
+  pieces: [Piece],
+  today: Day,
+) -> List<ListedRequest> {
   requests.waiting_where(db, user, today, other => other.excludes(terms)).filter(other => {
     other.pieces.any(
       piece => piece.status is :available and touches(piece.scope, pieces, :available)

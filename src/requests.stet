@@ -35,7 +35,14 @@ pub spec fn are_true(rows: [ListedRequest], db: State, today: Day) -> Bool {
   every row in rows { row.is_true(db, today) }
 }
 
+pub spec fn can_list(db: State, user: User, id: Str) -> Bool {
+  db.may_see_request(user, id)
+    and db.saved_request(id) is some(request)
+    and db.pictures.row(request.terms.picture_id) is not none
+}
+
 pub fn listed(db: State, user: User, id: Str, today: Day) -> ListedRequest {
+  claim succeeds == can_list(db, user, id)
   claim if succeeds { result.id == id and result.is_true(db, today) }
 
   Request { terms, contact, note, made_at, made_by, closing } = db.request(user, id)
@@ -58,10 +65,24 @@ pub fn listed(db: State, user: User, id: Str, today: Day) -> ListedRequest {
   }
 }
 
+pub fn all_listed(
+  db: State,
+  user: User,
+  rows: [(Text, Request)],
+  today: Day,
+) -> List<ListedRequest> {
+  claim succeeds == every row in rows { can_list(db, user, row.0) }
+  claim if fails refusal and every row in rows { db.may_see_request(user, row.0) } {
+    identical(refusal, state.no_such_picture())
+  }
+
+  rows.map(((id, _)) => listed(db, user, id, today))
+}
+
 export query list(user: User, db: State, now: Now) -> List<ListedRequest> {
   claim if succeeds { are_true(result, db, day_of(now)) }
 
-  db.requests_for(user).map(((id, _)) => listed(db, user, id, day_of(now)))
+  all_listed(db, user, db.requests_for(user), day_of(now))
 }
 
 // The waiting requests that the user may see and for whose terms `is_wanted` is true, oldest first.
@@ -73,10 +94,9 @@ pub fn waiting_where(
 ) -> List<ListedRequest> {
   claim if succeeds { are_true(result, db, today) }
 
-  db.requests_for(user)
+  unclosed = db.requests_for(user)
     .filter(((_, request)) => request.closing is none and is_wanted(request.terms))
-    .map(((id, _)) => listed(db, user, id, today))
-    .filter(request => request.stage.is_waiting)
+  all_listed(db, user, unclosed, today).filter(request => request.stage.is_waiting)
 }
 
 pub data Preview { scope: Scope, pieces: List<Piece> }

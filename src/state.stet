@@ -4,6 +4,7 @@ part access
 part changes
 part ledger
 part rules
+part proofs/access
 part statuses
 
 import calls

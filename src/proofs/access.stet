@@ -1,0 +1,128 @@
+// Proves that each function in access.stet gives a client the same in any two States that look
+// alike to them. privacy.stet builds on these.
+part of state
+
+pub proof fn same_request(one: State, other: State, user: User, id: Str) {
+  require one.looks_like(other, user)
+  claim one.may_see_request(user, id) == other.may_see_request(user, id)
+  claim if one.may_see_request(user, id) {
+    identical(one.saved_request(id), other.saved_request(id))
+  }
+}
+
+pub proof fn same_requests(one: State, other: State, user: User) {
+  require one.looks_like(other, user)
+  claim if one.requests_for(user) returns these and other.requests_for(user) returns those {
+    identical(these, those)
+  }
+
+  if one.request_rows(user) returns these and other.request_rows(user) returns those {
+    same_members_sorted(these, those, (a, b) => a.0 < b.0)
+  }
+}
+
+pub proof fn same_licenses(one: State, other: State, user: User) {
+  require one.looks_like(other, user)
+  claim if one.licenses_for(user) returns these and other.licenses_for(user) returns those {
+    identical(these, those)
+  }
+
+  if one.licenses_for(user) returns these and other.licenses_for(user) returns those {
+    same_members_sorted(these, those, (a, b) => a.0 < b.0)
+  }
+}
+
+pub proof fn same_pieces(one: State, other: State, user: User, id: Str, today: Day) {
+  require one.looks_like(other, user)
+  claim if one.pieces(user, id, today) returns these
+      and other.pieces(user, id, today) returns those {
+    identical(these, those)
+  }
+
+  if one.may_see_request(user, id)
+      and one.saved_request(id) is some(request)
+      and one.licenses_from(id) returns granted
+      and other.licenses_from(id) returns other_granted
+      and one.licenses_of(request.terms.picture_id) returns licenses
+      and other.licenses_of(request.terms.picture_id) returns other_licenses {
+    licensing.pieces_tell_only_statuses(
+      request.terms,
+      today,
+      Progress { granted, closing: request.closing },
+      licenses,
+      Progress { granted: other_granted, closing: request.closing },
+      other_licenses,
+    )
+  }
+}
+
+pub proof fn same_preview(one: State, other: State, user: User, wanted: Wanted, today: Day) {
+  require one.looks_like(other, user)
+  claim if one.preview(user, wanted, today) returns these
+      and other.preview(user, wanted, today) returns those {
+    identical(these, those)
+  }
+
+  if one.terms_for(user, wanted) returns terms { same_new_pieces(one, other, user, terms, today) }
+}
+
+pub proof fn same_calendar(one: State, other: State, user: User, picture_id: Str, today: Day) {
+  require one.looks_like(other, user)
+  claim if one.held_by_others(user, picture_id, today) returns these
+      and other.held_by_others(user, picture_id, today) returns those {
+    identical(these, those)
+  }
+
+  if rights.everything_from(today) returns scope {
+    same_new_pieces(
+      one,
+      other,
+      user,
+      Terms { picture_id, client_id: user.id, is_exclusive: false, scope },
+      today,
+    )
+  }
+}
+
+proof fn same_new_pieces(one: State, other: State, user: User, terms: Terms, today: Day) {
+  require one.looks_like(other, user) and terms.client_id == user.id
+  claim if one.licenses_of(terms.picture_id) returns licenses
+      and other.licenses_of(terms.picture_id) returns other_licenses
+      and licensing.carve(terms, Progress {}, licenses, today) returns these
+      and licensing.carve(terms, Progress {}, other_licenses, today) returns those {
+    identical(these, those)
+  }
+
+  if one.licenses_of(terms.picture_id) returns licenses
+      and other.licenses_of(terms.picture_id) returns other_licenses {
+    licensing.pieces_tell_only_statuses(
+      terms,
+      today,
+      Progress {},
+      licenses,
+      Progress {},
+      other_licenses,
+    )
+  }
+}
+
+// The brief's own case. If a license isn't the client's, giving it to anyone else makes a State
+// that looks the same to them.
+pub proof fn holder_is_unseen(
+  one: State,
+  other: State,
+  user: User,
+  id: Str,
+  license: License,
+  holder_id: Text,
+) {
+  require user.role < Role.photographer.rank()
+  require one.licenses.row(id) == license
+    and one.license_of(user, id) is none
+    and holder_id != user.id
+  require other.licenses.row(id)
+    == License { ..license, terms: Terms { ..license.terms, client_id: holder_id } }
+  require other.licenses.differs_only_at(one.licenses, id)
+    and identical(other, State { ..one, licenses: other.licenses })
+  claim one.looks_like(other, user)
+}
