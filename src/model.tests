@@ -1,0 +1,267 @@
+// Runs generated actions on the real server and on a model that's written from NOTES.md, and
+// compares them after each. The model keeps a list of single rights, and does no carving. This
+// covers what the proofs leave out: the routes, the clock, restarts, and which rows each list has.
+import calls { Seen }
+import time
+import server/scenarios { TestClient, kill, start, wait }
+import ../share/pieces { Piece, Status }
+import ../share/rights { Day, Period, Right, Scope, Territory, day }
+import ./account { joined, photographer }
+import ./decisions { Carved, look_at }
+import ./desk
+import ./licenses { Held }
+import ./main { play }
+import ./pictures { add_picture }
+import ./requests { ListedRequest, ask }
+
+with scenarios
+
+// Few choices, so that requests often meet.
+type Client = ann | bo | cy
+type Places = france | japan | both
+type Offset = Int where 0 <= it <= 4  // days from today
+type Pick = Int where 0 <= it <= 11   // It wraps around the rows that there are.
+
+data Asking {
+  client: Client,
+  is_of_dunes: Bool,
+  is_exclusive: Bool,
+  places: Places,
+  days: (Offset, Offset),
+}
+
+// `grant` and `decline` use the screen that she last opened, however old that is.
+type Action =
+  | ask(Asking)
+  | ask_and_grant(Asking)
+  | open_screen(Pick)
+  | grant(Pick, is_partial: Bool)
+  | decline(Pick)
+  | withdraw(Pick)
+  | end(Pick, Offset)
+  | next_day
+  | crash
+
+type Actions = List<Action> where 12 <= it.size <= 24
+
+data ModelRequest { id: Text, asking: Asking, rights: List<Right>, closed_as: Status? = none }
+
+data ModelLicense { request: Int, granted: List<Right>, held: List<Right> }
+
+data Model { today: Day, requests: List<ModelRequest> = [], licenses: List<ModelLicense> = [] }
+
+fn Model.status(self, index: Int, right: Right) -> Status {
+  own = @licenses.filter(license => license.request == index)
+  if own.any(license => license.held.has(right)) { return :granted }
+  if own.any(license => license.granted.has(right)) { return :ended }
+  if @requests[index].closed_as is some(status) { return status }
+  if right.day < @today { return :passed }
+  wanted = @requests[index].asking
+  is_blocked = @licenses.any(license => {
+    holder = @requests[license.request].asking
+    license.held.has(right)
+      and holder.is_of_dunes == wanted.is_of_dunes
+      and holder.client != wanted.client
+      and (holder.is_exclusive or wanted.is_exclusive)
+  })
+
+  if is_blocked { :clash } else { :available }
+}
+
+fn Model.statuses(self, index: Int) -> List<Status> {
+  @requests[index].rights.map(right => @status(index, right))
+}
+
+fn Model.is_waiting(self, index: Int) -> Bool {
+  @statuses(index).any(status => status is :available | :clash)
+}
+
+fn rights_in(scope: Scope) -> List<Right> {
+  var found = List<Right>()
+  for territory in scope.territories {
+    for use in scope.uses {
+      for number in scope.period.first..=scope.period.last {
+        found.push(Right { territory, use, day: number })
+      }
+    }
+  }
+
+  found
+}
+
+// A request as the photographer's screen shows it, and as the model had it then.
+data Screen { carved: Carved, statuses: List<Status> }
+
+data Run {
+  mara: TestClient,
+  clients: List<TestClient>,
+  picture_ids: List<Text>,
+  model: Model,
+  screens: List<Screen> = [],  // one for each request
+}
+
+test "the server agrees with a plain list of rights" (actions: Actions) {
+  set_time_limit(2m)
+  play(() => {
+    mara = photographer()
+    var run = Run {
+      mara,
+      clients: Client.all.map(client => joined(client.name)),
+      picture_ids: [add_picture(mara, "Fog"), add_picture(mara, "Dunes")],
+      model: Model { today: day("2027-03-01") },
+    }
+
+    for action in actions {
+      run.take_action(action)
+      run.compare()
+    }
+  })
+}
+
+fn Run.take_action(edit self, action: Action) {
+  count = @model.requests.size
+  match action {
+    :ask(asking) => @ask(asking)
+    :ask_and_grant(asking) => {
+      @ask(asking)
+      @grant(count, is_partial: false)
+    }
+    :open_screen(pick) => if count > 0 { @screens[pick % count] = @screen(pick % count) }
+    :grant(pick, is_partial) => if count > 0 { @grant(pick % count, is_partial) }
+    :decline(pick) => if count > 0 { @decline(pick % count) }
+    :withdraw(pick) => if count > 0 { @withdraw(pick % count) }
+    :end(pick, offset) => if not @model.licenses.is_empty() {
+      @end(pick % @model.licenses.size, @model.today + offset - 1)
+    }
+    :next_day => {
+      wait(24h)
+      @model.today += 1
+    }
+    :crash => {
+      kill()
+      start([])
+    }
+  }
+}
+
+fn Run.screen(self, index: Int) -> Screen {
+  Screen { carved: look_at(@mara, @model.requests[index].id), statuses: @model.statuses(index) }
+}
+
+fn Run.ask(edit self, asking: Asking) {
+  territories: List<Territory> = match asking.places {
+    :france => [:france]
+    :japan => [:japan]
+    :both => [:france, :japan]
+  }
+
+  (one, other) = (@model.today + asking.days.0, @model.today + asking.days.1)
+  period = Period { first: min(one, other), last: max(one, other) }
+  scope = Scope { territories, uses: [:editorial], period }
+  picture_id = @picture_ids[if asking.is_of_dunes { 1 } else { 0 }]
+  id = ask(@clients[Int(asking.client)], picture_id, scope, asking.is_exclusive)
+  @model.requests.push(ModelRequest { id, asking, rights: rights_in(scope) })
+  @screens.push(@screen(@model.requests.size - 1))
+}
+
+fn Run.may_decide(self, index: Int) -> Bool {
+  @model.is_waiting(index) and @screens[index].statuses == @model.statuses(index)
+}
+
+fn Run.grant(edit self, index: Int, is_partial: Bool) {
+  seen = @screens[index].carved
+  var chosen = seen.pieces.filter(piece => piece.status is :available).map(piece => piece.scope)
+  if is_partial { chosen.truncate(1) }
+  is_fair = @may_decide(index) and not chosen.is_empty()
+  expect_answer(@mara, Server.decisions.grant(Seen.of(seen), chosen), is_fair)
+  if not is_fair { return }
+  for scope in chosen {
+    granted = rights_in(scope)
+    @model.licenses.push(ModelLicense { request: index, granted, held: granted })
+  }
+}
+
+fn Run.decline(edit self, index: Int) {
+  is_fair = @may_decide(index)
+  expect_answer(@mara, Server.decisions.decline(Seen.of(@screens[index].carved), ""), is_fair)
+  if is_fair { @model.requests[index].closed_as = :declined }
+}
+
+fn Run.withdraw(edit self, index: Int) {
+  (request, is_fair) = (@model.requests[index], @model.is_waiting(index))
+  expect_answer(@clients[Int(request.asking.client)], Server.requests.withdraw(request.id), is_fair)
+  if is_fair { @model.requests[index].closed_as = :withdrawn }
+}
+
+fn Run.end(edit self, index: Int, free_from: Day) {
+  listed = @mara.send(Server.licenses.list())[index]
+  seen = Seen.of(Held { id: listed.id, in_force: listed.in_force })
+  is_fair =
+    free_from >= @model.today and @model.licenses[index].held.any(right => right.day >= free_from)
+  date = time.Date.from_day_number(free_from)
+  expect_answer(@mara, Server.licenses.end(seen, date, ""), is_fair)
+  if is_fair {
+    @model.licenses[index].held.retain(right => right.day < free_from)
+  }
+}
+
+// A 500 would mean that only a rule or a panic had stopped the call.
+fn expect_answer(caller: TestClient, call: calls.ExportCall<()>, is_fair: Bool) {
+  status = caller.post_call(call).status()
+  expect if is_fair { status == 200 } else { status is 400 | 409 }
+}
+
+fn Run.compare(self) {
+  @compare_lists(@mara, _ => true)
+  for client in Client.all {
+    @compare_lists(@clients[Int(client)], asking => asking.client == client)
+  }
+
+  // The harm itself, read from what the server says is in force.
+  all = @mara.send(Server.licenses.list())
+  for one in all {
+    for other in all {
+      if not one.is_exclusive or one.client == other.client or one.picture != other.picture {
+        continue
+      }
+
+      expect not held_in(one.in_force).any(right => held_in(other.in_force).has(right))
+    }
+  }
+}
+
+fn held_in(in_force: Scope?) -> List<Right> { in_force.map(rights_in) else [] }
+
+fn Run.compare_lists(self, viewer: TestClient, may_see: fn(Asking) -> Bool) {
+  var indexes = List<Int>()
+  for index, request in @model.requests {
+    if may_see(request.asking) { indexes.push(index) }
+  }
+
+  listed = viewer.send(Server.requests.list())
+  expect ids(listed) == indexes.map(index => @model.requests[index].id)
+  for at, index in indexes {
+    (pieces, rights) = (listed[at].pieces, @model.requests[index].rights)
+    expect pieces.sum(piece => rights_in(piece.scope).size) == rights.size
+    for right in rights {
+      expect statuses_of(right, pieces) == [@model.status(index, right)]
+    }
+  }
+
+  waiting = indexes.filter(index => @model.is_waiting(index))
+  desk_lists = viewer.send(Server.desk.get())
+  for (rows, is_ready) in [(desk_lists.ready, true), (desk_lists.blocked, false)] {
+    expected = waiting.filter(index => @model.statuses(index).has(:available) == is_ready)
+    expect ids(rows) == expected.map(index => @model.requests[index].id)
+  }
+
+  licenses = @model.licenses.filter(license => indexes.has(license.request))
+  expect viewer.send(Server.licenses.list()).map(it => (it.request_id, held_in(it.in_force)))
+    == licenses.map(it => (@model.requests[it.request].id, it.held))
+}
+
+fn ids(rows: [ListedRequest]) -> List<Text> { rows.map(row => row.id) }
+
+fn statuses_of(right: Right, pieces: [Piece]) -> List<Status> {
+  pieces.filter(piece => rights_in(piece.scope).has(right)).map(piece => piece.status)
+}
