@@ -37,3 +37,13 @@ test "scopes are joined only where nothing lies between them" {
   expect march.joined(french_ads("2027-04-02", "2027-04-30")) is none
   expect march.joined(Scope { ..march, territories: [:japan], uses: [:editorial] }) is none
 }
+
+// The claims take `day_of` at its word.
+test "the day changes at midnight in UTC" {
+  (moment, date) = each(
+    ("2027-03-01T00:00:00Z", "2027-03-01"),
+    ("2027-03-01T23:59:59.999Z", "2027-03-01"),
+    ("2027-03-01T19:00:00-05:00", "2027-03-02"),
+  )
+  expect day_of(time.parse(moment) else panic("not a time")) == day(date)
+}

@@ -1,6 +1,8 @@
 import tasks
 import server/scenarios { TestClient, wait }
+import ../share/pieces { Status }
 import ./account { joined, photographer }
+import ./licenses { ending, licensed }
 import ./main { play }
 import ./pictures { add_picture }
 import ./requests { ask, french_ads, request, runs }
@@ -114,5 +116,42 @@ test "a grant is saved whole and once, even if the server crashes or its disk fa
     _ = simulate(() => same_call.post_call(granting(seen)))
     same_call.send(granting(seen))
     expect runs(bo, seen.id) == [(10, :granted), (5, :clash), (15, :granted)]
+  })
+}
+
+test "of a grant and a withdrawal at once, exactly one succeeds" {
+  play(() => {
+    (mara, ann) = (photographer(), joined("ann"))
+    seen = look_at(mara, ask(ann, add_picture(mara, "Fog"), french_ads("04-01", "04-30")))
+    simulate(only: [], () => {
+      statuses = tasks.map_index(2, i => {
+        if i == 0 { return mara.post_call(granting(seen)).status() }
+        ann.post_call(Server.requests.withdraw(seen.id)).status()
+      })
+
+      expect statuses.sorted() == [200, 400]
+      expect runs(ann, seen.id)
+        == [(30, if statuses[0] == 200 { Status.granted } else { Status.withdrawn })]
+    })
+  })
+}
+
+test "a grant that races an ending never takes the freed days, which she hasn't seen" {
+  play(() => {
+    (mara, ann, bo) = (photographer(), joined("ann"), joined("bo"))
+    fog = add_picture(mara, "Fog")
+    held = licensed(ann, fog, french_ads("04-01", "04-20"))
+    seen = look_at(mara, ask(bo, fog, french_ads("04-01", "04-30")))
+    simulate(only: [], () => {
+      statuses = tasks.map_index(2, i => {
+        mara.post_call(if i == 0 { granting(seen) } else { ending(held, "04-06") }).status()
+      })
+
+      if statuses == [200, 200] {
+        expect runs(bo, seen.id) == [(5, :clash), (15, :available), (10, :granted)]
+      } else {
+        expect statuses == [400, 200] and runs(bo, seen.id) == [(5, :clash), (25, :available)]
+      }
+    })
   })
 }

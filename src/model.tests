@@ -207,8 +207,7 @@ fn Run.end(edit self, index: Int, free_from: Day) {
 
 // A 500 would mean that only a rule or a panic had stopped the call.
 fn expect_answer(caller: TestClient, call: calls.ExportCall<()>, is_fair: Bool) {
-  status = caller.post_call(call).status()
-  expect if is_fair { status == 200 } else { status is 400 | 409 }
+  expect caller.post_call(call).status() == if is_fair { 200 } else { 400 }
 }
 
 fn Run.compare(self) {

@@ -1,3 +1,4 @@
+import tasks
 import test_tabs { css }
 import server/scenarios { TestClient, anonymous }
 import ./account { joined, photographer }
@@ -39,6 +40,21 @@ test "a title can't be blank, or be used twice" with scenarios, test_tabs {
     tab.type("Title", "harbor FOG ")
     tab.click("Add")
     expect tab.is_visible("Another picture already has that title.")
+  })
+}
+
+test "of two pictures that are added at once, whose titles differ only in capitals, one is refused"
+    with scenarios {
+  play(() => {
+    mara = photographer()
+    titles: List<Title> = ["Fjærland Église", "FJÆRLAND ÉGLISE"]
+    simulate(only: [], () => {
+      statuses = tasks.map_index(
+        2,
+        i => mara.post_call(Server.pictures.add(Details { title: titles[i] })).status(),
+      )
+      expect statuses.sorted() == [200, 400] and mara.send(Server.pictures.list()).size == 1
+    })
   })
 }
 
