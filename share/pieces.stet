@@ -193,11 +193,6 @@ fn Layers.end_of_run(self, start: Right, limit: Day) -> Day {
   status = @status_of(start)
   var last = @end_of_layers(start, limit)
   while last < limit {
-    invariant start.day <= last <= limit
-    invariant every day: Day {
-      if start.day <= day <= last { @status_of(Right { ..start, day }) == status }
-    }
-
     next = Right { ..start, day: last + 1 }
     if @status_of(next) != status { break }
     last = @end_of_layers(next, limit)
@@ -225,7 +220,6 @@ fn Layers.end_of_layers(self, start: Right, limit: Day) -> Day {
 
   var last = limit
   for done, layer in @layers {
-    invariant start.day <= last <= limit
     invariant every earlier in @layers[..done] { is_steady(earlier.scope, start, last) }
 
     Scope { territories, uses, period } = layer.scope

@@ -37,6 +37,12 @@ export mutation grant(
     succeeds == (current.pieces == seen.value.pieces and is_free_choice)
   }
 
+  // Whatever she may choose is still waiting, so `undecided` lets it by.
+  prove if chosen.first() is some(scope)
+      and seen.value.pieces.has(Piece { scope, status: :available }) {
+    seen.value.pieces.any(piece => piece.status is :available | :clash)
+  }
+
   user = User.of_staff(staff)
   request = undecided(db, user, seen, tx.now)
   if chosen.is_empty() { fail calls.invalid("Choose at least one piece to grant.") }
@@ -69,6 +75,12 @@ export mutation decline(staff: Staff, edit db: State, edit tx: Tx, seen: Seen<Ca
 fn undecided(db: State, user: User, seen: Seen<Carved>, now: Moment) -> Request {
   claim if succeeds {
     db.saved_request(seen.value.id) == result and result.closing is none
+  }
+
+  claim if db.pieces(user, seen.value.id, day_of(now)) returns current {
+    succeeds
+      == (current == seen.value.pieces
+        and current.any(piece => piece.status is :available | :clash))
   }
 
   id = seen.value.id

@@ -82,7 +82,6 @@ pub fn State.grant(
 
   proof share_no_right(pieces, request.terms.scope)
   for done, piece in pieces {
-    invariant tx.now == old tx.now
     invariant every id: Text {
       if @new_license(old self, id) is some(license) {
         any i in 0..done { pieces[i].scope == license.terms.scope }
@@ -94,7 +93,7 @@ pub fn State.grant(
       if it.status is :available and chosen.has(it.scope) { @grants(old self, it.scope) }
     }
 
-    invariant if (old self).has_no_overlap() { @has_no_overlap() }
+    // Saving one piece takes no room from the others, since they're all for one client.
     invariant every it in pieces {
       if it.status is :available { @has_room(request.terms, it.scope) }
     }

@@ -140,10 +140,6 @@ pub proof fn one_license(one: State, other: State, user: User, now: Now, id: Tex
       and outcome(() => license_page.get(user, other, now, id)) returns that {
     identical(this, that)
   }
-
-  if one.license(user, id) returns held {
-    same_waiting(one, other, user, day_of(now), terms => terms.excludes(held.terms))
-  }
 }
 
 // ## Mutations

@@ -35,7 +35,6 @@ proof fn same_request_rows(
             identical(this, that)
           }
   } by {
-    state.same_request(one, other, user, row.0)
     same_request_row(one, other, user, row.0, today)
   }
 }
