@@ -141,7 +141,9 @@ fn Layers.carve_days(self, territory: Territory, use: Use, period: Period) -> Li
     and result.last()?.scope.period.last == period.last
 
   var pieces = List<Piece>(), first: Day = period.first
+  var status = @status_of(Right { territory, use, day: first })
   loop {
+    invariant status == @status_of(Right { territory, use, day: first })
     invariant @are_runs(pieces, territory, use, period)
       and first == next_day(pieces, pieces.size, period)
     invariant period.has(first)
@@ -151,11 +153,10 @@ fn Layers.carve_days(self, territory: Territory, use: Use, period: Period) -> Li
       )
     }
 
-    start = Right { territory, use, day: first }
-    last = @end_of_run(start, period.last)
+    (last, next_status) = @end_of_run(Right { territory, use, day: first }, status, period.last)
     scope = Scope { territories: [territory], uses: [use], period: Period { first, last } }
-    pieces.push(Piece { scope, status: @status_of(start) })
-    if last == period.last { return pieces }
+    pieces.push(Piece { scope, status })
+    status = next_status else return pieces
     first = last + 1
   }
 }
@@ -185,20 +186,24 @@ spec fn next_day(pieces: [Piece], count: Int, period: Period) -> Int {
   if 0 < count <= pieces.size { pieces[count - 1].scope.period.last + 1 } else { period.first }
 }
 
-// Returns the last day before the status changes, or `limit` if that comes sooner.
-fn Layers.end_of_run(self, start: Right, limit: Day) -> Day {
+// Returns the last day before `start`'s status changes, and what it changes to. If `limit` comes
+// sooner, it returns that and none.
+fn Layers.end_of_run(self, start: Right, status: Status, limit: Day) -> (Day, Status?) {
   require start.day <= limit
-  claim @is_run(start, result, limit)
+  proved require status == @status_of(start)
+  claim @is_run(start, result.0, limit)
+  claim result.1
+    == if result.0 < limit { some(@status_of(Right { ..start, day: result.0 + 1 })) } else { none }
 
-  status = @status_of(start)
   var last = @end_of_layers(start, limit)
   while last < limit {
     next = Right { ..start, day: last + 1 }
-    if @status_of(next) != status { break }
+    next_status = @status_of(next)
+    if next_status != status { return (last, next_status) }
     last = @end_of_layers(next, limit)
   }
 
-  last
+  (last, none)
 }
 
 // Whether the status stays the same from `start` to `last`, and then changes or reaches `limit`.
