@@ -84,9 +84,21 @@ pub fn State.own_request(self, user: User, id: Str) -> Request {
   found
 }
 
+pub spec fn State.may_ask(self, user: User, wanted: Wanted) -> Bool {
+  is_for_another = (wanted.client_id else user.id) != user.id
+  is_for_another == (user.role >= Role.photographer.rank())
+    and @pictures.row(wanted.picture_id) is some(picture)
+    and not picture.is_retired
+}
+
 // A client can only ask in their own name, since carving on another's terms would show what that
 // one holds. The photographer asks in a client's.
 pub fn State.terms_for(self, user: User, wanted: Wanted) -> Terms {
+  claim succeeds == @may_ask(user, wanted)
+  claim if succeeds {
+    wanted.means(result, user.id) and result.scope.period == wanted.scope.period
+  }
+
   claim if succeeds {
     result.client_id == user.id or user.role >= Role.photographer.rank()
   }
@@ -160,6 +172,7 @@ pub fn State.pieces(self, user: User, request_id: Str, today: Day) -> List<Piece
 }
 
 pub fn State.preview(self, user: User, wanted: Wanted, today: Day) -> List<Piece> {
+  claim succeeds == @may_ask(user, wanted)
   claim if succeeds { @is_preview(result, user, wanted, today) }
 
   licensing.carve(@terms_for(user, wanted), Progress {}, @licenses_of(wanted.picture_id), today)

@@ -64,10 +64,21 @@ export mutation decline(staff: Staff, edit db: State, edit tx: Tx, seen: Seen<Ca
     db.closes_only(old db, seen.value.id, Closing { is_declined: true, note, at: tx.now })
   }
 
+  claim if requests.can_list(old db, User.of_staff(staff), seen.value.id)
+      and undecided(old db, User.of_staff(staff), seen, tx.now) returns _ {
+    succeeds
+  }
+
   user = User.of_staff(staff)
   request = undecided(db, user, seen, tx.now)
   closing = Closing { is_declined: true, note, at: tx.now }
   db.put_request(seen.value.id, Request { ..request, closing })
+
+  // So the mail can't be refused for want of its request or its picture.
+  prove if requests.can_list(old db, user, seen.value.id) {
+    requests.can_list(db, user, seen.value.id)
+  }
+
   notices.about(db, user, seen.value.id).tell_of_refusal(edit tx, note)
 }
 

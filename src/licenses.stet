@@ -8,6 +8,8 @@ import ../share/wording
 import ./account
 import ./licensing { Ending, License, Note }
 import ./notices
+import ./requests
+import ./roles { Role }
 import ./state { State }
 
 // `scope` is as it was granted, and `in_force` is what's left of that after any ending.
@@ -86,11 +88,13 @@ export mutation end(
   claim if succeeds { db.frees_only(old db, license_id, day) }
 
   // A license that's as she saw it can be ended from any day between today and its last.
-  claim if listed(old db, User.of_staff(staff), license_id, day_of(tx.now)) returns current
-      and notices.about(old db, User.of_staff(staff), current.request_id) returns _ {
+  claim if (old db).saved_license(license_id) is some(license)
+      and requests.can_list(old db, User.of_staff(staff), license.request_id)
+      and license.in_force() returns in_force
+      and User.of_staff(staff).role >= Role.photographer.rank() {
     succeeds
-      == (current.in_force == seen.value.in_force
-        and current.in_force is some(scope)
+      == (in_force == seen.value.in_force
+        and in_force is some(scope)
         and day_of(tx.now) <= day <= scope.period.last)
   }
 

@@ -10,6 +10,7 @@ import ../share/rights { Scope }
 import ../share/wording
 import ./licensing { License, Request }
 import ./mail_settings { Mailer }
+import ./requests
 import ./roles
 import ./state { database, State }
 
@@ -27,6 +28,8 @@ Notices is jobs.Queue {
 pub type Topic { request_id: Text, request: Request, title: Text }
 
 pub fn about(db: State, user: User, request_id: Str) -> Topic {
+  claim succeeds == requests.can_list(db, user, request_id)
+
   request = db.request(user, request_id)
   Topic { request_id, request, title: db.picture(user, request.terms.picture_id).title }
 }

@@ -103,18 +103,23 @@ pub data Preview { scope: Scope, pieces: List<Piece> }
 
 // How a request would be carved if it were made now.
 export query preview(user: User, db: State, now: Now, wanted: Wanted) -> Preview {
+  claim succeeds == db.may_ask(user, wanted)
   claim if succeeds { db.is_preview(result.pieces, user, wanted, day_of(now)) }
 
   Preview { scope: wanted.scope.tidied(), pieces: db.preview(user, wanted, day_of(now)) }
 }
 
 export mutation make(user: User, edit db: State, edit tx: Tx, wanted: Wanted, note: Note) -> Text {
+  claim succeeds
+    == ((old db).may_ask(user, wanted)
+      and wanted.scope.period.first >= day_of(tx.now)
+      and (old tx).members.get(wanted.client_id else user.id) is not none)
+
   // It saves just the rights that were asked for.
   claim if succeeds {
     db.saved_request(result) is some(request)
       and db.makes_only(old db, result, request)
       and request.made_by == tx.user_id
-      and (request.terms.client_id == user.id or state.is_photographer(user))
       and wanted.means(request.terms, user.id)
   }
 
@@ -131,6 +136,9 @@ export mutation make(user: User, edit db: State, edit tx: Tx, wanted: Wanted, no
     and db.requests_for(user).all(((_, earlier)) => earlier.made_at + 1h <= tx.now)
   id = tx.new_id()
   db.add_request(id, Request { terms, contact, note, made_at: tx.now, made_by: tx.user_id })
+
+  // So the mail can't be refused for want of its request or its picture.
+  prove can_list(db, user, id)
   if is_news {
     notices.about(db, user, id).tell_of_request(edit tx, account.name_of(db, user.id))
   }
@@ -143,6 +151,11 @@ export mutation withdraw(user: User, edit db: State, edit tx: Tx, id: Text) {
   claim if succeeds { (old db).saved_request(id)?.terms.client_id == user.id }
   claim if succeeds {
     db.closes_only(old db, id, Closing { is_declined: false, note: "", at: tx.now })
+  }
+
+  claim if listed(old db, user, id, day_of(tx.now)) returns current
+      and (old db).saved_request(id)?.terms.client_id == user.id {
+    succeeds == current.stage.is_waiting
   }
 
   request = db.own_request(user, id)
