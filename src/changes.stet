@@ -1,5 +1,5 @@
-// What a grant and an ending each do to the saved rows, for the claims in ledger.stet and on the
-// two mutations. Nothing here runs.
+// What each decision does to the saved rows, for the claims in ledger.stet and on the mutations.
+// Nothing here runs.
 part of state
 
 // ## Granting

@@ -115,11 +115,12 @@ export mutation make(user: User, edit db: State, edit tx: Tx, wanted: Wanted, no
       and wanted.scope.period.first >= day_of(tx.now)
       and (old tx).members.get(wanted.client_id else user.id) is not none)
 
-  // It saves just the rights that were asked for.
+  // It saves just what was asked for, so it can't copy a secret to where the client would see it.
   claim if succeeds {
     db.saved_request(result) is some(request)
       and db.makes_only(old db, result, request)
-      and request.made_by == tx.user_id
+      and (request.note, request.made_at, request.made_by) == (note, tx.now, tx.user_id)
+      and (old tx).members.get(request.terms.client_id)?.name == request.contact
       and wanted.means(request.terms, user.id)
   }
 
