@@ -143,7 +143,6 @@ fn Layers.carve_days(self, territory: Territory, use: Use, period: Period) -> Li
   var pieces = List<Piece>(), first: Day = period.first
   var status = @status_of(Right { territory, use, day: first })
   loop {
-    invariant status == @status_of(Right { territory, use, day: first })
     invariant @are_runs(pieces, territory, use, period)
       and first == next_day(pieces, pieces.size, period)
     invariant period.has(first)

@@ -186,5 +186,7 @@ pub fn making(
     _ = requests.make(user, edit other, edit other_tx, wanted, note)
   })
 
+  // `make` claims when it succeeds, which leaves only the refusals to compare.
+  prove (this is :replied(_)) == (that is :replied(_))
   proof_only(identical(this, that))
 }
