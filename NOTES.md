@@ -36,6 +36,7 @@ A *right* is one use of a picture, in one territory, on one day.
 - A client is mailed each grant, refusal and early ending. The photographer is mailed a new request, unless that client made another in the hour before.
 - A period includes its first day and its last.
 - A client's own licenses never clash with their requests, so they can upgrade from shared to exclusive.
+- A client can tell whether a right is held exclusively or shared, since only an exclusive request clashes with a shared license.
 - A waiting request reserves nothing. Of two that want the same rights, the one that's granted first gets them.
 - Each piece that's granted becomes a license of its own, which can be ended by itself.
 - A license is ended from a day that the photographer picks, which is today at the earliest. If that's on or before its first day, it's canceled.

@@ -9,32 +9,47 @@ Open http://127.0.0.1:8081 and sign in with those, as the photographer. Anyone e
 NOTES.md has the rules, and the questions that the brief left open.
 
 ## What's proved
-`stet prove` shows these for every input. It takes the word of Stet's store for how rows are kept.
+`stet prove` shows these for every input. The proofs stop at the server's queries and mutations. They take Stet's word for how rows are kept, who is calling and what time it is, and they say nothing of a call that panics.
 
-- **An exclusive license never overlaps another client's for the same picture.** No change to the saved data can make one, whatever screen it comes from. The server also checks this on every save.
-- **A request's pieces make up exactly the request.** Each use, in each territory, on each day is in just one piece, and the pieces hold nothing else.
-- **Each piece has the right status,** given the licenses and the date that the carving is handed. Finding a request's own earlier grants is only tested. A day that's still waiting clashes just when another client holds it and either side is exclusive. Otherwise it's available.
-- **Only the photographer** changes a picture, or grants or ends a license.
-- **A license can only get shorter.** It's never deleted, and never loses a day that has passed.
-- **The functions that hand out licenses give a client only their own,** and a client can look inside only the requests that are saved under their id. What the replies make of those rows is only tested.
+**The brief's three rules**
+- **An exclusive license never overlaps another client's for the same picture.** No change to the saved data can make one, whatever screen it comes from. The server also checks this on every save. A new release checks the rows that it starts with, and that check is proved to mean the same as the rule.
+- **A request's pieces make up exactly the request,** in every reply that has pieces, including the form's preview. Each use, in each territory, on each day is in just one piece, and the pieces hold nothing else. A day that's still waiting clashes just when another client's saved license holds it and either side is exclusive. Otherwise it's available. The calendar's taken rights are just those that others hold exclusively, from today on.
+- **No reply tells a client who holds another license.** A client's replies depend only on the catalog, on their own name, requests and licenses, and on which rights they can't have. So nothing shows who the holders are, how many there are, whether a license was ended early, or what anyone else has asked for. This covers the reply or refusal of the nine queries that a client can call, and whether making or withdrawing a request is refused, and why. It doesn't cover an export that's added later, until that's listed in src/privacy.stet.
+
+**What each decision does**
+- **A grant saves just the pieces that she chose,** each as one license, and changes no other row of the app's. It succeeds just when the pieces are as she saw them and she has chosen one or more that are available.
+- **Ending a license frees just its later days.** A waiting request's clash becomes available just where it's on or after that day and no other license is in the way. Nothing else changes for any other request. A license that's as she saw it can be ended from any day between today and its last.
+- **Making a request saves just the rights that were asked for.** It succeeds just when the client has an account, the caller may ask in their name, the picture isn't retired and the first day hasn't passed.
+- **Declining or withdrawing only closes that request.** Its client can withdraw one that's waiting, and she can decline one just when it's waiting and is as she saw it.
+
+Where those say that a call succeeds, they suppose that the request's picture is saved, and leave out a failure of the disk.
+
+**What no change can do,** including one that's added later. These are also checked on every save.
+- Only the photographer changes a picture, grants or ends a license, or names someone else.
+- A license lies within an open request, has its client, picture and exclusivity, and doesn't begin in the past.
+- A license can only get shorter. It's never deleted, and never loses a day that has passed.
+- A request is made by its client or the photographer. What it asks for never changes, and it can only be declined by her or withdrawn by them, once.
 
 ## What's only checked or tested
-These are checked on every save, and tested:
-- A license lies within an open request, has its client, picture and exclusivity, and doesn't begin in the past.
-- A request is made by its client or the photographer, and after that can only be declined by her or withdrawn by them.
-- No two pictures have the same title.
+These are checked at run time:
+- No two pictures have the same title. The store's index refuses a second, and a test adds two at once.
+- A request is saved under its own client. No change can save one otherwise, and reading such a row panics.
 
 These are only tested, by `stet test`:
-- **No reply tells a client who holds a clashing license.** A test gives the license to one client and then to another, and compares all that a third is sent. Nothing stops the photographer from naming someone in a message, though the page reminds her not to.
-- A grant saves the pieces that she chose, and is refused if they've changed since she saw them.
-- Grants that race, lost replies, crashes and restarts.
-- Everything that the page shows, the previews and the mail.
+- **That the running server keeps holders secret.** Tests play a scene twice, and compare all that a third client is sent by any route. They swap the holder of an exclusive license and of a shared one, an early ending for a license that runs out, and two holders for one. They also hide other clients' requests.
+- **Which rows each list has,** such as the desk's, and the licenses and rivals beside a request. src/model.tests runs generated requests, decisions, stale screens, midnights and crashes against a plain list of rights, and compares the desk's requests and both tables after each.
+- That the day changes at midnight in UTC, and that a period includes both of its ends. The proofs build on those two definitions.
+- Decisions that race, in a few orders each, lost replies, crashes and restarts.
+- Accounts, everything that the page shows, the previews and the mail.
+
+Nothing checks what a client could guess from how long a reply takes, or from when their screen refreshes. And nothing stops the photographer from naming someone in a message, though the page reminds her not to.
 
 The tables of requests and licenses are sent whole. With 2,000 requests and 2,500 licenses, the slowest query took 0.3 seconds.
 
 ## Where things are
 - share/ is for both sides. Start with rights.stet, and then pieces.stet, which does the carving.
 - src/ is the server. licensing.stet says what clashes, state.stet what's saved, rules.stet how it may change, and access.stet who may see it. ledger.stet writes the licenses.
+- For the proofs, src/statuses.stet says what each right's status should be, changes.stet what each decision does, and the end of access.stet all that a client may know. privacy.stet proves that last one of each reply, with lemmas from src/proofs/ and share/proofs/.
 - site/src/ is the page, with a file for each screen.
 
 The page uses Stet's look, data_table, combobox, dialog, toasts, tooltips, uploads and icons. It leaves out three parts that might have fitted. Territories and uses are toggles and not a MultiSelect, so that all the choices are on show. The pieces, their map and the calendar are drawings and not a data_table, since there's nothing in them to sort or filter. Previews aren't zoomable, since they're kept small on purpose.
