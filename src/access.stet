@@ -84,6 +84,18 @@ pub fn State.own_request(self, user: User, id: Str) -> Request {
   found
 }
 
+// Anyone can join, and the photographer's screens carve every request. So a client can make only
+// this many after the newest one that she has granted anything from. Those that were withdrawn or
+// declined count too, since they're kept.
+pub const request_allowance = 100
+
+fn State.has_allowance(self, client_id: Str) -> Bool {
+  held = @licenses.all_with_key(it => it.client, client_id).to_list()
+  last_granted = held.map(((_, license)) => license.request_id).max() else ""
+  asked = @requests.all_with_key(it => it.client, client_id).to_list()
+  asked.count(((id, _)) => id > last_granted) < request_allowance
+}
+
 pub spec fn State.may_ask(self, user: User, wanted: Wanted) -> Bool {
   is_for_another = (wanted.client_id else user.id) != user.id
   is_for_another == (user.role >= Role.photographer.rank())

@@ -40,6 +40,14 @@ pub State is saved_state.Stored {
     )
     proved require kept_fair_requests
 
+    within_allowance = requests.all_changes(before.requests, (_, old_row, _) => {
+      old_row is not none or by_photographer or before.has_allowance(tx.user_id)
+    })
+
+    kept_within_allowance =
+      tx.keeps_rule("a client adds a request only within their allowance", within_allowance)
+    proved require kept_within_allowance
+
     only_hers = licenses.all_changes(before.licenses, (_, _, _) => by_photographer)
     kept_only_hers = tx.keeps_rule("only the photographer grants or ends a license", only_hers)
     proved require kept_only_hers

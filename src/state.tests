@@ -92,6 +92,21 @@ test "a request isn't edited, reopened, closed twice or removed" {
   expect not is_allowed(each("ann", "mara"), current => current.requests.remove("ann"))
 }
 
+test "a client adds a request only within their allowance, which doesn't bind the photographer" {
+  (user_id, made) = (each("bo", "mara"), each(99, 100))
+  var before = State {}
+  for number in 0..made {
+    before.put_request("{number}", closed(request_by("bo"), false))
+  }
+
+  var after = copy before
+  after.put_request("new", Request { ..request_by("bo"), made_by: user_id })
+  role: Role = if user_id == "mara" { :photographer } else { :client }
+  var tx = saved_state.fake_tx(user_id, Moment.epoch(), role.rank())
+  saved_state.run_rules(before, after, edit tx)
+  expect (tx.broken_rule is none) == (made < 100 or user_id == "mara")
+}
+
 fn is_granted(user_id: Str, terms: Terms) -> Bool {
   is_allowed(user_id, current => current.licenses.put("new", license_for(terms)))
 }
