@@ -19,7 +19,7 @@ NOTES.md has the rules, and the questions that the brief left open.
 **What each decision does**
 - **A grant saves just the pieces that she chose,** each as one license, and changes no other row of the app's. It succeeds just when the pieces are as she saw them and she has chosen one or more that are available.
 - **Ending a license frees just its later days.** A waiting request's clash becomes available just where it's on or after that day and no other license is in the way. Nothing else changes for any other request. A license that's as she saw it can be ended from any day between today and its last.
-- **Making a request saves just the rights that were asked for.** It succeeds just when the client has an account, the caller may ask in their name, the picture isn't retired and the first day hasn't passed.
+- **Making a request saves just the rights that were asked for.** It succeeds just when the client has an account, the caller may ask in their name, the picture isn't retired, the first day hasn't passed, and a client who asks for themselves is within their allowance.
 - **Declining or withdrawing only closes that request.** Its client can withdraw one that's waiting, and she can decline one just when it's waiting and is as she saw it.
 
 Where those say that a call succeeds, they suppose that the request's picture is saved, and leave out a failure of the disk.
@@ -29,6 +29,7 @@ Where those say that a call succeeds, they suppose that the request's picture is
 - A license lies within an open request, has its client, picture and exclusivity, and doesn't begin in the past.
 - A license can only get shorter. It's never deleted, and never loses a day that has passed.
 - A request is made by its client or the photographer. What it asks for never changes, and it can only be declined by her or withdrawn by them, once.
+- A client who has used up their allowance of 100 requests can't add one. How those are counted is only tested.
 
 ## What's only checked or tested
 These are checked at run time:

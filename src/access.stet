@@ -89,6 +89,10 @@ pub fn State.own_request(self, user: User, id: Str) -> Request {
 // declined count too, since they're kept.
 pub const request_allowance = 100
 
+pub fn State.may_add_request(self, user: User) -> Bool {
+  is_photographer(user) or @has_allowance(user.id)
+}
+
 fn State.has_allowance(self, client_id: Str) -> Bool {
   held = @licenses.all_with_key(it => it.client, client_id).to_list()
   last_granted = held.map(((_, license)) => license.request_id).max() else ""

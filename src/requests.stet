@@ -113,6 +113,7 @@ export mutation make(user: User, edit db: State, edit tx: Tx, wanted: Wanted, no
   claim succeeds
     == ((old db).may_ask(user, wanted)
       and wanted.scope.period.first >= day_of(tx.now)
+      and (old db).may_add_request(user)
       and (old tx).members.get(wanted.client_id else user.id) is not none)
 
   // It saves just what was asked for, so it can't copy a secret to where the client would see it.
@@ -127,6 +128,12 @@ export mutation make(user: User, edit db: State, edit tx: Tx, wanted: Wanted, no
   terms = db.terms_for(user, wanted)
   if terms.scope.period.first < day_of(tx.now) {
     fail calls.invalid("That first day has passed. Choose today or a later day.")
+  }
+
+  if not db.may_add_request(user) {
+    fail calls.invalid(
+      "Nothing has been granted from your last {state.request_allowance} requests. Wait for the photographer to grant one, or ask her to enter this one for you."
+    )
   }
 
   contact =

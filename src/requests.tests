@@ -1,8 +1,10 @@
+import tasks
 import test_tabs { BrowserTab, css }
 import server/scenarios { TestClient, anonymous, kill, start, wait }
 import ../share/pieces { Status }
 import ../share/rights { scope }
 import ./account { joined, photographer }
+import ./decisions { grant_free }
 import ./main { play }
 import ./people { id_of, invited }
 import ./pictures { add_picture }
@@ -124,6 +126,32 @@ test "a client can't ask or preview in another's name, and the photographer has 
     expect ask(mara, fog, march) fails e and e.message == "Choose a client."
     as_nobody = Wanted { ..as_ann, client_id: "nobody" }
     expect mara.send(Server.requests.make(as_nobody, "")) fails e and e.kind is :not_found
+  })
+}
+
+test "a client's 101st request waits for a grant, however many they withdraw" {
+  set_time_limit(2m)
+  play(() => {
+    (mara, (ann, ann_id), march) = (photographer(), invited("ann"), french_ads("03-01", "03-31"))
+    fog = add_picture(mara, "Fog")
+    ids = List.filled_by(100, _ => ask(ann, fog, march))
+    ann.send(Server.requests.withdraw(ids[0]))
+    expect ask(ann, fog, march) fails e and e.message.contains("your last 100 requests")
+    _ = ask(joined("bo"), fog, march)
+
+    // Granting her second request leaves 98 after it.
+    grant_free(mara, ids[1])
+    for _ in 0..2 { _ = ask(ann, fog, march) }
+    expect ask(ann, fog, march) fails e and e.kind is :invalid
+
+    for_ann = Wanted { picture_id: fog, is_exclusive: true, scope: march, client_id: ann_id }
+    grant_free(mara, mara.send(Server.requests.make(for_ann, "")))
+    for _ in 0..99 { _ = ask(ann, fog, march) }
+
+    // One place is left.
+    wanted = Wanted { ..for_ann, client_id: none }
+    statuses = tasks.map_index(3, _ => ann.post_call(Server.requests.make(wanted, "")).status())
+    expect statuses.sorted() == [200, 400, 400]
   })
 }
 

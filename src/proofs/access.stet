@@ -32,6 +32,18 @@ pub proof fn same_licenses(one: State, other: State, user: User) {
   }
 }
 
+pub proof fn same_allowance(one: State, other: State, user: User) {
+  require one.looks_like(other, user)
+  claim if one.may_add_request(user) returns this and other.may_add_request(user) returns that {
+    this == that
+  }
+
+  same_licenses(one, other, user)
+  if one.request_rows(user) returns these and other.request_rows(user) returns those {
+    same_members_sorted(these, those, (a, b) => a.0 < b.0)
+  }
+}
+
 pub proof fn same_pieces(one: State, other: State, user: User, id: Str, today: Day) {
   require one.looks_like(other, user)
   claim if one.pieces(user, id, today) returns these
