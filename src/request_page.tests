@@ -66,6 +66,39 @@ test "she grants just the pieces that she ticks, and declines the rest with a me
   })
 }
 
+test "a piece that she has unticked stays so when it loses a day, or the others are granted" {
+  play(() => {
+    (mara, ann, bo) = (photographer(), joined("ann"), joined("bo"))
+    fog = add_picture(mara, "Fog")
+    _ = licensed(ann, fog, french_ads("03-11", "03-15"))
+    id = ask(bo, fog, french_ads("03-01", "03-31"))
+    desk = mara.open_tab("/requests/{id}")
+    desk.click("Grant Advertising · France, 1 Mar 2027 – 10 Mar 2027")
+    if each(true, false) {
+      wait(24h)
+      expect not desk.is_checked("Grant Advertising · France, 2 Mar 2027 – 10 Mar 2027")
+    } else {
+      desk.click("Grant 1 piece")
+      desk.press("enter")
+      expect runs(bo, id) == [(10, :available), (5, :clash), (16, :granted)]
+    }
+  })
+}
+
+test "she can tick a piece again when it's the only one that's still available" {
+  play(() => {
+    (mara, ann, bo) = (photographer(), joined("ann"), joined("bo"))
+    fog = add_picture(mara, "Fog")
+    _ = licensed(ann, fog, french_ads("03-11", "03-15"))
+    desk = mara.open_tab("/requests/{ask(bo, fog, french_ads("03-01", "03-31"))}")
+    desk.click("Grant Advertising · France, 1 Mar 2027 – 10 Mar 2027")
+    _ = licensed(ann, fog, french_ads("03-16", "03-31"))
+    wait(15s)
+    desk.click("Grant Advertising · France, 1 Mar 2027 – 10 Mar 2027")
+    expect desk.is_enabled("Grant 1 piece")
+  })
+}
+
 test "a grant that's overtaken by one from her other screen is refused, and she's told" {
   play(() => {
     (mara, ann, bo) = (photographer(), joined("ann"), joined("bo"))
