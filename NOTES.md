@@ -39,6 +39,7 @@ A *right* is one use of a picture, in one territory, on one day.
 - A client's own licenses never clash with their requests, so they can upgrade from shared to exclusive.
 - A client can tell whether a right is held exclusively or shared, since only an exclusive request clashes with a shared license.
 - A waiting request reserves nothing. Of two that want the same rights, the one that's granted first gets them.
+- Every available piece starts out ticked. Once she has used a box, nothing is ticked for her again until she reopens the request, so a piece that appears or grows is unticked.
 - Each piece that's granted becomes a license of its own, which can be ended by itself.
 - A license is ended from a day that the photographer picks, which is today at the earliest. If that's on or before its first day, it's canceled.
 - Rights that were ended early aren't offered again to the request that they came from.

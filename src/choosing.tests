@@ -44,7 +44,7 @@ test "she grants what's ticked, never a day that she unticked, and can tick what
         }
       }
 
-      wait(15s)
+      wait(3s)
     }
 
     sitting.grant()
@@ -91,7 +91,7 @@ fn Sitting.grant(self) {
       @desk.click("Grant {ticked.size.with_noun("piece", "pieces")}")
     }
 
-    wait(15s)
+    wait(3s)
   }
 
   granted = days_in(@scopes(:granted))

@@ -11,8 +11,11 @@ import ./carving { PieceList }
 pub view Decision(request: ListedRequest) {
   live decision = calls.deciding_on(Carved { id: request.id, pieces: request.pieces })
   live free = request.pieces.filter(piece => piece.status is :available).map(piece => piece.scope)
-  var left_out = List<Scope>()
-  live chosen = @free.filter(scope => not @left_out.has(scope))
+
+  // Every piece is chosen until she uses a box. After that, a piece is chosen only if she has left
+  // all of it ticked, since the pieces can change while she looks.
+  var ticked: List<Scope>? = none
+  live chosen = @free.filter(scope => @ticked?.any(kept => scope.is_within(kept)) else true)
   live decline = if request.pieces.any(it => it.status is :granted) {
     "Decline the rest"
   } else {
@@ -22,24 +25,23 @@ pub view Decision(request: ListedRequest) {
   var is_declining = false
 
   fn choose(scope: Scope, is_chosen: Bool) {
-    @left_out.retain(other => other != scope)
-    if not is_chosen { @left_out.push(scope) }
+    others = @chosen.filter(other => other != scope)
+    @ticked = if is_chosen { others + [scope] } else { others }
   }
 
   fn grant() {
     made = @chosen.size.with_noun("license", "licenses")
     await Server.decisions.grant(@decision.seen, @chosen)
-    @left_out = []
     toasts.show("{made} granted to {request.client}.", kind: :success)
   }
 
   <PieceList pieces={request.pieces} whole={request.scope.period}>
     view row_end(piece) {
-      if piece.status is :available and @free.size > 1 {
+      if piece.status is :available and (@free.size > 1 or @ticked is not none) {
         <input
           type="checkbox"
           aria-label="Grant {wording.what_and_where(piece.scope)}, {wording.dates(piece.scope.period)}"
-          checked={not @left_out.has(piece.scope)}
+          checked={@chosen.has(piece.scope)}
           on.change={choose(piece.scope, checked)}
         />
       }
