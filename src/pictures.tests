@@ -43,6 +43,16 @@ test "a title can't be blank, or be used twice" with scenarios, test_tabs {
   })
 }
 
+test "a title with a second space, or a pasted one that doesn't break, is the same title"
+    with scenarios {
+  play(() => {
+    mara = photographer()
+    _ = add_picture(mara, "Harbor Fog")
+    again: Title = each("Harbor  Fog", "Harbor\u{a0}Fog", "Har\u{ad}bor Fog")
+    expect add_picture(mara, again) fails e and e.message.contains("already has that title")
+  })
+}
+
 test "of two pictures that are added at once, whose titles differ only in capitals, one is refused"
     with scenarios {
   play(() => {
