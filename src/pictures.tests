@@ -53,6 +53,57 @@ test "a title with a second space, or a pasted one that doesn't break, is the sa
   })
 }
 
+// A title as it reads is its words. The rest is what a keyboard or a paste may add.
+type Word = fog | eglise | foge
+type Gap = space | spaces | no_break | thin | tab | new_line
+type Unseen = nothing | soft_hyphen | zero_width | word_joiner | direction_mark
+data Typed { word: Word, is_capitals: Bool, unseen: Unseen, gap: Gap }
+
+table spelled(word: Word) -> Str {
+  :fog    => "Fog"
+  :eglise => "Église"
+  :foge   => "Foge"
+}
+
+table gap_text(gap: Gap) -> Str {
+  :space    => " "
+  :spaces   => "  "
+  :no_break => "\u{a0}"
+  :thin     => "\u{2009}"
+  :tab      => "\t"
+  :new_line => "\n"
+}
+
+table unseen_text(unseen: Unseen) -> Str {
+  :nothing        => ""
+  :soft_hyphen    => "\u{ad}"
+  :zero_width     => "\u{200b}"
+  :word_joiner    => "\u{2060}"
+  :direction_mark => "\u{200e}"
+}
+
+fn Typed.text(self) -> Text {
+  word = if @is_capitals { unicode.upper(spelled(@word)) } else { Text(spelled(@word)) }
+  unseen = unseen_text(@unseen)
+  "{unseen}{word}{unseen}{gap_text(@gap)}{unseen}"
+}
+
+type Titles = List<(Typed, Typed)> where 4 <= it.size <= 12
+
+test "a title is refused just when another has the same words, however they were typed" (
+  titles: Titles,
+) with scenarios {
+  play(() => {
+    mara = photographer()
+    var listed = Set<(Word, Word)>()
+    for (first, second) in titles {
+      adding = Server.pictures.add(Details { title: first.text() + second.text() })
+      is_new = listed.add((first.word, second.word))
+      expect mara.post_call(adding).status() == if is_new { 200 } else { 400 }
+    }
+  })
+}
+
 test "of two pictures that are added at once, whose titles differ only in capitals, one is refused"
     with scenarios {
   play(() => {
