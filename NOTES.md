@@ -20,7 +20,7 @@ A *right* is one use of a picture, in one territory, on one day.
 7. The photographer grants just what she saw. If the pieces have changed since, nothing is granted, and she's told.
 8. The past is never rewritten. No license is granted for a day that has passed, or loses one. A license can only get shorter, and is never deleted.
 9. What a request asks for never changes, and once it's declined or withdrawn, nothing more is granted from it.
-10. No two pictures have the same title, whatever their capitals, since one photograph listed twice could be sold exclusively twice.
+10. No two pictures have the same title, whatever their capitals, spacing or unseen marks, since one photograph listed twice could be sold exclusively twice.
 11. A client can make at most 100 requests after the newest one that was granted anything, so that one account can't bury the desk. Withdrawn and declined ones count. The photographer can always enter another for them.
 
 | | A visitor | A client | The photographer |

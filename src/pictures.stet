@@ -3,7 +3,7 @@ import calls { Edit }
 import unicode
 import server/backend { Staff, Tx, User }
 import ./licensing { Note }
-import ./state { Picture, State, Title }
+import ./state { Picture, State, Title, title_key }
 
 pub data Details { title: Title, caption: Note = "" }
 
@@ -24,7 +24,7 @@ pub fn listed(id: Str, picture: Picture) -> ListedPicture {
 
 export query list(user: User, db: State) -> List<ListedPicture> {
   var found = db.catalog(user).map(((id, picture)) => listed(id, picture))
-  found.sort_by(picture => unicode.name_key(picture.details.title))
+  found.sort_by(picture => title_key(picture.details.title))
   found
 }
 
@@ -53,8 +53,7 @@ export mutation set_retired(staff: Staff, edit db: State, id: Text, is_retired: 
 // Returns the title without the spaces around it, unless a picture other than `id` has it.
 fn free_title(db: State, id: Str, typed: Str) -> Title {
   title = Title.of(unicode.trim(typed)) else fail calls.invalid("Enter a title.", field: "title")
-  if db.pictures.find(it => it.title, unicode.name_key(title)) is some((other_id, _))
-      and other_id != id {
+  if db.pictures.find(it => it.title, title_key(title)) is some((other_id, _)) and other_id != id {
     fail calls.invalid("Another picture already has that title.", field: "title")
   }
 

@@ -27,6 +27,13 @@ pub type UserName = Text
 pub type Title = Text
   where not it.is_blank() and it.char_count() <= 120, "Enter a title of up to 120 characters."
 
+// Two titles have the same key if they read the same, whatever their capitals, the spaces between
+// their words, and the unseen marks that a paste can bring.
+pub fn title_key(title: Str) -> Text {
+  seen = unicode.split_where(title, unicode.is_default_ignorable).join("")
+  unicode.name_key(unicode.words(seen).join(" "))
+}
+
 // A picture is retired and never removed, since its licenses still need it.
 pub data Picture { title: Title, caption: Note, is_retired: Bool = false, preview: Preview? = none }
 
@@ -37,7 +44,7 @@ pub data PictureIndexes { title: store.Index<Text> }
 
 pub PictureIndexes is store.Indexes<Text, Picture> {
   fn add_keys(edit self, _id: Text, picture: Picture) {
-    @title.add_unique(unicode.name_key(picture.title))
+    @title.add_unique(title_key(picture.title))
   }
 }
 
