@@ -45,6 +45,19 @@ test "the photographer ends a license, and the request that waited for it become
   })
 }
 
+test "a message that's too long is refused with the reason, and the license stands" {
+  play(() => {
+    (mara, ann) = (photographer(), joined("ann"))
+    held = licensed(ann, add_picture(mara, "Fog"), french_ads("03-01", "03-31"))
+    desk = mara.open_tab("/licenses/{held.id}")
+    desk.click("End early")
+    desk.type("Message", "x".repeat(2_001))
+    desk.click("End the license")
+    expect desk.is_visible("Keep this to 2,000 characters.")
+    expect runs(ann, held.request_id) == [(31, :granted)]
+  })
+}
+
 test "the table has each license's dates as they now stand, and a client's has only their own" {
   play(() => {
     (mara, ann, bo) = (photographer(), joined("ann"), joined("bo"))
