@@ -16,6 +16,9 @@ import ./requests_screen
 import ./reset_screens
 import ./sign_in { SignInForm }
 
+// So nothing that someone types can fail a check that the page has left to run time.
+must only panic explicitly
+
 // The page's settings, which an ordinary app leaves as they are.
 const config = site.Config {}
 
