@@ -71,7 +71,7 @@ pub fn everything_from(first: Day) -> Scope {
   Scope { territories: Territory.all, uses: Use.all, period: Period { first, last: last_day } }
 }
 
-const last_day = time.Date { year: 9999, month: 12, day: 31 }.day_number()
+pub const last_day = time.Date { year: 9999, month: 12, day: 31 }.day_number()
 
 pub fn Scope.covers(self, right: Right) -> Bool {
   @territories.has(right.territory) and @uses.has(right.use) and @period.has(right.day)

@@ -1,6 +1,6 @@
 // Draws a picture's licenses along the months ahead.
 import time { Date }
-import ../../share/rights { Day, Period, Scope }
+import ../../share/rights { Day, Period, Scope, last_day }
 import ../../share/wording
 import ../../src/licenses { ListedLicense }
 import ./carving { Bar }
@@ -61,7 +61,7 @@ view Line(scope: Scope, window: Period, children: view(), ...div) {
 // From one year to three, so that a very long license doesn't squeeze the others out of sight.
 fn window_for(scopes: [Scope], today: Day) -> Period {
   latest = scopes.map(scope => scope.period.last).max() else today
-  Period { first: today, last: today + (latest - today).clamp(364, 3 * 365) }
+  Period { first: today, last: min(today + (latest - today).clamp(364, 3 * 365), last_day) }
 }
 
 // The first days of about four months, evenly spaced, and none too near the end for its label.

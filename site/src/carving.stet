@@ -116,7 +116,8 @@ fn alike<T: Equal + Owned + Copy>(items: [T], lists: [List<T>]) -> List<List<T>>
 
 view MapCell(pieces: [Piece], territories: [Territory], uses: [Use], whole: Period) {
   live runs = pieces
-    .filter(piece => piece.scope.territories.has(territories[0]) and piece.scope.uses.has(uses[0]))
+    .filter(piece => territories.all(territory => piece.scope.territories.has(territory)))
+    .filter(piece => uses.all(use => piece.scope.uses.has(use)))
     .sorted_by(piece => piece.scope.period.first)
 
   <div

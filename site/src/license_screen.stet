@@ -8,6 +8,7 @@ import ../../share/wording
 import ../../src/account
 import ../../src/license_page
 import ../../src/licenses { Held, ListedLicense }
+import ../../src/licensing { Note }
 import ./facts { DayOf, Facts }
 import ./layout { Field, Shell }
 import ./rows { RequestRows, StandingBadge }
@@ -63,7 +64,7 @@ view EndButton(license: ListedLicense, today: Day) {
   live decision = calls.deciding_on(Held { id: license.id, in_force: license.in_force })
   var is_asking = false
 
-  fn end(free_from: Date, note: Text) {
+  fn end(free_from: Date, note: Note) {
     await Server.licenses.end(@decision.seen, free_from, note)
     @is_asking = false
     toasts.show("The license has been ended.", kind: :success)

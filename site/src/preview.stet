@@ -49,14 +49,17 @@ fn shrunk(original: File) -> File {
 fn redrawn(picture: [u8]) -> List<u8> {
   bitmap = await window.create_image_bitmap(Blob([Uint8Array(picture)]))
   longest = max(longest_side, max(bitmap.width, bitmap.height))
-  (width, height) = (
-    (bitmap.width * longest_side).ceil_div(longest),
-    (bitmap.height * longest_side).ceil_div(longest),
-  )
+  (width, height) = (scaled(bitmap.width, longest), scaled(bitmap.height, longest))
   canvas = OffscreenCanvas(width, height)
   pen = canvas.get_context("2d") else panic("a new canvas has a 2D context")
   pen.image_smoothing_quality = :high
   pen.draw_image(bitmap, 0, 0, width, height)
   jpeg = await canvas.convert_to_blob(quality: 0.85, type: "image/jpeg")
   (await jpeg.array_buffer()).list()
+}
+
+fn scaled(side: Int, longest: Int) -> Int {
+  require longest >= longest_side
+
+  (side.checked_mul(longest_side) else panic("no bitmap is that large")).ceil_div(longest)
 }

@@ -5,7 +5,7 @@ import time { Date }
 import widgets/toasts
 import ../../share/rights { Day, Period, Scope, Territories, Territory, Use, Uses }
 import ../../share/stages { Stage, stage_of }
-import ../../src/licensing { Wanted }
+import ../../src/licensing { Note, Wanted }
 import ../../src/requests
 import ./carving { PieceList, RightsMap }
 import ./layout { Empty, Field }
@@ -54,7 +54,7 @@ pub view RequestForm(picture_id: Text, today: Day, asker: Asker, children: view(
   var choices = Choices.for_a_year_from(today)
   live reading = @choices.read(picture_id, asker, today)
 
-  fn send(note: Text) {
+  fn send(note: Note) {
     wanted = match @reading {
       :complete(chosen) => chosen
       :incomplete(advice) => fail calls.invalid(advice)
