@@ -258,3 +258,17 @@ test "the photographer enters a request for someone she has invited, who then ca
     expect mara.send(deleting) fails e and e.message.contains("can only be disabled")
   })
 }
+
+test "she's told that the client reads the note on a request that she enters" with test_tabs {
+  play(() => {
+    (mara, ann) = (photographer(), joined("ann"))
+    desk = mara.open_tab("/pictures/{add_picture(mara, "Fog")}/request")
+    desk.type("Client", "ann")
+    for target in ["ann (ann@example.com)", "Advertising", "France"] { desk.click(target) }
+    desk.type("What's it for?", "By phone")
+    is_reminded = desk.is_visible("The client will read this, so don't name another client.")
+    desk.click("Send request")
+    expect ann.open_tab(desk.address()).is_visible("By phone")
+    expect is_reminded
+  })
+}
