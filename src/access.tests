@@ -1,4 +1,5 @@
 import calls { Seen }
+import test_tabs { css }
 import server/access_test { Customer }
 import server/scenarios { Reply, TestClient, anonymous, checkpoint }
 import server/two_worlds { Worlds }
@@ -188,6 +189,28 @@ test "only the photographer can tell what a client's email address is" {
     )
 
     _ = try_everything(bo, fog)
+  })
+}
+
+// No proof can keep a holder's name out of what she writes, so the page has to ask her to.
+test "every box that the photographer can write in reminds her not to name a client"
+    with test_tabs {
+  play(() => {
+    (mara, ann) = (photographer(), joined("ann"))
+    fog = add_picture(mara, "Fog")
+    held = licensed(ann, fog, french_ads("03-01", "03-31"))
+    waiting = ask(ann, fog, french_ads("04-01", "04-30"))
+    (address, button): (Text, Str?) = each(
+      ("/pictures", "Add a picture"),
+      ("/pictures/{fog}", "Edit"),
+      ("/pictures/{fog}/request", none),
+      ("/requests/{waiting}", "Decline"),
+      ("/licenses/{held.id}", "End early"),
+    )
+    desk = mara.open_tab(address)
+    if button is some(label) { desk.click(label) }
+    reminders = desk.texts(css("textarea + small")).filter(text => text.contains("don't name"))
+    expect not reminders.is_empty() and reminders.size == desk.count(css("textarea"))
   })
 }
 
