@@ -74,6 +74,11 @@ view DetailsFields(edit details: Draft<Details>) {
   <Field label="Title" value={edit @details.title} required autofocus autocomplete="off"/>
   <label>
     "Caption"
-    <textarea value={edit @details.caption} placeholder="Where and when it was taken"></textarea>
+    <textarea
+      value={edit @details.caption}
+      aria-label="Caption"
+      placeholder="Where and when it was taken"
+    ></textarea>
+    <small>"Every client can read this, so don't name one who holds a license."</small>
   </label>
 }

@@ -80,11 +80,13 @@ pub view RequestForm(picture_id: Text, today: Day, asker: Asker, children: view(
       </div>
       <label>
         "What's it for?"
-        <textarea
-          name="note"
-          maxlength="2000"
-          placeholder="No other client can read this."
-        ></textarea>
+        <textarea name="note" aria-label="What's it for?" maxlength="2000"></textarea>
+        <small>
+          match asker {
+            :client => "No other client can read this."
+            :photographer(_) => "The client will read this, so don't name another client."
+          }
+        </small>
       </label>
     </div>
     <div class="card stack result">
