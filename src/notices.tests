@@ -3,7 +3,9 @@ import server/scenarios { Checkpoint, checkpoint, last_as_reply, wait }
 import ./account { joined, photographer }
 import ./decisions { granting, look_at }
 import ./licenses { ending, licensed }
+import ./licensing { Wanted }
 import ./main { play }
+import ./people { invited }
 import ./pictures { add_picture }
 import ./requests { ask, french_ads }
 
@@ -62,5 +64,16 @@ test "the photographer hears of a client's requests, but only once for a run of 
     expect mail_to("mara", since).map(lines => lines[0])
       == ["ann has asked for “Fog”:", "ann has asked for “Fog”:"]
     expect mail_to("ann", since).is_empty()
+  })
+}
+
+test "she hears of a client's request even if she has just entered another for them" {
+  play(() => {
+    (mara, (ann, ann_id), april) = (photographer(), invited("ann"), french_ads("04-01", "04-30"))
+    (fog, since) = (add_picture(mara, "Fog"), checkpoint())
+    for_ann = Wanted { picture_id: fog, is_exclusive: true, scope: april, client_id: ann_id }
+    _ = mara.send(Server.requests.make(for_ann, ""))
+    _ = ask(ann, add_picture(mara, "Dunes"), april)
+    expect mail_to("mara", since).map(lines => lines[0]) == ["ann has asked for “Dunes”:"]
   })
 }
