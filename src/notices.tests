@@ -77,3 +77,40 @@ test "she hears of a client's request even if she has just entered another for t
     expect mail_to("mara", since).map(lines => lines[0]) == ["ann has asked for “Dunes”:"]
   })
 }
+
+data Arrival { pause: Pause, is_bos: Bool, is_entered_by_her: Bool }
+type Arrivals = List<Arrival> where 3 <= it.size <= 6
+
+table Pause | length: Duration {
+  short     | 1m
+  medium    | 35m
+  long      | 61m
+}
+
+test "she's mailed each request that a client makes, unless they made another in the hour before" (
+  arrivals: Arrivals,
+) {
+  set_time_limit(2m)
+  play(() => {
+    (mara, clients, april) =
+      (photographer(), [invited("ann"), invited("bo")], french_ads("04-01", "04-30"))
+    picture_id = add_picture(mara, "Fog")
+    var now = 0s, last_made = Map<Text, Duration>()
+    for arrival in arrivals {
+      wait(arrival.pause.length)
+      now += arrival.pause.length
+      ((client, client_id), since) = (clients[if arrival.is_bos { 1 } else { 0 }], checkpoint())
+      making =
+        Server.requests.make(Wanted { picture_id, is_exclusive: true, scope: april, client_id }, "")
+      if arrival.is_entered_by_her {
+        _ = mara.send(making)
+        expect mail_to("mara", since).is_empty()
+      } else {
+        _ = client.send(making)
+        is_in_a_run = last_made.get(client_id) is some(earlier) and now - earlier < 1h
+        expect mail_to("mara", since).size == if is_in_a_run { 0 } else { 1 }
+        last_made[client_id] = now
+      }
+    }
+  })
+}
