@@ -114,3 +114,14 @@ test "she's mailed each request that a client makes, unless they made another in
     }
   })
 }
+
+test "an address whose invitation as a photographer has expired isn't told of requests" {
+  play(() => {
+    (mara, ann) = (photographer(), joined("ann"))
+    mara.send(Server.people.invite("Agent", "mistyped@example.com", :photographer))
+    wait(200h)
+    since = checkpoint()
+    _ = ask(ann, add_picture(mara, "Fog"), french_ads("04-01", "04-30"))
+    expect mail_to("mistyped", since).is_empty() and mail_to("mara", since).size == 1
+  })
+}
