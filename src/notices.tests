@@ -1,11 +1,11 @@
 import calls { Seen }
-import server/scenarios { Checkpoint, checkpoint, last_as_reply, wait }
+import server/scenarios { Checkpoint, TestClient, checkpoint, last_as_reply, set_peer, wait }
 import ./account { joined, photographer }
 import ./decisions { granting, look_at }
 import ./licenses { ending, licensed }
 import ./licensing { Wanted }
 import ./main { play }
-import ./people { invited }
+import ./people { id_of, invited }
 import ./pictures { add_picture }
 import ./requests { ask, french_ads }
 
@@ -124,4 +124,42 @@ test "an address whose invitation as a photographer has expired isn't told of re
     _ = ask(ann, add_picture(mara, "Fog"), french_ads("04-01", "04-30"))
     expect mail_to("mistyped", since).is_empty() and mail_to("mara", since).size == 1
   })
+}
+
+type Agent = working | never_accepted | uninvited | demoted | disabled
+
+// The relay is down while the request is made, so its mail is sent later.
+test "a request is mailed to just those who can see it when the mail is sent" {
+  (agent, is_before_request) = (each(Agent.all), each(true, false))
+  play(() => {
+    (mara, ann) = (photographer(), joined("ann"))
+    if agent is :never_accepted | :uninvited {
+      mara.send(Server.people.invite("cy", "cy@example.com", :photographer))
+    } else {
+      _ = invited("cy", :photographer)
+    }
+
+    wait(20s)
+    set_peer("smtp", :down)
+    if is_before_request { agent.happen(mara) }
+    _ = ask(ann, add_picture(mara, "Fog"), french_ads("04-01", "04-30"))
+    wait(1m)
+    if not is_before_request { agent.happen(mara) }
+
+    since = checkpoint()
+    set_peer("smtp", :ok)
+    wait(20m)
+    expect mail_to("cy", since).size == if agent is :working { 1 } else { 0 }
+    expect mail_to("mara", since).size == 1
+  })
+}
+
+fn Agent.happen(self, mara: TestClient) {
+  id = id_of(mara, "cy")
+  match self {
+    :working | :never_accepted => {}
+    :uninvited => mara.send(Server.people.withdraw(id))
+    :demoted => mara.send(Server.people.set_role(id, :client))
+    :disabled => mara.send(Server.people.set_disabled(id, true))
+  }
 }
