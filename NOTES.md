@@ -34,7 +34,7 @@ A *right* is one use of a picture, in one territory, on one day.
 - A retired picture takes no new requests. Its licenses stand, and its waiting requests can still be decided.
 - A picture's preview is optional. The page shrinks it to 1,000 pixels, so the original never reaches the server.
 - A license that was agreed elsewhere is recorded by entering a request for its client, from today on, and granting it. A client with requests can be disabled, but not deleted, and their licenses stand.
-- A client is mailed each grant, refusal and early ending. The photographer is mailed a new request, unless that client made another in the hour before.
+- A client is mailed each grant, refusal and early ending. The photographer is mailed a new request, unless that client made another in the hour before. So is anyone who shares her role, from when they accept it until they lose it.
 - A period includes its first day and its last.
 - A client's own licenses never clash with their requests, so they can upgrade from shared to exclusive.
 - A client can tell whether a right is held exclusively or shared, since only an exclusive request clashes with a shared license.

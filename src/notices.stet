@@ -6,6 +6,7 @@ import smtp
 import server/backend { Tx, User }
 import server/jobs
 import server/mail
+import server/members { Member }
 import ../share/rights { Scope }
 import ../share/wording
 import ./licensing { License, Request }
@@ -14,7 +15,8 @@ import ./requests
 import ./roles
 import ./state { database, State }
 
-data Notice { to: Text, subject: Text, text: Text, request_id: Text }
+// If it has a `photographer_id`, it's dropped unless they're still one when it's sent.
+data Notice { to: Text, subject: Text, text: Text, request_id: Text, photographer_id: Text? = none }
 Notice is Json { is_saved = true }
 
 data Notices {}
@@ -37,10 +39,14 @@ pub fn about(db: State, user: User, request_id: Str) -> Topic {
 pub fn Topic.tell_of_request(self, edit tx: Tx, client_name: Str) {
   text = "{client_name} has asked for “{@title}”:\n\n{@line(@request.terms.scope)}"
   for member in tx.members.list().items {
-    if roles.with_rank(member.role) is :photographer and not member.disabled {
-      @queue(edit tx, member.name, "A new request", text)
+    if sees_every_request(member) {
+      @queue(edit tx, member.name, "A new request", text, photographer_id: member.id)
     }
   }
+}
+
+fn sees_every_request(member: Member) -> Bool {
+  roles.with_rank(member.role) is :photographer and not member.disabled and not member.invited
 }
 
 pub fn Topic.tell_of_grant(self, edit tx: Tx, granted: [Scope]) {
@@ -74,8 +80,14 @@ fn with_note(text: Str, note: Str) -> Text {
   if note.is_blank() { text } else { "{text}\n\n“{note}”" }
 }
 
-fn Topic.queue(self, edit tx: Tx, to: Str, subject: Str, text: Str) {
-  Notices {}.add(edit tx, to, Notice { to, subject, text, request_id: @request_id })
+fn Topic.queue(self, edit tx: Tx, to: Str, subject: Str, text: Str, photographer_id: Text? = none) {
+  Notices {}.add(edit tx, to, Notice {
+    to,
+    subject,
+    text,
+    request_id: @request_id,
+    photographer_id,
+  })
 }
 
 // Sends notices until the server stops. account_mail.stet logs what's wrong with the settings.
@@ -85,7 +97,11 @@ pub fn send_queued() {
 }
 
 fn send(mailer: Mailer, site_url: Href, job: jobs.Job<Notice>) {
-  Notice { to, subject, text, request_id } = job.value
+  Notice { to, subject, text, request_id, photographer_id } = job.value
+  if photographer_id is some(id) and database.members().get(id).map(sees_every_request) != true {
+    return
+  }
+
   address = smtp.Address.parse_international(to) else fail jobs.give_up(error.other("bad address"))
   link: Href = "{site_url}/requests/{request_id}"
   message = smtp.Mail {
