@@ -88,6 +88,9 @@ pub spec fn Scope.first_right(self) -> Right {
 pub fn Scope.tidied(self) -> Scope {
   claim every right: Right { result.covers(right) == @covers(right) }
 
+  // So however much a caller repeats, a saved request is small.
+  claim result.territories.size <= Territory.all.size and result.uses.size <= Use.all.size
+
   Scope {
     territories: Territory.all.filter(territory => @territories.has(territory)),
     uses: Use.all.filter(use => @uses.has(use)),

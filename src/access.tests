@@ -1,7 +1,7 @@
 import calls { Seen }
 import test_tabs { css }
 import server/access_test { Customer }
-import server/scenarios { Reply, TestClient, anonymous, checkpoint }
+import server/scenarios { Reply, TestClient, anonymous, becomes_true, checkpoint, wait }
 import server/two_worlds { Worlds }
 import ./account { joined, mailed_code, photographer }
 import ./decisions { grant_free, granting, look_at }
@@ -146,6 +146,23 @@ test "a client can't tell that another has asked for the same rights, or been de
         cast.mara.post_call(Server.decisions.decline(Seen.of(bos), "Ann asked first."))
       },
     )
+  })
+}
+
+// The two worlds don't open a page, so they leave out the stream that keeps one up to date.
+test "a client's open page is sent nothing when another asks, or is declined" with test_tabs {
+  play(() => {
+    cast = gather()
+    tab = cast.cy.open_tab("/requests/{cast.ask(cast.cy, "07-31", true)}")
+    wait(1s)
+    before = tab.received_text()
+    anns = look_at(cast.mara, cast.ask(cast.ann, "05-31", true))
+    cast.mara.send(Server.decisions.decline(Seen.of(anns), ""))
+    wait(5s)
+    expect tab.received_text() == before
+
+    _ = cast.grant(cast.ask(cast.bo, "05-31", true))
+    expect becomes_true(5s, () => tab.received_text() != before)
   })
 }
 

@@ -26,9 +26,12 @@ pub data ListedRequest {
   pieces: List<Piece>,
 }
 
-// Whether it has the saved request's scope, in the pieces that the saved licenses make of it.
+// Whether it has the saved request's picture, exclusivity and scope, in the pieces that the saved
+// licenses make of it.
 pub spec fn ListedRequest.is_true(self, db: State, today: Day) -> Bool {
-  db.saved_request(@id)?.terms.scope == @scope and db.is_carving(@pieces, @id, today)
+  db.saved_request(@id)?.terms is some(terms)
+    and (terms.picture_id, terms.is_exclusive, terms.scope) == (@picture_id, @is_exclusive, @scope)
+    and db.is_carving(@pieces, @id, today)
 }
 
 pub spec fn are_true(rows: [ListedRequest], db: State, today: Day) -> Bool {

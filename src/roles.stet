@@ -9,6 +9,10 @@ pub table Role.rank(self) -> Int {
   :photographer => 5
 }
 
+// Whoever joins gets rank 0. Without this, a slip in the table would make each of them the
+// photographer, and leave true every claim about what only she may do.
+claim Role.client.rank() == 0 and Role.photographer.rank() > 0
+
 pub fn with_rank(rank: Int) -> Role {
   if rank >= Role.photographer.rank() { :photographer } else { :client }
 }
