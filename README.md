@@ -13,8 +13,8 @@ NOTES.md has the rules, and the questions that the brief left open.
 
 **The brief's three rules**
 - **An exclusive license never overlaps another client's for the same picture.** No change to the saved data can make one, whatever screen it comes from. The server also checks this on every save. A new release checks the rows that it starts with, and that check is proved to mean the same as the rule.
-- **A request's pieces make up exactly the request,** in every reply that has pieces, including the form's preview. Each use, in each territory, on each day is in just one piece, and the pieces hold nothing else. A day that's still waiting clashes just when another client's saved license holds it and either side is exclusive. Otherwise it's available. The calendar's taken rights are just those that others hold exclusively, from today on.
-- **No reply tells a client who holds another license.** A client's replies depend only on the catalog, on their own name, requests and licenses, and on which rights they can't have. So nothing shows who the holders are, how many there are, whether a license was ended early, or what anyone else has asked for. This covers the reply or refusal of the nine queries that a client can call, and whether making or withdrawing a request is refused, and why. It doesn't cover an export that's added later, until that's listed in src/privacy.stet.
+- **A request's pieces make up exactly the request,** in every reply that has pieces, including the form's preview. Each use, in each territory, on each day is in just one piece, and the pieces hold nothing else. A day that's still waiting clashes just when another client's saved license holds it and either side is exclusive. Otherwise it's available. A listed request has the picture and exclusivity that were saved. The calendar's taken rights are just those that others hold exclusively, from today on.
+- **No reply tells a client who holds another license.** A client's replies depend only on the catalog, on their own name, requests and licenses, and on which rights they can't have. So no reply shows who the holders are, how many there are, or what anyone else is waiting for. One reply doesn't show whether a license was ended early, though a client who looks twice can see that rights were freed. This covers the reply or refusal of the nine queries that a client can call, and whether making or withdrawing a request is refused, and why. It doesn't cover an export that's added later, until that's listed in src/privacy.stet.
 
 **What each decision does**
 - **A grant saves just the pieces that she chose,** each as one license, and changes no other row of the app's. It succeeds just when the pieces are as she saw them and she has chosen one or more that are available.
@@ -31,21 +31,24 @@ Where those say that a call succeeds, they suppose that the request's picture is
 - A request is made by its client or the photographer. What it asks for never changes, and it can only be declined by her or withdrawn by them, once.
 - A client who has used up their allowance of 100 requests can't add one. How those are counted is only tested.
 
+The code in site/src/ can't fail a run-time check, such as an index or a text's length, apart from two explicit panics in site/src/preview.stet.
+
 ## What's only checked or tested
 These are checked at run time:
-- No two pictures have the same title. The store's index refuses a second, and a test adds two at once.
+- No two pictures have the same title. The store's index refuses a second, and a test adds two at once. Which titles count as the same is only tested.
 - A request is saved under its own client. No change can save one otherwise, and reading such a row panics.
 
 These are only tested, by `stet test`:
-- **That the running server keeps holders secret.** Tests play a scene twice, and compare all that a third client is sent by any route. They swap the holder of an exclusive license and of a shared one, an early ending for a license that runs out, and two holders for one. They also hide other clients' requests.
+- **That the running server keeps holders secret.** Tests play a scene twice, and compare all that a third client is sent by any route. They swap the holder of an exclusive license and of a shared one, an early ending for a license that runs out, and two holders for one. They also hide other clients' requests, and one checks that an open page is sent nothing about those.
 - **Which rows each list has,** such as the desk's, and the licenses and rivals beside a request. src/model.tests runs generated requests, decisions, stale screens, midnights and crashes against a plain list of rights, and compares the desk's requests and both tables after each.
 - That the day changes at midnight in UTC, and that a period includes both of its ends. The proofs build on those two definitions.
 - Decisions that race, in a few orders each, lost replies, crashes and restarts.
-- Accounts, everything that the page shows, the previews and the mail.
+- That the pieces which the page sends to be granted are the ones that she left ticked.
+- Accounts, everything that the page shows, the previews, and the mail and who gets it.
 
-Nothing checks what a client could guess from how long a reply takes, or from when their screen refreshes. And nothing stops the photographer from naming someone in a message, though the page reminds her not to.
+A reply takes longer when a picture has more licenses, by about a microsecond for each, so a client who times many could guess their number. And nothing stops the photographer from naming someone in a message, a note or a caption, though each box reminds her not to.
 
-The tables of requests and licenses are sent whole. With 2,000 requests and 2,500 licenses, the slowest query took 0.3 seconds.
+The desk and the tables are sent whole. With 2,000 ordinary requests and 2,500 licenses, the slowest query took 0.3 seconds. One client's 100 largest requests make the desk 7 MB and 0.2 seconds on a picture with 100 licenses, and 32 MB and 3 seconds on one with 600. test/flood.mjs checks that it still opens. Many accounts together can stop it, which is the first question in NOTES.md.
 
 ## Where things are
 - share/ is for both sides. Start with rights.stet, and then pieces.stet, which does the carving.

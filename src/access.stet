@@ -93,6 +93,7 @@ pub fn State.may_add_request(self, user: User) -> Bool {
   is_photographer(user) or @has_allowance(user.id)
 }
 
+// A request's id sorts after those of earlier ones.
 fn State.has_allowance(self, client_id: Str) -> Bool {
   held = @licenses.all_with_key(it => it.client, client_id).to_list()
   last_granted = held.map(((_, license)) => license.request_id).max() else ""

@@ -143,10 +143,8 @@ export mutation make(user: User, edit db: State, edit tx: Tx, wanted: Wanted, no
     tx.members.get(terms.client_id)?.name else fail calls.not_found("There's no such client.")
 
   // One mail is enough for a run of requests, and a stranger mustn't be able to flood her.
-  is_news = terms.client_id == user.id
-    and db.requests_for(user).all(((_, earlier)) => {
-      earlier.made_by != user.id or earlier.made_at + 1h <= tx.now
-    })
+  is_news = terms.client_id == user.id and db.requests_for(user)
+    .all(((_, earlier)) => { earlier.made_by != user.id or earlier.made_at + 1h <= tx.now })
 
   id = tx.new_id()
   db.add_request(id, Request { terms, contact, note, made_at: tx.now, made_by: tx.user_id })
