@@ -1,15 +1,25 @@
-// Scenes get their users from `joined`, `signed_in` and `join_by_form`, and from people.tests.
+// Scenes get their users from `joined`, `stranger`, `signed_in` and `join_by_form`, and from
+// people.tests.
 import test_tabs { BrowserTab, open_tab }
 import server/scenarios {
   Checkpoint, Reply, TestClient, anonymous, as_user, becomes_true, checkpoint, last_as_reply,
 }
 import ./main { play }
-import ./people { invited }
+import ./people { approve_by_name, invited }
 
-// `Server.FILE.NAME(…)` makes the call that the page would. A client's `send` sends it and returns
-// the result, or fails as it would on the page. `post_call` returns the whole reply.
+// Returns a client who has joined by themselves, and whom the photographer has approved.
 pub fn joined(name: Str) -> TestClient {
   if not anyone_may_join { return invited(name).0 }
+  client = stranger(name)
+  approve_by_name(photographer(), name)
+  client
+}
+
+// Returns someone who has only just joined.
+//
+// `Server.FILE.NAME(…)` makes the call that the page would. A client's `send` sends it and returns
+// the result, or fails as it would on the page. `post_call` returns the whole reply.
+pub fn stranger(name: Str) -> TestClient {
   since = checkpoint()
   _ = post_join(name, none)
   as_user(name).with_login(post_join(name, mailed_code(name, since)))

@@ -127,3 +127,12 @@ pub spec fn State.closes_only(self, before: State, id: Str, closing: Closing) ->
     and request.closing is none
     and @saves_only(before, id, Request { ..request, closing })
 }
+
+// ## People
+
+// Whether all that differs from `before` is whether this one account is approved. So every request
+// and license is as it was, and no right has been freed.
+pub spec fn State.changes_only_standing(self, before: State, member_id: Str) -> Bool {
+  identical(self, State { ..before, applicants: @applicants })
+    and @applicants.differs_only_at(before.applicants, member_id)
+}

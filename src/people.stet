@@ -31,6 +31,7 @@ pub data Person {
   email: Text,
   role: Role,
   is_invited: Bool,
+  is_approved: Bool,
   is_disabled: Bool,
   may_change: Bool,
 }
@@ -42,6 +43,7 @@ export query list(staff: Staff) -> List<Person> {
     email: member.name,
     role: roles.with_rank(member.role),
     is_invited: member.invited,
+    is_approved: not database.state().applicants.has(member.id),
     is_disabled: member.disabled,
     may_change: member.id != staff.id,
   })
@@ -75,8 +77,28 @@ export mutation withdraw(staff: Staff, edit db: State, edit tx: Tx, id: Text) {
   db.names.remove(id)
 }
 
-export mutation set_role(staff: Staff, edit _db: State, edit tx: Tx, id: Text, role: Role) {
+// Lets in someone who joined by themselves. Approving them again does nothing.
+export mutation approve(_: Staff, edit db: State, edit tx: Tx, id: Text) {
+  claim db.changes_only_standing(old db, id)
+  claim if succeeds { db.applicants.row(id) is none }
+
+  member = tx.members.get(id) else fail calls.not_found("There's no such account.")
+  if not db.applicants.has(id) { return }
+
+  // They've been turned down since she looked.
+  if member.disabled {
+    fail calls.invalid("Their account is disabled. Enable it first.")
+  }
+
+  db.applicants.remove(id)
+}
+
+// Sharing her role with someone also approves them.
+export mutation set_role(staff: Staff, edit db: State, edit tx: Tx, id: Text, role: Role) {
+  claim db.changes_only_standing(old db, id)
+
   members.set_role(edit tx, id, role.rank(), members.as_staff(staff), database)
+  if role is :photographer { db.applicants.remove(id) }
 }
 
 // For someone who has left. They're signed out and can't sign in, and their rows stay.

@@ -1,6 +1,6 @@
-import test_tabs { open_tab }
-import server/scenarios { TestClient, anonymous, checkpoint }
-import ./account { mailed_code, photographer, signed_in }
+import test_tabs { css, open_tab }
+import server/scenarios { TestClient, anonymous, checkpoint, kill, start }
+import ./account { joined, mailed_code, photographer, signed_in, stranger }
 import ./main { play }
 import ./people
 import ./reset
@@ -17,6 +17,14 @@ pub fn invited(name: Str, role: Role = :client) -> (TestClient, Text) {
 pub fn id_of(staff: TestClient, name: Str) -> Text {
   everyone = staff.send(Server.people.list())
   copy (everyone.first_where(it => it.email == "{name}@example.com") else panic("not listed")).id
+}
+
+pub fn approve_by_name(staff: TestClient, name: Str) {
+  staff.send(Server.people.approve(id_of(staff, name)))
+}
+
+fn unapproved(staff: TestClient) -> List<Text> {
+  staff.send(Server.people.list()).filter(it => not it.is_approved).map(it => it.name)
 }
 
 test "the photographer invites an agent, demotes them, and disables them"
@@ -55,5 +63,59 @@ test "a photographer can disable another, even the first, but not themselves" wi
     ann.send(Server.people.set_disabled(id_of(ann, "mara"), true))
     expect first.send(Server.people.list()) fails e and e.kind is :signed_out
     expect ann.send(Server.people.set_disabled(ann_id, true)) fails e and e.kind is :forbidden
+  })
+}
+
+test "those who are waiting come first, and she approves one and turns another down"
+    with scenarios, test_tabs {
+  play(() => {
+    (_, _, _, _) = (joined("ann"), invited("bo"), stranger("eve"), stranger("flo"))
+    office = photographer().open_tab("/people")
+    expect office.texts(css(".applicants li > div")).sorted() == [
+      "eve eve@example.com · client, not approved",
+      "flo flo@example.com · client, not approved",
+    ]
+
+    office.click("Approve eve@example.com")
+    office.click("Disable flo@example.com")
+    expect office.count(css(".applicants")) == 0
+    expect office.is_visible("eve@example.com · client")
+    expect office.is_visible("flo@example.com · client, not approved, disabled")
+
+    office.click("Enable flo@example.com")
+    expect office.texts(css(".applicants small")) == ["flo@example.com · client, not approved"]
+    kill()
+    start([])
+    expect unapproved(photographer()) == ["flo"]
+  })
+}
+
+test "only someone with her role approves an account, and not one that's disabled" with scenarios {
+  play(() => {
+    (mara, ann, eve) = (photographer(), joined("ann"), stranger("eve"))
+    ((agent, _), eve_id) = (invited("cy", :photographer), id_of(mara, "eve"))
+    for caller in [eve, ann] {
+      expect caller.send(Server.people.approve(eve_id)) fails e and e.kind is :forbidden
+    }
+
+    expect mara.send(Server.people.approve("nobody")) fails e and e.kind is :not_found
+    agent.send(Server.people.set_disabled(eve_id, true))
+    expect mara.send(Server.people.approve(eve_id)) fails e and e.message.contains("Enable it")
+    agent.send(Server.people.set_disabled(eve_id, false))
+    expect unapproved(mara) == ["eve"]
+    agent.send(Server.people.approve(eve_id))
+    expect unapproved(mara).is_empty()
+  })
+}
+
+test "sharing her role approves someone for good, and making them a client doesn't" with scenarios {
+  play(() => {
+    (mara, _) = (photographer(), stranger("eve"))
+    eve_id = id_of(mara, "eve")
+    mara.send(Server.people.set_role(eve_id, :client))
+    expect unapproved(mara) == ["eve"]
+    mara.send(Server.people.set_role(eve_id, :photographer))
+    mara.send(Server.people.set_role(eve_id, :client))
+    expect unapproved(mara).is_empty()
   })
 }

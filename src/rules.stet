@@ -9,13 +9,31 @@ pub State is saved_state.Stored {
   staff_role = Role.photographer.rank()
 
   fn rules(before: State, after: State, edit tx: saved_state.Tx) {
-    State { names, pictures, requests, licenses } = after
+    State { names, applicants, pictures, requests, licenses } = after
     by_photographer = tx.role >= Role.photographer.rank()
 
     only_own_name = names.all_changes(before.names, (member_id, _, _) => member_id == tx.user_id)
     kept_names =
       tx.keeps_rule("only the photographer names someone else", only_own_name or by_photographer)
     proved require kept_names
+
+    // Every account is named in the change that adds it, so a first name means a new account.
+    joiners_wait = names.all_changes(before.names, (member_id, old_name, _) => {
+      old_name is not none or by_photographer or applicants.has(member_id)
+    })
+
+    kept_joiners_wait = tx.keeps_rule("whoever joins by themselves awaits approval", joiners_wait)
+    proved require kept_joiners_wait
+
+    her_approvals = applicants.all_changes(before.applicants, (member_id, old_row, _) => {
+      if old_row is none { not before.names.has(member_id) } else { by_photographer }
+    })
+
+    kept_her_approvals = tx.keeps_rule(
+      "only the photographer approves someone, and it isn't taken back",
+      her_approvals,
+    )
+    proved require kept_her_approvals
 
     her_pictures = pictures.all_changes(before.pictures, (_, _, picture) => {
       by_photographer and picture is not none

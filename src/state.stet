@@ -70,6 +70,11 @@ pub LicenseIndexes is store.Indexes<Text, License> {
 
 pub type State {
   pub names: store.Table<Text, UserName> = store.Table(),  // by user id
+
+  // The ids of those who joined by themselves and await approval. Every other account is approved,
+  // which includes any that was saved before there was this table.
+  pub applicants: store.Table<Text, ()> = store.Table(),
+
   pub pictures: store.Table<Text, Picture, store.InMemory, PictureIndexes> = store.Table(),
 
   // A request's note may tell of a book or a campaign that hasn't been announced.

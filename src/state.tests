@@ -21,14 +21,21 @@ fn closed(request: Request, is_declined: Bool) -> Request {
 fn anns_license(free_from: Str) -> License { license_for(request_by("ann").terms, day(free_from)) }
 
 // Ann and Bo have asked for the same rights, and Cy has withdrawn. A request's id is its client's.
-// Ann was granted hers, and it has been cut to ten days.
+// Ann was granted hers, and it has been cut to ten days. Eve awaits approval.
 fn sample_state() -> State {
   var sample = State {}
+  sample.names.insert("ann", "ann")
+  join_as("eve", edit sample)
   sample.pictures.insert("fog", Picture { title: "Harbor Fog", caption: "" })
   for client_id in ["ann", "bo"] { sample.put_request(client_id, request_by(client_id)) }
   sample.put_request("cy", closed(request_by("cy"), false))
   sample.licenses.insert("anns", anns_license(free_from: "2027-03-11"))
   sample
+}
+
+fn join_as(member_id: Str, edit current: State) {
+  current.names.insert(member_id, "Someone")
+  current.applicants.insert(member_id, ())
 }
 
 // Returns whether the rules let `user_id` make this edit. It's March 5, and Mara is the
@@ -46,6 +53,18 @@ fn is_allowed(user_id: Str, make_edit: fn(edit State)) -> Bool {
 test "only the photographer names someone else" {
   expect is_allowed(each("ann", "mara"), current => current.names.put("ann", "Ann"))
   expect not is_allowed("bo", current => current.names.put("ann", "Ann"))
+}
+
+test "whoever joins by themselves awaits approval" {
+  expect is_allowed("flo", current => join_as("flo", edit current))
+  expect not is_allowed("flo", current => current.names.insert("flo", "Flo"))
+  expect is_allowed("mara", current => current.names.insert("flo", "Flo"))
+}
+
+test "only the photographer approves someone, and it isn't taken back" {
+  user_id = each("eve", "ann", "mara")
+  expect is_allowed(user_id, current => current.applicants.remove("eve")) == (user_id == "mara")
+  expect not is_allowed(user_id, current => current.applicants.insert("ann", ()))
 }
 
 test "only the photographer changes a picture, and none is removed" {

@@ -8,19 +8,33 @@ import ./layout { Field, Shell }
 
 view PeopleScreen() at "/people" in Shell {
   live everyone = await Server.people.list()
+  live waiting = @everyone.filter(is_waiting)
 
   <title>"People"</title>
   <h1>"People"</h1>
+  if not @waiting.is_empty() {
+    <section class="applicants">
+      <h2>"Waiting for approval"</h2>
+      <p class="muted">
+        "Once you approve someone, they can make requests and see which rights are taken. To turn them down, disable them."
+      </p>
+      <ul class="list">
+        for person in @waiting { <PersonRow person={person}/> }
+      </ul>
+    </section>
+  }
   <div class="columns">
     <section class="wide">
       <h2>"Accounts"</h2>
       <ul class="list">
-        for person in @everyone { <PersonRow person={person}/> }
+        for person in @everyone if not is_waiting(person) { <PersonRow person={person}/> }
       </ul>
     </section>
     <section><h2>"Invite someone"</h2><InviteForm/></section>
   </div>
 }
+
+fn is_waiting(person: Person) -> Bool { not person.is_approved and not person.is_disabled }
 
 view InviteForm() {
   <form
@@ -65,9 +79,19 @@ view PersonRow(person: Person) {
       <small>
         "{person.email} · {person.role.name}"
         if person.is_invited { ", invited" }
+        if not person.is_approved { ", not approved" }
         if person.is_disabled { ", disabled" }
       </small>
     </div>
+    if is_waiting(person) {
+      <button
+        class="small"
+        aria-label="Approve {person.email}"
+        on.click={await Server.people.approve(person.id)}
+      >
+        "Approve"
+      </button>
+    }
     if person.may_change {
       for role in Role.all.filter(it => it != person.role) key role {
         <button
