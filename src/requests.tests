@@ -3,7 +3,7 @@ import test_tabs { BrowserTab, css }
 import server/scenarios { TestClient, anonymous, kill, start, wait }
 import ../share/pieces { Status }
 import ../share/rights { scope }
-import ./account { joined, photographer }
+import ./account { joined, photographer, signed_in, stranger }
 import ./decisions { grant_free }
 import ./main { play }
 import ./people { id_of, invited }
@@ -126,6 +126,23 @@ test "a client can't ask or preview in another's name, and the photographer has 
     expect ask(mara, fog, march) fails e and e.message == "Choose a client."
     as_nobody = Wanted { ..as_ann, client_id: "nobody" }
     expect mara.send(Server.requests.make(as_nobody, "")) fails e and e.kind is :not_found
+  })
+}
+
+test "a stranger can't make or preview a request, even if they're disabled and enabled" {
+  play(() => {
+    (mara, eve) = (photographer(), stranger("eve"))
+    (picture_id, march) = (add_picture(mara, "Fog"), french_ads("03-01", "03-31"))
+    wanted = Wanted { picture_id, is_exclusive: true, scope: march }
+    expect eve.send(Server.requests.make(wanted, "")) fails e and e.kind is :forbidden
+    expect eve.send(Server.requests.preview(wanted)) fails e and e.kind is :forbidden
+
+    for is_disabled in [true, false] {
+      mara.send(Server.people.set_disabled(id_of(mara, "eve"), is_disabled))
+    }
+
+    expect ask(signed_in("eve"), picture_id, march) fails e and e.kind is :forbidden
+    expect mara.send(Server.requests.list()).is_empty()
   })
 }
 

@@ -1,6 +1,6 @@
 #!/usr/bin/env node
-// A stranger joins, and sends the largest request over and over, for a picture that has a hundred
-// licenses. The photographer's screens still have to open.
+// Accounts send the largest request over and over, for a picture that has a hundred licenses. The
+// photographer's screens still have to open.
 import assert from "node:assert/strict"
 import { spawn } from "node:child_process"
 import { randomUUID } from "node:crypto"
@@ -62,6 +62,13 @@ async function joined(name) {
   return caller
 }
 
+// Calls one of the People screen's mutations for each account that has one of these names.
+async function forPeople(mara, names, path, body = {}) {
+  for (const { id, name } of await mara.send("people/list")) {
+    if (names.includes(name)) await mara.send(path, { id, ...body })
+  }
+}
+
 function scope(territories, uses, from, days) {
   return { territories, uses, period: { first: tomorrow + from, last: tomorrow + from + days } }
 }
@@ -70,6 +77,7 @@ try {
   await eventually(() => fetch(`${url}/healthz`).catch(() => null))
   const [mara, ann, eve] = [new Caller(), await joined("ann"), await joined("eve")]
   await mara.send("account/sign_in", { email: "mara@example.com", password })
+  await forPeople(mara, ["ann", "eve"], "people/approve")
   const picture_id = await mara.send("pictures/add", { details: { title: "Fog", caption: "" } })
   const asking = (is_exclusive, scope, note = "") => {
     return { wanted: { picture_id, is_exclusive, scope }, note }
@@ -85,17 +93,52 @@ try {
 
   // JSON takes six bytes for each of these characters.
   const largest = asking(true, scope(territories, uses, 0, 3_000), "\x01".repeat(2_000))
+
+  // Sixty strangers join, and each sends a hundred.
+  const names = Array.from({ length: 60 }, (_, i) => `stranger${i}`)
+  const strangers = []
+  for (const name of names) strangers.push(await joined(name))
+  const flood = async () => new Set((await Promise.all(strangers.map(async stranger => {
+    const statuses = []
+    for (let sent = 0; sent < 100; sent++) {
+      statuses.push((await stranger.post("requests/make", largest)).status)
+    }
+    return statuses
+  }))).flat())
+
+  const id = await ann.send("requests/make", asking(false, scope(["japan"], ["editorial"], 900, 9)))
+  const ids = requests => requests.map(request => request.id)
+  const checkScreens = async () => {
+    const open = async (path, body) => {
+      const start = performance.now()
+      const reply = await mara.send(path, body)
+      assert(performance.now() - start < 1_000, `${path} took over a second`)
+      return reply
+    }
+
+    const { ready, blocked } = await open("desk/get")
+    assert.deepEqual(ids([...ready, ...blocked]), [id])
+    assert.deepEqual((await open("requests/list")).map(it => it.client), Array(101).fill("ann"))
+    assert.deepEqual(ids((await open("picture_page/get", { id: picture_id })).waiting), [id])
+    assert.deepEqual((await open("request_page/get", { id })).rivals, [])
+  }
+
+  const statuses = await flood()
+  await checkScreens()
+  assert.deepEqual(statuses, new Set([403]))
+
+  // One client whom she has approved sends as many as they may.
   for (let sent = 0; sent < 5_000; sent++) {
     const { status, text } = await eve.post("requests/make", largest)
     if (status == 400 && sent > 0) break
     assert.equal(status, 200, text)
   }
 
-  const id = await ann.send("requests/make", asking(false, scope(["japan"], ["editorial"], 900, 9)))
-  assert.equal((await mara.send("desk/get")).ready.at(-1).id, id)
-  assert.equal((await mara.send("requests/list")).at(-1).id, id)
-  assert.equal((await mara.send("picture_page/get", { id: picture_id })).waiting.at(-1).id, id)
-  assert.equal((await mara.send("request_page/get", { id })).request.stage, "free")
+  const last = await ann.send("requests/make", asking(false, scope(["japan"], ["editorial"], 900, 9)))
+  assert.equal((await mara.send("desk/get")).ready.at(-1).id, last)
+  assert.equal((await mara.send("requests/list")).at(-1).id, last)
+  assert.equal((await mara.send("picture_page/get", { id: picture_id })).waiting.at(-1).id, last)
+  assert.equal((await mara.send("request_page/get", { id: last })).request.stage, "free")
 } finally {
   server.kill()
 }
