@@ -21,7 +21,11 @@ pub fn add_photographer() {
     "ADMIN_PASSWORD",
     database,
     Role.photographer.rank(),
-    (draft, member) => { draft.state.names.insert(member.id, "Photographer") },
+    (draft, member) => {
+      // The proof that she needs no approval can't see this inside the library.
+      if draft.tx.role < Role.photographer.rank() { panic("she's added in her own role") }
+      draft.state.names.insert(member.id, "Photographer")
+    },
   )
 }
 

@@ -58,6 +58,15 @@ pub State is saved_state.Stored {
     )
     proved require kept_fair_requests
 
+    only_approved = requests.all_changes(before.requests, (_, old_row, new_row) => {
+      stored = new_row else return true
+      old_row is not none or not before.applicants.has(stored.owner)
+    })
+
+    kept_only_approved =
+      tx.keeps_rule("a request is added only for someone who has been approved", only_approved)
+    proved require kept_only_approved
+
     within_allowance = requests.all_changes(before.requests, (_, old_row, _) => {
       old_row is not none or by_photographer or before.has_allowance(tx.user_id)
     })

@@ -90,6 +90,12 @@ test "only the photographer enters a request for a client, and it says that she 
   expect not is_allowed("mara", current => current.put_request("new", request_by("ann")))
 }
 
+test "a request is added only for someone who has been approved, whoever enters it" {
+  user_id = each("eve", "mara")
+  entered = Request { ..request_by("eve"), made_by: user_id }
+  expect not is_allowed(user_id, current => current.put_request("new", entered))
+}
+
 test "only its client withdraws a request, and only the photographer declines one" {
   (user_id, is_declined) = (each("ann", "bo", "mara"), each(true, false))
   expect is_allowed(
