@@ -1,18 +1,19 @@
 # Notes
 
 ## Open questions about the spec
-Nobody could be asked, so each has the answer that the app gives today.
+None is open. The owner has decided these, and each says what the app has to do.
 
-- **Should anyone be able to join? Decide this before the site is public.** Today they can. One account is limited by rule 11, but someone with about 30 addresses can still send enough requests that the desk no longer opens, and disabling their accounts removes nothing. Setting `anyone_may_join` to false in share/joining.stet prevents that. To keep it open, she would need to approve new clients, or to clear a disabled one's requests.
-- **Is 100 the right allowance in rule 11?** It's a guess at the most that one client asks for before any is granted.
-- **How much may a client learn about a clash, short of its holder?** Any client, even one who has asked for nothing, can find each taken right's territory, use and dates, and whether it's exclusive or shared. By looking twice, they can tell when it was granted or freed. That could reveal an unannounced campaign. The alternative is to show pieces only after she has looked at a request.
-- **Can a license be ended from today?** Yes. So its holder loses a day that they may already have used, and someone else can have that day exclusively. The alternative is tomorrow at the earliest, which would keep her from undoing a mistaken grant at once.
-- **Should an unsent request survive a reload, or Back?** Today its choices start over, and its text is only quoted in a notice. A saved draft would keep it all, but would leave a confidential project on the device after signing out.
-- **Does the order of mail matter?** After an outage, two mails about one license can arrive in either order, so the later one may be out of date. Each links to the request, which is always current.
-- **Do the clashing pieces go on waiting after a grant?** Yes. They wait until they're granted, declined or withdrawn, or their days pass, so that ending a license has someone to free them for.
-- **Can days that have passed be granted?** No. If a request waits past its first day, those days are refused as "Passed", and the rest can still be granted.
-- **Whose "today" is it?** Licenses cover the whole world, so everyone shares one calendar, which is UTC's.
-- **Which territories and uses are there?** A fixed list, in share/rights.stet. No two overlap, so "Europe" is a shorthand for several territories, and never a rival to "France".
+- **Anyone may join,** but the photographer approves them before they can ask for anything (rule 12).
+- **The allowance in rule 11 is 100.**
+- **An approved client may see which rights are taken, when, and whether exclusively,** even if they've asked for nothing. By looking twice, they can tell when one was granted or freed.
+- **A reply may take a little longer when a picture has more licenses.** README.md has to go on saying so.
+- **A license can be ended from today.** So its holder loses a day that they may already have used, and someone else can have that day exclusively.
+- **An unsent request isn't kept.** After a reload or Back its choices start over, and its text is only quoted in a notice.
+- **Mail can arrive out of order** after an outage. Each mail about a request links to it, and that's always current.
+- **The clashing pieces go on waiting after a grant,** until they're granted, declined or withdrawn, or their days pass, so that ending a license has someone to free them for.
+- **Days that have passed can't be granted.** If a request waits past its first day, those days are refused as "Passed", and the rest can still be granted.
+- **"Today" is UTC's,** since licenses cover the whole world.
+- **The territories and uses are a fixed list,** in share/rights.stet. No two overlap, so "Europe" is a shorthand for several territories, and never a rival to "France".
 
 ## Rules that must always hold
 A *right* is one use of a picture, in one territory, on one day.
@@ -28,15 +29,20 @@ A *right* is one use of a picture, in one territory, on one day.
 9. What a request asks for never changes, and once it's declined or withdrawn, nothing more is granted from it.
 10. No two pictures have the same title, whatever their capitals, spacing or unseen marks, since one photograph listed twice could be sold exclusively twice.
 11. A client can make at most 100 requests after the newest one that was granted anything, so that one account can't bury the desk. Withdrawn and declined ones count. The photographer can always enter another for them.
+12. Someone who joins by themselves awaits approval. Until then no request can be added in their name, even by the photographer.
+13. Only the photographer approves someone, and it's never taken back. An account is approved if she invited it or has given it her role, or if it was saved before there were approvals.
+14. Approving, disabling or enabling someone changes no request and no license, and frees no right. Enabling an account doesn't approve it.
 
-| | A visitor | A client | The photographer |
-|-|-|-|-|
-| Pictures | nothing | sees them | lists, edits and retires them |
-| Requests | nothing | makes, sees and withdraws their own | sees, grants and declines all, and enters one for a client |
-| Licenses | nothing | sees their own, and which rights are taken, but not by whom | sees all, and ends them |
-| Accounts | joins as a client | changes their password | invites, disables and gives roles |
+| | A visitor | Someone who awaits approval | An approved client | The photographer |
+|-|-|-|-|-|
+| Pictures | nothing | sees them | sees them | lists, edits and retires them |
+| Requests | nothing | nothing | makes, sees and withdraws their own | sees, grants and declines all, and enters one for a client |
+| Licenses | nothing | nothing | sees their own, and which rights are taken, but not by whom | sees all, and ends them |
+| Accounts | joins | changes their password | changes their password | approves, invites, disables and gives roles |
 
 ## Other rules that a user would notice
+- The People screen lists those who are waiting for approval first. She turns one down by disabling them, and has to enable them again before she can approve them.
+- An address that has joined can't also be invited, so she approves it instead.
 - A retired picture takes no new requests. Its licenses stand, and its waiting requests can still be decided.
 - A picture's preview is optional. The page shrinks it to 1,000 pixels, so the original never reaches the server.
 - A license that was agreed elsewhere is recorded by entering a request for its client, from today on, and granting it. A client with requests can be disabled, but not deleted, and their licenses stand.

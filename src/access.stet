@@ -4,6 +4,15 @@ part of state
 
 pub fn is_photographer(user: User) -> Bool { user.role >= Role.photographer.rank() }
 
+// ## Approval
+// Someone who joins by themselves can only browse the pictures until she approves them.
+
+pub fn State.is_approved(self, member_id: Str) -> Bool {
+  claim result == (@applicants.row(member_id) is none)
+
+  not @applicants.has(member_id)
+}
+
 // ## Pictures
 // Everyone who is signed in may see them. A retired one leaves a client's catalog, but can still be
 // opened from its licenses.
@@ -84,9 +93,9 @@ pub fn State.own_request(self, user: User, id: Str) -> Request {
   found
 }
 
-// Anyone can join, and the photographer's screens carve every request. So a client can make only
-// this many after the newest one that she has granted anything from. Those that were withdrawn or
-// declined count too, since they're kept.
+// The photographer's screens carve every request. So a client can make only this many after the
+// newest one that she has granted anything from. Those that were withdrawn or declined count too,
+// since they're kept.
 pub const request_allowance = 100
 
 pub fn State.may_add_request(self, user: User) -> Bool {
@@ -104,6 +113,7 @@ fn State.has_allowance(self, client_id: Str) -> Bool {
 pub spec fn State.may_ask(self, user: User, wanted: Wanted) -> Bool {
   is_for_another = (wanted.client_id else user.id) != user.id
   is_for_another == (user.role >= Role.photographer.rank())
+    and @applicants.row(wanted.client_id else user.id) is none
     and @pictures.row(wanted.picture_id) is some(picture)
     and not picture.is_retired
 }
@@ -127,6 +137,14 @@ pub fn State.terms_for(self, user: User, wanted: Wanted) -> Terms {
   }
 
   if client_id == user.id and is_photographer(user) { fail calls.invalid("Choose a client.") }
+  if not @is_approved(client_id) {
+    if is_photographer(user) {
+      fail calls.invalid("You haven't approved this client. Approve them first, on the People screen.")
+    }
+
+    fail calls.forbidden("The photographer has to approve you before you can ask for a license.")
+  }
+
   if @picture(user, picture_id).is_retired {
     fail calls.invalid("The photographer has retired this picture, so it takes no new requests.")
   }
@@ -219,6 +237,7 @@ pub spec fn State.looks_like(self, other: State, client: User) -> Bool {
   client.role < Role.photographer.rank()
     and identical(@pictures, other.pictures)
     and @names.row(client.id) == other.names.row(client.id)
+    and (@applicants.row(client.id) is none) == (other.applicants.row(client.id) is none)
     and every id: Text {
       identical(@request_of(client, id), other.request_of(client, id))
     }

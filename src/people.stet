@@ -47,7 +47,7 @@ export query list(staff: Staff) -> List<Person> {
     email: member.name,
     role: roles.with_rank(member.role),
     is_invited: member.invited,
-    is_approved: not database.state().applicants.has(member.id),
+    is_approved: database.state().is_approved(member.id),
     is_disabled: member.disabled,
     may_change: member.id != staff.id,
   })
@@ -87,7 +87,7 @@ export mutation approve(_: Staff, edit db: State, edit tx: Tx, id: Text) {
   claim if succeeds { db.applicants.row(id) is none }
 
   member = tx.members.get(id) else fail calls.not_found("There's no such account.")
-  if not db.applicants.has(id) { return }
+  if db.is_approved(id) { return }
 
   // They've been turned down since she looked.
   if member.disabled {

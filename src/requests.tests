@@ -1,12 +1,12 @@
 import tasks
 import test_tabs { BrowserTab, css }
-import server/scenarios { TestClient, anonymous, kill, start, wait }
+import server/scenarios { TestClient, anonymous, becomes_true, kill, start, wait }
 import ../share/pieces { Status }
 import ../share/rights { scope }
 import ./account { joined, photographer, signed_in, stranger }
 import ./decisions { grant_free }
 import ./main { play }
-import ./people { id_of, invited }
+import ./people { approve_by_name, id_of, invited }
 import ./pictures { add_picture }
 import ./request_page
 import ./licenses
@@ -146,6 +146,13 @@ test "a stranger can't make or preview a request, even if they're disabled and e
   })
 }
 
+test "someone whom she has invited can make a request at once" {
+  play(() => {
+    (fog, (bo, _)) = (add_picture(photographer(), "Fog"), invited("bo"))
+    expect runs(bo, ask(bo, fog, french_ads("03-01", "03-31"))) == [(31, :available)]
+  })
+}
+
 test "a client's 101st request waits for a grant, however many they withdraw" {
   set_time_limit(2m)
   play(() => {
@@ -273,6 +280,24 @@ test "the photographer enters a request for someone she has invited, who then ca
 
     deleting = Server.people.withdraw(id_of(mara, "vega"))
     expect mara.send(deleting) fails e and e.message.contains("can only be disabled")
+  })
+}
+
+test "she can't enter a request for someone until she has approved them" with test_tabs {
+  play(() => {
+    (mara, _) = (photographer(), stranger("eve"))
+    desk = mara.open_tab("/pictures/{add_picture(mara, "Fog")}/request")
+    desk.type("Client", "eve")
+    for target in ["eve (eve@example.com)", "Advertising", "France"] { desk.click(target) }
+    advice = "You haven't approved this client. Approve them first, on the People screen."
+    expect desk.texts(css(".result .alert")) == [advice] and refusal_of(desk) == advice
+    expect mara.send(Server.requests.list()).is_empty()
+
+    approve_by_name(mara, "eve")
+    expect becomes_true(5s, () => desk.is_visible("All of this is free."))
+    wait(1s)
+    desk.click("Send request")
+    expect mara.send(Server.requests.list()).map(it => it.client) == ["eve"]
   })
 }
 

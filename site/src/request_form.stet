@@ -135,7 +135,9 @@ view Preview(wanted: Wanted) {
   live kept = calls.keep_previous(@latest)
 
   <div class="stack" class.stale={@kept.is_stale}>
-    if @kept.value is some(preview) {
+    if @latest.failure is some(refusal) and refusal.kind is :invalid {
+      <p class="alert warning" role="status">{refusal.message}</p>
+    } else if @kept.value is some(preview) {
       <p role="status">{outlook(stage_of(preview.pieces))}</p>
       <PieceList pieces={preview.pieces} whole={preview.scope.period}/>
       if preview.pieces.size > 1 {
