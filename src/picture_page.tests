@@ -1,10 +1,11 @@
 import test_tabs { css }
 import server/scenarios
 import ../share/rights { scope }
-import ./account { joined, photographer }
+import ./account { joined, photographer, stranger }
 import ./licenses { ending, licensed }
 import ./main { play }
 import ./pictures { add_picture }
+import ./previews { setting, wide_png }
 import ./requests { ask, french_ads }
 
 with scenarios, test_tabs
@@ -54,5 +55,22 @@ test "the form shows a shared license as a clash only while the request is exclu
       "Available | Advertising · France | 1 Apr 2027 – 29 Feb 2028 · 335 days",
       "Clashes | Advertising · France | 1 Mar 2027 – 31 Mar 2027 · 31 days",
     ]
+  })
+}
+
+test "a stranger sees the picture, and is told to await approval in place of its form and calendar" {
+  play(() => {
+    mara = photographer()
+    fog = add_picture(mara, "Fog")
+    mara.send(setting(fog, wide_png()))
+    _ = licensed(joined("ann"), fog, french_ads("05-01", "07-31"))
+    eve = stranger("eve")
+    tab = eve.open_tab("/")
+    tab.click("Fog")
+    expect tab.count(css(".calendar")) == 0 and not tab.received_text().contains("advertising")
+    expect tab.texts(css("main h1, main h2, main h3"))
+      == ["Fog", "The photographer has to approve you first"]
+    expect tab.count(css("form")) == 0
+    expect tab.count(css(".hero img")) == 1 and eve.get("/previews/{fog}").status() == 200
   })
 }
