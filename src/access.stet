@@ -139,7 +139,9 @@ pub fn State.terms_for(self, user: User, wanted: Wanted) -> Terms {
   if client_id == user.id and is_photographer(user) { fail calls.invalid("Choose a client.") }
   if not @is_approved(client_id) {
     if is_photographer(user) {
-      fail calls.invalid("You haven't approved this client. Approve them first, on the People screen.")
+      fail calls.invalid(
+        "You haven't approved this client. Approve them first, on the People screen."
+      )
     }
 
     fail calls.forbidden("The photographer has to approve you before you can ask for a license.")
@@ -230,17 +232,22 @@ pub fn State.held_by_others(self, user: User, picture_id: Str, today: Day) -> Li
 
 // ## All that a client may know
 
-// Whether the two States agree on the catalog, on what's this client's own, and on which rights
-// they can't have. Everything else may differ, such as who holds those and under what licenses.
+// Whether the two States agree on the catalog and on this client's account. If they've been
+// approved, the States also have to agree on what's their own, and on which rights they can't have.
+// Everything else may differ, such as who holds those and under what licenses.
 pub spec fn State.looks_like(self, other: State, client: User) -> Bool {
   opaque
   client.role < Role.photographer.rank()
     and identical(@pictures, other.pictures)
     and @names.row(client.id) == other.names.row(client.id)
     and (@applicants.row(client.id) is none) == (other.applicants.row(client.id) is none)
-    and every id: Text {
-      identical(@request_of(client, id), other.request_of(client, id))
-    }
+    and if @applicants.row(client.id) is none { @deals_like(other, client) }
+}
+
+spec fn State.deals_like(self, other: State, client: User) -> Bool {
+  every id: Text {
+    identical(@request_of(client, id), other.request_of(client, id))
+  }
     and every id: Text {
       identical(@license_of(client, id), other.license_of(client, id))
     }

@@ -3,7 +3,7 @@ import test_tabs { css }
 import server/access_test { Customer }
 import server/scenarios { Reply, TestClient, anonymous, becomes_true, checkpoint, wait }
 import server/two_worlds { Worlds }
-import ./account { joined, mailed_code, photographer }
+import ./account { joined, mailed_code, photographer, stranger }
 import ./decisions { grant_free, granting, look_at }
 import ./licenses { ending, licensed }
 import ./main { play }
@@ -149,6 +149,25 @@ test "a client can't tell that another has asked for the same rights, or been de
   })
 }
 
+test "a stranger can't tell whether there's any request or license" {
+  set_time_limit(5m)
+  is_exclusive = each(true, false)
+  two_worlds.run(play, worlds => {
+    (mara, ann, eve) = (photographer(), joined("ann"), stranger("eve"))
+    (picture_id, scope) = (add_picture(mara, "Fog"), french_ads("05-01", "07-31"))
+    _ = worlds.secretly(owner: mara, outsiders: [eve, anonymous()], () => {
+      mara.post_call(granting(look_at(mara, ask(ann, picture_id, scope, is_exclusive))))
+    })
+
+    wanted = Wanted { picture_id, is_exclusive: true, scope }
+    expect eve.send(Server.requests.preview(wanted)) fails e and e.kind is :forbidden
+    expect eve.send(Server.requests.make(wanted, "")) fails e and e.kind is :forbidden
+    expect eve.send(setting(picture_id, wide_png())) fails e and e.kind is :forbidden
+    reset_password(eve, "di")
+    reset_password(anonymous(), "ed")
+  })
+}
+
 // The two worlds don't open a page, so they leave out the stream that keeps one up to date.
 test "a client's open page is sent nothing when another asks, or is declined" with test_tabs {
   play(() => {
@@ -162,6 +181,23 @@ test "a client's open page is sent nothing when another asks, or is declined" wi
     expect tab.received_text() == before
 
     _ = cast.grant(cast.ask(cast.bo, "05-31", true))
+    expect becomes_true(5s, () => tab.received_text() != before)
+  })
+}
+
+test "a stranger's open page is sent nothing when a license is granted or ended" with test_tabs {
+  play(() => {
+    (cast, eve) = (gather(), stranger("eve"))
+    tab = eve.open_tab("/pictures/{cast.picture_id}")
+    wait(1s)
+    before = tab.received_text()
+    held = licensed(cast.ann, cast.picture_id, french_ads("05-01", "07-31"))
+    wait(5s)
+    cast.mara.send(ending(held, "06-01"))
+    wait(5s)
+    expect tab.received_text() == before
+
+    cast.mara.send(Server.pictures.set_retired(cast.picture_id, true))
     expect becomes_true(5s, () => tab.received_text() != before)
   })
 }

@@ -138,3 +138,10 @@ pub proof fn holder_is_unseen(
     and identical(other, State { ..one, licenses: other.licenses })
   claim one.looks_like(other, user)
 }
+
+// To someone who awaits approval, a State looks the same whatever its requests and licenses are.
+pub proof fn stranger_sees_no_dealings(one: State, other: State, user: User) {
+  require user.role < Role.photographer.rank() and one.applicants.row(user.id) is not none
+  require identical(other, State { ..one, requests: other.requests, licenses: other.licenses })
+  claim one.looks_like(other, user)
+}
