@@ -29,7 +29,7 @@ A *right* is one use of a picture, in one territory, on one day.
 9. What a request asks for never changes, and once it's declined or withdrawn, nothing more is granted from it.
 10. No two pictures have the same title, whatever their capitals, spacing or unseen marks, since one photograph listed twice could be sold exclusively twice.
 11. A client can make at most 100 requests after the newest one that was granted anything, so that one account can't bury the desk. Withdrawn and declined ones count. The photographer can always enter another for them.
-12. Someone who joins by themselves awaits approval. Until then no request can be added in their name, even by the photographer.
+12. Someone who joins by themselves awaits approval. Until then no request can be added in their name, even by the photographer, and they learn nothing about any request or license. Nor are they told that anything is free.
 13. Only the photographer approves someone, and it's never taken back. An account is approved if she invited it or has given it her role, or if it was saved before there were approvals.
 14. Approving, disabling or enabling someone changes no request and no license, and frees no right. Enabling an account doesn't approve it.
 

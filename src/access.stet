@@ -13,6 +13,13 @@ pub fn State.is_approved(self, member_id: Str) -> Bool {
   not @applicants.has(member_id)
 }
 
+// Whether the user may know anything about requests and licenses.
+pub fn State.may_deal(self, user: User) -> Bool {
+  claim result == (user.role >= Role.photographer.rank() or @applicants.row(user.id) is none)
+
+  is_photographer(user) or @is_approved(user.id)
+}
+
 // ## Pictures
 // Everyone who is signed in may see them. A retired one leaves a client's catalog, but can still be
 // opened from its licenses.
@@ -45,7 +52,8 @@ pub fn read_request(user: User, stored: Private<Request>) -> Request? {
 }
 
 pub spec fn State.may_see_request(self, user: User, id: Str) -> Bool {
-  @requests.row(id) is some(stored)
+  @may_deal(user)
+    and @requests.row(id) is some(stored)
     and (stored.owner == user.id or user.role >= Role.photographer.rank())
 }
 
@@ -54,7 +62,9 @@ pub fn State.request(self, user: User, id: Str) -> Request {
   claim succeeds == @may_see_request(user, id)
   claim if succeeds { @saved_request(id) == result }
 
-  if @requests.get(id) is some(stored) and read_request(user, stored) is some(found) {
+  if @may_deal(user)
+      and @requests.get(id) is some(stored)
+      and read_request(user, stored) is some(found) {
     return found
   }
 
@@ -77,6 +87,7 @@ fn State.request_rows(self, user: User) -> List<(Text, Private<Request>)> {
 
   claim result.strictly_sorted((a, b) => a.0 < b.0)
 
+  if not @may_deal(user) { return [] }
   if is_photographer(user) {
     @requests.all().to_list()
   } else {
@@ -162,7 +173,8 @@ pub fn State.license(self, user: User, id: Str) -> License {
     result.terms.client_id == user.id or user.role >= Role.photographer.rank()
   }
 
-  if @licenses.get(id) is some(found)
+  if @may_deal(user)
+      and @licenses.get(id) is some(found)
       and (is_photographer(user) or found.terms.client_id == user.id) {
     return found
   }
@@ -178,7 +190,8 @@ pub fn State.licenses_for(self, user: User) -> List<(Text, License)> {
 
   claim every (id, license) in result { identical(@licenses.row(id), some(license)) }
   claim every id: Text {
-    if @licenses.row(id) is some(license)
+    if @may_deal(user)
+        and @licenses.row(id) is some(license)
         and (license.terms.client_id == user.id or is_photographer(user)) {
       result.has((id, license))
     }
@@ -186,6 +199,7 @@ pub fn State.licenses_for(self, user: User) -> List<(Text, License)> {
 
   claim result.strictly_sorted((a, b) => a.0 < b.0)
 
+  if not @may_deal(user) { return [] }
   if is_photographer(user) {
     @licenses.all().to_list()
   } else {
@@ -216,9 +230,12 @@ pub fn State.preview(self, user: User, wanted: Wanted, today: Day) -> List<Piece
 }
 
 // The rights that others hold exclusively, which are those that even a shared request clashes with.
-pub fn State.held_by_others(self, user: User, picture_id: Str, today: Day) -> List<Scope> {
-  claim @is_calendar(result, user, picture_id, today)
+// Someone who may not know gets none, since an empty list would say that everything is free.
+pub fn State.held_by_others(self, user: User, picture_id: Str, today: Day) -> List<Scope>? {
+  claim (result is not none) == @may_deal(user)
+  claim if result is some(taken) { @is_calendar(taken, user, picture_id, today) }
 
+  if not @may_deal(user) { return none }
   wanted = Terms {
     picture_id,
     client_id: user.id,

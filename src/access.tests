@@ -4,7 +4,7 @@ import server/access_test { Customer }
 import server/scenarios { Reply, TestClient, anonymous, becomes_true, checkpoint, wait }
 import server/two_worlds { Worlds }
 import ./account { joined, mailed_code, photographer, stranger }
-import ./decisions { grant_free, granting, look_at }
+import ./decisions { Carved, grant_free, granting, look_at }
 import ./licenses { ending, licensed }
 import ./main { play }
 import ./people { id_of, invited }
@@ -162,6 +162,11 @@ test "a stranger can't tell whether there's any request or license" {
     wanted = Wanted { picture_id, is_exclusive: true, scope }
     expect eve.send(Server.requests.preview(wanted)) fails e and e.kind is :forbidden
     expect eve.send(Server.requests.make(wanted, "")) fails e and e.kind is :forbidden
+    guess = Carved { id: picture_id, pieces: [Piece { scope, status: :available }] }
+    for call in [granting(guess), Server.decisions.decline(Seen.of(guess), "")] {
+      expect eve.send(call) fails e and e.kind is :forbidden
+    }
+
     expect eve.send(setting(picture_id, wide_png())) fails e and e.kind is :forbidden
     reset_password(eve, "di")
     reset_password(anonymous(), "ed")

@@ -9,14 +9,19 @@ import ./state { State }
 pub data PicturePage {
   picture: ListedPicture,
   licenses: List<ListedLicense>,  // those in force or upcoming that the user may see
-  taken: List<Scope>,             // what others hold exclusively, with nothing to say who
+
+  // What others hold exclusively, with nothing to say who. It's none while the user awaits
+  // approval.
+  taken: List<Scope>?,
+
   waiting: List<ListedRequest>,
   today: Day,  // The date on a client's device may differ.
 }
 
 export query get(user: User, db: State, now: Now, id: Text) -> PicturePage {
   claim if succeeds { requests.are_true(result.waiting, db, day_of(now)) }
-  claim if succeeds { db.is_calendar(result.taken, user, id, day_of(now)) }
+  claim if succeeds { (result.taken is not none) == db.may_deal(user) }
+  claim if succeeds and result.taken is some(taken) { db.is_calendar(taken, user, id, day_of(now)) }
 
   today = day_of(now)
   of_picture = licenses.listed_where(db, user, today, license => license.terms.picture_id == id)

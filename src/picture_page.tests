@@ -1,12 +1,13 @@
 import test_tabs { css }
-import server/scenarios
+import server/scenarios { becomes_true, kill, start, wait }
 import ../share/rights { scope }
 import ./account { joined, photographer, stranger }
 import ./licenses { ending, licensed }
 import ./main { play }
+import ./people { approve_by_name }
 import ./pictures { add_picture }
 import ./previews { setting, wide_png }
-import ./requests { ask, french_ads }
+import ./requests { ask, french_ads, runs }
 
 with scenarios, test_tabs
 
@@ -72,5 +73,32 @@ test "a stranger sees the picture, and is told to await approval in place of its
       == ["Fog", "The photographer has to approve you first"]
     expect tab.count(css("form")) == 0
     expect tab.count(css(".hero img")) == 1 and eve.get("/previews/{fog}").status() == 200
+  })
+}
+
+test "once she's approved, her open page offers the form, and a restart doesn't undo that" {
+  play(() => {
+    (mara, eve) = (photographer(), stranger("eve"))
+    fog = add_picture(mara, "Fog")
+    _ = licensed(joined("ann"), fog, french_ads("05-01", "07-31"))
+    tab = eve.open_tab("/pictures/{fog}")
+    approve_by_name(mara, "eve")
+    expect becomes_true(5s, () => tab.is_visible("Ask for a license"))
+    expect not tab.screen().contains("approv") and tab.count(css(".calendar .is-clash")) == 1
+
+    wait(1s)
+    for target in ["Advertising", "France"] { tab.click(target) }
+    tab.type("First day", "2027-07-01")
+    tab.type("Last day", "2027-08-31")
+    tab.click("Send request")
+    expect tab.address().starts_with("/requests/")
+      and requests.drawn_pieces(tab) == [
+        "Available | Advertising · France | 1 Aug 2027 – 31 Aug 2027 · 31 days",
+        "Clashes | Advertising · France | 1 Jul 2027 – 31 Jul 2027 · 31 days",
+      ]
+
+    kill()
+    start([])
+    expect runs(eve, ask(eve, fog, french_ads("09-01", "09-30"))) == [(30, :available)]
   })
 }

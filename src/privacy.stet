@@ -176,7 +176,7 @@ pub fn making(
   claim result
 
   proof state.same_requests(one, other, user)
-  proof state.same_allowance(one, other, user)
+  proof if one.may_deal(user) { state.same_allowance(one, other, user) }
   prove if outcome(() => one.terms_for(user, wanted)) returns a
       and outcome(() => other.terms_for(user, wanted)) returns b {
     identical(a, b)

@@ -3,7 +3,7 @@ import ../../share/rights { Scope }
 import ../../src/account
 import ../../src/picture_page { PicturePage }
 import ./calendar { Calendar }
-import ./layout { Shell }
+import ./layout { Empty, Shell }
 import ./picture_forms { PictureButtons }
 import ./preview { Thumbnail }
 import ./request_form { RequestForm }
@@ -32,11 +32,15 @@ view PictureScreen(id: Text) at "/pictures/{id}" in Shell {
   </div>
   if @me.is_photographer {
     <Holdings page={@page} taken={[]} empty="No license is in force or upcoming."/>
-  } else {
+  } else if @page.taken is some(taken) {
     if not @picture.is_retired {
       <RequestForm picture_id={id} today={@page.today} asker={:client}/>
     }
-    <Holdings page={@page} taken={@page.taken} empty="Nobody holds any of its rights exclusively."/>
+    <Holdings page={@page} taken={taken} empty="Nobody holds any of its rights exclusively."/>
+  } else {
+    <Empty title="The photographer has to approve you first">
+      "Your account awaits her approval. After that, you can see which rights are free and ask for a license."
+    </Empty>
   }
 }
 

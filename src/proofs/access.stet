@@ -33,7 +33,7 @@ pub proof fn same_licenses(one: State, other: State, user: User) {
 }
 
 pub proof fn same_allowance(one: State, other: State, user: User) {
-  require one.looks_like(other, user)
+  require one.looks_like(other, user) and one.may_deal(user)
   claim if one.may_add_request(user) returns this and other.may_add_request(user) returns that {
     this == that
   }
@@ -85,7 +85,7 @@ pub proof fn same_calendar(one: State, other: State, user: User, picture_id: Str
     identical(these, those)
   }
 
-  if rights.everything_from(today) returns scope {
+  if one.may_deal(user) and rights.everything_from(today) returns scope {
     same_new_pieces(
       one,
       other,
@@ -97,7 +97,7 @@ pub proof fn same_calendar(one: State, other: State, user: User, picture_id: Str
 }
 
 proof fn same_new_pieces(one: State, other: State, user: User, terms: Terms, today: Day) {
-  require one.looks_like(other, user) and terms.client_id == user.id
+  require one.looks_like(other, user) and one.may_deal(user) and terms.client_id == user.id
   claim if one.licenses_of(terms.picture_id) returns licenses
       and other.licenses_of(terms.picture_id) returns other_licenses
       and licensing.carve(terms, Progress {}, licenses, today) returns these
