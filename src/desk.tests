@@ -1,10 +1,13 @@
 import test_tabs { css }
-import server/scenarios { becomes_true }
+import server/scenarios { TestClient, becomes_true }
+import ../share/rights { scope }
 import ./account { joined, photographer }
 import ./decisions { grant_free }
 import ./licenses { ending, licensed }
 import ./main { play }
+import ./people { id_of }
 import ./pictures { add_picture }
+import ./licensing { Wanted }
 import ./requests { ask, french_ads }
 
 with scenarios, test_tabs
@@ -61,5 +64,45 @@ test "the table of requests has the newest first, and a client's has only their 
         "Fog | ann | Exclusive | Advertising France | 1 Mar 2027 – 31 Mar 2027 | 1 Mar 2027 | Granted 1 granted",
       ]
     expect bo.open_tab("/requests").texts(css("tbody .stage")) == ["Waiting, partly free"]
+  })
+}
+
+// What the desk, the picture's page, one request's rivals and the table of requests each list.
+fn listings(mara: TestClient, picture_id: Str, request_id: Str) -> List<List<Text>> {
+  [
+    mara.open_tab("/").texts(css(".queues a")),
+    mara.open_tab("/pictures/{picture_id}").texts(css(".waiting a")),
+    mara.open_tab("/requests/{request_id}").texts(css(".rivals a")),
+    mara.open_tab("/requests").texts(css("tbody td")).chunks(7).map(row => "{row[1]} | {row[6]}"),
+  ]
+}
+
+test "a disabled client's waiting request leaves her screens, and comes back when they're enabled" {
+  play(() => {
+    (mara, ann, bo) = (photographer(), joined("ann"), joined("bo"))
+    (fog, june) =
+      (add_picture(mara, "Fog"), scope([:japan], [:editorial], "2027-06-01", "2027-06-30"))
+    _ = licensed(ann, fog, french_ads("05-01", "07-31"))
+    (anns, bos) = (ask(ann, fog, june), ask(bo, fog, june))
+    before = listings(mara, fog, bos)
+    expect before.map(rows => rows.size) == [2, 2, 1, 3]
+
+    mara.send(Server.people.set_disabled(id_of(mara, "ann"), true))
+    expect listings(mara, fog, bos) == [
+      ["Fog for bo"],
+      ["bo · Exclusive"],
+      [],
+      ["bo | Waiting, all free 1 available", "ann | Granted 1 granted"],
+    ]
+
+    by_link = mara.open_tab("/requests/{anns}")
+    expect by_link.texts(css("header .stage")) == ["Waiting, all free"]
+    expect by_link.is_visible("Grant 1 piece")
+    expect mara.send(Server.licenses.list()).map(license => license.client) == ["ann"]
+    wanted = Wanted { picture_id: fog, is_exclusive: false, scope: french_ads("06-01", "06-30") }
+    expect bo.send(Server.requests.preview(wanted)).pieces.map(it => it.status) == [:clash]
+
+    mara.send(Server.people.set_disabled(id_of(mara, "ann"), false))
+    expect listings(mara, fog, bos) == before
   })
 }

@@ -107,6 +107,7 @@ try {
   }))).flat())
 
   const id = await ann.send("requests/make", asking(false, scope(["japan"], ["editorial"], 900, 9)))
+  const [license] = await mara.send("licenses/list")
   const ids = requests => requests.map(request => request.id)
   const checkScreens = async () => {
     const open = async (path, body) => {
@@ -121,11 +122,18 @@ try {
     assert.deepEqual((await open("requests/list")).map(it => it.client), Array(101).fill("ann"))
     assert.deepEqual(ids((await open("picture_page/get", { id: picture_id })).waiting), [id])
     assert.deepEqual((await open("request_page/get", { id })).rivals, [])
+    assert.deepEqual((await open("license_page/get", { id: license.id })).waiting, [])
   }
 
   const statuses = await flood()
   await checkScreens()
   assert.deepEqual(statuses, new Set([403]))
+
+  // She approves them all, they send the same again, and she disables them.
+  await forPeople(mara, names, "people/approve")
+  assert.deepEqual(await flood(), new Set([200]))
+  await forPeople(mara, names, "people/set_disabled", { is_disabled: true })
+  await checkScreens()
 
   // One client whom she has approved sends as many as they may.
   for (let sent = 0; sent < 5_000; sent++) {
