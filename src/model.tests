@@ -6,13 +6,18 @@ import time
 import server/scenarios { TestClient, kill, start, wait }
 import ../share/pieces { Piece, Status }
 import ../share/rights { Day, Period, Right, Scope, Territory, day }
-import ./account { joined, photographer }
+import ./account { joined, photographer, signed_in }
 import ./decisions { Carved, look_at }
 import ./desk
+import ./license_page
 import ./licenses { Held }
+import ./licensing { Wanted }
 import ./main { play }
+import ./people { id_of }
+import ./picture_page
 import ./pictures { add_picture }
-import ./requests { ListedRequest, ask }
+import ./request_page
+import ./requests { ListedRequest }
 
 with scenarios
 
@@ -39,6 +44,7 @@ type Action =
   | decline(Pick)
   | withdraw(Pick)
   | end(Pick, Offset)
+  | disable_or_enable(Client)
   | next_day
   | crash
 
@@ -48,7 +54,12 @@ data ModelRequest { id: Text, asking: Asking, rights: List<Right>, closed_as: St
 
 data ModelLicense { request: Int, granted: List<Right>, held: List<Right> }
 
-data Model { today: Day, requests: List<ModelRequest> = [], licenses: List<ModelLicense> = [] }
+data Model {
+  today: Day,
+  requests: List<ModelRequest> = [],
+  licenses: List<ModelLicense> = [],
+  disabled: List<Client> = [],
+}
 
 fn Model.status(self, index: Int, right: Right) -> Status {
   own = @licenses.filter(license => license.request == index)
@@ -58,14 +69,16 @@ fn Model.status(self, index: Int, right: Right) -> Status {
   if right.day < @today { return :passed }
   wanted = @requests[index].asking
   is_blocked = @licenses.any(license => {
-    holder = @requests[license.request].asking
-    license.held.has(right)
-      and holder.is_of_dunes == wanted.is_of_dunes
-      and holder.client != wanted.client
-      and (holder.is_exclusive or wanted.is_exclusive)
+    license.held.has(right) and compete(@requests[license.request].asking, wanted)
   })
 
   if is_blocked { :clash } else { :available }
+}
+
+fn compete(one: Asking, other: Asking) -> Bool {
+  one.is_of_dunes == other.is_of_dunes
+    and one.client != other.client
+    and (one.is_exclusive or other.is_exclusive)
 }
 
 fn Model.statuses(self, index: Int) -> List<Status> {
@@ -74,6 +87,24 @@ fn Model.statuses(self, index: Int) -> List<Status> {
 
 fn Model.is_waiting(self, index: Int) -> Bool {
   @statuses(index).any(status => status is :available | :clash)
+}
+
+fn Model.is_disabled(self, index: Int) -> Bool { @disabled.has(@requests[index].asking.client) }
+
+fn Model.rights_with(self, index: Int, statuses: [Status]) -> List<Right> {
+  @requests[index].rights.filter(right => statuses.has(@status(index, right)))
+}
+
+// The ids of the requests that are on her desk, and for which `is_wanted` is true.
+fn Model.waiting_ids(self, is_wanted: fn(Int) -> Bool) -> List<Text> {
+  var found = List<Text>()
+  for index, request in @requests {
+    if @is_waiting(index) and not @is_disabled(index) and is_wanted(index) {
+      found.push(request.id)
+    }
+  }
+
+  found
 }
 
 fn rights_in(scope: Scope) -> List<Right> {
@@ -114,7 +145,10 @@ test "the server agrees with a plain list of rights" (actions: Actions) {
     for action in actions {
       run.take_action(action)
       run.compare()
+      if action is :disable_or_enable(_) { run.compare_pages() }
     }
+
+    run.compare_pages()
   })
 }
 
@@ -133,6 +167,7 @@ fn Run.take_action(edit self, action: Action) {
     :end(pick, offset) => if not @model.licenses.is_empty() {
       @end(pick % @model.licenses.size, @model.today + offset - 1)
     }
+    :disable_or_enable(client) => @disable_or_enable(client)
     :next_day => {
       wait(24h)
       @model.today += 1
@@ -159,7 +194,15 @@ fn Run.ask(edit self, asking: Asking) {
   period = Period { first: min(one, other), last: max(one, other) }
   scope = Scope { territories, uses: [:editorial], period }
   picture_id = @picture_ids[if asking.is_of_dunes { 1 } else { 0 }]
-  id = ask(@clients[Int(asking.client)], picture_id, scope, asking.is_exclusive)
+  wanted = Wanted { picture_id, is_exclusive: asking.is_exclusive, scope }
+  id = if @model.disabled.has(asking.client) {
+    @mara.send(
+      Server.requests.make(Wanted { ..wanted, client_id: id_of(@mara, asking.client.name) }, "")
+    )
+  } else {
+    @clients[Int(asking.client)].send(Server.requests.make(wanted, ""))
+  }
+
   @model.requests.push(ModelRequest { id, asking, rights: rights_in(scope) })
   @screens.push(@screen(@model.requests.size - 1))
 }
@@ -188,6 +231,7 @@ fn Run.decline(edit self, index: Int) {
 }
 
 fn Run.withdraw(edit self, index: Int) {
+  if @model.is_disabled(index) { return }  // They can't sign in.
   (request, is_fair) = (@model.requests[index], @model.is_waiting(index))
   expect_answer(@clients[Int(request.asking.client)], Server.requests.withdraw(request.id), is_fair)
   if is_fair { @model.requests[index].closed_as = :withdrawn }
@@ -205,6 +249,17 @@ fn Run.end(edit self, index: Int, free_from: Day) {
   }
 }
 
+fn Run.disable_or_enable(edit self, client: Client) {
+  was_disabled = @model.disabled.has(client)
+  @mara.send(Server.people.set_disabled(id_of(@mara, client.name), not was_disabled))
+  if was_disabled {
+    @model.disabled.retain(other => other != client)
+    @clients[Int(client)] = signed_in(client.name)
+  } else {
+    @model.disabled.push(client)
+  }
+}
+
 // A 500 would mean that only a rule or a panic had stopped the call.
 fn expect_answer(caller: TestClient, call: calls.ExportCall<()>, is_fair: Bool) {
   expect caller.post_call(call).status() == if is_fair { 200 } else { 400 }
@@ -213,6 +268,7 @@ fn expect_answer(caller: TestClient, call: calls.ExportCall<()>, is_fair: Bool) 
 fn Run.compare(self) {
   @compare_lists(@mara, _ => true)
   for client in Client.all {
+    if @model.disabled.has(client) { continue }
     @compare_lists(@clients[Int(client)], asking => asking.client == client)
   }
 
@@ -234,7 +290,10 @@ fn held_in(in_force: Scope?) -> List<Right> { in_force.map(rights_in) else [] }
 fn Run.compare_lists(self, viewer: TestClient, may_see: fn(Asking) -> Bool) {
   var indexes = List<Int>()
   for index, request in @model.requests {
-    if may_see(request.asking) { indexes.push(index) }
+    was_granted = @model.licenses.any(license => license.request == index)
+    if may_see(request.asking) and (was_granted or not @model.is_disabled(index)) {
+      indexes.push(index)
+    }
   }
 
   listed = viewer.send(Server.requests.list())
@@ -247,7 +306,7 @@ fn Run.compare_lists(self, viewer: TestClient, may_see: fn(Asking) -> Bool) {
     }
   }
 
-  waiting = indexes.filter(index => @model.is_waiting(index))
+  waiting = indexes.filter(index => @model.is_waiting(index) and not @model.is_disabled(index))
   desk_lists = viewer.send(Server.desk.get())
   for (rows, is_ready) in [(desk_lists.ready, true), (desk_lists.blocked, false)] {
     expected = waiting.filter(index => @model.statuses(index).has(:available) == is_ready)
@@ -257,6 +316,34 @@ fn Run.compare_lists(self, viewer: TestClient, may_see: fn(Asking) -> Bool) {
   licenses = @model.licenses.filter(license => indexes.has(license.request))
   expect viewer.send(Server.licenses.list()).map(it => (it.request_id, held_in(it.in_force)))
     == licenses.map(it => (@model.requests[it.request].id, it.held))
+}
+
+// The waiting requests that she's shown beside each picture, request and license.
+fn Run.compare_pages(self) {
+  requests = @model.requests
+  for at, picture_id in @picture_ids {
+    expect ids(@mara.send(Server.picture_page.get(picture_id)).waiting)
+      == @model.waiting_ids(index => requests[index].asking.is_of_dunes == (at == 1))
+  }
+
+  for at, request in requests {
+    free = @model.rights_with(at, [:available])
+    expect ids(@mara.send(Server.request_page.get(request.id)).rivals)
+      == @model.waiting_ids(index => {
+        compete(requests[index].asking, request.asking)
+          and @model.rights_with(index, [:available]).any(right => free.has(right))
+      })
+  }
+
+  for at, listed in @mara.send(Server.licenses.list()) {
+    license = @model.licenses[at]
+    expect ids(@mara.send(Server.license_page.get(listed.id)).waiting)
+      == @model.waiting_ids(index => {
+        compete(requests[index].asking, requests[license.request].asking)
+          and @model.rights_with(index, [:available, :clash])
+            .any(right => license.granted.has(right))
+      })
+  }
 }
 
 fn ids(rows: [ListedRequest]) -> List<Text> { rows.map(row => row.id) }
