@@ -43,6 +43,8 @@ A *right* is one use of a picture, in one territory, on one day.
 ## Other rules that a user would notice
 - The People screen lists those who are waiting for approval first. She turns one down by disabling them, and has to enable them again before she can approve them.
 - An address that has joined can't also be invited, so she approves it instead.
+- A disabled client's waiting requests leave her desk, each picture's page, the rivals beside other requests, and each license's page. Her table of requests keeps only those from which something was granted, even if that has since been ended. However many are left out, they mustn't slow those screens noticeably.
+- Each of those requests still opens by its link and can be decided there, and all come back if she enables the client. Their licenses stand, are listed, and still clash.
 - A retired picture takes no new requests. Its licenses stand, and its waiting requests can still be decided.
 - A picture's preview is optional. The page shrinks it to 1,000 pixels, so the original never reaches the server.
 - A license that was agreed elsewhere is recorded by entering a request for its client, from today on, and granting it. A client with requests can be disabled, but not deleted, and their licenses stand.

@@ -71,9 +71,17 @@ pub fn State.request(self, user: User, id: Str) -> Request {
   fail calls.not_found("There's no such request.")
 }
 
-// Oldest first, with their ids.
+// Oldest first, with their ids. Of a disabled client's, it has only those that she has granted
+// something from.
 pub fn State.requests_for(self, user: User) -> List<(Text, Request)> {
   @request_rows(user).filter_map(((id, stored)) => (id, try read_request(user, stored)))
+}
+
+// Those of them that may be waiting for a decision. She isn't asked to decide a disabled client's.
+pub fn State.open_requests_for(self, user: User) -> List<(Text, Request)> {
+  unclosed = @requests_for(user).filter(((_, request)) => request.closing is none)
+  if not is_photographer(user) { return unclosed }
+  unclosed.filter(((_, request)) => not @disabled.has(request.terms.client_id))
 }
 
 fn State.request_rows(self, user: User) -> List<(Text, Private<Request>)> {
@@ -82,17 +90,51 @@ fn State.request_rows(self, user: User) -> List<(Text, Private<Request>)> {
   }
 
   claim every id: Text {
-    if @may_see_request(user, id) { result.any(row => row.0 == id) }
+    if @may_see_request(user, id) and not (is_photographer(user) and @is_left_out(id)) {
+      result.any(row => row.0 == id)
+    }
   }
 
   claim result.strictly_sorted((a, b) => a.0 < b.0)
 
   if not @may_deal(user) { return [] }
   if is_photographer(user) {
-    @requests.all().to_list()
+    @rows_for_her_lists()
   } else {
     @requests.all_with_key(it => it.client, user.id).to_list()
   }
+}
+
+// Thousands of large rows may be left out, so this doesn't copy one until it's wanted.
+fn State.rows_for_her_lists(self) -> List<(Text, Private<Request>)> {
+  claim every (id, stored) in result {
+    not @is_left_out(id) and identical(@requests.row(id), some(stored))
+  }
+
+  claim every id: Text {
+    if @requests.row(id) is not none and not @is_left_out(id) { result.any(row => row.0 == id) }
+  }
+
+  claim result.strictly_sorted((a, b) => a.0 < b.0)
+
+  ids = @requests.all().keys().filter(id => not @is_left_out(id))
+  ids.map(id => (id, @requests.get(id) else panic("that's one of its keys")))
+}
+
+// Such a request still opens by its id.
+fn State.is_left_out(self, id: Str) -> Bool {
+  claim result
+    == (@requests.row(id) is some(stored)
+      and @disabled.row(stored.owner) is not none
+      and not any license_id: Text { @licenses.row(license_id)?.request_id == id })
+
+  @requests.read(id, stored => @disabled.has(stored.owner)) == true
+    and @licenses_from(id).is_empty()
+}
+
+// This counts those that her lists leave out.
+pub fn State.has_requests(self, _: Staff, client_id: Str) -> Bool {
+  @requests.count_by(it => it.client, client_id) > 0
 }
 
 pub fn State.own_request(self, user: User, id: Str) -> Request {

@@ -130,9 +130,10 @@ pub spec fn State.closes_only(self, before: State, id: Str, closing: Closing) ->
 
 // ## People
 
-// Whether all that differs from `before` is whether this one account is approved. So every request
-// and license is as it was, and no right has been freed.
+// Whether all that differs from `before` is whether this one account is approved or disabled. So
+// every request and license is as it was, and no right has been freed.
 pub spec fn State.changes_only_standing(self, before: State, member_id: Str) -> Bool {
-  identical(self, State { ..before, applicants: @applicants })
+  identical(self, State { ..before, applicants: @applicants, disabled: @disabled })
     and @applicants.differs_only_at(before.applicants, member_id)
+    and @disabled.differs_only_at(before.disabled, member_id)
 }

@@ -4,7 +4,7 @@
 // Nothing here sets a password or an address, since whoever can do that can sign in as anyone, and
 // read what's private to them. People choose their own passwords, by a link that's mailed to them.
 import calls
-import server/backend { After, Staff, Tx, User }
+import server/backend { After, Staff, Tx }
 import server/members
 import server/password_reset
 import ./account
@@ -73,12 +73,13 @@ Invitation is backend.Change {
 
 // Removes someone who hasn't accepted, which ends their link and frees their address.
 export mutation withdraw(staff: Staff, edit db: State, edit tx: Tx, id: Text) {
-  if db.requests_for(User.of_staff(staff)).any(((_, request)) => request.terms.client_id == id) {
+  if db.has_requests(staff, id) {
     fail calls.invalid("There are requests in their name, so they can only be disabled.")
   }
 
   members.withdraw_invitation(edit tx, id, members.as_staff(staff), database)
   db.names.remove(id)
+  db.copy_disabled(tx.members, id)
 }
 
 // Lets in someone who joined by themselves. Approving them again does nothing.
@@ -105,17 +106,22 @@ export mutation set_role(staff: Staff, edit db: State, edit tx: Tx, id: Text, ro
   if role is :photographer { db.applicants.remove(id) }
 }
 
-// For someone who has left. They're signed out and can't sign in, and their rows stay.
+// For someone who has left, or whom she has turned down. They're signed out and can't sign in.
+// Their rows stay, but most of their requests leave her lists.
 export mutation set_disabled(
   staff: Staff,
-  edit _db: State,
+  edit db: State,
   edit tx: Tx,
   id: Text,
   is_disabled: Bool,
 ) {
+  claim db.changes_only_standing(old db, id) and identical(db.applicants, (old db).applicants)
+
   if is_disabled {
     members.disable(edit tx, id, members.as_staff(staff), database)
   } else {
     members.enable(edit tx, id, members.as_staff(staff), database)
   }
+
+  db.copy_disabled(tx.members, id)
 }

@@ -89,6 +89,7 @@ export query list(user: User, db: State, now: Now) -> List<ListedRequest> {
 }
 
 // The waiting requests that the user may see and for whose terms `is_wanted` is true, oldest first.
+// A disabled client's are left out.
 pub fn waiting_where(
   db: State,
   user: User,
@@ -97,8 +98,7 @@ pub fn waiting_where(
 ) -> List<ListedRequest> {
   claim if succeeds { are_true(result, db, today) }
 
-  unclosed = db.requests_for(user)
-    .filter(((_, request)) => request.closing is none and is_wanted(request.terms))
+  unclosed = db.open_requests_for(user).filter(((_, request)) => is_wanted(request.terms))
   all_listed(db, user, unclosed, today).filter(request => request.stage.is_waiting)
 }
 

@@ -283,6 +283,26 @@ test "the photographer enters a request for someone she has invited, who then ca
   })
 }
 
+test "someone whose requests have left her lists still can't be deleted" {
+  play(() => {
+    mara = photographer()
+    mara.send(Server.people.invite("Vega", "vega@example.com", :client))
+    (picture_id, client_id) = (add_picture(mara, "Fog"), id_of(mara, "vega"))
+    wanted = Wanted {
+      picture_id,
+      is_exclusive: true,
+      scope: french_ads("03-01", "03-31"),
+      client_id,
+    }
+
+    _ = mara.send(Server.requests.make(wanted, ""))
+    mara.send(Server.people.set_disabled(client_id, true))
+    expect mara.send(Server.requests.list()).is_empty()
+    deleting = Server.people.withdraw(client_id)
+    expect mara.send(deleting) fails e and e.message.contains("can only be disabled")
+  })
+}
+
 test "she can't enter a request for someone until she has approved them" with test_tabs {
   play(() => {
     (mara, _) = (photographer(), stranger("eve"))

@@ -9,7 +9,7 @@ pub State is saved_state.Stored {
   staff_role = Role.photographer.rank()
 
   fn rules(before: State, after: State, edit tx: saved_state.Tx) {
-    State { names, applicants, pictures, requests, licenses } = after
+    State { names, applicants, disabled, pictures, requests, licenses } = after
     by_photographer = tx.role >= Role.photographer.rank()
 
     only_own_name = names.all_changes(before.names, (member_id, _, _) => member_id == tx.user_id)
@@ -34,6 +34,14 @@ pub State is saved_state.Stored {
       her_approvals,
     )
     proved require kept_her_approvals
+
+    is_true_copy = disabled.all_changes(before.disabled, (member_id, _, row) => {
+      (row is not none) == (tx.members.get(member_id)?.disabled == true)
+    })
+
+    kept_true_copy =
+      tx.keeps_rule("the copy of who is disabled changes only to match the accounts", is_true_copy)
+    proved require kept_true_copy
 
     her_pictures = pictures.all_changes(before.pictures, (_, _, picture) => {
       by_photographer and picture is not none

@@ -9,7 +9,7 @@ part statuses
 
 import calls
 import unicode
-import server/backend { User }
+import server/backend { Staff, User }
 import server/backend_uploads { SavedFile }
 import server/members
 import server/private_rows { Private }
@@ -75,6 +75,9 @@ pub type State {
   // which includes any that was saved before there was this table.
   pub applicants: store.Table<Text, ()> = store.Table(),
 
+  // The ids of the accounts that are disabled. It's a copy, since a query can't read the members.
+  pub disabled: store.Table<Text, ()> = store.Table(),
+
   pub pictures: store.Table<Text, Picture, store.InMemory, PictureIndexes> = store.Table(),
 
   // A request's note may tell of a book or a campaign that hasn't been announced.
@@ -97,6 +100,15 @@ pub const store_options: saved_state.Options = saved_state.Options {
     // If the photographer shares her role, as with an agent, either can take it from the other.
     top_role: Role.photographer.rank(),
   },
+}
+
+// Call this after any change to whether an account is disabled, including its removal.
+pub fn State.copy_disabled(edit self, accounts: members.Members, member_id: Str) {
+  if accounts.get(member_id)?.disabled != true {
+    @disabled.remove(member_id)
+  } else if not @disabled.has(member_id) {
+    @disabled.insert(member_id, ())
+  }
 }
 
 pub fn State.add_request(edit self, id: Str, request: Request) {

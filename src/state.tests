@@ -67,6 +67,10 @@ test "only the photographer approves someone, and it isn't taken back" {
   expect not is_allowed(user_id, current => current.applicants.insert("ann", ()))
 }
 
+test "an account that isn't disabled can't be marked as if it were" {
+  expect not is_allowed(each("ann", "bo", "mara"), current => current.disabled.insert("bo", ()))
+}
+
 test "only the photographer changes a picture, and none is removed" {
   (id, dunes) = (each("fog", "new"), Picture { title: "Dunes", caption: "" })
   expect is_allowed("mara", current => current.pictures.put(id, dunes))

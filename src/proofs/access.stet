@@ -21,6 +21,16 @@ pub proof fn same_requests(one: State, other: State, user: User) {
   }
 }
 
+pub proof fn same_open_requests(one: State, other: State, user: User) {
+  require one.looks_like(other, user)
+  claim if one.open_requests_for(user) returns these
+      and other.open_requests_for(user) returns those {
+    identical(these, those)
+  }
+
+  same_requests(one, other, user)
+}
+
 pub proof fn same_licenses(one: State, other: State, user: User) {
   require one.looks_like(other, user)
   claim if one.licenses_for(user) returns these and other.licenses_for(user) returns those {

@@ -52,13 +52,13 @@ proof fn same_waiting(
     identical(this, that)
   }
 
-  state.same_requests(one, other, user)
-  if one.requests_for(user) returns rows {
+  state.same_open_requests(one, other, user)
+  if one.open_requests_for(user) returns rows {
     same_request_rows(
       one,
       other,
       user,
-      rows.filter(((_, request)) => request.closing is none and is_wanted(request.terms)),
+      rows.filter(((_, request)) => is_wanted(request.terms)),
       today,
     )
   }
