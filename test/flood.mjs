@@ -2,81 +2,20 @@
 // Accounts send the largest request over and over, for a picture that has a hundred licenses. The
 // photographer's screens still have to open.
 import assert from "node:assert/strict"
-import { spawn } from "node:child_process"
-import { randomUUID } from "node:crypto"
-import { setTimeout as sleep } from "node:timers/promises"
+import { forPeople, joined, signedIn, withServer } from "./support/server.mjs"
 
 const territories = `uk_ireland france germany nordics rest_of_europe united_states canada
   latin_america china japan rest_of_asia oceania africa middle_east`.split(/\s+/)
 const uses = `advertising book_covers book_interiors editorial packaging merchandise film_tv
   web_social`.split(/\s+/)
 const tomorrow = Math.floor(Date.now() / 86_400_000) + 1
-const password = "a-long-password"
-const url = process.env.URL
-
-const server = spawn(process.env.PROGRAM, {
-  env: { ...process.env, ADMIN_EMAIL: "mara@example.com", ADMIN_PASSWORD: password, SMTP: "log" },
-  timeout: 300_000,
-})
-let log = ""
-for (const stream of [server.stdout, server.stderr]) stream.on("data", text => log += text)
-
-async function eventually(find) {
-  for (let tries = 0; tries < 600; tries++) {
-    const found = await find()
-    if (found) return found
-    await sleep(50)
-  }
-  assert.fail(`gave up waiting:\n${log}`)
-}
-
-class Caller {
-  cookie = ""
-
-  async post(path, body) {
-    const headers = {
-      "content-type": "application/json",
-      "idempotency-key": randomUUID(),
-      cookie: this.cookie,
-      origin: url,
-    }
-    const request = { method: "POST", headers, body: JSON.stringify(body) }
-    const reply = await fetch(`${url}/_calls/${path}`, request)
-    this.cookie = reply.headers.get("set-cookie")?.split(";")[0] ?? this.cookie
-    return { status: reply.status, text: await reply.text() }
-  }
-
-  async send(path, body = {}) {
-    const { status, text } = await this.post(path, body)
-    assert.equal(status, 200, `${path} got ${status}: ${text.slice(0, 200)}`)
-    return JSON.parse(text)
-  }
-}
-
-async function joined(name) {
-  const [caller, since] = [new Caller(), log.length]
-  const details = { name, email: `${name}@example.com`, password }
-  await caller.send("account/join", details)
-  const [, code] = await eventually(() => log.slice(since).match(/mail: +(\w+-\w+-\w+)/))
-  await caller.send("account/join", { ...details, code })
-  return caller
-}
-
-// Calls one of the People screen's mutations for each account that has one of these names.
-async function forPeople(mara, names, path, body = {}) {
-  for (const { id, name } of await mara.send("people/list")) {
-    if (names.includes(name)) await mara.send(path, { id, ...body })
-  }
-}
 
 function scope(territories, uses, from, days) {
   return { territories, uses, period: { first: tomorrow + from, last: tomorrow + from + days } }
 }
 
-try {
-  await eventually(() => fetch(`${url}/healthz`).catch(() => null))
-  const [mara, ann, eve] = [new Caller(), await joined("ann"), await joined("eve")]
-  await mara.send("account/sign_in", { email: "mara@example.com", password })
+await withServer(async () => {
+  const [mara, ann, eve] = [await signedIn("mara"), await joined("ann"), await joined("eve")]
   await forPeople(mara, ["ann", "eve"], "people/approve")
   const picture_id = await mara.send("pictures/add", { details: { title: "Fog", caption: "" } })
   const asking = (is_exclusive, scope, note = "") => {
@@ -147,6 +86,4 @@ try {
   assert.equal((await mara.send("requests/list")).at(-1).id, last)
   assert.equal((await mara.send("picture_page/get", { id: picture_id })).waiting.at(-1).id, last)
   assert.equal((await mara.send("request_page/get", { id: last })).request.stage, "free")
-} finally {
-  server.kill()
-}
+})
