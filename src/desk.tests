@@ -1,5 +1,5 @@
 import test_tabs { css }
-import server/scenarios { TestClient, becomes_true }
+import server/scenarios { TestClient, becomes_true, kill, set_disk_fault, start }
 import ../share/rights { scope }
 import ./account { joined, photographer }
 import ./decisions { grant_free }
@@ -104,5 +104,17 @@ test "a disabled client's waiting request leaves her screens, and comes back whe
 
     mara.send(Server.people.set_disabled(id_of(mara, "ann"), false))
     expect listings(mara, fog, bos) == before
+  })
+}
+
+test "a disabled client's request stays off her desk after a restart, even on a full disk" {
+  play(() => {
+    (mara, ann) = (photographer(), joined("ann"))
+    _ = ask(ann, add_picture(mara, "Fog"), french_ads("03-01", "03-31"))
+    mara.send(Server.people.set_disabled(id_of(mara, "ann"), true))
+    kill()
+    set_disk_fault(each(:ok, :full))
+    start([])
+    expect mara.send(Server.desk.get()).ready.is_empty()
   })
 }

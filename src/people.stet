@@ -7,6 +7,7 @@ import calls
 import server/backend { After, Staff, Tx }
 import server/members
 import server/password_reset
+import server/rules
 import ./account
 import ./account { UserName }
 import ./account_mail
@@ -27,6 +28,13 @@ pub fn add_photographer() {
       draft.state.names.insert(member.id, "Photographer")
     },
   )
+}
+
+// An earlier release disabled accounts without keeping the State's copy.
+pub fn copy_all_disabled() {
+  database.change(rules.no_caller(), (db, tx) => {
+    for member in tx.members.list().items { db.copy_disabled(tx.members, member.id) }
+  })
 }
 
 pub data Person {
