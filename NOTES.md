@@ -41,7 +41,7 @@ A *right* is one use of a picture, in one territory, on one day.
 | Accounts | joins | changes their password | changes their password | approves, invites, disables and gives roles |
 
 ## Other rules that a user would notice
-- The People screen lists those who are waiting for approval first. She turns one down by disabling them, and has to enable them again before she can approve them.
+- Her desk says how many are waiting for approval, without the disabled ones, and links to the People screen, which lists them first. She turns one down by disabling them, and has to enable them again before she can approve them.
 - An address that has joined can't also be invited, so she approves it instead.
 - A disabled client's waiting requests leave her desk, each picture's page, the rivals beside other requests, and each license's page. Her table of requests keeps only those from which something was granted, even if that has since been ended. However many are left out, they mustn't slow those screens noticeably.
 - Each of those requests still opens by its link and can be decided there, and all come back if she enables the client. Their licenses stand, are listed, and still clash.

@@ -20,6 +20,12 @@ pub fn State.may_deal(self, user: User) -> Bool {
   is_photographer(user) or @is_approved(user.id)
 }
 
+// One whom she has disabled has been turned down, and isn't waiting.
+pub fn State.count_awaiting_approval(self, user: User) -> Int {
+  if not is_photographer(user) { return 0 }
+  @applicants.all().keys().count(id => not @disabled.has(id))
+}
+
 // ## Pictures
 // Everyone who is signed in may see them. A retired one leaves a client's catalog, but can still be
 // opened from its licenses.

@@ -11,6 +11,7 @@ pub data Desk {
   blocked: List<ListedRequest>,
   licenses_in_force: Int,
   ending_soon: List<ListedLicense>,  // These end within 30 days. The soonest is first.
+  awaiting_approval: Int,
 }
 
 export query get(user: User, db: State, now: Now) -> Desk {
@@ -29,6 +30,7 @@ export query get(user: User, db: State, now: Now) -> Desk {
     blocked: waiting.filter(request => not request.stage.is_ready()),
     licenses_in_force: in_force.size,
     ending_soon: in_force.filter(license => last_day(license) - today <= 30).sorted_by(last_day),
+    awaiting_approval: db.count_awaiting_approval(user),
   }
 }
 

@@ -1,11 +1,11 @@
 import test_tabs { css }
-import server/scenarios { TestClient, becomes_true, kill, set_disk_fault, start }
+import server/scenarios { TestClient, becomes_true, kill, set_disk_fault, start, wait }
 import ../share/rights { scope }
-import ./account { joined, photographer }
+import ./account { joined, photographer, stranger }
 import ./decisions { grant_free }
 import ./licenses { ending, licensed }
 import ./main { play }
-import ./people { id_of }
+import ./people { approve_by_name, id_of }
 import ./pictures { add_picture }
 import ./licensing { Wanted }
 import ./requests { ask, french_ads }
@@ -46,6 +46,26 @@ test "the desk counts and lists what's waiting, and follows a license that's end
     expect desk.texts(css(".ending small:last-child"))
       == ["1 Mar 2027", "1 Mar 2027 – 14 Mar 2027", "1 Mar 2027 – 31 Mar 2027"]
     expect desk.texts(css(".ready a")) == ["Fog for bo", "Fog for cy", "Dunes for ann"]
+  })
+}
+
+test "the desk counts those who await approval, without the disabled ones, and links to them" {
+  play(() => {
+    (mara, ann) = (photographer(), joined("ann"))
+    desk = mara.open_tab("/")
+    expect desk.count(css(".applicants")) == 0
+    (eve, _, _) = (stranger("eve"), stranger("flo"), stranger("gus"))
+    expect becomes_true(5s, () => desk.is_visible("3 people are waiting for approval"))
+    for client in [ann, eve] { expect client.send(Server.desk.get()).awaiting_approval == 0 }
+
+    mara.send(Server.people.set_disabled(id_of(mara, "flo"), true))
+    expect becomes_true(5s, () => desk.is_visible("2 people are waiting for approval"))
+    mara.send(Server.people.set_disabled(id_of(mara, "flo"), false))
+    expect becomes_true(5s, () => desk.is_visible("3 people are waiting for approval"))
+    for name in ["eve", "gus"] { approve_by_name(mara, name) }
+    wait(5s)
+    desk.click("1 person is waiting for approval")
+    expect desk.texts(css(".applicants small")) == ["flo@example.com · client, not approved"]
   })
 }
 

@@ -67,6 +67,7 @@ await withServer(async () => {
   const statuses = await flood()
   await checkScreens()
   assert.deepEqual(statuses, new Set([403]))
+  assert.equal((await mara.send("desk/get")).awaiting_approval, 60)
 
   // She approves them all, they send the same again, and she disables them.
   await forPeople(mara, names, "people/approve")

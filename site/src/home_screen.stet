@@ -26,6 +26,13 @@ view HomeScreen(edit search: Text = "") at "/" in Shell {
 view PhotographersDesk(overview: Desk, has_pictures: Bool) {
   <title>"Desk"</title>
   <h1>"Desk"</h1>
+  if overview.awaiting_approval > 0 {
+    <p class="alert applicants">
+      <a href="/people">
+        "{overview.awaiting_approval.with_noun("person is", "people are")} waiting for approval"
+      </a>
+    </p>
+  }
   <dl class="stats">
     <div><dt>"Ready to decide"</dt><dd>{overview.ready.size}</dd></div>
     <div><dt>"Blocked by a license"</dt><dd>{overview.blocked.size}</dd></div>
