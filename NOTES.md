@@ -50,6 +50,8 @@ A *right* is one use of a picture, in one territory, on one day.
 - A license that was agreed elsewhere is recorded by entering a request for its client, from today on, and granting it. A client with requests can be disabled, but not deleted, and their licenses stand.
 - A title that differs in anything that shows, such as an accent or a curly apostrophe, is another title.
 - A client is mailed each grant, refusal and early ending. The photographer is mailed a new request, unless that client made another in the hour before. So is anyone who shares her role, from when they accept it until they lose it.
+- She's mailed when someone joins, unless she was told of another in the hour before. Those who join in that hour get no mail of their own later. Mail that an outage has held up can arrive together.
+- A client is mailed once when she approves them, and a picture's page that they have open then offers the form. Being given her role sends no mail.
 - A period includes its first day and its last.
 - A client's own licenses never clash with their requests, so they can upgrade from shared to exclusive.
 - A waiting request reserves nothing. Of two that want the same rights, the one that's granted first gets them.

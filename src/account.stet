@@ -3,6 +3,7 @@ import calls
 import server/backend { Password, Session, User }
 import ../share/joining { anyone_may_join }
 import ./account_mail
+import ./notices
 import ./state { database, State }
 
 pub type UserName = state.UserName
@@ -33,6 +34,7 @@ export mutation join(
   backend.sign_up_with_code(edit session, email, password, code, database, (draft, user) => {
     draft.state.names.insert(user.id, name)
     draft.state.applicants.insert(user.id, ())
+    notices.tell_of_joining(edit draft.state, edit draft.tx, user.name)
   })
 }
 

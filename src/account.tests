@@ -10,8 +10,11 @@ import ./people { approve_by_name, invited }
 // Returns a client who has joined by themselves, and whom the photographer has approved.
 pub fn joined(name: Str) -> TestClient {
   if not anyone_may_join { return invited(name).0 }
-  client = stranger(name)
+  (client, since) = (stranger(name), checkpoint())
   approve_by_name(photographer(), name)
+
+  // So that the scene doesn't take this mail for one of its own.
+  expect becomes_true(20s, () => not since.outgoing_calls("MAIL {name}@example.com").is_empty())
   client
 }
 

@@ -1,5 +1,5 @@
-// Mail that tells a client of a decision, and the photographer of a new request. Each is queued in
-// the change that it's about, so it's sent only if that was saved.
+// Mail that tells a client of a decision, and the photographer of a new request or a new account.
+// Each is queued in the change that it's about, so it's sent only if that was saved.
 import error
 import json { Json }
 import smtp
@@ -15,8 +15,18 @@ import ./requests
 import ./roles
 import ./state { database, State }
 
-// If it has a `photographer_id`, it's dropped unless they're still one when it's sent.
-data Notice { to: Text, subject: Text, text: Text, request_id: Text, photographer_id: Text? = none }
+// Where a notice's link leads. Each is named by its address.
+type Screen = requests | people | pictures
+
+data Notice {
+  to: Text,
+  subject: Text,
+  text: Text,
+  screen: Screen = :requests,
+  request_id: Text? = none,       // the one to open there
+  photographer_id: Text? = none,  // It's dropped unless they're still one when it's sent.
+}
+
 Notice is Json { is_saved = true }
 
 data Notices {}
@@ -25,6 +35,28 @@ Notices is jobs.Queue {
   name = "notices"
   Value = Notice
 }
+
+// ## Accounts
+
+// Anyone can join, so this does nothing for an hour after each time that it tells her. It leaves
+// out their name, in which a stranger could write her anything.
+pub fn tell_of_joining(edit db: State, edit tx: Tx, email: Str) {
+  if db.last_join_notice is some(last) and tx.now < last + 1h { return }
+  db.last_join_notice = tx.now
+  text = "{email} has joined, and is waiting for your approval. You won't be mailed about others who join in the next hour, but they'll be listed here too:"
+  tell_photographers(edit tx, "Someone is waiting for your approval", text, :people)
+}
+
+pub fn tell_of_approval(edit tx: Tx, to: Str) {
+  Notices {}.add(edit tx, to, Notice {
+    to,
+    subject: "You've been approved",
+    text: "The photographer has approved your account. You can now see which rights are free, and ask for a license.",
+    screen: :pictures,
+  })
+}
+
+// ## Requests
 
 // The request that a notice is about, and its picture's title.
 pub type Topic { request_id: Text, request: Request, title: Text }
@@ -38,26 +70,18 @@ pub fn about(db: State, user: User, request_id: Str) -> Topic {
 
 pub fn Topic.tell_of_request(self, edit tx: Tx, client_name: Str) {
   text = "{client_name} has asked for “{@title}”:\n\n{@line(@request.terms.scope)}"
-  for member in tx.members.list().items {
-    if sees_every_request(member) {
-      @queue(edit tx, member.name, "A new request", text, photographer_id: member.id)
-    }
-  }
-}
-
-fn sees_every_request(member: Member) -> Bool {
-  roles.with_rank(member.role) is :photographer and not member.disabled and not member.invited
+  tell_photographers(edit tx, "A new request", text, :requests, request_id: @request_id)
 }
 
 pub fn Topic.tell_of_grant(self, edit tx: Tx, granted: [Scope]) {
   lines = granted.map(scope => @line(scope)).join("\n")
   text = "You've been granted these rights to “{@title}”:\n\n{lines}"
-  @queue(edit tx, @request.contact, "Your license has been granted", text)
+  @tell_client(edit tx, "Your license has been granted", text)
 }
 
 pub fn Topic.tell_of_refusal(self, edit tx: Tx, note: Str) {
   text = "The photographer has declined whatever was still waiting in your request for “{@title}”."
-  @queue(edit tx, @request.contact, "Your request has been declined", with_note(text, note))
+  @tell_client(edit tx, "Your request has been declined", with_note(text, note))
 }
 
 pub fn Topic.tell_of_ending(self, edit tx: Tx, ended: License, note: Str) {
@@ -68,7 +92,7 @@ pub fn Topic.tell_of_ending(self, edit tx: Tx, ended: License, note: Str) {
   }
 
   text = "The photographer has ended this license for “{@title}”:\n\n{@line(ended.terms.scope)}\n\n{outcome}"
-  @queue(edit tx, @request.contact, "Your license has been ended early", with_note(text, note))
+  @tell_client(edit tx, "Your license has been ended early", with_note(text, note))
 }
 
 fn Topic.line(self, scope: Scope) -> Text {
@@ -80,14 +104,37 @@ fn with_note(text: Str, note: Str) -> Text {
   if note.is_blank() { text } else { "{text}\n\n“{note}”" }
 }
 
-fn Topic.queue(self, edit tx: Tx, to: Str, subject: Str, text: Str, photographer_id: Text? = none) {
-  Notices {}.add(edit tx, to, Notice {
-    to,
-    subject,
-    text,
-    request_id: @request_id,
-    photographer_id,
-  })
+fn Topic.tell_client(self, edit tx: Tx, subject: Str, text: Str) {
+  to = @request.contact
+  Notices {}.add(edit tx, to, Notice { to, subject, text, request_id: @request_id })
+}
+
+// ## Sending
+
+fn tell_photographers(
+  edit tx: Tx,
+  subject: Str,
+  text: Str,
+  screen: Screen,
+  request_id: Text? = none,
+) {
+  for member in tx.members.list().items {
+    if not sees_every_request(member) { continue }
+    notice = Notice {
+      to: member.name,
+      subject,
+      text,
+      screen,
+      request_id,
+      photographer_id: member.id,
+    }
+
+    Notices {}.add(edit tx, member.name, notice)
+  }
+}
+
+fn sees_every_request(member: Member) -> Bool {
+  roles.with_rank(member.role) is :photographer and not member.disabled and not member.invited
 }
 
 // Sends notices until the server stops. account_mail.stet logs what's wrong with the settings.
@@ -97,13 +144,18 @@ pub fn send_queued() {
 }
 
 fn send(mailer: Mailer, site_url: Href, job: jobs.Job<Notice>) {
-  Notice { to, subject, text, request_id, photographer_id } = job.value
+  Notice { to, subject, text, screen, request_id, photographer_id } = job.value
   if photographer_id is some(id) and database.members().get(id).map(sees_every_request) != true {
     return
   }
 
   address = smtp.Address.parse_international(to) else fail jobs.give_up(error.other("bad address"))
-  link: Href = "{site_url}/requests/{request_id}"
+  link: Href = if request_id is some(id) {
+    "{site_url}/{screen.name}/{id}"
+  } else {
+    "{site_url}/{screen.name}"
+  }
+
   message = smtp.Mail {
     sender: smtp.Mailbox { name: "Picture Rights", address: mailer.sender },
     to: [smtp.Mailbox { name: "", address }],

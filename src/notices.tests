@@ -1,6 +1,9 @@
 import calls { Seen }
-import server/scenarios { Checkpoint, TestClient, checkpoint, last_as_reply, set_peer, wait }
-import ./account { joined, photographer }
+import tasks
+import server/scenarios {
+  Checkpoint, TestClient, checkpoint, kill, last_as_reply, set_peer, start, wait,
+}
+import ./account { joined, photographer, stranger }
 import ./decisions { granting, look_at }
 import ./licenses { ending, licensed }
 import ./licensing { Wanted }
@@ -162,4 +165,74 @@ fn Agent.happen(self, mara: TestClient) {
     :demoted => mara.send(Server.people.set_role(id, :client))
     :disabled => mara.send(Server.people.set_disabled(id, true))
   }
+}
+
+test "she and her agent hear of the first and the third who join, at 10:00, 10:20 and 11:30" {
+  play(() => {
+    (_, since) = (invited("cy", :photographer), checkpoint())
+    for (pause, name) in [(1h, "eve"), (20m, "flo"), (70m, "gus")] {
+      wait(pause)
+      _ = stranger(name)
+    }
+
+    wait(2h)
+    rest =
+      "You won't be mailed about others who join in the next hour, but they'll be listed here too:"
+    for name in ["mara", "cy"] {
+      expect mail_to(name, since) == [
+        [
+          "eve@example.com has joined, and is waiting for your approval. {rest}",
+          "https://app.example/people",
+        ],
+        [
+          "gus@example.com has joined, and is waiting for your approval. {rest}",
+          "https://app.example/people",
+        ],
+      ]
+    }
+  })
+}
+
+test "the hour runs from her last mail and not the last to join, and a restart doesn't end it" {
+  play(() => {
+    since = checkpoint()
+    for (pause, name, mails) in [(0s, "a", 1), (58m, "b", 1), (2m, "c", 2), (58m, "d", 2)] {
+      wait(pause)
+      kill()
+      start([])
+      _ = stranger(name)
+      expect mail_to("mara", since).size == mails
+    }
+  })
+}
+
+test "she gets one mail when several join at once" {
+  play(() => {
+    since = checkpoint()
+    simulate(only: [], () => { _ = tasks.map_index(3, number => stranger("eve{number}")) })
+    expect mail_to("mara", since).size == 1
+  })
+}
+
+test "a client is mailed once, though she approves them from two tabs at once, and again later" {
+  play(() => {
+    (mara, _) = (photographer(), stranger("eve"))
+    (approving, since) = (Server.people.approve(id_of(mara, "eve")), checkpoint())
+    simulate(only: [], () => {
+      expect tasks.map_index(2, _ => mara.post_call(approving).status()) == [200, 200]
+    })
+
+    mara.send(approving)
+    expect mail_to("eve", since) == [
+      [
+        "The photographer has approved your account. You can now see which rights are free, and ask for a license.",
+        "https://app.example/pictures",
+      ],
+    ]
+  })
+}
+
+test "a notice that the last release queued still leads to its request" {
+  notice = json.decode<Notice>(`{"to":"ann@example.com","subject":"","text":"","request_id":"1"}`)
+  expect notice.screen is :requests and notice.request_id == "1"
 }

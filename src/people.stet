@@ -11,6 +11,7 @@ import server/rules
 import ./account
 import ./account { UserName }
 import ./account_mail
+import ./notices
 import ./roles { Role }
 import ./state { database, State }
 
@@ -104,6 +105,7 @@ export mutation approve(_: Staff, edit db: State, edit tx: Tx, id: Text) {
   }
 
   db.applicants.remove(id)
+  notices.tell_of_approval(edit tx, member.name)
 }
 
 // Sharing her role with someone also approves them.

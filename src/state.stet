@@ -75,6 +75,9 @@ pub type State {
   // which includes any that was saved before there was this table.
   pub applicants: store.Table<Text, ()> = store.Table(),
 
+  // When the photographer was last told that someone had joined.
+  pub last_join_notice: Moment? = none,
+
   // The ids of the accounts that are disabled. It's a copy, since a query can't read the members.
   pub disabled: store.Table<Text, ()> = store.Table(),
 
