@@ -113,6 +113,7 @@ test "sharing her role approves someone for good, and making them a client doesn
     (mara, _) = (photographer(), stranger("eve"))
     eve_id = id_of(mara, "eve")
     mara.send(Server.people.set_role(eve_id, :client))
+    expect mara.post_call(Server.people.invite("eve", "eve@example.com", :client)).status() == 409
     expect unapproved(mara) == ["eve"]
     mara.send(Server.people.set_role(eve_id, :photographer))
     mara.send(Server.people.set_role(eve_id, :client))

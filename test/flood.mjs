@@ -45,7 +45,8 @@ await withServer(async () => {
     return statuses
   }))).flat())
 
-  const id = await ann.send("requests/make", asking(false, scope(["japan"], ["editorial"], 900, 9)))
+  const honest = asking(false, scope(["japan"], ["editorial"], 900, 9))
+  const id = await ann.send("requests/make", honest)
   const [license] = await mara.send("licenses/list")
   const ids = requests => requests.map(request => request.id)
   const checkScreens = async () => {
@@ -82,7 +83,7 @@ await withServer(async () => {
     assert.equal(status, 200, text)
   }
 
-  const last = await ann.send("requests/make", asking(false, scope(["japan"], ["editorial"], 900, 9)))
+  const last = await ann.send("requests/make", honest)
   assert.equal((await mara.send("desk/get")).ready.at(-1).id, last)
   assert.equal((await mara.send("requests/list")).at(-1).id, last)
   assert.equal((await mara.send("picture_page/get", { id: picture_id })).waiting.at(-1).id, last)

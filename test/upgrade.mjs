@@ -1,6 +1,6 @@
 #!/usr/bin/env node
-// Starts on data that was saved by the last release before approvals. Ann and Eve had joined. Ann had
-// asked for nothing. Eve had a request waiting, for January 2100, and had been disabled.
+// Starts on data that was saved by the last release before approvals. Ann and Eve had joined. Ann
+// had asked for nothing. Eve had a request waiting, for January 2100, and had been disabled.
 import assert from "node:assert/strict"
 import { execFileSync } from "node:child_process"
 import { fileURLToPath } from "node:url"
@@ -14,7 +14,8 @@ await withServer(async () => {
   assert.deepEqual((await mara.send("people/list")).map(it => it.is_approved), [true, true, true])
 
   const [picture] = await ann.send("pictures/list")
-  const scope = { territories: ["japan"], uses: ["editorial"], period: { first: 47482, last: 47512 } }
+  const period = { first: 47482, last: 47512 }
+  const scope = { territories: ["japan"], uses: ["editorial"], period }
   const wanted = { picture_id: picture.id, is_exclusive: true, scope }
   await ann.send("requests/make", { wanted, note: "" })
 
