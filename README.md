@@ -4,9 +4,9 @@ A photographer's licensing desk. Clients pick a picture and ask for territories,
 
     ADMIN_EMAIL=you@example.com ADMIN_PASSWORD=a-long-password stet run --watch
 
-Open http://127.0.0.1:8081 and sign in with those, as the photographer. Anyone else can join as a client, with a mailed code, which `stet run` prints. She can share her role on the People screen, and either holder can then demote or disable the other. It needs Node 22.15 or later, and the tests need Chromium.
+Open http://127.0.0.1:8081 and sign in with those, as the photographer. Anyone else can join as a client, with a mailed code, which `stet run` prints, and can browse the pictures until she approves them on the People screen. She can share her role there, and either holder can then demote or disable the other. It needs Node 22.15 or later, and the tests need Chromium.
 
-NOTES.md has the rules, and the questions that the brief left open.
+NOTES.md has the rules, and the owner's answers to the questions that the brief left open.
 
 ## What's proved
 `stet prove` shows these for every input. The proofs stop at the server's queries and mutations. They take Stet's word for how rows are kept, who is calling and what time it is, and they say nothing of a call that panics.
@@ -14,18 +14,24 @@ NOTES.md has the rules, and the questions that the brief left open.
 **The brief's three rules**
 - **An exclusive license never overlaps another client's for the same picture.** No change to the saved data can make one, whatever screen it comes from. The server also checks this on every save. A new release checks the rows that it starts with, and that check is proved to mean the same as the rule.
 - **A request's pieces make up exactly the request,** in every reply that has pieces, including the form's preview. Each use, in each territory, on each day is in just one piece, and the pieces hold nothing else. A day that's still waiting clashes just when another client's saved license holds it and either side is exclusive. Otherwise it's available. A listed request has the picture and exclusivity that were saved. The calendar's taken rights are just those that others hold exclusively, from today on.
-- **No reply tells a client who holds another license.** A client's replies depend only on the catalog, on their own name, requests and licenses, and on which rights they can't have. So no reply shows who the holders are, how many there are, or what anyone else is waiting for. One reply doesn't show whether a license was ended early, though a client who looks twice can see that rights were freed. This covers the reply or refusal of the nine queries that a client can call, and whether making or withdrawing a request is refused, and why. It doesn't cover an export that's added later, until that's listed in src/privacy.stet.
+- **No reply tells a client who holds another license.** A client's replies depend only on the catalog, on their own name, approval, requests and licenses, and on which rights they can't have. So no reply shows who the holders are, how many there are, or what anyone else is waiting for. One reply doesn't show whether a license was ended early, though a client who looks twice can see that rights were freed. This covers the reply or refusal of the nine queries that a client can call, and whether making or withdrawing a request is refused, and why. It doesn't cover an export that's added later, until that's listed in src/privacy.stet.
+
+**Approval**
+- **Someone who awaits approval learns nothing about any request or license.** Their replies and refusals, from those same calls, are the same whatever requests and licenses are saved. They can't make or preview a request, and a picture's page has a calendar for everyone but them.
+- **Approving, disabling or enabling someone changes no request and no license,** and nor does giving a role. Disabling and enabling approve nobody.
 
 **What each decision does**
 - **A grant saves just the pieces that she chose,** each as one license, and changes no other row of the app's. It succeeds just when the pieces are as she saw them and she has chosen one or more that are available.
 - **Ending a license frees just its later days.** A waiting request's clash becomes available just where it's on or after that day and no other license is in the way. Nothing else changes for any other request. A license that's as she saw it can be ended from any day between today and its last.
-- **Making a request saves just the rights that were asked for.** It succeeds just when the client has an account, the caller may ask in their name, the picture isn't retired, the first day hasn't passed, and a client who asks for themselves is within their allowance.
+- **Making a request saves just the rights that were asked for.** It succeeds just when the client has an account and is approved, the caller may ask in their name, the picture isn't retired, the first day hasn't passed, and a client who asks for themselves is within their allowance.
 - **Declining or withdrawing only closes that request.** Its client can withdraw one that's waiting, and she can decline one just when it's waiting and is as she saw it.
 
 Where those say that a call succeeds, they suppose that the request's picture is saved, and leave out a failure of the disk.
 
 **What no change can do,** including one that's added later. These are also checked on every save.
 - Only the photographer changes a picture, grants or ends a license, or names someone else.
+- Whoever joins awaits approval from the change that saves their name. Only the photographer approves someone, and it's never taken back.
+- A request is never added for someone who awaits approval, even by her.
 - A license lies within an open request, has its client, picture and exclusivity, and doesn't begin in the past.
 - A license can only get shorter. It's never deleted, and never loses a day that has passed.
 - A request is made by its client or the photographer. What it asks for never changes, and it can only be declined by her or withdrawn by them, once.
@@ -39,16 +45,17 @@ These are checked at run time:
 - A request is saved under its own client. No change can save one otherwise, and reading such a row panics.
 
 These are only tested, by `stet test`:
-- **That the running server keeps holders secret.** Tests play a scene twice, and compare all that a third client is sent by any route. They swap the holder of an exclusive license and of a shared one, an early ending for a license that runs out, and two holders for one. They also hide other clients' requests, and one checks that an open page is sent nothing about those.
-- **Which rows each list has,** such as the desk's, and the licenses and rivals beside a request. src/model.tests runs generated requests, decisions, stale screens, midnights and crashes against a plain list of rights, and compares the desk's requests and both tables after each.
+- **That the running server keeps holders secret.** Tests play a scene twice, and compare all that a third client is sent by any route. They swap the holder of an exclusive license and of a shared one, an early ending for a license that runs out, and two holders for one. They also hide other clients' requests, and one checks that an open page is sent nothing about those. Two more do the same for someone who awaits approval, with a license and without it.
+- **Which rows each list has,** such as the desk's, and the licenses and rivals beside a request. That includes leaving out a disabled client's requests. src/model.tests runs generated requests, decisions, stale screens, disabled clients, midnights and crashes against a plain list of rights, and compares the desk's requests and both tables after each. At the end, and whenever a client is disabled or enabled, it also compares the requests beside each picture, request and license.
 - That the day changes at midnight in UTC, and that a period includes both of its ends. The proofs build on those two definitions.
 - Decisions that race, in a few orders each, lost replies, crashes and restarts.
 - That the pieces which the page sends to be granted are the ones that she left ticked.
-- Accounts, everything that the page shows, the previews, and the mail and who gets it.
+- That an account from before there were approvals is approved, and that one which was disabled then is left out of her lists. test/upgrade.mjs starts on data that such a release saved.
+- Accounts, the count of those who await approval, everything that the page shows, the previews, and the mail and who gets it.
 
-A reply takes longer when a picture has more licenses, by about a microsecond for each, so a client who times many could guess their number. And nothing stops the photographer from naming someone in a message, a note or a caption, though each box reminds her not to.
+A reply takes longer when a picture has more licenses, by about a microsecond for each, so an approved client who times many could guess their number. And nothing stops the photographer from naming someone in a message, a note or a caption, though each box reminds her not to.
 
-The desk and the tables are sent whole. With 2,000 ordinary requests and 2,500 licenses, the slowest query took 0.3 seconds. One client's 100 largest requests make the desk 7 MB and 0.2 seconds on a picture with 100 licenses, and 32 MB and 3 seconds on one with 600. test/flood.mjs checks that it still opens. Many accounts together can stop it, which is the first question in NOTES.md.
+The desk and the tables are sent whole. With 2,000 ordinary requests and 2,500 licenses, the slowest query took 0.3 seconds. One client's 100 largest requests make the desk 7 MB and 0.2 seconds on a picture with 100 licenses, and 32 MB and 3 seconds on one with 600. test/flood.mjs checks that it still opens. A few dozen approved accounts together can stop it, until she disables them on the People screen, which still opens. The same script has 60 send 6,000 such requests. Once they're disabled, those add about 5 milliseconds to each of her screens. The People screen is sent whole too, with everyone who has ever joined.
 
 ## Where things are
 - share/ is for both sides. Start with rights.stet, and then pieces.stet, which does the carving.
@@ -65,3 +72,5 @@ For a hosting service, run `stet release --verify --target x86_64-linux-gnu` and
 - DATA is the folder that it saves in, which has to be on a disk that lasts. After the first start, set DATA_THERE=1, so that it won't start empty if that disk is missing. Back it up with `out/backup --from FOLDER --to NEW_FOLDER`, and never with cp.
 - ADMIN_EMAIL and ADMIN_PASSWORD add the photographer's account. Use an address that's yours, since its mail can reset the password. If no photographer can sign in, a new address adds another.
 - SMTP is the mail relay's HOST:PORT, and SMTP_LOGIN is user:password@HOST if it needs a login. MAIL_FROM is the sender's address, and SITE_URL is where a mail's links lead.
+
+A release from before approvals won't start on data that has them. Forcing it to would let in everyone who is waiting.
