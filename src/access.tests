@@ -58,6 +58,9 @@ fn set_up_client(name: Str) -> Customer {
   mara.send(Server.decisions.decline(Seen.of(declined), "Not for {name}"))
   held = licensed(client, picture_id, french_ads("07-01", "07-31"))
   mara.send(ending(held, "07-21", "Ended for {name}"))
+
+  // So that there is an invitation to withdraw.
+  mara.send(Server.people.invite("Invited", "invited-{number}@example.com", :client))
   Customer {
     people: [client],
     staff: [copy mara],
