@@ -1,7 +1,13 @@
 # Notes
 
 ## Open questions about the spec
-None is open. The owner has decided these, and each says what the app has to do.
+The ticket on offers left these open. Each says what the app does until the owner decides.
+
+- **Is a withdrawal an answer to an offer?** It's taken not to be, so it sends no mail, as before. The offer just leaves her desk.
+- **Does a disabled client's request with an open offer stay in her table of requests?** It doesn't, unless something was granted from it. The offer stays on her desk and her calendar, and links to it.
+- **May a client accept from a screen that was drawn before midnight?** They may, and lose the day that has passed. Every confirmation warns of that.
+
+The owner has decided these, and each says what the app has to do.
 
 - **Anyone may join,** but the photographer approves them before they can ask for anything (rule 12).
 - **The allowance in rule 11 is 100.**
@@ -20,23 +26,28 @@ A *right* is one use of a picture, in one territory, on one day.
 
 1. An exclusive license never shares a right with another client's license for the same picture, whether that one is exclusive or shared, and however old the screen that it's granted from.
 2. Every right in a request is in exactly one of its pieces, and the pieces hold nothing else.
-3. A piece is called available only if granting it would keep rule 1. It's called a clash only if every right in it is blocked by a license.
-4. A client never learns who holds another license, or anything about another client's requests but which rights are taken.
-5. Only the photographer lists pictures, grants, declines, and ends licenses.
+3. A piece is called available only if granting it would keep rules 1 and 17. It's called a clash only if every right in it is blocked by a license or by another client's open offer.
+4. A client never learns who holds another license, or anything about another client's requests or offers but which rights are taken. No reply tells a hold from a license.
+5. Only the photographer lists pictures, grants, declines, makes and retracts offers, and ends licenses. A client gets a license by their own act only as rule 18 says.
 6. Nobody is given more than they asked for: a license lies within its request, and has the same client, picture and exclusivity.
-7. The photographer grants just what she saw. If the pieces have changed since, nothing is granted, and she's told.
+7. The photographer grants or offers just what she saw. If the pieces have changed since, nothing is granted or offered, and she's told.
 8. The past is never rewritten. No license is granted for a day that has passed, or loses one. A license can only get shorter, and is never deleted.
-9. What a request asks for never changes, and once it's declined or withdrawn, nothing more is granted from it.
+9. What a request asks for never changes, and once it's declined or withdrawn, nothing more is granted or offered from it.
 10. No two pictures have the same title, whatever their capitals, spacing or unseen marks, since one photograph listed twice could be sold exclusively twice.
-11. A client can make at most 100 requests after the newest one that was granted anything, so that one account can't bury the desk. Withdrawn and declined ones count. The photographer can always enter another for them.
-12. Someone who joins by themselves awaits approval. Until then no request can be added in their name, even by the photographer, and they learn nothing about any request or license. Nor are they told that anything is free.
+11. A client can make at most 100 requests after the newest one that was granted anything, outright or by an accepted offer, so that one account can't bury the desk. Withdrawn and declined ones count. The photographer can always enter another for them.
+12. Someone who joins by themselves awaits approval. Until then no request can be added in their name, even by the photographer, and they learn nothing about any request, offer or license. Nor are they told that anything is free.
 13. Only the photographer approves someone, and it's never taken back. An account is approved if she invited it or has given it her role, or if it was saved before there were approvals.
-14. Approving, disabling or enabling someone changes no request and no license, and frees no right. Enabling an account doesn't approve it.
+14. Approving, disabling or enabling someone changes no request, offer or license, and frees no right. Enabling an account doesn't approve it.
+15. An offer is of one or more available pieces of a request, cut to the days that she gave, and is never made to a disabled client. Its one fee is from 0.00 to 9,999,999.99, in EUR, GBP or USD. Its deadline is from today to 60 days ahead, and no later than its last day.
+16. An offer's terms never change, and it's never deleted. It's open until its deadline ends in UTC, unless it's accepted, turned down or retracted first, or its request is declined or withdrawn. It ends only once, and any ending but acceptance frees its rights at once.
+17. While an offer is open, nothing else is granted or offered from its request, and nothing that clashes with it is granted or offered to anyone else, however old the screen. To other clients it counts as a license of the same exclusivity. So its client can count on accepting it.
+18. Only its client accepts or turns down an offer, whole and while it's open. Accepting gives them just its rights that haven't passed, at its fee, which never changes afterward.
 
 | | A visitor | Someone who awaits approval | An approved client | The photographer |
 |-|-|-|-|-|
 | Pictures | nothing | sees them | sees them | lists, edits and retires them |
 | Requests | nothing | nothing | makes, sees and withdraws their own | sees, grants and declines all, and enters one for a client |
+| Offers | nothing | nothing | sees, accepts and turns down their own | sees, makes and retracts all |
 | Licenses | nothing | nothing | sees their own, and which rights are taken, but not by whom | sees all, and ends them |
 | Accounts | joins | changes their password | changes their password | approves, invites, disables and gives roles |
 
@@ -44,18 +55,27 @@ A *right* is one use of a picture, in one territory, on one day.
 - Her desk says how many are waiting for approval, without the disabled ones, and links to the People screen, which lists them first. She turns one down by disabling them, and has to enable them again before she can approve them.
 - An address that has joined can't also be invited, so she approves it instead.
 - A disabled client's waiting requests leave her desk, each picture's page, the rivals beside other requests, and each license's page. Her table of requests keeps only those from which something was granted, even if that has since been ended. However many are left out, they mustn't slow those screens noticeably.
-- Each of those requests still opens by its link and can be decided there, and all come back if she enables the client. Their licenses stand, are listed, and still clash.
-- A retired picture takes no new requests. Its licenses stand, and its waiting requests can still be decided.
+- Each of those requests still opens by its link and can be decided there, and all come back if she enables the client. She can't make them an offer. Their licenses and open offers stand, are listed, and still clash.
+- A retired picture takes no new requests. Its licenses stand, and its waiting requests can still be decided, or be made an offer.
 - A picture's preview is optional. The page shrinks it to 1,000 pixels, so the original never reaches the server.
 - A license that was agreed elsewhere is recorded by entering a request for its client, from today on, and granting it. A client with requests can be disabled, but not deleted, and their licenses stand.
 - A title that differs in anything that shows, such as an accent or a curly apostrophe, is another title.
-- A client is mailed each grant, refusal and early ending. The photographer is mailed a new request, unless that client made another in the hour before. So is anyone who shares her role, from when they accept it until they lose it.
+- A client is mailed each grant, refusal, early ending, offer and retraction. Accepting an offer brings the grant's mail, with the fee. Declining a request with an open offer sends just the refusal, which says that the offer has ended. A lapse sends nothing.
+- The photographer is mailed each offer that's accepted or turned down, and a new request, unless that client made another in the hour before. So is anyone who shares her role, from when they accept it until they lose it.
 - She's mailed when someone joins, unless she was told of another in the hour before. Those who join in that hour get no mail of their own later. Mail that an outage has held up can arrive together.
 - A client is mailed once when she approves them, and a picture's page that they have open then offers the form. Being given her role sends no mail.
 - A period includes its first day and its last.
-- A client's own licenses never clash with their requests, so they can upgrade from shared to exclusive.
-- A waiting request reserves nothing. Of two that want the same rights, the one that's granted first gets them.
+- A client's own licenses and offers never clash with their requests, so they can upgrade from shared to exclusive.
+- A waiting request reserves nothing. Of two that want the same rights, the one that's granted or offered them first gets them.
 - Every available piece starts out ticked. Once she has used a box, nothing is ticked for her again until she reopens the request, so a piece that appears or grows is unticked.
 - Each piece that's granted becomes a license of its own, which can be ended by itself.
 - A license is ended from a day that the photographer picks, which is today at the earliest. If that's on or before its first day, it's canceled.
 - Rights that were ended early aren't offered again to the request that they came from.
+- In its own request, an open offer's rights show as "Offered", apart from days that have passed. The request is still waiting, and the rest of it shows as usual.
+- Each ticked piece is cut by itself, and becomes a license of its own if the offer is accepted, even where two would now make one piece.
+- A fee is typed with a point before its cents, and may have commas between its thousands. Anything else, such as "12,50", is refused and not guessed at.
+- Her desk lists open offers by themselves, soonest deadline first, and their requests leave its other lists. A client's first screen lists their own.
+- A calendar marks the holds that its reader may see: all of them for her, and their own for a client. Her page for a request names the offers in its way, with their clients and deadlines.
+- A request's page keeps all its offers, newest first, and says how each ended.
+- A license from an offer shows the whole offer's fee, even after it's ended early. One that's granted outright has none.
+- If the server's clock is put back, a lapsed offer is open again until its deadline. It can't be accepted while any of its rights has gone elsewhere, since rule 1 comes first.
