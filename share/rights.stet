@@ -146,6 +146,19 @@ pub fn Scope.before(self, day: Day) -> Scope? {
   Scope { ..self, period: Period { first: @period.first, last: min(@period.last, day - 1) } }
 }
 
+// Returns the part from `first` to `last`, if there is any. Either can be left open.
+pub fn Scope.between(self, first: Day?, last: Day?) -> Scope? {
+  claim every right: Right {
+    (result is some(part) and part.covers(right))
+      == (@covers(right) and (first else right.day) <= right.day <= (last else right.day))
+  }
+
+  start = max(@period.first, first else @period.first)
+  end = min(@period.last, last else @period.last)
+  if start > end { return none }
+  Scope { ..self, period: Period { first: start, last: end } }
+}
+
 // Returns the scope that covers just what these two do. That's none unless they lie side by side
 // and differ in only their dates, only their territories or only their uses.
 pub fn Scope.joined(self, other: Scope) -> Scope? {

@@ -1,0 +1,42 @@
+// What an offer may be. The page shows her the result with these, and the server goes by them.
+import ./rights { Day, Right, Scope }
+import ./wording
+
+// The most days ahead that a deadline can be.
+pub const longest_hold = 60
+
+// Cuts each scope to the days that are given, and drops it if nothing is left.
+pub fn cut(scopes: [Scope], first: Day?, last: Day?) -> List<Scope> {
+  claim every right: Right {
+    result.any(part => part.covers(right))
+      == (scopes.any(scope => scope.covers(right))
+        and (first else right.day) <= right.day <= (last else right.day))
+  }
+
+  scopes.filter_map(scope => scope.between(first, last))
+}
+
+pub spec fn may_offer(scopes: [Scope], deadline: Day, today: Day) -> Bool {
+  today <= deadline <= today + 60 and any scope in scopes { deadline <= scope.period.last }
+}
+
+// Says why these scopes can't be offered with this deadline, if they can't.
+pub fn objection(scopes: [Scope], deadline: Day, today: Day) -> Text? {
+  claim (result is none) == may_offer(scopes, deadline, today)
+
+  last = scopes.map(scope => scope.period.last).max()
+    else return "Nothing is left of the ticked pieces on those days, so there's nothing to offer."
+  if deadline < today {
+    return "That deadline has passed. Choose today or a later day."
+  }
+
+  if deadline - today > longest_hold {
+    return "The deadline can be at most {longest_hold} days ahead."
+  }
+
+  if deadline > last {
+    return "The deadline can't be later than {wording.date(last)}, the last day offered."
+  }
+
+  none
+}
