@@ -5,7 +5,8 @@ import ./rights { Day, Period, Right, Scope, Territory, Use }
 
 pub type Status =
   | available
-  | clash  // Another client's license is in the way.
+  | offered  // An open offer from this request holds it.
+  | clash    // Another client's license or open offer is in the way.
   | granted
   | ended   // It was granted, and then the license was ended early.
   | passed  // The days went by before it was granted.

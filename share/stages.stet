@@ -7,6 +7,7 @@ pub table Stage  | label: Str              | is_waiting: Bool {
   partly_free    | "Waiting, partly free"  | true
   blocked        | "Waiting, blocked"      | true
   rest_blocked   | "Granted, rest waiting" | true
+  offered        | "Waiting, offer open"   | true
   granted        | "Granted"               | false
   partly_granted | "Partly granted"        | false
   ended          | "Ended early"           | false
@@ -19,10 +20,13 @@ pub table Stage  | label: Str              | is_waiting: Bool {
 pub fn Stage.is_ready(self) -> Bool { self is :free | :partly_free }
 
 pub fn stage_of(pieces: [Piece]) -> Stage {
-  claim result.is_waiting == pieces.any(piece => piece.status is :available | :clash)
-  claim result.is_ready() == pieces.any(piece => piece.status is :available)
+  claim result.is_waiting == pieces.any(piece => piece.status is :available | :offered | :clash)
+  claim (result is :offered) == pieces.any(piece => piece.status is :offered)
+  claim result.is_ready()
+    == (result is not :offered and pieces.any(piece => piece.status is :available))
 
   statuses = pieces.map(piece => piece.status)
+  if statuses.has(:offered) { return :offered }
   if statuses.has(:available) {
     return if statuses.has(:clash) { :partly_free } else { :free }
   }

@@ -47,6 +47,10 @@ fieldset[name=code] { display: contents }
   --fill: repeating-linear-gradient(135deg, #cf4f3e 0 4px, #e68a7c 4px 7px);
   --ink: light-dark(#ad2f1f, #f59d90);
 }
+.is-offered {
+  --fill: repeating-linear-gradient(90deg, #8460b8 0 6px, #bca5de 6px 8px);
+  --ink: light-dark(#63409a, #c8b0ec);
+}
 .is-granted { --fill: light-dark(#3d679b, #6e9bd4); --ink: light-dark(#2c5587, #9dc0ec) }
 .is-ended { --fill: light-dark(#d9ae62, #a9813c); --ink: light-dark(#855a10, #e2bd7a) }
 .is-passed, .is-declined, .is-withdrawn {
@@ -54,6 +58,7 @@ fieldset[name=code] { display: contents }
   --ink: var(--muted-foreground);
 }
 .badge.held { color: light-dark(#2c5587, #9dc0ec); background: light-dark(#e3ecf7, #1f2f44) }
+.badge.offered { color: light-dark(#63409a, #c8b0ec); background: light-dark(#eee7f8, #32264a) }
 
 .track {
   position: relative;

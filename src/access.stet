@@ -256,12 +256,13 @@ pub fn State.licenses_for(self, user: User) -> List<(Text, License)> {
 }
 
 // ## Pieces
-// These are worked out from every client's licenses, but have nothing to say whose those are.
+// These are worked out from every client's licenses and offers, but have nothing to say whose those
+// are.
 
 pub fn State.pieces(self, user: User, request_id: Str, today: Day) -> List<Piece> {
   claim succeeds == @may_see_request(user, request_id)
   claim if succeeds { @is_carving(result, request_id, today) }
-  claim if succeeds and result.any(piece => piece.status is :available | :clash) {
+  claim if succeeds and result.any(piece => piece.status is :available | :offered | :clash) {
     @saved_request(request_id) is some(request) and request.closing is none
   }
 
@@ -274,7 +275,7 @@ pub fn State.preview(self, user: User, wanted: Wanted, today: Day) -> List<Piece
   claim succeeds == @may_ask(user, wanted)
   claim if succeeds { @is_preview(result, user, wanted, today) }
 
-  licensing.carve(@terms_for(user, wanted), Progress {}, @licenses_of(wanted.picture_id), today)
+  licensing.carve(@terms_for(user, wanted), Progress {}, @dealings_in(wanted.picture_id), today)
 }
 
 // The rights that others hold exclusively, which are those that even a shared request clashes with.
@@ -291,7 +292,7 @@ pub fn State.held_by_others(self, user: User, picture_id: Str, today: Day) -> Li
     scope: rights.everything_from(today),
   }
 
-  pieces = licensing.carve(wanted, Progress {}, @licenses_of(picture_id), today)
+  pieces = licensing.carve(wanted, Progress {}, @dealings_in(picture_id), today)
   pieces.filter(piece => piece.status is :clash).map(piece => piece.scope)
 }
 
@@ -299,27 +300,28 @@ pub fn State.held_by_others(self, user: User, picture_id: Str, today: Day) -> Li
 
 // Whether the two States agree on the catalog and on this client's account. If they've been
 // approved, the States also have to agree on what's their own, and on which rights they can't have.
-// Everything else may differ, such as who holds those and under what licenses.
-pub spec fn State.looks_like(self, other: State, client: User) -> Bool {
+// Everything else may differ, such as who holds those, and whether by a license or an offer.
+pub spec fn State.looks_like(self, other: State, client: User, today: Day) -> Bool {
   opaque
   client.role < Role.photographer.rank()
     and identical(@pictures, other.pictures)
     and @names.row(client.id) == other.names.row(client.id)
     and (@applicants.row(client.id) is none) == (other.applicants.row(client.id) is none)
-    and if @applicants.row(client.id) is none { @deals_like(other, client) }
+    and if @applicants.row(client.id) is none { @deals_like(other, client, today) }
 }
 
-spec fn State.deals_like(self, other: State, client: User) -> Bool {
+spec fn State.deals_like(self, other: State, client: User, today: Day) -> Bool {
   every id: Text {
     identical(@request_of(client, id), other.request_of(client, id))
   }
     and every id: Text {
       identical(@license_of(client, id), other.license_of(client, id))
     }
+    and every id: Text { identical(@offer_of(client, id), other.offer_of(client, id)) }
     and every wanted: Terms {
       every right: Right {
-        if wanted.client_id == client.id {
-          @is_taken(right, wanted) == other.is_taken(right, wanted)
+        if wanted.client_id == client.id and right.day >= today {
+          @is_taken(right, wanted, today) == other.is_taken(right, wanted, today)
         }
       }
     }
@@ -336,4 +338,12 @@ spec fn State.license_of(self, client: User, id: Str) -> License? {
   is_theirs =
     license.terms.client_id == client.id or @request_of(client, license.request_id) is not none
   if is_theirs { license } else { none }
+}
+
+// So is an offer.
+spec fn State.offer_of(self, client: User, id: Str) -> Offer? {
+  offer = try @offers.row(id)
+  is_theirs =
+    offer.asked.client_id == client.id or @request_of(client, offer.request_id) is not none
+  if is_theirs { offer } else { none }
 }

@@ -77,8 +77,8 @@ pub spec fn State.ends_only(self, before: State, id: Str, ending: Ending) -> Boo
 }
 
 // The same change as any request sees it, on any day. A clash becomes available just when it's from
-// `free_from` on and no other license is in its way. Apart from that, only the license's own
-// request notices, and only on those days.
+// `free_from` on and no other license or open offer is in its way. Apart from that, only the
+// license's own request notices, and only on those days.
 pub spec fn State.frees_only(self, before: State, id: Str, free_from: Day) -> Bool {
   every request_id: Text {
     every today: Day {
@@ -89,8 +89,8 @@ pub spec fn State.frees_only(self, before: State, id: Str, free_from: Day) -> Bo
             and license.holds(right)
           status = @due_status(right, request_id, request, today)
           match before.due_status(right, request_id, request, today) {
-            :clash if is_lost and before.is_only_obstacle(id, right, request.terms) =>
-              status is :available
+            :clash if is_lost and before.is_only_obstacle(id, right, request.terms, today) => status
+              == if @is_offered(right, request_id, today) { :offered } else { :available }
             :granted if is_lost and before.licenses.row(id)?.request_id == request_id =>
               status is :ended | :granted
             earlier => status == earlier
@@ -101,9 +101,9 @@ pub spec fn State.frees_only(self, before: State, id: Str, free_from: Day) -> Bo
   }
 }
 
-spec fn State.is_only_obstacle(self, id: Str, right: Right, wanted: Terms) -> Bool {
-  every other_id: Text {
-    if @licenses.row(other_id) is some(other) and licensing.is_taken(right, wanted, [other]) {
+spec fn State.is_only_obstacle(self, id: Str, right: Right, wanted: Terms, today: Day) -> Bool {
+  not @is_held(right, wanted, today) and every other_id: Text {
+    if @licenses.row(other_id) is some(other) and licensing.is_licensed(right, wanted, [other]) {
       other_id == id
     }
   }

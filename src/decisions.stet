@@ -40,7 +40,7 @@ export mutation grant(
   // Whatever she may choose is still waiting, so `undecided` lets it by.
   prove if chosen.first() is some(scope)
       and seen.value.pieces.has(Piece { scope, status: :available }) {
-    seen.value.pieces.any(piece => piece.status is :available | :clash)
+    seen.value.pieces.any(piece => piece.status is :available | :offered | :clash)
   }
 
   user = User.of_staff(staff)
@@ -91,7 +91,7 @@ fn undecided(db: State, user: User, seen: Seen<Carved>, now: Moment) -> Request 
   claim if db.pieces(user, seen.value.id, day_of(now)) returns current {
     succeeds
       == (current == seen.value.pieces
-        and current.any(piece => piece.status is :available | :clash))
+        and current.any(piece => piece.status is :available | :offered | :clash))
   }
 
   id = seen.value.id

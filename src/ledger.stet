@@ -1,4 +1,4 @@
-// The only code that writes licenses.
+// The only code that writes licenses and offers.
 part of state
 
 fn State.licenses_of(self, picture_id: Str) -> List<License> {
@@ -29,6 +29,50 @@ fn State.licenses_from(self, request_id: Str) -> List<License> {
   @licenses.all_with_key(it => it.request, request_id).values()
 }
 
+// Those that have no outcome.
+fn State.offers_of(self, picture_id: Str) -> List<Offer> {
+  claim every id: Text {
+    if @offers.row(id) is some(offer)
+        and offer.asked.picture_id == picture_id
+        and offer.outcome is none {
+      result.has(offer)
+    }
+  }
+
+  claim every offer in result {
+    any id: Text { @offers.row(id) == offer }
+  }
+
+  @offers.all_with_key(it => it.picture, picture_id).values()
+}
+
+// Those that have no outcome.
+fn State.offers_from(self, request_id: Str) -> List<Offer> {
+  claim every id: Text {
+    if @offers.row(id) is some(offer) and offer.request_id == request_id and offer.outcome is none {
+      result.has(offer)
+    }
+  }
+
+  claim every offer in result {
+    offer.request_id == request_id and any id: Text { @offers.row(id) == offer }
+  }
+
+  @offers.all_with_key(it => it.request, request_id).values()
+}
+
+fn State.dealings_in(self, picture_id: Str) -> Dealings {
+  Dealings { licenses: @licenses_of(picture_id), offers: @offers_of(picture_id) }
+}
+
+fn State.progress_of(self, request_id: Str, request: Request) -> Progress {
+  Progress {
+    granted: @licenses_from(request_id),
+    offers: @offers_from(request_id),
+    closing: request.closing,
+  }
+}
+
 // Whether no saved license holds any right in `scope` in a way that rules out these terms.
 spec fn State.has_room(self, terms: Terms, scope: Scope) -> Bool {
   every id: Text {
@@ -52,8 +96,8 @@ fn State.carve(self, request_id: Str, request: Request, today: Day) -> List<Piec
     }
   }
 
-  progress = Progress { granted: @licenses_from(request_id), closing: request.closing }
-  licensing.carve(request.terms, progress, @licenses_of(request.terms.picture_id), today)
+  progress = @progress_of(request_id, request)
+  licensing.carve(request.terms, progress, @dealings_in(request.terms.picture_id), today)
 }
 
 // Makes a license of each available piece whose scope is in `chosen`. The request is carved here,

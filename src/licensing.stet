@@ -1,4 +1,6 @@
-// Requests and licenses, and what stands in whose way. Nothing here reads the store or the clock.
+// Requests, offers and licenses, and what stands in whose way. Nothing here reads the store or the
+// clock.
+import ../share/fees { Fee }
 import ../share/pieces { Layers, Piece, Status }
 import ../share/rights { Day, Right, Scope }
 
@@ -74,8 +76,46 @@ pub fn License.blocks(self, wanted: Terms) -> Bool {
   @terms.excludes(wanted) and @in_force() is some(scope) and scope.overlaps(wanted.scope)
 }
 
-// Whether any of `licenses` keeps this one right from being granted on these terms.
-pub spec fn is_taken(right: Right, wanted: Terms, licenses: [License]) -> Bool {
+// `asked` is its request's terms, and `scopes` the pieces of those that are offered.
+pub data Offer {
+  request_id: Text,
+  asked: Terms,
+  scopes: List<Scope>,
+  fee: Fee,
+  deadline: Day,
+  message: Note,
+  made_at: Moment,
+  outcome: Outcome? = none,
+}
+
+// A lapse isn't saved. It follows from the date, so it can't come late.
+pub data Outcome { cause: Cause, at: Moment }
+
+// The last two are what happened to its request.
+pub type Cause = accepted | turned_down | retracted | declined | withdrawn
+
+pub fn Offer.is_open(self, today: Day) -> Bool { @outcome is none and today <= @deadline }
+
+pub spec fn Offer.holds(self, right: Right, today: Day) -> Bool {
+  @outcome is none and today <= @deadline and any scope in @scopes { scope.covers(right) }
+}
+
+pub fn Offer.blocks(self, wanted: Terms, today: Day) -> Bool {
+  @is_open(today) and @asked.excludes(wanted) and @scopes.any(scope => scope.overlaps(wanted.scope))
+}
+
+// Whether any of `offers` keeps this one right from being granted or offered on these terms.
+pub spec fn is_held(right: Right, wanted: Terms, offers: [Offer], today: Day) -> Bool {
+  any offer in offers {
+    offer.holds(right, today)
+      and offer.asked.picture_id == wanted.picture_id
+      and offer.asked.client_id != wanted.client_id
+      and (offer.asked.is_exclusive or wanted.is_exclusive)
+  }
+}
+
+// The same, for `licenses`.
+pub spec fn is_licensed(right: Right, wanted: Terms, licenses: [License]) -> Bool {
   any license in licenses {
     license.holds(right)
       and license.terms.picture_id == wanted.picture_id
@@ -84,15 +124,22 @@ pub spec fn is_taken(right: Right, wanted: Terms, licenses: [License]) -> Bool {
   }
 }
 
-// What has happened to a request so far. `granted` is the licenses that came from it.
-pub data Progress { granted: List<License> = [], closing: Closing? = none }
+// What has happened to a request so far, with the licenses and offers that came from it.
+pub data Progress {
+  granted: List<License> = [],
+  offers: List<Offer> = [],
+  closing: Closing? = none,
+}
+
+// A picture's licenses and offers, whoever they're for.
+pub data Dealings { licenses: List<License> = [], offers: List<Offer> = [] }
 
 // The status that each right of a request should have. `carve` is proved to agree with this.
 pub spec fn due_status(
   right: Right,
   wanted: Terms,
   progress: Progress,
-  licenses: [License],
+  dealings: Dealings,
   today: Day,
 ) -> Status {
   if any license in progress.granted { license.holds(right) } { return :granted }
@@ -102,12 +149,14 @@ pub spec fn due_status(
   }
 
   if right.day < today { return :passed }
-  if is_taken(right, wanted, licenses) { :clash } else { :available }
+  if is_licensed(right, wanted, dealings.licenses) { return :clash }
+  if is_held(right, wanted, dealings.offers, today) { return :clash }
+  if any offer in progress.offers { offer.holds(right, today) } { :offered } else { :available }
 }
 
-// Splits what's wanted into pieces, given the picture's licenses. A piece has only a scope and a
-// status, so it can't say whose license is in the way.
-pub fn carve(wanted: Terms, progress: Progress, licenses: [License], today: Day) -> List<Piece> {
+// Splits what's wanted into pieces. A piece has only a scope and a status, so it can't say who is
+// in the way, or whether by a license or an offer.
+pub fn carve(wanted: Terms, progress: Progress, dealings: Dealings, today: Day) -> List<Piece> {
   claim every right: Right {
     pieces.times_covered(result, right) == pieces.once_if(wanted.scope.covers(right))
   }
@@ -115,18 +164,18 @@ pub fn carve(wanted: Terms, progress: Progress, licenses: [License], today: Day)
   claim every piece in result {
     every right: Right {
       if piece.scope.covers(right) {
-        piece.status == due_status(right, wanted, progress, licenses, today)
+        piece.status == due_status(right, wanted, progress, dealings, today)
       }
     }
   }
 
-  layers_for(wanted, progress, licenses, today).carve(wanted.scope)
+  layers_for(wanted, progress, dealings, today).carve(wanted.scope)
 }
 
-fn layers_for(wanted: Terms, progress: Progress, licenses: [License], today: Day) -> Layers {
+fn layers_for(wanted: Terms, progress: Progress, dealings: Dealings, today: Day) -> Layers {
   claim every right: Right {
     if wanted.scope.covers(right) {
-      result.status_of(right) == due_status(right, wanted, progress, licenses, today)
+      result.status_of(right) == due_status(right, wanted, progress, dealings, today)
     }
   }
 
@@ -134,6 +183,9 @@ fn layers_for(wanted: Terms, progress: Progress, licenses: [License], today: Day
   if progress.closing is some(closing) {
     layers = Layers(if closing.is_declined { :declined } else { :withdrawn })
   } else {
+    Dealings { licenses, offers } = dealings
+    layers.lay(:offered, on_hold(progress.offers, today))
+    layers.lay(:clash, on_hold(offers.filter(offer => offer.asked.excludes(wanted)), today))
     layers.lay(:clash, in_force(licenses.filter(license => license.terms.excludes(wanted))))
     if wanted.scope.before(today) is some(past) { layers.lay(:passed, [past]) }
   }
@@ -151,29 +203,37 @@ fn in_force(licenses: [License]) -> List<Scope> {
   licenses.filter_map(license => license.in_force())
 }
 
-// The pieces say nothing about the licenses behind them but the status of each wanted right.
+fn on_hold(offers: [Offer], today: Day) -> List<Scope> {
+  claim every right: Right {
+    result.any(scope => scope.covers(right)) == offers.any(offer => offer.holds(right, today))
+  }
+
+  offers.filter(offer => offer.is_open(today)).flat_map(offer => offer.scopes)
+}
+
+// The pieces say nothing about the dealings behind them but the status of each wanted right.
 pub proof fn pieces_tell_only_statuses(
   wanted: Terms,
   today: Day,
   progress: Progress,
-  licenses: [License],
+  dealings: Dealings,
   other_progress: Progress,
-  other_licenses: [License],
+  other_dealings: Dealings,
 ) {
   require every right: Right {
     if wanted.scope.covers(right) {
-      due_status(right, wanted, progress, licenses, today)
-        == due_status(right, wanted, other_progress, other_licenses, today)
+      due_status(right, wanted, progress, dealings, today)
+        == due_status(right, wanted, other_progress, other_dealings, today)
     }
   }
 
-  claim if carve(wanted, progress, licenses, today) returns these
-      and carve(wanted, other_progress, other_licenses, today) returns those {
+  claim if carve(wanted, progress, dealings, today) returns these
+      and carve(wanted, other_progress, other_dealings, today) returns those {
     identical(these, those)
   }
 
-  if layers_for(wanted, progress, licenses, today) returns one
-      and layers_for(wanted, other_progress, other_licenses, today) returns other {
+  if layers_for(wanted, progress, dealings, today) returns one
+      and layers_for(wanted, other_progress, other_dealings, today) returns other {
     pieces.carved_alike(one, other, wanted.scope)
   }
 }

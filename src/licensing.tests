@@ -16,13 +16,27 @@ pub fn license_for(terms: Terms, free_from: Day? = none) -> License {
   License { terms, request_id: terms.client_id, granted_at: at, ending }
 }
 
+// An offer of all that's asked.
+pub fn offer_for(asked: Terms, deadline: Str) -> Offer {
+  Offer {
+    request_id: asked.client_id,
+    asked,
+    scopes: [asked.scope],
+    fee: Fee { amount: 80, currency: :usd },
+    deadline: day(deadline),
+    message: "",
+    made_at: Moment.epoch(),
+  }
+}
+
 // Each piece's number of days and its status, on March 1.
 fn runs(
   wanted: Terms,
   licenses: [License],
   progress: Progress = Progress {},
+  offers: [Offer] = [],
 ) -> List<(Int, Status)> {
-  carve(wanted, progress, licenses, day("2027-03-01"))
+  carve(wanted, progress, Dealings { licenses, offers }, day("2027-03-01"))
     .map(piece => (piece.scope.period.days(), piece.status))
 }
 
@@ -69,6 +83,29 @@ test "what was granted stays so when the rest is declined, and what was ended is
     == [(5, :granted), (15, :ended), (11, :declined)]
 }
 
+test "an open offer is in another client's way just as a license would be, and never in its own" {
+  held = french_ads(each("ann", "bo"), each(true, false), "2027-03-05", "2027-03-10")
+  wanted = french_ads("bo", each(true, false), "2027-03-01", "2027-03-31")
+  expect runs(wanted, [], offers: [offer_for(held, "2027-03-01")])
+    == runs(wanted, [license_for(held)])
+}
+
+test "an offer that has lapsed or has any outcome is in nobody's way" {
+  held = french_ads("ann", true, "2027-03-05", "2027-03-10")
+  outcome = Outcome { cause: each(Cause.all), at: Moment.epoch() }
+  offers = [offer_for(held, "2027-02-28"), Offer { ..offer_for(held, "2027-03-08"), outcome }]
+  wanted = french_ads("bo", true, "2027-03-01", "2027-03-31")
+  expect runs(wanted, [], offers: offers) == [(31, :available)]
+  expect runs(held, [], Progress { offers }) == [(6, :available)]
+}
+
+test "in its own request an open offer's rights are offered, apart from days that have passed" {
+  wanted = french_ads("bo", true, "2027-02-27", "2027-03-31")
+  offers = [offer_for(french_ads("bo", true, "2027-02-27", "2027-03-10"), "2027-03-01")]
+  expect runs(wanted, [], Progress { offers }, offers)
+    == [(2, :passed), (10, :offered), (21, :available)]
+}
+
 type Client = ann | bo | cy
 data SmallTerms { client: Client, is_exclusive: Bool, small: SmallScope }
 
@@ -79,7 +116,7 @@ test "granting each request's free pieces in turn matches a day-by-day model" (
   var licenses = List<License>(), holders = Map<Right, List<(Client, Bool)>>()
   for SmallTerms { client, is_exclusive, small } in asked {
     wanted = Terms { picture_id: "fog", client_id: client.name, is_exclusive, scope: small.scope() }
-    found = carve(wanted, Progress {}, licenses, 0)
+    found = carve(wanted, Progress {}, Dealings { licenses }, 0)
     for right in rights_in(wanted.scope) {
       edit held_by = holders.get_or_insert(right, [])
       is_free = held_by.all(((other, is_sole)) => other == client or not (is_sole or is_exclusive))

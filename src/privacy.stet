@@ -34,16 +34,16 @@ fn outcome<T>(reply: fn() -> T fails CallError | error.Error) -> Outcome<T> {
 // ## Queries
 // A step that passes a closure has to repeat the one that its query passes.
 
-pub proof fn own_account(one: State, other: State, user: User) {
-  require one.looks_like(other, user)
+pub proof fn own_account(one: State, other: State, user: User, today: Day) {
+  require one.looks_like(other, user, today)
   claim if outcome(() => account.me(user, one)) returns this
       and outcome(() => account.me(user, other)) returns that {
     identical(this, that)
   }
 }
 
-pub proof fn picture_list(one: State, other: State, user: User) {
-  require one.looks_like(other, user)
+pub proof fn picture_list(one: State, other: State, user: User, today: Day) {
+  require one.looks_like(other, user, today)
   claim if outcome(() => pictures.list(user, one)) returns this
       and outcome(() => pictures.list(user, other)) returns that {
     identical(this, that)
@@ -51,18 +51,18 @@ pub proof fn picture_list(one: State, other: State, user: User) {
 }
 
 pub proof fn request_list(one: State, other: State, user: User, now: Now) {
-  require one.looks_like(other, user)
+  require one.looks_like(other, user, day_of(now))
   claim if outcome(() => requests.list(user, one, now)) returns this
       and outcome(() => requests.list(user, other, now)) returns that {
     identical(this, that)
   }
 
-  state.same_requests(one, other, user)
+  state.same_requests(one, other, user, day_of(now))
   if one.requests_for(user) returns rows { same_request_rows(one, other, user, rows, day_of(now)) }
 }
 
 pub proof fn license_list(one: State, other: State, user: User, now: Now) {
-  require one.looks_like(other, user)
+  require one.looks_like(other, user, day_of(now))
   claim if outcome(() => licenses.list(user, one, now)) returns this
       and outcome(() => licenses.list(user, other, now)) returns that {
     identical(this, that)
@@ -72,7 +72,7 @@ pub proof fn license_list(one: State, other: State, user: User, now: Now) {
 }
 
 pub proof fn request_preview(one: State, other: State, user: User, now: Now, wanted: Wanted) {
-  require one.looks_like(other, user)
+  require one.looks_like(other, user, day_of(now))
   claim if outcome(() => requests.preview(user, one, now, wanted)) returns this
       and outcome(() => requests.preview(user, other, now, wanted)) returns that {
     identical(this, that)
@@ -82,7 +82,7 @@ pub proof fn request_preview(one: State, other: State, user: User, now: Now, wan
 }
 
 pub proof fn desk_lists(one: State, other: State, user: User, now: Now) {
-  require one.looks_like(other, user)
+  require one.looks_like(other, user, day_of(now))
   claim if outcome(() => desk.get(user, one, now)) returns this
       and outcome(() => desk.get(user, other, now)) returns that {
     identical(this, that)
@@ -96,7 +96,7 @@ pub proof fn desk_lists(one: State, other: State, user: User, now: Now) {
 }
 
 pub proof fn one_picture(one: State, other: State, user: User, now: Now, id: Text) {
-  require one.looks_like(other, user)
+  require one.looks_like(other, user, day_of(now))
   claim if outcome(() => picture_page.get(user, one, now, id)) returns this
       and outcome(() => picture_page.get(user, other, now, id)) returns that {
     identical(this, that)
@@ -109,14 +109,14 @@ pub proof fn one_picture(one: State, other: State, user: User, now: Now, id: Tex
 }
 
 pub proof fn one_request(one: State, other: State, user: User, now: Now, id: Text) {
-  require one.looks_like(other, user)
+  require one.looks_like(other, user, day_of(now))
   claim if outcome(() => request_page.get(user, one, now, id)) returns this
       and outcome(() => request_page.get(user, other, now, id)) returns that {
     identical(this, that)
   }
 
   today = day_of(now)
-  state.same_request(one, other, user, id)
+  state.same_request(one, other, user, id, today)
   same_request_row(one, other, user, id, today)
   if one.request(user, id) returns saved and requests.listed(one, user, id, today) returns request {
     terms = saved.terms
@@ -135,7 +135,7 @@ pub proof fn one_request(one: State, other: State, user: User, now: Now, id: Tex
 }
 
 pub proof fn one_license(one: State, other: State, user: User, now: Now, id: Text) {
-  require one.looks_like(other, user)
+  require one.looks_like(other, user, day_of(now))
   claim if outcome(() => license_page.get(user, one, now, id)) returns this
       and outcome(() => license_page.get(user, other, now, id)) returns that {
     identical(this, that)
@@ -152,10 +152,10 @@ pub fn withdrawing(
   user: User,
   id: Text,
 ) -> ProofOnly<Bool> fails nothing {
-  proved require one.looks_like(other, user) and tx.now == other_tx.now
+  proved require one.looks_like(other, user, day_of(tx.now)) and tx.now == other_tx.now
   claim result
 
-  proof state.same_request(one, other, user, id)
+  proof state.same_request(one, other, user, id, day_of(tx.now))
   proof state.same_pieces(one, other, user, id, day_of(tx.now))
   this = outcome(() => requests.withdraw(user, edit one, edit tx, id))
   that = outcome(() => requests.withdraw(user, edit other, edit other_tx, id))
@@ -172,11 +172,11 @@ pub fn making(
   wanted: Wanted,
   note: Note,
 ) -> ProofOnly<Bool> fails nothing {
-  proved require one.looks_like(other, user) and identical(tx, other_tx)
+  proved require one.looks_like(other, user, day_of(tx.now)) and identical(tx, other_tx)
   claim result
 
-  proof state.same_requests(one, other, user)
-  proof if one.may_deal(user) { state.same_allowance(one, other, user) }
+  proof state.same_requests(one, other, user, day_of(tx.now))
+  proof if one.may_deal(user) { state.same_allowance(one, other, user, day_of(tx.now)) }
   prove if outcome(() => one.terms_for(user, wanted)) returns a
       and outcome(() => other.terms_for(user, wanted)) returns b {
     identical(a, b)

@@ -9,7 +9,17 @@ pub State is saved_state.Stored {
   staff_role = Role.photographer.rank()
 
   fn rules(before: State, after: State, edit tx: saved_state.Tx) {
-    State { names, applicants, last_join_notice: _, disabled, pictures, requests, licenses } = after
+    State {
+      names,
+      applicants,
+      last_join_notice: _,
+      disabled,
+      pictures,
+      requests,
+      licenses,
+      offers: _,
+    } = after
+
     by_photographer = tx.role >= Role.photographer.rank()
 
     only_own_name = names.all_changes(before.names, (member_id, _, _) => member_id == tx.user_id)

@@ -17,7 +17,9 @@ import server/saved_state
 import server/store
 import ../share/pieces { Piece, Status, share_no_right }
 import ../share/rights { Day, Right, Scope, day_of }
-import ./licensing { Closing, Ending, License, Note, Progress, Request, Terms, Wanted }
+import ./licensing {
+  Closing, Dealings, Ending, License, Note, Offer, Progress, Request, Terms, Wanted,
+}
 import ./roles { Role }
 
 // A form shows the message that follows each `where`.
@@ -68,6 +70,22 @@ pub LicenseIndexes is store.Indexes<Text, License> {
   }
 }
 
+// `picture` and `request` have only the offers with no outcome, which are open or have lapsed.
+pub data OfferIndexes {
+  picture: store.Index<Text>,
+  client: store.Index<Text>,
+  request: store.Index<Text>,
+}
+
+pub OfferIndexes is store.Indexes<Text, Offer> {
+  fn add_keys(edit self, _id: Text, offer: Offer) {
+    @client.add(offer.asked.client_id)
+    if offer.outcome is not none { return }
+    @picture.add(offer.asked.picture_id)
+    @request.add(offer.request_id)
+  }
+}
+
 pub type State {
   pub names: store.Table<Text, UserName> = store.Table(),  // by user id
 
@@ -89,6 +107,9 @@ pub type State {
   // A license's secret is its holder, which a Private row would show as its owner. So these are
   // hidden by keeping the whole table inside this module.
   licenses: store.Table<Text, License, store.InMemory, LicenseIndexes> = store.Table(),
+
+  // These are hidden in the same way.
+  offers: store.Table<Text, Offer, store.InMemory, OfferIndexes> = store.Table(),
 }
 
 pub State is store.Tables

@@ -11,8 +11,26 @@ pub spec fn State.saved_request(self, id: Str) -> Request? {
 
 pub spec fn State.saved_license(self, id: Str) -> License? { @licenses.row(id) }
 
-// Whether a saved license keeps this right from being granted on these terms.
-pub spec fn State.is_taken(self, right: Right, wanted: Terms) -> Bool {
+pub spec fn State.saved_offer(self, id: Str) -> Offer? { @offers.row(id) }
+
+// Whether this right can't be granted or offered on these terms.
+pub spec fn State.is_taken(self, right: Right, wanted: Terms, today: Day) -> Bool {
+  @is_licensed(right, wanted) or @is_held(right, wanted, today)
+}
+
+// Whether that's because of an open offer.
+spec fn State.is_held(self, right: Right, wanted: Terms, today: Day) -> Bool {
+  any id: Text {
+    @offers.row(id) is some(offer)
+      and offer.holds(right, today)
+      and offer.asked.picture_id == wanted.picture_id
+      and offer.asked.client_id != wanted.client_id
+      and (offer.asked.is_exclusive or wanted.is_exclusive)
+  }
+}
+
+// Whether it's because of a license.
+spec fn State.is_licensed(self, right: Right, wanted: Terms) -> Bool {
   any id: Text {
     @licenses.row(id) is some(license)
       and license.holds(right)
@@ -38,10 +56,17 @@ pub spec fn State.is_granted(self, right: Right, request_id: Str) -> Bool {
   }
 }
 
-// The status of a right that hasn't been granted, declined or withdrawn.
+// Whether an open offer from this request holds the right.
+spec fn State.is_offered(self, right: Right, request_id: Str, today: Day) -> Bool {
+  any id: Text {
+    @offers.row(id) is some(offer) and offer.request_id == request_id and offer.holds(right, today)
+  }
+}
+
+// The status of a right that hasn't been offered, granted, declined or withdrawn.
 pub spec fn State.open_status(self, right: Right, wanted: Terms, today: Day) -> Status {
   if right.day < today { return :passed }
-  if @is_taken(right, wanted) { :clash } else { :available }
+  if @is_taken(right, wanted, today) { :clash } else { :available }
 }
 
 pub spec fn State.due_status(
@@ -57,7 +82,8 @@ pub spec fn State.due_status(
     return if closing.is_declined { :declined } else { :withdrawn }
   }
 
-  @open_status(right, request.terms, today)
+  status = @open_status(right, request.terms, today)
+  if status is :available and @is_offered(right, request_id, today) { :offered } else { status }
 }
 
 // Whether `found` makes up exactly the saved request, and gives each right its due status.
@@ -84,7 +110,8 @@ pub spec fn State.is_preview(self, found: [Piece], user: User, wanted: Wanted, t
   }
 }
 
-// Whether `taken` covers just the rights that others hold exclusively, from today on.
+// Whether `taken` covers just the rights that others hold exclusively, by a license or an open
+// offer, from today on.
 pub spec fn State.is_calendar(
   self,
   taken: [Scope],
@@ -93,13 +120,22 @@ pub spec fn State.is_calendar(
   today: Day,
 ) -> Bool {
   every right: Right {
-    taken.any(scope => scope.covers(right)) == any id: Text {
+    is_licensed = any id: Text {
       @licenses.row(id) is some(license)
         and license.holds(right)
-        and right.day >= today
         and license.terms.is_exclusive
         and license.terms.picture_id == picture_id
         and license.terms.client_id != user.id
     }
+
+    is_held = any id: Text {
+      @offers.row(id) is some(offer)
+        and offer.holds(right, today)
+        and offer.asked.is_exclusive
+        and offer.asked.picture_id == picture_id
+        and offer.asked.client_id != user.id
+    }
+
+    taken.any(scope => scope.covers(right)) == (right.day >= today and (is_licensed or is_held))
   }
 }

@@ -6,6 +6,7 @@ import ../../share/wording
 
 pub table label(status: Status) -> Str {
   :available => "Available"
+  :offered   => "Offered"
   :clash     => "Clashes"
   :granted   => "Granted"
   :ended     => "Ended early"
@@ -17,6 +18,7 @@ pub table label(status: Status) -> Str {
 table tone(stage: Stage) -> Literal {
   :free                                        => "success"
   :partly_free                                 => "warning"
+  :offered                                     => "offered"
   :blocked                                     => "danger"
   :granted or :partly_granted or :rest_blocked => "held"
   else                                         => "over"

@@ -2,16 +2,16 @@
 // alike to them. privacy.stet builds on these.
 part of state
 
-pub proof fn same_request(one: State, other: State, user: User, id: Str) {
-  require one.looks_like(other, user)
+pub proof fn same_request(one: State, other: State, user: User, id: Str, today: Day) {
+  require one.looks_like(other, user, today)
   claim one.may_see_request(user, id) == other.may_see_request(user, id)
   claim if one.may_see_request(user, id) {
     identical(one.saved_request(id), other.saved_request(id))
   }
 }
 
-pub proof fn same_requests(one: State, other: State, user: User) {
-  require one.looks_like(other, user)
+pub proof fn same_requests(one: State, other: State, user: User, today: Day) {
+  require one.looks_like(other, user, today)
   claim if one.requests_for(user) returns these and other.requests_for(user) returns those {
     identical(these, those)
   }
@@ -21,18 +21,18 @@ pub proof fn same_requests(one: State, other: State, user: User) {
   }
 }
 
-pub proof fn same_open_requests(one: State, other: State, user: User) {
-  require one.looks_like(other, user)
+pub proof fn same_open_requests(one: State, other: State, user: User, today: Day) {
+  require one.looks_like(other, user, today)
   claim if one.open_requests_for(user) returns these
       and other.open_requests_for(user) returns those {
     identical(these, those)
   }
 
-  same_requests(one, other, user)
+  same_requests(one, other, user, today)
 }
 
-pub proof fn same_licenses(one: State, other: State, user: User) {
-  require one.looks_like(other, user)
+pub proof fn same_licenses(one: State, other: State, user: User, today: Day) {
+  require one.looks_like(other, user, today)
   claim if one.licenses_for(user) returns these and other.licenses_for(user) returns those {
     identical(these, those)
   }
@@ -42,20 +42,20 @@ pub proof fn same_licenses(one: State, other: State, user: User) {
   }
 }
 
-pub proof fn same_allowance(one: State, other: State, user: User) {
-  require one.looks_like(other, user) and one.may_deal(user)
+pub proof fn same_allowance(one: State, other: State, user: User, today: Day) {
+  require one.looks_like(other, user, today) and one.may_deal(user)
   claim if one.may_add_request(user) returns this and other.may_add_request(user) returns that {
     this == that
   }
 
-  same_licenses(one, other, user)
+  same_licenses(one, other, user, today)
   if one.request_rows(user) returns these and other.request_rows(user) returns those {
     same_members_sorted(these, those, (a, b) => a.0 < b.0)
   }
 }
 
 pub proof fn same_pieces(one: State, other: State, user: User, id: Str, today: Day) {
-  require one.looks_like(other, user)
+  require one.looks_like(other, user, today)
   claim if one.pieces(user, id, today) returns these
       and other.pieces(user, id, today) returns those {
     identical(these, those)
@@ -63,23 +63,18 @@ pub proof fn same_pieces(one: State, other: State, user: User, id: Str, today: D
 
   if one.may_see_request(user, id)
       and one.saved_request(id) is some(request)
-      and one.licenses_from(id) returns granted
-      and other.licenses_from(id) returns other_granted
-      and one.licenses_of(request.terms.picture_id) returns licenses
-      and other.licenses_of(request.terms.picture_id) returns other_licenses {
+      and one.progress_of(id, request) returns progress
+      and other.progress_of(id, request) returns other_progress
+      and one.dealings_in(request.terms.picture_id) returns dealings
+      and other.dealings_in(request.terms.picture_id) returns other_dealings {
     licensing.pieces_tell_only_statuses(
-      request.terms,
-      today,
-      Progress { granted, closing: request.closing },
-      licenses,
-      Progress { granted: other_granted, closing: request.closing },
-      other_licenses,
+      request.terms, today, progress, dealings, other_progress, other_dealings,
     )
   }
 }
 
 pub proof fn same_preview(one: State, other: State, user: User, wanted: Wanted, today: Day) {
-  require one.looks_like(other, user)
+  require one.looks_like(other, user, today)
   claim if one.preview(user, wanted, today) returns these
       and other.preview(user, wanted, today) returns those {
     identical(these, those)
@@ -89,7 +84,7 @@ pub proof fn same_preview(one: State, other: State, user: User, wanted: Wanted, 
 }
 
 pub proof fn same_calendar(one: State, other: State, user: User, picture_id: Str, today: Day) {
-  require one.looks_like(other, user)
+  require one.looks_like(other, user, today)
   claim if one.held_by_others(user, picture_id, today) returns these
       and other.held_by_others(user, picture_id, today) returns those {
     identical(these, those)
@@ -107,23 +102,23 @@ pub proof fn same_calendar(one: State, other: State, user: User, picture_id: Str
 }
 
 proof fn same_new_pieces(one: State, other: State, user: User, terms: Terms, today: Day) {
-  require one.looks_like(other, user) and one.may_deal(user) and terms.client_id == user.id
-  claim if one.licenses_of(terms.picture_id) returns licenses
-      and other.licenses_of(terms.picture_id) returns other_licenses
-      and licensing.carve(terms, Progress {}, licenses, today) returns these
-      and licensing.carve(terms, Progress {}, other_licenses, today) returns those {
+  require one.looks_like(other, user, today) and one.may_deal(user) and terms.client_id == user.id
+  claim if one.dealings_in(terms.picture_id) returns dealings
+      and other.dealings_in(terms.picture_id) returns other_dealings
+      and licensing.carve(terms, Progress {}, dealings, today) returns these
+      and licensing.carve(terms, Progress {}, other_dealings, today) returns those {
     identical(these, those)
   }
 
-  if one.licenses_of(terms.picture_id) returns licenses
-      and other.licenses_of(terms.picture_id) returns other_licenses {
+  if one.dealings_in(terms.picture_id) returns dealings
+      and other.dealings_in(terms.picture_id) returns other_dealings {
     licensing.pieces_tell_only_statuses(
       terms,
       today,
       Progress {},
-      licenses,
+      dealings,
       Progress {},
-      other_licenses,
+      other_dealings,
     )
   }
 }
@@ -137,6 +132,7 @@ pub proof fn holder_is_unseen(
   id: Str,
   license: License,
   holder_id: Text,
+  today: Day,
 ) {
   require user.role < Role.photographer.rank()
   require one.licenses.row(id) == license
@@ -146,12 +142,19 @@ pub proof fn holder_is_unseen(
     == License { ..license, terms: Terms { ..license.terms, client_id: holder_id } }
   require other.licenses.differs_only_at(one.licenses, id)
     and identical(other, State { ..one, licenses: other.licenses })
-  claim one.looks_like(other, user)
+  claim one.looks_like(other, user, today)
 }
 
-// To someone who awaits approval, a State looks the same whatever its requests and licenses are.
-pub proof fn stranger_sees_no_dealings(one: State, other: State, user: User) {
+// To someone who awaits approval, a State looks the same whatever its requests, offers and
+// licenses are.
+pub proof fn stranger_sees_no_dealings(one: State, other: State, user: User, today: Day) {
   require user.role < Role.photographer.rank() and one.applicants.row(user.id) is not none
-  require identical(other, State { ..one, requests: other.requests, licenses: other.licenses })
-  claim one.looks_like(other, user)
+  require identical(other, State {
+    ..one,
+    requests: other.requests,
+    licenses: other.licenses,
+    offers: other.offers,
+  })
+
+  claim one.looks_like(other, user, today)
 }

@@ -2,14 +2,14 @@
 part of privacy
 
 proof fn same_request_row(one: State, other: State, user: User, id: Str, today: Day) {
-  require one.looks_like(other, user)
+  require one.looks_like(other, user, today)
   claim requests.can_list(one, user, id) == requests.can_list(other, user, id)
   claim if requests.listed(one, user, id, today) returns this
       and requests.listed(other, user, id, today) returns that {
     identical(this, that)
   }
 
-  state.same_request(one, other, user, id)
+  state.same_request(one, other, user, id, today)
   state.same_pieces(one, other, user, id, today)
 }
 
@@ -20,7 +20,7 @@ proof fn same_request_rows(
   rows: [(Text, Request)],
   today: Day,
 ) {
-  require one.looks_like(other, user)
+  require one.looks_like(other, user, today)
   require every row in rows { one.may_see_request(user, row.0) }
   claim if outcome(() => requests.all_listed(one, user, rows, today)) returns this
       and outcome(() => requests.all_listed(other, user, rows, today)) returns that {
@@ -46,13 +46,13 @@ proof fn same_waiting(
   today: Day,
   is_wanted: fn(Terms) -> Bool,
 ) {
-  require one.looks_like(other, user)
+  require one.looks_like(other, user, today)
   claim if outcome(() => requests.waiting_where(one, user, today, is_wanted)) returns this
       and outcome(() => requests.waiting_where(other, user, today, is_wanted)) returns that {
     identical(this, that)
   }
 
-  state.same_open_requests(one, other, user)
+  state.same_open_requests(one, other, user, today)
   if one.open_requests_for(user) returns rows {
     same_request_rows(
       one,
@@ -71,13 +71,13 @@ proof fn same_license_rows(
   today: Day,
   is_wanted: fn(License) -> Bool,
 ) {
-  require one.looks_like(other, user)
+  require one.looks_like(other, user, today)
   claim if outcome(() => licenses.listed_where(one, user, today, is_wanted)) returns this
       and outcome(() => licenses.listed_where(other, user, today, is_wanted)) returns that {
     identical(this, that)
   }
 
-  state.same_licenses(one, other, user)
+  state.same_licenses(one, other, user, today)
   prove every id: Text {
     if outcome(() => licenses.listed(one, user, id, today)) returns this
         and outcome(() => licenses.listed(other, user, id, today)) returns that {
@@ -94,7 +94,7 @@ proof fn same_rivals(
   pieces: [Piece],
   today: Day,
 ) {
-  require one.looks_like(other, user)
+  require one.looks_like(other, user, today)
   claim if outcome(() => request_page.rivals(one, user, terms, pieces, today)) returns this
       and outcome(() => request_page.rivals(other, user, terms, pieces, today)) returns that {
     identical(this, that)
