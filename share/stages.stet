@@ -1,4 +1,4 @@
-// Where requests and licenses stand.
+// Where requests, offers and licenses stand.
 import ./pieces { Piece }
 
 // Where a request stands, which follows from its pieces.
@@ -46,6 +46,16 @@ pub fn stage_of(pieces: [Piece]) -> Stage {
   if statuses.has(:ended) { return :ended }
   if statuses.has(:declined) { return :declined }
   if statuses.has(:withdrawn) { :withdrawn } else { :expired }
+}
+
+pub table OfferStanding | label: Str {
+  open                  | "Open"
+  accepted              | "Accepted"
+  turned_down           | "Turned down"
+  retracted             | "Retracted"
+  lapsed                | "Lapsed"
+  declined              | "Request declined"
+  withdrawn             | "Request withdrawn"
 }
 
 // Where a license stands. One that's `canceled` was ended before it began.

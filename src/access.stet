@@ -1,4 +1,4 @@
-// Who may see what. State's requests and licenses are private to its module, so queries and
+// Who may see what. State's requests, offers and licenses are private to its module, so queries and
 // mutations get their rows from these functions, and don't test the user themselves.
 part of state
 
@@ -13,7 +13,7 @@ pub fn State.is_approved(self, member_id: Str) -> Bool {
   not @applicants.has(member_id)
 }
 
-// Whether the user may know anything about requests and licenses.
+// Whether the user may know anything about requests, offers and licenses.
 pub fn State.may_deal(self, user: User) -> Bool {
   claim result == (user.role >= Role.photographer.rank() or @applicants.row(user.id) is none)
 
@@ -252,6 +252,49 @@ pub fn State.licenses_for(self, user: User) -> List<(Text, License)> {
     @licenses.all().to_list()
   } else {
     @licenses.all_with_key(it => it.client, user.id).to_list()
+  }
+}
+
+// ## Offers
+// A client sees their own, and the photographer sees them all, even a disabled client's.
+
+pub spec fn State.may_see_offer(self, user: User, id: Str) -> Bool {
+  @may_deal(user)
+    and @offers.row(id) is some(offer)
+    and (offer.asked.client_id == user.id or user.role >= Role.photographer.rank())
+}
+
+// Another client's offer gets the same answer as one that doesn't exist.
+pub fn State.offer(self, user: User, id: Str) -> Offer {
+  claim succeeds == @may_see_offer(user, id)
+  claim if succeeds { identical(@offers.row(id), some(result)) }
+
+  if @may_deal(user)
+      and @offers.get(id) is some(found)
+      and (is_photographer(user) or found.asked.client_id == user.id) {
+    return found
+  }
+
+  fail calls.not_found("There's no such offer.")
+}
+
+// Oldest first, with their ids.
+pub fn State.offers_for(self, user: User) -> List<(Text, Offer)> {
+  claim every (id, offer) in result {
+    @may_see_offer(user, id) and identical(@offers.row(id), some(offer))
+  }
+
+  claim every id: Text {
+    if @may_see_offer(user, id) and @offers.row(id) is some(offer) { result.has((id, offer)) }
+  }
+
+  claim result.strictly_sorted((a, b) => a.0 < b.0)
+
+  if not @may_deal(user) { return [] }
+  if is_photographer(user) {
+    @offers.all().to_list()
+  } else {
+    @offers.all_with_key(it => it.client, user.id).to_list()
   }
 }
 

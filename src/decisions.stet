@@ -1,10 +1,14 @@
 // The photographer's answers to a request.
 import calls { Seen }
+import time { Date }
 import server/backend { Staff, Tx, User }
+import ../share/fees { Fee }
+import ../share/offering
 import ../share/pieces { Piece }
-import ../share/rights { Scope, day_of }
-import ./licensing { Closing, Note, Request }
+import ../share/rights { Day, Scope, day_of }
+import ./licensing { Closing, Note, Offer, Outcome, Request }
 import ./notices
+import ./offers
 import ./requests
 import ./state { State }
 
@@ -30,11 +34,14 @@ export mutation grant(
       and every scope in chosen { db.grants(old db, scope) }
   }
 
-  // Any choice of available pieces from an up-to-date screen is granted.
+  // Any choice of available pieces from an up-to-date screen is granted, unless an offer is open.
   claim if requests.listed(old db, User.of_staff(staff), id, today) returns current {
     is_free_choice = not chosen.is_empty()
       and every scope in chosen { current.pieces.has(Piece { scope, status: :available }) }
-    succeeds == (current.pieces == seen.value.pieces and is_free_choice)
+    succeeds
+      == (current.pieces == seen.value.pieces
+        and is_free_choice
+        and not (old db).has_open_offer(id, today))
   }
 
   // Whatever she may choose is still waiting, so `undecided` lets it by.
@@ -45,13 +52,56 @@ export mutation grant(
 
   user = User.of_staff(staff)
   request = undecided(db, user, seen, tx.now)
-  if chosen.is_empty() { fail calls.invalid("Choose at least one piece to grant.") }
-  if not chosen.all(scope => seen.value.pieces.has(Piece { scope, status: :available })) {
-    fail calls.invalid("Only this request's available pieces can be granted.")
-  }
-
+  check_choice(db, seen.value, chosen, day_of(tx.now))
   db.grant(edit tx, seen.value.id, request, chosen)
   notices.about(db, user, seen.value.id).tell_of_grant(edit tx, chosen)
+}
+
+// An offer's terms, as the page sends them. Each chosen piece is cut to `first` and `last`.
+pub data Proposal { first: Date?, last: Date?, fee: Fee, deadline: Date, message: Note }
+
+// Offers the available pieces whose scopes are in `chosen`, and returns the offer's id.
+export mutation offer(
+  staff: Staff,
+  edit db: State,
+  edit tx: Tx,
+  seen: Seen<Carved>,
+  chosen: List<Scope>,
+  proposal: Proposal,
+) -> Text {
+  (user, today) = (User.of_staff(staff), day_of(tx.now))
+  request = undecided(db, user, seen, tx.now)
+  check_choice(db, seen.value, chosen, today)
+  if db.disabled.has(request.terms.client_id) {
+    fail calls.invalid("This client's account is disabled, so they couldn't answer an offer.")
+  }
+
+  // These come from the pieces, so that a scope that's sent twice is offered once.
+  ticked = seen.value.pieces.map(piece => piece.scope).filter(scope => chosen.has(scope))
+  scopes = offering.cut(ticked, proposal.first?.day_number(), proposal.last?.day_number())
+  deadline = proposal.deadline.day_number()
+  if offering.objection(scopes, deadline, today) is some(reason) { fail calls.invalid(reason) }
+
+  id = tx.new_id()
+  made = Offer {
+    request_id: seen.value.id,
+    asked: request.terms,
+    scopes,
+    fee: proposal.fee,
+    deadline,
+    message: proposal.message,
+    made_at: tx.now,
+  }
+
+  db.add_offer(id, made)
+  id
+}
+
+// An offer's terms never change and it ends only once, so its id says all that she saw.
+export mutation retract(staff: Staff, edit db: State, edit tx: Tx, id: Text) {
+  found = db.offer(User.of_staff(staff), id)
+  offers.check_open(found, day_of(tx.now))
+  db.end_offer(id, Outcome { cause: :retracted, at: tx.now })
 }
 
 // Declines whatever hasn't been granted.
@@ -102,4 +152,17 @@ fn undecided(db: State, user: User, seen: Seen<Carved>, now: Moment) -> Request 
     "This request's pieces have changed since you saw them. Look again, and then decide.",
   )
   db.request(user, id)
+}
+
+fn check_choice(db: State, carved: Carved, chosen: [Scope], today: Day) {
+  if db.has_open_offer(carved.id, today) {
+    fail calls.invalid(
+      "This request has an open offer. Retract that before you grant or offer more."
+    )
+  }
+
+  if chosen.is_empty() { fail calls.invalid("Choose at least one piece.") }
+  if not chosen.all(scope => carved.pieces.has(Piece { scope, status: :available })) {
+    fail calls.invalid("Only this request's available pieces can be granted or offered.")
+  }
 }

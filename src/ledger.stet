@@ -169,3 +169,31 @@ fn State.add_license(
 pub fn State.end_license(edit self, id: Str, ending: Ending) {
   _ = @licenses.update(id, license => { license.ending = ending })
 }
+
+pub fn State.has_open_offer(self, request_id: Str, today: Day) -> Bool {
+  claim result == any id: Text {
+    @offers.row(id) is some(offer) and offer.request_id == request_id and offer.is_open(today)
+  }
+
+  not @open_offer_ids(request_id, today).is_empty()
+}
+
+fn State.open_offer_ids(self, request_id: Str, today: Day) -> List<Text> {
+  claim every id: Text {
+    result.has(id)
+      == (@offers.row(id) is some(offer)
+        and offer.request_id == request_id
+        and offer.is_open(today))
+  }
+
+  @offers
+    .all_with_key(it => it.request, request_id)
+    .keys()
+    .filter(id => @offers.read(id, offer => offer.is_open(today)) == true)
+}
+
+pub fn State.add_offer(edit self, id: Str, offer: Offer) { @offers.insert(id, offer) }
+
+pub fn State.end_offer(edit self, id: Str, outcome: Outcome) {
+  _ = @offers.update(id, offer => { offer.outcome = outcome })
+}

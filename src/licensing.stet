@@ -134,6 +134,11 @@ pub data Progress {
 // A picture's licenses and offers, whoever they're for.
 pub data Dealings { licenses: List<License> = [], offers: List<Offer> = [] }
 
+pub fn Dealings.blocks(self, wanted: Terms, today: Day) -> Bool {
+  @licenses.any(license => license.blocks(wanted))
+    or @offers.any(offer => offer.blocks(wanted, today))
+}
+
 // The status that each right of a request should have. `carve` is proved to agree with this.
 pub spec fn due_status(
   right: Right,

@@ -5,11 +5,13 @@ import ../share/pieces { Piece, Status }
 import ../share/rights { Day, Scope, day_of }
 import ./licenses { ListedLicense }
 import ./licensing { License, Terms }
+import ./offers { ListedOffer }
 import ./requests { ListedRequest }
 import ./state { State }
 
 pub data RequestPage {
   request: ListedRequest,
+  offers: List<ListedOffer>,  // all that were made from it, oldest first
   granted: List<ListedLicense>,
   in_the_way: List<ListedLicense>,  // the licenses behind the pieces that clash
   already_held: List<ListedLicense>,  // the client's own, where they repeat an available piece
@@ -27,6 +29,7 @@ export query get(user: User, db: State, now: Now, id: Text) -> RequestPage {
   request = requests.listed(db, user, id, today)
   RequestPage {
     request,
+    offers: offers.listed_where(db, user, today, offer => offer.request_id == id),
     granted: licenses.listed_where(db, user, today, license => license.request_id == id),
     in_the_way: licenses.listed_where(db, user, today, license => {
       license.terms.excludes(terms) and reaches(license, request.pieces, :clash)

@@ -17,7 +17,7 @@ pub State is saved_state.Stored {
       pictures,
       requests,
       licenses,
-      offers: _,
+      offers,
     } = after
 
     by_photographer = tx.role >= Role.photographer.rank()
@@ -118,6 +118,47 @@ pub State is saved_state.Stored {
       tx.keeps_rule("a license can only get shorter, and keeps its past days", only_shortened)
     proved require kept_only_shortened
 
+    fair_offers = offers.all_changes(before.offers, (_, old_row, new_row) => {
+      offer = new_row else return false
+      if old_row is some(previous) {
+        return may_end(previous, offer, by_photographer, day_of(tx.now))
+      }
+
+      stored = requests.get(offer.request_id) else return false
+      request = stored.read(private_rows.read_as(stored.owner)) else return false
+      by_photographer
+        and not disabled.has(offer.asked.client_id)
+        and may_offer(offer, request, day_of(tx.now))
+    })
+
+    kept_fair_offers = tx.keeps_rule(
+      "the photographer makes an offer within an open request, and it can then only be ended",
+      fair_offers,
+    )
+    proved require kept_fair_offers
+
+    offers_are_free = offers.all_changes(before.offers, (id, old_row, new_row) => {
+      offer = new_row else return true
+      old_row is not none or after.stands_alone(id, offer, day_of(tx.now))
+    })
+
+    kept_offers_are_free = tx.keeps_rule(
+      "a new offer clashes with nothing, and is its request's only open one",
+      offers_are_free,
+    )
+    proved require kept_offers_are_free
+
+    holds_stand = licenses.all_changes(before.licenses, (_, old_row, new_row) => {
+      license = new_row else return true
+      old_row is not none or after.spares_open_offers(license, day_of(tx.now))
+    })
+
+    kept_holds_stand = tx.keeps_rule(
+      "nothing is granted from a request with an open offer, or that clashes with one",
+      holds_stand,
+    )
+    proved require kept_holds_stand
+
     // No mutation even tries to save an overlap. The guard in `invariants` is a second defense.
     if not tx.skips_proof {
       proved require if before.has_no_overlap() { after.has_no_overlap() }
@@ -187,6 +228,34 @@ fn may_grant(license: License, request: Request, today: Day) -> Bool {
     and license.terms == Terms { ..request.terms, scope }
     and scope.is_within(request.terms.scope)
     and scope.period.first >= today
+}
+
+fn may_offer(offer: Offer, request: Request, today: Day) -> Bool {
+  request.closing is none
+    and offer.outcome is none
+    and offer.asked == request.terms
+    and offer.scopes.all(
+      scope => scope.is_within(request.terms.scope) and scope.period.first >= today
+    )
+    and offering.objection(offer.scopes, offer.deadline, today) is none
+}
+
+fn may_end(previous: Offer, offer: Offer, by_photographer: Bool, today: Day) -> Bool {
+  previous.is_open(today)
+    and previous == Offer { ..offer, outcome: none }
+    and offer.outcome?.cause == :retracted
+    and by_photographer
+}
+
+fn State.stands_alone(self, id: Str, offer: Offer, today: Day) -> Bool {
+  dealings = @dealings_in(offer.asked.picture_id)
+  @open_offer_ids(offer.request_id, today).all(other_id => other_id == id)
+    and offer.scopes.all(scope => not dealings.blocks(Terms { ..offer.asked, scope }, today))
+}
+
+fn State.spares_open_offers(self, license: License, today: Day) -> Bool {
+  not @has_open_offer(license.request_id, today)
+    and not @offers_of(license.terms.picture_id).any(offer => offer.blocks(license.terms, today))
 }
 
 fn may_shorten(previous: License, license: License, today: Day) -> Bool {

@@ -15,10 +15,11 @@ import server/members
 import server/private_rows { Private }
 import server/saved_state
 import server/store
+import ../share/offering
 import ../share/pieces { Piece, Status, share_no_right }
 import ../share/rights { Day, Right, Scope, day_of }
 import ./licensing {
-  Closing, Dealings, Ending, License, Note, Offer, Progress, Request, Terms, Wanted,
+  Closing, Dealings, Ending, License, Note, Offer, Outcome, Progress, Request, Terms, Wanted,
 }
 import ./roles { Role }
 

@@ -1,7 +1,7 @@
 // These tests break each rule on purpose. The mutations never do, so nothing else would notice if
 // one were weakened or removed.
 import time
-import ./licensing { Closing, french_ads, license_for }
+import ./licensing { Cause, Closing, french_ads, license_for, offer_for }
 import ../share/rights { day }
 
 fn request_by(client_id: Str) -> Request {
@@ -41,7 +41,10 @@ fn join_as(member_id: Str, edit current: State) {
 // Returns whether the rules let `user_id` make this edit. It's March 5, and Mara is the
 // photographer.
 fn is_allowed(user_id: Str, make_edit: fn(edit State)) -> Bool {
-  before = sample_state()
+  is_allowed_from(sample_state(), user_id, make_edit)
+}
+
+fn is_allowed_from(before: State, user_id: Str, make_edit: fn(edit State)) -> Bool {
   now = time.Date.from_day_number(day("2027-03-05")).start_of_day()
   role: Role = if user_id == "mara" { :photographer } else { :client }
   var after = copy before, tx = saved_state.fake_tx(user_id, now, role.rank())
@@ -181,4 +184,96 @@ test "a license can only get shorter, and keeps its past days" {
   for edited in [anns_license("2027-03-04"), anns_license("2027-03-12"), handed_over, restored] {
     expect not is_allowed("mara", current => current.licenses.put("anns", edited))
   }
+}
+
+// ## Offers
+
+// An offer from the client's request, of its days from `first` to `last` in March.
+fn offer_to(client_id: Str, first: Str, last: Str, deadline: Str = "2027-03-08") -> Offer {
+  scope = french_ads(client_id, true, "2027-03-{first}", "2027-03-{last}").scope
+  Offer { ..offer_for(request_by(client_id).terms, deadline), scopes: [scope] }
+}
+
+fn ended(offer: Offer, cause: Cause) -> Offer {
+  Offer { ..offer, outcome: Outcome { cause, at: Moment.epoch() } }
+}
+
+fn bos_offer(deadline: Str = "2027-03-05") -> Offer { offer_to("bo", "11", "20", deadline) }
+
+fn state_with(offer: Offer) -> State {
+  var sample = sample_state()
+  sample.offers.insert("bos", offer)
+  sample
+}
+
+fn is_made(offer: Offer, before: State = sample_state()) -> Bool {
+  is_allowed_from(before, "mara", current => current.offers.put("new", offer))
+}
+
+test "only the photographer makes an offer, within an open request and with a fair deadline" {
+  expect is_made(bos_offer())
+  expect not is_allowed(each("bo", "ann"), current => current.offers.put("new", bos_offer()))
+  for unfair in [
+    bos_offer("2027-03-04"),
+    bos_offer("2027-03-21"),
+    ended(bos_offer(), :accepted),
+    Offer { ..bos_offer(), scopes: [] },
+    Offer { ..bos_offer(), scopes: [french_ads("bo", true, "2027-03-11", "2027-04-01").scope] },
+    Offer { ..bos_offer(), request_id: "ann" },
+    offer_to("ann", "04", "20"),
+    offer_to("cy", "11", "20"),
+  ] {
+    expect not is_made(unfair)
+  }
+}
+
+test "no offer is made to a disabled client" {
+  var before = sample_state()
+  before.disabled.insert("bo", ())
+  expect not is_made(bos_offer(), before)
+}
+
+test "a new offer clashes with no license or open offer, and is its request's only open one" {
+  expect not is_made(offer_to("bo", "10", "20"))
+  (open, lapsed) = (state_with(bos_offer()), state_with(bos_offer("2027-03-04")))
+  expect is_made(offer_to("ann", "21", "31"), open)
+  for offer in [offer_to("ann", "20", "31"), offer_to("bo", "21", "31")] {
+    expect not is_made(offer, open) and is_made(offer, lapsed)
+  }
+}
+
+test "nothing is granted from a request with an open offer, or that clashes with one" {
+  (client_id, first) = each(("ann", "20"), ("ann", "21"), ("bo", "21"))
+  license = license_for(french_ads(client_id, true, "2027-03-{first}", "2027-03-31"))
+  (open, lapsed) = (state_with(bos_offer()), state_with(bos_offer("2027-03-04")))
+  expect is_allowed_from(open, "mara", current => current.licenses.put("new", license))
+    == ((client_id, first) == ("ann", "21"))
+  expect is_allowed_from(lapsed, "mara", current => current.licenses.put("new", license))
+}
+
+fn is_replaced(user_id: Str, previous: Offer, offer: Offer) -> Bool {
+  is_allowed_from(state_with(previous), user_id, current => current.offers.put("bos", offer))
+}
+
+test "only the photographer retracts an offer" {
+  user_id = each("mara", "bo", "ann")
+  expect is_replaced(user_id, bos_offer(), ended(bos_offer(), :retracted)) == (user_id == "mara")
+}
+
+test "an offer isn't edited, reopened, ended twice, ended after it lapses, or removed" {
+  (open, lapsed) = (bos_offer(), bos_offer("2027-03-04"))
+  var dearer = copy open
+  dearer.fee.amount = 81
+  for (previous, offer) in [
+    (open, dearer),
+    (open, ended(dearer, :retracted)),
+    (lapsed, open),
+    (lapsed, ended(lapsed, :retracted)),
+    (ended(open, :retracted), open),
+    (ended(open, :turned_down), ended(open, :retracted)),
+  ] {
+    expect not is_replaced("mara", previous, offer)
+  }
+
+  expect not is_allowed_from(state_with(open), "mara", current => current.offers.remove("bos"))
 }

@@ -1,0 +1,75 @@
+// Listing offers. decisions.stet makes and retracts them.
+import calls
+import server/backend { User }
+import ../share/fees { Fee }
+import ../share/rights { Day, Scope }
+import ../share/stages { OfferStanding }
+import ./account
+import ./licensing { Offer }
+import ./state { State }
+
+pub data ListedOffer {
+  key id: Text,
+  request_id: Text,
+  picture: Text,
+  client: Text,
+  is_exclusive: Bool,
+  scopes: List<Scope>,
+  fee: Fee,
+  deadline: Day,
+  message: Text,
+  made_at: Moment,
+  standing: OfferStanding,
+  ended_at: Moment?,  // It's none if the offer is open, or has lapsed.
+}
+
+pub fn listed(db: State, user: User, id: Str, offer: Offer, today: Day) -> ListedOffer {
+  ListedOffer {
+    id,
+    request_id: offer.request_id,
+    picture: db.picture(user, offer.asked.picture_id).title,
+    client: account.name_of(db, offer.asked.client_id),
+    is_exclusive: offer.asked.is_exclusive,
+    scopes: offer.scopes,
+    fee: offer.fee,
+    deadline: offer.deadline,
+    message: offer.message,
+    made_at: offer.made_at,
+    standing: standing(offer, today),
+    ended_at: offer.outcome?.at,
+  }
+}
+
+fn standing(offer: Offer, today: Day) -> OfferStanding {
+  claim (result is :open) == offer.is_open(today)
+
+  match offer.outcome?.cause {
+    none => if today <= offer.deadline { :open } else { :lapsed }
+    some(:accepted) => :accepted
+    some(:turned_down) => :turned_down
+    some(:retracted) => :retracted
+    some(:declined) => :declined
+    some(:withdrawn) => :withdrawn
+  }
+}
+
+// Those of the offers that the user may see for which `is_wanted` is true, oldest first.
+pub fn listed_where(
+  db: State,
+  user: User,
+  today: Day,
+  is_wanted: fn(Offer) -> Bool,
+) -> List<ListedOffer> {
+  db.offers_for(user)
+    .filter(((_, offer)) => is_wanted(offer))
+    .map(((id, offer)) => listed(db, user, id, offer, today))
+}
+
+pub fn check_open(offer: Offer, today: Day) {
+  claim succeeds == offer.is_open(today)
+
+  found = standing(offer, today)
+  if found is not :open {
+    fail calls.invalid("This offer isn't open any more. It's marked “{found.label}”.")
+  }
+}

@@ -1,0 +1,241 @@
+// The ticket's cases for offers, played against the server.
+import calls { Seen }
+import tasks
+import time { Date }
+import server/scenarios { TestClient, wait }
+import ../share/fees { Amount }
+import ../share/pieces { Piece, Status }
+import ../share/rights { Territories, day, scope }
+import ../share/wording
+import ./account { joined, photographer }
+import ./decisions { Carved, Proposal, granting, look_at }
+import ./licenses { licensed }
+import ./licensing { Wanted }
+import ./main { play }
+import ./people { id_of }
+import ./pictures { add_picture }
+import ./request_page
+import ./requests { ask, request }
+
+with scenarios
+
+// Ann holds "Fog" exclusively for book covers in France until 31 May 2027. Bo has asked for France
+// and Germany from 1 April 2027 to 31 March 2030, and `bos` is that request's id.
+pub data Fog {
+  mara: TestClient,
+  ann: TestClient,
+  bo: TestClient,
+  cy: TestClient,
+  picture_id: Text,
+  bos: Text,
+}
+
+pub fn Fog.new() -> Fog {
+  (mara, ann, bo, cy) = (photographer(), joined("ann"), joined("bo"), joined("cy"))
+  picture_id = add_picture(mara, "Fog")
+  _ = licensed(ann, picture_id, covers([:france], "2027-03-01", "2027-05-31"))
+  bos = ask(bo, picture_id, covers([:france, :germany], "2027-04-01", "2030-03-31"))
+  Fog { mara, ann, bo, cy, picture_id, bos }
+}
+
+pub fn covers(territories: Territories, first: Str, last: Str) -> Scope {
+  scope(territories, [:book_covers], first, last)
+}
+
+pub fn date(text: Str) -> Date { Date.from_day_number(day(text)) }
+
+// The terms of what the cases call "the offer".
+pub fn usual_terms(amount: Amount = 1_250.50) -> Proposal {
+  Proposal {
+    first: none,
+    last: date("2028-03-31"),
+    fee: Fee { amount, currency: :eur },
+    deadline: date("2027-03-08"),
+    message: "",
+  }
+}
+
+// The call that offers every piece that was available when she looked.
+pub fn proposing(seen: Carved, terms: Proposal = usual_terms()) -> calls.ExportCall<Text> {
+  free = seen.pieces.filter(piece => piece.status is :available)
+  Server.decisions.offer(Seen.of(seen), free.map(piece => piece.scope), terms)
+}
+
+pub fn Fog.offer(self, terms: Proposal = usual_terms()) -> Text {
+  @mara.send(proposing(look_at(@mara, @bos), terms))
+}
+
+pub fn Fog.ask_for_cy(self) -> Text {
+  ask(@cy, @picture_id, covers([:germany], "2027-03-01", "2027-04-30"), is_exclusive: false)
+}
+
+// What a shared request from Cy, for Germany in April, would get.
+pub fn Fog.april_for_cy(self) -> List<Status> {
+  preview(@cy, @picture_id, covers([:germany], "2027-04-01", "2027-04-30"), is_exclusive: false)
+}
+
+fn preview(client: TestClient, picture_id: Str, wanted: Scope, is_exclusive: Bool) -> List<Status> {
+  found = client.send(Server.requests.preview(Wanted { picture_id, is_exclusive, scope: wanted }))
+  found.pieces.map(piece => piece.status)
+}
+
+fn described(pieces: [Piece]) -> List<Text> {
+  pieces
+    .map(
+      it => "{it.status.name} | {wording.territories(it.scope.territories)} | {wording.dates(it.scope.period)}"
+    )
+    .sorted()
+}
+
+fn offers_from(viewer: TestClient, request_id: Str) -> List<ListedOffer> {
+  viewer.send(Server.request_page.get(request_id)).offers
+}
+
+fn Fog.standings(self) -> List<OfferStanding> { offers_from(@mara, @bos).map(it => it.standing) }
+
+test "an offer is cut to its last day, and the rest of its request is as it was" {
+  play(() => {
+    fog = Fog()
+    _ = fog.offer()
+    expect described(request(fog.bo, fog.bos).pieces) == [
+      "available | France, Germany | 1 Apr 2028 – 31 Mar 2030",
+      "clash | France | 1 Apr 2027 – 31 May 2027",
+      "offered | France | 1 Jun 2027 – 31 Mar 2028",
+      "offered | Germany | 1 Apr 2027 – 31 Mar 2028",
+    ]
+    expect request(fog.bo, fog.bos).stage is :offered and fog.standings() == [:open]
+  })
+}
+
+test "a hold stops a grant or an offer from an old screen, and lapses when its deadline ends" {
+  play(() => {
+    fog = Fog()
+    cys = fog.ask_for_cy()
+    old_screen = look_at(fog.mara, cys)
+    expect old_screen.pieces.map(it => it.status) == [:available]
+    id = fog.offer()
+    expect fog.mara.send(granting(old_screen)) fails e and e.code == "changed_elsewhere"
+    expect fog.mara.send(proposing(old_screen)) fails e and e.code == "changed_elsewhere"
+    expect described(request(fog.cy, cys).pieces) == [
+      "available | Germany | 1 Mar 2027 – 31 Mar 2027",
+      "clash | Germany | 1 Apr 2027 – 30 Apr 2027",
+    ]
+
+    wait_until("2027-03-08T23:59:58Z")
+    expect fog.april_for_cy() == [:clash] and fog.standings() == [:open]
+    wait_until("2027-03-09T00:00:00Z")
+    expect fog.april_for_cy() == [:available] and fog.standings() == [:lapsed]
+    expect fog.mara.send(Server.decisions.retract(id)) fails e and e.message.contains("“Lapsed”")
+    expect request(fog.bo, fog.bos).stage is :partly_free
+  })
+}
+
+pub fn wait_until(moment: Str) {
+  wait((time.parse(moment) else panic("not a time")) - Clock.now())
+}
+
+test "an offer with a bad deadline or no days is refused with its reason, and holds nothing" {
+  play(() => {
+    (fog, usual) = (Fog(), usual_terms())
+    for (terms, reason) in [
+      (Proposal { ..usual, deadline: date("2027-02-28") }, "deadline has passed"),
+      (Proposal { ..usual, deadline: date("2027-05-01") }, "at most 60 days"),
+      (Proposal { ..usual, first: date("2028-04-01") }, "nothing to offer"),
+      (
+        Proposal { ..usual, last: date("2027-04-02"), deadline: date("2027-04-03") },
+        "last day offered",
+      ),
+    ] {
+      expect fog.offer(terms) fails e and e.kind is :invalid and e.message.contains(reason)
+    }
+
+    expect fog.standings().is_empty() and fog.april_for_cy() == [:available]
+  })
+}
+
+test "a caller with no page can't send a fee that's out of range or finer than a cent" {
+  play(() => {
+    fog = Fog()
+    call = fog.mara.new_call(proposing(look_at(fog.mara, fog.bos)))
+    for (amount, reason) in [
+      ("-1", "from 0.00"), ("10000000", "from 0.00"), ("12.345", "at most 2 digits"),
+    ] {
+      reply = fog.mara.post(call.path, call.body.replace("1250.50", amount))
+      expect reply.status() == 400 and reply.contains(reason)
+    }
+
+    expect fog.standings().is_empty()
+  })
+}
+
+test "a piece drops out if nothing is left, and no more is granted or offered while it's open" {
+  play(() => {
+    fog = Fog()
+    _ = fog.offer(Proposal {
+      ..usual_terms(0),
+      last: date("2027-05-31"),
+      deadline: date("2027-04-30"),
+    })
+
+    expect offers_from(fog.bo, fog.bos).map(it => (it.fee.in_words(), it.scopes))
+      == [("EUR 0.00", [covers([:germany], "2027-04-01", "2027-05-31")])]
+    expect fog.offer() fails e and e.message.contains("has an open offer")
+    expect fog.mara.send(granting(look_at(fog.mara, fog.bos))) fails e
+      and e.message.contains("has an open offer")
+  })
+}
+
+test "only available pieces are offered, each once, and not to a disabled client" {
+  play(() => {
+    fog = Fog()
+    seen = Seen.of(look_at(fog.mara, fog.bos))
+    (clash, germany) = (
+      covers([:france], "2027-04-01", "2027-05-31"),
+      covers([:germany], "2027-04-01", "2030-03-31"),
+    )
+    for chosen in [List<Scope>(), [germany, clash]] {
+      expect fog.mara.send(Server.decisions.offer(seen, chosen, usual_terms())) fails e
+        and e.kind is :invalid
+    }
+
+    fog.mara.send(Server.people.set_disabled(id_of(fog.mara, "bo"), true))
+    expect fog.offer() fails e and e.message.contains("disabled")
+    fog.mara.send(Server.people.set_disabled(id_of(fog.mara, "bo"), false))
+    _ = fog.mara.send(Server.decisions.offer(seen, [germany, germany], usual_terms()))
+    expect offers_from(fog.mara, fog.bos).flat_map(it => it.scopes)
+      == [covers([:germany], "2027-04-01", "2028-03-31")]
+  })
+}
+
+test "retracting an offer frees its rights at once, and she can then make another" {
+  play(() => {
+    fog = Fog()
+    (before, retracting) = (look_at(fog.mara, fog.bos), Server.decisions.retract(fog.offer()))
+    expect fog.bo.send(retracting) fails e and e.kind is :forbidden
+    fog.mara.send(retracting)
+    expect look_at(fog.mara, fog.bos) == before and fog.april_for_cy() == [:available]
+
+    _ = fog.offer()
+    expect fog.mara.send(retracting) fails e and e.message.contains("“Retracted”")
+    expect fog.standings() == [:retracted, :open]
+  })
+}
+
+test "of two offers of the same rights at once, or an offer and a grant, exactly one is made" {
+  is_grant = each(false, true)
+  play(() => {
+    fog = Fog()
+    (bos, cys) = (look_at(fog.mara, fog.bos), look_at(fog.mara, fog.ask_for_cy()))
+    simulate(only: [], () => {
+      statuses = tasks.map_index(2, i => {
+        if i == 0 { return fog.mara.post_call(proposing(bos)).status() }
+        if is_grant { return fog.mara.post_call(granting(cys)).status() }
+        fog.mara.post_call(proposing(cys)).status()
+      })
+
+      expect statuses.sorted() == [200, 400]
+      expect fog.standings().size == if statuses[0] == 200 { 1 } else { 0 }
+      expect (look_at(fog.mara, cys.id).pieces.size == 2) == (statuses[0] == 200)
+    })
+  })
+}
