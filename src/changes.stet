@@ -111,27 +111,41 @@ spec fn State.is_only_obstacle(self, id: Str, right: Right, wanted: Terms, today
 
 // ## Requests
 
-// Whether all that differs from `before` is that this request is saved under `id`.
+// Whether all that differs from `before`, apart from offers, is that this request is saved under
+// `id`.
 spec fn State.saves_only(self, before: State, id: Str, request: Request) -> Bool {
-  identical(self, State { ..before, requests: @requests })
+  identical(self, State { ..before, requests: @requests, offers: @offers })
     and @requests.differs_only_at(before.requests, id)
     and @saved_request(id) == request
 }
 
 pub spec fn State.makes_only(self, before: State, id: Str, request: Request) -> Bool {
-  before.requests.row(id) is none and request.closing is none and @saves_only(before, id, request)
+  before.requests.row(id) is none
+    and request.closing is none
+    and @saves_only(before, id, request)
+    and identical(@offers, before.offers)
 }
 
+// The request's open offer ends with it, and no other offer changes.
 pub spec fn State.closes_only(self, before: State, id: Str, closing: Closing) -> Bool {
   before.saved_request(id) is some(request)
     and request.closing is none
     and @saves_only(before, id, Request { ..request, closing })
+    and every offer_id: Text {
+      if before.offers.row(offer_id) is some(offer)
+          and offer.request_id == id
+          and offer.is_open(day_of(closing.at)) {
+        @offers.row(offer_id) == Offer { ..offer, outcome: closing.outcome() }
+      } else {
+        @offers.row(offer_id) == before.offers.row(offer_id)
+      }
+    }
 }
 
 // ## People
 
 // Whether all that differs from `before` is whether this one account is approved or disabled. So
-// every request and license is as it was, and no right has been freed.
+// every request, offer and license is as it was, and no right has been freed.
 pub spec fn State.changes_only_standing(self, before: State, member_id: Str) -> Bool {
   identical(self, State { ..before, applicants: @applicants, disabled: @disabled })
     and @applicants.differs_only_at(before.applicants, member_id)

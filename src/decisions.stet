@@ -122,7 +122,7 @@ export mutation decline(staff: Staff, edit db: State, edit tx: Tx, seen: Seen<Ca
   user = User.of_staff(staff)
   request = undecided(db, user, seen, tx.now)
   closing = Closing { is_declined: true, note, at: tx.now }
-  db.put_request(seen.value.id, Request { ..request, closing })
+  db.close_request(seen.value.id, request, closing)
 
   // So the mail can't be refused for want of its request or its picture.
   prove if requests.can_list(old db, user, seen.value.id) {

@@ -197,3 +197,11 @@ pub fn State.add_offer(edit self, id: Str, offer: Offer) { @offers.insert(id, of
 pub fn State.end_offer(edit self, id: Str, outcome: Outcome) {
   _ = @offers.update(id, offer => { offer.outcome = outcome })
 }
+
+// Declines or withdraws the request, which ends its open offer too.
+pub fn State.close_request(edit self, id: Str, request: Request, closing: Closing) {
+  @put_request(id, Request { ..request, closing })
+  for offer_id in @open_offer_ids(id, day_of(closing.at)) {
+    @end_offer(offer_id, closing.outcome())
+  }
+}

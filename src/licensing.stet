@@ -94,6 +94,10 @@ pub data Outcome { cause: Cause, at: Moment }
 // The last two are what happened to its request.
 pub type Cause = accepted | turned_down | retracted | declined | withdrawn
 
+pub fn Closing.outcome(self) -> Outcome {
+  Outcome { cause: if @is_declined { :declined } else { :withdrawn }, at: @at }
+}
+
 pub fn Offer.is_open(self, today: Day) -> Bool { @outcome is none and today <= @deadline }
 
 pub spec fn Offer.holds(self, right: Right, today: Day) -> Bool {

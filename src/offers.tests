@@ -221,6 +221,39 @@ test "retracting an offer frees its rights at once, and she can then make anothe
   })
 }
 
+fn Fog.close_request(self, is_declined: Bool) {
+  if is_declined {
+    @mara.send(Server.decisions.decline(Seen.of(look_at(@mara, @bos)), ""))
+  } else {
+    @bo.send(Server.requests.withdraw(@bos))
+  }
+}
+
+test "declining or withdrawing a request ends its open offer, and leaves earlier ones alone" {
+  is_declined = each(true, false)
+  play(() => {
+    fog = Fog()
+    _ = fog.offer(Proposal { ..usual_terms(), deadline: date("2027-03-01") })
+    wait(24h)
+    fog.mara.send(Server.decisions.retract(fog.offer()))
+    _ = fog.offer()
+    fog.close_request(is_declined)
+    expect fog.standings()
+      == [:lapsed, :retracted, if is_declined { :declined } else { :withdrawn }]
+    expect fog.april_for_cy() == [:available]
+  })
+}
+
+test "a request that's offered whole is still waiting, so it can be declined or withdrawn" {
+  play(() => {
+    var fog = Fog()
+    fog.bos = ask(fog.bo, fog.picture_id, covers([:japan], "2027-04-01", "2027-04-30"))
+    _ = fog.offer()
+    fog.close_request(is_declined: each(true, false))
+    expect request(fog.bo, fog.bos).stage is :declined | :withdrawn
+  })
+}
+
 test "of two offers of the same rights at once, or an offer and a grant, exactly one is made" {
   is_grant = each(false, true)
   play(() => {

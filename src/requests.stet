@@ -172,10 +172,7 @@ export mutation withdraw(user: User, edit db: State, edit tx: Tx, id: Text) {
 
   request = db.own_request(user, id)
   check_waiting(db.pieces(user, id, day_of(tx.now)))
-  db.put_request(id, Request {
-    ..request,
-    closing: Closing { is_declined: false, note: "", at: tx.now },
-  })
+  db.close_request(id, request, Closing { is_declined: false, note: "", at: tx.now })
 }
 
 pub fn check_waiting(pieces: [Piece]) {

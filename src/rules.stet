@@ -120,12 +120,12 @@ pub State is saved_state.Stored {
 
     fair_offers = offers.all_changes(before.offers, (_, old_row, new_row) => {
       offer = new_row else return false
-      if old_row is some(previous) {
-        return may_end(previous, offer, by_photographer, day_of(tx.now))
-      }
-
       stored = requests.get(offer.request_id) else return false
       request = stored.read(private_rows.read_as(stored.owner)) else return false
+      if old_row is some(previous) {
+        return may_end(previous, offer, request, by_photographer, day_of(tx.now))
+      }
+
       by_photographer
         and not disabled.has(offer.asked.client_id)
         and may_offer(offer, request, day_of(tx.now))
@@ -147,6 +147,13 @@ pub State is saved_state.Stored {
       offers_are_free,
     )
     proved require kept_offers_are_free
+
+    none_left_open = requests.all_changes(before.requests, (id, old_row, _) => {
+      old_row is none or not after.has_open_offer(id, day_of(tx.now))
+    })
+
+    kept_none_left_open = tx.keeps_rule("closing a request ends its open offer", none_left_open)
+    proved require kept_none_left_open
 
     holds_stand = licenses.all_changes(before.licenses, (_, old_row, new_row) => {
       license = new_row else return true
@@ -240,11 +247,19 @@ fn may_offer(offer: Offer, request: Request, today: Day) -> Bool {
     and offering.objection(offer.scopes, offer.deadline, today) is none
 }
 
-fn may_end(previous: Offer, offer: Offer, by_photographer: Bool, today: Day) -> Bool {
-  previous.is_open(today)
-    and previous == Offer { ..offer, outcome: none }
-    and offer.outcome?.cause == :retracted
-    and by_photographer
+fn may_end(
+  previous: Offer,
+  offer: Offer,
+  request: Request,
+  by_photographer: Bool,
+  today: Day,
+) -> Bool {
+  outcome = offer.outcome else return false
+  previous.is_open(today) and previous == Offer { ..offer, outcome: none } and match outcome.cause {
+    :accepted | :turned_down => false
+    :retracted => by_photographer
+    :declined | :withdrawn => request.closing?.outcome() == outcome
+  }
 }
 
 fn State.stands_alone(self, id: Str, offer: Offer, today: Day) -> Bool {

@@ -260,6 +260,20 @@ test "only the photographer retracts an offer" {
   expect is_replaced(user_id, bos_offer(), ended(bos_offer(), :retracted)) == (user_id == "mara")
 }
 
+test "a request and its open offer are closed together, and in the same way" {
+  (user_id, cause) = each(("mara", Cause.declined), ("bo", Cause.withdrawn))
+  (closes, ends_as) = (each(true, false), each(none, some(Cause.declined), some(Cause.withdrawn)))
+  is_saved = is_allowed_from(state_with(bos_offer()), user_id, current => {
+    if closes {
+      current.put_request("bo", closed(request_by("bo"), cause is :declined))
+    }
+
+    if ends_as is some(given) { current.offers.put("bos", ended(bos_offer(), given)) }
+  })
+
+  expect is_saved == if closes { ends_as == cause } else { ends_as is none }
+}
+
 test "an offer isn't edited, reopened, ended twice, ended after it lapses, or removed" {
   (open, lapsed) = (bos_offer(), bos_offer("2027-03-04"))
   var dearer = copy open
