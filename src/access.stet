@@ -278,6 +278,15 @@ pub fn State.offer(self, user: User, id: Str) -> Offer {
   fail calls.not_found("There's no such offer.")
 }
 
+pub fn State.own_offer(self, user: User, id: Str) -> Offer {
+  found = @offer(user, id)
+  if found.asked.client_id != user.id {
+    fail calls.forbidden("Only its client can accept or turn down an offer.")
+  }
+
+  found
+}
+
 // Oldest first, with their ids.
 pub fn State.offers_for(self, user: User) -> List<(Text, Offer)> {
   claim every (id, offer) in result {

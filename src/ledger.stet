@@ -154,6 +154,7 @@ fn State.add_license(
   asked: Terms,
   scope: Scope,
   granted_at: Moment,
+  sale: Sale? = none,
 ) {
   proved require @has_room(asked, scope)
   claim if (old self).has_no_overlap() { @has_no_overlap() }
@@ -163,7 +164,7 @@ fn State.add_license(
     if (old self).has_room(asked, other) { @has_room(asked, other) }
   }
 
-  @licenses.insert(id, License { terms: Terms { ..asked, scope }, request_id, granted_at })
+  @licenses.insert(id, License { terms: Terms { ..asked, scope }, request_id, granted_at, sale })
 }
 
 pub fn State.end_license(edit self, id: Str, ending: Ending) {
@@ -196,6 +197,36 @@ pub fn State.add_offer(edit self, id: Str, offer: Offer) { @offers.insert(id, of
 
 pub fn State.end_offer(edit self, id: Str, outcome: Outcome) {
   _ = @offers.update(id, offer => { offer.outcome = outcome })
+}
+
+// Makes a license of what's left of each offered piece.
+pub fn State.accept_offer(
+  edit self,
+  edit tx: saved_state.Tx,
+  id: Str,
+  offer: Offer,
+  request: Request,
+) {
+  today = day_of(tx.now)
+
+  // The hold sees to this, unless the offer lapsed and the clock has since been put back.
+  if not is_intact(offer, request, @carve(offer.request_id, request, today), today) {
+    fail calls.invalid("Some of these rights have gone. Ask the photographer for a new offer.")
+  }
+
+  @end_offer(id, Outcome { cause: :accepted, at: tx.now })
+  sale = Sale { offer_id: id, fee: offer.fee }
+  for scope in offer.remaining(today) {
+    @add_license(tx.new_id(), offer.request_id, request.terms, scope, tx.now, sale)
+  }
+}
+
+// Whether the request's pieces show all that's left of the offer as offered.
+fn is_intact(offer: Offer, request: Request, pieces: [Piece], today: Day) -> Bool {
+  request.closing is none and offer.asked == request.terms and offer.remaining(today).all(scope => {
+    scope.is_within(request.terms.scope)
+      and pieces.all(piece => piece.status is :offered or not piece.scope.overlaps(scope))
+  })
 }
 
 // Declines or withdraws the request, which ends its open offer too.

@@ -2,6 +2,7 @@
 import calls { Seen }
 import time
 import server/backend { Now, Staff, Tx, User }
+import ../share/fees { Fee }
 import ../share/rights { Day, Scope, day_of }
 import ../share/stages { Standing }
 import ../share/wording
@@ -23,6 +24,7 @@ pub data ListedLicense {
   scope: Scope,
   in_force: Scope?,
   granted_at: Moment,
+  fee: Fee?,  // for the whole offer that it came from, if it came from one
   ending: Ending?,
   standing: Standing,
 }
@@ -39,6 +41,7 @@ pub fn listed(db: State, user: User, id: Str, today: Day) -> ListedLicense {
     scope: license.terms.scope,
     in_force: license.in_force(),
     granted_at: license.granted_at,
+    fee: license.sale?.fee,
     ending: license.ending,
     standing: standing(license, today),
   }

@@ -1,6 +1,7 @@
 // Requests, offers and licenses, and what stands in whose way. Nothing here reads the store or the
 // clock.
 import ../share/fees { Fee }
+import ../share/offering
 import ../share/pieces { Layers, Piece, Status }
 import ../share/rights { Day, Right, Scope }
 
@@ -33,7 +34,16 @@ pub data Request {
 pub data Closing { is_declined: Bool, note: Note, at: Moment }
 
 // `terms` stay as they were granted, even after an ending.
-pub data License { terms: Terms, request_id: Text, granted_at: Moment, ending: Ending? = none }
+pub data License {
+  terms: Terms,
+  request_id: Text,
+  granted_at: Moment,
+  ending: Ending? = none,
+  sale: Sale? = none,  // It's none if the license was granted outright.
+}
+
+// The offer that a license came from, and the one fee for all of that offer's licenses.
+pub data Sale { offer_id: Text, fee: Fee }
 
 pub data Ending { free_from: Day, note: Note, at: Moment }
 
@@ -103,6 +113,9 @@ pub fn Offer.is_open(self, today: Day) -> Bool { @outcome is none and today <= @
 pub spec fn Offer.holds(self, right: Right, today: Day) -> Bool {
   @outcome is none and today <= @deadline and any scope in @scopes { scope.covers(right) }
 }
+
+// What its client would get by accepting today.
+pub fn Offer.remaining(self, today: Day) -> List<Scope> { offering.cut(@scopes, today, none) }
 
 pub fn Offer.blocks(self, wanted: Terms, today: Day) -> Bool {
   @is_open(today) and @asked.excludes(wanted) and @scopes.any(scope => scope.overlaps(wanted.scope))

@@ -1,11 +1,11 @@
-// Listing offers. decisions.stet makes and retracts them.
+// Listing offers, and a client's answer to one. decisions.stet makes and retracts them.
 import calls
-import server/backend { User }
+import server/backend { Tx, User }
 import ../share/fees { Fee }
-import ../share/rights { Day, Scope }
+import ../share/rights { Day, Scope, day_of }
 import ../share/stages { OfferStanding }
 import ./account
-import ./licensing { Offer }
+import ./licensing { Offer, Outcome }
 import ./state { State }
 
 pub data ListedOffer {
@@ -63,6 +63,19 @@ pub fn listed_where(
   db.offers_for(user)
     .filter(((_, offer)) => is_wanted(offer))
     .map(((id, offer)) => listed(db, user, id, offer, today))
+}
+
+// An offer's terms never change, so its id says all that the client saw, including the fee.
+export mutation accept(user: User, edit db: State, edit tx: Tx, id: Text) {
+  offer = db.own_offer(user, id)
+  check_open(offer, day_of(tx.now))
+  db.accept_offer(edit tx, id, offer, db.request(user, offer.request_id))
+}
+
+export mutation turn_down(user: User, edit db: State, edit tx: Tx, id: Text) {
+  offer = db.own_offer(user, id)
+  check_open(offer, day_of(tx.now))
+  db.end_offer(id, Outcome { cause: :turned_down, at: tx.now })
 }
 
 pub fn check_open(offer: Offer, today: Day) {

@@ -2,14 +2,14 @@
 import calls { Seen }
 import tasks
 import time { Date }
-import server/scenarios { TestClient, wait }
+import server/scenarios { TestClient, move_clock, wait }
 import ../share/fees { Amount }
 import ../share/pieces { Piece, Status }
 import ../share/rights { Territories, day, scope }
 import ../share/wording
 import ./account { joined, photographer }
-import ./decisions { Carved, Proposal, granting, look_at }
-import ./licenses { licensed }
+import ./decisions { Carved, Proposal, grant_free, granting, look_at }
+import ./licenses { ending, licensed }
 import ./licensing { Wanted }
 import ./main { play }
 import ./people { id_of }
@@ -270,5 +270,162 @@ test "of two offers of the same rights at once, or an offer and a grant, exactly
       expect fog.standings().size == if statuses[0] == 200 { 1 } else { 0 }
       expect (look_at(fog.mara, cys.id).pieces.size == 2) == (statuses[0] == 200)
     })
+  })
+}
+
+// ## The answer
+
+// Each of the client's licenses, as "territories | dates | fee".
+fn held_by(client: TestClient) -> List<Text> {
+  client.send(Server.licenses.list()).map(license => {
+    held = license.in_force else panic("it was canceled")
+    "{wording.territories(held.territories)} | {wording.dates(held.period)} | {license.fee?.in_words() else "no fee"}"
+  })
+}
+
+const bos_two: List<Text> = [
+  "France | 1 Jun 2027 – 31 Mar 2028 | EUR 1,250.50",
+  "Germany | 1 Apr 2027 – 31 Mar 2028 | EUR 1,250.50",
+]
+
+test "a client who accepts from two tabs in the last minute gets each piece once" {
+  play(() => {
+    fog = Fog()
+    accepting = Server.offers.accept(fog.offer())
+    wait_until("2027-03-08T23:59:00Z")
+    simulate(only: [], () => {
+      expect tasks.map_index(2, _ => fog.bo.post_call(accepting).status()).sorted() == [200, 400]
+      expect held_by(fog.bo) == bos_two and fog.standings() == [:accepted]
+      expect request(fog.mara, fog.bos).stage.is_ready()
+    })
+  })
+}
+
+test "only its client answers an offer, and only while it's open" {
+  play(() => {
+    fog = Fog()
+    at_first = look_at(fog.bo, fog.bos)
+    first = fog.offer()
+    fog.mara.send(Server.decisions.retract(first))
+    expect fog.bo.send(proposing(at_first)) fails e and e.kind is :forbidden
+    second = fog.offer(usual_terms(1_500))
+    expect fog.bo.send(Server.offers.accept(first)) fails e and e.message.contains("“Retracted”")
+    for call in [Server.offers.accept(second), Server.offers.turn_down(second)] {
+      expect fog.cy.send(call) fails e and e.message == "There's no such offer."
+      expect fog.mara.send(call) fails e and e.kind is :forbidden
+    }
+
+    fog.bo.send(Server.offers.turn_down(second))
+    expect fog.bo.send(Server.offers.accept(second)) fails e and e.message.contains("“Turned down”")
+    expect held_by(fog.bo).is_empty() and look_at(fog.bo, fog.bos) == at_first
+    expect offers_from(fog.bo, fog.bos).map(it => it.standing) == [:retracted, :turned_down]
+  })
+}
+
+test "an offer can't be answered once it has lapsed, or its request is closed" {
+  play(() => {
+    fog = Fog()
+    (id, label) = (fog.offer(), each("Lapsed", "Request declined", "Request withdrawn"))
+    if label == "Lapsed" {
+      wait_until("2027-03-09T00:00:00Z")
+    } else {
+      fog.close_request(is_declined: label == "Request declined")
+    }
+
+    for call in [Server.offers.accept(id), Server.offers.turn_down(id)] {
+      expect fog.bo.send(call) fails e and e.message.contains("“{label}”")
+    }
+
+    expect held_by(fog.bo).is_empty()
+  })
+}
+
+// Cy has asked for shared editorial use in Japan in March. Returns that request, and its offer.
+pub fn Fog.offer_japan(self) -> (Text, Text) {
+  id = ask(@cy, @picture_id, japan, is_exclusive: false)
+  fee = Fee { amount: 80, currency: :usd }
+  terms = Proposal { ..usual_terms(), last: none, fee, deadline: date("2027-03-10") }
+  (id, @mara.send(proposing(look_at(@mara, id), terms)))
+}
+
+const japan = scope([:japan], [:editorial], "2027-03-01", "2027-03-31")
+
+test "a shared hold stops only others' exclusive requests, and the fee outlasts lost days" {
+  play(() => {
+    fog = Fog()
+    (_, id) = fog.offer_japan()
+    expect preview(fog.ann, fog.picture_id, japan, is_exclusive: false) == [:available]
+    expect preview(fog.ann, fog.picture_id, japan, is_exclusive: true) == [:clash]
+    expect preview(fog.cy, fog.picture_id, japan, is_exclusive: true) == [:available]
+
+    wait_until("2027-03-05T12:00:00Z")
+    fog.cy.send(Server.offers.accept(id))
+    expect held_by(fog.cy) == ["Japan | 5 Mar 2027 – 31 Mar 2027 | USD 80.00"]
+    fog.mara.send(ending(fog.cy.send(Server.licenses.list())[0], "03-20"))
+    expect held_by(fog.cy) == ["Japan | 5 Mar 2027 – 19 Mar 2027 | USD 80.00"]
+  })
+}
+
+test "a piece whose days have all passed makes no license" {
+  play(() => {
+    var fog = Fog()
+    _ = licensed(fog.ann, fog.picture_id, covers([:japan], "2027-03-03", "2027-03-04"))
+    fog.bos = ask(fog.bo, fog.picture_id, covers([:japan], "2027-03-01", "2027-03-08"))
+    id = fog.offer()
+    wait_until("2027-03-08T12:00:00Z")
+    fog.bo.send(Server.offers.accept(id))
+    expect held_by(fog.bo) == ["Japan | 8 Mar 2027 | EUR 1,250.50"]
+  })
+}
+
+test "of an acceptance and a retraction at once, exactly one succeeds, and the other is told" {
+  play(() => {
+    fog = Fog()
+    id = fog.offer()
+    simulate(only: [], () => {
+      [bos, hers] = tasks.map_index(2, i => {
+        if i == 0 { return fog.bo.post_call(Server.offers.accept(id)) }
+        fog.mara.post_call(Server.decisions.retract(id))
+      }) else panic("there are two")
+
+      if bos.status() == 200 {
+        expect hers.status() == 400 and hers.contains("Accepted") and held_by(fog.bo) == bos_two
+      } else {
+        expect hers.status() == 200 and bos.contains("Retracted") and held_by(fog.bo).is_empty()
+      }
+    })
+  })
+}
+
+test "an acceptance is saved whole and once, even if the server crashes or its disk fails" {
+  play(() => {
+    fog = Fog()
+    (accepting, same_call) =
+      (Server.offers.accept(fog.offer()), fog.bo.with_header("idempotency-key", "k1"))
+    _ = simulate(() => same_call.post_call(accepting))
+    same_call.send(accepting)
+    expect held_by(fog.bo) == bos_two
+  })
+}
+
+type Sequel = granted_to_cy | offered_to_cy | granted_to_bo
+
+test "putting the clock back doesn't let a lapsed offer take rights that have gone since" {
+  sequel = each(Sequel.all)
+  play(() => {
+    fog = Fog()
+    (cys, id) = (fog.ask_for_cy(), fog.offer())
+    wait_until("2027-03-09T00:00:10Z")
+    match sequel {
+      :granted_to_cy => grant_free(fog.mara, cys)
+      :granted_to_bo => grant_free(fog.mara, fog.bos)
+      :offered_to_cy => {
+        terms = Proposal { ..usual_terms(), deadline: date("2027-03-20") }
+        _ = fog.mara.send(proposing(look_at(fog.mara, cys), terms))
+      }
+    }
+
+    move_clock(-1h)  // The store's own time stands still through a minute or less.
+    expect fog.bo.send(Server.offers.accept(id)) fails e and e.message.contains("have gone")
   })
 }

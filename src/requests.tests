@@ -4,8 +4,9 @@ import server/scenarios { TestClient, anonymous, becomes_true, kill, start, wait
 import ../share/pieces { Status }
 import ../share/rights { scope }
 import ./account { joined, photographer, signed_in, stranger }
-import ./decisions { grant_free }
+import ./decisions { grant_free, look_at }
 import ./main { play }
+import ./offers { proposing }
 import ./people { approve_by_name, id_of, invited }
 import ./pictures { add_picture }
 import ./request_page
@@ -176,6 +177,20 @@ test "a client's 101st request waits for a grant, however many they withdraw" {
     wanted = Wanted { ..for_ann, client_id: none }
     statuses = tasks.map_index(3, _ => ann.post_call(Server.requests.make(wanted, "")).status())
     expect statuses.sorted() == [200, 400, 400]
+  })
+}
+
+test "accepting an offer renews a client's allowance, and the offer alone doesn't" {
+  set_time_limit(2m)
+  play(() => {
+    (mara, ann, march) = (photographer(), joined("ann"), french_ads("03-01", "03-31"))
+    fog = add_picture(mara, "Fog")
+    ids = List.filled_by(100, _ => ask(ann, fog, march))
+    offer_id = mara.send(proposing(look_at(mara, ids[0])))
+    expect ask(ann, fog, march) fails e and e.message.contains("your last 100 requests")
+    ann.send(Server.offers.accept(offer_id))
+    _ = ask(ann, fog, march)
+    expect ask(ann, fog, march) fails e and e.message.contains("your last 100 requests")
   })
 }
 

@@ -9,6 +9,7 @@ import ./desk
 import ./license_page
 import ./licenses
 import ./notices
+import ./offers
 import ./people
 import ./picture_page
 import ./pictures
@@ -32,6 +33,7 @@ pub fn add(edit router: backend.Router) {
   desk.add_routes(edit router)
   license_page.add_routes(edit router)
   licenses.add_routes(edit router)
+  offers.add_routes(edit router)
   people.add_routes(edit router)
   picture_page.add_routes(edit router)
   pictures.add_routes(edit router)

@@ -93,8 +93,21 @@ pub State is saved_state.Stored {
       tx.keeps_rule("a client adds a request only within their allowance", within_allowance)
     proved require kept_within_allowance
 
-    only_hers = licenses.all_changes(before.licenses, (_, _, _) => by_photographer)
-    kept_only_hers = tx.keeps_rule("only the photographer grants or ends a license", only_hers)
+    only_hers = licenses.all_changes(before.licenses, (_, old_row, new_row) => {
+      if old_row is none and new_row is some(license) and license.sale is some(sale) {
+        return before.offers.read(
+          sale.offer_id,
+          offer => is_sold_by(offer, license, day_of(tx.now)),
+        ) == true and offers.read(sale.offer_id, offer => offer.outcome?.cause == :accepted) == true
+      }
+
+      by_photographer
+    })
+
+    kept_only_hers = tx.keeps_rule(
+      "only the photographer grants or ends a license, unless it comes from accepting an open offer",
+      only_hers,
+    )
     proved require kept_only_hers
 
     as_asked = licenses.all_changes(before.licenses, (_, old_row, new_row) => {
@@ -123,7 +136,7 @@ pub State is saved_state.Stored {
       stored = requests.get(offer.request_id) else return false
       request = stored.read(private_rows.read_as(stored.owner)) else return false
       if old_row is some(previous) {
-        return may_end(previous, offer, request, by_photographer, day_of(tx.now))
+        return may_end(previous, offer, request, tx.user_id, by_photographer, day_of(tx.now))
       }
 
       by_photographer
@@ -251,15 +264,26 @@ fn may_end(
   previous: Offer,
   offer: Offer,
   request: Request,
+  user_id: Str,
   by_photographer: Bool,
   today: Day,
 ) -> Bool {
   outcome = offer.outcome else return false
   previous.is_open(today) and previous == Offer { ..offer, outcome: none } and match outcome.cause {
-    :accepted | :turned_down => false
+    :accepted | :turned_down => offer.asked.client_id == user_id
     :retracted => by_photographer
     :declined | :withdrawn => request.closing?.outcome() == outcome
   }
+}
+
+// Whether the offer is open, and the license is what's left of one of its pieces, at its fee.
+fn is_sold_by(offer: Offer, license: License, today: Day) -> Bool {
+  scope = license.terms.scope
+  offer.is_open(today)
+    and license.request_id == offer.request_id
+    and license.terms == Terms { ..offer.asked, scope }
+    and license.sale?.fee == offer.fee
+    and offer.remaining(today).has(scope)
 }
 
 fn State.stands_alone(self, id: Str, offer: Offer, today: Day) -> Bool {
@@ -269,7 +293,7 @@ fn State.stands_alone(self, id: Str, offer: Offer, today: Day) -> Bool {
 }
 
 fn State.spares_open_offers(self, license: License, today: Day) -> Bool {
-  not @has_open_offer(license.request_id, today)
+  (license.sale is not none or not @has_open_offer(license.request_id, today))
     and not @offers_of(license.terms.picture_id).any(offer => offer.blocks(license.terms, today))
 }
 

@@ -19,7 +19,7 @@ import ../share/offering
 import ../share/pieces { Piece, Status, share_no_right }
 import ../share/rights { Day, Right, Scope, day_of }
 import ./licensing {
-  Closing, Dealings, Ending, License, Note, Offer, Outcome, Progress, Request, Terms, Wanted,
+  Closing, Dealings, Ending, License, Note, Offer, Outcome, Progress, Request, Sale, Terms, Wanted,
 }
 import ./roles { Role }
 

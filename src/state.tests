@@ -1,6 +1,7 @@
 // These tests break each rule on purpose. The mutations never do, so nothing else would notice if
 // one were weakened or removed.
 import time
+import ../share/fees { Fee }
 import ./licensing { Cause, Closing, french_ads, license_for, offer_for }
 import ../share/rights { day }
 
@@ -255,9 +256,48 @@ fn is_replaced(user_id: Str, previous: Offer, offer: Offer) -> Bool {
   is_allowed_from(state_with(previous), user_id, current => current.offers.put("bos", offer))
 }
 
-test "only the photographer retracts an offer" {
+test "only the photographer retracts an offer, and only its client turns it down" {
   user_id = each("mara", "bo", "ann")
   expect is_replaced(user_id, bos_offer(), ended(bos_offer(), :retracted)) == (user_id == "mara")
+  expect is_replaced(user_id, bos_offer(), ended(bos_offer(), :turned_down)) == (user_id == "bo")
+}
+
+fn sold(first: Str, last: Str, offer_id: Str = "bos") -> License {
+  license = license_for(french_ads("bo", true, "2027-03-{first}", "2027-03-{last}"))
+  License { ..license, sale: Sale { offer_id, fee: bos_offer().fee } }
+}
+
+fn is_accepted(user_id: Str, offer: Offer, license: License) -> Bool {
+  is_allowed_from(state_with(offer), user_id, current => {
+    current.offers.put("bos", ended(offer, :accepted))
+    current.licenses.put("new", license)
+  })
+}
+
+test "a client gets a license only by accepting their open offer, once, as it was made" {
+  (user_id, fair) = (each("bo", "ann", "mara"), sold("11", "20"))
+  expect is_accepted(user_id, bos_offer(), fair) == (user_id == "bo")
+  for offer in [bos_offer("2027-03-04"), ended(bos_offer(), each(Cause.all))] {
+    expect not is_accepted(user_id, offer, fair)
+  }
+
+  cheaper = License {
+    ..fair,
+    sale: Sale { offer_id: "bos", fee: Fee { amount: 8, currency: :usd } },
+  }
+
+  for license in [
+    sold("11", "21"),
+    sold("11", "19"),
+    sold("11", "20", "other"),
+    cheaper,
+    License { ..fair, sale: none },
+  ] {
+    expect not is_accepted(user_id, bos_offer(), license)
+  }
+
+  // The offer would still be open.
+  expect not is_allowed_from(state_with(bos_offer()), user_id, it => it.licenses.put("new", fair))
 }
 
 test "a request and its open offer are closed together, and in the same way" {
