@@ -14,6 +14,9 @@ pub fn dates(period: Period) -> Text {
   if period.days() == 1 { date(period.first) } else { "{date(period.first)} – {date(period.last)}" }
 }
 
+// An offer is open for all of its last day.
+pub fn deadline(day: Day) -> Text { "the end of {date(day)} (UTC)" }
+
 pub fn length(period: Period) -> Text { period.days().with_noun("day", "days") }
 
 pub fn territories(chosen: [Territory]) -> Text {

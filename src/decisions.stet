@@ -94,14 +94,17 @@ export mutation offer(
   }
 
   db.add_offer(id, made)
+  notices.about(db, user, made.request_id).tell_of_offer(edit tx, made)
   id
 }
 
 // An offer's terms never change and it ends only once, so its id says all that she saw.
 export mutation retract(staff: Staff, edit db: State, edit tx: Tx, id: Text) {
-  found = db.offer(User.of_staff(staff), id)
+  user = User.of_staff(staff)
+  found = db.offer(user, id)
   offers.check_open(found, day_of(tx.now))
   db.end_offer(id, Outcome { cause: :retracted, at: tx.now })
+  notices.about(db, user, found.request_id).tell_of_retraction(edit tx, found)
 }
 
 // Declines whatever hasn't been granted.
@@ -122,6 +125,7 @@ export mutation decline(staff: Staff, edit db: State, edit tx: Tx, seen: Seen<Ca
   user = User.of_staff(staff)
   request = undecided(db, user, seen, tx.now)
   closing = Closing { is_declined: true, note, at: tx.now }
+  ends_offer = db.has_open_offer(seen.value.id, day_of(tx.now))
   db.close_request(seen.value.id, request, closing)
 
   // So the mail can't be refused for want of its request or its picture.
@@ -129,7 +133,7 @@ export mutation decline(staff: Staff, edit db: State, edit tx: Tx, seen: Seen<Ca
     requests.can_list(db, user, seen.value.id)
   }
 
-  notices.about(db, user, seen.value.id).tell_of_refusal(edit tx, note)
+  notices.about(db, user, seen.value.id).tell_of_refusal(edit tx, note, ends_offer)
 }
 
 // Returns the request if it's still waiting, in the same pieces that she saw.

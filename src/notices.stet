@@ -1,5 +1,6 @@
-// Mail that tells a client of a decision, and the photographer of a new request or a new account.
-// Each is queued in the change that it's about, so it's sent only if that was saved.
+// Mail that tells a client of a decision, and the photographer of a new request, a new account or
+// an answer to an offer. Each is queued in the change that it's about, so it's sent only if that
+// was saved.
 import error
 import json { Json }
 import smtp
@@ -7,9 +8,10 @@ import server/backend { Tx, User }
 import server/jobs
 import server/mail
 import server/members { Member }
+import ../share/fees { Fee }
 import ../share/rights { Scope }
 import ../share/wording
-import ./licensing { License, Request }
+import ./licensing { License, Offer, Request }
 import ./mail_settings { Mailer }
 import ./requests
 import ./roles
@@ -73,14 +75,15 @@ pub fn Topic.tell_of_request(self, edit tx: Tx, client_name: Str) {
   tell_photographers(edit tx, "A new request", text, :requests, request_id: @request_id)
 }
 
-pub fn Topic.tell_of_grant(self, edit tx: Tx, granted: [Scope]) {
-  lines = granted.map(scope => @line(scope)).join("\n")
-  text = "You've been granted these rights to “{@title}”:\n\n{lines}"
+pub fn Topic.tell_of_grant(self, edit tx: Tx, granted: [Scope], fee: Fee? = none) {
+  text = "You've been granted these rights to “{@title}”:\n\n{@lines(granted, fee)}"
   @tell_client(edit tx, "Your license has been granted", text)
 }
 
-pub fn Topic.tell_of_refusal(self, edit tx: Tx, note: Str) {
-  text = "The photographer has declined whatever was still waiting in your request for “{@title}”."
+pub fn Topic.tell_of_refusal(self, edit tx: Tx, note: Str, ends_offer: Bool) {
+  var text =
+    "The photographer has declined whatever was still waiting in your request for “{@title}”."
+  if ends_offer { text.add(" That ends her offer too.") }
   @tell_client(edit tx, "Your request has been declined", with_note(text, note))
 }
 
@@ -93,6 +96,46 @@ pub fn Topic.tell_of_ending(self, edit tx: Tx, ended: License, note: Str) {
 
   text = "The photographer has ended this license for “{@title}”:\n\n{@line(ended.terms.scope)}\n\n{outcome}"
   @tell_client(edit tx, "Your license has been ended early", with_note(text, note))
+}
+
+pub fn Topic.tell_of_offer(self, edit tx: Tx, offer: Offer) {
+  hold = "They're held for you until {wording.deadline(offer.deadline)}. Days that pass before you accept are lost, and the fee stays the same."
+  text = "The photographer offers you these rights to “{@title}”:\n\n{@lines(offer.scopes, offer.fee)}\n\n{hold}"
+  @tell_client(edit tx, "You've been made an offer", with_note(text, offer.message))
+}
+
+pub fn Topic.tell_of_retraction(self, edit tx: Tx, offer: Offer) {
+  text = "The photographer has retracted her offer of these rights to “{@title}”:\n\n{@lines(offer.scopes, offer.fee)}\n\nYour request goes on waiting."
+  @tell_client(edit tx, "An offer has been retracted", text)
+}
+
+// `scopes` are what was granted, or what was turned down.
+pub fn Topic.tell_of_answer(
+  self,
+  edit tx: Tx,
+  client_name: Str,
+  is_accepted: Bool,
+  scopes: [Scope],
+  fee: Fee,
+) {
+  answer = if is_accepted { "accepted" } else { "turned down" }
+  text = "{client_name} has {answer} your offer for “{@title}”:\n\n{@lines(scopes, fee)}"
+  tell_photographers(
+    edit tx,
+    "An offer has been {answer}",
+    text,
+    :requests,
+    request_id: @request_id,
+  )
+}
+
+fn Topic.lines(self, scopes: [Scope], fee: Fee?) -> Text {
+  listed = scopes.map(scope => @line(scope)).join("\n")
+  if fee is some(agreed) {
+    "{listed}\n\nFee for the whole offer: {agreed.in_words()}"
+  } else {
+    listed
+  }
 }
 
 fn Topic.line(self, scope: Scope) -> Text {

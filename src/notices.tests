@@ -4,10 +4,11 @@ import server/scenarios {
   Checkpoint, TestClient, checkpoint, kill, last_as_reply, set_peer, start, wait,
 }
 import ./account { joined, photographer, stranger }
-import ./decisions { granting, look_at }
+import ./decisions { Proposal, granting, look_at }
 import ./licenses { ending, licensed }
 import ./licensing { Wanted }
 import ./main { play }
+import ./offers { Fog, usual_terms, wait_until }
 import ./people { id_of, invited }
 import ./pictures { add_picture }
 import ./requests { ask, french_ads }
@@ -235,4 +236,80 @@ test "a client is mailed once, though she approves them from two tabs at once, a
 test "a notice that the last release queued still leads to its request" {
   notice = json.decode<Notice>(`{"to":"ann@example.com","subject":"","text":"","request_id":"1"}`)
   expect notice.screen is :requests and notice.request_id == "1"
+}
+
+// ## Offers
+
+const the_offer: List<Text> = [
+  "Exclusive · Book covers · France · 1 Jun 2027 – 31 Mar 2028",
+  "Exclusive · Book covers · Germany · 1 Apr 2027 – 31 Mar 2028",
+  "Fee for the whole offer: EUR 1,250.50",
+]
+
+// The scene's own mail has been sent by the time that this returns.
+fn quiet_fog() -> (Fog, Text) {
+  fog = Fog()
+  wait(20s)
+  (fog, "https://app.example/requests/{fog.bos}")
+}
+
+test "a client is mailed an offer and its retraction, and nobody else is" {
+  play(() => {
+    ((fog, link), since) = (quiet_fog(), checkpoint())
+    id = fog.offer(Proposal { ..usual_terms(), message: "One year first." })
+    fog.mara.send(Server.decisions.retract(id))
+    hold = "They're held for you until the end of 8 Mar 2027 (UTC). Days that pass before you accept are lost, and the fee stays the same."
+    expect mail_to("bo", since) == [
+      ["The photographer offers you these rights to “Fog”:"]
+        + the_offer
+        + [hold, "“One year first.”", link],
+      ["The photographer has retracted her offer of these rights to “Fog”:"]
+        + the_offer
+        + ["Your request goes on waiting.", link],
+    ]
+    expect since.outgoing_calls("MAIL").size == 2
+  })
+}
+
+test "she's mailed each answer once, and the grant's mail gives the fee" {
+  (is_accepted, answer) = each((true, "accepted"), (false, "turned down"))
+  play(() => {
+    (fog, link) = quiet_fog()
+    id = fog.offer()
+    wait(20s)
+    since = checkpoint()
+    call = if is_accepted { Server.offers.accept(id) } else { Server.offers.turn_down(id) }
+    _ = tasks.map_index(2, _ => fog.bo.post_call(call).status())
+    expect mail_to("mara", since)
+      == [["bo has {answer} your offer for “Fog”:"] + the_offer + [link]]
+    granted = ["You've been granted these rights to “Fog”:"] + the_offer + [link]
+    expect mail_to("bo", since) == if is_accepted { [granted] } else { [] }
+  })
+}
+
+test "the mail about an acceptance leaves out the days that were lost" {
+  play(() => {
+    fog = Fog()
+    (_, id) = fog.offer_japan()
+    wait_until("2027-03-05T12:00:00Z")
+    since = checkpoint()
+    fog.cy.send(Server.offers.accept(id))
+    expect mail_to(each("cy", "mara"), since).map(lines => lines[1])
+      == ["Shared · Editorial · Japan · 5 Mar 2027 – 31 Mar 2027"]
+  })
+}
+
+test "a lapse sends no mail, and a refusal says so if it ends an offer" {
+  has_lapsed = each(true, false)
+  play(() => {
+    fog = Fog()
+    _ = fog.offer()
+    wait(20s)
+    since = checkpoint()
+    if has_lapsed { wait_until("2027-03-10T00:00:00Z") }
+    expect since.outgoing_calls("MAIL").is_empty()
+    fog.mara.send(Server.decisions.decline(Seen.of(look_at(fog.mara, fog.bos)), ""))
+    expect mail_to("bo", since).map(lines => lines[0].ends_with("ends her offer too."))
+      == [not has_lapsed]
+  })
 }

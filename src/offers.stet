@@ -6,6 +6,7 @@ import ../share/rights { Day, Scope, day_of }
 import ../share/stages { OfferStanding }
 import ./account
 import ./licensing { Offer, Outcome }
+import ./notices
 import ./state { State }
 
 pub data ListedOffer {
@@ -70,12 +71,25 @@ export mutation accept(user: User, edit db: State, edit tx: Tx, id: Text) {
   offer = db.own_offer(user, id)
   check_open(offer, day_of(tx.now))
   db.accept_offer(edit tx, id, offer, db.request(user, offer.request_id))
+
+  (topic, granted) = (notices.about(db, user, offer.request_id), offer.remaining(day_of(tx.now)))
+  topic.tell_of_grant(edit tx, granted, offer.fee)
+  topic.tell_of_answer(edit tx, account.name_of(db, user.id), is_accepted: true, granted, offer.fee)
 }
 
 export mutation turn_down(user: User, edit db: State, edit tx: Tx, id: Text) {
   offer = db.own_offer(user, id)
   check_open(offer, day_of(tx.now))
   db.end_offer(id, Outcome { cause: :turned_down, at: tx.now })
+
+  topic = notices.about(db, user, offer.request_id)
+  topic.tell_of_answer(
+    edit tx,
+    account.name_of(db, user.id),
+    is_accepted: false,
+    offer.scopes,
+    offer.fee,
+  )
 }
 
 pub fn check_open(offer: Offer, today: Day) {
