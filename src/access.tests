@@ -266,6 +266,7 @@ test "every box that the photographer can write in reminds her not to name a cli
       ("/pictures/{fog}", "Edit"),
       ("/pictures/{fog}/request", none),
       ("/requests/{waiting}", "Decline"),
+      ("/requests/{waiting}", "Make an offer"),
       ("/licenses/{held.id}", "End early"),
     )
     desk = mara.open_tab(address)

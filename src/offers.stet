@@ -14,6 +14,7 @@ pub data ListedOffer {
   request_id: Text,
   picture: Text,
   client: Text,
+  is_own: Bool,  // whether the user is its client, who may answer it
   is_exclusive: Bool,
   scopes: List<Scope>,
   fee: Fee,
@@ -30,6 +31,7 @@ pub fn listed(db: State, user: User, id: Str, offer: Offer, today: Day) -> Liste
     request_id: offer.request_id,
     picture: db.picture(user, offer.asked.picture_id).title,
     client: account.name_of(db, offer.asked.client_id),
+    is_own: offer.asked.client_id == user.id,
     is_exclusive: offer.asked.is_exclusive,
     scopes: offer.scopes,
     fee: offer.fee,

@@ -16,6 +16,7 @@ pub data RequestPage {
   in_the_way: List<ListedLicense>,  // the licenses behind the pieces that clash
   already_held: List<ListedLicense>,  // the client's own, where they repeat an available piece
   rivals: List<ListedRequest>,  // the requests that would lose something if this one were granted
+  today: Day,
 }
 
 export query get(user: User, db: State, now: Now, id: Text) -> RequestPage {
@@ -38,6 +39,7 @@ export query get(user: User, db: State, now: Now, id: Text) -> RequestPage {
       is_as_good(license, terms) and reaches(license, request.pieces, :available)
     }),
     rivals: rivals(db, user, terms, request.pieces, today),
+    today,
   }
 }
 

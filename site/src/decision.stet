@@ -1,16 +1,20 @@
-// The photographer's view of a waiting request's pieces, where she grants or declines them.
+// The photographer's view of a waiting request's pieces, where she grants, offers or declines them.
 import calls
 import widgets/dialog
 import widgets/toasts
-import ../../share/rights { Scope }
+import ../../share/rights { Day, Scope }
 import ../../share/wording
-import ../../src/decisions { Carved }
+import ../../src/decisions { Carved, Proposal }
 import ../../src/requests { ListedRequest }
 import ./carving { PieceList }
+import ./offer_form { OfferForm }
 
-pub view Decision(request: ListedRequest) {
+pub view Decision(request: ListedRequest, today: Day) {
   live decision = calls.deciding_on(Carved { id: request.id, pieces: request.pieces })
-  live free = request.pieces.filter(piece => piece.status is :available).map(piece => piece.scope)
+  live has_offer = request.stage is :offered
+  live free = request.pieces
+    .filter(piece => piece.status is :available and not @has_offer)
+    .map(piece => piece.scope)
 
   // Every piece is chosen until she uses a box. After that, a piece is chosen only if she has left
   // all of it ticked, since the pieces can change while she looks.
@@ -23,6 +27,7 @@ pub view Decision(request: ListedRequest) {
   }
 
   var is_declining = false
+  var is_offering = false
 
   fn choose(scope: Scope, is_chosen: Bool) {
     others = @chosen.filter(other => other != scope)
@@ -35,9 +40,15 @@ pub view Decision(request: ListedRequest) {
     toasts.show("{made} granted to {request.client}.", kind: :success)
   }
 
+  fn offer(proposal: Proposal) {
+    _ = await Server.decisions.offer(@decision.seen, @chosen, proposal)
+    @is_offering = false
+    toasts.show("The offer has been sent to {request.client}.", kind: :success)
+  }
+
   <PieceList pieces={request.pieces} whole={request.scope.period}>
     view row_end(piece) {
-      if piece.status is :available and (@free.size > 1 or @ticked is not none) {
+      if @free.has(piece.scope) and (@free.size > 1 or @ticked is not none) {
         <input
           type="checkbox"
           aria-label="Grant {wording.what_and_where(piece.scope)}, {wording.dates(piece.scope.period)}"
@@ -49,24 +60,37 @@ pub view Decision(request: ListedRequest) {
   </PieceList>
   <footer class="actions">
     <p class="muted">
-      if @free.is_empty() {
-        "Nothing here is free. It can wait in case a license in its way is ended."
+      if @has_offer {
+        "Nothing else can be granted or offered from this request while its offer is open."
+      } else if @free.is_empty() {
+        "Nothing here is free. It can wait in case a license or an offer in its way ends."
       } else {
-        "Each piece becomes a license. Whatever you don't grant goes on waiting."
+        "Each piece that you grant becomes a license, with no fee. The rest goes on waiting."
       }
     </p>
     <button on.click={@is_declining = true}>{@decline}</button>
     if not @free.is_empty() {
+      <button disabled={@chosen.is_empty()} on.click={@is_offering = true}>"Make an offer"</button>
       <button class="primary" disabled={@chosen.is_empty()} on.click={await grant()}>
         "Grant {@chosen.size.with_noun("piece", "pieces")}"
       </button>
     }
   </footer>
+  if @is_offering {
+    <OfferForm
+      request={request}
+      chosen={@chosen}
+      today={today}
+      on.send={await offer(value)}
+      on.close={@is_offering = false}
+    />
+  }
   if @is_declining {
     <dialog.Dialog aria-label="Decline this request" on.close={@is_declining = false}>
       <form on.submit={await Server.decisions.decline(@decision.seen, form)}>
         <h2>"Decline {request.client}'s request?"</h2>
         <p>"Anything that you've granted stays granted. The rest stops waiting."</p>
+        if @has_offer { <p>"Your open offer ends too."</p> }
         <label>
           "Message"
           <textarea name="note" aria-label="Message" autofocus></textarea>

@@ -48,6 +48,10 @@ view Terms(license: ListedLicense) {
     <p class="alert warning">"This license was canceled, so it gives none of these rights."</p>
   }
   <Facts is_exclusive={license.is_exclusive} scope={license.in_force else license.scope}>
+    if license.fee is some(fee) {
+      <dt>"Fee"</dt>
+      <dd class="fee">"{fee.in_words()} for the whole offer that this license came from"</dd>
+    }
     if license.ending is some(ending) {
       <dt>"Ended early"</dt>
       <dd>

@@ -8,6 +8,7 @@ import ./carving { PieceList, RightsMap, StageBadge }
 import ./decision { Decision }
 import ./facts { DayOf, Facts }
 import ./layout { Shell }
+import ./offer_list { OfferList }
 import ./preview { Thumbnail }
 import ./rows { LicenseRows, RequestRows }
 
@@ -34,10 +35,11 @@ view RequestScreen(id: Text) at "/requests/{id}" in Shell {
   </header>
   <div class="with-aside">
     <div class="stack">
+      <OfferList offers={@page.offers} today={@page.today} may_retract={@me.is_photographer}/>
       <section class="card stack">
         <h2>"The request, piece by piece"</h2>
         if @request.stage.is_waiting and @me.is_photographer {
-          <Decision request={@request}/>
+          <Decision request={@request} today={@page.today}/>
         } else {
           <PieceList pieces={@request.pieces} whole={@request.scope.period}/>
           if @request.stage.is_waiting { <Waiting request={@request}/> }
@@ -93,7 +95,8 @@ view Waiting(request: ListedRequest) {
   action withdraw() {
     skip if running
 
-    detail = "Anything that has been granted stays yours. The rest stops waiting."
+    detail =
+      "Anything that has been granted stays yours. The rest stops waiting, and any open offer ends."
     if await dialog.confirm("Withdraw this request?", detail, "Withdraw it", is_destructive: true) {
       await Server.requests.withdraw(request.id)
     }
@@ -101,8 +104,10 @@ view Waiting(request: ListedRequest) {
 
   <footer class="actions">
     <p class="muted">
-      if not request.stage.is_ready() {
-        "What clashes is licensed to someone else. If that ends early, the photographer can still grant it to you."
+      if request.stage is :offered {
+        "What's offered is held for you until you answer, or its deadline ends."
+      } else if not request.stage.is_ready() {
+        "What clashes is held by someone else. If that ends early, the photographer can still grant it to you."
       } else {
         "Waiting for the photographer. Available pieces aren't yours until she grants them."
       }

@@ -1,0 +1,112 @@
+// A request's offers, where its client answers the open one and the photographer retracts it.
+import widgets/dialog
+import widgets/toasts
+import ../../share/rights { Day, Period, Scope }
+import ../../share/stages { OfferStanding }
+import ../../share/wording
+import ../../src/offers { ListedOffer }
+import ./facts { DayOf }
+import ../../src/decisions
+
+pub view OfferList(offers: [ListedOffer], today: Day, may_retract: Bool) {
+  if not offers.is_empty() {
+    <section class="card stack offers">
+      <h2>"Offers"</h2>
+      for offer in offers.reversed() {
+        <OfferEntry offer={offer} today={today} may_retract={may_retract}/>
+      }
+    </section>
+  }
+}
+
+// One that has ended is folded to a line.
+view OfferEntry(offer: ListedOffer, today: Day, may_retract: Bool) {
+  live is_open = offer.standing is :open
+  live lost_days = warning_of_lost_days(offer.scopes, today)
+
+  action accept() {
+    skip if running
+
+    detail = "Each piece becomes your license at once. {@lost_days}"
+    if await dialog.confirm("Accept this offer for {offer.fee.in_words()}?", detail, "Accept it") {
+      await Server.offers.accept(offer.id)
+      toasts.show("You've accepted the offer.", kind: :success)
+    }
+  }
+
+  action turn_down() {
+    skip if running
+
+    detail = "Its rights are no longer held for you. Your request goes on waiting."
+    if await dialog.confirm("Turn down this offer?", detail, "Turn it down", is_destructive: true) {
+      await Server.offers.turn_down(offer.id)
+    }
+  }
+
+  action retract() {
+    skip if running
+
+    detail = "Its rights are freed at once, and {offer.client} is told."
+    if await dialog.confirm("Retract this offer?", detail, "Retract it", is_destructive: true) {
+      await Server.decisions.retract(offer.id)
+    }
+  }
+
+  <details class="offer" open={@is_open}>
+    <summary>
+      <strong class="fee">{offer.fee.in_words()}</strong>
+      <OfferBadge standing={offer.standing}/>
+      <small class="when muted">
+        if offer.ended_at is some(moment) {
+          "on " <DayOf moment={moment}/>
+        } else {
+          "{if @is_open { "until" } else { "at" }} {wording.deadline(offer.deadline)}"
+        }
+      </small>
+    </summary>
+    <p class="muted">
+      "Offered on " <DayOf moment={offer.made_at}/>
+      ", with a deadline of {wording.date(offer.deadline)}. The fee covers all of these {if offer.is_exclusive { "exclusive" } else { "shared" }} rights."
+    </p>
+    <ul class="list">
+      for scope in offer.scopes key scope {
+        <li>
+          <div>
+            {wording.what_and_where(scope)}
+            <small>"{wording.dates(scope.period)} · {wording.length(scope.period)}"</small>
+          </div>
+        </li>
+      }
+    </ul>
+    if not offer.message.is_blank() { <p class="note">"“{offer.message}”"</p> }
+    if @is_open {
+      <footer class="actions">
+        <p class="lost-days">{@lost_days}</p>
+        if may_retract { <button on.click={retract()}>"Retract"</button> }
+        if offer.is_own {
+          <button on.click={turn_down()}>"Turn down"</button>
+          <button class="primary" on.click={accept()}>"Accept"</button>
+        }
+      </footer>
+    }
+  </details>
+}
+
+// It warns even if no day has passed yet, since midnight may come before they confirm.
+fn warning_of_lost_days(scopes: [Scope], today: Day) -> Text {
+  rule = "Offered days that pass before it's accepted are lost, and the fee stays the same."
+  first = scopes.map(scope => scope.period.first).min() else return rule
+  if first >= today { return rule }
+  days = Period { first, last: today - 1 }
+  "{wording.dates(days)} {if days.days() == 1 { "has" } else { "have" }} passed. {rule}"
+}
+
+view OfferBadge(standing: OfferStanding) {
+  <span
+    class="badge offer-standing"
+    class.offered={standing is :open}
+    class.held={standing is :accepted}
+  >
+    {standing.label}
+  </span>
+}

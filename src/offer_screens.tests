@@ -1,0 +1,192 @@
+// The ticket's cases for offers, played through the page.
+import test_tabs { BrowserTab, css }
+import server/scenarios { becomes_true, wait }
+import ./decisions { Proposal, grant_free }
+import ./licenses { ending }
+import ./main { play }
+import ./offers { Fog, usual_terms, wait_until }
+import ./requests { drawn_pieces }
+
+with scenarios, test_tabs
+
+// Opens Bo's request as the photographer, and fills in the usual offer.
+fn drafting(fog: Fog) -> BrowserTab {
+  desk = fog.mara.open_tab("/requests/{fog.bos}")
+  desk.click("Make an offer")
+  fill_in(desk, [("Last day", "2028-03-31"), ("Fee", "1,250.50"), ("Deadline", "2027-03-08")])
+  desk
+}
+
+fn fill_in(tab: BrowserTab, fields: [(Str, Str)]) {
+  for (label, text) in fields { tab.type(label, text) }
+}
+
+fn listed_offers(tab: BrowserTab) -> List<Text> { tab.texts(css(".offer summary")) }
+
+test "she sees an offer cut before she sends it, and its client confirms and accepts it" {
+  play(() => {
+    fog = Fog()
+    desk = drafting(fog)
+    desk.type("Message", "One year first.")
+    expect desk.texts(css("dialog .pieces .words")) == [
+      "Book covers · Germany 1 Apr 2027 – 31 Mar 2028 · 366 days",
+      "Book covers · France 1 Jun 2027 – 31 Mar 2028 · 305 days",
+    ]
+    expect desk.is_visible("EUR 1,250.50 for 2 pieces, held until the end of 8 Mar 2027 (UTC).")
+    desk.click("Send the offer")
+    expect drawn_pieces(desk) == [
+      "Available | Book covers · France, Germany | 1 Apr 2028 – 31 Mar 2030 · 730 days",
+      "Offered | Book covers · Germany | 1 Apr 2027 – 31 Mar 2028 · 366 days",
+      "Offered | Book covers · France | 1 Jun 2027 – 31 Mar 2028 · 305 days",
+      "Clashes | Book covers · France | 1 Apr 2027 – 31 May 2027 · 61 days",
+    ]
+    expect desk.texts(css("main button")) == ["Retract", "Decline"]
+
+    tab = fog.bo.open_tab("/requests/{fog.bos}")
+    expect listed_offers(tab) == ["EUR 1,250.50 Open until the end of 8 Mar 2027 (UTC)"]
+    expect tab.count(css(".offer li")) == 2 and tab.is_visible("“One year first.”")
+    expect tab.texts(css("main button")) == ["Turn down", "Accept", "Withdraw"]
+    tab.click("Accept")
+    expect tab.is_visible("Accept this offer for EUR 1,250.50?")
+    expect fog.bo.send(Server.licenses.list()).is_empty()
+    tab.click("Accept it")
+    expect listed_offers(tab) == ["EUR 1,250.50 Accepted on 1 Mar 2027"]
+    expect fog.bo.send(Server.licenses.list())
+        .map(it => fog.bo.open_tab("/licenses/{it.id}").texts(css(".fee")))
+      == List.filled(2, ["EUR 1,250.50 for the whole offer that this license came from"])
+  })
+}
+
+test "she offers just the pieces that she leaves ticked, in the currency that she picks" {
+  play(() => {
+    fog = Fog()
+    desk = fog.mara.open_tab("/requests/{fog.bos}")
+    desk.click("Grant Book covers · France, 1 Jun 2027 – 31 Mar 2030")
+    desk.click("Make an offer")
+    fill_in(desk, [
+      ("First day", "2029-04-01"), ("Fee", "0"), ("Currency", "gbp"), ("Deadline", "2027-04-30"),
+    ])
+    desk.click("Send the offer")
+    expect listed_offers(desk) == ["GBP 0.00 Open until the end of 30 Apr 2027 (UTC)"]
+    expect desk.texts(css(".offer li"))
+      == ["Book covers · Germany 1 Apr 2029 – 31 Mar 2030 · 365 days"]
+  })
+}
+
+test "the form says why it refuses an offer" {
+  play(() => {
+    fog = Fog()
+    desk = drafting(fog)
+    (changes, reason): (List<(Str, Str)>, Str) = each(
+      ([("Fee", "-1")], "from 0.00 to 9,999,999.99"),
+      ([("Fee", "12.345")], "at most two digits after the point"),
+      ([("Fee", "10,000,000")], "from 0.00 to 9,999,999.99"),
+      ([("Deadline", "")], "Choose a deadline."),
+      ([("Deadline", "2027-02-28")], "That deadline has passed."),
+      ([("Deadline", "2027-05-01")], "at most 60 days ahead"),
+      ([("First day", "2028-04-01")], "there's nothing to offer"),
+      ([("Last day", "2027-04-02"), ("Deadline", "2027-04-03")], "later than 2 Apr 2027"),
+    )
+    fill_in(desk, changes)
+    desk.click("Send the offer")
+    expect desk.has_text(css("dialog"), reason) and fog.april_for_cy() == [:available]
+  })
+}
+
+test "an offer isn't sent if its pieces change while she fills it in" {
+  play(() => {
+    fog = Fog()
+    desk = drafting(fog)
+    fog.mara.send(ending(fog.ann.send(Server.licenses.list())[0], "05-01"))
+    wait(5s)
+    desk.click("Send the offer")
+    expect desk.has_text(css("dialog"), "changed") and listed_offers(desk).is_empty()
+  })
+}
+
+test "a client who is confirming an offer as it's replaced accepts neither, and is told" {
+  play(() => {
+    fog = Fog()
+    _ = fog.offer()
+    (tab, desk) = (fog.bo.open_tab("/requests/{fog.bos}"), fog.mara.open_tab("/requests/{fog.bos}"))
+    tab.click("Accept")
+    for target in ["Retract", "Retract it"] { desk.click(target) }
+    _ = fog.offer(usual_terms(1_500))
+    wait(5s)
+    expect tab.screen().contains("changed before you could answer")
+      and not tab.is_visible("Accept it")
+
+    for target in ["Turn down", "Turn it down"] { tab.click(target) }
+    expect listed_offers(tab)
+      == ["EUR 1,500.00 Turned down on 1 Mar 2027", "EUR 1,250.50 Retracted on 1 Mar 2027"]
+    expect fog.bo.send(Server.licenses.list()).is_empty()
+  })
+}
+
+test "a client whose acceptance is overtaken by a retraction is told" {
+  play(() => {
+    fog = Fog()
+    id = fog.offer()
+    tab = fog.bo.open_tab("/requests/{fog.bos}")
+    tab.click("Accept")
+    tab.set_network(:late_request(2s))
+    tab.click("Accept it")
+    fog.mara.send(Server.decisions.retract(id))
+    tab.set_network(:ok)
+    expect becomes_true(
+      15s,
+      () => tab.screen().contains("isn't open any more. It's marked “Retracted”."),
+    )
+    expect fog.bo.send(Server.licenses.list()).is_empty()
+  })
+}
+
+test "open pages follow an offer's lapse at midnight" {
+  play(() => {
+    fog = Fog()
+    (cys, _) = (fog.ask_for_cy(), fog.offer())
+    wait_until("2027-03-08T23:59:50Z")
+    (cy, bo) = (fog.cy.open_tab("/requests/{cys}"), fog.bo.open_tab("/requests/{fog.bos}"))
+    expect cy.texts(css(".verdict")) == ["Available", "Clashes", "Passed"]
+      and bo.is_visible("Accept")
+    wait(15s)
+    expect drawn_pieces(cy) == [
+      "Available | Book covers · Germany | 9 Mar 2027 – 30 Apr 2027 · 53 days",
+      "Passed | Book covers · Germany | 1 Mar 2027 – 8 Mar 2027 · 8 days",
+    ]
+    expect listed_offers(bo) == ["EUR 1,250.50 Lapsed at the end of 8 Mar 2027 (UTC)"]
+    expect not bo.is_visible("Accept")
+  })
+}
+
+test "a client is told which days have passed before they accept, and the fee outlasts an ending" {
+  play(() => {
+    fog = Fog()
+    (cys, _) = fog.offer_japan()
+    rule = "Offered days that pass before it's accepted are lost, and the fee stays the same."
+    expect fog.cy.open_tab("/requests/{cys}").texts(css(".lost-days")) == [rule]
+
+    wait_until("2027-03-05T12:00:00Z")
+    tab = fog.cy.open_tab("/requests/{cys}")
+    tab.click("Accept")
+    expect tab.has_text(css("dialog"), "1 Mar 2027 – 4 Mar 2027 have passed. {rule}")
+    tab.click("Accept it")
+    held = fog.cy.send(Server.licenses.list())[0]
+    fog.mara.send(ending(held, "03-20"))
+    license = fog.cy.open_tab("/licenses/{held.id}")
+    expect license.is_visible("5 Mar 2027 – 19 Mar 2027 (15 days)")
+    expect license.is_visible("USD 80.00 for the whole offer that this license came from")
+  })
+}
+
+test "a license that's granted outright shows no fee, and leaves nothing to accept" {
+  play(() => {
+    fog = Fog()
+    grant_free(fog.mara, fog.bos)
+    for held in fog.mara.send(Server.licenses.list()) {
+      expect not fog.mara.open_tab("/licenses/{held.id}").is_visible("Fee")
+    }
+
+    expect fog.bo.open_tab("/requests/{fog.bos}").count(css(".offers")) == 0
+  })
+}
