@@ -3,12 +3,14 @@
 import server/backend { Now, User }
 import ../share/rights { day_of }
 import ./licenses { ListedLicense }
+import ./offers { ListedOffer }
 import ./requests { ListedRequest }
 import ./state { State }
 
 pub data Desk {
   ready: List<ListedRequest>,  // These have an available piece. The oldest is first.
   blocked: List<ListedRequest>,
+  offers: List<ListedOffer>,  // the open ones, whose requests are in neither list, by deadline
   licenses_in_force: Int,
   ending_soon: List<ListedLicense>,  // These end within 30 days. The soonest is first.
   awaiting_approval: Int,
@@ -27,7 +29,12 @@ export query get(user: User, db: State, now: Now) -> Desk {
 
   Desk {
     ready: waiting.filter(request => request.stage.is_ready()),
-    blocked: waiting.filter(request => not request.stage.is_ready()),
+    blocked: waiting.filter(
+      request => not request.stage.is_ready() and request.stage is not :offered
+    ),
+    offers: offers
+      .listed_where(db, user, today, offer => offer.is_open(today))
+      .sorted_by(offer => offer.deadline),
     licenses_in_force: in_force.size,
     ending_soon: in_force.filter(license => last_day(license) - today <= 30).sorted_by(last_day),
     awaiting_approval: db.count_awaiting_approval(user),

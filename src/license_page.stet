@@ -17,7 +17,8 @@ export query get(user: User, db: State, now: Now, id: Text) -> LicensePage {
     .waiting_where(db, user, today, other => other.excludes(terms))
     .filter(request => {
       request.pieces.any(
-        piece => piece.status is :available | :clash and piece.scope.overlaps(terms.scope)
+        piece => piece.status is :available | :offered | :clash
+          and piece.scope.overlaps(terms.scope)
       )
     })
 

@@ -1,10 +1,12 @@
 // The ticket's cases for offers, played through the page.
 import test_tabs { BrowserTab, css }
-import server/scenarios { becomes_true, wait }
-import ./decisions { Proposal, grant_free }
-import ./licenses { ending }
+import server/scenarios { becomes_true, kill, start, wait }
+import ./account { signed_in }
+import ./decisions { grant_free }
+import ./licenses { ending, licensed }
 import ./main { play }
-import ./offers { Fog, usual_terms, wait_until }
+import ./offers { Fog, covers, usual_terms, wait_until }
+import ./people { id_of }
 import ./requests { drawn_pieces }
 
 with scenarios, test_tabs
@@ -188,5 +190,91 @@ test "a license that's granted outright shows no fee, and leaves nothing to acce
     }
 
     expect fog.bo.open_tab("/requests/{fog.bos}").count(css(".offers")) == 0
+  })
+}
+
+// ## Beyond the request's own page
+
+const bos_row = "Fog for bo Exclusive · held until the end of 8 Mar 2027 (UTC) EUR 1,250.50"
+
+test "the desk lists open offers by deadline and in no other list, and a client sees their own" {
+  play(() => {
+    fog = Fog()
+    _ = fog.offer_japan()
+    id = fog.offer()
+    desk = fog.mara.open_tab("/")
+    expect desk.texts(css(".offers li"))
+      == [bos_row, "Fog for cy Shared · held until the end of 10 Mar 2027 (UTC) USD 80.00"]
+    expect desk.count(css(".ready, .blocked")) == 0 and desk.is_visible("Nothing to decide")
+    expect desk.texts(css(".stats dd")) == ["0", "0", "1", "0"]
+    expect fog.ann.open_tab("/").count(css(".offers")) == 0
+    tab = fog.bo.open_tab("/")
+    expect tab.texts(css(".offers li")) == [bos_row.replace(" for bo", "")]
+    tab.click(css(".offers a"))
+    expect tab.is_visible("Accept")
+
+    fog.bo.send(Server.offers.accept(id))
+    expect becomes_true(5s, () => desk.texts(css(".offers a")) == ["Fog for cy"])
+    expect desk.texts(css(".ready a")) == ["Fog for bo"]
+    desk.close()
+    tab.close()
+    wait_until("2027-03-11T00:00:00Z")
+    expect fog.mara.open_tab("/").texts(css(".ready a, .offers a")) == ["Fog for bo", "Fog for cy"]
+  })
+}
+
+test "her calendar and a blocked request name a hold, and another client's show only a clash" {
+  play(() => {
+    fog = Fog()
+    (cys, _, _) = (fog.ask_for_cy(), fog.offer_japan(), fog.offer())
+    hold = "On hold until the end of"
+    expect fog.mara.open_tab("/pictures/{fog.picture_id}")
+        .texts(css(".calendar .is-offered .words"))
+      == [
+        "cy · Shared {hold} 10 Mar 2027 (UTC) Editorial · Japan 1 Mar 2027 – 31 Mar 2027",
+        "bo · Exclusive {hold} 8 Mar 2027 (UTC) Book covers · Germany 1 Apr 2027 – 31 Mar 2028",
+        "bo · Exclusive {hold} 8 Mar 2027 (UTC) Book covers · France 1 Jun 2027 – 31 Mar 2028",
+      ]
+    expect fog.mara.open_tab("/requests/{cys}").texts(css(".offers-in-the-way li")) == [bos_row]
+
+    // Ann's license and Bo's hold touch in France, so they're drawn as one.
+    expect fog.cy.open_tab("/pictures/{fog.picture_id}").texts(css(".calendar .words")) == [
+      "cy · Shared {hold} 10 Mar 2027 (UTC) Editorial · Japan 1 Mar 2027 – 31 Mar 2027",
+      "Held exclusively by someone else Book covers · France 1 Mar 2027 – 31 Mar 2028",
+      "Held exclusively by someone else Book covers · Germany 1 Apr 2027 – 31 Mar 2028",
+    ]
+    expect not fog.cy.open_tab("/requests/{cys}").screen().lower_ascii().contains("offer")
+  })
+}
+
+test "a disabled client's offer holds and stays on her desk, until its request is closed" {
+  is_declined = each(true, false)
+  play(() => {
+    var fog = Fog()
+    (id, bo_id) = (fog.offer(), id_of(fog.mara, "bo"))
+    fog.mara.send(Server.people.set_disabled(bo_id, true))
+    kill()
+    start([])
+    desk = fog.mara.open_tab("/")
+    expect desk.texts(css(".offers li")) == [bos_row] and fog.april_for_cy() == [:clash]
+
+    fog.mara.send(Server.people.set_disabled(bo_id, false))
+    fog.bo = signed_in("bo")
+    fog.close_request(is_declined)
+    expect becomes_true(5s, () => desk.count(css(".offers")) == 0)
+    expect fog.bo.send(Server.offers.accept(id)) fails e and e.kind is :invalid
+    expect fog.april_for_cy() == [:available]
+    expect listed_offers(fog.bo.open_tab("/requests/{fog.bos}"))
+      == ["EUR 1,250.50 Request {if is_declined { "declined" } else { "withdrawn" }} on 1 Mar 2027"]
+  })
+}
+
+test "a client is shown a license of their own that repeats what they're offered" {
+  play(() => {
+    fog = Fog()
+    _ = fog.offer()
+    _ = licensed(fog.bo, fog.picture_id, covers([:germany], "2027-04-01", "2027-04-30"))
+    expect fog.bo.open_tab("/requests/{fog.bos}").texts(css(".already-held a"))
+      == ["bo · Exclusive"]
   })
 }

@@ -221,7 +221,7 @@ test "retracting an offer frees its rights at once, and she can then make anothe
   })
 }
 
-fn Fog.close_request(self, is_declined: Bool) {
+pub fn Fog.close_request(self, is_declined: Bool) {
   if is_declined {
     @mara.send(Server.decisions.decline(Seen.of(look_at(@mara, @bos)), ""))
   } else {

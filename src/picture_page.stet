@@ -2,6 +2,7 @@
 import server/backend { Now, User }
 import ../share/rights { Day, Scope, day_of }
 import ./licenses { ListedLicense }
+import ./offers { ListedOffer }
 import ./pictures { ListedPicture }
 import ./requests { ListedRequest }
 import ./state { State }
@@ -9,9 +10,10 @@ import ./state { State }
 pub data PicturePage {
   picture: ListedPicture,
   licenses: List<ListedLicense>,  // those in force or upcoming that the user may see
+  offers: List<ListedOffer>,      // the open ones that the user may see
 
-  // What others hold exclusively, with nothing to say who. It's none while the user awaits
-  // approval.
+  // What others hold exclusively, with nothing to say who, or whether by a license or an offer.
+  // It's none while the user awaits approval.
   taken: List<Scope>?,
 
   waiting: List<ListedRequest>,
@@ -28,6 +30,9 @@ export query get(user: User, db: State, now: Now, id: Text) -> PicturePage {
   PicturePage {
     picture: pictures.listed(id, db.picture(user, id)),
     licenses: of_picture.filter(license => license.standing.is_current),
+    offers: offers.listed_where(db, user, today, offer => {
+      offer.asked.picture_id == id and offer.is_open(today)
+    }),
     taken: db.held_by_others(user, id, today),
     waiting: requests.waiting_where(db, user, today, terms => terms.picture_id == id),
     today,

@@ -126,8 +126,7 @@ pub proof fn one_request(one: State, other: State, user: User, now: Now, id: Tex
     })
 
     same_license_rows(one, other, user, today, license => {
-      request_page.is_as_good(license, terms)
-        and request_page.reaches(license, request.pieces, :available)
+      request_page.repeats(license, terms, request.pieces)
     })
 
     same_rivals(one, other, user, terms, request.pieces, today)

@@ -4,7 +4,7 @@ import server/backend { Now, User }
 import ../share/pieces { Piece, Status }
 import ../share/rights { Day, Scope, day_of }
 import ./licenses { ListedLicense }
-import ./licensing { License, Terms }
+import ./licensing { License, Offer, Terms }
 import ./offers { ListedOffer }
 import ./requests { ListedRequest }
 import ./state { State }
@@ -13,8 +13,10 @@ pub data RequestPage {
   request: ListedRequest,
   offers: List<ListedOffer>,  // all that were made from it, oldest first
   granted: List<ListedLicense>,
-  in_the_way: List<ListedLicense>,  // the licenses behind the pieces that clash
-  already_held: List<ListedLicense>,  // the client's own, where they repeat an available piece
+  in_the_way: List<ListedLicense>,       // the licenses behind the pieces that clash
+  offers_in_the_way: List<ListedOffer>,  // the open offers behind them
+  // the client's own, where they repeat what's available or offered
+  already_held: List<ListedLicense>,
   rivals: List<ListedRequest>,  // the requests that would lose something if this one were granted
   today: Day,
 }
@@ -35,8 +37,11 @@ export query get(user: User, db: State, now: Now, id: Text) -> RequestPage {
     in_the_way: licenses.listed_where(db, user, today, license => {
       license.terms.excludes(terms) and reaches(license, request.pieces, :clash)
     }),
+    offers_in_the_way: offers.listed_where(db, user, today, offer => {
+      is_in_the_way(offer, terms, request.pieces, today)
+    }),
     already_held: licenses.listed_where(db, user, today, license => {
-      is_as_good(license, terms) and reaches(license, request.pieces, :available)
+      repeats(license, terms, request.pieces)
     }),
     rivals: rivals(db, user, terms, request.pieces, today),
     today,
@@ -52,10 +57,18 @@ fn touches(scope: Scope, pieces: [Piece], status: Status) -> Bool {
   pieces.any(piece => piece.status == status and piece.scope.overlaps(scope))
 }
 
-pub fn is_as_good(license: License, wanted: Terms) -> Bool {
+pub fn is_in_the_way(offer: Offer, wanted: Terms, pieces: [Piece], today: Day) -> Bool {
+  offer.is_open(today)
+    and offer.asked.excludes(wanted)
+    and offer.scopes.any(scope => touches(scope, pieces, :clash))
+}
+
+// Whether the client already has, by this license, some of what's available or offered to them.
+pub fn repeats(license: License, wanted: Terms, pieces: [Piece]) -> Bool {
   held = license.terms
   (held.picture_id, held.client_id) == (wanted.picture_id, wanted.client_id)
     and (held.is_exclusive or not wanted.is_exclusive)
+    and (reaches(license, pieces, :available) or reaches(license, pieces, :offered))
 }
 
 pub fn rivals(

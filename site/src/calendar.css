@@ -9,6 +9,7 @@
 .line:first-child { padding: 0 }
 .words { overflow-wrap: anywhere }
 small { display: block; color: var(--muted-foreground) }
+.hold { color: var(--ink) }
 .track { height: .9rem }
 .shared { --fill: light-dark(#a9c1e0, #3f5a7d) }
 

@@ -1,13 +1,20 @@
-// Draws a picture's licenses along the months ahead.
+// Draws a picture's licenses and holds along the months ahead.
 import time { Date }
+import ../../share/offering
 import ../../share/rights { Day, Period, Scope, last_day }
 import ../../share/wording
 import ../../src/licenses { ListedLicense }
+import ../../src/offers { ListedOffer }
 import ./carving { Bar }
 
 // `taken` is drawn with no names.
-pub view Calendar(licenses: [ListedLicense], taken: [Scope], today: Day) {
-  live window = window_for(licenses.filter_map(license => license.in_force) + taken, today)
+pub view Calendar(licenses: [ListedLicense], offers: [ListedOffer], taken: [Scope], today: Day) {
+  live window = window_for(
+    licenses.filter_map(license => license.in_force)
+      + offers.flat_map(offer => offer.scopes)
+      + taken,
+    today,
+  )
 
   <div class="calendar">
     <div class="line" aria-hidden="true">
@@ -30,6 +37,17 @@ pub view Calendar(licenses: [ListedLicense], taken: [Scope], today: Day) {
           "{license.client} · {wording.exclusivity(license.is_exclusive)}"
         </a>
       </Line>
+    }
+    for offer in offers {
+      for scope in offering.cut(offer.scopes, today, none).sorted_by(it => it.period.first)
+          key scope {
+        <Line scope={scope} window={@window} class="is-offered">
+          <a href="/requests/{offer.request_id}">
+            "{offer.client} · {wording.exclusivity(offer.is_exclusive)}"
+          </a>
+          <small class="hold">"On hold until {wording.deadline(offer.deadline)}"</small>
+        </Line>
+      }
     }
     for scope in taken.sorted_by(it => it.period.first) key scope {
       <Line scope={scope} window={@window} class="is-clash">

@@ -14,7 +14,8 @@ view GalleryScreen(edit search: Text = "") at "/pictures" in Shell {
   <Gallery catalog={@catalog} may_add={@me.is_photographer} search={edit @search}/>
 }
 
-pub view Gallery(catalog: [ListedPicture], may_add: Bool, edit search: Text) {
+// `children` goes above the pictures.
+pub view Gallery(catalog: [ListedPicture], may_add: Bool, edit search: Text, children: view()) {
   live found = catalog.filter(picture => {
     text_search.contains("{picture.details.title} {picture.details.caption}", @search)
   })
@@ -37,6 +38,7 @@ pub view Gallery(catalog: [ListedPicture], may_add: Bool, edit search: Text) {
       </button>
     }
   </header>
+  children()
   if catalog.is_empty() {
     <Empty title="No pictures yet">"The photographer's pictures will be listed here."</Empty>
   } else if @found.is_empty() {

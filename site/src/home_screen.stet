@@ -1,4 +1,4 @@
-// The first screen is the photographer's desk, or for a client, the catalog.
+// The first screen is the photographer's desk, or for a client, their open offers and the catalog.
 import widgets/relative_time { RelativeTime }
 import ../../share/wording
 import ../../src/account
@@ -9,7 +9,7 @@ import ./carving { StageBadge }
 import ./gallery_screen { Gallery }
 import ./layout { Empty, Shell }
 import ./preview { Thumbnail }
-import ./rows { LicenseRows }
+import ./rows { LicenseRows, OfferRows }
 
 view HomeScreen(edit search: Text = "") at "/" in Shell {
   live me = await Server.account.me()
@@ -19,7 +19,14 @@ view HomeScreen(edit search: Text = "") at "/" in Shell {
   if @me.is_photographer {
     <PhotographersDesk overview={@overview} has_pictures={not @catalog.is_empty()}/>
   } else {
-    <Gallery catalog={@catalog} may_add={false} search={edit @search}/>
+    <Gallery catalog={@catalog} may_add={false} search={edit @search}>
+      <OfferRows
+        class="card offers"
+        title="Offers for you to answer"
+        offers={@overview.offers}
+        names_clients={false}
+      />
+    </Gallery>
   }
 }
 
@@ -35,7 +42,7 @@ view PhotographersDesk(overview: Desk, has_pictures: Bool) {
   }
   <dl class="stats">
     <div><dt>"Ready to decide"</dt><dd>{overview.ready.size}</dd></div>
-    <div><dt>"Blocked by a license"</dt><dd>{overview.blocked.size}</dd></div>
+    <div><dt>"Blocked by a license or offer"</dt><dd>{overview.blocked.size}</dd></div>
     <div><dt>"Licenses in force"</dt><dd>{overview.licenses_in_force}</dd></div>
     <div><dt>"Ending within 30 days"</dt><dd>{overview.ending_soon.size}</dd></div>
   </dl>
@@ -51,7 +58,8 @@ view PhotographersDesk(overview: Desk, has_pictures: Bool) {
         </Empty>
       }
       <Queue class="ready" title="Ready to decide" requests={overview.ready}/>
-      <Queue class="blocked" title="Blocked by a license" requests={overview.blocked}/>
+      <OfferRows class="card offers" title="Open offers" offers={overview.offers}/>
+      <Queue class="blocked" title="Blocked by a license or offer" requests={overview.blocked}/>
     </div>
     <aside class="stack">
       <LicenseRows

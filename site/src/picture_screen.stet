@@ -48,10 +48,10 @@ view Holdings(page: PicturePage, taken: [Scope], empty: Str) {
   <div class="with-aside">
     <section class="card stack">
       <h2>"Rights calendar"</h2>
-      if page.licenses.is_empty() and taken.is_empty() {
+      if page.licenses.is_empty() and page.offers.is_empty() and taken.is_empty() {
         <p class="muted">{empty}</p>
       } else {
-        <Calendar licenses={page.licenses} taken={taken} today={page.today}/>
+        <Calendar licenses={page.licenses} offers={page.offers} taken={taken} today={page.today}/>
       }
     </section>
     <aside class="stack">

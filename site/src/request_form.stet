@@ -149,7 +149,7 @@ view Preview(wanted: Wanted) {
 
 table outlook(stage: Stage) -> Str {
   :free        => "All of this is free."
-  :partly_free => "Part of this is free. The rest clashes with another license, and would wait in case that ends early."
-  :blocked     => "All of this clashes with another license. You can still ask, and wait in case that ends early."
+  :partly_free => "Part of this is free. The rest is held by someone else, and would wait in case that ends early."
+  :blocked     => "All of this is held by someone else. You can still ask, and wait in case that ends early."
   else         => "These days have passed."
 }

@@ -10,7 +10,7 @@ import ./facts { DayOf, Facts }
 import ./layout { Shell }
 import ./offer_list { OfferList }
 import ./preview { Thumbnail }
-import ./rows { LicenseRows, RequestRows }
+import ./rows { LicenseRows, OfferRows, RequestRows }
 
 view RequestScreen(id: Text) at "/requests/{id}" in Shell {
   live me = await Server.account.me()
@@ -60,6 +60,11 @@ view RequestScreen(id: Text) at "/requests/{id}" in Shell {
       />
       <Asked request={@request}/>
       <LicenseRows class="in-the-way" title="In the way" licenses={@page.in_the_way}/>
+      <OfferRows
+        class="offers-in-the-way"
+        title="Offers in the way"
+        offers={@page.offers_in_the_way}
+      />
       <RequestRows class="rivals" title="Also asking for these rights" requests={@page.rivals}/>
       <LicenseRows
         class="already-held"

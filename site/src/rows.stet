@@ -1,7 +1,9 @@
-// Short lists of requests and licenses, for the side of a screen. Each is left out if it's empty.
+// Short lists of requests, offers and licenses, mostly for the side of a screen. Each is left out
+// if it's empty.
 import ../../share/stages { Standing }
 import ../../share/wording
 import ../../src/licenses { ListedLicense }
+import ../../src/offers { ListedOffer }
 import ../../src/requests { ListedRequest }
 import ./carving { StageBadge }
 
@@ -51,6 +53,29 @@ pub view RequestRows(title: Str, requests: [ListedRequest], ...section) {
               <small>{wording.dates(request.scope.period)}</small>
             </div>
             <StageBadge stage={request.stage}/>
+          </li>
+        }
+      </ul>
+    </section>
+  }
+}
+
+pub view OfferRows(title: Str, offers: [ListedOffer], names_clients: Bool = true, ...section) {
+  if not offers.is_empty() {
+    <section ...>
+      <h2>{title}</h2>
+      <ul class="list">
+        for offer in offers {
+          <li>
+            <div>
+              <a href="/requests/{offer.request_id}">
+                if names_clients { "{offer.picture} for {offer.client}" } else { "{offer.picture}" }
+              </a>
+              <small>
+                "{wording.exclusivity(offer.is_exclusive)} · held until {wording.deadline(offer.deadline)}"
+              </small>
+            </div>
+            <span class="badge offered">{offer.fee.in_words()}</span>
           </li>
         }
       </ul>
