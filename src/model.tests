@@ -4,15 +4,18 @@
 import calls { Seen }
 import time
 import server/scenarios { TestClient, kill, start, wait }
+import ../share/fees { Fee }
 import ../share/pieces { Piece, Status }
 import ../share/rights { Day, Period, Right, Scope, Territory, day }
+import ../share/stages { OfferStanding }
 import ./account { joined, photographer, signed_in }
-import ./decisions { Carved, look_at }
+import ./decisions { Carved, Proposal, look_at }
 import ./desk
 import ./license_page
 import ./licenses { Held }
 import ./licensing { Wanted }
 import ./main { play }
+import ./offers { ListedOffer }
 import ./people { id_of }
 import ./picture_page
 import ./pictures { add_picture }
@@ -35,12 +38,19 @@ data Asking {
   days: (Offset, Offset),
 }
 
-// `grant` and `decline` use the screen that she last opened, however old that is.
+data Offering { is_partial: Bool, first: Offset?, last: Offset?, deadline: Offset, fee: Fee }
+
+// `grant`, `offer` and `decline` use the screen that she last opened, however old that is.
 type Action =
   | ask(Asking)
   | ask_and_grant(Asking)
+  | ask_and_offer(Asking, Fee)
   | open_screen(Pick)
   | grant(Pick, is_partial: Bool)
+  | offer(Pick, Offering)
+  | accept(Pick)
+  | turn_down(Pick)
+  | retract(Pick)
   | decline(Pick)
   | withdraw(Pick)
   | end(Pick, Offset)
@@ -48,16 +58,30 @@ type Action =
   | next_day
   | crash
 
-type Actions = List<Action> where 12 <= it.size <= 24
+type Actions = List<Action> where 16 <= it.size <= 30
 
 data ModelRequest { id: Text, asking: Asking, rights: List<Right>, closed_as: Status? = none }
 
-data ModelLicense { request: Int, granted: List<Right>, held: List<Right> }
+data ModelLicense { request: Int, granted: List<Right>, held: List<Right>, fee: Fee? = none }
+
+data ModelOffer {
+  id: Text,
+  request: Int,
+  pieces: List<List<Right>>,
+  fee: Fee,
+  deadline: Day,
+  standing: OfferStanding = :open,
+}
+
+fn ModelOffer.holds(self, right: Right) -> Bool {
+  @standing is :open and @pieces.any(piece => piece.has(right))
+}
 
 data Model {
   today: Day,
   requests: List<ModelRequest> = [],
   licenses: List<ModelLicense> = [],
+  offers: List<ModelOffer> = [],
   disabled: List<Client> = [],
 }
 
@@ -67,12 +91,15 @@ fn Model.status(self, index: Int, right: Right) -> Status {
   if own.any(license => license.granted.has(right)) { return :ended }
   if @requests[index].closed_as is some(status) { return status }
   if right.day < @today { return :passed }
+  if @offers.any(offer => offer.request == index and offer.holds(right)) { return :offered }
   wanted = @requests[index].asking
   is_blocked = @licenses.any(license => {
     license.held.has(right) and compete(@requests[license.request].asking, wanted)
   })
 
-  if is_blocked { :clash } else { :available }
+  is_held =
+    @offers.any(offer => offer.holds(right) and compete(@requests[offer.request].asking, wanted))
+  if is_blocked or is_held { :clash } else { :available }
 }
 
 fn compete(one: Asking, other: Asking) -> Bool {
@@ -86,7 +113,17 @@ fn Model.statuses(self, index: Int) -> List<Status> {
 }
 
 fn Model.is_waiting(self, index: Int) -> Bool {
-  @statuses(index).any(status => status is :available | :clash)
+  @statuses(index).any(status => status is :available | :offered | :clash)
+}
+
+fn Model.has_open_offer(self, index: Int) -> Bool {
+  @offers.any(offer => offer.request == index and offer.standing is :open)
+}
+
+fn Model.end_offers(edit self, standing: OfferStanding, is_ended: fn(ModelOffer) -> Bool) {
+  for edit offer in @offers {
+    if offer.standing is :open and is_ended(offer) { offer.standing = standing }
+  }
 }
 
 fn Model.is_disabled(self, index: Int) -> Bool { @disabled.has(@requests[index].asking.client) }
@@ -145,7 +182,7 @@ test "the server agrees with a plain list of rights" (actions: Actions) {
     for action in actions {
       run.take_action(action)
       run.compare()
-      if action is :disable_or_enable(_) { run.compare_pages() }
+      if action is :disable_or_enable(_) | :ask_and_offer(_, _) { run.compare_pages() }
     }
 
     run.compare_pages()
@@ -153,15 +190,24 @@ test "the server agrees with a plain list of rights" (actions: Actions) {
 }
 
 fn Run.take_action(edit self, action: Action) {
-  count = @model.requests.size
+  (count, offer_count) = (@model.requests.size, @model.offers.size)
   match action {
     :ask(asking) => @ask(asking)
     :ask_and_grant(asking) => {
       @ask(asking)
       @grant(count, is_partial: false)
     }
+    :ask_and_offer(asking, fee) => {
+      @ask(asking)
+      deadline = min(max(asking.days.0, asking.days.1) + 1, 3)
+      @offer(count, Offering { is_partial: false, first: none, last: none, deadline, fee })
+    }
     :open_screen(pick) => if count > 0 { @screens[pick % count] = @screen(pick % count) }
     :grant(pick, is_partial) => if count > 0 { @grant(pick % count, is_partial) }
+    :offer(pick, offering) => if count > 0 { @offer(pick % count, offering) }
+    :accept(pick) => if offer_count > 0 { @answer(pick % offer_count, :accepted) }
+    :turn_down(pick) => if offer_count > 0 { @answer(pick % offer_count, :turned_down) }
+    :retract(pick) => if offer_count > 0 { @answer(pick % offer_count, :retracted) }
     :decline(pick) => if count > 0 { @decline(pick % count) }
     :withdraw(pick) => if count > 0 { @withdraw(pick % count) }
     :end(pick, offset) => if not @model.licenses.is_empty() {
@@ -170,6 +216,8 @@ fn Run.take_action(edit self, action: Action) {
     :disable_or_enable(client) => @disable_or_enable(client)
     :next_day => {
       wait(24h)
+      yesterday = @model.today
+      @model.end_offers(:lapsed, offer => offer.deadline == yesterday)
       @model.today += 1
     }
     :crash => {
@@ -211,11 +259,16 @@ fn Run.may_decide(self, index: Int) -> Bool {
   @model.is_waiting(index) and @screens[index].statuses == @model.statuses(index)
 }
 
-fn Run.grant(edit self, index: Int, is_partial: Bool) {
-  seen = @screens[index].carved
+fn tick(seen: Carved, is_partial: Bool) -> List<Scope> {
   var chosen = seen.pieces.filter(piece => piece.status is :available).map(piece => piece.scope)
   if is_partial { chosen.truncate(1) }
-  is_fair = @may_decide(index) and not chosen.is_empty()
+  chosen
+}
+
+fn Run.grant(edit self, index: Int, is_partial: Bool) {
+  seen = @screens[index].carved
+  chosen = tick(seen, is_partial)
+  is_fair = @may_decide(index) and not chosen.is_empty() and not @model.has_open_offer(index)
   expect_answer(@mara, Server.decisions.grant(Seen.of(seen), chosen), is_fair)
   if not is_fair { return }
   for scope in chosen {
@@ -224,17 +277,73 @@ fn Run.grant(edit self, index: Int, is_partial: Bool) {
   }
 }
 
+fn Run.offer(edit self, index: Int, offering: Offering) {
+  (seen, today) = (@screens[index].carved, @model.today)
+  (first, last) = (offering.first.map(it => today + it), offering.last.map(it => today + it))
+  (chosen, fee, deadline) =
+    (tick(seen, offering.is_partial), offering.fee, today + offering.deadline - 1)
+  pieces = chosen
+    .map(
+      scope => rights_in(scope).filter(it => (first else it.day) <= it.day <= (last else it.day))
+    )
+    .filter(piece => not piece.is_empty())
+  is_fair = @may_decide(index)
+    and not @model.has_open_offer(index)
+    and not @model.is_disabled(index)
+    and deadline >= today
+    and pieces.any(piece => piece.any(right => right.day >= deadline))
+  proposal = Proposal {
+    first: first.map(it => time.Date.from_day_number(it)),
+    last: last.map(it => time.Date.from_day_number(it)),
+    fee,
+    deadline: time.Date.from_day_number(deadline),
+    message: "",
+  }
+
+  call = Server.decisions.offer(Seen.of(seen), chosen, proposal)
+  if is_fair {
+    @model.offers.push(ModelOffer { id: @mara.send(call), request: index, pieces, fee, deadline })
+  } else {
+    expect @mara.post_call(call).status() == 400
+  }
+}
+
+// An open offer can always be accepted, whatever has happened since it was made.
+fn Run.answer(edit self, index: Int, answer: OfferStanding) {
+  ModelOffer { id, request, pieces, fee, standing, .. } = copy @model.offers[index]
+  if answer is not :retracted and @model.is_disabled(request) { return }  // They can't sign in.
+  client = @clients[Int(@model.requests[request].asking.client)]
+  match answer {
+    :accepted => expect_answer(client, Server.offers.accept(id), standing is :open)
+    :turned_down => expect_answer(client, Server.offers.turn_down(id), standing is :open)
+    else => expect_answer(@mara, Server.decisions.retract(id), standing is :open)
+  }
+
+  @model.end_offers(answer, offer => offer.id == id)
+  if standing is not :open or answer is not :accepted { return }
+  for piece in pieces {
+    granted = piece.filter(right => right.day >= @model.today)
+    if not granted.is_empty() {
+      @model.licenses.push(ModelLicense { request, granted, held: granted, fee })
+    }
+  }
+}
+
 fn Run.decline(edit self, index: Int) {
   is_fair = @may_decide(index)
   expect_answer(@mara, Server.decisions.decline(Seen.of(@screens[index].carved), ""), is_fair)
-  if is_fair { @model.requests[index].closed_as = :declined }
+  if not is_fair { return }
+  @model.requests[index].closed_as = :declined
+  @model.end_offers(:declined, offer => offer.request == index)
 }
 
 fn Run.withdraw(edit self, index: Int) {
   if @model.is_disabled(index) { return }  // They can't sign in.
   (request, is_fair) = (@model.requests[index], @model.is_waiting(index))
   expect_answer(@clients[Int(request.asking.client)], Server.requests.withdraw(request.id), is_fair)
-  if is_fair { @model.requests[index].closed_as = :withdrawn }
+  if not is_fair { return }
+  @model.requests[index].closed_as = :withdrawn
+  @model.end_offers(:withdrawn, offer => offer.request == index)
 }
 
 fn Run.end(edit self, index: Int, free_from: Day) {
@@ -306,33 +415,51 @@ fn Run.compare_lists(self, viewer: TestClient, may_see: fn(Asking) -> Bool) {
     }
   }
 
-  waiting = indexes.filter(index => @model.is_waiting(index) and not @model.is_disabled(index))
+  waiting = indexes.filter(index => {
+    @model.is_waiting(index) and not @model.is_disabled(index) and not @model.has_open_offer(index)
+  })
+
   desk_lists = viewer.send(Server.desk.get())
   for (rows, is_ready) in [(desk_lists.ready, true), (desk_lists.blocked, false)] {
     expected = waiting.filter(index => @model.statuses(index).has(:available) == is_ready)
     expect ids(rows) == expected.map(index => @model.requests[index].id)
   }
 
+  open =
+    @model.offers.filter(it => it.standing is :open and may_see(@model.requests[it.request].asking))
+  expect desk_lists.offers.map(it => it.id) == open.sorted_by(it => it.deadline).map(it => it.id)
+
   licenses = @model.licenses.filter(license => indexes.has(license.request))
-  expect viewer.send(Server.licenses.list()).map(it => (it.request_id, held_in(it.in_force)))
-    == licenses.map(it => (@model.requests[it.request].id, it.held))
+  expect viewer.send(Server.licenses.list())
+      .map(it => (it.request_id, held_in(it.in_force), it.fee))
+    == licenses.map(it => (@model.requests[it.request].id, it.held, it.fee))
 }
 
-// The waiting requests that she's shown beside each picture, request and license.
+// The waiting requests and the offers that she's shown beside each picture, request and license.
 fn Run.compare_pages(self) {
   requests = @model.requests
   for at, picture_id in @picture_ids {
-    expect ids(@mara.send(Server.picture_page.get(picture_id)).waiting)
+    page = @mara.send(Server.picture_page.get(picture_id))
+    expect ids(page.waiting)
       == @model.waiting_ids(index => requests[index].asking.is_of_dunes == (at == 1))
+    expect_offers(page.offers, @model.offers.filter(offer => {
+      offer.standing is :open and requests[offer.request].asking.is_of_dunes == (at == 1)
+    }))
   }
 
   for at, request in requests {
+    page = @mara.send(Server.request_page.get(request.id))
+    expect_offers(page.offers, @model.offers.filter(offer => offer.request == at))
+    expect_offers(page.offers_in_the_way, @model.offers.filter(offer => {
+      compete(requests[offer.request].asking, request.asking)
+        and @model.rights_with(at, [:clash]).any(right => offer.holds(right))
+    }))
+
     free = @model.rights_with(at, [:available])
-    expect ids(@mara.send(Server.request_page.get(request.id)).rivals)
-      == @model.waiting_ids(index => {
-        compete(requests[index].asking, request.asking)
-          and @model.rights_with(index, [:available]).any(right => free.has(right))
-      })
+    expect ids(page.rivals) == @model.waiting_ids(index => {
+      compete(requests[index].asking, request.asking)
+        and @model.rights_with(index, [:available]).any(right => free.has(right))
+    })
   }
 
   for at, listed in @mara.send(Server.licenses.list()) {
@@ -340,10 +467,15 @@ fn Run.compare_pages(self) {
     expect ids(@mara.send(Server.license_page.get(listed.id)).waiting)
       == @model.waiting_ids(index => {
         compete(requests[index].asking, requests[license.request].asking)
-          and @model.rights_with(index, [:available, :clash])
+          and @model.rights_with(index, [:available, :offered, :clash])
             .any(right => license.granted.has(right))
       })
   }
+}
+
+fn expect_offers(listed: [ListedOffer], expected: [ModelOffer]) {
+  expect listed.map(it => (it.id, it.scopes.map(rights_in), it.fee, it.deadline, it.standing))
+    == expected.map(it => (it.id, it.pieces, it.fee, it.deadline, it.standing))
 }
 
 fn ids(rows: [ListedRequest]) -> List<Text> { rows.map(row => row.id) }
