@@ -4,9 +4,10 @@ import server/access_test { Customer }
 import server/scenarios { Reply, TestClient, anonymous, becomes_true, checkpoint, wait }
 import server/two_worlds { Worlds }
 import ./account { joined, mailed_code, photographer, stranger }
-import ./decisions { Carved, grant_free, granting, look_at }
+import ./decisions { Carved, Proposal, grant_free, granting, look_at }
 import ./licenses { ending, licensed }
 import ./main { play }
+import ./offers { Fog, proposing, usual_terms }
 import ./people { id_of, invited }
 import ./pictures { add_picture }
 import ./previews { setting, wide_png }
@@ -58,6 +59,14 @@ fn set_up_client(name: Str) -> Customer {
   mara.send(Server.decisions.decline(Seen.of(declined), "Not for {name}"))
   held = licensed(client, picture_id, french_ads("07-01", "07-31"))
   mara.send(ending(held, "07-21", "Ended for {name}"))
+
+  // One offer is accepted, and one is left open.
+  terms = Proposal { ..usual_terms(), message: "Offered to {name}" }
+  [accepted, _] = [("09-01", "09-30"), ("10-01", "10-31")].map(((first, last)) => {
+    mara.send(proposing(look_at(mara, ask(client, picture_id, french_ads(first, last))), terms))
+  }) else panic("there are two")
+
+  client.send(Server.offers.accept(accepted))
 
   // So that there is an invitation to withdraw.
   mara.send(Server.people.invite("Invited", "invited-{number}@example.com", :client))
@@ -152,6 +161,43 @@ test "a client can't tell that another has asked for the same rights, or been de
   })
 }
 
+test "a client can't tell a hold from the licenses that accepting it makes" {
+  set_time_limit(5m)
+  two_worlds.run(play, worlds => {
+    fog = Fog()
+    (_, id) = (fog.ask_for_cy(), fog.offer())
+    _ = worlds.secretly(owner: fog.mara, outsiders: [fog.cy, anonymous()], () => {
+      fog.bo.post_call(Server.offers.accept(id))
+    })
+
+    for outsider in [fog.cy, anonymous()] {
+      for call in [
+        Server.offers.accept(id),
+        Server.offers.turn_down(id),
+        Server.decisions.retract(id),
+      ] {
+        expect outsider.send(call) fails _
+      }
+    }
+
+    grant_free(fog.mara, try_everything(fog.cy, fog.picture_id))
+  })
+}
+
+test "a client can't tell whose offer holds rights, or its fee, deadline or message" {
+  set_time_limit(5m)
+  two_worlds.run(play, worlds => {
+    cast = gather()
+    (anns, bos) = (cast.ask(cast.ann, "05-31", true), cast.ask(cast.bo, "05-31", true))
+    terms = Proposal { ..usual_terms(80), deadline: offers.date("2027-04-30"), message: "For Bo" }
+    cast.keep_from_cy(
+      edit worlds,
+      () => cast.mara.post_call(proposing(look_at(cast.mara, anns))),
+      () => cast.mara.post_call(proposing(look_at(cast.mara, bos), terms)),
+    )
+  })
+}
+
 test "a stranger can't tell whether there's any request or license" {
   set_time_limit(5m)
   is_exclusive = each(true, false)
@@ -170,6 +216,7 @@ test "a stranger can't tell whether there's any request or license" {
       expect eve.send(call) fails e and e.kind is :forbidden
     }
 
+    expect eve.send(proposing(guess)) fails e and e.kind is :forbidden
     expect eve.send(setting(picture_id, wide_png())) fails e and e.kind is :forbidden
     reset_password(eve, "di")
     reset_password(anonymous(), "ed")
@@ -190,6 +237,20 @@ test "a client's open page is sent nothing when another asks, or is declined" wi
 
     _ = cast.grant(cast.ask(cast.bo, "05-31", true))
     expect becomes_true(5s, () => tab.received_text() != before)
+  })
+}
+
+test "a client's open page is sent nothing when another accepts the offer in their way"
+    with test_tabs {
+  play(() => {
+    fog = Fog()
+    (cys, id) = (fog.ask_for_cy(), fog.offer())
+    tab = fog.cy.open_tab(each("/", "/requests/{cys}", "/pictures/{fog.picture_id}"))
+    wait(1s)
+    before = tab.received_text()
+    fog.bo.send(Server.offers.accept(id))
+    wait(5s)
+    expect tab.received_text() == before
   })
 }
 
@@ -287,6 +348,7 @@ fn try_everything(outsider: TestClient, picture_id: Str) -> Text {
   declining = Server.decisions.decline(Seen.of(look_at(outsider, id)), "")
   expect outsider.send(declining) fails e and e.kind is :forbidden
   expect outsider.send(granting(look_at(outsider, id))) fails e and e.kind is :forbidden
+  expect outsider.send(proposing(look_at(outsider, id))) fails e and e.kind is :forbidden
   expect outsider.send(setting(picture_id, wide_png())) fails e and e.kind is :forbidden
   reset_password(outsider, "di")
   reset_password(anonymous(), "ed")
