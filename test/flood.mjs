@@ -88,4 +88,18 @@ await withServer(async () => {
   assert.equal((await mara.send("requests/list")).at(-1).id, last)
   assert.equal((await mara.send("picture_page/get", { id: picture_id })).waiting.at(-1).id, last)
   assert.equal((await mara.send("request_page/get", { id: last })).request.stage, "free")
+
+  // She offers one of the largest whole, with the largest fee and message, and it's accepted.
+  const { id: widest, pieces } = (await mara.send("desk/get")).ready.at(-2)
+  const chosen = pieces.filter(piece => piece.status == "available").map(piece => piece.scope)
+  const deadline = new Date((tomorrow + 59) * 86_400_000).toISOString().slice(0, 10)
+  const fee = { amount: 9_999_999.99, currency: "gbp" }
+  const proposal = { fee, deadline, message: largest.note }
+  const seen = { id: widest, pieces }
+  const offer = await mara.send("decisions/offer", { seen, chosen, proposal })
+  assert.deepEqual(ids((await mara.send("desk/get")).offers), [offer])
+  await eve.send("offers/accept", { id: offer })
+  const held = (await eve.send("licenses/list")).map(license => [license.scope, license.fee])
+  assert(chosen.length > 100)
+  assert.deepEqual(held, chosen.map(scope => [scope, fee]))
 })
