@@ -13,6 +13,12 @@ pub fn cut(scopes: [Scope], first: Day?, last: Day?) -> List<Scope> {
         and (first else right.day) <= right.day <= (last else right.day))
   }
 
+  claim every part in result {
+    any scope in scopes {
+      part.is_within(scope) and part.period.first >= scope.period.first
+    }
+  }
+
   scopes.filter_map(scope => scope.between(first, last))
 }
 

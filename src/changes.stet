@@ -34,7 +34,7 @@ pub spec fn State.grants_only(
     }
 }
 
-spec fn State.is_available(
+pub spec fn State.is_available(
   self,
   scope: Scope,
   request_id: Str,
@@ -64,6 +64,94 @@ spec fn State.adds_no_right_twice(self, before: State) -> Bool {
 // Whether there's a license for just this scope, which `before` didn't have.
 pub spec fn State.grants(self, before: State, scope: Scope) -> Bool {
   any id: Text { @new_license(before, id)?.terms.scope == scope }
+}
+
+// ## Offers
+
+// Whether all that differs from `before` is that this offer is saved under `id`.
+spec fn State.saves_only_offer(self, before: State, id: Str, offer: Offer) -> Bool {
+  identical(self, State { ..before, offers: @offers })
+    and @offers.differs_only_at(before.offers, id)
+    and @offers.row(id) == offer
+}
+
+// Whether no license that's new since `before` clashes with an open offer.
+pub spec fn State.spares_holds(self, before: State, today: Day) -> Bool {
+  every id: Text {
+    if @new_license(before, id) is some(license) { @is_unheld(license.terms, today) }
+  }
+}
+
+spec fn State.is_unheld(self, terms: Terms, today: Day) -> Bool {
+  every right: Right {
+    not (terms.scope.covers(right) and @is_held(right, terms, today))
+  }
+}
+
+// Whether the offer is of available rights, from a request that has no other open one, to a client
+// who isn't disabled.
+pub spec fn State.may_hold(self, offer: Offer, today: Day) -> Bool {
+  @saved_request(offer.request_id) is some(request)
+    and request.closing is none
+    and offer.asked == request.terms
+    and offer.outcome is none
+    and @disabled.row(request.terms.client_id) is none
+    and not @is_under_offer(offer.request_id, today)
+    and every scope in offer.scopes { @is_available(scope, offer.request_id, request, today) }
+}
+
+// Whether all that's left of the offer shows as offered in its request.
+pub spec fn State.still_offers(self, offer: Offer, request: Request, today: Day) -> Bool {
+  request.closing is none
+    and offer.asked == request.terms
+    and every scope in offer.remaining(today) {
+      scope.is_within(request.terms.scope) and every right: Right {
+        if scope.covers(right) {
+          @due_status(right, offer.request_id, request, today) is :offered
+        }
+      }
+    }
+}
+
+pub spec fn State.offers_only(self, before: State, id: Str, offer: Offer) -> Bool {
+  before.offers.row(id) is none and offer.outcome is none and @saves_only_offer(before, id, offer)
+}
+
+pub spec fn State.ends_offer_only(self, before: State, id: Str, outcome: Outcome) -> Bool {
+  before.offers.row(id) is some(offer)
+    and offer.is_open(day_of(outcome.at))
+    and @saves_only_offer(before, id, Offer { ..offer, outcome })
+}
+
+// Whether all that differs from `before` is that this offer is accepted, and new licenses on its
+// terms and at its fee. Between them, those hold just its rights that haven't passed.
+pub spec fn State.accepts_only(self, before: State, id: Str, offer: Offer, now: Moment) -> Bool {
+  identical(self, State { ..before, offers: @offers, licenses: @licenses })
+    and @offers.differs_only_at(before.offers, id)
+    and @offers.row(id) == Offer { ..offer, outcome: Outcome { cause: :accepted, at: now } }
+    and @sells_only(before, id, offer, now)
+    and every right: Right {
+      (any license_id: Text {
+        @new_license(before, license_id) is some(license) and license.holds(right)
+      }) == (offer.holds(right, day_of(now)) and right.day >= day_of(now))
+    }
+}
+
+spec fn State.sells_only(self, before: State, id: Str, offer: Offer, now: Moment) -> Bool {
+  every license_id: Text {
+    if @new_license(before, license_id) is some(license) {
+      scope = license.terms.scope
+      offer.remaining(day_of(now)).has(scope)
+        and license == License {
+          terms: Terms { ..offer.asked, scope },
+          request_id: offer.request_id,
+          granted_at: now,
+          sale: Sale { offer_id: id, fee: offer.fee },
+        }
+    } else {
+      @licenses.row(license_id) == before.licenses.row(license_id)
+    }
+  }
 }
 
 // ## Ending

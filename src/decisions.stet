@@ -5,7 +5,7 @@ import server/backend { Staff, Tx, User }
 import ../share/fees { Fee }
 import ../share/offering
 import ../share/pieces { Piece }
-import ../share/rights { Day, Scope, day_of }
+import ../share/rights { Day, Right, Scope, day_of }
 import ./licensing { Closing, Note, Offer, Outcome, Request }
 import ./notices
 import ./offers
@@ -41,7 +41,7 @@ export mutation grant(
     succeeds
       == (current.pieces == seen.value.pieces
         and is_free_choice
-        and not (old db).has_open_offer(id, today))
+        and not (old db).is_under_offer(id, today))
   }
 
   // Whatever she may choose is still waiting, so `undecided` lets it by.
@@ -60,6 +60,37 @@ export mutation grant(
 // An offer's terms, as the page sends them. Each chosen piece is cut to `first` and `last`.
 pub data Proposal { first: Date?, last: Date?, fee: Fee, deadline: Date, message: Note }
 
+// Whether the offer has these terms, and just the chosen rights that are on the days given.
+spec fn Proposal.means(self, made: Offer, chosen: [Scope]) -> Bool {
+  (made.fee, made.deadline, made.message) == (@fee, @deadline.day_number(), @message)
+    and every right: Right {
+      made.scopes.any(scope => scope.covers(right))
+        == (chosen.any(scope => scope.covers(right))
+          and (@first?.day_number() else right.day)
+            <= right.day
+            <= (@last?.day_number() else right.day))
+    }
+}
+
+spec fn Proposal.is_fair(
+  self,
+  db: State,
+  carved: Carved,
+  request: Request,
+  chosen: [Scope],
+  today: Day,
+) -> Bool {
+  deadline = @deadline.day_number()
+  not db.is_under_offer(carved.id, today)
+    and db.disabled.row(request.terms.client_id) is none
+    and every scope in chosen { carved.pieces.has(Piece { scope, status: :available }) }
+    and today <= deadline <= today + 60
+    and any scope in chosen {
+      scope.between(@first?.day_number(), @last?.day_number()) is some(left)
+        and deadline <= left.period.last
+    }
+}
+
 // Offers the available pieces whose scopes are in `chosen`, and returns the offer's id.
 export mutation offer(
   staff: Staff,
@@ -69,37 +100,104 @@ export mutation offer(
   chosen: List<Scope>,
   proposal: Proposal,
 ) -> Text {
-  (user, today) = (User.of_staff(staff), day_of(tx.now))
+  spec request_id = seen.value.id
+  spec today = day_of((old tx).now)
+
+  // It saves her terms and nothing else, and only if all that she saw is still true.
+  claim if succeeds { (old db).is_carving(seen.value.pieces, request_id, today) }
+  claim if succeeds {
+    db.saved_offer(result) is some(saved)
+      and db.offers_only(old db, result, saved)
+      and (old db).may_hold(saved, today)
+      and (saved.request_id, saved.made_at) == (request_id, tx.now)
+      and proposal.means(saved, chosen)
+      and offering.may_offer(saved.scopes, saved.deadline, today)
+  }
+
+  // From an up-to-date screen, it's refused only for one of the ticket's reasons.
+  claim if requests.listed(old db, User.of_staff(staff), request_id, today) returns current
+      and (old db).saved_request(request_id) is some(request) {
+    succeeds
+      == (current.pieces == seen.value.pieces
+        and proposal.is_fair(old db, seen.value, request, chosen, today))
+  }
+
+  prove if chosen.first() is some(scope)
+      and seen.value.pieces.has(Piece { scope, status: :available }) {
+    seen.value.pieces.any(piece => piece.status is :available | :offered | :clash)
+  }
+
+  user = User.of_staff(staff)
   request = undecided(db, user, seen, tx.now)
-  check_choice(db, seen.value, chosen, today)
-  if db.disabled.has(request.terms.client_id) {
-    fail calls.invalid("This client's account is disabled, so they couldn't answer an offer.")
-  }
-
-  // These come from the pieces, so that a scope that's sent twice is offered once.
-  ticked = seen.value.pieces.map(piece => piece.scope).filter(scope => chosen.has(scope))
-  scopes = offering.cut(ticked, proposal.first?.day_number(), proposal.last?.day_number())
-  deadline = proposal.deadline.day_number()
-  if offering.objection(scopes, deadline, today) is some(reason) { fail calls.invalid(reason) }
-
+  made = draft(db, seen.value, request, chosen, proposal, tx.now)
   id = tx.new_id()
-  made = Offer {
-    request_id: seen.value.id,
-    asked: request.terms,
-    scopes,
-    fee: proposal.fee,
-    deadline,
-    message: proposal.message,
-    made_at: tx.now,
-  }
-
   db.add_offer(id, made)
   notices.about(db, user, made.request_id).tell_of_offer(edit tx, made)
   id
 }
 
+fn draft(
+  db: State,
+  carved: Carved,
+  request: Request,
+  chosen: [Scope],
+  proposal: Proposal,
+  now: Moment,
+) -> Offer {
+  proved require db.saved_request(carved.id) == request
+    and request.closing is none
+    and db.is_carving(carved.pieces, carved.id, day_of(now))
+  claim if succeeds {
+    db.may_hold(result, day_of(now))
+      and (result.request_id, result.made_at) == (carved.id, now)
+      and offering.may_offer(result.scopes, result.deadline, day_of(now))
+  }
+
+  claim if succeeds { proposal.means(result, chosen) }
+  claim succeeds == proposal.is_fair(db, carved, request, chosen, day_of(now))
+
+  today = day_of(now)
+  check_choice(db, carved, chosen, today)
+  if db.disabled.has(request.terms.client_id) {
+    fail calls.invalid("This client's account is disabled, so they couldn't answer an offer.")
+  }
+
+  // These come from the pieces, so that a scope that's sent twice is offered once.
+  ticked = carved.pieces.map(piece => piece.scope).filter(scope => chosen.has(scope))
+  prove every scope: Scope { ticked.has(scope) == chosen.has(scope) }
+  prove every right: Right {
+    ticked.any(scope => scope.covers(right)) == chosen.any(scope => scope.covers(right))
+  }
+
+  prove every scope in ticked { db.is_available(scope, carved.id, request, today) } by {
+    prove scope.covers(scope.first_right())
+  }
+
+  scopes = offering.cut(ticked, proposal.first?.day_number(), proposal.last?.day_number())
+  deadline = proposal.deadline.day_number()
+  if offering.objection(scopes, deadline, today) is some(reason) { fail calls.invalid(reason) }
+  Offer {
+    request_id: carved.id,
+    asked: request.terms,
+    scopes,
+    fee: proposal.fee,
+    deadline,
+    message: proposal.message,
+    made_at: now,
+  }
+}
+
 // An offer's terms never change and it ends only once, so its id says all that she saw.
 export mutation retract(staff: Staff, edit db: State, edit tx: Tx, id: Text) {
+  claim if succeeds {
+    db.ends_offer_only(old db, id, Outcome { cause: :retracted, at: tx.now })
+  }
+
+  claim if offers.can_tell_of(old db, User.of_staff(staff), id)
+      and (old db).saved_offer(id) is some(saved) {
+    succeeds == saved.is_open(day_of(tx.now))
+  }
+
   user = User.of_staff(staff)
   found = db.offer(user, id)
   offers.check_open(found, day_of(tx.now))
@@ -142,6 +240,7 @@ fn undecided(db: State, user: User, seen: Seen<Carved>, now: Moment) -> Request 
     db.saved_request(seen.value.id) == result and result.closing is none
   }
 
+  claim if succeeds { db.is_carving(seen.value.pieces, seen.value.id, day_of(now)) }
   claim if db.pieces(user, seen.value.id, day_of(now)) returns current {
     succeeds
       == (current == seen.value.pieces

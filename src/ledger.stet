@@ -111,6 +111,7 @@ pub fn State.grant(
 ) {
   claim if (old self).has_no_overlap() { @has_no_overlap() }
   claim @grants_only(old self, request_id, request, chosen, tx.now)
+  claim @spares_holds(old self, day_of(tx.now))
   claim every piece in (old self).carve(request_id, request, day_of(tx.now)) {
     if piece.status is :available and chosen.has(piece.scope) { @grants(old self, piece.scope) }
   }
@@ -172,9 +173,7 @@ pub fn State.end_license(edit self, id: Str, ending: Ending) {
 }
 
 pub fn State.has_open_offer(self, request_id: Str, today: Day) -> Bool {
-  claim result == any id: Text {
-    @offers.row(id) is some(offer) and offer.request_id == request_id and offer.is_open(today)
-  }
+  claim result == @is_under_offer(request_id, today)
 
   not @open_offer_ids(request_id, today).is_empty()
 }
@@ -193,7 +192,14 @@ fn State.open_offer_ids(self, request_id: Str, today: Day) -> List<Text> {
     .filter(id => @offers.read(id, offer => offer.is_open(today)) == true)
 }
 
-pub fn State.add_offer(edit self, id: Str, offer: Offer) { @offers.insert(id, offer) }
+pub fn State.add_offer(edit self, id: Str, offer: Offer) {
+  spec today = day_of(offer.made_at)
+  proved require @may_hold(offer, today)
+  claim @offers_only(old self, id, offer) and @has_no_rival(id, offer, today)
+  claim if (old self).can_honor_offers(today) { @can_honor_offers(today) }
+
+  @offers.insert(id, offer)
+}
 
 pub fn State.end_offer(edit self, id: Str, outcome: Outcome) {
   _ = @offers.update(id, offer => { offer.outcome = outcome })
@@ -207,32 +213,84 @@ pub fn State.accept_offer(
   offer: Offer,
   request: Request,
 ) {
-  today = day_of(tx.now)
+  spec day = day_of((old tx).now)
+  proved require @offers.row(id) == offer
+    and offer.is_open(day_of(tx.now))
+    and @saved_request(offer.request_id) == request
+  claim if (old self).has_no_overlap() { @has_no_overlap() }
+  claim if succeeds { @accepts_only(old self, id, offer, tx.now) }
+
+  claim if succeeds { @spares_holds(old self, day) }
+  claim succeeds == (old self).still_offers(offer, request, day)
+  claim if fails refusal { identical(refusal, rights_have_gone()) }
+
+  claim if (old self).can_honor_offers(day) { succeeds and @can_honor_offers(day) }
 
   // The hold sees to this, unless the offer lapsed and the clock has since been put back.
-  if not is_intact(offer, request, @carve(offer.request_id, request, today), today) {
-    fail calls.invalid("Some of these rights have gone. Ask the photographer for a new offer.")
-  }
+  today = day_of(tx.now)
+  if not @is_intact(offer, request, today) { fail rights_have_gone() }
 
+  @sell(edit tx, id, offer)
   @end_offer(id, Outcome { cause: :accepted, at: tx.now })
-  sale = Sale { offer_id: id, fee: offer.fee }
-  for scope in offer.remaining(today) {
-    @add_license(tx.new_id(), offer.request_id, request.terms, scope, tx.now, sale)
+  prove @accepts_only(old self, id, offer, tx.now)
+  proof if (old self).can_honor_offers(today) {
+    accepting_honors_the_rest(old self, self, id, offer, tx.now)
   }
 }
 
-// Whether the request's pieces show all that's left of the offer as offered.
-fn is_intact(offer: Offer, request: Request, pieces: [Piece], today: Day) -> Bool {
+pub fn rights_have_gone() -> calls.CallError {
+  calls.invalid("Some of these rights have gone. Ask the photographer for a new offer.")
+}
+
+fn State.is_intact(self, offer: Offer, request: Request, today: Day) -> Bool {
+  claim result == @still_offers(offer, request, today)
+
+  pieces = @carve(offer.request_id, request, today)
+  prove every right: Right {
+    if request.terms.scope.covers(right) { pieces.any(piece => piece.scope.covers(right)) }
+  }
+
   request.closing is none and offer.asked == request.terms and offer.remaining(today).all(scope => {
     scope.is_within(request.terms.scope)
       and pieces.all(piece => piece.status is :offered or not piece.scope.overlaps(scope))
   })
 }
 
+fn State.sell(edit self, edit tx: saved_state.Tx, id: Str, offer: Offer) {
+  proved require every scope in offer.remaining(day_of(tx.now)) { @has_room(offer.asked, scope) }
+  claim if (old self).has_no_overlap() { @has_no_overlap() }
+  claim identical(self, State { ..old self, licenses: @licenses })
+  claim @sells_only(old self, id, offer, tx.now)
+  claim every scope in offer.remaining(day_of(tx.now)) { @grants(old self, scope) }
+
+  (scopes, sale) = (offer.remaining(day_of(tx.now)), Sale { offer_id: id, fee: offer.fee })
+  for done, scope in scopes {
+    invariant @sells_only(old self, id, offer, tx.now)
+    invariant every it in scopes[..done] { @grants(old self, it) }
+    invariant every it in scopes { @has_room(offer.asked, it) }
+
+    @add_license(tx.new_id(), offer.request_id, offer.asked, scope, tx.now, sale)
+  }
+}
+
 // Declines or withdraws the request, which ends its open offer too.
 pub fn State.close_request(edit self, id: Str, request: Request, closing: Closing) {
-  @put_request(id, Request { ..request, closing })
-  for offer_id in @open_offer_ids(id, day_of(closing.at)) {
+  proved require @saved_request(id) == request and request.closing is none
+  claim @closes_only(old self, id, closing)
+
+  ids = @open_offer_ids(id, day_of(closing.at))
+  for done, offer_id in ids {
+    invariant identical(self, State { ..old self, offers: @offers })
+    invariant every other_id: Text {
+      if ids[..done].has(other_id) and (old self).offers.row(other_id) is some(offer) {
+        @offers.row(other_id) == Offer { ..offer, outcome: closing.outcome() }
+      } else {
+        @offers.row(other_id) == (old self).offers.row(other_id)
+      }
+    }
+
     @end_offer(offer_id, closing.outcome())
   }
+
+  @put_request(id, Request { ..request, closing })
 }

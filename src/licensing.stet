@@ -115,9 +115,20 @@ pub spec fn Offer.holds(self, right: Right, today: Day) -> Bool {
 }
 
 // What its client would get by accepting today.
-pub fn Offer.remaining(self, today: Day) -> List<Scope> { offering.cut(@scopes, today, none) }
+pub fn Offer.remaining(self, today: Day) -> List<Scope> {
+  claim every right: Right {
+    result.any(part => part.covers(right))
+      == (right.day >= today and @scopes.any(scope => scope.covers(right)))
+  }
+
+  offering.cut(@scopes, today, none)
+}
 
 pub fn Offer.blocks(self, wanted: Terms, today: Day) -> Bool {
+  claim result
+    == (@asked.excludes(wanted)
+      and any right: Right { wanted.scope.covers(right) and @holds(right, today) })
+
   @is_open(today) and @asked.excludes(wanted) and @scopes.any(scope => scope.overlaps(wanted.scope))
 }
 
@@ -152,6 +163,11 @@ pub data Progress {
 pub data Dealings { licenses: List<License> = [], offers: List<Offer> = [] }
 
 pub fn Dealings.blocks(self, wanted: Terms, today: Day) -> Bool {
+  claim result == any right: Right {
+    wanted.scope.covers(right)
+      and (is_licensed(right, wanted, @licenses) or is_held(right, wanted, @offers, today))
+  }
+
   @licenses.any(license => license.blocks(wanted))
     or @offers.any(offer => offer.blocks(wanted, today))
 }

@@ -5,8 +5,9 @@ import ../share/fees { Fee }
 import ../share/rights { Day, Scope, day_of }
 import ../share/stages { OfferStanding }
 import ./account
-import ./licensing { Offer, Outcome }
-import ./notices
+import ./licensing { Offer, Outcome, Request }
+import ./notices { Topic }
+import ./requests
 import ./state { State }
 
 pub data ListedOffer {
@@ -68,23 +69,60 @@ pub fn listed_where(
     .map(((id, offer)) => listed(db, user, id, offer, today))
 }
 
+// Whether the user may see the offer, and the request and picture that its mail is about.
+pub spec fn can_tell_of(db: State, user: User, id: Str) -> Bool {
+  db.may_see_offer(user, id)
+    and db.saved_offer(id) is some(offer)
+    and requests.can_list(db, user, offer.request_id)
+}
+
+pub spec fn may_answer(db: State, user: User, id: Str, today: Day) -> Bool {
+  db.saved_offer(id) is some(offer)
+    and offer.asked.client_id == user.id
+    and offer.outcome is none
+    and today <= offer.deadline
+}
+
 // An offer's terms never change, so its id says all that the client saw, including the fee.
 export mutation accept(user: User, edit db: State, edit tx: Tx, id: Text) {
-  offer = db.own_offer(user, id)
-  check_open(offer, day_of(tx.now))
-  db.accept_offer(edit tx, id, offer, db.request(user, offer.request_id))
+  spec today = day_of((old tx).now)
+  claim if succeeds {
+    may_answer(old db, user, id, today)
+      and (old db).saved_offer(id) is some(saved)
+      and db.accepts_only(old db, id, saved, tx.now)
+  }
 
-  (topic, granted) = (notices.about(db, user, offer.request_id), offer.remaining(day_of(tx.now)))
+  // Once it's known to await this client's answer, there's only one way to be refused.
+  claim if awaiting_answer(old db, user, id, today) returns found {
+    succeeds == (old db).still_offers(found.0, found.1, today)
+      and if fails calls.CallError(refusal) { identical(refusal, state.rights_have_gone()) }
+  }
+
+  // Its client can count on accepting an open offer. rules.stet proves the first of these.
+  claim if (old db).can_honor_offers(today)
+      and can_tell_of(old db, user, id)
+      and may_answer(old db, user, id, today) {
+    succeeds
+  }
+
+  (offer, request, topic) = awaiting_answer(db, user, id, day_of(tx.now))
+  db.accept_offer(edit tx, id, offer, request)
+  granted = offer.remaining(day_of(tx.now))
   topic.tell_of_grant(edit tx, granted, offer.fee)
   topic.tell_of_answer(edit tx, account.name_of(db, user.id), is_accepted: true, granted, offer.fee)
 }
 
 export mutation turn_down(user: User, edit db: State, edit tx: Tx, id: Text) {
-  offer = db.own_offer(user, id)
-  check_open(offer, day_of(tx.now))
-  db.end_offer(id, Outcome { cause: :turned_down, at: tx.now })
+  claim if succeeds {
+    db.ends_offer_only(old db, id, Outcome { cause: :turned_down, at: tx.now })
+  }
 
-  topic = notices.about(db, user, offer.request_id)
+  claim if can_tell_of(old db, user, id) {
+    succeeds == may_answer(old db, user, id, day_of(tx.now))
+  }
+
+  (offer, _, topic) = awaiting_answer(db, user, id, day_of(tx.now))
+  db.end_offer(id, Outcome { cause: :turned_down, at: tx.now })
   topic.tell_of_answer(
     edit tx,
     account.name_of(db, user.id),
@@ -92,6 +130,13 @@ export mutation turn_down(user: User, edit db: State, edit tx: Tx, id: Text) {
     offer.scopes,
     offer.fee,
   )
+}
+
+// Returns the user's own open offer, its request, and the topic for the mail about their answer.
+pub fn awaiting_answer(db: State, user: User, id: Str, today: Day) -> (Offer, Request, Topic) {
+  offer = db.own_offer(user, id)
+  check_open(offer, today)
+  (offer, db.request(user, offer.request_id), notices.about(db, user, offer.request_id))
 }
 
 pub fn check_open(offer: Offer, today: Day) {

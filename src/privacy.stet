@@ -1,7 +1,7 @@
 // Proves that no reply tells a client who holds another license, or anything about another client's
-// requests. Each proof makes one call on two States that look alike to the client, as access.stet
-// defines that, and claims that both give the same reply or the same refusal. Nothing calls this
-// code. Add a proof for each new export that a client can call and that reads the State.
+// requests or offers. Each proof makes one call on two States that look alike to the client, as
+// access.stet defines that, and claims that both give the same reply or the same refusal. Nothing
+// calls this code. Add a proof for each new export that a client can call and that reads the State.
 part proofs/privacy
 
 import calls { CallError }
@@ -13,7 +13,8 @@ import ./account
 import ./desk
 import ./license_page
 import ./licenses
-import ./licensing { License, Note, Request, Terms, Wanted }
+import ./licensing { License, Note, Offer, Request, Terms, Wanted }
+import ./offers
 import ./picture_page
 import ./pictures
 import ./request_page
@@ -90,6 +91,7 @@ pub proof fn desk_lists(one: State, other: State, user: User, now: Now) {
 
   today = day_of(now)
   same_waiting(one, other, user, today, _ => true)
+  same_offer_rows(one, other, user, today, offer => offer.is_open(today))
   same_license_rows(one, other, user, today, license => {
     license.in_force() is some(scope) and scope.period.has(today)
   })
@@ -104,6 +106,10 @@ pub proof fn one_picture(one: State, other: State, user: User, now: Now, id: Tex
 
   today = day_of(now)
   same_license_rows(one, other, user, today, license => license.terms.picture_id == id)
+  same_offer_rows(one, other, user, today, offer => {
+    offer.asked.picture_id == id and offer.is_open(today)
+  })
+
   state.same_calendar(one, other, user, id, today)
   same_waiting(one, other, user, today, terms => terms.picture_id == id)
 }
@@ -120,6 +126,11 @@ pub proof fn one_request(one: State, other: State, user: User, now: Now, id: Tex
   same_request_row(one, other, user, id, today)
   if one.request(user, id) returns saved and requests.listed(one, user, id, today) returns request {
     terms = saved.terms
+    same_offer_rows(one, other, user, today, offer => offer.request_id == id)
+    same_offer_rows(one, other, user, today, offer => {
+      request_page.is_in_the_way(offer, terms, request.pieces, today)
+    })
+
     same_license_rows(one, other, user, today, license => license.request_id == id)
     same_license_rows(one, other, user, today, license => {
       license.terms.excludes(terms) and request_page.reaches(license, request.pieces, :clash)
@@ -158,6 +169,41 @@ pub fn withdrawing(
   proof state.same_pieces(one, other, user, id, day_of(tx.now))
   this = outcome(() => requests.withdraw(user, edit one, edit tx, id))
   that = outcome(() => requests.withdraw(user, edit other, edit other_tx, id))
+  proof_only(identical(this, that))
+}
+
+pub fn accepting(
+  edit one: State,
+  edit other: State,
+  edit tx: Tx,
+  edit other_tx: Tx,
+  user: User,
+  id: Text,
+) -> ProofOnly<Bool> fails nothing {
+  proved require one.looks_like(other, user, day_of(tx.now)) and tx.now == other_tx.now
+  claim result
+
+  proof same_answerable(one, other, user, id, day_of(tx.now))
+  this = outcome(() => offers.accept(user, edit one, edit tx, id))
+  that = outcome(() => offers.accept(user, edit other, edit other_tx, id))
+  prove (this is :replied(_)) == (that is :replied(_))
+  proof_only(identical(this, that))
+}
+
+pub fn turning_down(
+  edit one: State,
+  edit other: State,
+  edit tx: Tx,
+  edit other_tx: Tx,
+  user: User,
+  id: Text,
+) -> ProofOnly<Bool> fails nothing {
+  proved require one.looks_like(other, user, day_of(tx.now)) and tx.now == other_tx.now
+  claim result
+
+  proof same_answerable(one, other, user, id, day_of(tx.now))
+  this = outcome(() => offers.turn_down(user, edit one, edit tx, id))
+  that = outcome(() => offers.turn_down(user, edit other, edit other_tx, id))
   proof_only(identical(this, that))
 }
 

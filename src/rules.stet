@@ -182,6 +182,11 @@ pub State is saved_state.Stored {
     // No mutation even tries to save an overlap. The guard in `invariants` is a second defense.
     if not tx.skips_proof {
       proved require if before.has_no_overlap() { after.has_no_overlap() }
+
+      // Nor does any leave an open offer that its client couldn't accept.
+      proved require if before.can_honor_offers(day_of(tx.now)) {
+        after.can_honor_offers(day_of(tx.now))
+      }
     }
   }
 
@@ -229,6 +234,48 @@ fn State.has_only_fair_licenses(self) -> Bool {
 }
 
 pub proof fn new_state_has_no_overlap() { claim State {}.has_no_overlap() }
+
+// The ticket's promise, from the client's side: nothing that's on offer has gone elsewhere. It's
+// true of a State with no offers, every change keeps it, and so does the passing of time.
+pub spec fn State.can_honor_offers(self, today: Day) -> Bool {
+  every id: Text {
+    if @offers.row(id) is some(offer) and offer.is_open(today) { @can_honor(id, offer, today) }
+  }
+}
+
+spec fn State.can_honor(self, id: Str, offer: Offer, today: Day) -> Bool {
+  @saved_request(offer.request_id) is some(request)
+    and request.closing is none
+    and offer.asked == request.terms
+    and every scope in offer.scopes { scope.is_within(request.terms.scope) }
+    and @has_no_rival(id, offer, today)
+    and every right: Right {
+      not (offer.holds(right, today) and @was_granted(right, offer.request_id))
+    }
+}
+
+pub proof fn offers_can_be_honored_at_first(current: State, today: Day) {
+  require every id: Text { current.offers.row(id) is none }
+  claim current.can_honor_offers(today)
+}
+
+pub proof fn offers_can_be_honored_later(current: State, today: Day, later: Day) {
+  require current.can_honor_offers(today) and today <= later
+  claim current.can_honor_offers(later)
+}
+
+proof fn accepting_honors_the_rest(
+  before: State,
+  after: State,
+  id: Str,
+  offer: Offer,
+  now: Moment,
+) {
+  require before.can_honor_offers(day_of(now))
+  require before.offers.row(id) == offer and offer.is_open(day_of(now))
+  require after.accepts_only(before, id, offer, now)
+  claim after.can_honor_offers(day_of(now))
+}
 
 fn may_make(request: Request, user_id: Str, by_photographer: Bool) -> Bool {
   (request.terms.client_id == user_id or by_photographer)
@@ -286,13 +333,32 @@ fn is_sold_by(offer: Offer, license: License, today: Day) -> Bool {
     and offer.remaining(today).has(scope)
 }
 
+spec fn State.has_no_rival(self, id: Str, offer: Offer, today: Day) -> Bool {
+  every other_id: Text {
+    if @offers.row(other_id) is some(other) and other.is_open(today) {
+      other.request_id != offer.request_id or other_id == id
+    }
+  }
+    and every scope in offer.scopes {
+      every right: Right {
+        not (scope.covers(right) and @is_taken(right, offer.asked, today))
+      }
+    }
+}
+
 fn State.stands_alone(self, id: Str, offer: Offer, today: Day) -> Bool {
+  claim result == @has_no_rival(id, offer, today)
+
   dealings = @dealings_in(offer.asked.picture_id)
   @open_offer_ids(offer.request_id, today).all(other_id => other_id == id)
     and offer.scopes.all(scope => not dealings.blocks(Terms { ..offer.asked, scope }, today))
 }
 
 fn State.spares_open_offers(self, license: License, today: Day) -> Bool {
+  claim result
+    == ((license.sale is not none or not @is_under_offer(license.request_id, today))
+      and @is_unheld(license.terms, today))
+
   (license.sale is not none or not @has_open_offer(license.request_id, today))
     and not @offers_of(license.terms.picture_id).any(offer => offer.blocks(license.terms, today))
 }

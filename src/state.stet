@@ -141,5 +141,7 @@ pub fn State.add_request(edit self, id: Str, request: Request) {
 }
 
 pub fn State.put_request(edit self, id: Str, request: Request) {
+  claim @saved_request(id) == request
+
   @requests.put(id, Private(request.terms.client_id, request))
 }

@@ -56,6 +56,12 @@ pub spec fn State.is_granted(self, right: Right, request_id: Str) -> Bool {
   }
 }
 
+pub spec fn State.is_under_offer(self, request_id: Str, today: Day) -> Bool {
+  any id: Text {
+    @offers.row(id) is some(offer) and offer.request_id == request_id and offer.is_open(today)
+  }
+}
+
 // Whether an open offer from this request holds the right.
 spec fn State.is_offered(self, right: Right, request_id: Str, today: Day) -> Bool {
   any id: Text {

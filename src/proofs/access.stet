@@ -42,6 +42,32 @@ pub proof fn same_licenses(one: State, other: State, user: User, today: Day) {
   }
 }
 
+pub proof fn same_offers(one: State, other: State, user: User, today: Day) {
+  require one.looks_like(other, user, today)
+  claim if one.offers_for(user) returns these and other.offers_for(user) returns those {
+    identical(these, those)
+  }
+
+  if one.offers_for(user) returns these and other.offers_for(user) returns those {
+    same_members_sorted(these, those, (a, b) => a.0 < b.0)
+  }
+}
+
+pub proof fn same_offer(one: State, other: State, user: User, id: Str, today: Day) {
+  require one.looks_like(other, user, today)
+  claim one.may_see_offer(user, id) == other.may_see_offer(user, id)
+  claim if one.may_see_offer(user, id) { identical(one.saved_offer(id), other.saved_offer(id)) }
+}
+
+pub proof fn same_statuses(one: State, other: State, user: User, id: Str, today: Day) {
+  require one.looks_like(other, user, today)
+  claim if one.may_see_request(user, id) and one.saved_request(id) is some(request) {
+    every right: Right {
+      one.due_status(right, id, request, today) == other.due_status(right, id, request, today)
+    }
+  }
+}
+
 pub proof fn same_allowance(one: State, other: State, user: User, today: Day) {
   require one.looks_like(other, user, today) and one.may_deal(user)
   claim if one.may_add_request(user) returns this and other.may_add_request(user) returns that {
@@ -61,6 +87,7 @@ pub proof fn same_pieces(one: State, other: State, user: User, id: Str, today: D
     identical(these, those)
   }
 
+  same_statuses(one, other, user, id, today)
   if one.may_see_request(user, id)
       and one.saved_request(id) is some(request)
       and one.progress_of(id, request) returns progress
@@ -143,6 +170,22 @@ pub proof fn holder_is_unseen(
   require other.licenses.differs_only_at(one.licenses, id)
     and identical(other, State { ..one, licenses: other.licenses })
   claim one.looks_like(other, user, today)
+}
+
+// The ticket's own case. To any other client, a State looks the same before and after an open offer
+// is accepted, so they can't tell a hold from a license.
+pub proof fn hold_looks_like_licenses(
+  held: State,
+  sold: State,
+  user: User,
+  id: Str,
+  offer: Offer,
+  now: Moment,
+) {
+  require user.role < Role.photographer.rank()
+  require held.offers.row(id) == offer and held.offer_of(user, id) is none
+  require sold.accepts_only(held, id, offer, now)
+  claim held.looks_like(sold, user, day_of(now))
 }
 
 // To someone who awaits approval, a State looks the same whatever its requests, offers and

@@ -86,6 +86,40 @@ proof fn same_license_rows(
   }
 }
 
+proof fn same_offer_rows(
+  one: State,
+  other: State,
+  user: User,
+  today: Day,
+  is_wanted: fn(Offer) -> Bool,
+) {
+  require one.looks_like(other, user, today)
+  claim if outcome(() => offers.listed_where(one, user, today, is_wanted)) returns this
+      and outcome(() => offers.listed_where(other, user, today, is_wanted)) returns that {
+    identical(this, that)
+  }
+
+  state.same_offers(one, other, user, today)
+}
+
+proof fn same_answerable(one: State, other: State, user: User, id: Str, today: Day) {
+  require one.looks_like(other, user, today)
+  claim if outcome(() => offers.awaiting_answer(one, user, id, today)) returns this
+      and outcome(() => offers.awaiting_answer(other, user, id, today)) returns that {
+    identical(this, that)
+  }
+
+  claim if offers.awaiting_answer(one, user, id, today) returns found {
+    one.still_offers(found.0, found.1, today) == other.still_offers(found.0, found.1, today)
+  }
+
+  state.same_offer(one, other, user, id, today)
+  if one.saved_offer(id) is some(offer) {
+    state.same_request(one, other, user, offer.request_id, today)
+    state.same_statuses(one, other, user, offer.request_id, today)
+  }
+}
+
 proof fn same_rivals(
   one: State,
   other: State,
