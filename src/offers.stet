@@ -98,7 +98,7 @@ export mutation accept(user: User, edit db: State, edit tx: Tx, id: Text) {
       and if fails calls.CallError(refusal) { identical(refusal, state.rights_have_gone()) }
   }
 
-  // Its client can count on accepting an open offer. rules.stet proves the first of these.
+  // Its client can count on accepting an open offer, since every change keeps `can_honor_offers`.
   claim if (old db).can_honor_offers(today)
       and can_tell_of(old db, user, id)
       and may_answer(old db, user, id, today) {

@@ -95,10 +95,9 @@ pub State is saved_state.Stored {
 
     only_hers = licenses.all_changes(before.licenses, (_, old_row, new_row) => {
       if old_row is none and new_row is some(license) and license.sale is some(sale) {
-        return before.offers.read(
-          sale.offer_id,
-          offer => is_sold_by(offer, license, day_of(tx.now)),
-        ) == true and offers.read(sale.offer_id, offer => offer.outcome?.cause == :accepted) == true
+        (id, today) = (sale.offer_id, day_of(tx.now))
+        return before.offers.read(id, offer => is_sold_by(offer, license, today)) == true
+          and offers.read(id, offer => offer.outcome?.cause == :accepted) == true
       }
 
       by_photographer
