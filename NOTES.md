@@ -26,7 +26,7 @@ A *right* is one use of a picture, in one territory, on one day.
 
 1. An exclusive license never shares a right with another client's license for the same picture, whether that one is exclusive or shared, and however old the screen that it's granted from.
 2. Every right in a request is in exactly one of its pieces, and the pieces hold nothing else.
-3. A piece is called available only if granting it would keep rules 1 and 17. It's called a clash only if every right in it is blocked by a license or by another client's open offer.
+3. A piece is called available only if granting it would keep rule 1 and clash with no open offer. It's called a clash only if every right in it is blocked by a license or by another client's open offer.
 4. A client never learns who holds another license, or anything about another client's requests or offers but which rights are taken. No reply tells a hold from a license.
 5. Only the photographer lists pictures, grants, declines, makes and retracts offers, and ends licenses. A client gets a license by their own act only as rule 18 says.
 6. Nobody is given more than they asked for: a license lies within its request, and has the same client, picture and exclusivity.
@@ -78,4 +78,4 @@ A *right* is one use of a picture, in one territory, on one day.
 - A calendar marks the holds that its reader may see: all of them for her, and their own for a client. Her page for a request names the offers in its way, with their clients and deadlines.
 - A request's page keeps all its offers, newest first, and says how each ended.
 - A license from an offer shows the whole offer's fee, even after it's ended early. One that's granted outright has none.
-- If the server's clock is put back, a lapsed offer is open again until its deadline. It can't be accepted while any of its rights has gone elsewhere, since rule 1 comes first.
+- If the server's clock is put back to before an offer lapsed, it's open again until its deadline. It can't be accepted while any of its rights has gone elsewhere, since rule 1 comes first.
