@@ -1,11 +1,11 @@
 # Notes
 
 ## Open questions about the spec
-The ticket on offers left these open. Each says what the app does until the owner decides.
+The ticket on extending offers left these open. Each says what the app does until the owner decides.
 
-- **Is a withdrawal an answer to an offer?** It's taken not to be, so it sends no mail, as before. The offer just leaves her desk.
-- **Does a disabled client's request with an open offer stay in her table of requests?** It doesn't, unless something was granted from it. The offer stays on her desk and her calendar, and links to it.
-- **May a client accept from a screen that was drawn before midnight?** They may, and lose the day that has passed. Every confirmation warns of that.
+- **What if some of a lapsed offer's rights have gone since?** Extending it is refused, since rules 1 and 17 come first and its rights can't change. She can make a new offer of what's left. Days that have passed don't count, and nor do rights that went and have come free again.
+- **Can a lapsed offer be extended after a newer one was made from its request?** It can, unless that one is open or has taken any of its rights. "Newest" still means the last that was made, so her desk doesn't tell of the older one's second lapse.
+- **Can a lapsed offer be extended after its request is declined or withdrawn?** It can't, by rule 9, though it's still marked "Lapsed".
 
 The owner has decided these, and each says what the app has to do.
 
@@ -20,6 +20,9 @@ The owner has decided these, and each says what the app has to do.
 - **Days that have passed can't be granted.** If a request waits past its first day, those days are refused as "Passed", and the rest can still be granted.
 - **"Today" is UTC's,** since licenses cover the whole world.
 - **The territories and uses are a fixed list,** in share/rights.stet. No two overlap, so "Europe" is a shorthand for several territories, and never a rival to "France".
+- **Withdrawing a request with an open offer is an answer to it,** so she's mailed.
+- **A disabled client's request with an open offer leaves her table of requests,** unless something was granted from it. The offer stays on her desk and her calendar, and links to it.
+- **A client may accept from a screen that was drawn before midnight,** and loses the day that has passed. Every confirmation warns of that.
 
 ## Rules that must always hold
 A *right* is one use of a picture, in one territory, on one day.
@@ -28,7 +31,7 @@ A *right* is one use of a picture, in one territory, on one day.
 2. Every right in a request is in exactly one of its pieces, and the pieces hold nothing else.
 3. A piece is called available only if granting it would keep rule 1 and clash with no open offer. It's called a clash only if every right in it is blocked by a license or by another client's open offer.
 4. A client never learns who holds another license, or anything about another client's requests or offers but which rights are taken. No reply tells a hold from a license.
-5. Only the photographer lists pictures, grants, declines, makes and retracts offers, and ends licenses. A client gets a license by their own act only as rule 18 says.
+5. Only the photographer lists pictures, grants, declines, makes, extends and retracts offers, and ends licenses. A client gets a license by their own act only as rule 18 says.
 6. Nobody is given more than they asked for: a license lies within its request, and has the same client, picture and exclusivity.
 7. The photographer grants or offers just what she saw. If the pieces have changed since, nothing is granted or offered, and she's told.
 8. The past is never rewritten. No license is granted for a day that has passed, or loses one. A license can only get shorter, and is never deleted.
@@ -39,15 +42,16 @@ A *right* is one use of a picture, in one territory, on one day.
 13. Only the photographer approves someone, and it's never taken back. An account is approved if she invited it or has given it her role, or if it was saved before there were approvals.
 14. Approving, disabling or enabling someone changes no request, offer or license, and frees no right. Enabling an account doesn't approve it.
 15. An offer is of one or more available pieces of a request, cut to the days that she gave, and is never made to a disabled client. Its one fee is from 0.00 to 9,999,999.99, in EUR, GBP or USD. Its deadline is from today to 60 days ahead, and no later than its last day.
-16. An offer's terms never change, and it's never deleted. It's open until its deadline ends in UTC, unless it's accepted, turned down or retracted first, or its request is declined or withdrawn. It ends only once, and any ending but acceptance frees its rights at once.
+16. An offer's rights, fee and message never change, and it's never deleted. Its deadline only moves later, as rule 19 says. It's open until its deadline ends in UTC, unless it's accepted, turned down or retracted first, or its request is declined or withdrawn. Only a lapse can be undone, and any ending but acceptance frees its rights at once.
 17. While an offer is open, nothing else is granted or offered from its request, and nothing that clashes with it is granted or offered to anyone else, however old the screen. To other clients it counts as a license of the same exclusivity. So its client can count on accepting it.
 18. Only its client accepts or turns down an offer, whole and while it's open. Accepting gives them just its rights that haven't passed, at its fee, which never changes afterward.
+19. She can extend an offer that's open, or that has lapsed and whose deadline was at most 14 days ago, unless its client is disabled. The new deadline is later than the old one, and within rule 15's limits. A lapsed offer is then open again, so its request has to be waiting with no other open offer, and all its rights that haven't passed have to be available. A refusal says why, and changes nothing.
 
 | | A visitor | Someone who awaits approval | An approved client | The photographer |
 |-|-|-|-|-|
 | Pictures | nothing | sees them | sees them | lists, edits and retires them |
 | Requests | nothing | nothing | makes, sees and withdraws their own | sees, grants and declines all, and enters one for a client |
-| Offers | nothing | nothing | sees, accepts and turns down their own | sees, makes and retracts all |
+| Offers | nothing | nothing | sees, accepts and turns down their own | sees, makes, extends and retracts all |
 | Licenses | nothing | nothing | sees their own, and which rights are taken, but not by whom | sees all, and ends them |
 | Accounts | joins | changes their password | changes their password | approves, invites, disables and gives roles |
 
@@ -55,13 +59,13 @@ A *right* is one use of a picture, in one territory, on one day.
 - Her desk says how many are waiting for approval, without the disabled ones, and links to the People screen, which lists them first. She turns one down by disabling them, and has to enable them again before she can approve them.
 - An address that has joined can't also be invited, so she approves it instead.
 - A disabled client's waiting requests leave her desk, each picture's page, the rivals beside other requests, and each license's page. Her table of requests keeps only those from which something was granted, even if that has since been ended. However many are left out, they mustn't slow those screens noticeably.
-- Each of those requests still opens by its link and can be decided there, and all come back if she enables the client. She can't make them an offer. Their licenses and open offers stand, are listed, and still clash.
+- Each of those requests still opens by its link and can be decided there, and all come back if she enables the client. She can't make them an offer, or extend one. Their licenses and open offers stand, are listed, and still clash.
 - A retired picture takes no new requests. Its licenses stand, and its waiting requests can still be decided, or be made an offer.
 - A picture's preview is optional. The page shrinks it to 1,000 pixels, so the original never reaches the server.
 - A license that was agreed elsewhere is recorded by entering a request for its client, from today on, and granting it. A client with requests can be disabled, but not deleted, and their licenses stand.
 - A title that differs in anything that shows, such as an accent or a curly apostrophe, is another title.
-- A client is mailed each grant, refusal, early ending, offer and retraction. Accepting an offer brings the grant's mail, with the fee. Declining a request with an open offer sends just the refusal, which says that the offer has ended. A lapse sends nothing.
-- The photographer is mailed each offer that's accepted or turned down, and a new request, unless that client made another in the hour before. So is anyone who shares her role, from when they accept it until they lose it.
+- A client is mailed each grant, refusal, early ending, offer, extension and retraction. Accepting an offer brings the grant's mail, with the fee. Declining a request with an open offer sends just the refusal, which says that the offer has ended. A lapse sends nothing.
+- The photographer is mailed each offer that's accepted, turned down or ended by a withdrawal, and a new request, unless that client made another in the hour before. So is anyone who shares her role, from when they accept it until they lose it.
 - She's mailed when someone joins, unless she was told of another in the hour before. Those who join in that hour get no mail of their own later. Mail that an outage has held up can arrive together.
 - A client is mailed once when she approves them, and a picture's page that they have open then offers the form. Being given her role sends no mail.
 - A period includes its first day and its last.
@@ -76,6 +80,8 @@ A *right* is one use of a picture, in one territory, on one day.
 - A fee is typed with a point before its cents, and may have commas between its thousands. Anything else, such as "12,50", is refused and not guessed at.
 - Her desk lists open offers by themselves, soonest deadline first, and their requests leave its other lists. A client's first screen lists their own.
 - A calendar marks the holds that its reader may see: all of them for her, and their own for a client. Her page for a request names the offers in its way, with their clients and deadlines.
-- A request's page keeps all its offers, newest first, and says how each ended.
+- A request's page keeps all its offers, newest first, and says how each ended. One that was extended also gives the deadline that it was made with, but none in between.
+- If a request's newest offer has lapsed, its row on her desk says so, with that offer's last deadline, whether it's ready or blocked and however long ago that was.
+- A fee stays on one line, even on a phone.
 - A license from an offer shows the whole offer's fee, even after it's ended early. One that's granted outright has none.
 - If the server's clock is put back to before an offer lapsed, it's open again until its deadline. It can't be accepted while any of its rights has gone elsewhere, since rule 1 comes first.
