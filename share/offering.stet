@@ -46,3 +46,27 @@ pub fn objection(scopes: [Scope], deadline: Day, today: Day) -> Text? {
 
   none
 }
+
+// A lapsed offer can be extended for this many days after its deadline.
+pub const days_of_grace = 14
+
+pub fn is_too_late_to_extend(deadline: Day, today: Day) -> Bool { today - deadline > days_of_grace }
+
+pub spec fn may_extend(scopes: [Scope], previous: Day, deadline: Day, today: Day) -> Bool {
+  today <= previous + 14 and previous < deadline and may_offer(scopes, deadline, today)
+}
+
+// Says why an offer of these scopes can't have its deadline moved from `previous`, if it can't.
+pub fn objection_to_extending(scopes: [Scope], previous: Day, deadline: Day, today: Day) -> Text? {
+  claim (result is none) == may_extend(scopes, previous, deadline, today)
+
+  if is_too_late_to_extend(previous, today) {
+    return "This offer's deadline was more than {days_of_grace} days ago, so it can't be extended."
+  }
+
+  if deadline <= previous {
+    return "The new deadline has to be later than {wording.date(previous)}, the one that it has now."
+  }
+
+  objection(scopes, deadline, today)
+}

@@ -100,14 +100,24 @@ pub spec fn State.may_hold(self, offer: Offer, today: Day) -> Bool {
     and every scope in offer.scopes { @is_available(scope, offer.request_id, request, today) }
 }
 
-// Whether all that's left of the offer shows as offered in its request.
 pub spec fn State.still_offers(self, offer: Offer, request: Request, today: Day) -> Bool {
+  @shows_offer_as(:offered, offer, request, today)
+}
+
+// Whether all that's left of the offer has this status in its request.
+spec fn State.shows_offer_as(
+  self,
+  status: Status,
+  offer: Offer,
+  request: Request,
+  today: Day,
+) -> Bool {
   request.closing is none
     and offer.asked == request.terms
     and every scope in offer.remaining(today) {
       scope.is_within(request.terms.scope) and every right: Right {
         if scope.covers(right) {
-          @due_status(right, offer.request_id, request, today) is :offered
+          @due_status(right, offer.request_id, request, today) == status
         }
       }
     }

@@ -158,9 +158,7 @@ fn draft(
 
   today = day_of(now)
   check_choice(db, carved, chosen, today)
-  if db.disabled.has(request.terms.client_id) {
-    fail calls.invalid("This client's account is disabled, so they couldn't answer an offer.")
-  }
+  check_enabled(db, request)
 
   // These come from the pieces, so that a scope that's sent twice is offered once.
   ticked = carved.pieces.map(piece => piece.scope).filter(scope => chosen.has(scope))
@@ -187,7 +185,27 @@ fn draft(
   }
 }
 
-// An offer's terms never change and it ends only once, so its id says all that she saw.
+// Gives an open or lapsed offer a later deadline. Its rights and fee never change, so its id says
+// just what she's offering again.
+export mutation extend(staff: Staff, edit db: State, edit tx: Tx, id: Text, deadline: Date) {
+  (user, today) = (User.of_staff(staff), day_of(tx.now))
+  found = db.offer(user, id)
+  request = db.request(user, found.request_id)
+  if found.outcome is not none {
+    label = offers.standing(found, today).label
+    fail calls.invalid("This offer can't be extended. It's marked “{label}”.")
+  }
+
+  if offering.objection_to_extending(found.scopes, found.deadline, deadline.day_number(), today)
+      is some(reason) {
+    fail calls.invalid(reason)
+  }
+
+  check_enabled(db, request)
+  db.extend_offer(id, found, request, deadline.day_number(), today)
+}
+
+// An offer's rights and fee never change, so its id says just what she's taking back.
 export mutation retract(staff: Staff, edit db: State, edit tx: Tx, id: Text) {
   claim if succeeds {
     db.ends_offer_only(old db, id, Outcome { cause: :retracted, at: tx.now })
@@ -267,5 +285,11 @@ fn check_choice(db: State, carved: Carved, chosen: [Scope], today: Day) {
   if chosen.is_empty() { fail calls.invalid("Choose at least one piece.") }
   if not chosen.all(scope => carved.pieces.has(Piece { scope, status: :available })) {
     fail calls.invalid("Only this request's available pieces can be granted or offered.")
+  }
+}
+
+fn check_enabled(db: State, request: Request) {
+  if db.disabled.has(request.terms.client_id) {
+    fail calls.invalid("This client's account is disabled, so they couldn't answer an offer.")
   }
 }

@@ -201,6 +201,34 @@ pub fn State.add_offer(edit self, id: Str, offer: Offer) {
   @offers.insert(id, offer)
 }
 
+// A lapsed offer has held nothing since its deadline, so anything may have happened to its request
+// and its rights.
+pub fn State.extend_offer(
+  edit self,
+  id: Str,
+  offer: Offer,
+  request: Request,
+  deadline: Day,
+  today: Day,
+) {
+  if request.closing is not none {
+    fail calls.invalid("This request has been declined or withdrawn, so it takes no more offers.")
+  }
+
+  if @open_offer_ids(offer.request_id, today).any(other_id => other_id != id) {
+    fail calls.invalid("This request has another open offer. Retract that before you extend this.")
+  }
+
+  status: Status = if offer.is_open(today) { :offered } else { :available }
+  if not @is_intact(offer, request, today, status) {
+    fail calls.invalid(
+      "Some of this offer's rights have been granted or offered since it lapsed. Make a new offer of what's left."
+    )
+  }
+
+  @offers.put(id, offer.extended_to(deadline))
+}
+
 pub fn State.end_offer(edit self, id: Str, outcome: Outcome) {
   _ = @offers.update(id, offer => { offer.outcome = outcome })
 }
@@ -228,7 +256,7 @@ pub fn State.accept_offer(
 
   // The hold sees to this, unless the offer lapsed and the clock has since been put back.
   today = day_of(tx.now)
-  if not @is_intact(offer, request, today) { fail rights_have_gone() }
+  if not @is_intact(offer, request, today, :offered) { fail rights_have_gone() }
 
   @sell(edit tx, id, offer)
   @end_offer(id, Outcome { cause: :accepted, at: tx.now })
@@ -242,8 +270,8 @@ pub fn rights_have_gone() -> calls.CallError {
   calls.invalid("Some of these rights have gone. Ask the photographer for a new offer.")
 }
 
-fn State.is_intact(self, offer: Offer, request: Request, today: Day) -> Bool {
-  claim result == @still_offers(offer, request, today)
+fn State.is_intact(self, offer: Offer, request: Request, today: Day, status: Status) -> Bool {
+  claim result == @shows_offer_as(status, offer, request, today)
 
   pieces = @carve(offer.request_id, request, today)
   prove every right: Right {
@@ -252,7 +280,7 @@ fn State.is_intact(self, offer: Offer, request: Request, today: Day) -> Bool {
 
   request.closing is none and offer.asked == request.terms and offer.remaining(today).all(scope => {
     scope.is_within(request.terms.scope)
-      and pieces.all(piece => piece.status is :offered or not piece.scope.overlaps(scope))
+      and pieces.all(piece => piece.status == status or not piece.scope.overlaps(scope))
   })
 }
 

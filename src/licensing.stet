@@ -96,6 +96,11 @@ pub data Offer {
   message: Note,
   made_at: Moment,
   outcome: Outcome? = none,
+  original_deadline: Day? = none,  // It's none unless the offer has been extended.
+}
+
+pub fn Offer.extended_to(self, deadline: Day) -> Offer {
+  Offer { ..self, deadline, original_deadline: @original_deadline else @deadline }
 }
 
 // A lapse isn't saved. It follows from the date, so it can't come late.

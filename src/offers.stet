@@ -1,4 +1,4 @@
-// Listing offers, and a client's answer to one. decisions.stet makes and retracts them.
+// Listing offers, and a client's answer to one. decisions.stet makes, extends and retracts them.
 import calls
 import server/backend { Tx, User }
 import ../share/fees { Fee }
@@ -20,6 +20,7 @@ pub data ListedOffer {
   scopes: List<Scope>,
   fee: Fee,
   deadline: Day,
+  original_deadline: Day?,  // It's none unless the offer has been extended.
   message: Text,
   made_at: Moment,
   standing: OfferStanding,
@@ -37,6 +38,7 @@ pub fn listed(db: State, user: User, id: Str, offer: Offer, today: Day) -> Liste
     scopes: offer.scopes,
     fee: offer.fee,
     deadline: offer.deadline,
+    original_deadline: offer.original_deadline,
     message: offer.message,
     made_at: offer.made_at,
     standing: standing(offer, today),
@@ -44,7 +46,7 @@ pub fn listed(db: State, user: User, id: Str, offer: Offer, today: Day) -> Liste
   }
 }
 
-fn standing(offer: Offer, today: Day) -> OfferStanding {
+pub fn standing(offer: Offer, today: Day) -> OfferStanding {
   claim (result is :open) == offer.is_open(today)
 
   match offer.outcome?.cause {
@@ -83,7 +85,7 @@ pub spec fn may_answer(db: State, user: User, id: Str, today: Day) -> Bool {
     and today <= offer.deadline
 }
 
-// An offer's terms never change, so its id says all that the client saw, including the fee.
+// An offer's rights and fee never change, so its id says just what the client is agreeing to.
 export mutation accept(user: User, edit db: State, edit tx: Tx, id: Text) {
   spec today = day_of((old tx).now)
   claim if succeeds {

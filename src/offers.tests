@@ -2,10 +2,10 @@
 import calls { Seen }
 import tasks
 import time { Date }
-import server/scenarios { TestClient, move_clock, wait }
+import server/scenarios { TestClient, checkpoint, kill, move_clock, start, wait }
 import ../share/fees { Amount }
 import ../share/pieces { Piece, Status }
-import ../share/rights { Territories, day, scope }
+import ../share/rights { Period, Territories, day, scope }
 import ../share/wording
 import ./account { joined, photographer }
 import ./decisions { Carved, Proposal, grant_free, granting, look_at }
@@ -16,6 +16,7 @@ import ./people { id_of }
 import ./pictures { add_picture }
 import ./request_page
 import ./requests { ask, request }
+import ./desk
 
 with scenarios
 
@@ -341,10 +342,10 @@ test "an offer can't be answered once it has lapsed, or its request is closed" {
 }
 
 // Cy has asked for shared editorial use in Japan in March. Returns that request, and its offer.
-pub fn Fog.offer_japan(self) -> (Text, Text) {
+pub fn Fog.offer_japan(self, deadline: Str = "2027-03-10") -> (Text, Text) {
   id = ask(@cy, @picture_id, japan, is_exclusive: false)
   fee = Fee { amount: 80, currency: :usd }
-  terms = Proposal { ..usual_terms(), last: none, fee, deadline: date("2027-03-10") }
+  terms = Proposal { ..usual_terms(), last: none, fee, deadline: date(deadline) }
   (id, @mara.send(proposing(look_at(@mara, id), terms)))
 }
 
@@ -408,24 +409,239 @@ test "an acceptance is saved whole and once, even if the server crashes or its d
   })
 }
 
-type Sequel = granted_to_cy | offered_to_cy | granted_to_bo
+pub type Sequel = granted_to_cy | offered_to_cy | granted_to_bo
+
+// Returns the id of Bo's offer, which has just lapsed and then lost some of its rights.
+pub fn Fog.lapse_and_then(self, sequel: Sequel) -> Text {
+  (cys, id) = (@ask_for_cy(), @offer())
+  wait_until("2027-03-09T00:00:10Z")
+  match sequel {
+    :granted_to_cy => grant_free(@mara, cys)
+    :granted_to_bo => grant_free(@mara, @bos)
+    :offered_to_cy => {
+      terms = Proposal { ..usual_terms(), deadline: date("2027-03-20") }
+      _ = @mara.send(proposing(look_at(@mara, cys), terms))
+    }
+  }
+
+  id
+}
 
 test "putting the clock back doesn't let a lapsed offer take rights that have gone since" {
   sequel = each(Sequel.all)
   play(() => {
     fog = Fog()
-    (cys, id) = (fog.ask_for_cy(), fog.offer())
-    wait_until("2027-03-09T00:00:10Z")
-    match sequel {
-      :granted_to_cy => grant_free(fog.mara, cys)
-      :granted_to_bo => grant_free(fog.mara, fog.bos)
-      :offered_to_cy => {
+    id = fog.lapse_and_then(sequel)
+    move_clock(-1h)  // The store's own time stands still through a minute or less.
+    expect fog.bo.send(Server.offers.accept(id)) fails e and e.message.contains("have gone")
+  })
+}
+
+// ## Extending
+
+// The call that moves an offer's deadline to a day in 2027, which is written as "03-15".
+pub fn extending(id: Str, deadline: Str) -> calls.ExportCall<()> {
+  Server.decisions.extend(id, date("2027-{deadline}"))
+}
+
+// A refusal has to give its reason, and leave the request's page as it was.
+fn Fog.expect_refused(self, call: calls.ExportCall<()>, reason: Str) {
+  before = @mara.send(Server.request_page.get(@bos))
+  expect @mara.send(call) fails e and e.kind is :invalid and e.message.contains(reason)
+  expect @mara.send(Server.request_page.get(@bos)) == before
+}
+
+test "an offer that's extended twice is the same offer, and is accepted in its last minute" {
+  play(() => {
+    fog = Fog()
+    id = fog.offer(Proposal { ..usual_terms(), message: "One year first." })
+    [made] = offers_from(fog.bo, fog.bos) else panic("there's one")
+    expect made.original_deadline is none
+    for (today, deadline) in [("03-05", "03-15"), ("03-12", "03-20")] {
+      wait_until("2027-{today}T12:00:00Z")
+      fog.mara.send(extending(id, deadline))
+      expect offers_from(fog.bo, fog.bos) == [
+        ListedOffer {
+          ..made,
+          deadline: day("2027-{deadline}"),
+          original_deadline: day("2027-03-08"),
+        },
+      ]
+    }
+
+    kill()
+    start([])
+    wait_until("2027-03-20T23:59:00Z")
+    expect fog.april_for_cy() == [:clash]
+    fog.bo.send(Server.offers.accept(id))
+    expect held_by(fog.bo) == bos_two
+  })
+}
+
+test "only she extends an offer, and only to a later day that's at most 60 ahead" {
+  play(() => {
+    fog = Fog()
+    id = fog.offer()
+    wait_until("2027-03-05T12:00:00Z")
+    since = checkpoint()
+    fog.expect_refused(extending(id, "03-07"), "later than 8 Mar 2027")
+    fog.expect_refused(extending(id, "03-08"), "later than 8 Mar 2027")
+    fog.expect_refused(extending(id, "05-05"), "at most 60 days")
+    for client in [fog.bo, fog.cy] {
+      expect client.send(extending(id, "03-15")) fails e and e.kind is :forbidden
+    }
+
+    wait(20s)
+    expect offers_from(fog.bo, fog.bos).map(it => it.deadline) == [day("2027-03-08")]
+    expect since.outgoing_calls("MAIL").is_empty()
+    fog.mara.send(extending(id, "05-04"))
+  })
+}
+
+test "a lapsed offer can be extended until 14 days after its deadline" {
+  is_in_time = each(true, false)
+  play(() => {
+    fog = Fog()
+    id = fog.offer()
+    if is_in_time {
+      wait_until("2027-03-22T23:59:00Z")
+      fog.mara.send(extending(id, "03-22"))
+      expect fog.standings() == [:open] and fog.april_for_cy() == [:clash]
+    } else {
+      wait_until("2027-03-23T00:00:00Z")
+      fog.expect_refused(extending(id, "03-30"), "more than 14 days ago")
+    }
+  })
+}
+
+type Meanwhile = nothing | licensed_to_ann | offered_to_ann | granted_to_cy
+
+test "an extended offer loses the days that have passed, whoever has had those since" {
+  meanwhile = each(Meanwhile.all)
+  play(() => {
+    var fog = Fog()
+    (cys, id) = fog.offer_japan(deadline: "2027-03-03")
+    fog.bos = cys
+    wait_until("2027-03-04T12:00:00Z")
+    (gap, april) = (
+      scope([:japan], [:editorial], "2027-03-04", "2027-03-09"),
+      scope([:japan], [:editorial], "2027-04-01", "2027-04-30"),
+    )
+    match meanwhile {
+      :nothing => {}
+      :licensed_to_ann => _ = licensed(fog.ann, fog.picture_id, gap)
+      :offered_to_ann => {
+        // Her offer is of the gap and of April, and is still open when Cy's is extended.
+        _ = licensed(
+          fog.cy,
+          fog.picture_id,
+          japan.between(day("2027-03-10"), none) else panic("it has those"),
+        )
+        anns = ask(fog.ann, fog.picture_id, Scope {
+          ..gap,
+          period: Period { first: gap.period.first, last: april.period.last },
+        })
+
         terms = Proposal { ..usual_terms(), deadline: date("2027-03-20") }
-        _ = fog.mara.send(proposing(look_at(fog.mara, cys), terms))
+        _ = fog.mara.send(proposing(look_at(fog.mara, anns), terms))
+      }
+      :granted_to_cy => {
+        terms = Proposal { ..usual_terms(), last: date("2027-03-09") }
+        fog.cy.send(Server.offers.accept(fog.offer(terms)))
       }
     }
 
-    move_clock(-1h)  // The store's own time stands still through a minute or less.
-    expect fog.bo.send(Server.offers.accept(id)) fails e and e.message.contains("have gone")
+    wait_until("2027-03-10T12:00:00Z")
+    fog.expect_refused(extending(id, "03-09"), "deadline has passed")
+    fog.expect_refused(extending(id, "04-01"), "last day offered")
+    fog.mara.send(extending(id, "03-31"))
+    fog.cy.send(Server.offers.accept(id))
+    expect held_by(fog.cy).last() == "Japan | 10 Mar 2027 – 31 Mar 2027 | USD 80.00"
+    for other in fog.ann.send(Server.desk.get()).offers {
+      fog.ann.send(Server.offers.accept(other.id))
+    }
+  })
+}
+
+test "an offer that has ended in any way but a lapse can't be extended" {
+  ending = each(OfferStanding.all.filter(it => it is not :open | :lapsed))
+  play(() => {
+    fog = Fog()
+    id = fog.offer()
+    match ending {
+      :accepted => fog.bo.send(Server.offers.accept(id))
+      :turned_down => fog.bo.send(Server.offers.turn_down(id))
+      :retracted => fog.mara.send(Server.decisions.retract(id))
+      else => fog.close_request(is_declined: ending is :declined)
+    }
+
+    fog.expect_refused(extending(id, "03-15"), "“{ending.label}”")
+  })
+}
+
+test "a disabled client's offer can't be extended until they're enabled" {
+  play(() => {
+    fog = Fog()
+    (id, bo_id) = (fog.offer(), id_of(fog.mara, "bo"))
+    wait_until(each("2027-03-05T12:00:00Z", "2027-03-09T12:00:00Z"))
+    fog.mara.send(Server.people.set_disabled(bo_id, true))
+    fog.expect_refused(extending(id, "03-15"), "disabled")
+    fog.mara.send(Server.people.set_disabled(bo_id, false))
+    fog.mara.send(extending(id, "03-15"))
+  })
+}
+
+test "a lapsed offer can't be extended once its request is closed" {
+  play(() => {
+    fog = Fog()
+    id = fog.offer()
+    wait_until("2027-03-09T00:00:00Z")
+    fog.close_request(is_declined: each(true, false))
+    fog.expect_refused(extending(id, "03-15"), "declined or withdrawn")
+  })
+}
+
+test "a lapsed offer can't be extended while its rights have gone, even if the clock is put back" {
+  (sequel, is_clock_back) = (each(Sequel.all), each(false, true))
+  play(() => {
+    fog = Fog()
+    id = fog.lapse_and_then(sequel)
+    if is_clock_back { move_clock(-1h) }
+    fog.expect_refused(extending(id, "03-15"), "since it lapsed")
+  })
+}
+
+test "a lapsed offer can be extended once what was in its way has ended" {
+  play(() => {
+    fog = Fog()
+    id = fog.lapse_and_then(:granted_to_cy)
+    fog.mara.send(ending(fog.cy.send(Server.licenses.list())[0], "04-01"))
+    rest = fog.offer(Proposal {
+      ..usual_terms(),
+      first: date("2028-04-01"),
+      last: none,
+      deadline: date("2027-03-20"),
+    })
+
+    fog.expect_refused(extending(id, "03-15"), "another open offer")
+    fog.mara.send(Server.decisions.retract(rest))
+    fog.mara.send(extending(id, "03-15"))
+    fog.bo.send(Server.offers.accept(id))
+    expect held_by(fog.bo) == bos_two
+  })
+}
+
+test "of an extension and a grant of the lapsed offer's rights at once, exactly one is made" {
+  play(() => {
+    fog = Fog()
+    (cys, id) = (fog.ask_for_cy(), fog.offer())
+    wait_until("2027-03-09T12:00:00Z")
+    racing = [extending(id, "03-15"), granting(look_at(fog.mara, cys))]
+    simulate(only: [], () => {
+      statuses = tasks.map_index(2, i => fog.mara.post_call(racing[i]).status())
+      expect statuses.sorted() == [200, 400]
+      expect (fog.standings(), held_by(fog.cy).size)
+        == if statuses[0] == 200 { ([:open], 0) } else { ([:lapsed], 1) }
+    })
   })
 }

@@ -134,28 +134,26 @@ pub State is saved_state.Stored {
       offer = new_row else return false
       stored = requests.get(offer.request_id) else return false
       request = stored.read(private_rows.read_as(stored.owner)) else return false
-      if old_row is some(previous) {
-        return may_end(previous, offer, request, tx.user_id, by_photographer, day_of(tx.now))
-      }
-
-      by_photographer
-        and not disabled.has(offer.asked.client_id)
-        and may_offer(offer, request, day_of(tx.now))
+      may_open = by_photographer and not disabled.has(offer.asked.client_id)
+      previous = old_row else return may_open and may_offer(offer, request, day_of(tx.now))
+      may_end(previous, offer, request, tx.user_id, by_photographer, day_of(tx.now))
+        or (may_open and may_extend(previous, offer, request, day_of(tx.now)))
     })
 
     kept_fair_offers = tx.keeps_rule(
-      "the photographer makes an offer within an open request, and it can then only be ended",
+      "the photographer makes an offer within an open request, and it can then only be extended by her, or ended",
       fair_offers,
     )
     proved require kept_fair_offers
 
     offers_are_free = offers.all_changes(before.offers, (id, old_row, new_row) => {
       offer = new_row else return true
-      old_row is not none or after.stands_alone(id, offer, day_of(tx.now))
+      is_ending = old_row is not none and offer.outcome is not none
+      is_ending or after.stands_alone(id, offer, day_of(tx.now))
     })
 
     kept_offers_are_free = tx.keeps_rule(
-      "a new offer clashes with nothing, and is its request's only open one",
+      "a new or extended offer clashes with nothing, and is its request's only open one",
       offers_are_free,
     )
     proved require kept_offers_are_free
@@ -249,7 +247,9 @@ spec fn State.can_honor(self, id: Str, offer: Offer, today: Day) -> Bool {
     and every scope in offer.scopes { scope.is_within(request.terms.scope) }
     and @has_no_rival(id, offer, today)
     and every right: Right {
-      not (offer.holds(right, today) and @was_granted(right, offer.request_id))
+      not (offer.holds(right, today)
+        and right.day >= today
+        and @was_granted(right, offer.request_id))
     }
 }
 
@@ -299,11 +299,21 @@ fn may_grant(license: License, request: Request, today: Day) -> Bool {
 fn may_offer(offer: Offer, request: Request, today: Day) -> Bool {
   request.closing is none
     and offer.outcome is none
+    and offer.original_deadline is none
     and offer.asked == request.terms
     and offer.scopes.all(
       scope => scope.is_within(request.terms.scope) and scope.period.first >= today
     )
     and offering.objection(offer.scopes, offer.deadline, today) is none
+}
+
+fn may_extend(previous: Offer, offer: Offer, request: Request, today: Day) -> Bool {
+  original_deadline = previous.original_deadline else previous.deadline
+  request.closing is none
+    and previous.outcome is none
+    and offer == Offer { ..previous, deadline: offer.deadline, original_deadline }
+    and offering.objection_to_extending(offer.scopes, previous.deadline, offer.deadline, today)
+      is none
 }
 
 fn may_end(
@@ -332,6 +342,7 @@ fn is_sold_by(offer: Offer, license: License, today: Day) -> Bool {
     and offer.remaining(today).has(scope)
 }
 
+// Days that have passed don't count, since another may have had those while the offer had lapsed.
 spec fn State.has_no_rival(self, id: Str, offer: Offer, today: Day) -> Bool {
   every other_id: Text {
     if @offers.row(other_id) is some(other) and other.is_open(today) {
@@ -340,7 +351,7 @@ spec fn State.has_no_rival(self, id: Str, offer: Offer, today: Day) -> Bool {
   }
     and every scope in offer.scopes {
       every right: Right {
-        not (scope.covers(right) and @is_taken(right, offer.asked, today))
+        not (scope.covers(right) and right.day >= today and @is_taken(right, offer.asked, today))
       }
     }
 }
@@ -350,7 +361,8 @@ fn State.stands_alone(self, id: Str, offer: Offer, today: Day) -> Bool {
 
   dealings = @dealings_in(offer.asked.picture_id)
   @open_offer_ids(offer.request_id, today).all(other_id => other_id == id)
-    and offer.scopes.all(scope => not dealings.blocks(Terms { ..offer.asked, scope }, today))
+    and offer.remaining(today)
+      .all(scope => not dealings.blocks(Terms { ..offer.asked, scope }, today))
 }
 
 fn State.spares_open_offers(self, license: License, today: Day) -> Bool {

@@ -314,6 +314,60 @@ test "a request and its open offer are closed together, and in the same way" {
   expect is_saved == if closes { ends_as == cause } else { ends_as is none }
 }
 
+// Bo's offer, which was made with a deadline of `original` in March, and now has `deadline`.
+fn extended(original: Str, deadline: Str) -> Offer {
+  Offer { ..bos_offer("2027-03-{deadline}"), original_deadline: day("2027-03-{original}") }
+}
+
+test "only the photographer extends an offer, and it keeps its original deadline" {
+  user_id = each("mara", "bo", "ann")
+  for previous in [bos_offer("2027-03-04"), extended("04", "06")] {
+    expect is_replaced(user_id, previous, extended("04", "09")) == (user_id == "mara")
+    expect not is_replaced(user_id, previous, extended("06", "09"))
+    expect not is_replaced(user_id, previous, bos_offer("2027-03-09"))
+  }
+
+  expect not is_made(extended("04", "09"))
+}
+
+test "an extension only moves the deadline later, within its limits, and changes nothing else" {
+  (previous, fair) = (extended("04", "07"), extended("04", "09"))
+  for unfair in [
+    extended("04", "06"),
+    extended("04", "21"),
+    Offer { ..fair, fee: Fee { amount: 81, currency: :usd } },
+    Offer { ..fair, message: "More" },
+    Offer { ..fair, scopes: offer_to("bo", "11", "19").scopes },
+    ended(fair, :retracted),
+  ] {
+    expect not is_replaced("mara", previous, unfair)
+  }
+
+  expect not is_replaced("mara", ended(previous, each(Cause.all)), fair)
+  for (deadline, is_recent) in [("2027-02-18", false), ("2027-02-19", true)] {
+    lapsed = bos_offer(deadline)
+    expect is_replaced("mara", lapsed, lapsed.extended_to(day("2027-03-09"))) == is_recent
+  }
+}
+
+type Obstacle = nothing | disabled | withdrawn | license | rival_offer | own_offer
+
+test "a lapsed offer isn't extended if anything has come in its way" {
+  obstacle = each(Obstacle.all)
+  var before = state_with(bos_offer("2027-03-04"))
+  match obstacle {
+    :nothing => {}
+    :disabled => before.disabled.insert("bo", ())
+    :withdrawn => before.put_request("bo", closed(request_by("bo"), false))
+    :license => before.licenses.put("anns", anns_license(free_from: "2027-03-12"))
+    :rival_offer => before.offers.insert("new", offer_to("ann", "20", "31"))
+    :own_offer => before.offers.insert("new", offer_to("bo", "21", "31"))
+  }
+
+  expect is_allowed_from(before, "mara", it => it.offers.put("bos", extended("04", "09")))
+    == (obstacle is :nothing)
+}
+
 test "an offer isn't edited, reopened, ended twice, ended after it lapses, or removed" {
   (open, lapsed) = (bos_offer(), bos_offer("2027-03-04"))
   var dearer = copy open
