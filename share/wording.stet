@@ -17,6 +17,15 @@ pub fn dates(period: Period) -> Text {
 // An offer is open for all of its last day.
 pub fn deadline(day: Day) -> Text { "the end of {date(day)} (UTC)" }
 
+// It warns even if no offered day has passed yet, since midnight may come before they accept.
+pub fn lost_days(scopes: [Scope], today: Day) -> Text {
+  rule = "Offered days that pass before it's accepted are lost, and the fee stays the same."
+  first = scopes.map(scope => scope.period.first).min() else return rule
+  if first >= today { return rule }
+  days = Period { first, last: today - 1 }
+  "{dates(days)} {if days.days() == 1 { "has" } else { "have" }} passed. {rule}"
+}
+
 pub fn length(period: Period) -> Text { period.days().with_noun("day", "days") }
 
 pub fn territories(chosen: [Territory]) -> Text {

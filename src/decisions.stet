@@ -203,6 +203,7 @@ export mutation extend(staff: Staff, edit db: State, edit tx: Tx, id: Text, dead
 
   check_enabled(db, request)
   db.extend_offer(id, found, request, deadline.day_number(), today)
+  notices.about(db, user, found.request_id).tell_of_extension(edit tx, found, deadline.day_number())
 }
 
 // An offer's rights and fee never change, so its id says just what she's taking back.

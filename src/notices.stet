@@ -9,7 +9,7 @@ import server/jobs
 import server/mail
 import server/members { Member }
 import ../share/fees { Fee }
-import ../share/rights { Scope }
+import ../share/rights { Day, Scope, day_of }
 import ../share/wording
 import ./licensing { License, Offer, Request }
 import ./mail_settings { Mailer }
@@ -102,6 +102,12 @@ pub fn Topic.tell_of_offer(self, edit tx: Tx, offer: Offer) {
   hold = "They're held for you until {wording.deadline(offer.deadline)}. Days that pass before you accept are lost, and the fee stays the same."
   text = "The photographer offers you these rights to “{@title}”:\n\n{@lines(offer.scopes, offer.fee)}\n\n{hold}"
   @tell_client(edit tx, "You've been made an offer", with_note(text, offer.message))
+}
+
+pub fn Topic.tell_of_extension(self, edit tx: Tx, offer: Offer, deadline: Day) {
+  hold = "They're now held for you until {wording.deadline(deadline)}. {wording.lost_days(offer.scopes, day_of(tx.now))}"
+  text = "The photographer has extended her offer of these rights to “{@title}”:\n\n{@lines(offer.scopes, offer.fee)}\n\n{hold}"
+  @tell_client(edit tx, "Your offer has been extended", text)
 }
 
 pub fn Topic.tell_of_retraction(self, edit tx: Tx, offer: Offer) {

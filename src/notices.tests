@@ -8,7 +8,7 @@ import ./decisions { Proposal, granting, look_at }
 import ./licenses { ending, licensed }
 import ./licensing { Wanted }
 import ./main { play }
-import ./offers { Fog, usual_terms, wait_until }
+import ./offers { Fog, extending, usual_terms, wait_until }
 import ./people { id_of, invited }
 import ./pictures { add_picture }
 import ./requests { ask, french_ads }
@@ -311,5 +311,42 @@ test "a lapse sends no mail, and a refusal says so if it ends an offer" {
     fog.mara.send(Server.decisions.decline(Seen.of(look_at(fog.mara, fog.bos)), ""))
     expect mail_to("bo", since).map(lines => lines[0].ends_with("ends her offer too."))
       == [not has_lapsed]
+  })
+}
+
+test "a client gets one mail for each extension, though it's sent twice, and none for a lapse" {
+  play(() => {
+    (fog, link) = quiet_fog()
+    id = fog.offer()
+    for (today, deadline) in [("05", "15"), ("12", "20"), ("21", "25")] {
+      wait_until("2027-03-{today}T12:00:00Z")
+      since = checkpoint()
+      call = extending(id, "03-{deadline}")
+      expect tasks.map_index(2, _ => fog.mara.post_call(call).status()).sorted() == [200, 400]
+      hold = "They're now held for you until the end of {deadline} Mar 2027 (UTC). Offered days that pass before it's accepted are lost, and the fee stays the same."
+      expect mail_to("bo", since) == [
+        ["The photographer has extended her offer of these rights to “Fog”:"]
+          + the_offer
+          + [hold, link],
+      ]
+      expect since.outgoing_calls("MAIL").size == 1
+    }
+
+    since = checkpoint()
+    wait_until("2027-03-27T00:00:00Z")
+    expect since.outgoing_calls("MAIL").is_empty()
+  })
+}
+
+test "the mail about an extension says which days have passed" {
+  play(() => {
+    fog = Fog()
+    (_, id) = fog.offer_japan(deadline: "2027-03-03")
+    wait_until("2027-03-10T12:00:00Z")
+    since = checkpoint()
+    fog.mara.send(extending(id, "03-31"))
+    expect mail_to("cy", since)
+        .map(lines => lines[3].contains("1 Mar 2027 – 9 Mar 2027 have passed."))
+      == [true]
   })
 }

@@ -1,7 +1,7 @@
 // A request's offers, where its client answers the open one and the photographer retracts it.
 import widgets/dialog
 import widgets/toasts
-import ../../share/rights { Day, Period, Scope }
+import ../../share/rights { Day }
 import ../../share/stages { OfferStanding }
 import ../../share/wording
 import ../../src/offers { ListedOffer }
@@ -22,7 +22,7 @@ pub view OfferList(offers: [ListedOffer], today: Day, may_retract: Bool) {
 // One that has ended is folded to a line.
 view OfferEntry(offer: ListedOffer, today: Day, may_retract: Bool) {
   live is_open = offer.standing is :open
-  live lost_days = warning_of_lost_days(offer.scopes, today)
+  live lost_days = wording.lost_days(offer.scopes, today)
 
   action accept() {
     skip if running
@@ -90,15 +90,6 @@ view OfferEntry(offer: ListedOffer, today: Day, may_retract: Bool) {
       </footer>
     }
   </details>
-}
-
-// It warns even if no day has passed yet, since midnight may come before they confirm.
-fn warning_of_lost_days(scopes: [Scope], today: Day) -> Text {
-  rule = "Offered days that pass before it's accepted are lost, and the fee stays the same."
-  first = scopes.map(scope => scope.period.first).min() else return rule
-  if first >= today { return rule }
-  days = Period { first, last: today - 1 }
-  "{wording.dates(days)} {if days.days() == 1 { "has" } else { "have" }} passed. {rule}"
 }
 
 view OfferBadge(standing: OfferStanding) {
