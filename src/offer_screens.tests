@@ -5,7 +5,7 @@ import ./account { signed_in }
 import ./decisions { grant_free }
 import ./licenses { ending, licensed }
 import ./main { play }
-import ./offers { Fog, covers, usual_terms, wait_until }
+import ./offers { Fog, covers, extending, usual_terms, wait_until }
 import ./people { id_of }
 import ./requests { drawn_pieces }
 
@@ -42,7 +42,7 @@ test "she sees an offer cut before she sends it, and its client confirms and acc
       "Offered | Book covers · France | 1 Jun 2027 – 31 Mar 2028 · 305 days",
       "Clashes | Book covers · France | 1 Apr 2027 – 31 May 2027 · 61 days",
     ]
-    expect desk.texts(css("main button")) == ["Retract", "Decline"]
+    expect desk.texts(css("main button")) == ["Extend", "Retract", "Decline"]
 
     tab = fog.bo.open_tab("/requests/{fog.bos}")
     expect listed_offers(tab) == ["EUR 1,250.50 Open until the end of 8 Mar 2027 (UTC)"]
@@ -276,5 +276,117 @@ test "a client is shown a license of their own that repeats what they're offered
     _ = licensed(fog.bo, fog.picture_id, covers([:germany], "2027-04-01", "2027-04-30"))
     expect fog.bo.open_tab("/requests/{fog.bos}").texts(css(".already-held a"))
       == ["bo · Exclusive"]
+  })
+}
+
+// ## Extending
+
+// Extends the one offer that the request's page lets her, to a day in 2027.
+fn extend_from_page(fog: Fog, request_id: Str, deadline: Str) -> BrowserTab {
+  desk = fog.mara.open_tab("/requests/{request_id}")
+  desk.click("Extend")
+  desk.type("New deadline", "2027-{deadline}")
+  desk.click("Extend it")
+  desk
+}
+
+test "each new deadline shows wherever the old one did, and the request gives the original" {
+  play(() => {
+    fog = Fog()
+    (cys, _) = (fog.ask_for_cy(), fog.offer())
+    for (today, deadline) in [("05", "15"), ("12", "20")] {
+      wait_until("2027-03-{today}T12:00:00Z")
+      desk = extend_from_page(fog, fog.bos, "03-{deadline}")
+      expect desk.is_visible("The offer to bo has been extended.") and desk.count(css("form")) == 0
+      (tab, until) =
+        (fog.bo.open_tab("/requests/{fog.bos}"), "until the end of {deadline} Mar 2027 (UTC)")
+      for page in [desk, tab] {
+        expect listed_offers(page) == ["EUR 1,250.50 Open {until}"]
+        expect page.texts(css(".offer > .muted")) == [
+          "Offered on 1 Mar 2027, and extended to {deadline} Mar 2027. Its original deadline was 8 Mar 2027. The fee covers all of these exclusive rights.",
+        ]
+      }
+
+      expect tab.texts(css("main button")) == ["Turn down", "Accept", "Withdraw"]
+      for (page, address) in [(tab, "/"), (desk, "/"), (desk, "/requests/{cys}")] {
+        page.visit(address)
+        expect page.texts(css(".offers small, .offers-in-the-way small"))
+          == ["Exclusive · held {until}"]
+      }
+
+      for page in [desk, tab] {
+        page.visit("/pictures/{fog.picture_id}")
+        expect page.texts(css(".hold")) == List.filled(2, "On hold {until}")
+        page.close()
+      }
+    }
+  })
+}
+
+test "the form says why an extension is refused" {
+  play(() => {
+    fog = Fog()
+    _ = fog.offer()
+    wait_until("2027-03-05T12:00:00Z")
+    (deadline, reason) = each(("03-08", "later than 8 Mar 2027"), ("05-05", "at most 60 days"))
+    desk = extend_from_page(fog, fog.bos, deadline)
+    expect desk.has_text(css("dialog"), reason)
+    desk.click("Cancel")
+    expect desk.has_text(
+      css(".offer"),
+      "Offered on 1 Mar 2027, with a deadline of 8 Mar 2027. The fee",
+    )
+  })
+}
+
+test "she's told if the offer is answered while she fills in its new deadline" {
+  play(() => {
+    fog = Fog()
+    id = fog.offer()
+    desk = fog.mara.open_tab("/requests/{fog.bos}")
+    desk.click("Extend")
+    desk.type("New deadline", "2027-03-15")
+    fog.bo.send(Server.offers.accept(id))
+    wait(5s)
+    desk.click("Extend it")
+    expect desk.has_text(css("dialog"), "It's marked “Accepted”.")
+    expect desk.count(css(".offer button")) == 0
+  })
+}
+
+test "the page lets her extend a lapsed offer for 14 days, while its request is waiting" {
+  (moment, is_withdrawn) = each(("22T23:59", false), ("23T00:00", false), ("09T00:00", true))
+  play(() => {
+    fog = Fog()
+    _ = fog.offer()
+    wait_until("2027-03-{moment}:00Z")
+    expect fog.bo.open_tab("/requests/{fog.bos}").count(css(".offer button")) == 0
+    if is_withdrawn { fog.close_request(is_declined: false) }
+    desk = fog.mara.open_tab("/requests/{fog.bos}")
+    if moment == "22T23:59" {
+      expect desk.texts(css(".offer button")) == ["Extend"]
+      expect listed_offers(extend_from_page(fog, fog.bos, "03-22"))
+        == ["EUR 1,250.50 Open until the end of 22 Mar 2027 (UTC)"]
+    } else {
+      expect listed_offers(desk) == ["EUR 1,250.50 Lapsed at the end of 8 Mar 2027 (UTC)"]
+      expect not desk.is_visible("Extend")
+    }
+  })
+}
+
+test "a client whose lapsed offer is extended is told which days have passed, and accepts" {
+  play(() => {
+    fog = Fog()
+    (cys, id) = fog.offer_japan(deadline: "2027-03-03")
+    wait_until("2027-03-10T12:00:00Z")
+    tab = fog.cy.open_tab("/requests/{cys}")
+    fog.mara.send(extending(id, "03-31"))
+    expect becomes_true(5s, () => tab.is_visible("Accept"))
+    tab.click("Accept")
+    expect tab.has_text(css("dialog"), "1 Mar 2027 – 9 Mar 2027 have passed.")
+    tab.click("Accept it")
+    tab.visit("/licenses/{fog.cy.send(Server.licenses.list())[0].id}")
+    expect tab.is_visible("10 Mar 2027 – 31 Mar 2027 (22 days)")
+    expect tab.is_visible("USD 80.00 for the whole offer that this license came from")
   })
 }

@@ -1,28 +1,36 @@
-// A request's offers, where its client answers the open one and the photographer retracts it.
+// A request's offers, where its client answers the open one, and the photographer retracts or
+// extends one.
+import time { Date }
 import widgets/dialog
 import widgets/toasts
+import ../../share/offering
 import ../../share/rights { Day }
 import ../../share/stages { OfferStanding }
 import ../../share/wording
 import ../../src/offers { ListedOffer }
 import ./facts { DayOf }
+import ./layout { Field }
 import ../../src/decisions
 
-pub view OfferList(offers: [ListedOffer], today: Day, may_retract: Bool) {
+pub view OfferList(offers: [ListedOffer], today: Day, may_retract: Bool, may_extend: Bool) {
   if not offers.is_empty() {
     <section class="card stack offers">
       <h2>"Offers"</h2>
       for offer in offers.reversed() {
-        <OfferEntry offer={offer} today={today} may_retract={may_retract}/>
+        <OfferEntry offer={offer} today={today} may_retract={may_retract} may_extend={may_extend}/>
       }
     </section>
   }
 }
 
-// One that has ended is folded to a line.
-view OfferEntry(offer: ListedOffer, today: Day, may_retract: Bool) {
+// One that has ended is folded to a line, unless the user can extend it.
+view OfferEntry(offer: ListedOffer, today: Day, may_retract: Bool, may_extend: Bool) {
   live is_open = offer.standing is :open
+  live is_extendable = may_extend
+    and offer.standing is :open | :lapsed
+    and not offering.is_too_late_to_extend(offer.deadline, today)
   live lost_days = wording.lost_days(offer.scopes, today)
+  var is_extending = false
 
   action accept() {
     skip if running
@@ -52,7 +60,7 @@ view OfferEntry(offer: ListedOffer, today: Day, may_retract: Bool) {
     }
   }
 
-  <details class="offer" open={@is_open}>
+  <details class="offer" open={@is_open or @is_extendable}>
     <summary>
       <strong class="fee">{offer.fee.in_words()}</strong>
       <OfferBadge standing={offer.standing}/>
@@ -66,7 +74,12 @@ view OfferEntry(offer: ListedOffer, today: Day, may_retract: Bool) {
     </summary>
     <p class="muted">
       "Offered on " <DayOf moment={offer.made_at}/>
-      ", with a deadline of {wording.date(offer.deadline)}. The fee covers all of these {if offer.is_exclusive { "exclusive" } else { "shared" }} rights."
+      if offer.original_deadline is some(original) {
+        ", and extended to {wording.date(offer.deadline)}. Its original deadline was {wording.date(original)}."
+      } else {
+        ", with a deadline of {wording.date(offer.deadline)}."
+      }
+      " The fee covers all of these {if offer.is_exclusive { "exclusive" } else { "shared" }} rights."
     </p>
     <ul class="list">
       for scope in offer.scopes key scope {
@@ -79,17 +92,41 @@ view OfferEntry(offer: ListedOffer, today: Day, may_retract: Bool) {
       }
     </ul>
     if not offer.message.is_blank() { <p class="note">"“{offer.message}”"</p> }
-    if @is_open {
+    if @is_open or @is_extendable {
       <footer class="actions">
         <p class="lost-days">{@lost_days}</p>
-        if may_retract { <button on.click={retract()}>"Retract"</button> }
-        if offer.is_own {
+        if @is_extendable { <button on.click={@is_extending = true}>"Extend"</button> }
+        if @is_open and may_retract { <button on.click={retract()}>"Retract"</button> }
+        if @is_open and offer.is_own {
           <button on.click={turn_down()}>"Turn down"</button>
           <button class="primary" on.click={accept()}>"Accept"</button>
         }
       </footer>
     }
   </details>
+  if @is_extending { <ExtensionForm offer={offer} on.close={@is_extending = false}/> }
+}
+
+view ExtensionForm(offer: ListedOffer, on.close) {
+  fn extend(deadline: Date) {
+    await Server.decisions.extend(offer.id, deadline)
+    toasts.show("The offer to {offer.client} has been extended.", kind: :success)
+    await on.close()
+  }
+
+  <dialog.Dialog aria-label="Extend this offer" on.close={on.close()}>
+    <form on.submit={await extend(form)}>
+      <h2>"Extend the offer to {offer.client}?"</h2>
+      <p>
+        "Its deadline {if offer.standing is :lapsed { "was" } else { "is" }} {wording.deadline(offer.deadline)}. Its rights will be held until the new one, for the same fee."
+      </p>
+      <Field label="New deadline" name="deadline" type="date" required autofocus/>
+      <footer>
+        <button type="button" on.click={on.close()}>"Cancel"</button>
+        <button class="primary">"Extend it"</button>
+      </footer>
+    </form>
+  </dialog.Dialog>
 }
 
 view OfferBadge(standing: OfferStanding) {
