@@ -1,8 +1,9 @@
 // What needs the photographer's attention. Like every query, it has only rows that the user may
 // see.
 import server/backend { Now, User }
-import ../share/rights { day_of }
+import ../share/rights { Day, day_of }
 import ./licenses { ListedLicense }
+import ./licensing { Offer }
 import ./offers { ListedOffer }
 import ./requests { ListedRequest }
 import ./state { State }
@@ -10,6 +11,7 @@ import ./state { State }
 pub data Desk {
   ready: List<ListedRequest>,  // These have an available piece. The oldest is first.
   blocked: List<ListedRequest>,
+  lapses: Map<Text, Day>,     // by request id, the deadline of its newest offer if that has lapsed
   offers: List<ListedOffer>,  // the open ones, whose requests are in neither list, by deadline
   licenses_in_force: Int,
   ending_soon: List<ListedLicense>,  // These end within 30 days. The soonest is first.
@@ -32,6 +34,7 @@ export query get(user: User, db: State, now: Now) -> Desk {
     blocked: waiting.filter(
       request => not request.stage.is_ready() and request.stage is not :offered
     ),
+    lapses: lapses(waiting, db.offers_for(user), today),
     offers: offers
       .listed_where(db, user, today, offer => offer.is_open(today))
       .sorted_by(offer => offer.deadline),
@@ -39,6 +42,21 @@ export query get(user: User, db: State, now: Now) -> Desk {
     ending_soon: in_force.filter(license => last_day(license) - today <= 30).sorted_by(last_day),
     awaiting_approval: db.count_awaiting_approval(user),
   }
+}
+
+// `made` is oldest first.
+fn lapses(waiting: [ListedRequest], made: [(Text, Offer)], today: Day) -> Map<Text, Day> {
+  waiting_ids = Set.of(waiting.map(request => request.id))
+  var found = Map<Text, Day>()
+  for (_, offer) in made {
+    if waiting_ids.has(offer.request_id) and offers.standing(offer, today) is :lapsed {
+      found[offer.request_id] = offer.deadline
+    } else {
+      _ = found.swap_remove(offer.request_id)
+    }
+  }
+
+  found
 }
 
 fn last_day(license: ListedLicense) -> Int { (license.in_force else license.scope).period.last }

@@ -2,10 +2,10 @@
 import test_tabs { BrowserTab, css }
 import server/scenarios { becomes_true, kill, start, wait }
 import ./account { signed_in }
-import ./decisions { grant_free }
+import ./decisions { Proposal, grant_free }
 import ./licenses { ending, licensed }
 import ./main { play }
-import ./offers { Fog, covers, extending, usual_terms, wait_until }
+import ./offers { Fog, covers, date, extending, usual_terms, wait_until }
 import ./people { id_of }
 import ./requests { drawn_pieces }
 
@@ -388,5 +388,52 @@ test "a client whose lapsed offer is extended is told which days have passed, an
     tab.visit("/licenses/{fog.cy.send(Server.licenses.list())[0].id}")
     expect tab.is_visible("10 Mar 2027 – 31 Mar 2027 (22 days)")
     expect tab.is_visible("USD 80.00 for the whole offer that this license came from")
+  })
+}
+
+fn lapses_on_desk(fog: Fog, queue: Str = "ready") -> List<Text> {
+  desk = fog.mara.open_tab("/")
+  found = desk.texts(css(".{queue} a, .{queue} .lapse"))
+  desk.close()
+  found
+}
+
+fn lapsed_on(day: Int) -> Text { "Its offer lapsed at the end of {day} Mar 2027 (UTC)." }
+
+test "her desk tells of a lapse, and of the next one after she extends the offer" {
+  play(() => {
+    fog = Fog()
+    _ = fog.offer()
+    wait_until("2027-03-09T00:00:00Z")
+    expect lapses_on_desk(fog) == ["Fog for bo", lapsed_on(8)]
+
+    desk = extend_from_page(fog, fog.bos, "03-12")
+    expect desk.texts(css(".verdict")) == ["Available", "Offered", "Offered", "Clashes"]
+    desk.visit("/")
+    row = bos_row.replace("8 Mar", "12 Mar")
+    expect desk.count(css(".ready, .lapse")) == 0 and desk.texts(css(".offers li")) == [row]
+    tab = fog.bo.open_tab("/")
+    expect tab.texts(css(".offers li")) == [row.replace(" for bo", "")]
+    for page in [desk, tab] { page.close() }
+
+    wait_until("2027-03-13T00:00:00Z")
+    expect lapses_on_desk(fog) == ["Fog for bo", lapsed_on(12)]
+  })
+}
+
+test "her desk tells of a lapse only for a request's newest offer, even once it's blocked" {
+  play(() => {
+    fog = Fog()
+    (_, _) = (fog.ask_for_cy(), fog.offer())
+    wait_until("2027-03-09T00:00:00Z")
+    expect lapses_on_desk(fog) == ["Fog for bo", lapsed_on(8), "Fog for cy"]
+    terms = Proposal { ..usual_terms(), deadline: date("2027-03-10") }
+    fog.mara.send(Server.decisions.retract(fog.offer(terms)))
+    expect lapses_on_desk(fog) == ["Fog for bo", "Fog for cy"]
+
+    _ = fog.offer(terms)
+    wait_until("2027-03-31T00:00:00Z")
+    _ = licensed(fog.ann, fog.picture_id, covers([:france, :germany], "2027-04-01", "2030-03-31"))
+    expect lapses_on_desk(fog, "blocked") == ["Fog for bo", lapsed_on(10)]
   })
 }

@@ -1,5 +1,6 @@
 // The first screen is the photographer's desk, or for a client, their open offers and the catalog.
 import widgets/relative_time { RelativeTime }
+import ../../share/rights { Day }
 import ../../share/wording
 import ../../src/account
 import ../../src/desk { Desk }
@@ -57,9 +58,9 @@ view PhotographersDesk(overview: Desk, has_pictures: Bool) {
           "A request appears here as soon as any piece of it is free."
         </Empty>
       }
-      <Queue class="ready" title="Ready to decide" requests={overview.ready}/>
+      <Queue class="ready" title="Ready to decide" requests={overview.ready} lapses={overview.lapses}/>
       <OfferRows class="card offers" title="Open offers" offers={overview.offers}/>
-      <Queue class="blocked" title="Blocked by a license or offer" requests={overview.blocked}/>
+      <Queue class="blocked" title="Blocked by a license or offer" requests={overview.blocked} lapses={overview.lapses}/>
     </div>
     <aside class="stack">
       <LicenseRows
@@ -72,18 +73,18 @@ view PhotographersDesk(overview: Desk, has_pictures: Bool) {
   </div>
 }
 
-view Queue(title: Str, requests: [ListedRequest], ...section) {
+view Queue(title: Str, requests: [ListedRequest], lapses: Map<Text, Day>, ...section) {
   if not requests.is_empty() {
     <section ...>
       <h2>{title}</h2>
       <ul>
-        for request in requests { <QueueRow request={request}/> }
+        for request in requests { <QueueRow request={request} lapse={lapses.get(request.id)}/> }
       </ul>
     </section>
   }
 }
 
-view QueueRow(request: ListedRequest) {
+view QueueRow(request: ListedRequest, lapse: Day?) {
   <li>
     <Thumbnail id={request.picture_id} title={request.picture} version={request.preview_version}/>
     <div class="words">
@@ -93,6 +94,9 @@ view QueueRow(request: ListedRequest) {
         "{wording.dates(request.scope.period)} · asked "
         <RelativeTime at={request.made_at} is_past={true}/>
       </p>
+      if lapse is some(deadline) {
+        <p class="lapse warning">"Its offer lapsed at {wording.deadline(deadline)}."</p>
+      }
     </div>
     <div class="standing">
       <StageBadge stage={request.stage}/>
