@@ -135,6 +135,17 @@ pub fn Topic.tell_of_answer(
   )
 }
 
+pub fn Topic.tell_of_withdrawal(self, edit tx: Tx, client_name: Str) {
+  text = "{client_name} has withdrawn their request for “{@title}”. That has ended your offer too."
+  tell_photographers(
+    edit tx,
+    "A withdrawal has ended an offer",
+    text,
+    :requests,
+    request_id: @request_id,
+  )
+}
+
 fn Topic.lines(self, scopes: [Scope], fee: Fee?) -> Text {
   listed = scopes.map(scope => @line(scope)).join("\n")
   if fee is some(agreed) {

@@ -350,3 +350,18 @@ test "the mail about an extension says which days have passed" {
       == [true]
   })
 }
+
+test "she's mailed a withdrawal once if it ends an offer, and otherwise not at all" {
+  has_lapsed = each(false, true)
+  play(() => {
+    (fog, link) = quiet_fog()
+    (cys, _) = (fog.ask_for_cy(), fog.offer())
+    wait_until(if has_lapsed { "2027-03-09T00:00:00Z" } else { "2027-03-08T23:59:00Z" })
+    since = checkpoint()
+    fog.cy.send(Server.requests.withdraw(cys))
+    _ = tasks.map_index(2, _ => fog.bo.post_call(Server.requests.withdraw(fog.bos)).status())
+    told = ["bo has withdrawn their request for “Fog”. That has ended your offer too.", link]
+    expect mail_to("mara", since) == if has_lapsed { [] } else { [told] }
+    expect since.outgoing_calls("MAIL").size == if has_lapsed { 0 } else { 1 }
+  })
+}

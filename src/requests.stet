@@ -172,7 +172,11 @@ export mutation withdraw(user: User, edit db: State, edit tx: Tx, id: Text) {
 
   request = db.own_request(user, id)
   check_waiting(db.pieces(user, id, day_of(tx.now)))
+  ends_offer = db.has_open_offer(id, day_of(tx.now))
   db.close_request(id, request, Closing { is_declined: false, note: "", at: tx.now })
+  if ends_offer {
+    notices.about(db, user, id).tell_of_withdrawal(edit tx, account.name_of(db, user.id))
+  }
 }
 
 pub fn check_waiting(pieces: [Piece]) {
