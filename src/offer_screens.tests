@@ -1,6 +1,7 @@
 // The ticket's cases for offers, played through the page.
 import test_tabs { BrowserTab, css }
 import server/scenarios { becomes_true, kill, start, wait }
+import ../share/fees { Amount }
 import ./account { signed_in }
 import ./decisions { Proposal, grant_free }
 import ./licenses { ending, licensed }
@@ -49,7 +50,7 @@ test "she sees an offer cut before she sends it, and its client confirms and acc
     expect tab.count(css(".offer li")) == 2 and tab.is_visible("“One year first.”")
     expect tab.texts(css("main button")) == ["Turn down", "Accept", "Withdraw"]
     tab.click("Accept")
-    expect tab.is_visible("Accept this offer for EUR 1,250.50?")
+    expect tab.is_visible("Accept this offer for EUR\u{a0}1,250.50?")
     expect fog.bo.send(Server.licenses.list()).is_empty()
     tab.click("Accept it")
     expect listed_offers(tab) == ["EUR 1,250.50 Accepted on 1 Mar 2027"]
@@ -435,5 +436,26 @@ test "her desk tells of a lapse only for a request's newest offer, even once it'
     wait_until("2027-03-31T00:00:00Z")
     _ = licensed(fog.ann, fog.picture_id, covers([:france, :germany], "2027-04-01", "2030-03-31"))
     expect lapses_on_desk(fog, "blocked") == ["Fog for bo", lapsed_on(10)]
+  })
+}
+
+// ## On a phone
+
+test "an offer's fee stays on one line on a phone" {
+  amount = each(Amount(1_250.50), Amount(9_999_999.99))
+  play(() => {
+    fog = Fog()
+    _ = fog.offer(usual_terms(amount))
+    tab = fog.bo.open_tab("/requests/{fog.bos}")
+    tab.resize(1_200, 800)
+    one_line = tab.bounding_box(css(".fee")).height
+    tab.resize(390, 800)
+    expect tab.bounding_box(css(".fee")).height == one_line
+
+    // This has the widest badge beside it.
+    for target in ["Withdraw", "Withdraw it"] { tab.click(target) }
+    expect tab.has_text(css(".offer summary"), "Request withdrawn")
+    expect tab.bounding_box(css(".fee")).height == one_line
+    expect not tab.overflows_horizontally(css(".offer summary"))
   })
 }

@@ -36,7 +36,8 @@ view OfferEntry(offer: ListedOffer, today: Day, may_retract: Bool, may_extend: B
     skip if running
 
     detail = "Each piece becomes your license at once. {@lost_days}"
-    if await dialog.confirm("Accept this offer for {offer.fee.in_words()}?", detail, "Accept it") {
+    fee = offer.fee.in_words().replace(" ", "\u{a0}")  // so that the title doesn't break inside it
+    if await dialog.confirm("Accept this offer for {fee}?", detail, "Accept it") {
       await Server.offers.accept(offer.id)
       toasts.show("You've accepted the offer.", kind: :success)
     }
