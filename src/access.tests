@@ -7,7 +7,7 @@ import ./account { joined, mailed_code, photographer, stranger }
 import ./decisions { Carved, Proposal, grant_free, granting, look_at }
 import ./licenses { ending, licensed }
 import ./main { play }
-import ./offers { Fog, proposing, usual_terms }
+import ./offers { Fog, extending, proposing, usual_terms }
 import ./people { id_of, invited }
 import ./pictures { add_picture }
 import ./previews { setting, wide_png }
@@ -175,6 +175,7 @@ test "a client can't tell a hold from the licenses that accepting it makes" {
         Server.offers.accept(id),
         Server.offers.turn_down(id),
         Server.decisions.retract(id),
+        extending(id, "03-15"),
       ] {
         expect outsider.send(call) fails _
       }
@@ -195,6 +196,19 @@ test "a client can't tell whose offer holds rights, or its fee, deadline or mess
       () => cast.mara.post_call(proposing(look_at(cast.mara, anns))),
       () => cast.mara.post_call(proposing(look_at(cast.mara, bos), terms)),
     )
+  })
+}
+
+test "a client can't tell that the open offer in their way has been extended" {
+  set_time_limit(5m)
+  two_worlds.run(play, worlds => {
+    fog = Fog()
+    (_, id) = (fog.ask_for_cy(), fog.offer())
+    _ = worlds.secretly(owner: fog.mara, outsiders: [fog.cy, anonymous()], () => {
+      fog.mara.post_call(extending(id, "03-15"))
+    })
+
+    grant_free(fog.mara, try_everything(fog.cy, fog.picture_id))
   })
 }
 

@@ -40,6 +40,9 @@ data Asking {
 
 data Offering { is_partial: Bool, first: Offset?, last: Offset?, deadline: Offset, fee: Fee }
 
+// What happens to a lapsed offer's rights before she tries to extend it.
+type Meanwhile = nothing | granted(Asking) | offered(Asking) | offered_again(Offering)
+
 // `grant`, `offer` and `decline` use the screen that she last opened, however old that is.
 type Action =
   | ask(Asking)
@@ -51,6 +54,8 @@ type Action =
   | accept(Pick)
   | turn_down(Pick)
   | retract(Pick)
+  | extend(Pick, Offset)
+  | lapse_and_extend(Asking, Meanwhile)
   | decline(Pick)
   | withdraw(Pick)
   | end(Pick, Offset)
@@ -71,6 +76,7 @@ data ModelOffer {
   fee: Fee,
   deadline: Day,
   standing: OfferStanding = :open,
+  earlier_deadlines: List<Day> = [],
 }
 
 fn ModelOffer.holds(self, right: Right) -> Bool {
@@ -182,7 +188,9 @@ test "the server agrees with a plain list of rights" (actions: Actions) {
     for action in actions {
       run.take_action(action)
       run.compare()
-      if action is :disable_or_enable(_) | :ask_and_offer(_, _) { run.compare_pages() }
+      if action is :disable_or_enable(_) | :ask_and_offer(_, _) | :lapse_and_extend(_, _) {
+        run.compare_pages()
+      }
     }
 
     run.compare_pages()
@@ -208,6 +216,10 @@ fn Run.take_action(edit self, action: Action) {
     :accept(pick) => if offer_count > 0 { @answer(pick % offer_count, :accepted) }
     :turn_down(pick) => if offer_count > 0 { @answer(pick % offer_count, :turned_down) }
     :retract(pick) => if offer_count > 0 { @answer(pick % offer_count, :retracted) }
+    :extend(pick, offset) => if offer_count > 0 {
+      @extend(pick % offer_count, @model.today + offset - 1)
+    }
+    :lapse_and_extend(asking, meanwhile) => @lapse_and_extend(asking, meanwhile)
     :decline(pick) => if count > 0 { @decline(pick % count) }
     :withdraw(pick) => if count > 0 { @withdraw(pick % count) }
     :end(pick, offset) => if not @model.licenses.is_empty() {
@@ -329,6 +341,50 @@ fn Run.answer(edit self, index: Int, answer: OfferStanding) {
   }
 }
 
+fn Run.extend(edit self, index: Int, deadline: Day) {
+  (offer, today) = (copy @model.offers[index], @model.today)
+  left = offer.pieces.flat_map(piece => piece.filter(right => right.day >= today))
+  can_reopen = offer.standing is :lapsed
+    and today - offer.deadline <= 14
+    and not @model.has_open_offer(offer.request)
+    and left.all(right => @model.status(offer.request, right) is :available)
+  is_fair = (offer.standing is :open or can_reopen)
+    and not @model.is_disabled(offer.request)
+    and deadline > offer.deadline
+    and deadline >= today
+    and left.any(right => right.day >= deadline)
+  expect_answer(
+    @mara,
+    Server.decisions.extend(offer.id, time.Date.from_day_number(deadline)),
+    is_fair,
+  )
+  if not is_fair { return }
+  earlier_deadlines = offer.earlier_deadlines + [offer.deadline]
+  @model.offers[index] = ModelOffer { ..offer, deadline, standing: :open, earlier_deadlines }
+}
+
+// Single actions seldom come in this order by chance.
+fn Run.lapse_and_extend(edit self, asking: Asking, meanwhile: Meanwhile) {
+  (request, offer) = (@model.requests.size, @model.offers.size)
+  fee = Fee { amount: 1, currency: :eur }
+  @ask(asking)
+  @offer(request, Offering { is_partial: false, first: none, last: none, deadline: 1, fee })
+  if @model.offers.size == offer { return }
+  @take_action(:next_day)
+  match meanwhile {
+    :nothing => {}
+    :granted(other) => @take_action(:ask_and_grant(other))
+    :offered(other) => @take_action(:ask_and_offer(other, fee))
+    :offered_again(offering) => {
+      @screens[request] = @screen(request)
+      @offer(request, offering)
+    }
+  }
+
+  @compare()
+  @extend(offer, @model.today)
+}
+
 fn Run.decline(edit self, index: Int) {
   is_fair = @may_decide(index)
   expect_answer(@mara, Server.decisions.decline(Seen.of(@screens[index].carved), ""), is_fair)
@@ -425,6 +481,12 @@ fn Run.compare_lists(self, viewer: TestClient, may_see: fn(Asking) -> Bool) {
     expect ids(rows) == expected.map(index => @model.requests[index].id)
   }
 
+  for index in waiting {
+    newest = @model.offers.last_where(offer => offer.request == index)
+    expect desk_lists.lapses.get(@model.requests[index].id)
+      == if newest?.standing == :lapsed { newest?.deadline } else { none }
+  }
+
   open =
     @model.offers.filter(it => it.standing is :open and may_see(@model.requests[it.request].asking))
   expect desk_lists.offers.map(it => it.id) == open.sorted_by(it => it.deadline).map(it => it.id)
@@ -476,6 +538,7 @@ fn Run.compare_pages(self) {
 fn expect_offers(listed: [ListedOffer], expected: [ModelOffer]) {
   expect listed.map(it => (it.id, it.scopes.map(rights_in), it.fee, it.deadline, it.standing))
     == expected.map(it => (it.id, it.pieces, it.fee, it.deadline, it.standing))
+  expect listed.map(it => it.original_deadline) == expected.map(it => it.earlier_deadlines.first())
 }
 
 fn ids(rows: [ListedRequest]) -> List<Text> { rows.map(row => row.id) }
