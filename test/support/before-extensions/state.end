@@ -1,0 +1,2 @@
+
+1886738682 33534 27 3 15286
