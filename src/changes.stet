@@ -127,6 +127,40 @@ pub spec fn State.offers_only(self, before: State, id: Str, offer: Offer) -> Boo
   before.offers.row(id) is none and offer.outcome is none and @saves_only_offer(before, id, offer)
 }
 
+// Whether all that differs from `before` is that this offer has a later deadline, and keeps the one
+// that it was made with.
+pub spec fn State.extends_only(self, before: State, id: Str, deadline: Day) -> Bool {
+  before.offers.row(id) is some(offer)
+    and offer.deadline < deadline
+    and @saves_only_offer(before, id, Offer {
+      ..offer,
+      deadline,
+      original_deadline: offer.original_deadline else offer.deadline,
+    })
+}
+
+// Whether no other offer from its request is open, and all that's left of this one is still held
+// for it, or is available if it has lapsed.
+pub spec fn State.may_go_on_holding(
+  self,
+  id: Str,
+  offer: Offer,
+  request: Request,
+  today: Day,
+) -> Bool {
+  @shows_offer_as(
+    if today <= offer.deadline { :offered } else { :available },
+    offer,
+    request,
+    today,
+  )
+    and every other_id: Text {
+      if @offers.row(other_id) is some(other) and other.is_open(today) {
+        other.request_id != offer.request_id or other_id == id
+      }
+    }
+}
+
 pub spec fn State.ends_offer_only(self, before: State, id: Str, outcome: Outcome) -> Bool {
   before.offers.row(id) is some(offer)
     and offer.is_open(day_of(outcome.at))

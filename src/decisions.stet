@@ -63,6 +63,7 @@ pub data Proposal { first: Date?, last: Date?, fee: Fee, deadline: Date, message
 // Whether the offer has these terms, and just the chosen rights that are on the days given.
 spec fn Proposal.means(self, made: Offer, chosen: [Scope]) -> Bool {
   (made.fee, made.deadline, made.message) == (@fee, @deadline.day_number(), @message)
+    and made.original_deadline is none
     and every right: Right {
       made.scopes.any(scope => scope.covers(right))
         == (chosen.any(scope => scope.covers(right))
@@ -188,6 +189,20 @@ fn draft(
 // Gives an open or lapsed offer a later deadline. Its rights and fee never change, so its id says
 // just what she's offering again.
 export mutation extend(staff: Staff, edit db: State, edit tx: Tx, id: Text, deadline: Date) {
+  spec day = day_of((old tx).now)
+  claim if succeeds { db.extends_only(old db, id, deadline.day_number()) }
+
+  claim if offers.can_tell_of(old db, User.of_staff(staff), id)
+      and (old db).saved_offer(id) is some(saved)
+      and (old db).saved_request(saved.request_id) is some(asked) {
+    is_fair = saved.outcome is none
+      and (old db).disabled.row(asked.terms.client_id) is none
+      and offering.may_extend(saved.scopes, saved.deadline, deadline.day_number(), day)
+    succeeds == (is_fair and (old db).may_go_on_holding(id, saved, asked, day))
+      // Nothing can have come in an open offer's way.
+      and if (old db).can_honor_offers(day) and saved.is_open(day) { succeeds == is_fair }
+  }
+
   (user, today) = (User.of_staff(staff), day_of(tx.now))
   found = db.offer(user, id)
   request = db.request(user, found.request_id)

@@ -211,6 +211,18 @@ pub fn State.extend_offer(
   deadline: Day,
   today: Day,
 ) {
+  proved require @offers.row(id) == offer
+    and offer.outcome is none
+    and @saved_request(offer.request_id) == request
+    and offer.deadline < deadline
+    and today <= deadline
+  claim succeeds == (old self).may_go_on_holding(id, offer, request, today)
+  claim if succeeds {
+    @extends_only(old self, id, deadline) and @has_no_rival(id, offer, today)
+  }
+
+  claim if succeeds and (old self).can_honor_offers(today) { @can_honor_offers(today) }
+
   if request.closing is not none {
     fail calls.invalid("This request has been declined or withdrawn, so it takes no more offers.")
   }

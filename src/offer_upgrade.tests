@@ -5,7 +5,6 @@ import test_tabs { css }
 import server/scenarios { kill, start }
 import ../share/stages { OfferStanding }
 import ./account { photographer, signed_in }
-import ./licenses
 import ./main { play_on }
 import ./offers { extending, wait_until }
 import ./request_page

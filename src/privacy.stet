@@ -91,6 +91,7 @@ pub proof fn desk_lists(one: State, other: State, user: User, now: Now) {
 
   today = day_of(now)
   same_waiting(one, other, user, today, _ => true)
+  state.same_offers(one, other, user, today)
   same_offer_rows(one, other, user, today, offer => offer.is_open(today))
   same_license_rows(one, other, user, today, license => {
     license.in_force() is some(scope) and scope.period.has(today)

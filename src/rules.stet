@@ -146,6 +146,21 @@ pub State is saved_state.Stored {
     )
     proved require kept_fair_offers
 
+    terms_stand = offers.all_changes(before.offers, (_, old_row, new_row) => {
+      previous = old_row else return true
+      offer = new_row else return false
+      (offer.asked, offer.fee, offer.message) == (previous.asked, previous.fee, previous.message)
+        and offer.scopes == previous.scopes
+        and (offer.deadline == previous.deadline
+          or (by_photographer and offer.deadline > previous.deadline))
+    })
+
+    kept_terms_stand = tx.keeps_rule(
+      "an offer keeps its rights, fee and message, and its deadline only moves later, by her",
+      terms_stand,
+    )
+    proved require kept_terms_stand
+
     offers_are_free = offers.all_changes(before.offers, (id, old_row, new_row) => {
       offer = new_row else return true
       is_ending = old_row is not none and offer.outcome is not none
@@ -244,12 +259,11 @@ spec fn State.can_honor(self, id: Str, offer: Offer, today: Day) -> Bool {
   @saved_request(offer.request_id) is some(request)
     and request.closing is none
     and offer.asked == request.terms
-    and every scope in offer.scopes { scope.is_within(request.terms.scope) }
     and @has_no_rival(id, offer, today)
     and every right: Right {
-      not (offer.holds(right, today)
-        and right.day >= today
-        and @was_granted(right, offer.request_id))
+      if offer.holds(right, today) and right.day >= today {
+        request.terms.scope.covers(right) and not @was_granted(right, offer.request_id)
+      }
     }
 }
 

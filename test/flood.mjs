@@ -89,15 +89,18 @@ await withServer(async () => {
   assert.equal((await mara.send("picture_page/get", { id: picture_id })).waiting.at(-1).id, last)
   assert.equal((await mara.send("request_page/get", { id: last })).request.stage, "free")
 
-  // She offers one of the largest whole, with the largest fee and message, and it's accepted.
+  // She offers one of the largest whole, with the largest fee and message. She extends that as far
+  // as she can, and it's accepted.
   const { id: widest, pieces } = (await mara.send("desk/get")).ready.at(-2)
   const chosen = pieces.filter(piece => piece.status == "available").map(piece => piece.scope)
-  const deadline = new Date((tomorrow + 59) * 86_400_000).toISOString().slice(0, 10)
+  const ahead = days => new Date((tomorrow + days - 1) * 86_400_000).toISOString().slice(0, 10)
   const fee = { amount: 9_999_999.99, currency: "gbp" }
-  const proposal = { fee, deadline, message: largest.note }
+  const proposal = { fee, deadline: ahead(59), message: largest.note }
   const seen = { id: widest, pieces }
   const offer = await mara.send("decisions/offer", { seen, chosen, proposal })
-  assert.deepEqual(ids((await mara.send("desk/get")).offers), [offer])
+  await mara.send("decisions/extend", { id: offer, deadline: ahead(60) })
+  const { offers } = await mara.send("desk/get")
+  assert.deepEqual(offers.map(it => [it.id, it.deadline]), [[offer, tomorrow + 59]])
   await eve.send("offers/accept", { id: offer })
   const held = (await eve.send("licenses/list")).map(license => [license.scope, license.fee])
   assert(chosen.length > 100)

@@ -58,9 +58,19 @@ view PhotographersDesk(overview: Desk, has_pictures: Bool) {
           "A request appears here as soon as any piece of it is free."
         </Empty>
       }
-      <Queue class="ready" title="Ready to decide" requests={overview.ready} lapses={overview.lapses}/>
+      <Queue
+        class="ready"
+        title="Ready to decide"
+        requests={overview.ready}
+        lapses={overview.lapses}
+      />
       <OfferRows class="card offers" title="Open offers" offers={overview.offers}/>
-      <Queue class="blocked" title="Blocked by a license or offer" requests={overview.blocked} lapses={overview.lapses}/>
+      <Queue
+        class="blocked"
+        title="Blocked by a license or offer"
+        requests={overview.blocked}
+        lapses={overview.lapses}
+      />
     </div>
     <aside class="stack">
       <LicenseRows
@@ -78,7 +88,9 @@ view Queue(title: Str, requests: [ListedRequest], lapses: Map<Text, Day>, ...sec
     <section ...>
       <h2>{title}</h2>
       <ul>
-        for request in requests { <QueueRow request={request} lapse={lapses.get(request.id)}/> }
+        for request in requests {
+          <QueueRow request={request} lapse={lapses.get(request.id)}/>
+        }
       </ul>
     </section>
   }

@@ -105,7 +105,9 @@ view OfferEntry(offer: ListedOffer, today: Day, may_retract: Bool, may_extend: B
       </footer>
     }
   </details>
-  if @is_extending { <ExtensionForm offer={offer} on.close={@is_extending = false}/> }
+  if @is_extending {
+    <ExtensionForm offer={offer} on.close={@is_extending = false}/>
+  }
 }
 
 view ExtensionForm(offer: ListedOffer, on.close) {

@@ -35,7 +35,12 @@ view RequestScreen(id: Text) at "/requests/{id}" in Shell {
   </header>
   <div class="with-aside">
     <div class="stack">
-      <OfferList offers={@page.offers} today={@page.today} may_retract={@me.is_photographer} may_extend={@me.is_photographer and @request.stage.is_waiting}/>
+      <OfferList
+        offers={@page.offers}
+        today={@page.today}
+        may_retract={@me.is_photographer}
+        may_extend={@me.is_photographer and @request.stage.is_waiting}
+      />
       <section class="card stack">
         <h2>"The request, piece by piece"</h2>
         if @request.stage.is_waiting and @me.is_photographer {
