@@ -9,49 +9,59 @@ Open http://127.0.0.1:8081 and sign in with those, as the photographer. Anyone e
 NOTES.md has the rules, and the owner's answers to the questions that the brief left open.
 
 ## What's proved
-`stet prove` shows these for every input. The proofs stop at the server's queries and mutations. They take Stet's word for how rows are kept, who is calling and what time it is, and they say nothing of a call that panics.
+`stet prove` shows these for every input to the server's queries and mutations. "The photographer" includes anyone who shares her role. The limits that the rules share are at the end.
 
 **The brief's three rules**
-- **An exclusive license never overlaps another client's for the same picture.** No change to the saved data can make one, whatever screen it comes from. The server also checks this on every save. A new release checks the rows that it starts with, and that check is proved to mean the same as the rule.
-- **A request's pieces make up exactly the request,** in every reply that has pieces, including the form's preview. Each use, in each territory, on each day is in just one piece, and the pieces hold nothing else. A day that's still waiting clashes just when another client's saved license or open offer holds it and either side is exclusive. Otherwise it's offered if this request's open offer holds it, and available if not. A listed request has the picture and exclusivity that were saved. The calendar's taken rights are just those that others hold exclusively, by a license or an open offer, from today on.
-- **No reply tells a client who holds another license.** A client's replies depend only on the catalog, on their own name, approval, requests, offers and licenses, and on which rights they can't have from today on. So no reply shows who the holders are, how many there are, or what anyone else is waiting for or has been offered. One reply doesn't show whether a license was ended early, though a client who looks twice can see that rights were freed. This covers the reply or refusal of the nine queries that a client can call, and whether making or withdrawing a request, or accepting or turning down an offer, is refused, and why. It doesn't cover an export that's added later, until that's listed in src/privacy.stet.
+- **An exclusive license never overlaps another client's for the same picture.** No change to the saved data can make one, whatever screen it comes from. The server also checks this on every save, and when a new release starts.
+- **A request's pieces make up exactly the request,** in every reply that has pieces, including the form's preview. Each use, in each territory, on each day is in just one piece.
+  - A waiting right clashes just when another client's license or open offer holds it, and either side is exclusive. Otherwise it's offered if this request's open offer holds it, and available if not.
+  - A client's calendar marks as taken just what others hold exclusively, by a license or an open offer, from today on.
+- **No reply tells a client who holds another license.** All that a reply shows about other clients is which rights this one can't have, from today on. It doesn't show who holds them, how many holders there are, or what anyone else is waiting for.
 
 **The three rules for offers**
-- **A client can count on accepting an open offer.** While it's open, no change grants or offers anything that clashes with it from today on, or anything else from its request, and accepting it succeeds. That includes one which lapsed and was extended. That starts from data with no offers. It supposes that the client can sign in, the picture is saved, the disk works, and the server's date never goes back. If that does, an offer whose rights have gone since it lapsed is refused, and licenses still never overlap.
-- **A client gets a license by their own act only by accepting their own open offer,** which can happen once. The new licenses hold just its rights that haven't passed, and have its fee. That no piece makes two licenses, and that the page shows the saved fee and rights, is only tested.
-- **No reply tells a hold from a license.** Every other client gets the same replies, from the calls above, just before an offer is accepted and just after.
+- **A client can count on accepting an open offer,** including one that lapsed and was extended. While it's open, nothing that clashes with its remaining days is granted or offered, and nor is anything else from its request.
+- **A client gets a license by their own act only by accepting their own open offer,** and only once. The new licenses hold just its rights that haven't passed, and have its fee. That no piece makes two licenses is only tested.
+- **No reply tells an offer's hold from a license.** Every other client gets the same replies just before an offer is accepted and just after.
 
 **Approval**
-- **Someone who awaits approval learns nothing about any request, offer or license.** Their replies and refusals, from those same calls, are the same whatever requests, offers and licenses are saved. They can't make or preview a request, and a picture's page has a calendar for everyone but them.
+- **Someone who awaits approval learns nothing about any request, offer or license.** They can't make or preview a request, and only they get no calendar on a picture's page.
 - **Approving, disabling or enabling someone changes no request, offer or license,** and nor does giving a role. Disabling and enabling approve nobody.
 
 **What each decision does**
-- **A grant saves just the pieces that she chose,** each as one license, and changes no other row of the app's. It succeeds just when the pieces are as she saw them, she has chosen one or more that are available, and the request has no open offer.
-- **An offer saves just her terms,** and the chosen rights that fall on the days she gave. It succeeds just when a grant of those pieces would, its client isn't disabled, and its deadline is from today to 60 days ahead and no later than the last day offered. An empty one is refused.
-- **An extension only moves that offer's deadline later,** and saves the original one. It succeeds just when the offer is open or lapsed with a deadline at most 14 days ago, its client isn't disabled, the new deadline is later and within a new offer's limits, its request isn't closed and has no other open offer, and all its rights that haven't passed are still held for it or available. On the same suppositions as for accepting, those last conditions never stop an open offer. The wording of each refusal is only tested.
+- **A grant saves each piece that she chose as one license,** and nothing else. It succeeds just when the pieces are as she saw them, she has chosen one or more and all are available, and the request has no open offer.
+- **An offer saves just her terms,** and the chosen rights that fall on the days she gave. It succeeds just when a grant of those pieces would, something is left on those days, and its client isn't disabled. Its deadline has to be from today to 60 days ahead, and no later than the last day offered.
+- **An extension only moves that offer's deadline later,** and keeps a record of the original one.
+  - An open offer can be extended just when its client isn't disabled, and the new deadline is later and would do for a new offer.
+  - A lapsed one needs more: its deadline was at most 14 days ago, its request isn't declined or withdrawn and has no other open offer, and all its remaining rights are available.
 - **Retracting or turning down an offer only ends that offer.** She can retract one, and its client can turn it down, just while it's open.
-- **Ending a license frees just its later days.** A waiting request's clash is lifted just where it's on or after that day and no other license or open offer is in the way. Nothing else changes for any other request. A license that's as she saw it can be ended from any day between today and its last.
-- **Making a request saves just the rights that were asked for.** It succeeds just when the client has an account and is approved, the caller may ask in their name, the picture isn't retired, the first day hasn't passed, and a client who asks for themselves is within their allowance.
-- **Declining or withdrawing only closes that request, and ends its open offer.** Its client can withdraw one that's waiting, and she can decline one just when it's waiting and is as she saw it.
-
-Where those say that a call succeeds, they suppose that the request's picture is saved, and leave out a failure of the disk.
+- **Ending a license frees just its later days.** A waiting request's clash is lifted on those days, unless another license or an open offer is in the way. Nothing else changes for other requests. If the license is as she saw it, she can end it from any day between today and its last.
+- **Making a request saves just the rights that were asked for.** It succeeds just when it's made by or for an approved client, the picture isn't retired, and the first day hasn't passed. A client who asks for themselves also has to be within their allowance.
+- **Declining or withdrawing only closes that request, and ends its open offer.** Its client can withdraw one that's waiting. She can decline one that's waiting, but only if its pieces are as she saw them.
 
 **What no change can do,** including one that's added later. These are also checked on every save.
 - Only the photographer changes a picture, grants outright, ends a license, makes, extends or retracts an offer, or names someone else.
-- Whoever joins awaits approval from the change that saves their name. Only the photographer approves someone, and it's never taken back.
-- A request is never added for someone who awaits approval, even by her.
-- A license lies within an open request, has its client, picture and exclusivity, and doesn't begin in the past.
+- Only she approves someone, and it's never taken back. A request is never added for someone who awaits approval, even by her.
+- A new license lies within a request that isn't declined or withdrawn, has its client, picture and exclusivity, and doesn't begin in the past.
 - A license can only get shorter. It's never deleted, never loses a day that has passed, and keeps its fee.
-- An offer lies within an open request, and isn't made or extended to a disabled client. When it's made or extended, none of its days from today on clashes with a license or an open offer.
-- An offer's rights, fee and message never change, its deadline only moves later, and it's never deleted. Apart from lapsing, it ends only once, while it's open, and can't be extended after that. Only its client accepts it or turns it down, and closing its request ends it.
+- A new or extended offer lies within such a request too, and its client isn't disabled. Its remaining days clash with no license or open offer.
+- An offer's rights, fee and message never change, its deadline only moves later, and it's never deleted. Only its client accepts it or turns it down. Any ending but a lapse is final.
 - A request is made by its client or the photographer. What it asks for never changes, and it can only be declined by her or withdrawn by them, once.
 - A client who has used up their allowance of 100 requests can't add one. How those are counted is only tested.
 
-The code in site/src/ can't fail a run-time check, such as an index or a text's length, apart from two explicit panics in site/src/preview.stet.
+**The page's own code,** in site/src/, can't fail a run-time check such as an index or a text's length, apart from two explicit panics in preview.stet. Nothing else about the page is proved.
+
+**Where the proofs stop**
+- **They go by the app's own lists of who is disabled and who awaits approval.** That disabling someone puts them on the first is only tested. So is that joining puts them on the second, though no joiner's name can be saved without that.
+- **They cover the offers and licenses that are saved, and not how those are reported.** That the server sends the right dates, deadline, fee and holder, and that the page and the mail show them, is only tested. So is the wording of a refusal.
+- **Secrecy is proved of one reply at a time.** A client who looks twice can see that rights were taken or freed, and may guess that an offer lapsed if that happens at midnight. The proofs cover the nine queries that a client can call, and the refusals when they make or withdraw a request or answer an offer. A new call isn't covered until it's listed in src/privacy.stet.
+- **"The same picture" means one entry in the catalog.** A photograph that's listed under two titles can be sold exclusively twice.
+- **A promise that a call succeeds** supposes that the caller can sign in, the picture is saved and the disk works. For accepting or extending an open offer, it also supposes that the server's date has never gone back. If it has, two offers can block each other, but licenses still never overlap.
+- **They're about what this release does.** Of the data that an earlier one saved, only the rule against overlapping licenses is checked again.
+- They take Stet's word for how rows are kept, who is calling and what time it is, and say nothing of a call that panics.
 
 ## What's only checked or tested
 These are checked at run time:
-- No two pictures have the same title. The store's index refuses a second, and a test adds two at once. Which titles count as the same is only tested.
+- No two pictures have the same title. The store's index refuses a second, and a test adds two at once. Which titles count as the same is only tested, and REVIEWS.md has some that get through.
 - A fee is from 0.00 to 9,999,999.99, in whole cents. Its type refuses any other as the call is read. Reading the fee that she types is only tested.
 - A request is saved under its own client. No change can save one otherwise, and reading such a row panics.
 
@@ -67,7 +77,7 @@ These are only tested, by `stet test`:
 
 A reply takes longer when a picture has more licenses, by about a microsecond for each, so an approved client who times many could guess their number. Offers take time too, and the proofs say nothing of how much. And nothing stops the photographer from naming someone in a message, a note or a caption, though each box reminds her not to.
 
-The desk and the tables are sent whole. With 2,000 ordinary requests and 2,500 licenses, the slowest query took 0.3 seconds. One client's 100 largest requests make the desk 7 MB and 0.2 seconds on a picture with 100 licenses, and 32 MB and 3 seconds on one with 600. test/flood.mjs checks that it still opens. A few dozen approved accounts together can stop it, until she disables them on the People screen, which still opens. The same script has 60 send 6,000 such requests. Once they're disabled, those add about 5 milliseconds to each of her screens. On the picture with 600 licenses, offering all 639 free pieces of the largest request took 0.03 seconds, extending that offer 0.02, and accepting it 0.2. The People screen is sent whole too, with everyone who has ever joined.
+The desk and the tables are sent whole. With 2,000 ordinary requests and 2,500 licenses, the slowest query took 0.3 seconds. One client's 100 largest requests make the desk 7 MB and 0.2 seconds on a picture with 100 licenses, and 32 MB and 3 seconds on one with 600. test/flood.mjs checks that it still opens. Several approved accounts together can stop it: in a review, 20 did on a picture with 100 licenses, and four on one with 600. That lasts until she disables them on the People screen, which still opens. test/flood.mjs also has 60 accounts send 6,000 such requests. Once they're disabled, those add about 5 milliseconds to each of her screens. On the picture with 600 licenses, offering all 639 free pieces of the largest request took 0.03 seconds, extending that offer 0.02, and accepting it 0.2. The People screen is sent whole too, with everyone who has ever joined.
 
 ## Where things are
 - share/ is for both sides. Start with rights.stet, and then pieces.stet, which does the carving. offering.stet and fees.stet say what an offer may be.
