@@ -43,3 +43,42 @@ In a scratch copy I made four slips at once, and `stet prove` still passed all 2
 - Joining saved neither a name nor that the account awaits approval, which leaves it approved.
 - A license that had been ended early was sent to the page with its original dates.
 - An extended offer was sent to the page with its original deadline.
+
+## 9 January 2027, at 5df1aa5
+A second review, which looked where the first didn't. I found two small bugs, both in the page. I saw no overlap, wrong carving or leak of a holder. The code is as it was, so the findings above still stand.
+
+**What I tried,** on the built server with Chromium and a mail relay:
+- Invitations: joining over one, sending one twice, disabling one, old links and odd addresses.
+- Back, reload and links with boxes ticked or a form half filled, and pieces that change under an open page or dialog.
+- Double clicks and taps on Approve, two people editing one picture, two accounts in one browser, and the time zones UTC−11 and UTC+14.
+- Most screens at 390 and 1,280 pixels, looking for text that's cut off.
+- Control characters, markup and mail commands in names, titles and messages, and a relay that refuses in seven ways.
+- Previews that are huge, empty, cut short or not pictures, and a catalog of 20,000, which opened in six seconds.
+- Saved data that's cut short, damaged or can't be written, and two servers on one folder.
+- Upgrading from the release before extensions with a page open and mail queued, and going back.
+
+I couldn't try `out/backup`, since this toolchain doesn't come with it.
+
+### Bug 1: Back ticks pieces that she had unticked
+- **Input:** Ann holds book covers exclusively in France until 9 April, and Cy in Japan until 8 June. Bo asks for them exclusively in France, Germany and Japan, from 19 January for over a year, so three pieces are available. On his request she unticks France and Japan, opens Ann's license from "In the way", and presses Back.
+- **Right answer:** only Germany is ticked. NOTES.md says that once she has used a box, nothing is ticked for her again until she reopens the request. Back doesn't seem to count as reopening, since if she unticks just one piece, it's still unticked after Back.
+- **What happened:** all three were ticked, with no notice, and the button said "Grant 3 pieces". Pressing it gave Bo France and Japan exclusively, with no fee and no confirmation.
+- **One box can go wrong too,** if she ends Ann's license from 28 February before pressing Back. If she had unticked France, it came back ticked. If she had unticked Germany, that stayed unticked, but France was ticked with its 41 new days, though a piece that grows should be unticked. That last one breaks the rule even if Back does count as reopening, since everything should then be ticked.
+
+### Bug 2: on a phone, she can't tell an applicant from an impostor
+- **Input:** Ann joins as "Ann Lindqvist", with ann.lindqvist@northlightbooks.example. Within the hour a stranger joins under the same name, with ann.lindqvist@northlightbooks.example.evil.test. She opens People on a screen 390 pixels wide.
+- **Right answer:** she can read each address whole. It's the only thing that an applicant has shown to be theirs, and an approval is never taken back.
+- **What happened:** the two rows were the same, and each read "ann.lindqvist@northlightbooks.exampl…" beside its Approve button. Her one mail gave only the real address. The confirmation for "Make photographer" gives only the name. At 1,280 pixels both addresses were whole.
+
+### For the owner to decide
+I saw each of these. They're numbered on from the first review's.
+
+7. **Searching the licenses for a territory can give the opposite answer.** "Sea" had exclusive licenses for "Worldwide", "Europe" and "Worldwide except France". A search for "Sea France" found only the last, which is the one that doesn't cover France. Should it go by the rights, and not by their wording?
+8. **An agent who is disabled can come back by an invitation.** While he had her role, he invited a second address as a photographer. She disabled him, and that link still gave her role afterward. The second account is on the People screen, but nothing says who invited it. Should disabling someone end their invitations?
+9. **Renaming a picture changes what its licenses say.** She renamed "Fog" to "Harbour", with no warning. Ann's license then read "Harbour", with no trace of the old title and no mail. She then listed a new "Fog" and granted it to Bo, so both have a mail that grants them "Fog" exclusively, for the same rights. Should a license keep the title that it was granted under?
+10. **A mistyped invitation can't be put right.** She invited dee@exmaple.com and recorded Dee's exclusive license, and both mails went to that address. The account can't then be deleted or given another address, and Dee's real account clashes with her own license. An address that can't be mailed, such as a..b@example.com, is also taken with no warning. Should she be able to correct one that hasn't been accepted?
+11. **A full mailbox loses a mail at once.** The relay answered "552 Mailbox full" to the mail that ended Ann's license, and it was given up after that one try. Only the server's log says so. The other six refusals were tried again, and delivered. This goes with question 1.
+12. **One much-licensed picture slows the desk, even with nothing waiting.** With only shared requests, each granted whole, the desk took 0.2 seconds with 1,000 on one picture, 0.9 with 2,000, 4 with 4,000 and 13 with 6,000. Will a picture ever have that many?
+
+### Blemish
+- A name that has a right-to-left override (U+202E) reverses the words after it, so a request's date read "7202 naJ 9".
