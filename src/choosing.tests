@@ -7,6 +7,7 @@ import ../share/wording
 import ./account { joined, photographer }
 import ./licenses { ending, licensed }
 import ./main { play }
+import ./offers { covers }
 import ./pictures { add_picture }
 import ./requests { ask, french_ads, request }
 
@@ -106,4 +107,55 @@ fn days_in(scopes: [Scope]) -> List<Day> {
   }
 
   days.sorted()
+}
+
+// ## Back, Forward and reloading
+
+const germany = "Grant Book covers · Germany, 1 Apr 2027 – 31 Mar 2028"
+const france = "Grant Book covers · France, 1 Jun 2027 – 31 Mar 2028"
+const japan = "Grant Book covers · Japan, 1 Aug 2027 – 31 Mar 2028"
+
+// Returns Bo, and her page for his request, which has those three boxes.
+fn three_pieces() -> (TestClient, BrowserTab) {
+  (mara, ann, bo, cy) = (photographer(), joined("ann"), joined("bo"), joined("cy"))
+  fog = add_picture(mara, "Fog")
+  _ = licensed(ann, fog, covers([:france], "2027-03-01", "2027-05-31"))
+  _ = licensed(cy, fog, covers([:japan], "2027-03-01", "2027-07-31"))
+  id = ask(bo, fog, covers([:france, :germany, :japan], "2027-04-01", "2028-03-31"))
+  (bo, mara.open_tab("/requests/{id}"))
+}
+
+fn ticks(desk: BrowserTab, boxes: [Str] = [germany, france, japan]) -> List<Bool> {
+  boxes.map(box => desk.is_checked(box))
+}
+
+test "two pieces that she unticked stay so after Back and a reload, and aren't granted" {
+  play(() => {
+    (bo, desk) = three_pieces()
+    for target in [france, japan, "ann · Exclusive"] { desk.click(target) }
+    desk.back()
+    expect ticks(desk) == [true, false, false] and desk.is_visible("Grant 1 piece")
+    desk.reload()
+    expect ticks(desk) == [true, false, false]
+    desk.click("Grant 1 piece")
+    expect bo.send(Server.licenses.list()).map(license => license.scope)
+      == [covers([:germany], "2027-04-01", "2028-03-31")]
+  })
+}
+
+test "a piece that has grown while she was away is unticked, unless she had used no box" {
+  (unticked, expected): (List<Str>, List<Bool>) = each(
+    ([germany], [false, false, true]),
+    ([france], [true, false, true]),
+    ([], [true, true, true]),
+  )
+  play(() => {
+    (_, desk) = three_pieces()
+    for box in unticked { desk.click(box) }
+    for target in ["ann · Exclusive", "End early"] { desk.click(target) }
+    desk.type("Free the rights from", "2027-05-01")
+    desk.click("End the license")
+    desk.back()
+    expect ticks(desk, [germany, france.replace("1 Jun", "1 May"), japan]) == expected
+  })
 }
