@@ -1,11 +1,11 @@
 // The photographer ticks and grants the pieces of one request, while they change under her.
 import test_tabs { BrowserTab, css }
-import server/scenarios { TestClient, wait }
+import server/scenarios { TestClient, move_clock, wait }
 import ../share/pieces { Status }
 import ../share/rights { Day, Period, Scope }
 import ../share/wording
-import ./account { joined, photographer }
-import ./licenses { ending, licensed }
+import ./account { joined, photographer, sign_in_by_form }
+import ./licenses { ListedLicense, ending, licensed }
 import ./main { play }
 import ./offers { covers }
 import ./pictures { add_picture }
@@ -17,8 +17,26 @@ type Pick = Int where 0 <= it <= 5  // It wraps around the pieces or the license
 type Step = toggle(Pick) | grant | next_day | license_to_another(Pick) | end_license(Pick)
 type Steps = List<Step> where 3 <= it.size <= 7
 
-// `withheld` has the days that she has unticked, and hasn't ticked since.
-data Sitting { mara: TestClient, desk: BrowserTab, id: Text, withheld: List<Day> = [] }
+data Sitting {
+  mara: TestClient,
+  ann: TestClient,
+  desk: BrowserTab,
+  picture_id: Text,
+  id: Text,
+  held: List<ListedLicense>,       // Ann's, which cut Bo's request into three pieces
+  withheld: List<Day> = [],        // the days that she has unticked, and hasn't ticked since
+  left_ticked: List<Day>? = none,  // the days that were ticked just after she last used a box
+}
+
+fn Sitting.new() -> Sitting {
+  (mara, ann, bo) = (photographer(), joined("ann"), joined("bo"))
+  picture_id = add_picture(mara, "Fog")
+  held = ["03-12", "03-20"].map(date => licensed(ann, picture_id, french_ads(date, date)))
+  id = ask(bo, picture_id, french_ads("03-01", "03-31"))
+  desk = mara.open_tab("/")
+  desk.click("Fog for bo")
+  Sitting { mara, ann, desk, picture_id, id, held }
+}
 
 test "she grants what's ticked, never a day that she unticked, and can tick whatever is free" (
   first: Pick,
@@ -26,28 +44,9 @@ test "she grants what's ticked, never a day that she unticked, and can tick what
 ) {
   set_time_limit(2m)
   play(() => {
-    (mara, ann, bo) = (photographer(), joined("ann"), joined("bo"))
-    fog = add_picture(mara, "Fog")
-    var held = ["03-12", "03-20"].map(date => licensed(ann, fog, french_ads(date, date)))
-    id = ask(bo, fog, french_ads("03-01", "03-31"))
-    var sitting = Sitting { mara, desk: mara.open_tab("/requests/{id}"), id }
+    var sitting = Sitting()
     sitting.toggle(first)
-    for step in steps {
-      match step {
-        :toggle(pick) => sitting.toggle(pick)
-        :grant => sitting.grant()
-        :next_day => wait(24h)
-        :license_to_another(pick) => if sitting.free_piece(pick) is some(scope) {
-          _ = licensed(ann, fog, scope)
-        }
-        :end_license(pick) => if not held.is_empty() {
-          mara.send(ending(held.remove(pick % held.size), "03-10"))
-        }
-      }
-
-      wait(3s)
-    }
-
+    for step in steps { sitting.take_step(step) }
     sitting.grant()
     for pick, scope in sitting.scopes(:available) {
       if not sitting.is_ticked(scope) { sitting.toggle(pick) }
@@ -56,6 +55,23 @@ test "she grants what's ticked, never a day that she unticked, and can tick what
     sitting.grant()
     expect sitting.scopes(:available).is_empty()
   })
+}
+
+fn Sitting.take_step(edit self, step: Step) {
+  match step {
+    :toggle(pick) => @toggle(pick)
+    :grant => @grant()
+    :next_day => wait(24h)
+    :license_to_another(pick) => if @free_piece(pick) is some(scope) {
+      _ = licensed(@ann, @picture_id, scope)
+    }
+    :end_license(pick) => if not @held.is_empty() {
+      license = @held.remove(pick % @held.size)
+      @mara.send(ending(license, "03-10"))
+    }
+  }
+
+  wait(3s)
 }
 
 fn Sitting.scopes(self, status: Status) -> List<Scope> {
@@ -80,6 +96,7 @@ fn Sitting.toggle(edit self, pick: Int) {
   @withheld.retain(day => not scope.period.has(day))
   if @is_ticked(scope) { @withheld.extend(days_in([scope])) }
   @desk.click(box_for(scope))
+  @left_ticked = days_in(@scopes(:available).filter(free => @is_ticked(free)))
 }
 
 fn Sitting.grant(self) {
@@ -157,5 +174,78 @@ test "a piece that has grown while she was away is unticked, unless she had used
     desk.click("End the license")
     desk.back()
     expect ticks(desk, [germany, france.replace("1 Jun", "1 May"), japan]) == expected
+  })
+}
+
+// With `earlier_visit` she opens the request again by a link, uses boxes there, and goes Back to
+// where she had it open before.
+type Way = reload | back | forward | earlier_visit(Picks)
+type Picks = List<Pick> where it.size <= 3
+
+type Change = Step where it is not :toggle(_) | :grant  // what can happen while she's away
+data Trip { toggles: Picks, way: Way, meanwhile: Change? }
+type Trips = List<Trip> where 4 <= it.size <= 8
+
+test "however she comes back, a piece is ticked just if she left all of it ticked" (trips: Trips) {
+  set_time_limit(2m)
+  play(() => {
+    var sitting = Sitting()
+    for trip in trips {
+      for pick in trip.toggles { sitting.toggle(pick) }
+      sitting.leave_and_return(trip.way, trip.meanwhile)
+      for scope in sitting.scopes(:available) {
+        expect sitting.is_ticked(scope)
+          == days_in([scope]).all(day => sitting.left_ticked?.has(day) else true)
+      }
+    }
+
+    sitting.grant()
+  })
+}
+
+fn Sitting.leave_and_return(edit self, way: Way, meanwhile: Change?) {
+  match way {
+    :reload => {}
+    :back => @desk.click("Desk")
+    :forward => @desk.back()
+    :earlier_visit(toggles) => {
+      for link in ["Desk", "Fog for bo"] { @desk.click(link) }
+      for pick in toggles { @toggle(pick) }
+      @desk.back()
+    }
+  }
+
+  match meanwhile {
+    none => {}
+    some(:next_day) => move_clock(24h)  // It's slow to wait out a day with a page open.
+    some(change) => @take_step(change)
+  }
+
+  match way {
+    :reload => @desk.reload()
+    :back | :earlier_visit(_) => @desk.back()
+    :forward => @desk.forward()
+  }
+
+  wait(3s)
+}
+
+test "if the browser can't keep her choice, no box is ticked when she comes back" {
+  is_signed_out = each(true, false)
+  play(() => {
+    (_, desk) = three_pieces()
+    desk.click(france)
+    if is_signed_out {
+      for target in ["Desk", "Sign out"] { desk.click(target) }
+      desk.back()
+      sign_in_by_form(desk, "mara", "a-password")
+    } else {
+      desk.set_storage_full(true)
+      desk.click(japan)
+      expect ticks(desk) == [true, false, false]
+      desk.reload()
+    }
+
+    expect ticks(desk) == [false, false, false]
   })
 }
