@@ -46,6 +46,7 @@ A *right* is one use of a picture, in one territory, on one day.
 17. While an offer is open, nothing else is granted or offered from its request, and nothing that clashes with it is granted or offered to anyone else, however old the screen. To other clients it counts as a license of the same exclusivity. So its client can count on accepting it.
 18. Only its client accepts or turns down an offer, whole and while it's open. Accepting gives them just its rights that haven't passed, at its fee, which never changes afterward.
 19. She can extend an offer that's open, or that has lapsed and whose deadline was at most 14 days ago, unless its client is disabled. The new deadline is later than the old one, and within rule 15's limits. A lapsed offer is then open again, so its request has to be waiting with no other open offer, and all its rights that haven't passed have to be available. A refusal says why, and changes nothing.
+20. Back, Forward and reloading never tick a right that she left unticked.
 
 | | A visitor | Someone who awaits approval | An approved client | The photographer |
 |-|-|-|-|-|
@@ -71,7 +72,8 @@ A *right* is one use of a picture, in one territory, on one day.
 - A period includes its first day and its last.
 - A client's own licenses and offers never clash with their requests, so they can upgrade from shared to exclusive.
 - A waiting request reserves nothing. Of two that want the same rights, the one that's granted or offered them first gets them.
-- Every available piece starts out ticked. Once she has used a box, nothing is ticked for her again until she reopens the request, so a piece that appears or grows is unticked.
+- Every available piece starts out ticked. Once she has used a box, nothing more of that request is ticked for her in that tab, so a piece that appears or grows is unticked. The boxes stay as she last left them, even if she comes back by a link.
+- A request starts afresh when a link opens it in a new tab. If a tab loses her choice, as it does when she signs out, the page where she made it comes back with nothing ticked.
 - Each piece that's granted becomes a license of its own, which can be ended by itself.
 - A license is ended from a day that the photographer picks, which is today at the earliest. If that's on or before its first day, it's canceled.
 - Rights that were ended early aren't offered again to the request that they came from.

@@ -1,5 +1,6 @@
 // What can be licensed. A right is one use of a picture, in one territory, on one day. A scope is
 // how people ask for many at once: some territories, some uses and a period.
+import json { Json }
 import time
 
 pub table Region | label: Str {
@@ -65,6 +66,8 @@ pub type Territories = List<Territory> where not it.is_empty(), "Choose at least
 pub type Uses = List<Use> where not it.is_empty(), "Choose at least one use."
 
 pub data Scope { territories: Territories, uses: Uses, period: Period }
+
+Scope is Json  // for the page, which keeps the ones that she has ticked
 
 // Every right from this day on.
 pub fn everything_from(first: Day) -> Scope {

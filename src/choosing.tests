@@ -249,3 +249,17 @@ test "if the browser can't keep her choice, no box is ticked when she comes back
     expect ticks(desk) == [false, false, false]
   })
 }
+
+// The page puts fields back by itself after Back, as each visit left them.
+test "a piece that she unticked on a later visit stays so on an earlier one that had ticked it" {
+  is_reloaded = each(false, true)
+  play(() => {
+    (_, desk) = three_pieces()
+    for target in [france, "Desk", "Fog for bo", france] { desk.click(target) }
+    expect ticks(desk) == [true, true, true]
+    for target in ["Desk", "Fog for bo", france] { desk.click(target) }
+    if is_reloaded { desk.reload() }
+    for _ in 0..2 { desk.back() }
+    expect ticks(desk) == [true, false, true]
+  })
+}

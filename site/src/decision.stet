@@ -1,5 +1,6 @@
 // The photographer's view of a waiting request's pieces, where she grants, offers or declines them.
 import calls
+import json
 import widgets/dialog
 import widgets/toasts
 import ../../share/rights { Day, Scope }
@@ -9,7 +10,8 @@ import ../../src/requests { ListedRequest }
 import ./carving { PieceList }
 import ./offer_form { OfferForm }
 
-pub view Decision(request: ListedRequest, today: Day) {
+// `has_chosen` is in the address, and says that she has used a box.
+pub view Decision(request: ListedRequest, today: Day, edit has_chosen: Bool) {
   live decision = calls.deciding_on(Carved { id: request.id, pieces: request.pieces })
   live has_offer = request.stage is :offered
   live free = request.pieces
@@ -18,7 +20,7 @@ pub view Decision(request: ListedRequest, today: Day) {
 
   // Every piece is chosen until she uses a box. After that, a piece is chosen only if she has left
   // all of it ticked, since the pieces can change while she looks.
-  var ticked: List<Scope>? = none
+  var ticked = recall_ticked(request.id, @has_chosen)
   live chosen = @free.filter(scope => @ticked?.any(kept => scope.is_within(kept)) else true)
   live decline = if request.pieces.any(it => it.status is :granted) {
     "Decline the rest"
@@ -31,7 +33,10 @@ pub view Decision(request: ListedRequest, today: Day) {
 
   fn choose(scope: Scope, is_chosen: Bool) {
     others = @chosen.filter(other => other != scope)
-    @ticked = if is_chosen { others + [scope] } else { others }
+    scopes = if is_chosen { others + [scope] } else { others }
+    keep_ticked(request.id, scopes)
+    @ticked = scopes
+    @has_chosen = true
   }
 
   fn grant() {
@@ -104,3 +109,20 @@ pub view Decision(request: ListedRequest, today: Day) {
     </dialog.Dialog>
   }
 }
+
+// The tab keeps one choice for each request, so that going Back to an earlier visit can't undo what
+// she unticked on a later one.
+fn keep_ticked(request_id: Str, scopes: List<Scope>) {
+  // If there's no room for this choice, the last one mustn't stand in for it.
+  _ = Storage.set(:session, storage_key(request_id), none)
+  _ = Storage.set(:session, storage_key(request_id), json.encode(scopes))
+}
+
+// Returns none if she has used no box. If her choice has been lost, as by signing out, it's empty.
+fn recall_ticked(request_id: Str, has_chosen: Bool) -> List<Scope>? {
+  kept = Storage.get(:session, storage_key(request_id))
+  if kept is none and not has_chosen { return none }
+  json.try_decode<List<Scope>>(kept else "") else []
+}
+
+fn storage_key(request_id: Str) -> Text { "ticked/{request_id}" }

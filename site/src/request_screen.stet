@@ -12,7 +12,7 @@ import ./offer_list { OfferList }
 import ./preview { Thumbnail }
 import ./rows { LicenseRows, OfferRows, RequestRows }
 
-view RequestScreen(id: Text) at "/requests/{id}" in Shell {
+view RequestScreen(id: Text, edit has_chosen: Bool = false) at "/requests/{id}" in Shell {
   live me = await Server.account.me()
   live page = await Server.request_page.get(id)
   live request = @page.request
@@ -44,7 +44,7 @@ view RequestScreen(id: Text) at "/requests/{id}" in Shell {
       <section class="card stack">
         <h2>"The request, piece by piece"</h2>
         if @request.stage.is_waiting and @me.is_photographer {
-          <Decision request={@request} today={@page.today}/>
+          <Decision key={id} request={@request} today={@page.today} has_chosen={edit @has_chosen}/>
         } else {
           <PieceList pieces={@request.pieces} whole={@request.scope.period}/>
           if @request.stage.is_waiting { <Waiting request={@request}/> }
