@@ -1,8 +1,12 @@
 import test_tabs { css, open_tab }
 import server/scenarios { TestClient, anonymous, checkpoint, kill, start }
 import ./account { joined, mailed_code, photographer, signed_in, stranger }
+import ./license_page
+import ./licenses { licensed }
 import ./main { play }
 import ./people
+import ./pictures { add_picture }
+import ./requests { french_ads }
 import ./reset
 import ./roles { Role }
 
@@ -118,5 +122,81 @@ test "sharing her role approves someone for good, and making them a client doesn
     mara.send(Server.people.set_role(eve_id, :photographer))
     mara.send(Server.people.set_role(eve_id, :client))
     expect unapproved(mara).is_empty()
+  })
+}
+
+// ## Invitations to her role
+
+fn invite_by_name(staff: TestClient, name: Str, role: Role) -> Text {
+  since = checkpoint()
+  staff.send(Server.people.invite(name, "{name}@example.com", role))
+  mailed_code(name, since)
+}
+
+fn accepted(name: Str, code: Str) -> TestClient {
+  anonymous().send(Server.reset.set_password(code, "a-password"))
+  signed_in(name)
+}
+
+const invitees: [Str] = ["al2", "dee", "eve"]
+
+// Returns the id of Al, who has her role, and the codes of three who have been invited to it.
+fn al_and_invitees() -> (Text, List<Text>) {
+  (al, al_id) = invited("al", :photographer)
+  codes: List<Text> = [
+    invite_by_name(al, "al2", :photographer),
+    invite_by_name(al, "dee", :client),
+    invite_by_name(photographer(), "eve", :photographer),
+  ]
+
+  al.send(Server.people.set_role(id_of(al, "dee"), :photographer))
+  (al_id, codes)
+}
+
+test "once an agent loses her role, those who were invited to it come in as clients"
+    with scenarios, test_tabs {
+  buttons: List<Str> = each(
+    ["Disable al@example.com"],
+    ["Make al@example.com a client"],
+    ["Disable al@example.com", "Enable al@example.com"],
+  )
+  play(() => {
+    anns = licensed(joined("ann"), add_picture(photographer(), "Fog"), french_ads("03-01", "05-31"))
+    ((_, codes), office) = (al_and_invitees(), photographer().open_tab("/people"))
+    for button in buttons { office.click(button) }
+    for name in invitees {
+      expect office.is_visible("{name}@example.com · client, invited")
+    }
+
+    kill()
+    start([])
+    for at, name in invitees {
+      newcomer = accepted(name, codes[at])
+      expect newcomer.send(Server.people.list()) fails e and e.kind is :forbidden
+      expect newcomer.send(Server.license_page.get(anns.id)) fails e and e.kind is :not_found
+    }
+  })
+}
+
+test "she can give her role again to someone whose invitation has lost it" with scenarios {
+  play(() => {
+    ((al_id, codes), mara) = (al_and_invitees(), photographer())
+    mara.send(Server.people.set_disabled(al_id, true))
+    mara.send(Server.people.set_role(id_of(mara, "eve"), :photographer))
+    expect accepted("eve", codes[2]).send(Server.account.me()).is_photographer
+  })
+}
+
+test "disabling a client, or someone who hasn't accepted, leaves an invitation alone"
+    with scenarios {
+  play(() => {
+    (mara, _) = (photographer(), joined("cy"))
+    code = invite_by_name(mara, "eve", :photographer)
+    _ = invite_by_name(mara, "flo", :photographer)
+    for name in ["cy", "flo"] {
+      mara.send(Server.people.set_disabled(id_of(mara, name), true))
+    }
+
+    expect accepted("eve", code).send(Server.account.me()).is_photographer
   })
 }
