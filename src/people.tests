@@ -1,3 +1,4 @@
+import tasks
 import test_tabs { css, open_tab }
 import server/scenarios { TestClient, anonymous, checkpoint, kill, start }
 import ./account { joined, mailed_code, photographer, signed_in, stranger }
@@ -198,5 +199,140 @@ test "disabling a client, or someone who hasn't accepted, leaves an invitation a
     }
 
     expect accepted("eve", code).send(Server.account.me()).is_photographer
+  })
+}
+
+type Name = al | bo | cy | di
+
+// An agent is the one who does it, if `by` names one who can sign in. Otherwise she does.
+type Deed =
+  | invite(Name, Role, by: Name)
+  | bring_in_agent(Name)
+  | accept(Name)
+  | set_role(Name, Role, by: Name)
+  | set_disabled(Name, Bool, by: Name)
+  | delete(Name)
+  | restart
+
+type Deeds = List<Deed> where 10 <= it.size <= 24
+
+data ModelAccount {
+  id: Text,
+  role: Role,
+  code: Text?,  // A link ends when it's used, or when they're disabled.
+  is_invited: Bool = true,
+  is_disabled: Bool = false,
+}
+
+fn ModelAccount.is_agent(self) -> Bool { @role is :photographer and not @is_invited }
+
+data Office { mara: TestClient, accounts: Map<Name, ModelAccount> = Map() }
+
+test "an account has her role just if it was given it, and accepted before any agent lost it" (
+  deeds: Deeds,
+) with scenarios {
+  set_time_limit(2m)
+  play(() => {
+    var office = Office { mara: photographer() }
+    for deed in [Deed.bring_in_agent(:al)] + deeds {
+      office.perform(deed)
+      listed = office.mara.send(Server.people.list()).filter(person => person.may_change)
+      expect listed.size == office.accounts.size
+      for person in listed {
+        expect office.accounts.any((_, it) => {
+          (it.id, it.role, it.is_invited, it.is_disabled)
+            == (person.id, person.role, person.is_invited, person.is_disabled)
+        })
+      }
+    }
+
+    // The harm itself, seen by whoever can still come in.
+    for name in office.accounts.keys() {
+      office.perform(:set_disabled(name, false, by: name))
+      office.perform(:accept(name))
+      if office.accounts.get(name)?.is_invited == true { continue }
+      expect signed_in(name.name).post_call(Server.people.list()).status()
+        == if office.accounts.get(name)?.role == :photographer { 200 } else { 403 }
+    }
+  })
+}
+
+fn Office.perform(edit self, deed: Deed) {
+  match deed {
+    :invite(name, role, by) => {
+      if @accounts.get(name) is some(known) and (not known.is_invited or known.is_disabled) {
+        return
+      }
+
+      code = invite_by_name(@caller(by, name), name.name, role)
+      @accounts[name] = ModelAccount { id: id_of(@mara, name.name), role, code }
+    }
+    :bring_in_agent(name) => {
+      @perform(:invite(name, :photographer, by: name))
+      @perform(:accept(name))
+    }
+    :accept(name) => if edit @accounts.get(name) is some(known) {
+      code = known.code.take() else return
+      _ = accepted(name.name, code)
+      known.is_invited = false
+    }
+    :set_role(name, role, by) => if @accounts.get(name) is some(known) {
+      @caller(by, name).send(Server.people.set_role(known.id, role))
+      is_dismissal = role is :client and known.is_agent()
+      @accounts[name] = ModelAccount { ..known, role }
+      if is_dismissal { @lower_invitations() }
+    }
+    :set_disabled(name, is_disabled, by) => if @accounts.get(name) is some(known) {
+      @caller(by, name).send(Server.people.set_disabled(known.id, is_disabled))
+      is_dismissal = is_disabled and not known.is_disabled and known.is_agent()
+      code = if is_disabled { none } else { copy known.code }
+      @accounts[name] = ModelAccount { ..known, is_disabled, code }
+      if is_dismissal { @lower_invitations() }
+    }
+    :delete(name) => if @accounts.get(name) is some(known) and known.is_invited {
+      @mara.send(Server.people.withdraw(known.id))
+      _ = @accounts.swap_remove(name)
+    }
+    :restart => {
+      kill()
+      start([])
+    }
+  }
+}
+
+fn Office.caller(self, by: Name, subject: Name) -> TestClient {
+  can_act = by != subject and @accounts.get(by) is some(it) and it.is_agent() and not it.is_disabled
+  if can_act { signed_in(by.name) } else { @mara }
+}
+
+fn Office.lower_invitations(edit self) {
+  for _, edit known in @accounts {
+    if known.is_invited { known.role = :client }
+  }
+}
+
+test "an agent can't slip an invitation to her role past his own dismissal" with scenarios {
+  is_disabled = each(true, false)
+  play(() => {
+    ((al, al_id), mara) = (invited("al", :photographer), photographer())
+    _ = invite_by_name(al, "dee", :client)
+    racing = [
+      Server.people.invite("al2", "al2@example.com", :photographer),
+      Server.people.set_role(id_of(al, "dee"), :photographer),
+    ]
+
+    dismissal = if is_disabled {
+      Server.people.set_disabled(al_id, true)
+    } else {
+      Server.people.set_role(al_id, :client)
+    }
+
+    simulate(only: [], () => {
+      _ = tasks.map_index(3, i => {
+        if i < 2 { _ = al.post_call(racing[i]) } else { mara.send(dismissal) }
+      })
+
+      expect mara.send(Server.people.list()).all(it => not it.is_invited or it.role is :client)
+    })
   })
 }
