@@ -47,6 +47,7 @@ A *right* is one use of a picture, in one territory, on one day.
 18. Only its client accepts or turns down an offer, whole and while it's open. Accepting gives them just its rights that haven't passed, at its fee, which never changes afterward.
 19. She can extend an offer that's open, or that has lapsed and whose deadline was at most 14 days ago, unless its client is disabled. The new deadline is later than the old one, and within rule 15's limits. A lapsed offer is then open again, so its request has to be waiting with no other open offer, and all its rights that haven't passed have to be available. A refusal says why, and changes nothing.
 20. Back, Forward and reloading never tick a right that she left unticked.
+21. Once someone who has accepted her role is disabled or made a client, no invitation that was unaccepted then gives it, unless it's given again afterward. Each becomes a client's, whoever sent it, and enabling the agent doesn't restore it.
 
 | | A visitor | Someone who awaits approval | An approved client | The photographer |
 |-|-|-|-|-|
@@ -58,6 +59,7 @@ A *right* is one use of a picture, in one territory, on one day.
 
 ## Other rules that a user would notice
 - Her desk says how many are waiting for approval, without the disabled ones, and links to the People screen, which lists them first. She turns one down by disabling them, and has to enable them again before she can approve them.
+- Making a disabled agent a client also turns the waiting invitations into clients', as rule 21 says. Disabling one who is already disabled changes nothing.
 - An address that has joined can't also be invited, so she approves it instead.
 - A disabled client's waiting requests leave her desk, each picture's page, the rivals beside other requests, and each license's page. Her table of requests keeps only those from which something was granted, even if that has since been ended. However many are left out, they mustn't slow those screens noticeably.
 - Each of those requests still opens by its link and can be decided there, and all come back if she enables the client. She can't make them an offer, or extend one. Their licenses and open offers stand, are listed, and still clash.

@@ -5,7 +5,7 @@
 // read what's private to them. People choose their own passwords, by a link that's mailed to them.
 import calls
 import server/backend { After, Staff, Tx }
-import server/members
+import server/members { Member }
 import server/password_reset
 import server/rules
 import ./account
@@ -112,7 +112,9 @@ export mutation approve(_: Staff, edit db: State, edit tx: Tx, id: Text) {
 export mutation set_role(staff: Staff, edit db: State, edit tx: Tx, id: Text, role: Role) {
   claim db.changes_only_standing(old db, id)
 
+  is_dismissal = role is :client and tx.members.get(id) is some(member) and is_agent(member)
   members.set_role(edit tx, id, role.rank(), members.as_staff(staff), database)
+  if is_dismissal { lower_invitations(staff, edit tx) }
   if role is :photographer { db.applicants.remove(id) }
 }
 
@@ -128,10 +130,27 @@ export mutation set_disabled(
   claim db.changes_only_standing(old db, id) and identical(db.applicants, (old db).applicants)
 
   if is_disabled {
+    is_dismissal = tx.members.get(id) is some(member) and is_agent(member) and not member.disabled
     members.disable(edit tx, id, members.as_staff(staff), database)
+    if is_dismissal { lower_invitations(staff, edit tx) }
   } else {
     members.enable(edit tx, id, members.as_staff(staff), database)
   }
 
   db.copy_disabled(tx.members, id)
+}
+
+// Whether they've accepted her role. That includes the first photographer.
+fn is_agent(member: Member) -> Bool {
+  roles.with_rank(member.role) is :photographer and not member.invited
+}
+
+// Makes every invitation a client's. An agent who has lost her role may hold any of their links,
+// and nothing records who sent one or gave it its role.
+fn lower_invitations(staff: Staff, edit tx: Tx) {
+  for member in tx.members.list().items {
+    if member.invited and roles.with_rank(member.role) is :photographer {
+      members.set_role(edit tx, member.id, Role.client.rank(), members.as_staff(staff), database)
+    }
+  }
 }
