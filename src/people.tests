@@ -1,7 +1,7 @@
 import tasks
-import test_tabs { css, open_tab }
+import test_tabs { BrowserTab, css, open_tab }
 import server/scenarios { TestClient, anonymous, checkpoint, kill, start }
-import ./account { joined, mailed_code, photographer, signed_in, stranger }
+import ./account { join_with_address, joined, mailed_code, photographer, signed_in, stranger }
 import ./license_page
 import ./licenses { licensed }
 import ./main { play }
@@ -334,5 +334,37 @@ test "an agent can't slip an invitation to her role past his own dismissal" with
 
       expect mara.send(Server.people.list()).all(it => not it.is_invited or it.role is :client)
     })
+  })
+}
+
+// ## On a phone
+
+// Nothing that matches is cut off, or lies beyond the screen's edge.
+fn expect_whole(tab: BrowserTab, selector: Str, width: Int = 390) {
+  expect not tab.overflows_horizontally(css("html, {selector}, {selector} *"))
+  boxes = tab.bounding_boxes(css("{selector}, {selector} *"))
+  expect not boxes.is_empty()
+  expect boxes.all(box => box.x >= 0.0 and box.x + box.width <= F64(width))
+}
+
+test "on a phone she can tell an applicant from an impostor with a longer address"
+    with scenarios, test_tabs {
+  real = "ann.lindqvist@northlightbooks.example"
+  fake = "{real}.evil.test"
+  play(() => {
+    for email in [real, fake] { join_with_address("Ann Lindqvist", email) }
+    office = photographer().open_tab("/people")
+    office.resize(390, 800)
+    expect office.texts(css(".applicants small"))
+      == ["{real} · client, not approved", "{fake} · client, not approved"]
+    expect_whole(office, ".applicants li")
+
+    office.click("Make {fake} a photographer")
+    expect office.has_text(css("dialog"), fake)
+    expect_whole(office, "dialog")
+    for target in ["Cancel", "Approve {real}", "Disable {fake}"] { office.click(target) }
+    expect office.texts(css(".wide small"))[1..]
+      == ["{real} · client", "{fake} · client, not approved, disabled"]
+    expect_whole(office, ".wide li")
   })
 }
