@@ -368,3 +368,31 @@ test "on a phone she can tell an applicant from an impostor with a longer addres
     expect_whole(office, ".wide li")
   })
 }
+
+test "wherever she's shown an address she can read all of it, however long it or its name is"
+    with scenarios, test_tabs {
+  set_time_limit(2m)
+  longest = "{"w".repeat(64)}@{"{"w".repeat(59)}.".repeat(3)}example"
+  (name, email): (UserName, Text) = each(("Ann", longest), ("W".repeat(100), "ann@example.com"))
+  width = each(320, 390, 1_280)
+  play(() => {
+    mara = photographer()
+    join_with_address(name, email)
+    mara.send(Server.people.invite(name, "i{email[1..]}", :photographer))
+    office = mara.open_tab("/people")
+    office.resize(width, 800)
+    expect office.count(css("main li")) == 3
+    expect_whole(office, "main li", width)
+
+    office.click("Make {email} a photographer")
+    expect office.has_text(css("dialog"), email)
+    expect_whole(office, "dialog", width)
+    for target in ["Cancel", "Approve {email}"] { office.click(target) }
+    expect_whole(office, "main li", width)
+
+    office.visit("/pictures/{add_picture(mara, "Fog")}/request")
+    office.type("Client", name)
+    expect office.has_text(css("[role=listbox]"), email)
+    expect_whole(office, "[role=listbox]", width)
+  })
+}
