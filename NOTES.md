@@ -60,6 +60,7 @@ A *right* is one use of a picture, in one territory, on one day.
 ## Other rules that a user would notice
 - Her desk says how many are waiting for approval, without the disabled ones, and links to the People screen, which lists them first. She turns one down by disabling them, and has to enable them again before she can approve them.
 - Making a disabled agent a client also turns the waiting invitations into clients', as rule 21 says. Disabling one who is already disabled changes nothing.
+- Each row on the People screen shows the whole address, role and marks, even on a phone, with no sideways scrolling. The confirmation for sharing her role gives the whole address too, and so does the list of clients where she enters a request.
 - An address that has joined can't also be invited, so she approves it instead.
 - A disabled client's waiting requests leave her desk, each picture's page, the rivals beside other requests, and each license's page. Her table of requests keeps only those from which something was granted, even if that has since been ended. However many are left out, they mustn't slow those screens noticeably.
 - Each of those requests still opens by its link and can be decided there, and all come back if she enables the client. She can't make them an offer, or extend one. Their licenses and open offers stand, are listed, and still clash.

@@ -12,6 +12,7 @@ h1 { font-size: 2rem; font-weight: 500 }
 h1 a { color: inherit; text-decoration: none }
 .brand { font-family: var(--font-heading); font-size: 1.15rem }
 .account { display: flex; align-items: center; gap: .5rem; color: inherit; text-decoration: none }
+dialog :is(h2, p) { overflow-wrap: anywhere }  /* They may have a long name or address. */
 dialog.offer-form { width: 42rem }
 .short-form { max-width: 28rem }
 .problem { display: grid; justify-items: center; gap: 1rem; padding: 5rem 1rem; text-align: center }

@@ -34,7 +34,7 @@ view ClientRequestScreen(id: Text) at "/pictures/{id}/request" in Shell {
         on.input={@typed = value}
         on.pick={@typed = label(value)}
       >
-        view row(person) { "{label(person)}" }
+        view row(person) { <span class="choice">{label(person)}</span> }
       </combobox.Combobox>
       <small class="muted">
         "If they aren't listed, " <a href="/people">"invite them"</a> " first."

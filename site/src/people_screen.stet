@@ -66,7 +66,7 @@ view PersonRow(person: Person) {
     is_sure = role is :client
       or await dialog.confirm(
         "Share your desk with {person.name}?",
-        photographer_powers,
+        "Their address is {person.email}. {photographer_powers}",
         "Share it",
       )
     if is_sure { await Server.people.set_role(person.id, role) }
