@@ -53,6 +53,25 @@ test "a title with a second space, or a pasted one that doesn't break, is the sa
   })
 }
 
+pub fn renaming(id: Str, from: Title, to: Title) -> calls.ExportCall<Details> {
+  Server.pictures.update(id, Edit.of(Details { title: from }, Details { title: to }))
+}
+
+test "a title isn't listed again with another kind of i, or with the mark for a pasted image"
+    with scenarios {
+  play(() => {
+    mara = photographer()
+    titles: List<Title> = ["Fog", "Kızkulesi", "İzmir", "Église", "Sea"]
+    ids = titles.map(title => add_picture(mara, title))
+    again: Title = each("KIZKULESİ", "Kizkulesi", "izmir", "Fog\u{fffc}", "IZMIR")
+    refusal = "Another picture already has that title."
+    expect add_picture(mara, again) fails e and e.message == refusal
+    expect mara.send(renaming(ids[4], "Sea", again)) fails e and e.message == refusal
+    _ = add_picture(mara, "Eglise")
+    expect mara.send(renaming(ids[2], "İzmir", "İZMİR")).title == "İZMİR"
+  })
+}
+
 // A title as it reads is its words. The rest is what a keyboard or a paste may add.
 type Word = fog | eglise | foge
 type Gap = space | spaces | no_break | thin | tab | new_line
