@@ -73,15 +73,25 @@ test "a title isn't listed again with another kind of i, or with the mark for a 
 }
 
 // A title as it reads is its words. The rest is what a keyboard or a paste may add.
-type Word = fog | eglise | foge
+type Word = fog | eglise | foge | ile | circumflexed_ile
+type LetterI = plain | dotless | dotted_capital | with_separate_dot
 type Gap = space | spaces | no_break | thin | tab | new_line
-type Unseen = nothing | soft_hyphen | zero_width | word_joiner | direction_mark
-data Typed { word: Word, is_capitals: Bool, unseen: Unseen, gap: Gap }
+type Unseen = nothing | soft_hyphen | zero_width | word_joiner | direction_mark | image | annotation
+data Typed { word: Word, letter_i: LetterI, is_capitals: Bool, unseen: Unseen, gap: Gap }
 
 table spelled(word: Word) -> Str {
-  :fog    => "Fog"
-  :eglise => "Église"
-  :foge   => "Foge"
+  :fog              => "Fog"
+  :eglise           => "Église"
+  :foge             => "Foge"
+  :ile              => "ile"
+  :circumflexed_ile => "i\u{302}le"
+}
+
+table i_text(letter: LetterI) -> Str {
+  :plain             => "i"
+  :dotless           => "ı"
+  :dotted_capital    => "İ"
+  :with_separate_dot => "i\u{307}"
 }
 
 table gap_text(gap: Gap) -> Str {
@@ -99,10 +109,13 @@ table unseen_text(unseen: Unseen) -> Str {
   :zero_width     => "\u{200b}"
   :word_joiner    => "\u{2060}"
   :direction_mark => "\u{200e}"
+  :image          => "\u{fffc}"
+  :annotation     => "\u{fff9}\u{fffa}\u{fffb}"
 }
 
 fn Typed.text(self) -> Text {
-  word = if @is_capitals { unicode.upper(spelled(@word)) } else { Text(spelled(@word)) }
+  letters = spelled(@word).replace("i", i_text(@letter_i))
+  word = if @is_capitals { unicode.upper(letters) } else { letters }
   unseen = unseen_text(@unseen)
   "{unseen}{word}{unseen}{gap_text(@gap)}{unseen}"
 }
@@ -121,6 +134,20 @@ test "a title is refused just when another has the same words, however they were
       expect mara.post_call(adding).status() == if is_new { 200 } else { 400 }
     }
   })
+}
+
+test "a letter is the same in capitals or in parts, and differs without its accents, but for İ" {
+  for code in 0..0x20000 {
+    letter = Char.of(u32(code)) else continue
+    if not unicode.is_upper(letter) and not unicode.is_lower(letter) { continue }
+    (title, parts) = ("{letter}", unicode.nfd("{letter}"))
+    for same in [unicode.upper(title), unicode.lower(title), copy parts] {
+      expect title_key(same) == title_key(title)
+    }
+
+    bare = unicode.split_where(parts, it => unicode.mark_category(it) is not none).join("")
+    expect (title_key(bare) == title_key(title)) == (bare == parts or letter == 'İ')
+  }
 }
 
 test "of two pictures that are added at once, whose titles differ only in capitals, one is refused"
