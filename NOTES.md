@@ -36,7 +36,7 @@ A *right* is one use of a picture, in one territory, on one day.
 7. The photographer grants or offers just what she saw. If the pieces have changed since, nothing is granted or offered, and she's told.
 8. The past is never rewritten. No license is granted for a day that has passed, or loses one. A license can only get shorter, and is never deleted.
 9. What a request asks for never changes, and once it's declined or withdrawn, nothing more is granted or offered from it.
-10. No two pictures have the same title, whatever their capitals, spacing or unseen marks, since one photograph listed twice could be sold exclusively twice.
+10. No picture is added with another's title or renamed to it, whatever their capitals, spacing or unseen marks, since one photograph listed twice could be sold exclusively twice. I, i, İ and ı count as one letter.
 11. A client can make at most 100 requests after the newest one that was granted anything, outright or by an accepted offer, so that one account can't bury the desk. Withdrawn and declined ones count. The photographer can always enter another for them.
 12. Someone who joins by themselves awaits approval. Until then no request can be added in their name, even by the photographer, and they learn nothing about any request, offer or license. Nor are they told that anything is free.
 13. Only the photographer approves someone, and it's never taken back. An account is approved if she invited it or has given it her role, or if it was saved before there were approvals.
@@ -67,7 +67,8 @@ A *right* is one use of a picture, in one territory, on one day.
 - A retired picture takes no new requests. Its licenses stand, and its waiting requests can still be decided, or be made an offer.
 - A picture's preview is optional. The page shrinks it to 1,000 pixels, so the original never reaches the server.
 - A license that was agreed elsewhere is recorded by entering a request for its client, from today on, and granting it. A client with requests can be disabled, but not deleted, and their licenses stand.
-- A title that differs in anything that shows, such as an accent or a curly apostrophe, is another title.
+- A title that differs in anything else that shows, such as an accent or a curly apostrophe, is another title.
+- Saved pictures whose titles now count as the same keep their licenses, and can be requested, retired, captioned or given a free title. Neither can be given another spelling of the title that they share.
 - A client is mailed each grant, refusal, early ending, offer, extension and retraction. Accepting an offer brings the grant's mail, with the fee. Declining a request with an open offer sends just the refusal, which says that the offer has ended. A lapse sends nothing.
 - The photographer is mailed each offer that's accepted, turned down or ended by a withdrawal, and a new request, unless that client made another in the hour before. So is anyone who shares her role, from when they accept it until they lose it.
 - She's mailed when someone joins, unless she was told of another in the hour before. Those who join in that hour get no mail of their own later. Mail that an outage has held up can arrive together.

@@ -50,10 +50,12 @@ export mutation set_retired(staff: Staff, edit db: State, id: Text, is_retired: 
   db.pictures.put(id, Picture { ..db.picture(User.of_staff(staff), id), is_retired })
 }
 
-// Returns the title without the spaces around it, unless a picture other than `id` has it.
+// Returns the title without the spaces around it, unless a picture other than `id` has it. A
+// picture can always keep the very title that it has.
 fn free_title(db: State, id: Str, typed: Str) -> Title {
   title = Title.of(unicode.trim(typed)) else fail calls.invalid("Enter a title.", field: "title")
-  if db.pictures.find(it => it.title, title_key(title)) is some((other_id, _)) and other_id != id {
+  if db.pictures.get(id)?.title == title { return title }
+  if db.pictures.all_with_key(it => it.title, title_key(title)).keys().any(other => other != id) {
     fail calls.invalid("Another picture already has that title.", field: "title")
   }
 

@@ -61,6 +61,16 @@ pub State is saved_state.Stored {
       tx.keeps_rule("only the photographer changes a picture, and none is removed", her_pictures)
     proved require kept_pictures
 
+    titles_differ = pictures.all_changes(before.pictures, (id, old_row, new_row) => {
+      picture = new_row else return true
+      namesakes = pictures.all_with_key(it => it.title, title_key(picture.title)).keys()
+      old_row?.title == picture.title or namesakes.all(other_id => other_id == id)
+    })
+
+    kept_titles_differ =
+      tx.keeps_rule("a picture is never given a title that another has", titles_differ)
+    proved require kept_titles_differ
+
     fair_requests = requests.all_changes(before.requests, (_, old_row, new_row) => {
       stored = new_row else return false
       request = stored.read(private_rows.read_as(stored.owner)) else return false

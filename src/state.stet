@@ -33,8 +33,25 @@ pub type Title = Text
 // Two titles have the same key if they read the same, whatever their capitals, the spaces between
 // their words, and the unseen marks that a paste can bring.
 pub fn title_key(title: Str) -> Text {
-  seen = unicode.split_where(title, unicode.is_default_ignorable).join("")
-  unicode.name_key(unicode.words(seen).join(" "))
+  seen = unicode.split_where(title, is_unseen).join("")
+  with_plain_i(unicode.name_key(unicode.words(seen).join(" ")))
+}
+
+// Unicode's own list leaves out the marks for an annotation or an image, which don't show either.
+fn is_unseen(letter: Char) -> Bool {
+  unicode.is_default_ignorable(letter) or letter is '\u{fff9}'..='\u{fffc}'
+}
+
+// Turkish pairs I with ı and İ with i, so all four count as one letter. In lower case, İ is an i
+// with a separate dot, which may come after other accents.
+fn with_plain_i(lowered: Str) -> Text {
+  var plain = "", is_on_i = false
+  for letter in unicode.nfd(lowered.replace("ı", "i")).chars {
+    if unicode.mark_category(letter) is none { is_on_i = letter == 'i' }
+    if not (is_on_i and letter == '\u{307}') { plain.push_char(letter) }
+  }
+
+  unicode.nfc(plain)
 }
 
 // A picture is retired and never removed, since its licenses still need it.
@@ -43,12 +60,12 @@ pub data Picture { title: Title, caption: Note, is_retired: Bool = false, previe
 // `version` goes in the image's address, so that a browser notices when it's replaced.
 pub data Preview { file: SavedFile, version: Text }
 
+// `title` isn't unique, since an earlier release saved titles that now count as the same. A rule
+// keeps any more from being saved.
 pub data PictureIndexes { title: store.Index<Text> }
 
 pub PictureIndexes is store.Indexes<Text, Picture> {
-  fn add_keys(edit self, _id: Text, picture: Picture) {
-    @title.add_unique(title_key(picture.title))
-  }
+  fn add_keys(edit self, _id: Text, picture: Picture) { @title.add(title_key(picture.title)) }
 }
 
 pub data RequestIndexes { client: store.Index<Text> }

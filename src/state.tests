@@ -82,6 +82,23 @@ test "only the photographer changes a picture, and none is removed" {
   expect not is_allowed("mara", current => current.pictures.remove("fog"))
 }
 
+test "a picture is never given a title that another has, though it may keep one" {
+  var before = sample_state()
+  for (id, title) in [("dotted", Title("İzmir")), ("plain", Title("izmir"))] {
+    before.pictures.insert(id, Picture { title, caption: "" })
+  }
+
+  (id, title, is_fair): (Str, Title, Bool) = each(
+    ("new", "HARBOR FOG", false),
+    ("fog", "HARBOR FOG", true),
+    ("fog", "izmir", false),
+    ("plain", "İzmir", false),
+    ("plain", "izmir", true),
+  )
+  picture = Picture { title, caption: "At dawn" }
+  expect is_allowed_from(before, "mara", current => current.pictures.put(id, picture)) == is_fair
+}
+
 test "nobody can put a request in another client's name" {
   expect is_allowed("ann", current => current.put_request("new", request_by("ann")))
   expect not is_allowed("bo", current => current.put_request("new", request_by("ann")))
