@@ -4,8 +4,10 @@
 // had been extended to 15 March.
 import calls { Edit }
 import server/scenarios { TestClient, kill, start }
+import ../share/rights { day }
 import ./account { photographer, signed_in }
 import ./decisions { grant_free }
+import ./desk
 import ./licenses
 import ./main { play_on }
 import ./offers { wait_until }
@@ -60,5 +62,12 @@ test "two saved pictures whose titles count as one keep their licenses, and can 
     seen = Details { title: "izmir", caption: "The bay" }
     _ = mara.send(Server.pictures.update(plain, Edit.of(seen, Details { title: "İzmir at night" })))
     expect bo.send(Server.pictures.list()).map(it => it.details.title) == ["Fog", "İzmir at night"]
+  })
+}
+
+test "the desk tells of the lapse of a saved offer that was extended past a newer one" {
+  play_on_saved(() => {
+    wait_until("2027-03-16T00:00:00Z")
+    expect photographer().send(Server.desk.get()).lapses.values() == [day("2027-03-15")]
   })
 }

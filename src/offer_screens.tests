@@ -439,6 +439,29 @@ test "her desk tells of a lapse only for a request's newest offer, even once it'
   })
 }
 
+test "her desk goes by an older offer that she has extended since a newer one ended" {
+  (is_second_retracted, is_first_accepted) = each((false, false), (false, true), (true, false))
+  play(() => {
+    fog = Fog()
+    first = fog.offer()
+    wait_until("2027-03-09T12:00:00Z")
+    second = fog.offer(Proposal { ..usual_terms(), deadline: date("2027-03-10") })
+    if is_second_retracted { fog.mara.send(Server.decisions.retract(second)) }
+    wait_until("2027-03-11T12:00:00Z")
+    expect lapses_on_desk(fog)[1..] == if is_second_retracted { [] } else { [lapsed_on(10)] }
+
+    fog.mara.send(extending(first, "03-15"))
+    wait_until("2027-03-12T12:00:00Z")
+    if is_first_accepted { fog.bo.send(Server.offers.accept(first)) }
+    wait_until("2027-03-16T00:00:00Z")
+    expect lapses_on_desk(fog)[1..] == if is_first_accepted { [] } else { [lapsed_on(15)] }
+    expect fog.mara.open_tab("/requests/{fog.bos}").texts(css(".offer-standing")) == [
+      if is_second_retracted { "Retracted" } else { "Lapsed" },
+      if is_first_accepted { "Accepted" } else { "Lapsed" },
+    ]
+  })
+}
+
 // ## On a phone
 
 test "an offer's fee stays on one line on a phone" {
