@@ -1,10 +1,12 @@
 import test_tabs { css }
+import time { Date }
 import server/scenarios { TestClient, becomes_true, kill, set_disk_fault, start, wait }
-import ../share/rights { scope }
+import ../share/rights { day, day_of, scope }
 import ./account { joined, photographer, stranger }
-import ./decisions { grant_free }
+import ./decisions { Proposal, grant_free }
 import ./licenses { ending, licensed }
 import ./main { play }
+import ./offers { Fog, usual_terms }
 import ./people { approve_by_name, id_of }
 import ./pictures { add_picture }
 import ./licensing { Wanted }
@@ -136,5 +138,48 @@ test "a disabled client's request stays off her desk after a restart, even on a 
     set_disk_fault(each(:ok, :full))
     start([])
     expect mara.send(Server.desk.get()).ready.is_empty()
+  })
+}
+
+type Ahead = Int where 0 <= it <= 1  // days to the deadline
+type Pick = Int where 0 <= it <= 3   // an offer, in the order that they were made
+type End = lapse | accept | turn_down | retract
+
+// One of a request's offers is open for a while. It's a new one, unless she can extend `pick`.
+data Spell { pick: Pick, ahead: Ahead, end: End, waits_a_day: Bool }
+type Spells = List<Spell> where 4 <= it.size <= 8
+
+test "a row tells of a lapse just when the offer that was open most recently lapsed" (
+  spells: Spells,
+) {
+  set_time_limit(2m)
+  play(() => {
+    fog = Fog()
+    var made = List<Text>()
+    for Spell { pick, ahead, end, waits_a_day } in spells {
+      deadline = Date.from_day_number(day_of(Clock.now()) + ahead)
+      is_extended = made.get(pick) is some(id)
+        and fog.mara.post_call(Server.decisions.extend(id, deadline)).status() == 200
+      if not is_extended {
+        // Each is for a day of its own, so that accepting one leaves the others free.
+        only = Date.from_day_number(day("2029-01-01") + made.size)
+        terms = Proposal { ..usual_terms(), first: only, last: only, deadline }
+        made.push(fog.offer(terms))
+      }
+
+      overview = fog.mara.send(Server.desk.get())
+      expect overview.offers.size == 1 and overview.lapses.is_empty()
+      open_id = overview.offers[0].id
+      match end {
+        :lapse => wait(24h * (ahead + 1))
+        :accept => fog.bo.send(Server.offers.accept(open_id))
+        :turn_down => fog.bo.send(Server.offers.turn_down(open_id))
+        :retract => fog.mara.send(Server.decisions.retract(open_id))
+      }
+
+      if waits_a_day { wait(24h) }
+      expect fog.mara.send(Server.desk.get()).lapses.get(fog.bos)
+        == if end is :lapse { deadline.day_number() } else { none }
+    }
   })
 }

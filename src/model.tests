@@ -65,7 +65,13 @@ type Action =
 
 type Actions = List<Action> where 16 <= it.size <= 30
 
-data ModelRequest { id: Text, asking: Asking, rights: List<Right>, closed_as: Status? = none }
+data ModelRequest {
+  id: Text,
+  asking: Asking,
+  rights: List<Right>,
+  closed_as: Status? = none,
+  last_open: Int? = none,  // which of the offers was its open one most recently
+}
 
 data ModelLicense { request: Int, granted: List<Right>, held: List<Right>, fee: Fee? = none }
 
@@ -314,6 +320,7 @@ fn Run.offer(edit self, index: Int, offering: Offering) {
 
   call = Server.decisions.offer(Seen.of(seen), chosen, proposal)
   if is_fair {
+    @model.requests[index].last_open = @model.offers.size
     @model.offers.push(ModelOffer { id: @mara.send(call), request: index, pieces, fee, deadline })
   } else {
     expect @mara.post_call(call).status() == 400
@@ -361,6 +368,7 @@ fn Run.extend(edit self, index: Int, deadline: Day) {
   if not is_fair { return }
   earlier_deadlines = offer.earlier_deadlines + [offer.deadline]
   @model.offers[index] = ModelOffer { ..offer, deadline, standing: :open, earlier_deadlines }
+  @model.requests[offer.request].last_open = index
 }
 
 // Single actions seldom come in this order by chance.
@@ -482,9 +490,9 @@ fn Run.compare_lists(self, viewer: TestClient, may_see: fn(Asking) -> Bool) {
   }
 
   for index in waiting {
-    newest = @model.offers.last_where(offer => offer.request == index)
+    latest = @model.requests[index].last_open.map(at => copy @model.offers[at])
     expect desk_lists.lapses.get(@model.requests[index].id)
-      == if newest?.standing == :lapsed { newest?.deadline } else { none }
+      == if latest?.standing == :lapsed { latest?.deadline } else { none }
   }
 
   open =
