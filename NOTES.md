@@ -4,7 +4,7 @@
 The ticket on extending offers left these open. Each says what the app does until the owner decides.
 
 - **What if some of a lapsed offer's rights have gone since?** Extending it is refused, since rules 1 and 17 come first and its rights can't change. She can make a new offer of what's left. Days that have passed don't count, and nor do rights that went and have come free again.
-- **Can a lapsed offer be extended after a newer one was made from its request?** It can, unless that one is open or has taken any of its rights. "Newest" still means the last that was made, so her desk doesn't tell of the older one's second lapse.
+- **Can a lapsed offer be extended after a newer one was made from its request?** It can, unless that one is open or has taken any of its rights.
 - **Can a lapsed offer be extended after its request is declined or withdrawn?** It can't, by rule 9, though it's still marked "Lapsed".
 
 The owner has decided these, and each says what the app has to do.
@@ -48,6 +48,7 @@ A *right* is one use of a picture, in one territory, on one day.
 19. She can extend an offer that's open, or that has lapsed and whose deadline was at most 14 days ago, unless its client is disabled. The new deadline is later than the old one, and within rule 15's limits. A lapsed offer is then open again, so its request has to be waiting with no other open offer, and all its rights that haven't passed have to be available. A refusal says why, and changes nothing.
 20. Back, Forward and reloading never tick a right that she left unticked.
 21. Once someone who has accepted her role is disabled or made a client, no invitation that was unaccepted then gives it, unless it's given again afterward. Each becomes a client's, whoever sent it, and enabling the agent doesn't restore it.
+22. Her desk tells of a lapse just when the request's most recently open offer lapsed, whichever was made last.
 
 | | A visitor | Someone who awaits approval | An approved client | The photographer |
 |-|-|-|-|-|
@@ -87,7 +88,7 @@ A *right* is one use of a picture, in one territory, on one day.
 - Her desk lists open offers by themselves, soonest deadline first, and their requests leave its other lists. A client's first screen lists their own.
 - A calendar marks the holds that its reader may see: all of them for her, and their own for a client. Her page for a request names the offers in its way, with their clients and deadlines.
 - A request's page keeps all its offers, newest first, and says how each ended. One that was extended also gives the deadline that it was made with, but none in between.
-- If a request's newest offer has lapsed, its row on her desk says so, with that offer's last deadline, whether it's ready or blocked and however long ago that was.
+- A row on her desk that tells of a lapse gives that offer's last deadline, whether the request is ready or blocked and however long ago that was.
 - A fee stays on one line, even on a phone.
 - A license from an offer shows the whole offer's fee, even after it's ended early. One that's granted outright has none.
 - If the server's clock is put back to before an offer lapsed, it's open again until its deadline. It can't be accepted while any of its rights has gone elsewhere, since rule 1 comes first.

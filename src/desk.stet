@@ -11,7 +11,8 @@ import ./state { State }
 pub data Desk {
   ready: List<ListedRequest>,  // These have an available piece. The oldest is first.
   blocked: List<ListedRequest>,
-  lapses: Map<Text, Day>,     // by request id, the deadline of its newest offer if that has lapsed
+  // by request id, the deadline of its most recently open offer, if that has lapsed
+  lapses: Map<Text, Day>,
   offers: List<ListedOffer>,  // the open ones, whose requests are in neither list, by deadline
   licenses_in_force: Int,
   ending_soon: List<ListedLicense>,  // These end within 30 days. The soonest is first.
@@ -44,11 +45,10 @@ export query get(user: User, db: State, now: Now) -> Desk {
   }
 }
 
-// `made` is oldest first.
 fn lapses(waiting: [ListedRequest], made: [(Text, Offer)], today: Day) -> Map<Text, Day> {
   waiting_ids = Set.of(waiting.map(request => request.id))
   var found = Map<Text, Day>()
-  for (_, offer) in made {
+  for (_, offer) in made.sorted_by(row => row.1.open_until()) {
     if waiting_ids.has(offer.request_id) and offers.standing(offer, today) is :lapsed {
       found[offer.request_id] = offer.deadline
     } else {

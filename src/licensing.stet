@@ -3,7 +3,7 @@
 import ../share/fees { Fee }
 import ../share/offering
 import ../share/pieces { Layers, Piece, Status }
-import ../share/rights { Day, Right, Scope }
+import ../share/rights { Day, Right, Scope, day_of }
 
 pub type Note = Text where it.char_count() <= 2_000, "Keep this to 2,000 characters."
 
@@ -114,6 +114,12 @@ pub fn Closing.outcome(self) -> Outcome {
 }
 
 pub fn Offer.is_open(self, today: Day) -> Bool { @outcome is none and today <= @deadline }
+
+// The last day on which it's open, and whether it stays open to that day's end. A request has one
+// open offer at a time, so the one that was open most recently has the greatest of these.
+pub fn Offer.open_until(self) -> (Day, Bool) {
+  if @outcome is some(outcome) { (day_of(outcome.at), false) } else { (@deadline, true) }
+}
 
 pub spec fn Offer.holds(self, right: Right, today: Day) -> Bool {
   @outcome is none and today <= @deadline and any scope in @scopes { scope.covers(right) }

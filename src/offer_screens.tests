@@ -422,7 +422,7 @@ test "her desk tells of a lapse, and of the next one after she extends the offer
   })
 }
 
-test "her desk tells of a lapse only for a request's newest offer, even once it's blocked" {
+test "her desk tells of a lapse only for the offer that was open last, even once it's blocked" {
   play(() => {
     fog = Fog()
     (_, _) = (fog.ask_for_cy(), fog.offer())
