@@ -1,11 +1,9 @@
 # Notes
 
 ## Open questions about the spec
-The ticket on extending offers left these open. Each says what the app does until the owner decides.
+This says what the app does until the owner decides.
 
-- **What if some of a lapsed offer's rights have gone since?** Extending it is refused, since rules 1 and 17 come first and its rights can't change. She can make a new offer of what's left. Days that have passed don't count, and nor do rights that went and have come free again.
-- **Can a lapsed offer be extended after a newer one was made from its request?** It can, unless that one is open or has taken any of its rights.
-- **Can a lapsed offer be extended after its request is declined or withdrawn?** It can't, by rule 9, though it's still marked "Lapsed".
+- **What of an invitation that was already waiting when an agent lost her role under an earlier release?** It's left as it is, since nothing saved says whether it was given before or after that. She should look once at the People screen for "photographer, invited".
 
 The owner has decided these, and each says what the app has to do.
 
@@ -23,6 +21,10 @@ The owner has decided these, and each says what the app has to do.
 - **Withdrawing a request with an open offer is an answer to it,** so she's mailed.
 - **A disabled client's request with an open offer leaves her table of requests,** unless something was granted from it. The offer stays on her desk and her calendar, and links to it.
 - **A client may accept from a screen that was drawn before midnight,** and loses the day that has passed. Every confirmation warns of that.
+- **A lapsed offer can't be extended if some of its rights have gone since.** She can make a new offer of what's left. Days that have passed don't count, and nor do rights that went and have come free again.
+- **A lapsed offer can be extended after a newer one was made from its request,** unless that one is open or has taken any of its rights.
+- **A lapsed offer can't be extended after its request is declined or withdrawn,** though it's still marked "Lapsed".
+- **The limits that the reviews raised stay,** and README.md has to go on giving those that could surprise her, above all that a mail can be given up and no screen says so.
 
 ## Rules that must always hold
 A *right* is one use of a picture, in one territory, on one day.

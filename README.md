@@ -4,9 +4,25 @@ A photographer's licensing desk. Clients pick a picture and ask for territories,
 
     ADMIN_EMAIL=you@example.com ADMIN_PASSWORD=a-long-password stet run --watch
 
-Open http://127.0.0.1:8081 and sign in with those, as the photographer. Anyone else can join as a client, with a mailed code, which `stet run` prints, and can browse the pictures until she approves them on the People screen. She can share her role there, and either holder can then demote or disable the other. It needs Node 22.15 or later, and the tests need Chromium.
+Open http://127.0.0.1:8081 and sign in with those, as the photographer. Anyone else can join as a client, with a mailed code, which `stet run` prints, and can browse the pictures until she approves them on the People screen. She can share her role there, and either holder can then demote or disable the other, which also turns every waiting invitation to that role into a client's. It needs Node 22.15 or later, and the tests need Chromium.
 
 NOTES.md has the rules, and the owner's answers to the questions that the brief left open.
+
+## Limits that could surprise you
+- **A mail can be given up, and no screen says so.** That happens once it has failed for 72 hours, or at once if the relay refuses it for good, as it may for a full mailbox. Only the server's log tells of it. So a client may never hear that you ended their license, and go on using rights that you've sold again. If it matters, tell them yourself too.
+- **Titles are compared only so far,** and a photograph that's listed under two can be sold exclusively twice.
+  - Capitals, spacing and unseen marks are ignored, and I, i, İ and ı are one letter. The unseen marks are those that Unicode calls ignorable, and U+FFF9 to U+FFFC.
+  - Anything else makes another title. That includes other accents ("Église" and "Eglise"), punctuation such as a curly apostrophe, a space inside a word, a look-alike letter such as Cyrillic "о" or full-width "Ｆ", a control character, and the blank Braille cell.
+  - Pictures that were saved before their titles counted as the same stay separate, and nothing points them out. Their licenses don't clash with each other's.
+- **Renaming a picture changes the title on its licenses,** with no trace and no mail. The old title can then be given to another picture.
+- **A client can be charged twice for the same rights,** if you offer them from two of their requests, as by extending an old offer after making a new one. The only warning is "Already held", at the side of the page.
+- **Searching the licenses goes by their wording.** "France" finds "Worldwide except France", and misses "Europe" and "Worldwide".
+- **An invitation's address can't be corrected,** and you aren't warned of one that can't be mailed. You can delete it only until there's a request in its name. After that, its licenses clash with the requests from that person's real account.
+- **A client can guess that a clash was an offer,** and its deadline, if they see it go at midnight. They aren't shown whose it was.
+- **A few approved accounts can stop the desk** until you disable them, as is measured below. One much-licensed picture slows it too, to 0.9 seconds with 2,000 licenses and 13 with 6,000.
+- **Putting the server's clock back can reopen a lapsed offer.** If you've offered its rights again, neither client can accept until it lapses once more.
+- **Your ticks are kept in one browser tab,** until you close it or sign out. A link that opens the request in another tab starts with every piece ticked.
+- On a phone, a long title with no spaces makes its request and license pages scroll sideways. A PNG's transparent parts are black in its preview. A name with a right-to-left mark in it can reverse the words after it.
 
 ## What's proved
 `stet prove` shows these for every input to the server's queries and mutations. "The photographer" includes anyone who shares her role. The limits that the rules share are at the end.
@@ -40,6 +56,7 @@ NOTES.md has the rules, and the owner's answers to the questions that the brief 
 
 **What no change can do,** including one that's added later. These are also checked on every save.
 - Only the photographer changes a picture, grants outright, ends a license, makes, extends or retracts an offer, or names someone else.
+- A picture is never added with another's title, or renamed to it. Which titles count as the same is only tested.
 - Only she approves someone, and it's never taken back. A request is never added for someone who awaits approval, even by her.
 - A new license lies within a request that isn't declined or withdrawn, has its client, picture and exclusivity, and doesn't begin in the past.
 - A license can only get shorter. It's never deleted, never loses a day that has passed, and keeps its fee.
@@ -61,18 +78,20 @@ NOTES.md has the rules, and the owner's answers to the questions that the brief 
 
 ## What's only checked or tested
 These are checked at run time:
-- No two pictures have the same title. The store's index refuses a second, and a test adds two at once. Which titles count as the same is only tested, and REVIEWS.md has some that get through.
 - A fee is from 0.00 to 9,999,999.99, in whole cents. Its type refuses any other as the call is read. Reading the fee that she types is only tested.
 - A request is saved under its own client. No change can save one otherwise, and reading such a row panics.
 
 These are only tested, by `stet test`:
 - **That the running server keeps holders secret.** Tests play a scene twice, and compare all that a third client is sent by any route. They swap the holder of an exclusive license and of a shared one, an early ending for a license that runs out, two holders for one, a hold for the licenses that it becomes, one client's offer for another's on other terms, and an open offer for the same one extended. They also hide other clients' requests, and one checks that an open page is sent nothing about those. Two more do the same for someone who awaits approval, with a license and without it.
-- **Which rows each list has,** such as the desk's, and the offers, licenses and rivals beside a request. That includes leaving out a disabled client's requests, and which of the desk's rows tell of a lapse. src/model.tests runs generated requests, decisions, offers, extensions, answers, stale screens, disabled clients, midnights and crashes against a plain list of rights, and compares the desk's requests and offers and both tables after each. At the end, and after some of the steps, it also compares the requests and offers beside each picture, request and license.
+- **Which rows each list has,** such as the desk's, and the offers, licenses and rivals beside a request. That includes leaving out a disabled client's requests, and which of the desk's rows tell of a lapse, for which src/desk.tests also draws runs of new and extended offers. src/model.tests runs generated requests, decisions, offers, extensions, answers, stale screens, disabled clients, midnights and crashes against a plain list of rights, and compares the desk's requests and offers and both tables after each. At the end, and after some of the steps, it also compares the requests and offers beside each picture, request and license.
 - That the day changes at midnight in UTC, and that a period includes both of its ends. The proofs build on those two definitions.
 - Decisions that race, in a few orders each, lost replies, crashes and restarts.
-- That the pieces which the page sends to be granted or offered are the ones that she left ticked.
+- That the pieces which the page sends to be granted or offered are the ones that she left ticked, and that Back, Forward and reloading tick no others. src/choosing.tests draws ways to leave and return while the pieces change.
+- **That waiting invitations lose her role when an agent does.** src/people.tests draws what she and her agents do to accounts, and compares who has the role with a plain list.
+- Which titles count as the same, on drawn spellings and on every letter that has a case, and that a title which nobody has is accepted.
+- That whole addresses show on the People screen, in its confirmation and in her list of clients. That's measured in Chromium, at 320, 390 and 1,280 pixels.
 - That an account from before there were approvals is approved, and that one which was disabled then is left out of her lists. test/upgrade.mjs starts on data that such a release saved.
-- That data from before there were offers opens as it was, in test/upgrade_to_offers.mjs. So do offers from before there were extensions, in src/offer_upgrade.tests.
+- That data from before there were offers opens as it was, in test/upgrade_to_offers.mjs. So do offers from before there were extensions, in src/offer_upgrade.tests, and pictures whose titles now count as the same, in src/fixes_upgrade.tests.
 - Accounts, the count of those who await approval, everything that the page shows, the previews, and the mail and who gets it.
 
 A reply takes longer when a picture has more licenses, by about a microsecond for each, so an approved client who times many could guess their number. Offers take time too, and the proofs say nothing of how much. And nothing stops the photographer from naming someone in a message, a note or a caption, though each box reminds her not to.

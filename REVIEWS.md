@@ -1,4 +1,5 @@
 # Reviews
+The owner has settled all of these. The three bugs, and questions 3 and 8, have been fixed. The rest stay as they are, and README.md gives them as limits.
 
 ## 9 January 2027, at d989f43
 I found one small bug. I couldn't make an exclusive license overlap another for the same catalog entry, make the pieces differ from a request, or see another client's rows.
