@@ -3,8 +3,14 @@
 part access
 part changes
 part ledger
-part rules
 part proofs/access
+part proofs/offers
+part rules
+part rules/accounts
+part rules/licenses
+part rules/offers
+part rules/pictures
+part rules/requests
 part statuses
 
 import calls
