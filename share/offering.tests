@@ -1,24 +1,21 @@
-import ./rights { day, scope }
-
-fn covers_in(territory: rights.Territory, first: Str, last: Str) -> Scope {
-  scope([territory], [:book_covers], first, last)
-}
+import ./samples { book_covers, day }
 
 test "each piece is cut to the days that are given, and drops out if nothing is left" {
-  germany = covers_in(:germany, "2027-04-01", "2030-03-31")
-  france = covers_in(:france, "2027-06-01", "2030-03-31")
+  germany = book_covers([:germany], "2027-04-01", "2030-03-31")
+  france = book_covers([:france], "2027-06-01", "2030-03-31")
   expect cut([germany, france], none, none) == [germany, france]
   expect cut([germany, france], day("2027-01-01"), day("2031-01-01")) == [germany, france]
   expect cut([germany, france], day("2027-05-01"), none)
-    == [covers_in(:germany, "2027-05-01", "2030-03-31"), france]
+    == [book_covers([:germany], "2027-05-01", "2030-03-31"), france]
   expect cut([germany, france], none, day("2027-05-31"))
-    == [covers_in(:germany, "2027-04-01", "2027-05-31")]
-  expect cut([france], none, day("2027-06-01")) == [covers_in(:france, "2027-06-01", "2027-06-01")]
+    == [book_covers([:germany], "2027-04-01", "2027-05-31")]
+  expect cut([france], none, day("2027-06-01"))
+    == [book_covers([:france], "2027-06-01", "2027-06-01")]
   expect cut([germany, france], day("2028-04-01"), day("2028-03-31")).is_empty()
 }
 
 fn objection_to(lasts: [Str], deadline: Str) -> Text {
-  scopes = lasts.map(last => covers_in(:france, "2027-03-01", last))
+  scopes = lasts.map(last => book_covers([:france], "2027-03-01", last))
   objection(scopes, day(deadline), day("2027-03-01")) else ""
 }
 

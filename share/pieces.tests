@@ -1,4 +1,4 @@
-import ./rights { scope }
+import ./samples { scope }
 
 fn carve(wanted: Scope, taken: [Scope]) -> List<Piece> {
   var layers = Layers(:available)
@@ -33,7 +33,7 @@ test "a clash is cut out by territory, by use and to the day" {
 
 test "a single day can clash, even the last that the calendar has" {
   wanted = scope([:france], [:editorial], "2027-03-01", "9999-12-31")
-  taken = ["2027-03-02", "9999-12-31"].map(date => scope([:france], [:editorial], date, date))
+  taken = ["2027-03-02", "9999-12-31"].map(only => scope([:france], [:editorial], only, only))
   expect carve(wanted, taken).map(piece => (piece.scope.period.days(), piece.status))
     == [(1, :available), (1, :clash), (wanted.period.days() - 3, :available), (1, :clash)]
 }

@@ -1,12 +1,4 @@
-pub fn day(text: Str) -> Day {
-  (time.Date.parse(text) else panic("not a date")).day_number()
-}
-
-pub fn scope(territories: Territories, uses: Uses, first: Str, last: Str) -> Scope {
-  Scope { territories, uses, period: Period { first: day(first), last: day(last) } }
-}
-
-fn french_ads(first: Str, last: Str) -> Scope { scope([:france], [:advertising], first, last) }
+import ./samples { day, french_ads }
 
 test "a period includes both of its ends, and a leap day" {
   expect french_ads("2027-03-01", "2027-03-01").period.days() == 1

@@ -1,4 +1,4 @@
-import ./rights { day }
+import ./samples { day }
 
 fn all_but(left_out: [Territory]) -> List<Territory> {
   Territory.all.filter(it => not left_out.has(it))

@@ -3,6 +3,7 @@ import test_tabs { css }
 import server/access_test { Customer }
 import server/scenarios { Reply, TestClient, anonymous, becomes_true, checkpoint, wait }
 import server/two_worlds { Worlds }
+import ../share/samples { date, french_ads }
 import ./account { joined, mailed_code, photographer, stranger }
 import ./decisions { Carved, Proposal, grant_free, granting, look_at }
 import ./licenses { ending, licensed }
@@ -11,7 +12,7 @@ import ./offers { Fog, extending, proposing, usual_terms }
 import ./people { id_of, invited }
 import ./pictures { add_picture }
 import ./previews { setting, wide_png }
-import ./requests { ask, french_ads }
+import ./requests { ask }
 import ./reset
 
 with scenarios
@@ -49,22 +50,24 @@ fn set_up_client(name: Str) -> Customer {
   june = Wanted {
     picture_id,
     is_exclusive: true,
-    scope: french_ads("06-01", "06-30"),
+    scope: french_ads("2027-06-01", "2027-06-30"),
     client_id: id_of(mara, name),
   }
 
   _ = client.send(Server.requests.preview(june))
   _ = client.send(Server.requests.make(june, "For {name}"))
-  declined = look_at(mara, ask(client, picture_id, french_ads("08-01", "08-31")))
+  declined = look_at(mara, ask(client, picture_id, french_ads("2027-08-01", "2027-08-31")))
   mara.send(Server.decisions.decline(Seen.of(declined), "Not for {name}"))
-  held = licensed(client, picture_id, french_ads("07-01", "07-31"))
-  mara.send(ending(held, "07-21", "Ended for {name}"))
+  held = licensed(client, picture_id, french_ads("2027-07-01", "2027-07-31"))
+  mara.send(ending(held, "2027-07-21", "Ended for {name}"))
 
   // One offer is accepted, and one is left open.
   terms = Proposal { ..usual_terms(), message: "Offered to {name}" }
-  [accepted, _] = [("09-01", "09-30"), ("10-01", "10-31")].map(((first, last)) => {
-    mara.send(proposing(look_at(mara, ask(client, picture_id, french_ads(first, last))), terms))
-  }) else panic("there are two")
+  [accepted, _] = [("2027-09-01", "2027-09-30"), ("2027-10-01", "2027-10-31")].map(
+    ((first, last)) => {
+      mara.send(proposing(look_at(mara, ask(client, picture_id, french_ads(first, last))), terms))
+    }
+  ) else panic("there are two")
 
   client.send(Server.offers.accept(accepted))
 
@@ -86,7 +89,7 @@ test "a client can't tell who holds the license that clashes with their request"
   set_time_limit(5m)
   two_worlds.run(play, worlds => {
     (mara, ann, bo, cy) = (photographer(), joined("ann"), joined("bo"), joined("cy"))
-    (fog, spring) = (add_picture(mara, "Fog"), french_ads("03-01", "05-31"))
+    (fog, spring) = (add_picture(mara, "Fog"), french_ads("2027-03-01", "2027-05-31"))
     (anns, bos) = (look_at(mara, ask(ann, fog, spring)), look_at(mara, ask(bo, fog, spring)))
     _ = worlds.secretly_either(
       owner: mara,
@@ -103,7 +106,7 @@ test "a client can't tell who holds a shared license that their exclusive reques
   set_time_limit(5m)
   two_worlds.run(play, worlds => {
     cast = gather()
-    (anns, bos) = (cast.ask(cast.ann, "05-31", false), cast.ask(cast.bo, "05-31", false))
+    (anns, bos) = (cast.ask(cast.ann, "2027-05-31", false), cast.ask(cast.bo, "2027-05-31", false))
     cast.keep_from_cy(edit worlds, () => cast.grant(anns), () => cast.grant(bos))
   })
 }
@@ -112,13 +115,13 @@ test "a client can't tell a license that was ended early from another holder's t
   set_time_limit(5m)
   two_worlds.run(play, worlds => {
     cast = gather()
-    (anns, bos) = (cast.ask(cast.ann, "12-31", true), cast.ask(cast.bo, "05-31", true))
+    (anns, bos) = (cast.ask(cast.ann, "2027-12-31", true), cast.ask(cast.bo, "2027-05-31", true))
     cast.keep_from_cy(
       edit worlds,
       () => {
         _ = cast.grant(anns)
         held = cast.ann.send(Server.licenses.list())[0]
-        cast.mara.post_call(ending(held, "06-01", "Ann's campaign was called off."))
+        cast.mara.post_call(ending(held, "2027-06-01", "Ann's campaign was called off."))
       },
       () => cast.grant(bos),
     )
@@ -131,9 +134,9 @@ test "a client can't tell whether one holder or two are behind a clash" {
   is_exclusive = each(true, false)
   two_worlds.run(play, worlds => {
     cast = gather()
-    anns_whole = cast.ask(cast.ann, "05-31", is_exclusive)
-    anns_part = cast.ask(cast.ann, "05-15", is_exclusive)
-    bos = cast.ask(cast.bo, "05-31", is_exclusive)
+    anns_whole = cast.ask(cast.ann, "2027-05-31", is_exclusive)
+    anns_part = cast.ask(cast.ann, "2027-05-15", is_exclusive)
+    bos = cast.ask(cast.bo, "2027-05-31", is_exclusive)
     cast.keep_from_cy(
       edit worlds,
       () => cast.grant(anns_whole),
@@ -153,8 +156,8 @@ test "a client can't tell that another has asked for the same rights, or been de
       edit worlds,
       () => cast.mara.post_call(Server.licenses.list()),
       () => {
-        _ = cast.ask(cast.ann, "05-31", true)
-        bos = look_at(cast.mara, cast.ask(cast.bo, "06-30", false))
+        _ = cast.ask(cast.ann, "2027-05-31", true)
+        bos = look_at(cast.mara, cast.ask(cast.bo, "2027-06-30", false))
         cast.mara.post_call(Server.decisions.decline(Seen.of(bos), "Ann asked first."))
       },
     )
@@ -175,7 +178,7 @@ test "a client can't tell a hold from the licenses that accepting it makes" {
         Server.offers.accept(id),
         Server.offers.turn_down(id),
         Server.decisions.retract(id),
-        extending(id, "03-15"),
+        extending(id, "2027-03-15"),
       ] {
         expect outsider.send(call) fails _
       }
@@ -189,8 +192,8 @@ test "a client can't tell whose offer holds rights, or its fee, deadline or mess
   set_time_limit(5m)
   two_worlds.run(play, worlds => {
     cast = gather()
-    (anns, bos) = (cast.ask(cast.ann, "05-31", true), cast.ask(cast.bo, "05-31", true))
-    terms = Proposal { ..usual_terms(80), deadline: offers.date("2027-04-30"), message: "For Bo" }
+    (anns, bos) = (cast.ask(cast.ann, "2027-05-31", true), cast.ask(cast.bo, "2027-05-31", true))
+    terms = Proposal { ..usual_terms(80), deadline: date("2027-04-30"), message: "For Bo" }
     cast.keep_from_cy(
       edit worlds,
       () => cast.mara.post_call(proposing(look_at(cast.mara, anns))),
@@ -205,7 +208,7 @@ test "a client can't tell that the open offer in their way has been extended" {
     fog = Fog()
     (_, id) = (fog.ask_for_cy(), fog.offer())
     _ = worlds.secretly(owner: fog.mara, outsiders: [fog.cy, anonymous()], () => {
-      fog.mara.post_call(extending(id, "03-15"))
+      fog.mara.post_call(extending(id, "2027-03-15"))
     })
 
     grant_free(fog.mara, try_everything(fog.cy, fog.picture_id))
@@ -217,7 +220,7 @@ test "a stranger can't tell whether there's any request or license" {
   is_exclusive = each(true, false)
   two_worlds.run(play, worlds => {
     (mara, ann, eve) = (photographer(), joined("ann"), stranger("eve"))
-    (picture_id, scope) = (add_picture(mara, "Fog"), french_ads("05-01", "07-31"))
+    (picture_id, scope) = (add_picture(mara, "Fog"), french_ads("2027-05-01", "2027-07-31"))
     _ = worlds.secretly(owner: mara, outsiders: [eve, anonymous()], () => {
       mara.post_call(granting(look_at(mara, ask(ann, picture_id, scope, is_exclusive))))
     })
@@ -241,15 +244,15 @@ test "a stranger can't tell whether there's any request or license" {
 test "a client's open page is sent nothing when another asks, or is declined" with test_tabs {
   play(() => {
     cast = gather()
-    tab = cast.cy.open_tab("/requests/{cast.ask(cast.cy, "07-31", true)}")
+    tab = cast.cy.open_tab("/requests/{cast.ask(cast.cy, "2027-07-31", true)}")
     wait(1s)
     before = tab.received_text()
-    anns = look_at(cast.mara, cast.ask(cast.ann, "05-31", true))
+    anns = look_at(cast.mara, cast.ask(cast.ann, "2027-05-31", true))
     cast.mara.send(Server.decisions.decline(Seen.of(anns), ""))
     wait(5s)
     expect tab.received_text() == before
 
-    _ = cast.grant(cast.ask(cast.bo, "05-31", true))
+    _ = cast.grant(cast.ask(cast.bo, "2027-05-31", true))
     expect becomes_true(5s, () => tab.received_text() != before)
   })
 }
@@ -274,9 +277,9 @@ test "a stranger's open page is sent nothing when a license is granted or ended"
     tab = eve.open_tab("/pictures/{cast.picture_id}")
     wait(1s)
     before = tab.received_text()
-    held = licensed(cast.ann, cast.picture_id, french_ads("05-01", "07-31"))
+    held = licensed(cast.ann, cast.picture_id, french_ads("2027-05-01", "2027-07-31"))
     wait(5s)
-    cast.mara.send(ending(held, "06-01"))
+    cast.mara.send(ending(held, "2027-06-01"))
     wait(5s)
     expect tab.received_text() == before
 
@@ -295,7 +298,7 @@ fn gather() -> Cast {
 }
 
 fn Cast.ask(self, client: TestClient, last: Str, is_exclusive: Bool) -> Text {
-  ask(client, @picture_id, french_ads("03-01", last), is_exclusive)
+  ask(client, @picture_id, french_ads("2027-03-01", last), is_exclusive)
 }
 
 fn Cast.grant(self, request_id: Str) -> Reply {
@@ -307,7 +310,7 @@ fn Cast.grant(self, request_id: Str) -> Reply {
 // Cy has a request waiting while one of the two happens. Afterward he asks again, and is granted
 // what's free, so that he has a license to look at too.
 fn Cast.keep_from_cy(self, edit worlds: Worlds, first: fn() -> Reply, second: fn() -> Reply) {
-  _ = @ask(@cy, "07-31", true)
+  _ = @ask(@cy, "2027-07-31", true)
   _ = worlds.secretly_either(owner: @mara, outsiders: [@cy, anonymous()], first, second)
   grant_free(@mara, try_everything(@cy, @picture_id))
 }
@@ -334,8 +337,8 @@ test "every box that the photographer can write in reminds her not to name a cli
   play(() => {
     (mara, ann) = (photographer(), joined("ann"))
     fog = add_picture(mara, "Fog")
-    held = licensed(ann, fog, french_ads("03-01", "03-31"))
-    waiting = ask(ann, fog, french_ads("04-01", "04-30"))
+    held = licensed(ann, fog, french_ads("2027-03-01", "2027-03-31"))
+    waiting = ask(ann, fog, french_ads("2027-04-01", "2027-04-30"))
     (address, button): (Text, Str?) = each(
       ("/pictures", "Add a picture"),
       ("/pictures/{fog}", "Edit"),
@@ -353,7 +356,7 @@ test "every box that the photographer can write in reminds her not to name a cli
 
 // Makes the calls whose arguments two_worlds can't make up, and returns the outsider's request.
 fn try_everything(outsider: TestClient, picture_id: Str) -> Text {
-  scope = french_ads("05-01", "06-30")
+  scope = french_ads("2027-05-01", "2027-06-30")
   for is_exclusive in [false, true] {
     _ = outsider.send(Server.requests.preview(Wanted { picture_id, is_exclusive, scope }))
   }

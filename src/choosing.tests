@@ -3,13 +3,13 @@ import test_tabs { BrowserTab, css }
 import server/scenarios { TestClient, move_clock, wait }
 import ../share/pieces { Status }
 import ../share/rights { Day, Period, Scope }
+import ../share/samples { book_covers, french_ads }
 import ../share/wording
 import ./account { joined, photographer, sign_in_by_form }
 import ./licenses { ListedLicense, ending, licensed }
 import ./main { play }
-import ./offers { covers }
 import ./pictures { add_picture }
-import ./requests { ask, french_ads, request }
+import ./requests { ask, request }
 
 with scenarios, test_tabs
 
@@ -31,8 +31,8 @@ data Sitting {
 fn Sitting.new() -> Sitting {
   (mara, ann, bo) = (photographer(), joined("ann"), joined("bo"))
   picture_id = add_picture(mara, "Fog")
-  held = ["03-12", "03-20"].map(date => licensed(ann, picture_id, french_ads(date, date)))
-  id = ask(bo, picture_id, french_ads("03-01", "03-31"))
+  held = ["2027-03-12", "2027-03-20"].map(only => licensed(ann, picture_id, french_ads(only, only)))
+  id = ask(bo, picture_id, french_ads("2027-03-01", "2027-03-31"))
   desk = mara.open_tab("/")
   desk.click("Fog for bo")
   Sitting { mara, ann, desk, picture_id, id, held }
@@ -67,7 +67,7 @@ fn Sitting.take_step(edit self, step: Step) {
     }
     :end_license(pick) => if not @held.is_empty() {
       license = @held.remove(pick % @held.size)
-      @mara.send(ending(license, "03-10"))
+      @mara.send(ending(license, "2027-03-10"))
     }
   }
 
@@ -136,9 +136,9 @@ const japan = "Grant Book covers · Japan, 1 Aug 2027 – 31 Mar 2028"
 fn three_pieces() -> (TestClient, BrowserTab) {
   (mara, ann, bo, cy) = (photographer(), joined("ann"), joined("bo"), joined("cy"))
   fog = add_picture(mara, "Fog")
-  _ = licensed(ann, fog, covers([:france], "2027-03-01", "2027-05-31"))
-  _ = licensed(cy, fog, covers([:japan], "2027-03-01", "2027-07-31"))
-  id = ask(bo, fog, covers([:france, :germany, :japan], "2027-04-01", "2028-03-31"))
+  _ = licensed(ann, fog, book_covers([:france], "2027-03-01", "2027-05-31"))
+  _ = licensed(cy, fog, book_covers([:japan], "2027-03-01", "2027-07-31"))
+  id = ask(bo, fog, book_covers([:france, :germany, :japan], "2027-04-01", "2028-03-31"))
   (bo, mara.open_tab("/requests/{id}"))
 }
 
@@ -156,7 +156,7 @@ test "two pieces that she unticked stay so after Back and a reload, and aren't g
     expect ticks(desk) == [true, false, false]
     desk.click("Grant 1 piece")
     expect bo.send(Server.licenses.list()).map(license => license.scope)
-      == [covers([:germany], "2027-04-01", "2028-03-31")]
+      == [book_covers([:germany], "2027-04-01", "2028-03-31")]
   })
 }
 

@@ -1,11 +1,12 @@
 import tasks
 import server/scenarios { TestClient, wait }
 import ../share/pieces { Status }
+import ../share/samples { french_ads }
 import ./account { joined, photographer }
 import ./licenses { ending, licensed }
 import ./main { play }
 import ./pictures { add_picture }
-import ./requests { ask, french_ads, request, runs }
+import ./requests { ask, request, runs }
 
 with scenarios
 
@@ -25,8 +26,8 @@ test "the free pieces are granted, the clash waits, and declining it leaves the 
   play(() => {
     (mara, ann, bo) = (photographer(), joined("ann"), joined("bo"))
     fog = add_picture(mara, "Fog")
-    grant_free(mara, ask(ann, fog, french_ads("03-11", "03-15")))
-    id = ask(bo, fog, french_ads("03-01", "03-31"), is_exclusive: false)
+    grant_free(mara, ask(ann, fog, french_ads("2027-03-11", "2027-03-15")))
+    id = ask(bo, fog, french_ads("2027-03-01", "2027-03-31"), is_exclusive: false)
     expect runs(bo, id) == [(10, :available), (5, :clash), (16, :available)]
 
     grant_free(mara, id)
@@ -42,8 +43,8 @@ test "an old screen can't grant rights that have gone to someone else since" {
     (mara, ann, bo) = (photographer(), joined("ann"), joined("bo"))
     fog = add_picture(mara, "Fog")
     (is_first_exclusive, is_second_exclusive) = each((true, true), (true, false), (false, true))
-    anns = ask(ann, fog, french_ads("03-01", "03-10"), is_exclusive: is_first_exclusive)
-    bos = ask(bo, fog, french_ads("03-10", "03-31"), is_exclusive: is_second_exclusive)
+    anns = ask(ann, fog, french_ads("2027-03-01", "2027-03-10"), is_exclusive: is_first_exclusive)
+    bos = ask(bo, fog, french_ads("2027-03-10", "2027-03-31"), is_exclusive: is_second_exclusive)
     old_screen = look_at(mara, bos)
     grant_free(mara, anns)
     expect mara.send(granting(old_screen)) fails e and e.message.contains("changed since you saw")
@@ -55,8 +56,8 @@ test "an old screen can't grant twice, or grant a day that has passed or a withd
   play(() => {
     (mara, ann) = (photographer(), joined("ann"))
     fog = add_picture(mara, "Fog")
-    screens = ["03-01", "04-01", "05-01"].map(
-      first => look_at(mara, ask(ann, fog, french_ads(first, "06-30")))
+    screens = ["2027-03-01", "2027-04-01", "2027-05-01"].map(
+      first => look_at(mara, ask(ann, fog, french_ads(first, "2027-06-30")))
     )
     wait(24h)
     expect mara.send(granting(screens[0])) fails e and e.message.contains("changed since you saw")
@@ -71,9 +72,9 @@ test "a clash can't be granted by calling the server directly, and a client can'
   play(() => {
     (mara, ann, bo) = (photographer(), joined("ann"), joined("bo"))
     fog = add_picture(mara, "Fog")
-    grant_free(mara, ask(ann, fog, french_ads("03-01", "03-10")))
-    seen = look_at(mara, ask(bo, fog, french_ads("03-01", "03-31")))
-    clash = Server.decisions.grant(Seen.of(seen), [french_ads("03-01", "03-10")])
+    grant_free(mara, ask(ann, fog, french_ads("2027-03-01", "2027-03-10")))
+    seen = look_at(mara, ask(bo, fog, french_ads("2027-03-01", "2027-03-31")))
+    clash = Server.decisions.grant(Seen.of(seen), [french_ads("2027-03-01", "2027-03-10")])
     expect mara.send(clash) fails e and e.message.contains("Only this request's available pieces")
     forged = Carved {
       id: seen.id,
@@ -95,7 +96,7 @@ test "of four grants of the same exclusive rights at once, exactly one succeeds"
     mara = photographer()
     fog = add_picture(mara, "Fog")
     screens = ["ann", "bo", "cy", "di"].map(
-      name => look_at(mara, ask(joined(name), fog, french_ads("04-01", "04-30")))
+      name => look_at(mara, ask(joined(name), fog, french_ads("2027-04-01", "2027-04-30")))
     )
     simulate(only: [], () => {
       replies = tasks.map_index(screens.size, i => mara.post_call(granting(screens[i])))
@@ -110,8 +111,8 @@ test "a grant is saved whole and once, even if the server crashes or its disk fa
   play(() => {
     (mara, ann, bo) = (photographer(), joined("ann"), joined("bo"))
     fog = add_picture(mara, "Fog")
-    grant_free(mara, ask(ann, fog, french_ads("04-11", "04-15")))
-    seen = look_at(mara, ask(bo, fog, french_ads("04-01", "04-30")))
+    grant_free(mara, ask(ann, fog, french_ads("2027-04-11", "2027-04-15")))
+    seen = look_at(mara, ask(bo, fog, french_ads("2027-04-01", "2027-04-30")))
     same_call = mara.with_header("idempotency-key", "k1")
     _ = simulate(() => same_call.post_call(granting(seen)))
     same_call.send(granting(seen))
@@ -122,7 +123,7 @@ test "a grant is saved whole and once, even if the server crashes or its disk fa
 test "of a grant and a withdrawal at once, exactly one succeeds" {
   play(() => {
     (mara, ann) = (photographer(), joined("ann"))
-    seen = look_at(mara, ask(ann, add_picture(mara, "Fog"), french_ads("04-01", "04-30")))
+    seen = look_at(mara, ask(ann, add_picture(mara, "Fog"), french_ads("2027-04-01", "2027-04-30")))
     simulate(only: [], () => {
       statuses = tasks.map_index(2, i => {
         if i == 0 { return mara.post_call(granting(seen)).status() }
@@ -140,11 +141,11 @@ test "a grant that races an ending never takes the freed days, which she hasn't 
   play(() => {
     (mara, ann, bo) = (photographer(), joined("ann"), joined("bo"))
     fog = add_picture(mara, "Fog")
-    held = licensed(ann, fog, french_ads("04-01", "04-20"))
-    seen = look_at(mara, ask(bo, fog, french_ads("04-01", "04-30")))
+    held = licensed(ann, fog, french_ads("2027-04-01", "2027-04-20"))
+    seen = look_at(mara, ask(bo, fog, french_ads("2027-04-01", "2027-04-30")))
     simulate(only: [], () => {
       statuses = tasks.map_index(2, i => {
-        mara.post_call(if i == 0 { granting(seen) } else { ending(held, "04-06") }).status()
+        mara.post_call(if i == 0 { granting(seen) } else { ending(held, "2027-04-06") }).status()
       })
 
       if statuses == [200, 200] {

@@ -1,7 +1,8 @@
 import test_tabs { css }
 import time { Date }
 import server/scenarios { TestClient, becomes_true, kill, set_disk_fault, start, wait }
-import ../share/rights { day, day_of, scope }
+import ../share/rights { day_of }
+import ../share/samples { day, french_ads, scope }
 import ./account { joined, photographer, stranger }
 import ./decisions { Proposal, grant_free }
 import ./licenses { ending, licensed }
@@ -10,7 +11,7 @@ import ./offers { Fog, usual_terms }
 import ./people { approve_by_name, id_of }
 import ./pictures { add_picture }
 import ./licensing { Wanted }
-import ./requests { ask, french_ads }
+import ./requests { ask }
 
 with scenarios, test_tabs
 
@@ -27,14 +28,14 @@ test "the desk counts and lists what's waiting, and follows a license that's end
   play(() => {
     (mara, ann, bo, cy) = (photographer(), joined("ann"), joined("bo"), joined("cy"))
     (fog, dunes) = (add_picture(mara, "Fog"), add_picture(mara, "Dunes"))
-    held = licensed(ann, fog, french_ads("03-01", "04-01"))
-    _ = licensed(bo, dunes, french_ads("03-01", "03-31"), is_exclusive: false)
-    _ = licensed(cy, dunes, french_ads("03-01", "03-01"), is_exclusive: false)
-    _ = licensed(cy, dunes, french_ads("03-02", "03-03"), is_exclusive: false)
-    grant_free(mara, ask(bo, fog, french_ads("03-20", "04-10")))
-    _ = ask(cy, fog, french_ads("03-10", "04-20"))
-    _ = ask(ann, dunes, french_ads("05-01", "05-31"))
-    ann.send(Server.requests.withdraw(ask(ann, dunes, french_ads("06-01", "06-30"))))
+    held = licensed(ann, fog, french_ads("2027-03-01", "2027-04-01"))
+    _ = licensed(bo, dunes, french_ads("2027-03-01", "2027-03-31"), is_exclusive: false)
+    _ = licensed(cy, dunes, french_ads("2027-03-01", "2027-03-01"), is_exclusive: false)
+    _ = licensed(cy, dunes, french_ads("2027-03-02", "2027-03-03"), is_exclusive: false)
+    grant_free(mara, ask(bo, fog, french_ads("2027-03-20", "2027-04-10")))
+    _ = ask(cy, fog, french_ads("2027-03-10", "2027-04-20"))
+    _ = ask(ann, dunes, french_ads("2027-05-01", "2027-05-31"))
+    ann.send(Server.requests.withdraw(ask(ann, dunes, french_ads("2027-06-01", "2027-06-30"))))
 
     desk = mara.open_tab("/")
     expect desk.texts(css(".stats dd")) == ["2", "1", "3", "2"]
@@ -43,7 +44,7 @@ test "the desk counts and lists what's waiting, and follows a license that's end
     expect desk.texts(css(".blocked .tally")) == ["1 clashing · 1 granted"]
     expect desk.texts(css(".ending a")) == ["Dunes · cy", "Dunes · bo"]
 
-    mara.send(ending(held, "03-15"))
+    mara.send(ending(held, "2027-03-15"))
     expect becomes_true(15s, () => desk.texts(css(".stats dd")) == ["3", "0", "3", "3"])
     expect desk.texts(css(".ending small:last-child"))
       == ["1 Mar 2027", "1 Mar 2027 – 14 Mar 2027", "1 Mar 2027 – 31 Mar 2027"]
@@ -75,8 +76,8 @@ test "the table of requests has the newest first, and a client's has only their 
   play(() => {
     (mara, ann, bo) = (photographer(), joined("ann"), joined("bo"))
     fog = add_picture(mara, "Fog")
-    _ = licensed(ann, fog, french_ads("03-01", "03-31"))
-    _ = ask(bo, fog, french_ads("03-31", "04-30"), is_exclusive: false)
+    _ = licensed(ann, fog, french_ads("2027-03-01", "2027-03-31"))
+    _ = ask(bo, fog, french_ads("2027-03-31", "2027-04-30"), is_exclusive: false)
     expect mara.open_tab("/requests")
         .texts(css("tbody td"))
         .chunks(7)
@@ -104,7 +105,7 @@ test "a disabled client's waiting request leaves her screens, and comes back whe
     (mara, ann, bo) = (photographer(), joined("ann"), joined("bo"))
     (fog, june) =
       (add_picture(mara, "Fog"), scope([:japan], [:editorial], "2027-06-01", "2027-06-30"))
-    _ = licensed(ann, fog, french_ads("05-01", "07-31"))
+    _ = licensed(ann, fog, french_ads("2027-05-01", "2027-07-31"))
     (anns, bos) = (ask(ann, fog, june), ask(bo, fog, june))
     before = listings(mara, fog, bos)
     expect before.map(rows => rows.size) == [2, 2, 1, 3]
@@ -121,7 +122,12 @@ test "a disabled client's waiting request leaves her screens, and comes back whe
     expect by_link.texts(css("header .stage")) == ["Waiting, all free"]
     expect by_link.is_visible("Grant 1 piece")
     expect mara.send(Server.licenses.list()).map(license => license.client) == ["ann"]
-    wanted = Wanted { picture_id: fog, is_exclusive: false, scope: french_ads("06-01", "06-30") }
+    wanted = Wanted {
+      picture_id: fog,
+      is_exclusive: false,
+      scope: french_ads("2027-06-01", "2027-06-30"),
+    }
+
     expect bo.send(Server.requests.preview(wanted)).pieces.map(it => it.status) == [:clash]
 
     mara.send(Server.people.set_disabled(id_of(mara, "ann"), false))
@@ -132,7 +138,7 @@ test "a disabled client's waiting request leaves her screens, and comes back whe
 test "a disabled client's request stays off her desk after a restart, even on a full disk" {
   play(() => {
     (mara, ann) = (photographer(), joined("ann"))
-    _ = ask(ann, add_picture(mara, "Fog"), french_ads("03-01", "03-31"))
+    _ = ask(ann, add_picture(mara, "Fog"), french_ads("2027-03-01", "2027-03-31"))
     mara.send(Server.people.set_disabled(id_of(mara, "ann"), true))
     kill()
     set_disk_fault(each(:ok, :full))

@@ -4,7 +4,7 @@
 // had been extended to 15 March.
 import calls { Edit }
 import server/scenarios { TestClient, kill, start }
-import ../share/rights { day }
+import ../share/samples { day, french_ads }
 import ./account { photographer, signed_in }
 import ./decisions { grant_free }
 import ./desk
@@ -12,7 +12,7 @@ import ./licenses
 import ./main { play_on }
 import ./offers { wait_until }
 import ./pictures { Details, add_picture, renaming }
-import ./requests { ask, french_ads, runs }
+import ./requests { ask, runs }
 
 with scenarios
 
@@ -43,7 +43,7 @@ test "two saved pictures whose titles count as one keep their licenses, and can 
     expect mara.send(Server.licenses.list()).map(it => it.picture) == ["Fog", "İzmir", "izmir"]
     (dotted, plain) = (id_by_title(mara, "İzmir"), id_by_title(mara, "izmir"))
     for picture_id in [dotted, plain] {
-      id = ask(bo, picture_id, french_ads("04-01", "04-30"))
+      id = ask(bo, picture_id, french_ads("2027-04-01", "2027-04-30"))
       grant_free(mara, id)
       expect runs(bo, id) == [(30, :granted)]
     }

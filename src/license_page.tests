@@ -1,10 +1,11 @@
 import test_tabs { css }
 import server/scenarios { becomes_true }
+import ../share/samples { french_ads }
 import ./account { joined, photographer }
 import ./licenses { ending, licensed }
 import ./main { play }
 import ./pictures { add_picture }
-import ./requests { ask, french_ads, runs }
+import ./requests { ask, runs }
 
 with scenarios, test_tabs
 
@@ -12,14 +13,14 @@ test "the photographer ends a license, and the request that waited for it become
   play(() => {
     (mara, ann, bo) = (photographer(), joined("ann"), joined("bo"))
     fog = add_picture(mara, "Fog")
-    held = licensed(ann, fog, french_ads("03-01", "03-31"))
-    id = ask(bo, fog, french_ads("03-11", "03-20"))
+    held = licensed(ann, fog, french_ads("2027-03-01", "2027-03-31"))
+    id = ask(bo, fog, french_ads("2027-03-11", "2027-03-20"))
 
     // These aren't waiting for it: one is later, one is its holder's, and one is for another
     // picture.
-    _ = ask(bo, fog, french_ads("04-01", "04-30"))
-    _ = ask(ann, fog, french_ads("03-11", "03-20"))
-    _ = ask(bo, add_picture(mara, "Dunes"), french_ads("03-11", "03-20"))
+    _ = ask(bo, fog, french_ads("2027-04-01", "2027-04-30"))
+    _ = ask(ann, fog, french_ads("2027-03-11", "2027-03-20"))
+    _ = ask(bo, add_picture(mara, "Dunes"), french_ads("2027-03-11", "2027-03-20"))
     (desk, holder) = (mara.open_tab("/licenses/{held.id}"), ann.open_tab("/licenses/{held.id}"))
     expect desk.texts(css(".waiting .stage")) == ["Waiting, blocked"]
     expect holder.count(css(".waiting")) == 0 and not holder.is_visible("End early")
@@ -48,7 +49,7 @@ test "the photographer ends a license, and the request that waited for it become
 test "a message that's too long is refused with the reason, and the license stands" {
   play(() => {
     (mara, ann) = (photographer(), joined("ann"))
-    held = licensed(ann, add_picture(mara, "Fog"), french_ads("03-01", "03-31"))
+    held = licensed(ann, add_picture(mara, "Fog"), french_ads("2027-03-01", "2027-03-31"))
     desk = mara.open_tab("/licenses/{held.id}")
     desk.click("End early")
     desk.type("Message", "x".repeat(2_001))
@@ -63,8 +64,8 @@ test "the table has each license's dates as they now stand, and a client's has o
     (mara, ann, bo) = (photographer(), joined("ann"), joined("bo"))
     expect ann.open_tab("/licenses").is_visible("No licenses have been granted yet.")
     fog = add_picture(mara, "Fog")
-    _ = licensed(bo, fog, french_ads("06-01", "06-30"), is_exclusive: false)
-    mara.send(ending(licensed(ann, fog, french_ads("03-01", "03-31")), "03-11"))
+    _ = licensed(bo, fog, french_ads("2027-06-01", "2027-06-30"), is_exclusive: false)
+    mara.send(ending(licensed(ann, fog, french_ads("2027-03-01", "2027-03-31")), "2027-03-11"))
 
     desk = mara.open_tab("/licenses")
     expect desk.texts(css("tbody td")).chunks(7).map(cells => cells.join(" | ")) == [

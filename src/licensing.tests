@@ -1,13 +1,9 @@
 import ../share/pieces { SmallScope }
-import ../share/rights { Period, Territory, Use, day, scope }
+import ../share/rights { Period, Territory, Use }
+import ../share/samples { day, french_ads }
 
-pub fn french_ads(client_id: Str, is_exclusive: Bool, first: Str, last: Str) -> Terms {
-  Terms {
-    picture_id: "fog",
-    client_id,
-    is_exclusive,
-    scope: scope([:france], [:advertising], first, last),
-  }
+pub fn terms_of(client_id: Str, is_exclusive: Bool, wanted: Scope) -> Terms {
+  Terms { picture_id: "fog", client_id, is_exclusive, scope: wanted }
 }
 
 pub fn license_for(terms: Terms, free_from: Day? = none) -> License {
@@ -42,8 +38,9 @@ fn runs(
 
 test "two clients clash unless both share" {
   (is_held_exclusively, is_wanted_exclusively) = (each(true, false), each(true, false))
-  held = license_for(french_ads("ann", is_held_exclusively, "2027-03-01", "2027-03-10"))
-  found = runs(french_ads("bo", is_wanted_exclusively, "2027-03-01", "2027-03-31"), [held])
+  held = license_for(terms_of("ann", is_held_exclusively, french_ads("2027-03-01", "2027-03-10")))
+  found =
+    runs(terms_of("bo", is_wanted_exclusively, french_ads("2027-03-01", "2027-03-31")), [held])
   if is_held_exclusively or is_wanted_exclusively {
     expect found == [(10, :clash), (21, :available)]
   } else {
@@ -52,15 +49,15 @@ test "two clients clash unless both share" {
 }
 
 test "a client's own license isn't in their way, and nor is one for another picture" {
-  wanted = french_ads("ann", true, "2027-03-01", "2027-03-31")
+  wanted = terms_of("ann", true, french_ads("2027-03-01", "2027-03-31"))
   elsewhere = Terms { ..wanted, client_id: "bo", picture_id: "dunes" }
   expect runs(wanted, [license_for(wanted), license_for(elsewhere)]) == [(31, :available)]
 }
 
 test "an ended license is in the way only until the day that it's free from" {
   (held, wanted) = (
-    french_ads("ann", true, "2027-03-05", "2027-03-31"),
-    french_ads("bo", false, "2027-03-01", "2027-03-31"),
+    terms_of("ann", true, french_ads("2027-03-05", "2027-03-31")),
+    terms_of("bo", false, french_ads("2027-03-01", "2027-03-31")),
   )
   expect runs(wanted, [license_for(held, day("2027-03-06"))])
     == [(4, :available), (1, :clash), (26, :available)]
@@ -68,13 +65,15 @@ test "an ended license is in the way only until the day that it's free from" {
 }
 
 test "days that have passed are refused, and today isn't" {
-  expect runs(french_ads("bo", true, "2027-02-27", "2027-03-01"), [])
+  expect runs(terms_of("bo", true, french_ads("2027-02-27", "2027-03-01")), [])
     == [(2, :passed), (1, :available)]
 }
 
 test "what was granted stays so when the rest is declined, and what was ended isn't offered again" {
-  wanted = french_ads("bo", true, "2027-03-01", "2027-03-31")
-  granted = [license_for(french_ads("bo", true, "2027-03-01", "2027-03-20"), day("2027-03-06"))]
+  wanted = terms_of("bo", true, french_ads("2027-03-01", "2027-03-31"))
+  granted = [
+    license_for(terms_of("bo", true, french_ads("2027-03-01", "2027-03-20")), day("2027-03-06")),
+  ]
   expect runs(wanted, granted, Progress { granted })
     == [(5, :granted), (15, :ended), (11, :available)]
 
@@ -84,24 +83,24 @@ test "what was granted stays so when the rest is declined, and what was ended is
 }
 
 test "an open offer is in another client's way just as a license would be, and never in its own" {
-  held = french_ads(each("ann", "bo"), each(true, false), "2027-03-05", "2027-03-10")
-  wanted = french_ads("bo", each(true, false), "2027-03-01", "2027-03-31")
+  held = terms_of(each("ann", "bo"), each(true, false), french_ads("2027-03-05", "2027-03-10"))
+  wanted = terms_of("bo", each(true, false), french_ads("2027-03-01", "2027-03-31"))
   expect runs(wanted, [], offers: [offer_for(held, "2027-03-01")])
     == runs(wanted, [license_for(held)])
 }
 
 test "an offer that has lapsed or has any outcome is in nobody's way" {
-  held = french_ads("ann", true, "2027-03-05", "2027-03-10")
+  held = terms_of("ann", true, french_ads("2027-03-05", "2027-03-10"))
   outcome = Outcome { cause: each(Cause.all), at: Moment.epoch() }
   offers = [offer_for(held, "2027-02-28"), Offer { ..offer_for(held, "2027-03-08"), outcome }]
-  wanted = french_ads("bo", true, "2027-03-01", "2027-03-31")
+  wanted = terms_of("bo", true, french_ads("2027-03-01", "2027-03-31"))
   expect runs(wanted, [], offers: offers) == [(31, :available)]
   expect runs(held, [], Progress { offers }) == [(6, :available)]
 }
 
 test "in its own request an open offer's rights are offered, apart from days that have passed" {
-  wanted = french_ads("bo", true, "2027-02-27", "2027-03-31")
-  offers = [offer_for(french_ads("bo", true, "2027-02-27", "2027-03-10"), "2027-03-01")]
+  wanted = terms_of("bo", true, french_ads("2027-02-27", "2027-03-31"))
+  offers = [offer_for(terms_of("bo", true, french_ads("2027-02-27", "2027-03-10")), "2027-03-01")]
   expect runs(wanted, [], Progress { offers }, offers)
     == [(2, :passed), (10, :offered), (21, :available)]
 }
@@ -115,7 +114,7 @@ test "granting each request's free pieces in turn matches a day-by-day model" (
 ) {
   var licenses = List<License>(), holders = Map<Right, List<(Client, Bool)>>()
   for SmallTerms { client, is_exclusive, small } in asked {
-    wanted = Terms { picture_id: "fog", client_id: client.name, is_exclusive, scope: small.scope() }
+    wanted = terms_of(client.name, is_exclusive, small.scope())
     found = carve(wanted, Progress {}, Dealings { licenses }, 0)
     for right in rights_in(wanted.scope) {
       edit held_by = holders.get_or_insert(right, [])

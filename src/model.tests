@@ -6,7 +6,8 @@ import time
 import server/scenarios { TestClient, kill, start, wait }
 import ../share/fees { Fee }
 import ../share/pieces { Piece, Status }
-import ../share/rights { Day, Period, Right, Scope, Territory, day }
+import ../share/rights { Day, Period, Right, Scope, Territory }
+import ../share/samples { day }
 import ../share/stages { OfferStanding }
 import ./account { joined, photographer, signed_in }
 import ./decisions { Carved, Proposal, look_at }

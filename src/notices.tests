@@ -3,6 +3,7 @@ import tasks
 import server/scenarios {
   Checkpoint, TestClient, checkpoint, kill, last_as_reply, set_peer, start, wait,
 }
+import ../share/samples { french_ads }
 import ./account { joined, photographer, stranger }
 import ./decisions { Proposal, granting, look_at }
 import ./licenses { ending, licensed }
@@ -11,7 +12,7 @@ import ./main { play }
 import ./offers { Fog, extending, usual_terms, wait_until }
 import ./people { id_of, invited }
 import ./pictures { add_picture }
-import ./requests { ask, french_ads }
+import ./requests { ask }
 
 with scenarios
 
@@ -27,8 +28,8 @@ test "a client is told just what was granted, once, and then that the rest was d
   play(() => {
     (mara, bo) = (photographer(), joined("bo"))
     fog = add_picture(mara, "Fog")
-    _ = licensed(joined("ann"), fog, french_ads("03-11", "03-15"))
-    id = ask(bo, fog, french_ads("03-01", "03-31"))
+    _ = licensed(joined("ann"), fog, french_ads("2027-03-11", "2027-03-15"))
+    id = ask(bo, fog, french_ads("2027-03-01", "2027-03-31"))
     (seen, since) = (look_at(mara, id), checkpoint())
     mara.send(granting(seen))
     expect mara.send(granting(seen)) fails _
@@ -49,10 +50,10 @@ test "a client is told just what was granted, once, and then that the rest was d
 test "a holder is told their new last day" {
   play(() => {
     mara = photographer()
-    held = licensed(joined("ann"), add_picture(mara, "Fog"), french_ads("03-01", "03-31"))
+    held = licensed(joined("ann"), add_picture(mara, "Fog"), french_ads("2027-03-01", "2027-03-31"))
     wait(20s)
     since = checkpoint()
-    mara.send(ending(held, "03-11"))
+    mara.send(ending(held, "2027-03-11"))
     expect mail_to("ann", since).map(lines => lines[2]) == ["Its last day is now 10 Mar 2027."]
   })
 }
@@ -62,7 +63,7 @@ test "the photographer hears of a client's requests, but only once for a run of 
     (fog, ann, since) = (add_picture(photographer(), "Fog"), joined("ann"), checkpoint())
     for pause in [0s, 59m, 61m] {
       wait(pause)
-      _ = ask(ann, fog, french_ads("04-01", "04-30"))
+      _ = ask(ann, fog, french_ads("2027-04-01", "2027-04-30"))
     }
 
     expect mail_to("mara", since).map(lines => lines[0])
@@ -73,7 +74,8 @@ test "the photographer hears of a client's requests, but only once for a run of 
 
 test "she hears of a client's request even if she has just entered another for them" {
   play(() => {
-    (mara, (ann, ann_id), april) = (photographer(), invited("ann"), french_ads("04-01", "04-30"))
+    (mara, (ann, ann_id), april) =
+      (photographer(), invited("ann"), french_ads("2027-04-01", "2027-04-30"))
     (fog, since) = (add_picture(mara, "Fog"), checkpoint())
     for_ann = Wanted { picture_id: fog, is_exclusive: true, scope: april, client_id: ann_id }
     _ = mara.send(Server.requests.make(for_ann, ""))
@@ -97,7 +99,7 @@ test "she's mailed each request that a client makes, unless they made another in
   set_time_limit(2m)
   play(() => {
     (mara, clients, april) =
-      (photographer(), [invited("ann"), invited("bo")], french_ads("04-01", "04-30"))
+      (photographer(), [invited("ann"), invited("bo")], french_ads("2027-04-01", "2027-04-30"))
     picture_id = add_picture(mara, "Fog")
     var now = 0s, last_made = Map<Text, Duration>()
     for arrival in arrivals {
@@ -125,7 +127,7 @@ test "an address whose invitation as a photographer has expired isn't told of re
     mara.send(Server.people.invite("Agent", "mistyped@example.com", :photographer))
     wait(200h)
     since = checkpoint()
-    _ = ask(ann, add_picture(mara, "Fog"), french_ads("04-01", "04-30"))
+    _ = ask(ann, add_picture(mara, "Fog"), french_ads("2027-04-01", "2027-04-30"))
     expect mail_to("mistyped", since).is_empty() and mail_to("mara", since).size == 1
   })
 }
@@ -146,7 +148,7 @@ test "a request is mailed to just those who can see it when the mail is sent" {
     wait(20s)
     set_peer("smtp", :down)
     if is_before_request { agent.happen(mara) }
-    _ = ask(ann, add_picture(mara, "Fog"), french_ads("04-01", "04-30"))
+    _ = ask(ann, add_picture(mara, "Fog"), french_ads("2027-04-01", "2027-04-30"))
     wait(1m)
     if not is_before_request { agent.happen(mara) }
 
@@ -321,7 +323,7 @@ test "a client gets one mail for each extension, though it's sent twice, and non
     for (today, deadline) in [("05", "15"), ("12", "20"), ("21", "25")] {
       wait_until("2027-03-{today}T12:00:00Z")
       since = checkpoint()
-      call = extending(id, "03-{deadline}")
+      call = extending(id, "2027-03-{deadline}")
       expect tasks.map_index(2, _ => fog.mara.post_call(call).status()).sorted() == [200, 400]
       hold = "They're now held for you until the end of {deadline} Mar 2027 (UTC). Offered days that pass before it's accepted are lost, and the fee stays the same."
       expect mail_to("bo", since) == [
@@ -344,7 +346,7 @@ test "the mail about an extension says which days have passed" {
     (_, id) = fog.offer_japan(deadline: "2027-03-03")
     wait_until("2027-03-10T12:00:00Z")
     since = checkpoint()
-    fog.mara.send(extending(id, "03-31"))
+    fog.mara.send(extending(id, "2027-03-31"))
     expect mail_to("cy", since)
         .map(lines => lines[3].contains("1 Mar 2027 – 9 Mar 2027 have passed."))
       == [true]

@@ -2,11 +2,12 @@
 import test_tabs { BrowserTab, css }
 import server/scenarios { becomes_true, kill, start, wait }
 import ../share/fees { Amount }
+import ../share/samples { book_covers, date }
 import ./account { signed_in }
 import ./decisions { Proposal, grant_free }
 import ./licenses { ending, licensed }
 import ./main { play }
-import ./offers { Fog, covers, date, extending, usual_terms, wait_until }
+import ./offers { Fog, extending, usual_terms, wait_until }
 import ./people { id_of }
 import ./requests { drawn_pieces }
 
@@ -100,7 +101,7 @@ test "an offer isn't sent if its pieces change while she fills it in" {
   play(() => {
     fog = Fog()
     desk = drafting(fog)
-    fog.mara.send(ending(fog.ann.send(Server.licenses.list())[0], "05-01"))
+    fog.mara.send(ending(fog.ann.send(Server.licenses.list())[0], "2027-05-01"))
     wait(5s)
     desk.click("Send the offer")
     expect desk.has_text(css("dialog"), "changed") and listed_offers(desk).is_empty()
@@ -175,7 +176,7 @@ test "a client is told which days have passed before they accept, and the fee ou
     expect tab.has_text(css("dialog"), "1 Mar 2027 – 4 Mar 2027 have passed. {rule}")
     tab.click("Accept it")
     held = fog.cy.send(Server.licenses.list())[0]
-    fog.mara.send(ending(held, "03-20"))
+    fog.mara.send(ending(held, "2027-03-20"))
     license = fog.cy.open_tab("/licenses/{held.id}")
     expect license.is_visible("5 Mar 2027 – 19 Mar 2027 (15 days)")
     expect license.is_visible("USD 80.00 for the whole offer that this license came from")
@@ -274,7 +275,7 @@ test "a client is shown a license of their own that repeats what they're offered
   play(() => {
     fog = Fog()
     _ = fog.offer()
-    _ = licensed(fog.bo, fog.picture_id, covers([:germany], "2027-04-01", "2027-04-30"))
+    _ = licensed(fog.bo, fog.picture_id, book_covers([:germany], "2027-04-01", "2027-04-30"))
     expect fog.bo.open_tab("/requests/{fog.bos}").texts(css(".already-held a"))
       == ["bo · Exclusive"]
   })
@@ -282,11 +283,11 @@ test "a client is shown a license of their own that repeats what they're offered
 
 // ## Extending
 
-// Extends the one offer that the request's page lets her, to a day in 2027.
+// Extends the one offer that the request's page lets her.
 fn extend_from_page(fog: Fog, request_id: Str, deadline: Str) -> BrowserTab {
   desk = fog.mara.open_tab("/requests/{request_id}")
   desk.click("Extend")
-  desk.type("New deadline", "2027-{deadline}")
+  desk.type("New deadline", deadline)
   desk.click("Extend it")
   desk
 }
@@ -297,7 +298,7 @@ test "each new deadline shows wherever the old one did, and the request gives th
     (cys, _) = (fog.ask_for_cy(), fog.offer())
     for (today, deadline) in [("05", "15"), ("12", "20")] {
       wait_until("2027-03-{today}T12:00:00Z")
-      desk = extend_from_page(fog, fog.bos, "03-{deadline}")
+      desk = extend_from_page(fog, fog.bos, "2027-03-{deadline}")
       expect desk.is_visible("The offer to bo has been extended.") and desk.count(css("form")) == 0
       (tab, until) =
         (fog.bo.open_tab("/requests/{fog.bos}"), "until the end of {deadline} Mar 2027 (UTC)")
@@ -329,7 +330,8 @@ test "the form says why an extension is refused" {
     fog = Fog()
     _ = fog.offer()
     wait_until("2027-03-05T12:00:00Z")
-    (deadline, reason) = each(("03-08", "later than 8 Mar 2027"), ("05-05", "at most 60 days"))
+    (deadline, reason) =
+      each(("2027-03-08", "later than 8 Mar 2027"), ("2027-05-05", "at most 60 days"))
     desk = extend_from_page(fog, fog.bos, deadline)
     expect desk.has_text(css("dialog"), reason)
     desk.click("Cancel")
@@ -366,7 +368,7 @@ test "the page lets her extend a lapsed offer for 14 days, while its request is 
     desk = fog.mara.open_tab("/requests/{fog.bos}")
     if moment == "22T23:59" {
       expect desk.texts(css(".offer button")) == ["Extend"]
-      expect listed_offers(extend_from_page(fog, fog.bos, "03-22"))
+      expect listed_offers(extend_from_page(fog, fog.bos, "2027-03-22"))
         == ["EUR 1,250.50 Open until the end of 22 Mar 2027 (UTC)"]
     } else {
       expect listed_offers(desk) == ["EUR 1,250.50 Lapsed at the end of 8 Mar 2027 (UTC)"]
@@ -381,7 +383,7 @@ test "a client whose lapsed offer is extended is told which days have passed, an
     (cys, id) = fog.offer_japan(deadline: "2027-03-03")
     wait_until("2027-03-10T12:00:00Z")
     tab = fog.cy.open_tab("/requests/{cys}")
-    fog.mara.send(extending(id, "03-31"))
+    fog.mara.send(extending(id, "2027-03-31"))
     expect becomes_true(5s, () => tab.is_visible("Accept"))
     tab.click("Accept")
     expect tab.has_text(css("dialog"), "1 Mar 2027 – 9 Mar 2027 have passed.")
@@ -408,7 +410,7 @@ test "her desk tells of a lapse, and of the next one after she extends the offer
     wait_until("2027-03-09T00:00:00Z")
     expect lapses_on_desk(fog) == ["Fog for bo", lapsed_on(8)]
 
-    desk = extend_from_page(fog, fog.bos, "03-12")
+    desk = extend_from_page(fog, fog.bos, "2027-03-12")
     expect desk.texts(css(".verdict")) == ["Available", "Offered", "Offered", "Clashes"]
     desk.visit("/")
     row = bos_row.replace("8 Mar", "12 Mar")
@@ -434,7 +436,11 @@ test "her desk tells of a lapse only for the offer that was open last, even once
 
     _ = fog.offer(terms)
     wait_until("2027-03-31T00:00:00Z")
-    _ = licensed(fog.ann, fog.picture_id, covers([:france, :germany], "2027-04-01", "2030-03-31"))
+    _ = licensed(
+      fog.ann,
+      fog.picture_id,
+      book_covers([:france, :germany], "2027-04-01", "2030-03-31"),
+    )
     expect lapses_on_desk(fog, "blocked") == ["Fog for bo", lapsed_on(10)]
   })
 }
@@ -450,7 +456,7 @@ test "her desk goes by an older offer that she has extended since a newer one en
     wait_until("2027-03-11T12:00:00Z")
     expect lapses_on_desk(fog)[1..] == if is_second_retracted { [] } else { [lapsed_on(10)] }
 
-    fog.mara.send(extending(first, "03-15"))
+    fog.mara.send(extending(first, "2027-03-15"))
     wait_until("2027-03-12T12:00:00Z")
     if is_first_accepted { fog.bo.send(Server.offers.accept(first)) }
     wait_until("2027-03-16T00:00:00Z")

@@ -42,7 +42,7 @@ test "offers from before there were extensions are as they were, and an open one
     desk = mara.open_tab("/requests/{open.request_id}")
     expect not desk.screen().contains("extended")
     desk.close()
-    mara.send(extending(open.id, "03-15"))
+    mara.send(extending(open.id, "2027-03-15"))
     kill()
     start([])
     wait_until("2027-03-15T12:00:00Z")

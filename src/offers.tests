@@ -5,7 +5,8 @@ import time { Date }
 import server/scenarios { TestClient, checkpoint, kill, move_clock, start, wait }
 import ../share/fees { Amount }
 import ../share/pieces { Piece, Status }
-import ../share/rights { Period, Territories, day, scope }
+import ../share/rights { Period, Territories }
+import ../share/samples { book_covers, date, day, scope }
 import ../share/wording
 import ./account { joined, photographer }
 import ./decisions { Carved, Proposal, grant_free, granting, look_at }
@@ -34,16 +35,10 @@ pub data Fog {
 pub fn Fog.new() -> Fog {
   (mara, ann, bo, cy) = (photographer(), joined("ann"), joined("bo"), joined("cy"))
   picture_id = add_picture(mara, "Fog")
-  _ = licensed(ann, picture_id, covers([:france], "2027-03-01", "2027-05-31"))
-  bos = ask(bo, picture_id, covers([:france, :germany], "2027-04-01", "2030-03-31"))
+  _ = licensed(ann, picture_id, book_covers([:france], "2027-03-01", "2027-05-31"))
+  bos = ask(bo, picture_id, book_covers([:france, :germany], "2027-04-01", "2030-03-31"))
   Fog { mara, ann, bo, cy, picture_id, bos }
 }
-
-pub fn covers(territories: Territories, first: Str, last: Str) -> Scope {
-  scope(territories, [:book_covers], first, last)
-}
-
-pub fn date(text: Str) -> Date { Date.from_day_number(day(text)) }
 
 // The terms of what the cases call "the offer".
 pub fn usual_terms(amount: Amount = 1_250.50) -> Proposal {
@@ -67,12 +62,17 @@ pub fn Fog.offer(self, terms: Proposal = usual_terms()) -> Text {
 }
 
 pub fn Fog.ask_for_cy(self) -> Text {
-  ask(@cy, @picture_id, covers([:germany], "2027-03-01", "2027-04-30"), is_exclusive: false)
+  ask(@cy, @picture_id, book_covers([:germany], "2027-03-01", "2027-04-30"), is_exclusive: false)
 }
 
 // What a shared request from Cy, for Germany in April, would get.
 pub fn Fog.april_for_cy(self) -> List<Status> {
-  preview(@cy, @picture_id, covers([:germany], "2027-04-01", "2027-04-30"), is_exclusive: false)
+  preview(
+    @cy,
+    @picture_id,
+    book_covers([:germany], "2027-04-01", "2027-04-30"),
+    is_exclusive: false,
+  )
 }
 
 fn preview(client: TestClient, picture_id: Str, wanted: Scope, is_exclusive: Bool) -> List<Status> {
@@ -179,7 +179,7 @@ test "a piece drops out if nothing is left, and no more is granted or offered wh
     })
 
     expect offers_from(fog.bo, fog.bos).map(it => (it.fee.in_words(), it.scopes))
-      == [("EUR 0.00", [covers([:germany], "2027-04-01", "2027-05-31")])]
+      == [("EUR 0.00", [book_covers([:germany], "2027-04-01", "2027-05-31")])]
     expect fog.offer() fails e and e.message.contains("has an open offer")
     expect fog.mara.send(granting(look_at(fog.mara, fog.bos))) fails e
       and e.message.contains("has an open offer")
@@ -191,8 +191,8 @@ test "only available pieces are offered, each once, and not to a disabled client
     fog = Fog()
     seen = Seen.of(look_at(fog.mara, fog.bos))
     (clash, germany) = (
-      covers([:france], "2027-04-01", "2027-05-31"),
-      covers([:germany], "2027-04-01", "2030-03-31"),
+      book_covers([:france], "2027-04-01", "2027-05-31"),
+      book_covers([:germany], "2027-04-01", "2030-03-31"),
     )
     for chosen in [List<Scope>(), [germany, clash]] {
       expect fog.mara.send(Server.decisions.offer(seen, chosen, usual_terms())) fails e
@@ -204,7 +204,7 @@ test "only available pieces are offered, each once, and not to a disabled client
     fog.mara.send(Server.people.set_disabled(id_of(fog.mara, "bo"), false))
     _ = fog.mara.send(Server.decisions.offer(seen, [germany, germany], usual_terms()))
     expect offers_from(fog.mara, fog.bos).flat_map(it => it.scopes)
-      == [covers([:germany], "2027-04-01", "2028-03-31")]
+      == [book_covers([:germany], "2027-04-01", "2028-03-31")]
   })
 }
 
@@ -248,7 +248,7 @@ test "declining or withdrawing a request ends its open offer, and leaves earlier
 test "a request that's offered whole is still waiting, so it can be declined or withdrawn" {
   play(() => {
     var fog = Fog()
-    fog.bos = ask(fog.bo, fog.picture_id, covers([:japan], "2027-04-01", "2027-04-30"))
+    fog.bos = ask(fog.bo, fog.picture_id, book_covers([:japan], "2027-04-01", "2027-04-30"))
     _ = fog.offer()
     fog.close_request(is_declined: each(true, false))
     expect request(fog.bo, fog.bos).stage is :declined | :withdrawn
@@ -362,7 +362,7 @@ test "a shared hold stops only others' exclusive requests, and the fee outlasts 
     wait_until("2027-03-05T12:00:00Z")
     fog.cy.send(Server.offers.accept(id))
     expect held_by(fog.cy) == ["Japan | 5 Mar 2027 – 31 Mar 2027 | USD 80.00"]
-    fog.mara.send(ending(fog.cy.send(Server.licenses.list())[0], "03-20"))
+    fog.mara.send(ending(fog.cy.send(Server.licenses.list())[0], "2027-03-20"))
     expect held_by(fog.cy) == ["Japan | 5 Mar 2027 – 19 Mar 2027 | USD 80.00"]
   })
 }
@@ -370,8 +370,8 @@ test "a shared hold stops only others' exclusive requests, and the fee outlasts 
 test "a piece whose days have all passed makes no license" {
   play(() => {
     var fog = Fog()
-    _ = licensed(fog.ann, fog.picture_id, covers([:japan], "2027-03-03", "2027-03-04"))
-    fog.bos = ask(fog.bo, fog.picture_id, covers([:japan], "2027-03-01", "2027-03-08"))
+    _ = licensed(fog.ann, fog.picture_id, book_covers([:japan], "2027-03-03", "2027-03-04"))
+    fog.bos = ask(fog.bo, fog.picture_id, book_covers([:japan], "2027-03-01", "2027-03-08"))
     id = fog.offer()
     wait_until("2027-03-08T12:00:00Z")
     fog.bo.send(Server.offers.accept(id))
@@ -439,9 +439,9 @@ test "putting the clock back doesn't let a lapsed offer take rights that have go
 
 // ## Extending
 
-// The call that moves an offer's deadline to a day in 2027, which is written as "03-15".
+// The call that moves an offer's deadline.
 pub fn extending(id: Str, deadline: Str) -> calls.ExportCall<()> {
-  Server.decisions.extend(id, date("2027-{deadline}"))
+  Server.decisions.extend(id, date(deadline))
 }
 
 // A refusal has to give its reason, and leave the request's page as it was.
@@ -457,16 +457,11 @@ test "an offer that's extended twice is the same offer, and is accepted in its l
     id = fog.offer(Proposal { ..usual_terms(), message: "One year first." })
     [made] = offers_from(fog.bo, fog.bos) else panic("there's one")
     expect made.original_deadline is none
-    for (today, deadline) in [("03-05", "03-15"), ("03-12", "03-20")] {
-      wait_until("2027-{today}T12:00:00Z")
+    for (today, deadline) in [("2027-03-05", "2027-03-15"), ("2027-03-12", "2027-03-20")] {
+      wait_until("{today}T12:00:00Z")
       fog.mara.send(extending(id, deadline))
-      expect offers_from(fog.bo, fog.bos) == [
-        ListedOffer {
-          ..made,
-          deadline: day("2027-{deadline}"),
-          original_deadline: day("2027-03-08"),
-        },
-      ]
+      expect offers_from(fog.bo, fog.bos)
+        == [ListedOffer { ..made, deadline: day(deadline), original_deadline: day("2027-03-08") }]
     }
 
     kill()
@@ -484,17 +479,17 @@ test "only she extends an offer, and only to a later day that's at most 60 ahead
     id = fog.offer()
     wait_until("2027-03-05T12:00:00Z")
     since = checkpoint()
-    fog.expect_refused(extending(id, "03-07"), "later than 8 Mar 2027")
-    fog.expect_refused(extending(id, "03-08"), "later than 8 Mar 2027")
-    fog.expect_refused(extending(id, "05-05"), "at most 60 days")
+    fog.expect_refused(extending(id, "2027-03-07"), "later than 8 Mar 2027")
+    fog.expect_refused(extending(id, "2027-03-08"), "later than 8 Mar 2027")
+    fog.expect_refused(extending(id, "2027-05-05"), "at most 60 days")
     for client in [fog.bo, fog.cy] {
-      expect client.send(extending(id, "03-15")) fails e and e.kind is :forbidden
+      expect client.send(extending(id, "2027-03-15")) fails e and e.kind is :forbidden
     }
 
     wait(20s)
     expect offers_from(fog.bo, fog.bos).map(it => it.deadline) == [day("2027-03-08")]
     expect since.outgoing_calls("MAIL").is_empty()
-    fog.mara.send(extending(id, "05-04"))
+    fog.mara.send(extending(id, "2027-05-04"))
   })
 }
 
@@ -505,11 +500,11 @@ test "a lapsed offer can be extended until 14 days after its deadline" {
     id = fog.offer()
     if is_in_time {
       wait_until("2027-03-22T23:59:00Z")
-      fog.mara.send(extending(id, "03-22"))
+      fog.mara.send(extending(id, "2027-03-22"))
       expect fog.standings() == [:open] and fog.april_for_cy() == [:clash]
     } else {
       wait_until("2027-03-23T00:00:00Z")
-      fog.expect_refused(extending(id, "03-30"), "more than 14 days ago")
+      fog.expect_refused(extending(id, "2027-03-30"), "more than 14 days ago")
     }
   })
 }
@@ -552,9 +547,9 @@ test "an extended offer loses the days that have passed, whoever has had those s
     }
 
     wait_until("2027-03-10T12:00:00Z")
-    fog.expect_refused(extending(id, "03-09"), "deadline has passed")
-    fog.expect_refused(extending(id, "04-01"), "last day offered")
-    fog.mara.send(extending(id, "03-31"))
+    fog.expect_refused(extending(id, "2027-03-09"), "deadline has passed")
+    fog.expect_refused(extending(id, "2027-04-01"), "last day offered")
+    fog.mara.send(extending(id, "2027-03-31"))
     fog.cy.send(Server.offers.accept(id))
     expect held_by(fog.cy).last() == "Japan | 10 Mar 2027 – 31 Mar 2027 | USD 80.00"
     for other in fog.ann.send(Server.desk.get()).offers {
@@ -575,7 +570,7 @@ test "an offer that has ended in any way but a lapse can't be extended" {
       else => fog.close_request(is_declined: ending is :declined)
     }
 
-    fog.expect_refused(extending(id, "03-15"), "“{ending.label}”")
+    fog.expect_refused(extending(id, "2027-03-15"), "“{ending.label}”")
   })
 }
 
@@ -585,9 +580,9 @@ test "a disabled client's offer can't be extended until they're enabled" {
     (id, bo_id) = (fog.offer(), id_of(fog.mara, "bo"))
     wait_until(each("2027-03-05T12:00:00Z", "2027-03-09T12:00:00Z"))
     fog.mara.send(Server.people.set_disabled(bo_id, true))
-    fog.expect_refused(extending(id, "03-15"), "disabled")
+    fog.expect_refused(extending(id, "2027-03-15"), "disabled")
     fog.mara.send(Server.people.set_disabled(bo_id, false))
-    fog.mara.send(extending(id, "03-15"))
+    fog.mara.send(extending(id, "2027-03-15"))
   })
 }
 
@@ -597,7 +592,7 @@ test "a lapsed offer can't be extended once its request is closed" {
     id = fog.offer()
     wait_until("2027-03-09T00:00:00Z")
     fog.close_request(is_declined: each(true, false))
-    fog.expect_refused(extending(id, "03-15"), "declined or withdrawn")
+    fog.expect_refused(extending(id, "2027-03-15"), "declined or withdrawn")
   })
 }
 
@@ -607,7 +602,7 @@ test "a lapsed offer can't be extended while its rights have gone, even if the c
     fog = Fog()
     id = fog.lapse_and_then(sequel)
     if is_clock_back { move_clock(-1h) }
-    fog.expect_refused(extending(id, "03-15"), "since it lapsed")
+    fog.expect_refused(extending(id, "2027-03-15"), "since it lapsed")
   })
 }
 
@@ -615,7 +610,7 @@ test "a lapsed offer can be extended once what was in its way has ended" {
   play(() => {
     fog = Fog()
     id = fog.lapse_and_then(:granted_to_cy)
-    fog.mara.send(ending(fog.cy.send(Server.licenses.list())[0], "04-01"))
+    fog.mara.send(ending(fog.cy.send(Server.licenses.list())[0], "2027-04-01"))
     rest = fog.offer(Proposal {
       ..usual_terms(),
       first: date("2028-04-01"),
@@ -623,9 +618,9 @@ test "a lapsed offer can be extended once what was in its way has ended" {
       deadline: date("2027-03-20"),
     })
 
-    fog.expect_refused(extending(id, "03-15"), "another open offer")
+    fog.expect_refused(extending(id, "2027-03-15"), "another open offer")
     fog.mara.send(Server.decisions.retract(rest))
-    fog.mara.send(extending(id, "03-15"))
+    fog.mara.send(extending(id, "2027-03-15"))
     fog.bo.send(Server.offers.accept(id))
     expect held_by(fog.bo) == bos_two
   })
@@ -636,7 +631,7 @@ test "of an extension and a grant of the lapsed offer's rights at once, exactly 
     fog = Fog()
     (cys, id) = (fog.ask_for_cy(), fog.offer())
     wait_until("2027-03-09T12:00:00Z")
-    racing = [extending(id, "03-15"), granting(look_at(fog.mara, cys))]
+    racing = [extending(id, "2027-03-15"), granting(look_at(fog.mara, cys))]
     simulate(only: [], () => {
       statuses = tasks.map_index(2, i => fog.mara.post_call(racing[i]).status())
       expect statuses.sorted() == [200, 400]

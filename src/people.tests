@@ -1,13 +1,13 @@
 import tasks
 import test_tabs { BrowserTab, css, open_tab }
 import server/scenarios { TestClient, anonymous, checkpoint, kill, start }
+import ../share/samples { french_ads }
 import ./account { join_with_address, joined, mailed_code, photographer, signed_in, stranger }
 import ./license_page
 import ./licenses { licensed }
 import ./main { play }
 import ./people
 import ./pictures { add_picture }
-import ./requests { french_ads }
 import ./reset
 import ./roles { Role }
 
@@ -162,7 +162,11 @@ test "once an agent loses her role, those who were invited to it come in as clie
     ["Disable al@example.com", "Enable al@example.com"],
   )
   play(() => {
-    anns = licensed(joined("ann"), add_picture(photographer(), "Fog"), french_ads("03-01", "05-31"))
+    anns = licensed(
+      joined("ann"),
+      add_picture(photographer(), "Fog"),
+      french_ads("2027-03-01", "2027-05-31"),
+    )
     ((_, codes), office) = (al_and_invitees(), photographer().open_tab("/people"))
     for button in buttons { office.click(button) }
     for name in invitees {

@@ -1,13 +1,13 @@
 import test_tabs { css }
 import server/scenarios { becomes_true, kill, start, wait }
-import ../share/rights { scope }
+import ../share/samples { french_ads, scope }
 import ./account { joined, photographer, stranger }
 import ./licenses { ending, licensed }
 import ./main { play }
 import ./people { approve_by_name }
 import ./pictures { add_picture }
 import ./previews { setting, wide_png }
-import ./requests { ask, french_ads, runs }
+import ./requests { ask, runs }
 
 with scenarios, test_tabs
 
@@ -15,13 +15,13 @@ test "the calendar names each holder to the photographer, and no other client to
   play(() => {
     (mara, vega, kite, bo) = (photographer(), joined("Vega"), joined("Kite"), joined("bo"))
     fog = add_picture(mara, "Fog")
-    _ = licensed(vega, fog, french_ads("03-01", "03-31"))
-    mara.send(ending(licensed(kite, fog, french_ads("04-01", "12-31")), "05-13"))
-    mara.send(ending(licensed(kite, fog, french_ads("07-01", "07-31")), "07-01"))
-    _ = licensed(kite, fog, french_ads("08-01", "08-31"), is_exclusive: false)
+    _ = licensed(vega, fog, french_ads("2027-03-01", "2027-03-31"))
+    mara.send(ending(licensed(kite, fog, french_ads("2027-04-01", "2027-12-31")), "2027-05-13"))
+    mara.send(ending(licensed(kite, fog, french_ads("2027-07-01", "2027-07-31")), "2027-07-01"))
+    _ = licensed(kite, fog, french_ads("2027-08-01", "2027-08-31"), is_exclusive: false)
     _ = licensed(bo, fog, scope([:japan], [:editorial], "2027-09-01", "2027-09-30"))
-    _ = licensed(vega, add_picture(mara, "Dunes"), french_ads("06-01", "06-30"))
-    _ = ask(vega, fog, french_ads("04-01", "04-30"))
+    _ = licensed(vega, add_picture(mara, "Dunes"), french_ads("2027-06-01", "2027-06-30"))
+    _ = ask(vega, fog, french_ads("2027-04-01", "2027-04-30"))
 
     desk = mara.open_tab("/pictures/{fog}")
     expect desk.texts(css(".calendar .words")) == [
@@ -47,7 +47,7 @@ test "the calendar names each holder to the photographer, and no other client to
 test "the form shows a shared license as a clash only while the request is exclusive" {
   play(() => {
     fog = add_picture(photographer(), "Fog")
-    _ = licensed(joined("ann"), fog, french_ads("03-01", "03-31"), is_exclusive: false)
+    _ = licensed(joined("ann"), fog, french_ads("2027-03-01", "2027-03-31"), is_exclusive: false)
     tab = joined("bo").open_tab("/pictures/{fog}")
     for target in ["Advertising", "France"] { tab.click(target) }
     expect tab.texts(css(".verdict")) == ["Available"]
@@ -64,7 +64,7 @@ test "a stranger sees the picture, and is told to await approval in place of its
     mara = photographer()
     fog = add_picture(mara, "Fog")
     mara.send(setting(fog, wide_png()))
-    _ = licensed(joined("ann"), fog, french_ads("05-01", "07-31"))
+    _ = licensed(joined("ann"), fog, french_ads("2027-05-01", "2027-07-31"))
     eve = stranger("eve")
     tab = eve.open_tab("/")
     tab.click("Fog")
@@ -80,7 +80,7 @@ test "once she's approved, her open page offers the form, and a restart doesn't 
   play(() => {
     (mara, eve) = (photographer(), stranger("eve"))
     fog = add_picture(mara, "Fog")
-    _ = licensed(joined("ann"), fog, french_ads("05-01", "07-31"))
+    _ = licensed(joined("ann"), fog, french_ads("2027-05-01", "2027-07-31"))
     tab = eve.open_tab("/pictures/{fog}")
     approve_by_name(mara, "eve")
     expect becomes_true(5s, () => tab.is_visible("Ask for a license"))
@@ -99,6 +99,6 @@ test "once she's approved, her open page offers the form, and a restart doesn't 
 
     kill()
     start([])
-    expect runs(eve, ask(eve, fog, french_ads("09-01", "09-30"))) == [(30, :available)]
+    expect runs(eve, ask(eve, fog, french_ads("2027-09-01", "2027-09-30"))) == [(30, :available)]
   })
 }

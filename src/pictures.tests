@@ -1,10 +1,11 @@
 import tasks
 import test_tabs { css }
 import server/scenarios { TestClient, anonymous }
+import ../share/samples { french_ads }
 import ./account { joined, photographer }
 import ./decisions { grant_free }
 import ./main { play }
-import ./requests { ask, french_ads, runs }
+import ./requests { ask, runs }
 
 pub fn add_picture(mara: TestClient, title: Title) -> Text {
   mara.send(Server.pictures.add(Details { title }))
@@ -195,7 +196,7 @@ test "a picture can be renamed, but not to another's title" with scenarios, test
 test "a retired picture takes no new requests, but a waiting one can be granted"
     with scenarios, test_tabs {
   play(() => {
-    (mara, ann, march) = (photographer(), joined("ann"), french_ads("03-01", "03-31"))
+    (mara, ann, march) = (photographer(), joined("ann"), french_ads("2027-03-01", "2027-03-31"))
     fog = add_picture(mara, "Fog")
     id = ask(ann, fog, march)
     desk = mara.open_tab("/pictures/{fog}")

@@ -1,12 +1,13 @@
 import test_tabs { css }
 import server/scenarios { becomes_true, wait }
-import ../share/rights { Region, scope }
+import ../share/rights { Region }
+import ../share/samples { french_ads, scope }
 import ./account { joined, photographer }
 import ./decisions { grant_free }
 import ./licenses { licensed }
 import ./main { play }
 import ./pictures { add_picture }
-import ./requests { ask, drawn_pieces, french_ads, runs }
+import ./requests { ask, drawn_pieces, runs }
 
 with scenarios, test_tabs
 
@@ -50,8 +51,8 @@ test "she grants just the pieces that she ticks, and declines the rest with a me
   play(() => {
     (mara, ann, bo) = (photographer(), joined("ann"), joined("bo"))
     fog = add_picture(mara, "Fog")
-    _ = licensed(ann, fog, french_ads("03-11", "03-15"))
-    id = ask(bo, fog, french_ads("03-01", "03-31"))
+    _ = licensed(ann, fog, french_ads("2027-03-11", "2027-03-15"))
+    id = ask(bo, fog, french_ads("2027-03-01", "2027-03-31"))
     desk = mara.open_tab("/requests/{id}")
     desk.click("Grant Advertising · France, 1 Mar 2027 – 10 Mar 2027")
     desk.click("Grant 1 piece")
@@ -70,8 +71,8 @@ test "a piece that she has unticked stays so when it loses a day, or the others 
   play(() => {
     (mara, ann, bo) = (photographer(), joined("ann"), joined("bo"))
     fog = add_picture(mara, "Fog")
-    _ = licensed(ann, fog, french_ads("03-11", "03-15"))
-    id = ask(bo, fog, french_ads("03-01", "03-31"))
+    _ = licensed(ann, fog, french_ads("2027-03-11", "2027-03-15"))
+    id = ask(bo, fog, french_ads("2027-03-01", "2027-03-31"))
     desk = mara.open_tab("/requests/{id}")
     desk.click("Grant Advertising · France, 1 Mar 2027 – 10 Mar 2027")
     if each(true, false) {
@@ -89,10 +90,10 @@ test "she can tick a piece again when it's the only one that's still available" 
   play(() => {
     (mara, ann, bo) = (photographer(), joined("ann"), joined("bo"))
     fog = add_picture(mara, "Fog")
-    _ = licensed(ann, fog, french_ads("03-11", "03-15"))
-    desk = mara.open_tab("/requests/{ask(bo, fog, french_ads("03-01", "03-31"))}")
+    _ = licensed(ann, fog, french_ads("2027-03-11", "2027-03-15"))
+    desk = mara.open_tab("/requests/{ask(bo, fog, french_ads("2027-03-01", "2027-03-31"))}")
     desk.click("Grant Advertising · France, 1 Mar 2027 – 10 Mar 2027")
-    _ = licensed(ann, fog, french_ads("03-16", "03-31"))
+    _ = licensed(ann, fog, french_ads("2027-03-16", "2027-03-31"))
     wait(15s)
     desk.click("Grant Advertising · France, 1 Mar 2027 – 10 Mar 2027")
     expect desk.is_enabled("Grant 1 piece")
@@ -103,8 +104,10 @@ test "a grant that's overtaken by one from her other screen is refused, and she'
   play(() => {
     (mara, ann, bo) = (photographer(), joined("ann"), joined("bo"))
     fog = add_picture(mara, "Fog")
-    (anns, bos) =
-      (ask(ann, fog, french_ads("03-01", "03-10")), ask(bo, fog, french_ads("03-01", "03-31")))
+    (anns, bos) = (
+      ask(ann, fog, french_ads("2027-03-01", "2027-03-10")),
+      ask(bo, fog, french_ads("2027-03-01", "2027-03-31")),
+    )
     desk = mara.open_tab("/requests/{bos}")
     desk.set_network(:late_request(2s))
     desk.click("Grant 1 piece")
@@ -125,15 +128,15 @@ test "a grant that's overtaken by one from her other screen is refused, and she'
 test "she's warned of the requests that a grant would block, and of rights that are held already" {
   play(() => {
     (mara, ann, bo) = (photographer(), joined("ann"), joined("bo"))
-    (fog, march) = (add_picture(mara, "Fog"), french_ads("03-01", "03-31"))
-    _ = licensed(ann, fog, french_ads("03-01", "03-02"), is_exclusive: false)
+    (fog, march) = (add_picture(mara, "Fog"), french_ads("2027-03-01", "2027-03-31"))
+    _ = licensed(ann, fog, french_ads("2027-03-01", "2027-03-02"), is_exclusive: false)
     id = ask(ann, fog, march, is_exclusive: false)
-    _ = ask(bo, fog, french_ads("03-31", "04-30"))
+    _ = ask(bo, fog, french_ads("2027-03-31", "2027-04-30"))
 
     // These lose nothing: one is shared, one is later, one is blocked anyway, and one is elsewhere.
     _ = ask(bo, fog, march, is_exclusive: false)
-    _ = ask(bo, fog, french_ads("04-01", "04-30"))
-    _ = ask(bo, fog, french_ads("03-01", "03-02"))
+    _ = ask(bo, fog, french_ads("2027-04-01", "2027-04-30"))
+    _ = ask(bo, fog, french_ads("2027-03-01", "2027-03-02"))
     _ = ask(bo, add_picture(mara, "Dunes"), march)
 
     (desk, tab) = (mara.open_tab("/requests/{id}"), ann.open_tab("/requests/{id}"))
@@ -146,9 +149,9 @@ test "she's warned of the requests that a grant would block, and of rights that 
 test "a client's own shared license is neither in their way nor as good as an exclusive one" {
   play(() => {
     (mara, ann, bo) = (photographer(), joined("ann"), joined("bo"))
-    (fog, march) = (add_picture(mara, "Fog"), french_ads("03-01", "03-31"))
+    (fog, march) = (add_picture(mara, "Fog"), french_ads("2027-03-01", "2027-03-31"))
     _ = licensed(ann, fog, march, is_exclusive: false)
-    _ = licensed(bo, fog, french_ads("03-01", "03-10"), is_exclusive: false)
+    _ = licensed(bo, fog, french_ads("2027-03-01", "2027-03-10"), is_exclusive: false)
     _ = licensed(bo, add_picture(mara, "Dunes"), march)
     desk = mara.open_tab("/requests/{ask(ann, fog, march)}")
     expect desk.texts(css(".in-the-way a")) == ["bo · Shared"]

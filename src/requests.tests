@@ -2,7 +2,7 @@ import tasks
 import test_tabs { BrowserTab, css }
 import server/scenarios { TestClient, anonymous, becomes_true, kill, start, wait }
 import ../share/pieces { Status }
-import ../share/rights { scope }
+import ../share/samples { french_ads }
 import ./account { joined, photographer, signed_in, stranger }
 import ./decisions { grant_free, look_at }
 import ./main { play }
@@ -13,11 +13,6 @@ import ./request_page
 import ./licenses
 
 with scenarios
-
-// A scene starts on 2027-03-01. These dates are in that year, and are written as "03-31".
-pub fn french_ads(first: Str, last: Str) -> Scope {
-  scope([:france], [:advertising], "2027-{first}", "2027-{last}")
-}
 
 pub fn ask(client: TestClient, picture_id: Str, wanted: Scope, is_exclusive: Bool = true) -> Text {
   client.send(Server.requests.make(Wanted { picture_id, is_exclusive, scope: wanted }, ""))
@@ -35,7 +30,7 @@ pub fn runs(viewer: TestClient, id: Str) -> List<(Int, Status)> {
 test "a request is seen by its client and the photographer, and by nobody else" {
   play(() => {
     (mara, ann, bo) = (photographer(), joined("ann"), joined("bo"))
-    id = ask(ann, add_picture(mara, "Fog"), french_ads("03-01", "03-31"))
+    id = ask(ann, add_picture(mara, "Fog"), french_ads("2027-03-01", "2027-03-31"))
     expect runs(ann, id) == [(31, :available)] and request(mara, id).client == "ann"
     expect bo.send(Server.requests.list()).is_empty()
     expect request(bo, id) fails e and e.kind is :not_found
@@ -46,8 +41,10 @@ test "a request is seen by its client and the photographer, and by nobody else" 
 test "a request needs a picture, and a first day that hasn't passed" {
   play(() => {
     (fog, ann) = (add_picture(photographer(), "Fog"), joined("ann"))
-    expect ask(ann, "nothing", french_ads("03-01", "03-31")) fails e and e.kind is :not_found
-    expect ask(ann, fog, french_ads("02-28", "03-31")) fails e and e.message.contains("has passed")
+    expect ask(ann, "nothing", french_ads("2027-03-01", "2027-03-31")) fails e
+      and e.kind is :not_found
+    expect ask(ann, fog, french_ads("2027-02-28", "2027-03-31")) fails e
+      and e.message.contains("has passed")
   })
 }
 
@@ -71,7 +68,7 @@ test "a caller with no page can't send backward dates, no territory or an unknow
 test "a territory or a use that's sent twice is saved once" {
   play(() => {
     (fog, ann) = (add_picture(photographer(), "Fog"), joined("ann"))
-    march = french_ads("03-01", "03-31")
+    march = french_ads("2027-03-01", "2027-03-31")
     id = ask(ann, fog, Scope {
       ..march,
       territories: [:japan, :france, :japan],
@@ -85,7 +82,7 @@ test "a territory or a use that's sent twice is saved once" {
 test "only its client withdraws a request, and only once" {
   play(() => {
     (mara, ann, bo) = (photographer(), joined("ann"), joined("bo"))
-    id = ask(ann, add_picture(mara, "Fog"), french_ads("03-01", "03-31"))
+    id = ask(ann, add_picture(mara, "Fog"), french_ads("2027-03-01", "2027-03-31"))
     expect bo.send(Server.requests.withdraw(id)) fails e and e.kind is :not_found
     expect mara.send(Server.requests.withdraw(id)) fails e and e.kind is :forbidden
     ann.send(Server.requests.withdraw(id))
@@ -97,7 +94,7 @@ test "only its client withdraws a request, and only once" {
 test "a waiting request loses each day that passes, and then expires" {
   play(() => {
     ann = joined("ann")
-    id = ask(ann, add_picture(photographer(), "Fog"), french_ads("03-01", "03-02"))
+    id = ask(ann, add_picture(photographer(), "Fog"), french_ads("2027-03-01", "2027-03-02"))
     wait(24h)
     expect runs(ann, id) == [(1, :passed), (1, :available)]
     wait(24h)
@@ -109,10 +106,10 @@ test "a request is made once, even if it's sent again after the server is killed
   play(() => {
     (fog, ann) = (add_picture(photographer(), "Fog"), joined("ann"))
     same_call = ann.with_header("idempotency-key", "k1")
-    id = ask(same_call, fog, french_ads("03-01", "03-31"))
+    id = ask(same_call, fog, french_ads("2027-03-01", "2027-03-31"))
     kill()
     start([])
-    expect ask(same_call, fog, french_ads("03-01", "03-31")) == id
+    expect ask(same_call, fog, french_ads("2027-03-01", "2027-03-31")) == id
     expect ann.send(Server.requests.list()).size == 1
   })
 }
@@ -120,7 +117,7 @@ test "a request is made once, even if it's sent again after the server is killed
 test "a client can't ask or preview in another's name, and the photographer has to name one" {
   play(() => {
     (mara, (_, ann_id), bo) = (photographer(), invited("ann"), joined("bo"))
-    (fog, march) = (add_picture(mara, "Fog"), french_ads("03-01", "03-31"))
+    (fog, march) = (add_picture(mara, "Fog"), french_ads("2027-03-01", "2027-03-31"))
     as_ann = Wanted { picture_id: fog, is_exclusive: true, scope: march, client_id: ann_id }
     expect bo.send(Server.requests.make(as_ann, "")) fails e and e.kind is :forbidden
     expect bo.send(Server.requests.preview(as_ann)) fails e and e.kind is :forbidden
@@ -133,7 +130,7 @@ test "a client can't ask or preview in another's name, and the photographer has 
 test "a stranger can't make or preview a request, even if they're disabled and enabled" {
   play(() => {
     (mara, eve) = (photographer(), stranger("eve"))
-    (picture_id, march) = (add_picture(mara, "Fog"), french_ads("03-01", "03-31"))
+    (picture_id, march) = (add_picture(mara, "Fog"), french_ads("2027-03-01", "2027-03-31"))
     wanted = Wanted { picture_id, is_exclusive: true, scope: march }
     expect eve.send(Server.requests.make(wanted, "")) fails e and e.kind is :forbidden
     expect eve.send(Server.requests.preview(wanted)) fails e and e.kind is :forbidden
@@ -150,14 +147,15 @@ test "a stranger can't make or preview a request, even if they're disabled and e
 test "someone whom she has invited can make a request at once" {
   play(() => {
     (fog, (bo, _)) = (add_picture(photographer(), "Fog"), invited("bo"))
-    expect runs(bo, ask(bo, fog, french_ads("03-01", "03-31"))) == [(31, :available)]
+    expect runs(bo, ask(bo, fog, french_ads("2027-03-01", "2027-03-31"))) == [(31, :available)]
   })
 }
 
 test "a client's 101st request waits for a grant, however many they withdraw" {
   set_time_limit(2m)
   play(() => {
-    (mara, (ann, ann_id), march) = (photographer(), invited("ann"), french_ads("03-01", "03-31"))
+    (mara, (ann, ann_id), march) =
+      (photographer(), invited("ann"), french_ads("2027-03-01", "2027-03-31"))
     fog = add_picture(mara, "Fog")
     ids = List.filled_by(100, _ => ask(ann, fog, march))
     ann.send(Server.requests.withdraw(ids[0]))
@@ -183,7 +181,7 @@ test "a client's 101st request waits for a grant, however many they withdraw" {
 test "accepting an offer renews a client's allowance, and the offer alone doesn't" {
   set_time_limit(2m)
   play(() => {
-    (mara, ann, march) = (photographer(), joined("ann"), french_ads("03-01", "03-31"))
+    (mara, ann, march) = (photographer(), joined("ann"), french_ads("2027-03-01", "2027-03-31"))
     fog = add_picture(mara, "Fog")
     ids = List.filled_by(100, _ => ask(ann, fog, march))
     offer_id = mara.send(proposing(look_at(mara, ids[0])))
@@ -210,7 +208,7 @@ pub fn drawn_pieces(tab: BrowserTab) -> List<Text> {
 test "a client reads their request, and withdraws it" with test_tabs {
   play(() => {
     ann = joined("ann")
-    id = ask(ann, add_picture(photographer(), "Fog"), french_ads("03-01", "03-04"))
+    id = ask(ann, add_picture(photographer(), "Fog"), french_ads("2027-03-01", "2027-03-04"))
     wait(24h)
     tab = ann.open_tab("/requests/{id}")
     expect tab.texts(css(".facts dd")) == [
@@ -306,7 +304,7 @@ test "someone whose requests have left her lists still can't be deleted" {
     wanted = Wanted {
       picture_id,
       is_exclusive: true,
-      scope: french_ads("03-01", "03-31"),
+      scope: french_ads("2027-03-01", "2027-03-31"),
       client_id,
     }
 

@@ -1,13 +1,12 @@
 // These tests break each rule on purpose. The mutations never do, so nothing else would notice if
 // one were weakened or removed.
-import time
 import ../share/fees { Fee }
-import ./licensing { Cause, Closing, french_ads, license_for, offer_for }
-import ../share/rights { day }
+import ../share/samples { date, day, french_ads }
+import ./licensing { Cause, Closing, license_for, offer_for, terms_of }
 
 fn request_by(client_id: Str) -> Request {
   Request {
-    terms: french_ads(client_id, true, "2027-03-01", "2027-03-31"),
+    terms: terms_of(client_id, true, french_ads("2027-03-01", "2027-03-31")),
     contact: "{client_id}@example.com",
     note: "",
     made_at: Moment.epoch(),
@@ -46,7 +45,7 @@ fn is_allowed(user_id: Str, make_edit: fn(edit State)) -> Bool {
 }
 
 fn is_allowed_from(before: State, user_id: Str, make_edit: fn(edit State)) -> Bool {
-  now = time.Date.from_day_number(day("2027-03-05")).start_of_day()
+  now = date("2027-03-05").start_of_day()
   role: Role = if user_id == "mara" { :photographer } else { :client }
   var after = copy before, tx = saved_state.fake_tx(user_id, now, role.rank())
   make_edit(edit after)
@@ -162,13 +161,13 @@ fn is_granted(user_id: Str, terms: Terms) -> Bool {
 }
 
 test "only the photographer grants a license" {
-  free = french_ads("bo", true, "2027-03-11", "2027-03-31")
+  free = terms_of("bo", true, french_ads("2027-03-11", "2027-03-31"))
   expect is_granted("mara", free) and not is_granted("bo", free)
 }
 
 test "an exclusive license never overlaps another client's" {
-  expect not is_granted("mara", french_ads("bo", true, "2027-03-10", "2027-03-31"))
-  expect is_granted("mara", french_ads("ann", true, "2027-03-10", "2027-03-31"))
+  expect not is_granted("mara", terms_of("bo", true, french_ads("2027-03-10", "2027-03-31")))
+  expect is_granted("mara", terms_of("ann", true, french_ads("2027-03-10", "2027-03-31")))
 }
 
 test "two licenses that come into an empty table together can't overlap either" {
@@ -176,19 +175,28 @@ test "two licenses that come into an empty table together can't overlap either" 
   for client_id in ["ann", "bo"] { before.put_request(client_id, request_by(client_id)) }
   bos_first = each("2027-03-10", "2027-03-11")
   var after = copy before
-  after.licenses.insert("anns", license_for(french_ads("ann", true, "2027-03-01", "2027-03-10")))
-  after.licenses.insert("bos", license_for(french_ads("bo", true, bos_first, "2027-03-31")))
+  after.licenses.insert(
+    "anns",
+    license_for(terms_of("ann", true, french_ads("2027-03-01", "2027-03-10"))),
+  )
+  after.licenses.insert(
+    "bos",
+    license_for(terms_of("bo", true, french_ads(bos_first, "2027-03-31"))),
+  )
   var tx = saved_state.fake_tx("mara", Moment.epoch(), Role.photographer.rank())
   saved_state.run_rules(before, after, edit tx)
   expect (tx.broken_rule is none) == (bos_first == "2027-03-11")
 }
 
 test "a license is granted within an open request, and for no past day" {
-  expect not is_granted("mara", french_ads("bo", true, "2027-03-11", "2027-04-01"))
-  expect not is_granted("mara", french_ads("bo", false, "2027-03-11", "2027-03-31"))
-  expect not is_granted("mara", french_ads(each("cy", "di"), true, "2027-03-11", "2027-03-31"))
-  expect not is_granted("mara", french_ads("ann", true, "2027-03-04", "2027-03-31"))
-  expect is_granted("mara", french_ads("ann", true, "2027-03-05", "2027-03-31"))
+  expect not is_granted("mara", terms_of("bo", true, french_ads("2027-03-11", "2027-04-01")))
+  expect not is_granted("mara", terms_of("bo", false, french_ads("2027-03-11", "2027-03-31")))
+  expect not is_granted(
+    "mara",
+    terms_of(each("cy", "di"), true, french_ads("2027-03-11", "2027-03-31")),
+  )
+  expect not is_granted("mara", terms_of("ann", true, french_ads("2027-03-04", "2027-03-31")))
+  expect is_granted("mara", terms_of("ann", true, french_ads("2027-03-05", "2027-03-31")))
 }
 
 test "a license can only get shorter, and keeps its past days" {
@@ -206,17 +214,18 @@ test "a license can only get shorter, and keeps its past days" {
 
 // ## Offers
 
-// An offer from the client's request, of its days from `first` to `last` in March.
+// An offer from the client's request, of its days from `first` to `last`.
 fn offer_to(client_id: Str, first: Str, last: Str, deadline: Str = "2027-03-08") -> Offer {
-  scope = french_ads(client_id, true, "2027-03-{first}", "2027-03-{last}").scope
-  Offer { ..offer_for(request_by(client_id).terms, deadline), scopes: [scope] }
+  Offer { ..offer_for(request_by(client_id).terms, deadline), scopes: [french_ads(first, last)] }
 }
 
 fn ended(offer: Offer, cause: Cause) -> Offer {
   Offer { ..offer, outcome: Outcome { cause, at: Moment.epoch() } }
 }
 
-fn bos_offer(deadline: Str = "2027-03-05") -> Offer { offer_to("bo", "11", "20", deadline) }
+fn bos_offer(deadline: Str = "2027-03-05") -> Offer {
+  offer_to("bo", "2027-03-11", "2027-03-20", deadline)
+}
 
 fn state_with(offer: Offer) -> State {
   var sample = sample_state()
@@ -236,10 +245,10 @@ test "only the photographer makes an offer, within an open request and with a fa
     bos_offer("2027-03-21"),
     ended(bos_offer(), :accepted),
     Offer { ..bos_offer(), scopes: [] },
-    Offer { ..bos_offer(), scopes: [french_ads("bo", true, "2027-03-11", "2027-04-01").scope] },
+    Offer { ..bos_offer(), scopes: [french_ads("2027-03-11", "2027-04-01")] },
     Offer { ..bos_offer(), request_id: "ann" },
-    offer_to("ann", "04", "20"),
-    offer_to("cy", "11", "20"),
+    offer_to("ann", "2027-03-04", "2027-03-20"),
+    offer_to("cy", "2027-03-11", "2027-03-20"),
   ] {
     expect not is_made(unfair)
   }
@@ -252,20 +261,23 @@ test "no offer is made to a disabled client" {
 }
 
 test "a new offer clashes with no license or open offer, and is its request's only open one" {
-  expect not is_made(offer_to("bo", "10", "20"))
+  expect not is_made(offer_to("bo", "2027-03-10", "2027-03-20"))
   (open, lapsed) = (state_with(bos_offer()), state_with(bos_offer("2027-03-04")))
-  expect is_made(offer_to("ann", "21", "31"), open)
-  for offer in [offer_to("ann", "20", "31"), offer_to("bo", "21", "31")] {
+  expect is_made(offer_to("ann", "2027-03-21", "2027-03-31"), open)
+  for offer in [
+    offer_to("ann", "2027-03-20", "2027-03-31"),
+    offer_to("bo", "2027-03-21", "2027-03-31"),
+  ] {
     expect not is_made(offer, open) and is_made(offer, lapsed)
   }
 }
 
 test "nothing is granted from a request with an open offer, or that clashes with one" {
-  (client_id, first) = each(("ann", "20"), ("ann", "21"), ("bo", "21"))
-  license = license_for(french_ads(client_id, true, "2027-03-{first}", "2027-03-31"))
+  (client_id, first) = each(("ann", "2027-03-20"), ("ann", "2027-03-21"), ("bo", "2027-03-21"))
+  license = license_for(terms_of(client_id, true, french_ads(first, "2027-03-31")))
   (open, lapsed) = (state_with(bos_offer()), state_with(bos_offer("2027-03-04")))
   expect is_allowed_from(open, "mara", current => current.licenses.put("new", license))
-    == ((client_id, first) == ("ann", "21"))
+    == ((client_id, first) == ("ann", "2027-03-21"))
   expect is_allowed_from(lapsed, "mara", current => current.licenses.put("new", license))
 }
 
@@ -280,7 +292,7 @@ test "only the photographer retracts an offer, and only its client turns it down
 }
 
 fn sold(first: Str, last: Str, offer_id: Str = "bos") -> License {
-  license = license_for(french_ads("bo", true, "2027-03-{first}", "2027-03-{last}"))
+  license = license_for(terms_of("bo", true, french_ads(first, last)))
   License { ..license, sale: Sale { offer_id, fee: bos_offer().fee } }
 }
 
@@ -292,7 +304,7 @@ fn is_accepted(user_id: Str, offer: Offer, license: License) -> Bool {
 }
 
 test "a client gets a license only by accepting their open offer, once, as it was made" {
-  (user_id, fair) = (each("bo", "ann", "mara"), sold("11", "20"))
+  (user_id, fair) = (each("bo", "ann", "mara"), sold("2027-03-11", "2027-03-20"))
   expect is_accepted(user_id, bos_offer(), fair) == (user_id == "bo")
   for offer in [bos_offer("2027-03-04"), ended(bos_offer(), each(Cause.all))] {
     expect not is_accepted(user_id, offer, fair)
@@ -304,9 +316,9 @@ test "a client gets a license only by accepting their open offer, once, as it wa
   }
 
   for license in [
-    sold("11", "21"),
-    sold("11", "19"),
-    sold("11", "20", "other"),
+    sold("2027-03-11", "2027-03-21"),
+    sold("2027-03-11", "2027-03-19"),
+    sold("2027-03-11", "2027-03-20", "other"),
     cheaper,
     License { ..fair, sale: none },
   ] {
@@ -331,30 +343,31 @@ test "a request and its open offer are closed together, and in the same way" {
   expect is_saved == if closes { ends_as == cause } else { ends_as is none }
 }
 
-// Bo's offer, which was made with a deadline of `original` in March, and now has `deadline`.
+// Bo's offer, which was made with a deadline of `original`, and now has `deadline`.
 fn extended(original: Str, deadline: Str) -> Offer {
-  Offer { ..bos_offer("2027-03-{deadline}"), original_deadline: day("2027-03-{original}") }
+  Offer { ..bos_offer(deadline), original_deadline: day(original) }
 }
 
 test "only the photographer extends an offer, and it keeps its original deadline" {
   user_id = each("mara", "bo", "ann")
-  for previous in [bos_offer("2027-03-04"), extended("04", "06")] {
-    expect is_replaced(user_id, previous, extended("04", "09")) == (user_id == "mara")
-    expect not is_replaced(user_id, previous, extended("06", "09"))
+  for previous in [bos_offer("2027-03-04"), extended("2027-03-04", "2027-03-06")] {
+    expect is_replaced(user_id, previous, extended("2027-03-04", "2027-03-09"))
+      == (user_id == "mara")
+    expect not is_replaced(user_id, previous, extended("2027-03-06", "2027-03-09"))
     expect not is_replaced(user_id, previous, bos_offer("2027-03-09"))
   }
 
-  expect not is_made(extended("04", "09"))
+  expect not is_made(extended("2027-03-04", "2027-03-09"))
 }
 
 test "an extension only moves the deadline later, within its limits, and changes nothing else" {
-  (previous, fair) = (extended("04", "07"), extended("04", "09"))
+  (previous, fair) = (extended("2027-03-04", "2027-03-07"), extended("2027-03-04", "2027-03-09"))
   for unfair in [
-    extended("04", "06"),
-    extended("04", "21"),
+    extended("2027-03-04", "2027-03-06"),
+    extended("2027-03-04", "2027-03-21"),
     Offer { ..fair, fee: Fee { amount: 81, currency: :usd } },
     Offer { ..fair, message: "More" },
-    Offer { ..fair, scopes: offer_to("bo", "11", "19").scopes },
+    Offer { ..fair, scopes: offer_to("bo", "2027-03-11", "2027-03-19").scopes },
     ended(fair, :retracted),
   ] {
     expect not is_replaced("mara", previous, unfair)
@@ -377,12 +390,15 @@ test "a lapsed offer isn't extended if anything has come in its way" {
     :disabled => before.disabled.insert("bo", ())
     :withdrawn => before.put_request("bo", closed(request_by("bo"), false))
     :license => before.licenses.put("anns", anns_license(free_from: "2027-03-12"))
-    :rival_offer => before.offers.insert("new", offer_to("ann", "20", "31"))
-    :own_offer => before.offers.insert("new", offer_to("bo", "21", "31"))
+    :rival_offer => before.offers.insert("new", offer_to("ann", "2027-03-20", "2027-03-31"))
+    :own_offer => before.offers.insert("new", offer_to("bo", "2027-03-21", "2027-03-31"))
   }
 
-  expect is_allowed_from(before, "mara", it => it.offers.put("bos", extended("04", "09")))
-    == (obstacle is :nothing)
+  expect is_allowed_from(
+    before,
+    "mara",
+    it => it.offers.put("bos", extended("2027-03-04", "2027-03-09")),
+  ) == (obstacle is :nothing)
 }
 
 test "an offer isn't edited, reopened, ended twice, ended after it lapses, or removed" {
