@@ -4,15 +4,18 @@ import server/access_test { Customer }
 import server/scenarios { Reply, TestClient, anonymous, becomes_true, checkpoint, wait }
 import server/two_worlds { Worlds }
 import ../share/samples { date, french_ads }
-import ./account { joined, mailed_code, photographer, stranger }
-import ./decisions { Carved, Proposal, grant_free, granting, look_at }
-import ./licenses { ending, licensed }
+import ./decisions { Carved, Proposal }
+import ./helpers/accounts { id_of, invited, joined, mailed_code, photographer, stranger }
+import ./helpers/actions {
+  add_picture, ask, ending, extending, grant_free, granting, licensed, look_at, proposing,
+  setting_preview, usual_terms, wide_png,
+}
+import ./licenses
 import ./main { play }
-import ./offers { Fog, extending, proposing, usual_terms }
-import ./people { id_of, invited }
-import ./pictures { add_picture }
-import ./previews { setting, wide_png }
-import ./requests { ask }
+import ./offers { Fog }
+import ./people
+import ./pictures
+import ./requests
 import ./reset
 
 with scenarios
@@ -45,7 +48,7 @@ fn set_up_client(name: Str) -> Customer {
   number = mara.send(Server.pictures.list()).size
   (agent, agent_id) = invited("agent-{number}", :photographer)
   picture_id = add_picture(mara, "Picture {number}")
-  mara.send(setting(picture_id, wide_png()))
+  mara.send(setting_preview(picture_id, wide_png()))
 
   june = Wanted {
     picture_id,
@@ -234,7 +237,7 @@ test "a stranger can't tell whether there's any request or license" {
     }
 
     expect eve.send(proposing(guess)) fails e and e.kind is :forbidden
-    expect eve.send(setting(picture_id, wide_png())) fails e and e.kind is :forbidden
+    expect eve.send(setting_preview(picture_id, wide_png())) fails e and e.kind is :forbidden
     reset_password(eve, "di")
     reset_password(anonymous(), "ed")
   })
@@ -366,7 +369,7 @@ fn try_everything(outsider: TestClient, picture_id: Str) -> Text {
   expect outsider.send(declining) fails e and e.kind is :forbidden
   expect outsider.send(granting(look_at(outsider, id))) fails e and e.kind is :forbidden
   expect outsider.send(proposing(look_at(outsider, id))) fails e and e.kind is :forbidden
-  expect outsider.send(setting(picture_id, wide_png())) fails e and e.kind is :forbidden
+  expect outsider.send(setting_preview(picture_id, wide_png())) fails e and e.kind is :forbidden
   reset_password(outsider, "di")
   reset_password(anonymous(), "ed")
   id

@@ -1,15 +1,14 @@
 // The photographer ticks and grants the pieces of one request, while they change under her.
-import test_tabs { BrowserTab, css }
+import test_tabs { BrowserTab }
 import server/scenarios { TestClient, move_clock, wait }
 import ../share/pieces { Status }
-import ../share/rights { Day, Period, Scope }
+import ../share/rights { Day, Scope }
 import ../share/samples { book_covers, french_ads }
 import ../share/wording
-import ./account { joined, photographer, sign_in_by_form }
-import ./licenses { ListedLicense, ending, licensed }
+import ./helpers/accounts { joined, photographer, sign_in_by_form }
+import ./helpers/actions { add_picture, ask, ending, licensed, request }
+import ./licenses { ListedLicense }
 import ./main { play }
-import ./pictures { add_picture }
-import ./requests { ask, request }
 
 with scenarios, test_tabs
 

@@ -1,26 +1,14 @@
 import tasks
-import server/scenarios { TestClient, wait }
+import server/scenarios { wait }
 import ../share/pieces { Status }
 import ../share/samples { french_ads }
-import ./account { joined, photographer }
-import ./licenses { ending, licensed }
+import ./helpers/accounts { joined, photographer }
+import ./helpers/actions {
+  add_picture, ask, ending, grant_free, granting, licensed, look_at, request, runs,
+}
 import ./main { play }
-import ./pictures { add_picture }
-import ./requests { ask, request, runs }
 
 with scenarios
-
-pub fn look_at(viewer: TestClient, id: Str) -> Carved {
-  Carved { id, pieces: request(viewer, id).pieces }
-}
-
-// The call that grants every piece that was available when she looked.
-pub fn granting(seen: Carved) -> calls.ExportCall<()> {
-  free = seen.pieces.filter(piece => piece.status is :available)
-  Server.decisions.grant(Seen.of(seen), free.map(piece => piece.scope))
-}
-
-pub fn grant_free(mara: TestClient, id: Str) { mara.send(granting(look_at(mara, id))) }
 
 test "the free pieces are granted, the clash waits, and declining it leaves the grant" {
   play(() => {

@@ -3,15 +3,13 @@ import time { Date }
 import server/scenarios { TestClient, becomes_true, kill, set_disk_fault, start, wait }
 import ../share/rights { day_of }
 import ../share/samples { day, french_ads, scope }
-import ./account { joined, photographer, stranger }
-import ./decisions { Proposal, grant_free }
-import ./licenses { ending, licensed }
-import ./main { play }
-import ./offers { Fog, usual_terms }
-import ./people { approve_by_name, id_of }
-import ./pictures { add_picture }
+import ./decisions { Proposal }
+import ./helpers/accounts { approve_by_name, id_of, joined, photographer, stranger }
+import ./helpers/actions { add_picture, ask, ending, grant_free, licensed, usual_terms }
 import ./licensing { Wanted }
-import ./requests { ask }
+import ./main { play }
+import ./offers { Fog }
+import ./people
 
 with scenarios, test_tabs
 

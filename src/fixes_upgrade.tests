@@ -5,14 +5,12 @@
 import calls { Edit }
 import server/scenarios { TestClient, kill, start }
 import ../share/samples { day, french_ads }
-import ./account { photographer, signed_in }
-import ./decisions { grant_free }
 import ./desk
+import ./helpers/accounts { photographer, signed_in }
+import ./helpers/actions { add_picture, ask, grant_free, renaming, runs, wait_until }
 import ./licenses
 import ./main { play_on }
-import ./offers { wait_until }
-import ./pictures { Details, add_picture, renaming }
-import ./requests { ask, runs }
+import ./pictures { Details }
 
 with scenarios
 

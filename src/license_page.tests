@@ -1,11 +1,9 @@
 import test_tabs { css }
 import server/scenarios { becomes_true }
 import ../share/samples { french_ads }
-import ./account { joined, photographer }
-import ./licenses { ending, licensed }
+import ./helpers/accounts { joined, photographer }
+import ./helpers/actions { add_picture, ask, ending, licensed, runs }
 import ./main { play }
-import ./pictures { add_picture }
-import ./requests { ask, runs }
 
 with scenarios, test_tabs
 

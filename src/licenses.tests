@@ -1,31 +1,12 @@
-import server/scenarios { TestClient, wait }
-import ../share/samples { date, french_ads }
-import ./account { joined, photographer }
-import ./decisions { grant_free }
+import server/scenarios { wait }
+import ../share/samples { french_ads }
+import ./helpers/accounts { joined, photographer }
+import ./helpers/actions {
+  add_picture, ask, ending, grant_free, licensed, newest_license, request, runs,
+}
 import ./main { play }
-import ./pictures { add_picture }
-import ./requests { ask, request, runs }
 
 with scenarios
-
-// Has the client ask for these rights and the photographer grant them, and returns the license.
-pub fn licensed(
-  client: TestClient,
-  picture_id: Str,
-  wanted: Scope,
-  is_exclusive: Bool = true,
-) -> ListedLicense {
-  grant_free(photographer(), ask(client, picture_id, wanted, is_exclusive))
-  newest(client)
-}
-
-fn newest(viewer: TestClient) -> ListedLicense {
-  viewer.send(Server.licenses.list()).last() else panic("there are none")
-}
-
-pub fn ending(seen: ListedLicense, free_from: Str, note: Note = "") -> calls.ExportCall<()> {
-  Server.licenses.end(Seen.of(Held { id: seen.id, in_force: seen.in_force }), date(free_from), note)
-}
 
 test "ending a license frees its later days for a request that's waiting" {
   play(() => {
@@ -42,7 +23,7 @@ test "ending a license frees its later days for a request that's waiting" {
     expect runs(bo, id) == [(5, :clash), (26, :granted)]
     expect runs(ann, held.request_id) == [(5, :granted), (15, :ended)]
     expect request(ann, held.request_id).stage is :granted
-    expect newest(ann).in_force == french_ads("2027-03-01", "2027-03-05")
+    expect newest_license(ann).in_force == french_ads("2027-03-01", "2027-03-05")
   })
 }
 
@@ -64,7 +45,7 @@ test "a license is upcoming, in force through its last day, and then expired" {
     ann = joined("ann")
     held = licensed(ann, add_picture(photographer(), "Fog"), french_ads("2027-03-02", "2027-03-03"))
     for expected in [Standing.upcoming, :active, :active, :expired] {
-      expect newest(ann).standing == expected
+      expect newest_license(ann).standing == expected
       wait(24h)
     }
 
@@ -82,12 +63,13 @@ test "a license can be shortened again or canceled, but never lengthened or ende
     mara.send(ending(held, "2027-03-11"))
     expect mara.send(ending(held, "2027-03-21")) fails e
       and e.message.contains("changed since you saw")
-    expect mara.send(ending(newest(mara), "2027-03-11")) fails e
+    expect mara.send(ending(newest_license(mara), "2027-03-11")) fails e
       and e.message.contains("up to 10 Mar")
 
-    mara.send(ending(newest(mara), "2027-03-05"))
-    expect newest(ann).standing is :canceled and request(ann, held.request_id).stage is :ended
-    expect mara.send(ending(newest(mara), "2027-03-02")) fails e
+    mara.send(ending(newest_license(mara), "2027-03-05"))
+    expect newest_license(ann).standing is :canceled
+      and request(ann, held.request_id).stage is :ended
+    expect mara.send(ending(newest_license(mara), "2027-03-02")) fails e
       and e.message.contains("already been canceled")
   })
 }

@@ -1,5 +1,5 @@
 import ../share/pieces { SmallScope }
-import ../share/rights { Period, Territory, Use }
+import ../share/rights
 import ../share/samples { day, french_ads }
 
 pub fn terms_of(client_id: Str, is_exclusive: Bool, wanted: Scope) -> Terms {

@@ -9,17 +9,17 @@ import ../share/pieces { Piece, Status }
 import ../share/rights { Day, Period, Right, Scope, Territory }
 import ../share/samples { day }
 import ../share/stages { OfferStanding }
-import ./account { joined, photographer, signed_in }
-import ./decisions { Carved, Proposal, look_at }
+import ./decisions { Carved, Proposal }
 import ./desk
+import ./helpers/accounts { id_of, joined, photographer, signed_in }
+import ./helpers/actions { add_picture, look_at }
 import ./license_page
 import ./licenses { Held }
 import ./licensing { Wanted }
 import ./main { play }
 import ./offers { ListedOffer }
-import ./people { id_of }
+import ./people
 import ./picture_page
-import ./pictures { add_picture }
 import ./request_page
 import ./requests { ListedRequest }
 

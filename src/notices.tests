@@ -4,15 +4,15 @@ import server/scenarios {
   Checkpoint, TestClient, checkpoint, kill, last_as_reply, set_peer, start, wait,
 }
 import ../share/samples { french_ads }
-import ./account { joined, photographer, stranger }
-import ./decisions { Proposal, granting, look_at }
-import ./licenses { ending, licensed }
+import ./decisions { Proposal }
+import ./helpers/accounts { id_of, invited, joined, photographer, stranger }
+import ./helpers/actions {
+  add_picture, ask, ending, extending, granting, licensed, look_at, usual_terms, wait_until,
+}
 import ./licensing { Wanted }
 import ./main { play }
-import ./offers { Fog, extending, usual_terms, wait_until }
-import ./people { id_of, invited }
-import ./pictures { add_picture }
-import ./requests { ask }
+import ./offers { Fog }
+import ./people
 
 with scenarios
 

@@ -3,13 +3,15 @@ import test_tabs { BrowserTab, css }
 import server/scenarios { becomes_true, kill, start, wait }
 import ../share/fees { Amount }
 import ../share/samples { book_covers, date }
-import ./account { signed_in }
-import ./decisions { Proposal, grant_free }
-import ./licenses { ending, licensed }
+import ./decisions { Proposal }
+import ./helpers/accounts { id_of, signed_in }
+import ./helpers/actions {
+  drawn_pieces, ending, extending, grant_free, licensed, usual_terms, wait_until,
+}
+import ./licenses
 import ./main { play }
-import ./offers { Fog, extending, usual_terms, wait_until }
-import ./people { id_of }
-import ./requests { drawn_pieces }
+import ./offers { Fog }
+import ./people
 
 with scenarios, test_tabs
 

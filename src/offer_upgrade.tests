@@ -4,9 +4,9 @@
 import test_tabs { css }
 import server/scenarios { kill, start }
 import ../share/stages { OfferStanding }
-import ./account { photographer, signed_in }
+import ./helpers/accounts { photographer, signed_in }
+import ./helpers/actions { extending, wait_until }
 import ./main { play_on }
-import ./offers { extending, wait_until }
 import ./request_page
 import ./requests
 

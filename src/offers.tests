@@ -1,23 +1,24 @@
 // The ticket's cases for offers, played against the server.
 import calls { Seen }
 import tasks
-import time { Date }
 import server/scenarios { TestClient, checkpoint, kill, move_clock, start, wait }
-import ../share/fees { Amount }
+import ../share/fees
 import ../share/pieces { Piece, Status }
-import ../share/rights { Period, Territories }
+import ../share/rights { Period }
 import ../share/samples { book_covers, date, day, scope }
 import ../share/wording
-import ./account { joined, photographer }
-import ./decisions { Carved, Proposal, grant_free, granting, look_at }
-import ./licenses { ending, licensed }
+import ./decisions { Proposal }
+import ./desk
+import ./helpers/accounts { id_of, joined, photographer }
+import ./helpers/actions {
+  add_picture, ask, ending, extending, grant_free, granting, licensed, look_at, proposing, request,
+  usual_terms, wait_until,
+}
+import ./licenses
 import ./licensing { Wanted }
 import ./main { play }
-import ./people { id_of }
-import ./pictures { add_picture }
+import ./people
 import ./request_page
-import ./requests { ask, request }
-import ./desk
 
 with scenarios
 
@@ -38,23 +39,6 @@ pub fn Fog.new() -> Fog {
   _ = licensed(ann, picture_id, book_covers([:france], "2027-03-01", "2027-05-31"))
   bos = ask(bo, picture_id, book_covers([:france, :germany], "2027-04-01", "2030-03-31"))
   Fog { mara, ann, bo, cy, picture_id, bos }
-}
-
-// The terms of what the cases call "the offer".
-pub fn usual_terms(amount: Amount = 1_250.50) -> Proposal {
-  Proposal {
-    first: none,
-    last: date("2028-03-31"),
-    fee: Fee { amount, currency: :eur },
-    deadline: date("2027-03-08"),
-    message: "",
-  }
-}
-
-// The call that offers every piece that was available when she looked.
-pub fn proposing(seen: Carved, terms: Proposal = usual_terms()) -> calls.ExportCall<Text> {
-  free = seen.pieces.filter(piece => piece.status is :available)
-  Server.decisions.offer(Seen.of(seen), free.map(piece => piece.scope), terms)
 }
 
 pub fn Fog.offer(self, terms: Proposal = usual_terms()) -> Text {
@@ -129,10 +113,6 @@ test "a hold stops a grant or an offer from an old screen, and lapses when its d
     expect fog.mara.send(Server.decisions.retract(id)) fails e and e.message.contains("“Lapsed”")
     expect request(fog.bo, fog.bos).stage is :partly_free
   })
-}
-
-pub fn wait_until(moment: Str) {
-  wait((time.parse(moment) else panic("not a time")) - Clock.now())
 }
 
 test "an offer with a bad deadline or no days is refused with its reason, and holds nothing" {
@@ -438,11 +418,6 @@ test "putting the clock back doesn't let a lapsed offer take rights that have go
 }
 
 // ## Extending
-
-// The call that moves an offer's deadline.
-pub fn extending(id: Str, deadline: Str) -> calls.ExportCall<()> {
-  Server.decisions.extend(id, date(deadline))
-}
 
 // A refusal has to give its reason, and leave the request's page as it was.
 fn Fog.expect_refused(self, call: calls.ExportCall<()>, reason: Str) {

@@ -1,32 +1,16 @@
 import tasks
-import test_tabs { BrowserTab, css, open_tab }
+import test_tabs { BrowserTab, css }
 import server/scenarios { TestClient, anonymous, checkpoint, kill, start }
 import ../share/samples { french_ads }
-import ./account { join_with_address, joined, mailed_code, photographer, signed_in, stranger }
+import ./helpers/accounts {
+  accepted, id_of, invite_by_name, invited, join_with_address, joined, mailed_code, photographer,
+  signed_in, stranger,
+}
+import ./helpers/actions { add_picture, licensed }
 import ./license_page
-import ./licenses { licensed }
 import ./main { play }
-import ./people
-import ./pictures { add_picture }
 import ./reset
 import ./roles { Role }
-
-// Returns someone whom the photographer has invited, and their account's id.
-pub fn invited(name: Str, role: Role = :client) -> (TestClient, Text) {
-  (mara, since) = (photographer(), checkpoint())
-  mara.send(Server.people.invite(name, "{name}@example.com", role))
-  anonymous().send(Server.reset.set_password(mailed_code(name, since), "a-password"))
-  (signed_in(name), id_of(mara, name))
-}
-
-pub fn id_of(staff: TestClient, name: Str) -> Text {
-  everyone = staff.send(Server.people.list())
-  copy (everyone.first_where(it => it.email == "{name}@example.com") else panic("not listed")).id
-}
-
-pub fn approve_by_name(staff: TestClient, name: Str) {
-  staff.send(Server.people.approve(id_of(staff, name)))
-}
 
 fn unapproved(staff: TestClient) -> List<Text> {
   staff.send(Server.people.list()).filter(it => not it.is_approved).map(it => it.name)
@@ -127,17 +111,6 @@ test "sharing her role approves someone for good, and making them a client doesn
 }
 
 // ## Invitations to her role
-
-fn invite_by_name(staff: TestClient, name: Str, role: Role) -> Text {
-  since = checkpoint()
-  staff.send(Server.people.invite(name, "{name}@example.com", role))
-  mailed_code(name, since)
-}
-
-fn accepted(name: Str, code: Str) -> TestClient {
-  anonymous().send(Server.reset.set_password(code, "a-password"))
-  signed_in(name)
-}
 
 const invitees: [Str] = ["al2", "dee", "eve"]
 

@@ -1,13 +1,11 @@
 import test_tabs { css }
 import server/scenarios { becomes_true, kill, start, wait }
 import ../share/samples { french_ads, scope }
-import ./account { joined, photographer, stranger }
-import ./licenses { ending, licensed }
+import ./helpers/accounts { approve_by_name, joined, photographer, stranger }
+import ./helpers/actions {
+  add_picture, ask, drawn_pieces, ending, licensed, runs, setting_preview, wide_png,
+}
 import ./main { play }
-import ./people { approve_by_name }
-import ./pictures { add_picture }
-import ./previews { setting, wide_png }
-import ./requests { ask, runs }
 
 with scenarios, test_tabs
 
@@ -52,7 +50,7 @@ test "the form shows a shared license as a clash only while the request is exclu
     for target in ["Advertising", "France"] { tab.click(target) }
     expect tab.texts(css(".verdict")) == ["Available"]
     tab.click("Exclusive")
-    expect requests.drawn_pieces(tab) == [
+    expect drawn_pieces(tab) == [
       "Available | Advertising · France | 1 Apr 2027 – 29 Feb 2028 · 335 days",
       "Clashes | Advertising · France | 1 Mar 2027 – 31 Mar 2027 · 31 days",
     ]
@@ -63,7 +61,7 @@ test "a stranger sees the picture, and is told to await approval in place of its
   play(() => {
     mara = photographer()
     fog = add_picture(mara, "Fog")
-    mara.send(setting(fog, wide_png()))
+    mara.send(setting_preview(fog, wide_png()))
     _ = licensed(joined("ann"), fog, french_ads("2027-05-01", "2027-07-31"))
     eve = stranger("eve")
     tab = eve.open_tab("/")
@@ -92,7 +90,7 @@ test "once she's approved, her open page offers the form, and a restart doesn't 
     tab.type("Last day", "2027-08-31")
     tab.click("Send request")
     expect tab.address().starts_with("/requests/")
-      and requests.drawn_pieces(tab) == [
+      and drawn_pieces(tab) == [
         "Available | Advertising · France | 1 Aug 2027 – 31 Aug 2027 · 31 days",
         "Clashes | Advertising · France | 1 Jul 2027 – 31 Jul 2027 · 31 days",
       ]

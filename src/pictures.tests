@@ -1,15 +1,10 @@
 import tasks
 import test_tabs { css }
-import server/scenarios { TestClient, anonymous }
+import server/scenarios { anonymous }
 import ../share/samples { french_ads }
-import ./account { joined, photographer }
-import ./decisions { grant_free }
+import ./helpers/accounts { joined, photographer }
+import ./helpers/actions { add_picture, ask, grant_free, renaming, runs }
 import ./main { play }
-import ./requests { ask, runs }
-
-pub fn add_picture(mara: TestClient, title: Title) -> Text {
-  mara.send(Server.pictures.add(Details { title }))
-}
 
 test "the photographer lists pictures, and a client finds them by title" with scenarios, test_tabs {
   play(() => {
@@ -52,10 +47,6 @@ test "a title with a second space, or a pasted one that doesn't break, is the sa
     again: Title = each("Harbor  Fog", "Harbor\u{a0}Fog", "Har\u{ad}bor Fog")
     expect add_picture(mara, again) fails e and e.message.contains("already has that title")
   })
-}
-
-pub fn renaming(id: Str, from: Title, to: Title) -> calls.ExportCall<Details> {
-  Server.pictures.update(id, Edit.of(Details { title: from }, Details { title: to }))
 }
 
 test "a title isn't listed again with another kind of i, or with the mark for a pasted image"

@@ -1,26 +1,10 @@
-import codec
 import test_tabs { css }
 import server/scenarios { anonymous, becomes_true }
-import ./account { joined, photographer }
+import ./helpers/accounts { joined, photographer }
+import ./helpers/actions { add_picture, setting_preview, wide_png }
 import ./main { play }
-import ./pictures { add_picture }
 
 with scenarios
-
-// A black PNG that's 2,000 pixels by 2.
-pub fn wide_png() -> List<u8> {
-  codec.from_base64(
-    "iVBORw0KGgoAAAANSUhEUgAAB9AAAAACAQAAAAAoEnp+AAAADklEQVR42mNgGAUjDwAAAfYAAUsUO6wAAAAASUVORK5CYII="
-  ) else panic("that's base64")
-}
-
-pub fn setting(picture_id: Str, bytes: [u8]) -> calls.ExportCall<()> {
-  Server.previews.set(picture_id, calls.Upload {
-    client_file_name: "a.png",
-    client_content_type: "image/png",
-    bytes,
-  })
-}
 
 test "a client is shown a JPEG that the page made, and not the original" with test_tabs {
   play(() => {
@@ -43,10 +27,11 @@ test "only the photographer sets a preview, it has to be a picture, and visitors
   play(() => {
     (mara, ann) = (photographer(), joined("ann"))
     fog = add_picture(mara, "Fog")
-    expect ann.send(setting(fog, wide_png())) fails e and e.kind is :forbidden
-    expect mara.send(setting(fog, "<script>")) fails e and e.message.contains("Choose a JPEG")
+    expect ann.send(setting_preview(fog, wide_png())) fails e and e.kind is :forbidden
+    expect mara.send(setting_preview(fog, "<script>")) fails e
+      and e.message.contains("Choose a JPEG")
     expect ann.get("/previews/{fog}").status() == 404
-    mara.send(setting(fog, wide_png()))
+    mara.send(setting_preview(fog, wide_png()))
     expect ann.get("/previews/{fog}").status() == 200
     expect anonymous().get("/previews/{fog}").status() == 401
   })

@@ -2,12 +2,9 @@ import test_tabs { css }
 import server/scenarios { becomes_true, wait }
 import ../share/rights { Region }
 import ../share/samples { french_ads, scope }
-import ./account { joined, photographer }
-import ./decisions { grant_free }
-import ./licenses { licensed }
+import ./helpers/accounts { joined, photographer }
+import ./helpers/actions { add_picture, ask, drawn_pieces, grant_free, licensed, runs }
 import ./main { play }
-import ./pictures { add_picture }
-import ./requests { ask, drawn_pieces, runs }
 
 with scenarios, test_tabs
 

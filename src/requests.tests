@@ -1,31 +1,19 @@
 import tasks
 import test_tabs { BrowserTab, css }
-import server/scenarios { TestClient, anonymous, becomes_true, kill, start, wait }
-import ../share/pieces { Status }
+import server/scenarios { anonymous, becomes_true, kill, start, wait }
 import ../share/samples { french_ads }
-import ./account { joined, photographer, signed_in, stranger }
-import ./decisions { grant_free, look_at }
-import ./main { play }
-import ./offers { proposing }
-import ./people { approve_by_name, id_of, invited }
-import ./pictures { add_picture }
-import ./request_page
+import ./helpers/accounts {
+  approve_by_name, id_of, invited, joined, photographer, signed_in, stranger,
+}
+import ./helpers/actions {
+  add_picture, ask, drawn_pieces, grant_free, look_at, proposing, request, runs,
+}
 import ./licenses
+import ./main { play }
+import ./offers
+import ./people
 
 with scenarios
-
-pub fn ask(client: TestClient, picture_id: Str, wanted: Scope, is_exclusive: Bool = true) -> Text {
-  client.send(Server.requests.make(Wanted { picture_id, is_exclusive, scope: wanted }, ""))
-}
-
-pub fn request(viewer: TestClient, id: Str) -> ListedRequest {
-  viewer.send(Server.request_page.get(id)).request
-}
-
-// Each piece's number of days and its status.
-pub fn runs(viewer: TestClient, id: Str) -> List<(Int, Status)> {
-  request(viewer, id).pieces.map(piece => (piece.scope.period.days(), piece.status))
-}
 
 test "a request is seen by its client and the photographer, and by nobody else" {
   play(() => {
@@ -193,17 +181,6 @@ test "accepting an offer renews a client's allowance, and the offer alone doesn'
 }
 
 // ## Through the page
-
-// Each piece that's drawn, as "status | rights | dates".
-pub fn drawn_pieces(tab: BrowserTab) -> List<Text> {
-  (what, when) = (tab.texts(css(".pieces .rights")), tab.texts(css(".pieces .dates")))
-  var rows = List<Text>()
-  for i, status in tab.texts(css(".pieces .verdict")) {
-    rows.push("{status} | {what[i]} | {when[i]}")
-  }
-
-  rows
-}
 
 test "a client reads their request, and withdraws it" with test_tabs {
   play(() => {
