@@ -10,9 +10,10 @@ import ./helpers/actions {
   add_picture, ask, ending, extending, grant_free, granting, licensed, look_at, proposing,
   setting_preview, usual_terms, wide_png,
 }
+import ./helpers/cast { Cast, partly_clashing }
 import ./licenses
 import ./main { play }
-import ./offers { Fog }
+import ./offers
 import ./people
 import ./pictures
 import ./requests
@@ -91,8 +92,8 @@ fn set_up_client(name: Str) -> Customer {
 test "a client can't tell who holds the license that clashes with their request" {
   set_time_limit(5m)
   two_worlds.run(play, worlds => {
-    (mara, ann, bo, cy) = (photographer(), joined("ann"), joined("bo"), joined("cy"))
-    (fog, spring) = (add_picture(mara, "Fog"), french_ads("2027-03-01", "2027-05-31"))
+    Cast { mara, ann, bo, cy, fog } = Cast()
+    spring = french_ads("2027-03-01", "2027-05-31")
     (anns, bos) = (look_at(mara, ask(ann, fog, spring)), look_at(mara, ask(bo, fog, spring)))
     _ = worlds.secretly_either(
       owner: mara,
@@ -108,25 +109,37 @@ test "a client can't tell who holds the license that clashes with their request"
 test "a client can't tell who holds a shared license that their exclusive request clashes with" {
   set_time_limit(5m)
   two_worlds.run(play, worlds => {
-    cast = gather()
-    (anns, bos) = (cast.ask(cast.ann, "2027-05-31", false), cast.ask(cast.bo, "2027-05-31", false))
-    cast.keep_from_cy(edit worlds, () => cast.grant(anns), () => cast.grant(bos))
+    cast = Cast()
+    (anns, bos) = (
+      ask_until(cast.ann, cast.fog, "2027-05-31", false),
+      ask_until(cast.bo, cast.fog, "2027-05-31", false),
+    )
+    keep_from_cy(
+      cast,
+      edit worlds,
+      () => post_grant(cast.mara, anns),
+      () => post_grant(cast.mara, bos),
+    )
   })
 }
 
 test "a client can't tell a license that was ended early from another holder's that runs out" {
   set_time_limit(5m)
   two_worlds.run(play, worlds => {
-    cast = gather()
-    (anns, bos) = (cast.ask(cast.ann, "2027-12-31", true), cast.ask(cast.bo, "2027-05-31", true))
-    cast.keep_from_cy(
+    cast = Cast()
+    (anns, bos) = (
+      ask_until(cast.ann, cast.fog, "2027-12-31", true),
+      ask_until(cast.bo, cast.fog, "2027-05-31", true),
+    )
+    keep_from_cy(
+      cast,
       edit worlds,
       () => {
-        _ = cast.grant(anns)
+        _ = post_grant(cast.mara, anns)
         held = cast.ann.send(Server.licenses.list())[0]
         cast.mara.post_call(ending(held, "2027-06-01", "Ann's campaign was called off."))
       },
-      () => cast.grant(bos),
+      () => post_grant(cast.mara, bos),
     )
   })
 }
@@ -136,16 +149,17 @@ test "a client can't tell whether one holder or two are behind a clash" {
   set_time_limit(5m)
   is_exclusive = each(true, false)
   two_worlds.run(play, worlds => {
-    cast = gather()
-    anns_whole = cast.ask(cast.ann, "2027-05-31", is_exclusive)
-    anns_part = cast.ask(cast.ann, "2027-05-15", is_exclusive)
-    bos = cast.ask(cast.bo, "2027-05-31", is_exclusive)
-    cast.keep_from_cy(
+    cast = Cast()
+    anns_whole = ask_until(cast.ann, cast.fog, "2027-05-31", is_exclusive)
+    anns_part = ask_until(cast.ann, cast.fog, "2027-05-15", is_exclusive)
+    bos = ask_until(cast.bo, cast.fog, "2027-05-31", is_exclusive)
+    keep_from_cy(
+      cast,
       edit worlds,
-      () => cast.grant(anns_whole),
+      () => post_grant(cast.mara, anns_whole),
       () => {
-        _ = cast.grant(anns_part)
-        cast.grant(bos)
+        _ = post_grant(cast.mara, anns_part)
+        post_grant(cast.mara, bos)
       },
     )
   })
@@ -154,13 +168,14 @@ test "a client can't tell whether one holder or two are behind a clash" {
 test "a client can't tell that another has asked for the same rights, or been declined" {
   set_time_limit(5m)
   two_worlds.run(play, worlds => {
-    cast = gather()
-    cast.keep_from_cy(
+    cast = Cast()
+    keep_from_cy(
+      cast,
       edit worlds,
       () => cast.mara.post_call(Server.licenses.list()),
       () => {
-        _ = cast.ask(cast.ann, "2027-05-31", true)
-        bos = look_at(cast.mara, cast.ask(cast.bo, "2027-06-30", false))
+        _ = ask_until(cast.ann, cast.fog, "2027-05-31", true)
+        bos = look_at(cast.mara, ask_until(cast.bo, cast.fog, "2027-06-30", false))
         cast.mara.post_call(Server.decisions.decline(Seen.of(bos), "Ann asked first."))
       },
     )
@@ -170,13 +185,13 @@ test "a client can't tell that another has asked for the same rights, or been de
 test "a client can't tell a hold from the licenses that accepting it makes" {
   set_time_limit(5m)
   two_worlds.run(play, worlds => {
-    fog = Fog()
-    (_, id) = (fog.ask_for_cy(), fog.offer())
-    _ = worlds.secretly(owner: fog.mara, outsiders: [fog.cy, anonymous()], () => {
-      fog.bo.post_call(Server.offers.accept(id))
+    (cast, bos) = partly_clashing()
+    (_, id) = (cast.ask_for_cy(), cast.offer(bos))
+    _ = worlds.secretly(owner: cast.mara, outsiders: [cast.cy, anonymous()], () => {
+      cast.bo.post_call(Server.offers.accept(id))
     })
 
-    for outsider in [fog.cy, anonymous()] {
+    for outsider in [cast.cy, anonymous()] {
       for call in [
         Server.offers.accept(id),
         Server.offers.turn_down(id),
@@ -187,17 +202,21 @@ test "a client can't tell a hold from the licenses that accepting it makes" {
       }
     }
 
-    grant_free(fog.mara, try_everything(fog.cy, fog.picture_id))
+    grant_free(cast.mara, try_everything(cast.cy, cast.fog))
   })
 }
 
 test "a client can't tell whose offer holds rights, or its fee, deadline or message" {
   set_time_limit(5m)
   two_worlds.run(play, worlds => {
-    cast = gather()
-    (anns, bos) = (cast.ask(cast.ann, "2027-05-31", true), cast.ask(cast.bo, "2027-05-31", true))
+    cast = Cast()
+    (anns, bos) = (
+      ask_until(cast.ann, cast.fog, "2027-05-31", true),
+      ask_until(cast.bo, cast.fog, "2027-05-31", true),
+    )
     terms = Proposal { ..usual_terms(80), deadline: date("2027-04-30"), message: "For Bo" }
-    cast.keep_from_cy(
+    keep_from_cy(
+      cast,
       edit worlds,
       () => cast.mara.post_call(proposing(look_at(cast.mara, anns))),
       () => cast.mara.post_call(proposing(look_at(cast.mara, bos), terms)),
@@ -208,13 +227,13 @@ test "a client can't tell whose offer holds rights, or its fee, deadline or mess
 test "a client can't tell that the open offer in their way has been extended" {
   set_time_limit(5m)
   two_worlds.run(play, worlds => {
-    fog = Fog()
-    (_, id) = (fog.ask_for_cy(), fog.offer())
-    _ = worlds.secretly(owner: fog.mara, outsiders: [fog.cy, anonymous()], () => {
-      fog.mara.post_call(extending(id, "2027-03-15"))
+    (cast, bos) = partly_clashing()
+    (_, id) = (cast.ask_for_cy(), cast.offer(bos))
+    _ = worlds.secretly(owner: cast.mara, outsiders: [cast.cy, anonymous()], () => {
+      cast.mara.post_call(extending(id, "2027-03-15"))
     })
 
-    grant_free(fog.mara, try_everything(fog.cy, fog.picture_id))
+    grant_free(cast.mara, try_everything(cast.cy, cast.fog))
   })
 }
 
@@ -246,16 +265,16 @@ test "a stranger can't tell whether there's any request or license" {
 // The two worlds don't open a page, so they leave out the stream that keeps one up to date.
 test "a client's open page is sent nothing when another asks, or is declined" with test_tabs {
   play(() => {
-    cast = gather()
-    tab = cast.cy.open_tab("/requests/{cast.ask(cast.cy, "2027-07-31", true)}")
+    cast = Cast()
+    tab = cast.cy.open_tab("/requests/{ask_until(cast.cy, cast.fog, "2027-07-31", true)}")
     wait(1s)
     before = tab.received_text()
-    anns = look_at(cast.mara, cast.ask(cast.ann, "2027-05-31", true))
-    cast.mara.send(Server.decisions.decline(Seen.of(anns), ""))
+    anns = ask_until(cast.ann, cast.fog, "2027-05-31", true)
+    cast.decline(anns)
     wait(5s)
     expect tab.received_text() == before
 
-    _ = cast.grant(cast.ask(cast.bo, "2027-05-31", true))
+    _ = post_grant(cast.mara, ask_until(cast.bo, cast.fog, "2027-05-31", true))
     expect becomes_true(5s, () => tab.received_text() != before)
   })
 }
@@ -263,12 +282,12 @@ test "a client's open page is sent nothing when another asks, or is declined" wi
 test "a client's open page is sent nothing when another accepts the offer in their way"
     with test_tabs {
   play(() => {
-    fog = Fog()
-    (cys, id) = (fog.ask_for_cy(), fog.offer())
-    tab = fog.cy.open_tab(each("/", "/requests/{cys}", "/pictures/{fog.picture_id}"))
+    (cast, bos) = partly_clashing()
+    (cys, id) = (cast.ask_for_cy(), cast.offer(bos))
+    tab = cast.cy.open_tab(each("/", "/requests/{cys}", "/pictures/{cast.fog}"))
     wait(1s)
     before = tab.received_text()
-    fog.bo.send(Server.offers.accept(id))
+    cast.bo.send(Server.offers.accept(id))
     wait(5s)
     expect tab.received_text() == before
   })
@@ -276,46 +295,39 @@ test "a client's open page is sent nothing when another accepts the offer in the
 
 test "a stranger's open page is sent nothing when a license is granted or ended" with test_tabs {
   play(() => {
-    (cast, eve) = (gather(), stranger("eve"))
-    tab = eve.open_tab("/pictures/{cast.picture_id}")
+    (cast, eve) = (Cast(), stranger("eve"))
+    tab = eve.open_tab("/pictures/{cast.fog}")
     wait(1s)
     before = tab.received_text()
-    held = licensed(cast.ann, cast.picture_id, french_ads("2027-05-01", "2027-07-31"))
+    held = licensed(cast.ann, cast.fog, french_ads("2027-05-01", "2027-07-31"))
     wait(5s)
     cast.mara.send(ending(held, "2027-06-01"))
     wait(5s)
     expect tab.received_text() == before
 
-    cast.mara.send(Server.pictures.set_retired(cast.picture_id, true))
+    cast.mara.send(Server.pictures.set_retired(cast.fog, true))
     expect becomes_true(5s, () => tab.received_text() != before)
   })
 }
 
-// Mara is the photographer, Ann and Bo are in on a secret about the picture, and Cy isn't.
-data Cast { mara: TestClient, ann: TestClient, bo: TestClient, cy: TestClient, picture_id: Text }
-
-fn gather() -> Cast {
-  (mara, ann, bo, cy) = (photographer(), joined("ann"), joined("bo"), joined("cy"))
-  picture_id = add_picture(mara, "Fog")
-  Cast { mara, ann, bo, cy, picture_id }
+// The request is for French advertising, from the scene's first day to `last`.
+fn ask_until(client: TestClient, picture_id: Str, last: Str, is_exclusive: Bool) -> Text {
+  ask(client, picture_id, french_ads("2027-03-01", last), is_exclusive)
 }
 
-fn Cast.ask(self, client: TestClient, last: Str, is_exclusive: Bool) -> Text {
-  ask(client, @picture_id, french_ads("2027-03-01", last), is_exclusive)
-}
-
-fn Cast.grant(self, request_id: Str) -> Reply {
-  reply = @mara.post_call(granting(look_at(@mara, request_id)))
+// Like `grant_free`, but it returns the reply, which two_worlds needs.
+fn post_grant(mara: TestClient, request_id: Str) -> Reply {
+  reply = mara.post_call(granting(look_at(mara, request_id)))
   expect reply.status() == 200
   reply
 }
 
 // Cy has a request waiting while one of the two happens. Afterward he asks again, and is granted
 // what's free, so that he has a license to look at too.
-fn Cast.keep_from_cy(self, edit worlds: Worlds, first: fn() -> Reply, second: fn() -> Reply) {
-  _ = @ask(@cy, "2027-07-31", true)
-  _ = worlds.secretly_either(owner: @mara, outsiders: [@cy, anonymous()], first, second)
-  grant_free(@mara, try_everything(@cy, @picture_id))
+fn keep_from_cy(cast: Cast, edit worlds: Worlds, first: fn() -> Reply, second: fn() -> Reply) {
+  _ = ask_until(cast.cy, cast.fog, "2027-07-31", true)
+  _ = worlds.secretly_either(owner: cast.mara, outsiders: [cast.cy, anonymous()], first, second)
+  grant_free(cast.mara, try_everything(cast.cy, cast.fog))
 }
 
 test "only the photographer can tell what a client's email address is" {

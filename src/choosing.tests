@@ -7,6 +7,7 @@ import ../share/samples { book_covers, french_ads }
 import ../share/wording
 import ./helpers/accounts { joined, photographer, sign_in_by_form }
 import ./helpers/actions { add_picture, ask, ending, licensed, request }
+import ./helpers/cast { Cast }
 import ./licenses { ListedLicense }
 import ./main { play }
 
@@ -133,8 +134,7 @@ const japan = "Grant Book covers · Japan, 1 Aug 2027 – 31 Mar 2028"
 
 // Returns Bo, and her page for his request, which has those three boxes.
 fn three_pieces() -> (TestClient, BrowserTab) {
-  (mara, ann, bo, cy) = (photographer(), joined("ann"), joined("bo"), joined("cy"))
-  fog = add_picture(mara, "Fog")
+  Cast { mara, ann, bo, cy, fog } = Cast()
   _ = licensed(ann, fog, book_covers([:france], "2027-03-01", "2027-05-31"))
   _ = licensed(cy, fog, book_covers([:japan], "2027-03-01", "2027-07-31"))
   id = ask(bo, fog, book_covers([:france, :germany, :japan], "2027-04-01", "2028-03-31"))

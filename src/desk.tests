@@ -6,9 +6,9 @@ import ../share/samples { day, french_ads, scope }
 import ./decisions { Proposal }
 import ./helpers/accounts { approve_by_name, id_of, joined, photographer, stranger }
 import ./helpers/actions { add_picture, ask, ending, grant_free, licensed, usual_terms }
+import ./helpers/cast { partly_clashing }
 import ./licensing { Wanted }
 import ./main { play }
-import ./offers { Fog }
 import ./people
 
 with scenarios, test_tabs
@@ -158,31 +158,31 @@ test "a row tells of a lapse just when the offer that was open most recently lap
 ) {
   set_time_limit(2m)
   play(() => {
-    fog = Fog()
+    (cast, bos) = partly_clashing()
     var made = List<Text>()
     for Spell { pick, ahead, end, waits_a_day } in spells {
       deadline = Date.from_day_number(day_of(Clock.now()) + ahead)
       is_extended = made.get(pick) is some(id)
-        and fog.mara.post_call(Server.decisions.extend(id, deadline)).status() == 200
+        and cast.mara.post_call(Server.decisions.extend(id, deadline)).status() == 200
       if not is_extended {
         // Each is for a day of its own, so that accepting one leaves the others free.
         only = Date.from_day_number(day("2029-01-01") + made.size)
         terms = Proposal { ..usual_terms(), first: only, last: only, deadline }
-        made.push(fog.offer(terms))
+        made.push(cast.offer(bos, terms))
       }
 
-      overview = fog.mara.send(Server.desk.get())
+      overview = cast.mara.send(Server.desk.get())
       expect overview.offers.size == 1 and overview.lapses.is_empty()
       open_id = overview.offers[0].id
       match end {
         :lapse => wait(24h * (ahead + 1))
-        :accept => fog.bo.send(Server.offers.accept(open_id))
-        :turn_down => fog.bo.send(Server.offers.turn_down(open_id))
-        :retract => fog.mara.send(Server.decisions.retract(open_id))
+        :accept => cast.bo.send(Server.offers.accept(open_id))
+        :turn_down => cast.bo.send(Server.offers.turn_down(open_id))
+        :retract => cast.mara.send(Server.decisions.retract(open_id))
       }
 
       if waits_a_day { wait(24h) }
-      expect fog.mara.send(Server.desk.get()).lapses.get(fog.bos)
+      expect cast.mara.send(Server.desk.get()).lapses.get(bos)
         == if end is :lapse { deadline.day_number() } else { none }
     }
   })

@@ -9,9 +9,10 @@ import ./helpers/accounts { id_of, invited, joined, photographer, stranger }
 import ./helpers/actions {
   add_picture, ask, ending, extending, granting, licensed, look_at, usual_terms, wait_until,
 }
+import ./helpers/cast { Cast, partly_clashing }
 import ./licensing { Wanted }
 import ./main { play }
-import ./offers { Fog }
+import ./offers
 import ./people
 
 with scenarios
@@ -248,18 +249,18 @@ const the_offer: List<Text> = [
   "Fee for the whole offer: EUR 1,250.50",
 ]
 
-// The scene's own mail has been sent by the time that this returns.
-fn quiet_fog() -> (Fog, Text) {
-  fog = Fog()
+// Also returns the link to Bo's request, once the scene's own mail has been sent.
+fn quietly_clashing() -> (Cast, Text, Text) {
+  (cast, bos) = partly_clashing()
   wait(20s)
-  (fog, "https://app.example/requests/{fog.bos}")
+  (cast, bos, "https://app.example/requests/{bos}")
 }
 
 test "a client is mailed an offer and its retraction, and nobody else is" {
   play(() => {
-    ((fog, link), since) = (quiet_fog(), checkpoint())
-    id = fog.offer(Proposal { ..usual_terms(), message: "One year first." })
-    fog.mara.send(Server.decisions.retract(id))
+    ((cast, bos, link), since) = (quietly_clashing(), checkpoint())
+    id = cast.offer(bos, Proposal { ..usual_terms(), message: "One year first." })
+    cast.mara.send(Server.decisions.retract(id))
     hold = "They're held for you until the end of 8 Mar 2027 (UTC). Days that pass before you accept are lost, and the fee stays the same."
     expect mail_to("bo", since) == [
       ["The photographer offers you these rights to “Fog”:"]
@@ -276,12 +277,12 @@ test "a client is mailed an offer and its retraction, and nobody else is" {
 test "she's mailed each answer once, and the grant's mail gives the fee" {
   (is_accepted, answer) = each((true, "accepted"), (false, "turned down"))
   play(() => {
-    (fog, link) = quiet_fog()
-    id = fog.offer()
+    (cast, bos, link) = quietly_clashing()
+    id = cast.offer(bos)
     wait(20s)
     since = checkpoint()
     call = if is_accepted { Server.offers.accept(id) } else { Server.offers.turn_down(id) }
-    _ = tasks.map_index(2, _ => fog.bo.post_call(call).status())
+    _ = tasks.map_index(2, _ => cast.bo.post_call(call).status())
     expect mail_to("mara", since)
       == [["bo has {answer} your offer for “Fog”:"] + the_offer + [link]]
     granted = ["You've been granted these rights to “Fog”:"] + the_offer + [link]
@@ -291,11 +292,11 @@ test "she's mailed each answer once, and the grant's mail gives the fee" {
 
 test "the mail about an acceptance leaves out the days that were lost" {
   play(() => {
-    fog = Fog()
-    (_, id) = fog.offer_japan()
+    (cast, _) = partly_clashing()
+    (_, id) = cast.offer_japan()
     wait_until("2027-03-05T12:00:00Z")
     since = checkpoint()
-    fog.cy.send(Server.offers.accept(id))
+    cast.cy.send(Server.offers.accept(id))
     expect mail_to(each("cy", "mara"), since).map(lines => lines[1])
       == ["Shared · Editorial · Japan · 5 Mar 2027 – 31 Mar 2027"]
   })
@@ -304,13 +305,13 @@ test "the mail about an acceptance leaves out the days that were lost" {
 test "a lapse sends no mail, and a refusal says so if it ends an offer" {
   has_lapsed = each(true, false)
   play(() => {
-    fog = Fog()
-    _ = fog.offer()
+    (cast, bos) = partly_clashing()
+    _ = cast.offer(bos)
     wait(20s)
     since = checkpoint()
     if has_lapsed { wait_until("2027-03-10T00:00:00Z") }
     expect since.outgoing_calls("MAIL").is_empty()
-    fog.mara.send(Server.decisions.decline(Seen.of(look_at(fog.mara, fog.bos)), ""))
+    cast.decline(bos)
     expect mail_to("bo", since).map(lines => lines[0].ends_with("ends her offer too."))
       == [not has_lapsed]
   })
@@ -318,13 +319,13 @@ test "a lapse sends no mail, and a refusal says so if it ends an offer" {
 
 test "a client gets one mail for each extension, though it's sent twice, and none for a lapse" {
   play(() => {
-    (fog, link) = quiet_fog()
-    id = fog.offer()
+    (cast, bos, link) = quietly_clashing()
+    id = cast.offer(bos)
     for (today, deadline) in [("05", "15"), ("12", "20"), ("21", "25")] {
       wait_until("2027-03-{today}T12:00:00Z")
       since = checkpoint()
       call = extending(id, "2027-03-{deadline}")
-      expect tasks.map_index(2, _ => fog.mara.post_call(call).status()).sorted() == [200, 400]
+      expect tasks.map_index(2, _ => cast.mara.post_call(call).status()).sorted() == [200, 400]
       hold = "They're now held for you until the end of {deadline} Mar 2027 (UTC). Offered days that pass before it's accepted are lost, and the fee stays the same."
       expect mail_to("bo", since) == [
         ["The photographer has extended her offer of these rights to “Fog”:"]
@@ -342,11 +343,11 @@ test "a client gets one mail for each extension, though it's sent twice, and non
 
 test "the mail about an extension says which days have passed" {
   play(() => {
-    fog = Fog()
-    (_, id) = fog.offer_japan(deadline: "2027-03-03")
+    (cast, _) = partly_clashing()
+    (_, id) = cast.offer_japan(deadline: "2027-03-03")
     wait_until("2027-03-10T12:00:00Z")
     since = checkpoint()
-    fog.mara.send(extending(id, "2027-03-31"))
+    cast.mara.send(extending(id, "2027-03-31"))
     expect mail_to("cy", since)
         .map(lines => lines[3].contains("1 Mar 2027 – 9 Mar 2027 have passed."))
       == [true]
@@ -356,12 +357,12 @@ test "the mail about an extension says which days have passed" {
 test "she's mailed a withdrawal once if it ends an offer, and otherwise not at all" {
   has_lapsed = each(false, true)
   play(() => {
-    (fog, link) = quiet_fog()
-    (cys, _) = (fog.ask_for_cy(), fog.offer())
+    (cast, bos, link) = quietly_clashing()
+    (cys, _) = (cast.ask_for_cy(), cast.offer(bos))
     wait_until(if has_lapsed { "2027-03-09T00:00:00Z" } else { "2027-03-08T23:59:00Z" })
     since = checkpoint()
-    fog.cy.send(Server.requests.withdraw(cys))
-    _ = tasks.map_index(2, _ => fog.bo.post_call(Server.requests.withdraw(fog.bos)).status())
+    cast.cy.send(Server.requests.withdraw(cys))
+    _ = tasks.map_index(2, _ => cast.bo.post_call(Server.requests.withdraw(bos)).status())
     told = ["bo has withdrawn their request for “Fog”. That has ended your offer too.", link]
     expect mail_to("mara", since) == if has_lapsed { [] } else { [told] }
     expect since.outgoing_calls("MAIL").size == if has_lapsed { 0 } else { 1 }

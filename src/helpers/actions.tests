@@ -55,6 +55,17 @@ pub fn ask(client: TestClient, picture_id: Str, wanted: Scope, is_exclusive: Boo
   client.send(Server.requests.make(Wanted { picture_id, is_exclusive, scope: wanted }, ""))
 }
 
+// The status of each piece that the request's form would show.
+pub fn statuses_if_asked(
+  client: TestClient,
+  picture_id: Str,
+  wanted: Scope,
+  is_exclusive: Bool,
+) -> List<Status> {
+  found = client.send(Server.requests.preview(Wanted { picture_id, is_exclusive, scope: wanted }))
+  found.pieces.map(piece => piece.status)
+}
+
 pub fn request(viewer: TestClient, id: Str) -> ListedRequest {
   viewer.send(Server.request_page.get(id)).request
 }
