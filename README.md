@@ -90,8 +90,8 @@ These are only tested, by `stet test`:
 - **That waiting invitations lose her role when an agent does.** src/people.tests draws what she and her agents do to accounts, and compares who has the role with a plain list.
 - Which titles count as the same, on drawn spellings and on every letter that has a case, and that a title which nobody has is accepted.
 - That whole addresses show on the People screen, in its confirmation and in her list of clients. That's measured in Chromium, at 320, 390 and 1,280 pixels.
-- That an account from before there were approvals is approved, and that one which was disabled then is left out of her lists. test/upgrade.mjs starts on data that such a release saved.
-- That data from before there were offers opens as it was, in test/upgrade_to_offers.mjs. So do offers from before there were extensions, in src/offer_upgrade.tests, and pictures whose titles now count as the same, in src/fixes_upgrade.tests.
+- That an account from before there were approvals is approved, and that one which was disabled then is left out of her lists. test/upgrade_to_approvals.mjs starts on data that such a release saved.
+- That data from before there were offers opens as it was, in test/upgrade_to_offers.mjs. So do offers from before there were extensions, in src/upgrade_to_extensions.tests, and pictures whose titles now count as the same, in src/upgrade_to_title_and_lapse_rules.tests.
 - Accounts, the count of those who await approval, everything that the page shows, the previews, and the mail and who gets it.
 
 A reply takes longer when a picture has more licenses, by about a microsecond for each, so an approved client who times many could guess their number. Offers take time too, and the proofs say nothing of how much. And nothing stops the photographer from naming someone in a message, a note or a caption, though each box reminds her not to.

@@ -236,7 +236,7 @@ test "a client is mailed once, though she approves them from two tabs at once, a
   })
 }
 
-test "a notice that the last release queued still leads to its request" {
+test "a notice that was queued before notices named a screen still leads to its request" {
   notice = json.decode<Notice>(`{"to":"ann@example.com","subject":"","text":"","request_id":"1"}`)
   expect notice.screen is :requests and notice.request_id == "1"
 }

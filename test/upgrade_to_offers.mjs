@@ -1,8 +1,8 @@
 #!/usr/bin/env node
 // Starts on data that was saved by the last release before offers, and compares its requests and
 // licenses with what that release listed. Ann holds book covers in France until 31 May 2127, and Bo
-// has asked for France and Germany from 1 April 2127 to 31 March 2130. Those are the ticket's dates
-// a century on, since this runs by the real clock.
+// has asked for France and Germany from 1 April 2127 to 31 March 2130. The dates are that far off
+// because this runs by the real clock.
 import assert from "node:assert/strict"
 import { execFileSync } from "node:child_process"
 import { readFileSync } from "node:fs"

@@ -1,7 +1,7 @@
 // Starts on data that was saved while "İzmir" and "izmir" were different titles, and the desk went
 // by a request's newest offer. Ann has a license for each of those pictures. The scene began with
-// `Fog()` and ended on 11 March 2027, after Bo's offers had lapsed on 8 and 10 March, and the first
-// had been extended to 15 March.
+// `partly_clashing` and ended on 11 March 2027, after Bo's offers had lapsed on 8 and 10 March, and
+// the first had been extended to 15 March.
 import calls { Edit }
 import server/scenarios { TestClient, kill, start }
 import ../share/samples { day, french_ads }
@@ -14,9 +14,9 @@ import ./pictures { Details }
 
 with scenarios
 
-const log_0: [u8] = embed "../test/support/before-five-fixes/state.0"
-const log_1: [u8] = embed "../test/support/before-five-fixes/state.1"
-const repeats: [u8] = embed "../test/support/before-five-fixes/state.repeats"
+const log_0: [u8] = embed "../test/support/before-title-and-lapse-rules/state.0"
+const log_1: [u8] = embed "../test/support/before-title-and-lapse-rules/state.1"
+const repeats: [u8] = embed "../test/support/before-title-and-lapse-rules/state.repeats"
 
 fn play_on_saved(scene: fn()) {
   files: [(Str, [u8])] = [

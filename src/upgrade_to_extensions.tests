@@ -1,6 +1,6 @@
 // Starts on data that the last release before extensions saved, in a scene that ended on 2 March
-// 2027. It has an offer in each standing. This isn't a script like the other upgrades' tests, since
-// by the real clock its open offer would lapse.
+// 2027. It has an offer in each standing. This isn't a script like the upgrades in test/, since by
+// the real clock its open offer would lapse.
 import test_tabs { css }
 import server/scenarios { kill, start }
 import ../share/stages { OfferStanding }
