@@ -1,5 +1,5 @@
 // The photographer ticks and grants the pieces of one request, while they change under her.
-import test_tabs { BrowserTab }
+import test_tabs { BrowserTab, css }
 import server/scenarios { TestClient, move_clock, wait }
 import ../share/pieces { Status }
 import ../share/rights { Day, Scope }
@@ -7,7 +7,7 @@ import ../share/samples { book_covers, french_ads }
 import ../share/wording
 import ./helpers/accounts { joined, photographer, sign_in_by_form }
 import ./helpers/actions { add_picture, ask, ending, licensed, request }
-import ./helpers/cast { Cast }
+import ./helpers/cast { Cast, partly_clashing }
 import ./licenses { ListedLicense }
 import ./main { play }
 
@@ -260,5 +260,24 @@ test "a piece that she unticked on a later visit stays so on an earlier one that
     if is_reloaded { desk.reload() }
     for _ in 0..2 { desk.back() }
     expect ticks(desk) == [true, false, true]
+  })
+}
+
+test "a tab keeps each request's ticks apart, and a new tab starts afresh" {
+  play(() => {
+    (Cast { mara, cy, fog, .. }, bos) = partly_clashing()
+    _ = ask(cy, fog, request(mara, bos).scope)
+    box = "Grant Book covers · Germany, 1 Apr 2027 – 31 Mar 2030"
+    desk = mara.open_tab("/requests/{bos}")
+    for target in [box, "Desk", "Fog for cy"] { desk.click(target) }
+    expect desk.is_visible("Grant 2 pieces")
+    for link in ["Desk", "Fog for bo"] { desk.click(link) }
+    expect not desk.is_checked(box) and desk.is_visible("Grant 1 piece")
+
+    desk.reload()
+    desk.click("Make an offer")
+    expect desk.texts(css("dialog .pieces .words"))
+      == ["Book covers · France 1 Jun 2027 – 31 Mar 2030 · 1,035 days"]
+    expect mara.open_tab("/requests/{bos}").is_visible("Grant 2 pieces")
   })
 }

@@ -2,11 +2,11 @@ import test_tabs { css }
 import time { Date }
 import server/scenarios { TestClient, becomes_true, kill, set_disk_fault, start, wait }
 import ../share/rights { day_of }
-import ../share/samples { day, french_ads, scope }
+import ../share/samples { book_covers, day, french_ads, scope }
 import ./decisions { Proposal }
 import ./helpers/accounts { approve_by_name, id_of, joined, photographer, stranger }
 import ./helpers/actions { add_picture, ask, ending, grant_free, licensed, usual_terms }
-import ./helpers/cast { partly_clashing }
+import ./helpers/cast { Cast, partly_clashing }
 import ./licensing { Wanted }
 import ./main { play }
 import ./people
@@ -85,6 +85,25 @@ test "the table of requests has the newest first, and a client's has only their 
         "Fog | ann | Exclusive | Advertising France | 1 Mar 2027 – 31 Mar 2027 | 1 Mar 2027 | Granted 1 granted",
       ]
     expect bo.open_tab("/requests").texts(css("tbody .stage")) == ["Waiting, partly free"]
+  })
+}
+
+test "both tables can be searched by territory, and only hers have a column for the client" {
+  play(() => {
+    (Cast { mara, cy, fog, .. }, _) = partly_clashing()
+    _ = licensed(cy, fog, book_covers([:japan], "2027-06-01", "2027-06-30"), is_exclusive: false)
+    (address, territory, client, last_columns): (Str, Str, Str, List<Text>) = each(
+      // The digits give the order in which it's sorted.
+      ("/licenses", "Japan", "cy", ["First day", "Last day 2", "Status 1"]),
+      ("/requests", "Germany", "bo", ["Dates", "Asked", "Status"]),
+    )
+    desk = mara.open_tab(address)
+    expect desk.texts(css("thead th")) == ["Picture", "Client", "Kind", "Rights"] + last_columns
+    expect cy.open_tab(address).texts(css("thead th"))
+      == ["Picture", "Kind", "Rights"] + last_columns
+    desk.type(css("input[type=search]"), territory)
+    wait(1s)
+    expect desk.texts(css("tbody td:nth-child(2)")) == [client]
   })
 }
 

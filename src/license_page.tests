@@ -1,8 +1,9 @@
 import test_tabs { css }
-import server/scenarios { becomes_true }
-import ../share/samples { french_ads }
-import ./helpers/accounts { joined, photographer }
+import server/scenarios { becomes_true, checkpoint, wait }
+import ../share/samples { book_covers, french_ads }
+import ./helpers/accounts { joined, mail_to, photographer }
 import ./helpers/actions { add_picture, ask, ending, licensed, runs }
+import ./helpers/cast { Cast, partly_clashing }
 import ./main { play }
 
 with scenarios, test_tabs
@@ -71,5 +72,26 @@ test "the table has each license's dates as they now stand, and a client's has o
       "Fog | bo | Shared | Advertising France | 1 Jun 2027 | 30 Jun 2027 | Upcoming",
     ]
     expect bo.open_tab("/licenses").texts(css("tbody .standing")) == ["Upcoming"]
+  })
+}
+
+test "a canceled license shows the dates that it was granted for, and leaves the calendar" {
+  play(() => {
+    (Cast { mara, cy, fog, .. }, _) = partly_clashing()
+    cys = licensed(cy, fog, book_covers([:japan], "2027-06-01", "2027-06-30"))
+    wait(20s)
+    since = checkpoint()
+    mara.send(ending(cys, "2027-05-01"))
+    expect mail_to("cy", since).map(lines => lines[2]) == ["It has been canceled altogether."]
+
+    tab = cy.open_tab("/licenses")
+    expect tab.texts(css("tbody td"))[3..] == ["1 Jun 2027", "30 Jun 2027", "Canceled"]
+    tab.visit("/licenses/{cys.id}")
+    expect tab.is_visible("This license was canceled, so it gives none of these rights.")
+    expect tab.is_visible("1 Jun 2027 – 30 Jun 2027 (30 days)")
+    tab.visit("/requests/{cys.request_id}")
+    expect tab.texts(css(".granted small")) == ["Book covers · Japan", "1 Jun 2027 – 30 Jun 2027"]
+    expect tab.texts(css("header .stage")) == ["Ended early"]
+    expect mara.open_tab("/pictures/{fog}").texts(css(".calendar a")) == ["ann · Exclusive"]
   })
 }

@@ -1,11 +1,9 @@
 import calls { Seen }
 import tasks
-import server/scenarios {
-  Checkpoint, TestClient, checkpoint, kill, last_as_reply, set_peer, start, wait,
-}
+import server/scenarios { TestClient, checkpoint, kill, set_peer, start, wait }
 import ../share/samples { french_ads }
 import ./decisions { Proposal }
-import ./helpers/accounts { id_of, invited, joined, photographer, stranger }
+import ./helpers/accounts { id_of, invited, joined, mail_to, photographer, stranger }
 import ./helpers/actions {
   add_picture, ask, ending, extending, granting, licensed, look_at, usual_terms, wait_until,
 }
@@ -16,14 +14,6 @@ import ./offers
 import ./people
 
 with scenarios
-
-// The lines of each mail that they've been sent, without the blank ones.
-fn mail_to(name: Str, since: Checkpoint) -> List<List<Text>> {
-  wait(20s)
-  since.outgoing_calls("MAIL {name}@example.com").map(call => {
-    last_as_reply([call]).body.lines().filter(line => not line.is_blank()).map(line => Text(line))
-  })
-}
 
 test "a client is told just what was granted, once, and then that the rest was declined" {
   play(() => {

@@ -100,6 +100,27 @@ test "the form says why it refuses an offer" {
   })
 }
 
+test "a message of over 2,000 characters stops a refusal or an offer, and one of 2,000 is sent" {
+  play(() => {
+    (cast, bos) = partly_clashing()
+    desk = cast.mara.open_tab("/requests/{bos}")
+    desk.click("Decline")
+    desk.type("Message", "x".repeat(2_001))
+    desk.click("Decline it")
+    expect desk.has_text(css("dialog"), "Keep this to 2,000 characters.")
+    expect desk.texts(css("header .stage")) == ["Waiting, partly free"]
+
+    for target in ["Cancel", "Make an offer"] { desk.click(target) }
+    fill_in(desk, [("Fee", "100"), ("Deadline", "2027-03-08"), ("Message", "x".repeat(2_001))])
+    desk.click("Send the offer")
+    expect desk.has_text(css("dialog"), "Keep this to 2,000 characters.")
+    expect desk.texts(css("header .stage")) == ["Waiting, partly free"]
+    desk.type("Message", "x".repeat(2_000))
+    desk.click("Send the offer")
+    expect listed_offers(desk) == ["EUR 100.00 Open until the end of 8 Mar 2027 (UTC)"]
+  })
+}
+
 test "an offer isn't sent if its pieces change while she fills it in" {
   play(() => {
     (cast, bos) = partly_clashing()
@@ -462,6 +483,19 @@ test "her desk goes by an older offer that she has extended since a newer one en
       if is_second_retracted { "Retracted" } else { "Lapsed" },
       if is_first_accepted { "Accepted" } else { "Lapsed" },
     ]
+  })
+}
+
+test "each row gives its own request's lapse, and keeps it when the other is declined" {
+  play(() => {
+    (cast, bos) = partly_clashing()
+    (cys, _) = (cast.ask_for_cy(), cast.offer(bos))
+    wait_until("2027-03-09T12:00:00Z")
+    _ = cast.offer(cys, Proposal { ..usual_terms(), last: none, deadline: date("2027-03-10") })
+    wait_until("2027-03-11T12:00:00Z")
+    expect lapses_on_desk(cast.mara) == ["Fog for bo", lapsed_on(8), "Fog for cy", lapsed_on(10)]
+    cast.decline(cys)
+    expect lapses_on_desk(cast.mara) == ["Fog for bo", lapsed_on(8)]
   })
 }
 

@@ -17,6 +17,7 @@ import ./helpers/cast { Cast, japan, partly_clashing }
 import ./licenses
 import ./main { play }
 import ./people
+import ./pictures
 import ./request_page
 
 with scenarios
@@ -385,6 +386,17 @@ test "an offer that's extended twice is the same offer, and is accepted in its l
     expect cast.april_for_cy() == [:clash]
     cast.bo.send(Server.offers.accept(id))
     expect held_by(cast.bo) == bos_two
+  })
+}
+
+test "a retired picture's waiting request can be offered, extended and accepted" {
+  play(() => {
+    (cast, bos) = partly_clashing()
+    cast.mara.send(Server.pictures.set_retired(cast.fog, true))
+    id = cast.offer(bos)
+    cast.mara.send(extending(id, "2027-03-15"))
+    cast.bo.send(Server.offers.accept(id))
+    expect held_by(cast.bo) == bos_two and cast.bo.send(Server.pictures.list()).is_empty()
   })
 }
 

@@ -179,6 +179,23 @@ test "disabling a client, or someone who hasn't accepted, leaves an invitation a
   })
 }
 
+test "disabling an agent again leaves a new invitation alone, and making him a client doesn't"
+    with scenarios {
+  play(() => {
+    ((_, al_id), mara) = (invited("al", :photographer), photographer())
+    mara.send(Server.people.set_disabled(al_id, true))
+    _ = invite_by_name(mara, "eve", :photographer)
+    mara.send(Server.people.set_disabled(al_id, true))
+    expect invitations(mara) == [("eve", :photographer)]
+    mara.send(Server.people.set_role(al_id, :client))
+    expect invitations(mara) == [("eve", :client)]
+  })
+}
+
+fn invitations(staff: TestClient) -> List<(Text, Role)> {
+  staff.send(Server.people.list()).filter(it => it.is_invited).map(it => (it.name, it.role))
+}
+
 type Name = al | bo | cy | di
 
 // An agent is the one who does it, if `by` names one who can sign in. Otherwise she does.

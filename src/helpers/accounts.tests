@@ -4,7 +4,7 @@
 // the result, or fails as it would on the page. `post_call` returns the whole reply.
 import test_tabs { BrowserTab }
 import server/scenarios {
-  Checkpoint, Reply, TestClient, anonymous, as_user, becomes_true, checkpoint, last_as_reply,
+  Checkpoint, Reply, TestClient, anonymous, as_user, becomes_true, checkpoint, last_as_reply, wait,
 }
 import ../account
 import ../people
@@ -83,7 +83,15 @@ pub fn accepted(name: Str, code: Str) -> TestClient {
   signed_in(name)
 }
 
-// ## Mailed codes
+// ## Mail
+
+// The lines of each mail that they've been sent, without the blank ones.
+pub fn mail_to(name: Str, since: Checkpoint) -> List<List<Text>> {
+  wait(20s)
+  since.outgoing_calls("MAIL {name}@example.com").map(call => {
+    last_as_reply([call]).body.lines().filter(line => not line.is_blank()).map(line => Text(line))
+  })
+}
 
 // Returns the code in the newest mail to them, which starts with that or with a link that ends in
 // it.
