@@ -88,6 +88,16 @@ pub view Shell(children: view()) in Layout {
 // the div.
 pub view Field(label: Str, ...input) {<div><label>{label} <input .../></label></div>}
 
+// A box where the photographer writes to a client. Nothing can keep another holder's name out of
+// it, so it reminds her.
+pub view MessageField(client: Str, ...textarea) {
+  <label>
+    "Message"
+    <textarea aria-label="Message" ...></textarea>
+    <small>"{client} will read this, so don't name another client."</small>
+  </label>
+}
+
 pub view Empty(title: Str, children: view()) {
   <div class="empty"><h3>{title}</h3><p>children()</p></div>
 }

@@ -10,7 +10,7 @@ import ../../src/license_page
 import ../../src/licenses { Held, ListedLicense }
 import ../../src/licensing { Note }
 import ./facts { DayOf, Facts }
-import ./layout { Field, Shell }
+import ./layout { Field, MessageField, Shell }
 import ./rows { RequestRows, StandingBadge }
 
 view LicenseScreen(id: Text) at "/licenses/{id}" in Shell {
@@ -81,11 +81,7 @@ view EndButton(license: ListedLicense, today: Day) {
       <form on.submit={await end(form)}>
         <h2>"End {license.client}'s license?"</h2>
         <FreeFromField period={scope.period} today={today}/>
-        <label>
-          "Message"
-          <textarea name="note" aria-label="Message"></textarea>
-          <small>"{license.client} will read this, so don't name another client."</small>
-        </label>
+        <MessageField client={license.client} name="note"/>
         <footer>
           <button type="button" on.click={@is_asking = false}>"Keep it"</button>
           <button class="danger">"End the license"</button>

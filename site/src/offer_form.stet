@@ -11,7 +11,7 @@ import ../../src/decisions { Proposal }
 import ../../src/licensing { Note }
 import ../../src/requests { ListedRequest }
 import ./carving { PieceList }
-import ./layout { Field }
+import ./layout { Field, MessageField }
 
 pub view OfferForm(
   request: ListedRequest,
@@ -71,11 +71,7 @@ pub view OfferForm(
         </label>
       </div>
       <Field label="Deadline" name="deadline" type="date" value={edit @deadline}/>
-      <label>
-        "Message"
-        <textarea name="message" aria-label="Message"></textarea>
-        <small>"{request.client} will read this, so don't name another client."</small>
-      </label>
+      <MessageField client={request.client} name="message"/>
       if @fee is some(price) and @deadline is some(until) and not @scopes.is_empty() {
         <p class="summary" role="status">
           "{price.in_words()} for {@scopes.size.with_noun("piece", "pieces")}, held until {wording.deadline(until.day_number())}."
