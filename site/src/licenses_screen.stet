@@ -8,6 +8,7 @@ import ../../src/account
 import ../../src/licenses { ListedLicense }
 import ./layout { Shell }
 import ./rows { StandingBadge }
+import ./terms_columns { RightsCell, terms_columns }
 
 data Row {
   id: Text,
@@ -40,15 +41,11 @@ fn Row.new(license: ListedLicense) -> Row {
 
 fn columns(shows_clients: Bool) -> List<data_table.Column> {
   standings = Standing.all.map(it => data_table.FilterOption { value: it.name, label: it.label })
-  [
-    data_table.column("picture", "Picture", filter: true, cell_class: "wrap"),
-    data_table.column("client", "Client", filter: true, cell_class: "wrap"),
-    data_table.column("kind", "Kind", filter: true),
-    data_table.column("uses", "Rights", cell_class: "wrap", also_shows: ["territories"]),
+  terms_columns(shows_clients) + [
     data_table.column("first", "First day"),
     data_table.column("last", "Last day"),
     data_table.column("standing", "Status", options: standings, cell_class: "card-top"),
-  ].filter(column => shows_clients or column.field != "client")
+  ]
 }
 
 view LicensesScreen() at "/licenses" in Shell {
@@ -68,7 +65,7 @@ view LicensesScreen() at "/licenses" in Shell {
     view cell(row, field) {
       match field {
         "picture" => <a class="row-link" href="/licenses/{row.id}">{row.picture}</a>
-        "uses" => <div class="two-lines">{row.uses} <small>{row.territories}</small></div>
+        "uses" => <RightsCell uses={row.uses} territories={row.territories}/>
         "first" => "{wording.date(row.first.day_number())}"
         "last" => "{wording.date(row.last.day_number())}"
         "standing" => <StandingBadge standing={row.standing}/>

@@ -9,6 +9,7 @@ import ../../src/requests { ListedRequest }
 import ./carving { StageBadge }
 import ./facts { DayOf }
 import ./layout { Shell }
+import ./terms_columns { RightsCell, terms_columns }
 
 data Row {
   id: Text,
@@ -44,15 +45,11 @@ fn Row.new(request: ListedRequest) -> Row {
 
 fn columns(shows_clients: Bool) -> List<data_table.Column> {
   options = Stage.all.map(it => data_table.FilterOption { value: it.name, label: it.label })
-  [
-    data_table.column("picture", "Picture", filter: true, cell_class: "wrap"),
-    data_table.column("client", "Client", filter: true, cell_class: "wrap"),
-    data_table.column("kind", "Kind", filter: true),
-    data_table.column("uses", "Rights", cell_class: "wrap", also_shows: ["territories"]),
+  terms_columns(shows_clients) + [
     data_table.column("first", "Dates"),
     data_table.column("made_at", "Asked"),
     data_table.column("stage", "Status", options: options),
-  ].filter(column => shows_clients or column.field != "client")
+  ]
 }
 
 view RequestsScreen() at "/requests" in Shell {
@@ -72,7 +69,7 @@ view RequestsScreen() at "/requests" in Shell {
     view cell(row, field) {
       match field {
         "picture" => <a class="row-link" href="/requests/{row.id}">{row.picture}</a>
-        "uses" => <div class="two-lines">{row.uses} <small>{row.territories}</small></div>
+        "uses" => <RightsCell uses={row.uses} territories={row.territories}/>
         "first" => "{row.dates}"
         "made_at" => <DayOf moment={row.made_at}/>
         "stage" => <div class="two-lines">
