@@ -7,14 +7,13 @@ import smtp
 import server/backend { Tx, User }
 import server/jobs
 import server/mail
-import server/members { Member }
 import ../share/fees { Fee }
 import ../share/rights { Day, Scope, day_of }
 import ../share/wording
 import ./licensing { License, Offer, Request }
 import ./mail_settings { Mailer }
 import ./requests
-import ./roles
+import ./roles { can_act_as_photographer }
 import ./state { database, State }
 
 // Where a notice's link leads. Each is named by its address.
@@ -179,7 +178,7 @@ fn tell_photographers(
   request_id: Text? = none,
 ) {
   for member in tx.members.list().items {
-    if not sees_every_request(member) { continue }
+    if not can_act_as_photographer(member) { continue }
     notice = Notice {
       to: member.name,
       subject,
@@ -193,10 +192,6 @@ fn tell_photographers(
   }
 }
 
-fn sees_every_request(member: Member) -> Bool {
-  roles.with_rank(member.role) is :photographer and not member.disabled and not member.invited
-}
-
 // Sends notices until the server stops. account_mail.stet logs what's wrong with the settings.
 pub fn send_queued() {
   (mailer, site_url) = (mail_settings.mailer(), mail_settings.site_url()) catch _ { return }
@@ -205,7 +200,8 @@ pub fn send_queued() {
 
 fn send(mailer: Mailer, site_url: Href, job: jobs.Job<Notice>) {
   Notice { to, subject, text, screen, request_id, photographer_id } = job.value
-  if photographer_id is some(id) and database.members().get(id).map(sees_every_request) != true {
+  if photographer_id is some(id)
+      and database.members().get(id).map(can_act_as_photographer) != true {
     return
   }
 

@@ -12,7 +12,7 @@ import ./account
 import ./account { UserName }
 import ./account_mail
 import ./notices
-import ./roles { Role }
+import ./roles { Role, can_act_as_photographer, has_accepted_her_role }
 import ./state { database, State }
 
 // If the role went to whoever joined first, a stranger could take over a new server. If no
@@ -112,9 +112,9 @@ export mutation approve(_: Staff, edit db: State, edit tx: Tx, id: Text) {
 export mutation set_role(staff: Staff, edit db: State, edit tx: Tx, id: Text, role: Role) {
   claim db.changes_only_standing(old db, id)
 
-  is_dismissal = role is :client and tx.members.get(id) is some(member) and is_agent(member)
+  before = tx.members.get(id)
   members.set_role(edit tx, id, role.rank(), members.as_staff(staff), database)
-  if is_dismissal { lower_invitations(staff, edit tx) }
+  if is_dismissal(before, tx.members.get(id)) { lower_invitations(staff, edit tx) }
   if role is :photographer { db.applicants.remove(id) }
 }
 
@@ -129,24 +129,28 @@ export mutation set_disabled(
 ) {
   claim db.changes_only_standing(old db, id) and identical(db.applicants, (old db).applicants)
 
+  before = tx.members.get(id)
   if is_disabled {
-    is_dismissal = tx.members.get(id) is some(member) and is_agent(member) and not member.disabled
     members.disable(edit tx, id, members.as_staff(staff), database)
-    if is_dismissal { lower_invitations(staff, edit tx) }
   } else {
     members.enable(edit tx, id, members.as_staff(staff), database)
   }
 
+  if is_dismissal(before, tx.members.get(id)) { lower_invitations(staff, edit tx) }
   db.copy_disabled(tx.members, id)
 }
 
-// Whether they've accepted her role. That includes the first photographer.
-fn is_agent(member: Member) -> Bool {
-  roles.with_rank(member.role) is :photographer and not member.invited
+// Whether a change to an account takes something from someone who has accepted her role: either the
+// role itself, even while they're disabled, or the use of it. Doing the same again, as from an old
+// screen, takes nothing, so it leaves alone the invitations that she has sent since.
+fn is_dismissal(before: Member?, after: Member?) -> Bool {
+  (some(was), some(is_now)) = (before, after) else return false
+  (has_accepted_her_role(was) and not has_accepted_her_role(is_now))
+    or (can_act_as_photographer(was) and not can_act_as_photographer(is_now))
 }
 
-// Makes every invitation a client's. An agent who has lost her role may hold any of their links,
-// and nothing records who sent one or gave it its role.
+// Makes every waiting invitation a client's. Whoever was dismissed may hold any of their links, and
+// nothing records who sent one or gave it its role.
 fn lower_invitations(staff: Staff, edit tx: Tx) {
   for member in tx.members.list().items {
     if member.invited and roles.with_rank(member.role) is :photographer {

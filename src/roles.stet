@@ -1,5 +1,6 @@
 // Each account has one role, which is saved as its rank (`user.role`). An export that takes `Staff`
 // in place of `User` refuses everyone but the photographer.
+import server/members { Member }
 
 pub type Role = client | photographer
 
@@ -15,4 +16,13 @@ claim Role.client.rank() == 0 and Role.photographer.rank() > 0
 
 pub fn with_rank(rank: Int) -> Role {
   if rank >= Role.photographer.rank() { :photographer } else { :client }
+}
+
+// This is true of the first photographer, and of each agent. It stays true while they're disabled.
+pub fn has_accepted_her_role(member: Member) -> Bool {
+  with_rank(member.role) is :photographer and not member.invited
+}
+
+pub fn can_act_as_photographer(member: Member) -> Bool {
+  has_accepted_her_role(member) and not member.disabled
 }
