@@ -163,8 +163,8 @@ pub fn State.may_add_request(self, user: User) -> Bool {
 
 // A request's id sorts after those of earlier ones.
 fn State.has_allowance(self, client_id: Str) -> Bool {
-  held = @licenses.all_with_key(it => it.client, client_id).to_list()
-  last_granted = held.map(((_, license)) => license.request_id).max() else ""
+  granted = @licenses.all_with_key(it => it.client, client_id).to_list()
+  last_granted = granted.map(((_, license)) => license.request_id).max() else ""
   asked = @requests.all_with_key(it => it.client, client_id).to_list()
   asked.count(((id, _)) => id > last_granted) < request_allowance
 }
@@ -323,16 +323,16 @@ pub fn State.pieces(self, user: User, request_id: Str, today: Day) -> List<Piece
   found
 }
 
-pub fn State.preview(self, user: User, wanted: Wanted, today: Day) -> List<Piece> {
+pub fn State.trial_pieces(self, user: User, wanted: Wanted, today: Day) -> List<Piece> {
   claim succeeds == @may_ask(user, wanted)
-  claim if succeeds { @is_preview(result, user, wanted, today) }
+  claim if succeeds { @is_trial_carving(result, user, wanted, today) }
 
   licensing.carve(@terms_for(user, wanted), Progress {}, @dealings_in(wanted.picture_id), today)
 }
 
 // The rights that others hold exclusively, which are those that even a shared request clashes with.
 // Someone who may not know gets none, since an empty list would say that everything is free.
-pub fn State.held_by_others(self, user: User, picture_id: Str, today: Day) -> List<Scope>? {
+pub fn State.taken_by_others(self, user: User, picture_id: Str, today: Day) -> List<Scope>? {
   claim (result is not none) == @may_deal(user)
   claim if result is some(taken) { @is_calendar(taken, user, picture_id, today) }
 

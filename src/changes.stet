@@ -78,13 +78,13 @@ spec fn State.saves_only_offer(self, before: State, id: Str, offer: Offer) -> Bo
 // Whether no license that's new since `before` clashes with an open offer.
 pub spec fn State.spares_holds(self, before: State, today: Day) -> Bool {
   every id: Text {
-    if @new_license(before, id) is some(license) { @is_unheld(license.terms, today) }
+    if @new_license(before, id) is some(license) { @is_clear_of_holds(license.terms, today) }
   }
 }
 
-spec fn State.is_unheld(self, terms: Terms, today: Day) -> Bool {
+spec fn State.is_clear_of_holds(self, terms: Terms, today: Day) -> Bool {
   every right: Right {
-    not (terms.scope.covers(right) and @is_held(right, terms, today))
+    not (terms.scope.covers(right) and @is_on_hold(right, terms, today))
   }
 }
 
@@ -234,7 +234,7 @@ pub spec fn State.frees_only(self, before: State, id: Str, free_from: Day) -> Bo
 }
 
 spec fn State.is_only_obstacle(self, id: Str, right: Right, wanted: Terms, today: Day) -> Bool {
-  not @is_held(right, wanted, today) and every other_id: Text {
+  not @is_on_hold(right, wanted, today) and every other_id: Text {
     if @licenses.row(other_id) is some(other) and licensing.is_licensed(right, wanted, [other]) {
       other_id == id
     }

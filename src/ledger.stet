@@ -29,8 +29,7 @@ fn State.licenses_from(self, request_id: Str) -> List<License> {
   @licenses.all_with_key(it => it.request, request_id).values()
 }
 
-// Those that have no outcome.
-fn State.offers_of(self, picture_id: Str) -> List<Offer> {
+fn State.open_or_lapsed_offers_of(self, picture_id: Str) -> List<Offer> {
   claim every id: Text {
     if @offers.row(id) is some(offer)
         and offer.asked.picture_id == picture_id
@@ -46,8 +45,7 @@ fn State.offers_of(self, picture_id: Str) -> List<Offer> {
   @offers.all_with_key(it => it.picture, picture_id).values()
 }
 
-// Those that have no outcome.
-fn State.offers_from(self, request_id: Str) -> List<Offer> {
+fn State.open_or_lapsed_offers_from(self, request_id: Str) -> List<Offer> {
   claim every id: Text {
     if @offers.row(id) is some(offer) and offer.request_id == request_id and offer.outcome is none {
       result.has(offer)
@@ -62,13 +60,13 @@ fn State.offers_from(self, request_id: Str) -> List<Offer> {
 }
 
 fn State.dealings_in(self, picture_id: Str) -> Dealings {
-  Dealings { licenses: @licenses_of(picture_id), offers: @offers_of(picture_id) }
+  Dealings { licenses: @licenses_of(picture_id), offers: @open_or_lapsed_offers_of(picture_id) }
 }
 
 fn State.progress_of(self, request_id: Str, request: Request) -> Progress {
   Progress {
     granted: @licenses_from(request_id),
-    offers: @offers_from(request_id),
+    offers: @open_or_lapsed_offers_from(request_id),
     closing: request.closing,
   }
 }

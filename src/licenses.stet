@@ -71,14 +71,14 @@ export query list(user: User, db: State, now: Now) -> List<ListedLicense> {
 }
 
 // A license as the photographer saw it when she chose to end it.
-pub data Held { key id: Text, in_force: Scope? }
+pub data SeenLicense { key id: Text, in_force: Scope? }
 
 // The holder loses `free_from` and every later day.
 export mutation end(
   staff: Staff,
   edit db: State,
   edit tx: Tx,
-  seen: Seen<Held>,
+  seen: Seen<SeenLicense>,
   free_from: time.Date,
   note: Note,
 ) {
@@ -104,7 +104,7 @@ export mutation end(
   (user, id) = (User.of_staff(staff), seen.value.id)
   license = db.license(user, id)
   seen.check_unchanged(
-    Held { id, in_force: license.in_force() },
+    SeenLicense { id, in_force: license.in_force() },
     "This license's dates have changed since you saw them. Look again, and then decide.",
   )
 

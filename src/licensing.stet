@@ -1,5 +1,6 @@
 // Requests, offers and licenses, and what stands in whose way. Nothing here reads the store or the
-// clock.
+// clock. A right is "licensed" if a license has it, "on hold" if an open offer does, and "taken" in
+// either case.
 import ../share/fees { Fee }
 import ../share/offering
 import ../share/pieces { Layers, Piece, Status }
@@ -144,7 +145,7 @@ pub fn Offer.blocks(self, wanted: Terms, today: Day) -> Bool {
 }
 
 // Whether any of `offers` keeps this one right from being granted or offered on these terms.
-pub spec fn is_held(right: Right, wanted: Terms, offers: [Offer], today: Day) -> Bool {
+pub spec fn is_on_hold(right: Right, wanted: Terms, offers: [Offer], today: Day) -> Bool {
   any offer in offers {
     offer.holds(right, today)
       and offer.asked.picture_id == wanted.picture_id
@@ -176,7 +177,7 @@ pub data Dealings { licenses: List<License> = [], offers: List<Offer> = [] }
 pub fn Dealings.blocks(self, wanted: Terms, today: Day) -> Bool {
   claim result == any right: Right {
     wanted.scope.covers(right)
-      and (is_licensed(right, wanted, @licenses) or is_held(right, wanted, @offers, today))
+      and (is_licensed(right, wanted, @licenses) or is_on_hold(right, wanted, @offers, today))
   }
 
   @licenses.any(license => license.blocks(wanted))
@@ -199,7 +200,7 @@ pub spec fn due_status(
 
   if right.day < today { return :passed }
   if is_licensed(right, wanted, dealings.licenses) { return :clash }
-  if is_held(right, wanted, dealings.offers, today) { return :clash }
+  if is_on_hold(right, wanted, dealings.offers, today) { return :clash }
   if any offer in progress.offers { offer.holds(right, today) } { :offered } else { :available }
 }
 

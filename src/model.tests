@@ -14,7 +14,7 @@ import ./desk
 import ./helpers/accounts { id_of, joined, photographer, signed_in }
 import ./helpers/actions { add_picture, look_at }
 import ./license_page
-import ./licenses { Held }
+import ./licenses { SeenLicense }
 import ./licensing { Wanted }
 import ./main { play }
 import ./offers { ListedOffer }
@@ -110,9 +110,9 @@ fn Model.status(self, index: Int, right: Right) -> Status {
     license.held.has(right) and compete(@requests[license.request].asking, wanted)
   })
 
-  is_held =
+  is_on_hold =
     @offers.any(offer => offer.holds(right) and compete(@requests[offer.request].asking, wanted))
-  if is_blocked or is_held { :clash } else { :available }
+  if is_blocked or is_on_hold { :clash } else { :available }
 }
 
 fn compete(one: Asking, other: Asking) -> Bool {
@@ -413,7 +413,7 @@ fn Run.withdraw(edit self, index: Int) {
 
 fn Run.end(edit self, index: Int, free_from: Day) {
   listed = @mara.send(Server.licenses.list())[index]
-  seen = Seen.of(Held { id: listed.id, in_force: listed.in_force })
+  seen = Seen.of(SeenLicense { id: listed.id, in_force: listed.in_force })
   is_fair =
     free_from >= @model.today and @model.licenses[index].held.any(right => right.day >= free_from)
   date = time.Date.from_day_number(free_from)

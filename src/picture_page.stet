@@ -33,7 +33,7 @@ export query get(user: User, db: State, now: Now, id: Text) -> PicturePage {
     offers: offers.listed_where(db, user, today, offer => {
       offer.asked.picture_id == id and offer.is_open(today)
     }),
-    taken: db.held_by_others(user, id, today),
+    taken: db.taken_by_others(user, id, today),
     waiting: requests.waiting_where(db, user, today, terms => terms.picture_id == id),
     today,
   }

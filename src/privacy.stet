@@ -72,14 +72,14 @@ pub proof fn license_list(one: State, other: State, user: User, now: Now) {
   same_license_rows(one, other, user, day_of(now), _ => true)
 }
 
-pub proof fn request_preview(one: State, other: State, user: User, now: Now, wanted: Wanted) {
+pub proof fn trial_carving(one: State, other: State, user: User, now: Now, wanted: Wanted) {
   require one.looks_like(other, user, day_of(now))
   claim if outcome(() => requests.preview(user, one, now, wanted)) returns this
       and outcome(() => requests.preview(user, other, now, wanted)) returns that {
     identical(this, that)
   }
 
-  state.same_preview(one, other, user, wanted, day_of(now))
+  state.same_trial_carving(one, other, user, wanted, day_of(now))
 }
 
 pub proof fn desk_lists(one: State, other: State, user: User, now: Now) {

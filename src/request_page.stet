@@ -65,9 +65,9 @@ pub fn is_in_the_way(offer: Offer, wanted: Terms, pieces: [Piece], today: Day) -
 
 // Whether the client already has, by this license, some of what's available or offered to them.
 pub fn repeats(license: License, wanted: Terms, pieces: [Piece]) -> Bool {
-  held = license.terms
-  (held.picture_id, held.client_id) == (wanted.picture_id, wanted.client_id)
-    and (held.is_exclusive or not wanted.is_exclusive)
+  licensed = license.terms
+  (licensed.picture_id, licensed.client_id) == (wanted.picture_id, wanted.client_id)
+    and (licensed.is_exclusive or not wanted.is_exclusive)
     and (reaches(license, pieces, :available) or reaches(license, pieces, :offered))
 }
 

@@ -102,14 +102,17 @@ pub fn waiting_where(
   all_listed(db, user, unclosed, today).filter(request => request.stage.is_waiting)
 }
 
-pub data Preview { scope: Scope, pieces: List<Piece> }
-
 // How a request would be carved if it were made now.
-export query preview(user: User, db: State, now: Now, wanted: Wanted) -> Preview {
-  claim succeeds == db.may_ask(user, wanted)
-  claim if succeeds { db.is_preview(result.pieces, user, wanted, day_of(now)) }
+pub data TrialCarving { scope: Scope, pieces: List<Piece> }
 
-  Preview { scope: wanted.scope.tidied(), pieces: db.preview(user, wanted, day_of(now)) }
+// This is named for its address, which open pages call. Anywhere else, a preview is a picture's.
+export query preview(user: User, db: State, now: Now, wanted: Wanted) -> TrialCarving {
+  claim succeeds == db.may_ask(user, wanted)
+  claim if succeeds {
+    db.is_trial_carving(result.pieces, user, wanted, day_of(now))
+  }
+
+  TrialCarving { scope: wanted.scope.tidied(), pieces: db.trial_pieces(user, wanted, day_of(now)) }
 }
 
 export mutation make(user: User, edit db: State, edit tx: Tx, wanted: Wanted, note: Note) -> Text {

@@ -15,11 +15,11 @@ pub spec fn State.saved_offer(self, id: Str) -> Offer? { @offers.row(id) }
 
 // Whether this right can't be granted or offered on these terms.
 pub spec fn State.is_taken(self, right: Right, wanted: Terms, today: Day) -> Bool {
-  @is_licensed(right, wanted) or @is_held(right, wanted, today)
+  @is_licensed(right, wanted) or @is_on_hold(right, wanted, today)
 }
 
 // Whether that's because of an open offer.
-spec fn State.is_held(self, right: Right, wanted: Terms, today: Day) -> Bool {
+spec fn State.is_on_hold(self, right: Right, wanted: Terms, today: Day) -> Bool {
   any id: Text {
     @offers.row(id) is some(offer)
       and offer.holds(right, today)
@@ -106,7 +106,13 @@ pub spec fn State.is_carving(self, found: [Piece], request_id: Str, today: Day) 
 }
 
 // The same, for a request that hasn't been made yet.
-pub spec fn State.is_preview(self, found: [Piece], user: User, wanted: Wanted, today: Day) -> Bool {
+pub spec fn State.is_trial_carving(
+  self,
+  found: [Piece],
+  user: User,
+  wanted: Wanted,
+  today: Day,
+) -> Bool {
   Wanted { picture_id, is_exclusive, scope, .. } = wanted
   terms = Terms { picture_id, client_id: wanted.client_id else user.id, is_exclusive, scope }
   pieces.make_up(found, scope) and every piece in found {
@@ -134,7 +140,7 @@ pub spec fn State.is_calendar(
         and license.terms.client_id != user.id
     }
 
-    is_held = any id: Text {
+    is_on_hold = any id: Text {
       @offers.row(id) is some(offer)
         and offer.holds(right, today)
         and offer.asked.is_exclusive
@@ -142,6 +148,6 @@ pub spec fn State.is_calendar(
         and offer.asked.client_id != user.id
     }
 
-    taken.any(scope => scope.covers(right)) == (right.day >= today and (is_licensed or is_held))
+    taken.any(scope => scope.covers(right)) == (right.day >= today and (is_licensed or is_on_hold))
   }
 }

@@ -7,7 +7,7 @@ import ../../share/rights { Day, Period }
 import ../../share/wording
 import ../../src/account
 import ../../src/license_page
-import ../../src/licenses { Held, ListedLicense }
+import ../../src/licenses { ListedLicense, SeenLicense }
 import ../../src/licensing { Note }
 import ./facts { DayOf, Facts }
 import ./layout { Field, MessageField, Shell }
@@ -65,7 +65,7 @@ view Terms(license: ListedLicense) {
 }
 
 view EndButton(license: ListedLicense, today: Day) {
-  live decision = calls.deciding_on(Held { id: license.id, in_force: license.in_force })
+  live decision = calls.deciding_on(SeenLicense { id: license.id, in_force: license.in_force })
   var is_asking = false
 
   fn end(free_from: Date, note: Note) {

@@ -92,7 +92,7 @@ pub view RequestForm(picture_id: Text, today: Day, asker: Asker, children: view(
     <div class="card stack result">
       <h2>"What's free"</h2>
       match @reading {
-        :complete(wanted) => <Preview wanted={wanted}/>
+        :complete(wanted) => <TrialCarving wanted={wanted}/>
         :incomplete(advice) => <Empty title={advice}>
           "You'll see here which pieces are free, to the day."
         </Empty>
@@ -130,18 +130,18 @@ view KindChoice(edit is_exclusive: Bool) {
   </div>
 }
 
-view Preview(wanted: Wanted) {
+view TrialCarving(wanted: Wanted) {
   live latest = Server.requests.preview(wanted)
   live kept = calls.keep_previous(@latest)
 
   <div class="stack" class.stale={@kept.is_stale}>
     if @latest.failure is some(refusal) and refusal.kind is :invalid {
       <p class="alert warning" role="status">{refusal.message}</p>
-    } else if @kept.value is some(preview) {
-      <p role="status">{outlook(stage_of(preview.pieces))}</p>
-      <PieceList pieces={preview.pieces} whole={preview.scope.period}/>
-      if preview.pieces.size > 1 {
-        <RightsMap pieces={preview.pieces} whole={preview.scope}/>
+    } else if @kept.value is some(trial) {
+      <p role="status">{outlook(stage_of(trial.pieces))}</p>
+      <PieceList pieces={trial.pieces} whole={trial.scope.period}/>
+      if trial.pieces.size > 1 {
+        <RightsMap pieces={trial.pieces} whole={trial.scope}/>
       }
     }
   </div>

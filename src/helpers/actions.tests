@@ -10,7 +10,7 @@ import ../../share/pieces { Status }
 import ../../share/rights { Scope }
 import ../../share/samples { date }
 import ../decisions { Carved, Proposal }
-import ../licenses { Held, ListedLicense }
+import ../licenses { ListedLicense, SeenLicense }
 import ../licensing { Note, Wanted }
 import ../pictures { Details }
 import ../previews
@@ -116,7 +116,11 @@ pub fn newest_license(viewer: TestClient) -> ListedLicense {
 }
 
 pub fn ending(seen: ListedLicense, free_from: Str, note: Note = "") -> calls.ExportCall<()> {
-  Server.licenses.end(Seen.of(Held { id: seen.id, in_force: seen.in_force }), date(free_from), note)
+  Server.licenses.end(
+    Seen.of(SeenLicense { id: seen.id, in_force: seen.in_force }),
+    date(free_from),
+    note,
+  )
 }
 
 // ## Offers

@@ -100,10 +100,10 @@ pub proof fn same_pieces(one: State, other: State, user: User, id: Str, today: D
   }
 }
 
-pub proof fn same_preview(one: State, other: State, user: User, wanted: Wanted, today: Day) {
+pub proof fn same_trial_carving(one: State, other: State, user: User, wanted: Wanted, today: Day) {
   require one.looks_like(other, user, today)
-  claim if one.preview(user, wanted, today) returns these
-      and other.preview(user, wanted, today) returns those {
+  claim if one.trial_pieces(user, wanted, today) returns these
+      and other.trial_pieces(user, wanted, today) returns those {
     identical(these, those)
   }
 
@@ -112,8 +112,8 @@ pub proof fn same_preview(one: State, other: State, user: User, wanted: Wanted, 
 
 pub proof fn same_calendar(one: State, other: State, user: User, picture_id: Str, today: Day) {
   require one.looks_like(other, user, today)
-  claim if one.held_by_others(user, picture_id, today) returns these
-      and other.held_by_others(user, picture_id, today) returns those {
+  claim if one.taken_by_others(user, picture_id, today) returns these
+      and other.taken_by_others(user, picture_id, today) returns those {
     identical(these, those)
   }
 
@@ -175,7 +175,7 @@ pub proof fn holder_is_unseen(
 // The ticket's own case. To any other client, a State looks the same before and after an open offer
 // is accepted, so they can't tell a hold from a license.
 pub proof fn hold_looks_like_licenses(
-  held: State,
+  offered: State,
   sold: State,
   user: User,
   id: Str,
@@ -183,9 +183,9 @@ pub proof fn hold_looks_like_licenses(
   now: Moment,
 ) {
   require user.role < Role.photographer.rank()
-  require held.offers.row(id) == offer and held.offer_of(user, id) is none
-  require sold.accepts_only(held, id, offer, now)
-  claim held.looks_like(sold, user, day_of(now))
+  require offered.offers.row(id) == offer and offered.offer_of(user, id) is none
+  require sold.accepts_only(offered, id, offer, now)
+  claim offered.looks_like(sold, user, day_of(now))
 }
 
 // To someone who awaits approval, a State looks the same whatever its requests, offers and

@@ -72,10 +72,11 @@ fn is_fair_grant(license: License, request: Request, today: Day) -> Bool {
 fn State.spares_open_offers(self, license: License, today: Day) -> Bool {
   claim result
     == ((license.sale is not none or not @is_under_offer(license.request_id, today))
-      and @is_unheld(license.terms, today))
+      and @is_clear_of_holds(license.terms, today))
 
   (license.sale is not none or not @has_open_offer(license.request_id, today))
-    and not @offers_of(license.terms.picture_id).any(offer => offer.blocks(license.terms, today))
+    and not @open_or_lapsed_offers_of(license.terms.picture_id)
+      .any(offer => offer.blocks(license.terms, today))
 }
 
 fn is_fair_shortening(previous: License, license: License, today: Day) -> Bool {
