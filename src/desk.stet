@@ -45,6 +45,10 @@ export query get(user: User, db: State, now: Now) -> Desk {
   }
 }
 
+// Goes through the offers in the order in which they stopped being open, with those that still are
+// at the end. A request has only one open at a time, so each offer overrules the earlier ones from
+// its request, and the one that was open most recently has the last word. The order in which they
+// were made wouldn't do, since an extension can reopen an older one.
 fn lapses(waiting: [ListedRequest], made: [(Text, Offer)], today: Day) -> Map<Text, Day> {
   waiting_ids = Set.of(waiting.map(request => request.id))
   var found = Map<Text, Day>()
@@ -59,4 +63,6 @@ fn lapses(waiting: [ListedRequest], made: [(Text, Offer)], today: Day) -> Map<Te
   found
 }
 
-fn last_day(license: ListedLicense) -> Int { (license.in_force else license.scope).period.last }
+fn last_day(license: ListedLicense) -> Int {
+  license.in_force?.period.last else panic("the desk has only licenses that are in force")
+}

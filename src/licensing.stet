@@ -116,10 +116,15 @@ pub fn Closing.outcome(self) -> Outcome {
 
 pub fn Offer.is_open(self, today: Day) -> Bool { @outcome is none and today <= @deadline }
 
-// The last day on which it's open, and whether it stays open to that day's end. A request has one
-// open offer at a time, so the one that was open most recently has the greatest of these.
-pub fn Offer.open_until(self) -> (Day, Bool) {
-  if @outcome is some(outcome) { (day_of(outcome.at), false) } else { (@deadline, true) }
+// An offer's last open day. One that lapses is open to the end of that, so it sorts after any that
+// was answered or retracted during the same day.
+pub data OpenUntil { day: Day, is_to_midnight: Bool }
+
+pub OpenUntil is Ordered
+
+pub fn Offer.open_until(self) -> OpenUntil {
+  outcome = @outcome else return OpenUntil { day: @deadline, is_to_midnight: true }
+  OpenUntil { day: day_of(outcome.at), is_to_midnight: false }
 }
 
 pub spec fn Offer.holds(self, right: Right, today: Day) -> Bool {

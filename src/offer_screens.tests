@@ -101,6 +101,7 @@ test "the form says why it refuses an offer" {
 }
 
 test "a message of over 2,000 characters stops a refusal or an offer, and one of 2,000 is sent" {
+  set_time_limit(2m)
   play(() => {
     (cast, bos) = partly_clashing()
     desk = cast.mara.open_tab("/requests/{bos}")

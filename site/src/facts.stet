@@ -1,6 +1,10 @@
 // What a request or a license covers, in words.
 import ../../share/rights { Scope }
 import ../../share/wording
+import ../../src/licenses { ListedLicense }
+
+// What's left after any ending. A canceled license has nothing left, so it's shown as granted.
+pub fn shown_scope(license: ListedLicense) -> Scope { license.in_force else license.scope }
 
 // `children` adds more terms and descriptions.
 pub view Facts(is_exclusive: Bool, scope: Scope, children: view()) {

@@ -9,7 +9,7 @@ import ../../src/account
 import ../../src/license_page
 import ../../src/licenses { ListedLicense, SeenLicense }
 import ../../src/licensing { Note }
-import ./facts { DayOf, Facts }
+import ./facts { DayOf, Facts, shown_scope }
 import ./layout { Field, MessageField, Shell }
 import ./rows { RequestRows, StandingBadge }
 
@@ -47,7 +47,7 @@ view Terms(license: ListedLicense) {
   if license.in_force is none {
     <p class="alert warning">"This license was canceled, so it gives none of these rights."</p>
   }
-  <Facts is_exclusive={license.is_exclusive} scope={license.in_force else license.scope}>
+  <Facts is_exclusive={license.is_exclusive} scope={shown_scope(license)}>
     if license.fee is some(fee) {
       <dt>"Fee"</dt>
       <dd class="fee">"{fee.in_words()} for the whole offer that this license came from"</dd>

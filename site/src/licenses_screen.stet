@@ -6,6 +6,7 @@ import ../../share/stages { Standing }
 import ../../share/wording
 import ../../src/account
 import ../../src/licenses { ListedLicense }
+import ./facts { shown_scope }
 import ./layout { Shell }
 import ./rows { StandingBadge }
 import ./terms_columns { RightsCell, terms_columns }
@@ -25,7 +26,7 @@ data Row {
 Row is fields.Fields
 
 fn Row.new(license: ListedLicense) -> Row {
-  scope = license.in_force else license.scope
+  scope = shown_scope(license)
   Row {
     id: license.id,
     picture: license.picture,

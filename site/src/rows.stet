@@ -6,6 +6,7 @@ import ../../src/licenses { ListedLicense }
 import ../../src/offers { ListedOffer }
 import ../../src/requests { ListedRequest }
 import ./carving { StageBadge }
+import ./facts { shown_scope }
 
 pub view LicenseRows(
   title: Str,
@@ -28,7 +29,7 @@ pub view LicenseRows(
                 }
               </a>
               <small>{wording.what_and_where(license.scope)}</small>
-              <small>{wording.dates((license.in_force else license.scope).period)}</small>
+              <small>{wording.dates(shown_scope(license).period)}</small>
             </div>
             <StandingBadge standing={license.standing}/>
           </li>
