@@ -115,7 +115,7 @@ export mutation offer(
       and offering.may_offer(saved.scopes, saved.deadline, today)
   }
 
-  // From an up-to-date screen, it's refused only for one of the ticket's reasons.
+  // From an up-to-date screen, it's refused only for a reason that `is_fair` gives.
   claim if requests.listed(old db, User.of_staff(staff), request_id, today) returns current
       and (old db).saved_request(request_id) is some(request) {
     succeeds

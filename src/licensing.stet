@@ -61,7 +61,7 @@ pub fn License.in_force(self) -> Scope? {
   if @ending is some(ending) { @terms.scope.before(ending.free_from) } else { @terms.scope }
 }
 
-// The harm that this app is here to prevent, in the brief's words.
+// The harm that this app is here to prevent, in SPEC.md's words.
 pub spec fn is_sold_twice(exclusive: License, other: License) -> Bool {
   exclusive.terms.is_exclusive
     and exclusive.terms.picture_id == other.terms.picture_id

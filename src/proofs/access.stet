@@ -150,8 +150,8 @@ proof fn same_new_pieces(one: State, other: State, user: User, terms: Terms, tod
   }
 }
 
-// The brief's own case. If a license isn't the client's, giving it to anyone else makes a State
-// that looks the same to them.
+// If a license isn't the client's, giving it to anyone else makes a State that looks the same to
+// them.
 pub proof fn holder_is_unseen(
   one: State,
   other: State,
@@ -172,8 +172,8 @@ pub proof fn holder_is_unseen(
   claim one.looks_like(other, user, today)
 }
 
-// The ticket's own case. To any other client, a State looks the same before and after an open offer
-// is accepted, so they can't tell a hold from a license.
+// To any other client, a State looks the same before and after an open offer is accepted, so they
+// can't tell a hold from a license.
 pub proof fn hold_looks_like_licenses(
   offered: State,
   sold: State,

@@ -102,7 +102,7 @@ fn check_overlaps(before: State, after: State, edit checks: saved_state.Checks) 
   checks.guard_rule("no two saved licenses overlap", starts_fair)
 }
 
-// The brief's first rule, for every pair of licenses that's saved.
+// The first rule in SPEC.md, for every pair of licenses that's saved.
 spec fn State.has_no_overlap(self) -> Bool {
   every id: Text {
     every other_id: Text {
