@@ -3,7 +3,8 @@ import calls { Edit }
 import unicode
 import server/backend { Staff, Tx, User }
 import ./licensing { Note }
-import ./state { Picture, State, Title, title_key }
+import ./state { Picture, State, Title }
+import ./titles { title_key }
 
 pub data Details { title: Title, caption: Note = "" }
 

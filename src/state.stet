@@ -1,5 +1,5 @@
 // What the server saves. Rows are held in memory, and each change is synced to a log on disk before
-// the reply is sent. access.stet says who may see what, and rules.stet how it may change.
+// the reply is sent. access.stet says who may see what, and rules/ how it may change.
 part access
 part changes
 part ledger
@@ -14,7 +14,6 @@ part rules/requests
 part statuses
 
 import calls
-import unicode
 import server/backend { Staff, User }
 import server/backend_uploads { SavedFile }
 import server/members
@@ -28,6 +27,7 @@ import ./licensing {
   Closing, Dealings, Ending, License, Note, Offer, Outcome, Progress, Request, Sale, Terms, Wanted,
 }
 import ./roles { Role }
+import ./titles { title_key }
 
 // A form shows the message that follows each `where`.
 pub type UserName = Text
@@ -35,30 +35,6 @@ pub type UserName = Text
 
 pub type Title = Text
   where not it.is_blank() and it.char_count() <= 120, "Enter a title of up to 120 characters."
-
-// Two titles have the same key if they read the same, whatever their capitals, the spaces between
-// their words, and the unseen marks that a paste can bring.
-pub fn title_key(title: Str) -> Text {
-  seen = unicode.split_where(title, is_unseen).join("")
-  with_plain_i(unicode.name_key(unicode.words(seen).join(" ")))
-}
-
-// Unicode's own list leaves out the marks for an annotation or an image, which don't show either.
-fn is_unseen(letter: Char) -> Bool {
-  unicode.is_default_ignorable(letter) or letter is '\u{fff9}'..='\u{fffc}'
-}
-
-// Turkish pairs I with ı and İ with i, so all four count as one letter. In lower case, İ is an i
-// with a separate dot, which may come after other accents.
-fn with_plain_i(lowered: Str) -> Text {
-  var plain = "", is_on_i = false
-  for letter in unicode.nfd(lowered.replace("ı", "i")).chars {
-    if unicode.mark_category(letter) is none { is_on_i = letter == 'i' }
-    if not (is_on_i and letter == '\u{307}') { plain.push_char(letter) }
-  }
-
-  unicode.nfc(plain)
-}
 
 // A picture is retired and never removed, since its licenses still need it.
 pub data Picture { title: Title, caption: Note, is_retired: Bool = false, preview: Preview? = none }
