@@ -28,7 +28,7 @@ A *right* is one use of a picture, in one territory, on one day. A period includ
 
 **Pictures**
 
-16. No picture is added with another's title or renamed to it, since one photograph listed twice could be sold exclusively twice. README.md says which titles count as the same. Saved pictures that already share a title keep their licenses and stay usable, but neither can be given another spelling of it.
+16. No picture is added with another's title or renamed to it, whatever their capitals, spacing, unseen marks or kind of i, since one photograph listed twice could be sold exclusively twice. Saved pictures that already share a title keep their licenses and stay usable, but neither can be given another spelling of it.
 
 **People**
 

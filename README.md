@@ -48,7 +48,7 @@ Clients can also join by themselves, and make their own requests once you approv
 - **A client can count on accepting an open offer,** even one that lapsed and was extended. That's their only way to get a license by their own act. It works once, and gives just the offer's rights that haven't passed, at its fee.
 - **Each decision saves just what it should.** That covers making, granting, declining and withdrawing a request, making, extending, retracting and turning down an offer, and ending a license. Each is also proved to succeed when its conditions are met. You grant, offer or decline only the pieces as you saw them, and an ending frees just that license's later days.
 - **Approving, disabling or enabling someone changes no request, offer or license,** and nor does giving a role.
-- **No change can break the rules in src/rules/,** which are also checked on every save. Only you change pictures, approve people, grant outright, end licenses and make or extend offers. A license lies within its request, can only get shorter, and never loses a past day. A request's terms never change, and nor do an offer's rights and fee. No picture is given another's title, and no client goes over their allowance of requests.
+- **No change can break the rules in src/rules/,** which are also checked on every save. Only you change pictures, approve people, grant outright, end licenses and make or extend offers. A license lies within its request, can only get shorter, and never loses a past day. A request's terms never change, and nor do an offer's rights and fee. No picture is given another's title, and no client adds a request beyond their allowance.
 
 The page's own code can't fail a run-time check, such as an index, apart from two explicit panics in site/src/preview.stet. Nothing else about the page is proved.
 
